@@ -1,0 +1,33 @@
+# Notes
+
+## Open questions about the spec
+- **How many byes are there?** We give enough in the first round to leave a power of two, so no later round has any. With 6 entrants, ranks 1 and 2 have byes, and 3 and 4 choose from 5 and 6. The other reading is one bye in each round that has an odd number of players.
+- **Does the last chooser choose?** Only one opponent is left for them, so we pair the two at once. The same goes for the final. Losing that match is an upset, but not a regret.
+- **Who is the organizer?** Whoever created the tournament, until it's handed over. Any member may create one, and may play in it.
+- **Who settles the organizer's own match?** Their opponent confirms it, as for any player. If the two can't agree, the tournament has to be handed to someone else. A guest can't confirm, so against a guest the organizer's word stands.
+- **What if someone drops out after the start?** They stay in the draw, and the organizer records their match as a walkover.
+
+## Rules that always hold
+### Who may see and do what
+- A visitor sees nothing but the sign-in screens. A member sees every tournament. Only staff see email addresses.
+- Only the organizer ranks the entrants, enters or removes other people, and starts, edits or deletes the tournament. A member can enter or withdraw themselves.
+- Only the player whose turn it is, or the organizer, can choose.
+- Only a match's two players, or the organizer, can report, dispute or confirm its result.
+- Nobody confirms their own report of their own match, except an organizer who played a guest.
+- Only the organizer can take back a choice or reopen a confirmed result.
+- Only the organizer or an admin can hand a tournament over.
+
+### The tournament
+- Nobody enters twice. While it's being played, nobody enters, leaves or is ranked by hand.
+- Byes go to the highest ranks.
+- The rest of the top half choose in order of rank, and only from the bottom half.
+- Nobody is chosen twice in a round.
+- Each winner keeps the better of the two ranks, and each loser is out.
+- Surviving players always hold different ranks.
+- The next round's choosing can't begin until every result is confirmed.
+
+## Other rules that a user would notice
+- A tournament has 2 to 128 entrants. A newcomer starts at the bottom of the ranking.
+- A guest is an entrant with no account. The organizer chooses, reports and confirms for them.
+- A match can be played as soon as it's made, while others are still choosing.
+- The next round opens by itself when the last result is confirmed.
