@@ -1,0 +1,6 @@
+// The words that the server and the page both use for players.
+
+// A member has an account. A guest doesn't, so the organizer acts for them.
+pub type Player = member(id: Text) | guest(name: Text)
+
+pub const max_entrants = 128
