@@ -13,7 +13,11 @@ test "each route keeps users apart" with scenarios {
   access_test.run(play, set_up_users, [
     :shared("/_calls/account/join"),
     :shared("/_calls/reset/*"),
+    :shared("/_calls/account/members"),
     :shared("/_calls/tournaments/list"),
+    :shared("/_calls/tournaments/overview"),
+    :shared_input("/_calls/entries/enter", "id"),  // A member may enter anyone's tournament.
+    :shared_input("/_calls/entries/withdraw", "id"),
   ])
 }
 

@@ -1,11 +1,14 @@
 // Players in order of rank. A rank is a place in this list, counting from 1, so two players can't
 // share one.
 import calls
+import server/store
 import ../share/players { Player, max_entrants }
 
 pub type Ranking { pub readonly players: List<Player> = [] }
   claim @players.size <= max_entrants
   claim are_different(@players)
+
+pub Ranking is store.Row
 
 pub fn are_different(players: [Player]) -> Bool {
   every i, first in players {

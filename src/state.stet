@@ -4,6 +4,7 @@ import server/members
 import server/saved_state
 import server/store
 import ./roles { Role }
+import ./rules
 import ./tournament { Tournament }
 
 // A form shows the message that follows each `where`.
@@ -48,13 +49,23 @@ pub State is saved_state.Stored {
       only_own_name or tx.role >= Role.staff.rank(),
     )
 
-    by_organizer = tournaments.all_changes(before.tournaments, (_, was, now) => {
-      previous = was else return now?.organizer_id == tx.user_id
-      previous.organizer_id == tx.user_id or now?.details == previous.details
+    organizer_edits = tournaments.all_changes(before.tournaments, (_, was, now) => {
+      rules.only_organizer_edits(was, now, tx.user_id)
     })
 
-    kept_by_organizer =
-      tx.keeps_rule("only its organizer creates, edits or deletes a tournament", by_organizer)
-    proved require kept_by_organizer
+    kept_edits = tx.keeps_rule("only the organizer creates, edits or deletes", organizer_edits)
+    proved require kept_edits
+
+    organizer_ranks =
+      all_edits(before, after, (was, now) => rules.only_organizer_ranks(was, now, tx.user_id))
+    kept_ranks = tx.keeps_rule("only the organizer ranks the entrants", organizer_ranks)
+    proved require kept_ranks
   }
+}
+
+// Tests each tournament that was there before a change, and has been edited by it.
+inline fn all_edits(before: State, after: State, rule: fn(Tournament, Tournament) -> Bool) -> Bool {
+  after.tournaments.all_changes(before.tournaments, (_, was, now) => {
+    rule(was else return true, now else return true)
+  })
 }

@@ -1,10 +1,19 @@
 // These tests break each rule in `State.rules` on purpose. The mutations never do, so nothing else
 // would notice if a rule were weakened or removed.
-import ./tournament { Details }
+import ../share/overview { Details }
+import ../share/players { Player }
+import ./ranking { Ranking }
 
 const anns_cup = Tournament {
   organizer_id: "ann",
   details: Details { title: "Cup", description: "" },
+  entrants: members("bo cy di ed"),
+}
+
+fn members(ids: Str) -> Ranking {
+  var ranking = Ranking()
+  for id in ids.split(' ') { ranking.add(Player.member(id)) }
+  ranking
 }
 
 // Returns whether the rules let `user_id` make this edit, starting from a State in which Ann
@@ -31,4 +40,16 @@ test "only its organizer creates, edits or deletes a tournament" {
   expect is_allowed(user_id, current => current.tournaments.put("new", anns_cup)) == is_organizer
   expect is_allowed(user_id, current => current.tournaments.put("cup", renamed)) == is_organizer
   expect is_allowed(user_id, current => current.tournaments.remove("cup")) == is_organizer
+}
+
+fn may_set_entrants(user_id: Str, ids: Str) -> Bool {
+  changed = Tournament { ..anns_cup, entrants: members(ids) }
+  is_allowed(user_id, current => current.tournaments.put("cup", changed))
+}
+
+test "only the organizer ranks the entrants" {
+  expect may_set_entrants("ann", "flo ed cy bo")
+  expect may_set_entrants("flo", "bo cy di ed flo") and may_set_entrants("cy", "bo di ed")
+  expect not may_set_entrants("flo", each("flo bo cy di ed", "bo cy di ed gus"))
+  expect not may_set_entrants("cy", each("cy bo di ed", "bo cy di"))
 }

@@ -1,11 +1,11 @@
 // Creating tournaments, and looking at them.
 import server/backend { Tx, User }
+import ../share/overview { Details, Overview }
 import ./access
 import ./account
+import ./showing
 import ./state { State }
 import ./tournament { Tournament }
-
-pub type Details = tournament.Details
 
 pub data Summary { key id: Text, title: Text, organizer: Text }
 
@@ -15,6 +15,10 @@ export query list(user: User, db: State) -> List<Summary> {
     title: saved.details.title,
     organizer: account.name_of(db, saved.organizer_id),
   })
+}
+
+export query overview(user: User, db: State, id: Text) -> Overview {
+  showing.overview(db, user, id, access.for_reader(db, user, id))
 }
 
 // Whoever creates a tournament is its organizer. Returns its id.
