@@ -15,6 +15,7 @@ pub data Overview {
   id: Text,
   details: Details,
   organizer: Text,
+  my_id: Text,
   is_organizer: Bool,
   entrants: List<Seat>,
 }

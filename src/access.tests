@@ -1,13 +1,16 @@
 import server/access_test { Customer }
 import server/scenarios { anonymous }
 import server/two_worlds
+import ../share/overview { Details }
 import ./account { joined, signed_in }
+import ./club { Cup }
 import ./main { play }
 import ./people { invited }
+import ./tournaments
+import ./entries
 
 // This fails if a user can see or change what's another's, or use what's only for staff. It finds
-// each export by itself, so keep it when you replace the example. If the app is meant to share
-// something, list that here.
+// each export by itself. What the app is meant to share is listed here.
 test "each route keeps users apart" with scenarios {
   set_time_limit(5m)
   access_test.run(play, set_up_users, [
@@ -18,6 +21,7 @@ test "each route keeps users apart" with scenarios {
     :shared("/_calls/tournaments/overview"),
     :shared_input("/_calls/entries/enter", "id"),  // A member may enter anyone's tournament.
     :shared_input("/_calls/entries/withdraw", "id"),
+    :shared_input("/_calls/entries/enter", "member_ids"),  // An organizer may enter any member.
   ])
 }
 
@@ -50,6 +54,7 @@ fn set_up_users(name: Str) -> Customer {
   expect signed_out.post("/_calls/sign_out", "").status() == 204
   ((clerk, _), (leaver, leaver_id)) =
     (invited("clerk-{name}", :staff), invited("left-{name}", :staff))
+  organize(user, name)
   Customer {
     people: [user],
     staff: [copy admin, copy clerk],  // They may see every user's data.
@@ -57,4 +62,14 @@ fn set_up_users(name: Str) -> Customer {
     refused: [(signed_out, "/_calls/account/my_name"), (clerk, only_for_admins)],
     leavers: [(leaver, admin.new_call(Server.people.set_disabled(leaver_id, true)))],
   }
+}
+
+// Shows the test a request that works for each route that it can't guess one for.
+fn organize(user: scenarios.TestClient, name: Str) {
+  id = user.send(Server.tournaments.create(Details { title: "{name}'s cup", description: "" }))
+  cup = Cup { id, organizer: user }
+  user.send(Server.entries.enter(id, [cup.member_id(name)]))
+  cup.add_guests("{name}-b {name}-c {name}-d")
+  user.send(Server.entries.move(id, cup.player(name), none))
+  user.send(Server.entries.move(id, cup.player(name), cup.player("{name}-b")))
 }

@@ -1,3 +1,4 @@
+import test_tabs { css }
 import server/scenarios
 import ./account { joined }
 import ./club { Cup }
@@ -45,5 +46,49 @@ test "an entrant has to be a real member, or a guest with a name of their own" {
       and e.message == "That person isn't a member."
     expect cup.organizer.send(Server.entries.add_guest(cup.id, " ZOË ")) fails e
       and e.message == "Someone with that name has already entered."
+  })
+}
+
+test "the organizer fills the ranking, and sees who would have the byes" with test_tabs {
+  play(() => {
+    (cup, _) = (Cup(), joined("Ann"))
+    tab = cup.open_as(cup.organizer)
+    expect tab.is_visible("Nobody has entered yet.")
+    tab.type("Club members", "an")
+    tab.click("Ann")
+    tab.click("Add members")
+    for name in ["Bo", "Cy", "Di", "Ed", "Flo"] {
+      tab.type("Guest's name", name)
+      tab.click("Add guest")
+    }
+
+    expect tab.is_visible("6 entrants will play 3 rounds, with 2 byes in the first.")
+    expect tab.texts(css(".entrant .badge"))
+      == ["Bye", "Bye", "Chooses", "Gets who's left", "Underdog", "Underdog"]
+    tab.click("Remove Bo")
+    tab.click("Remove Ed")
+    expect tab.texts(css(".entrant .player")) == ["#1 Ann", "#2 Cy", "#3 Di", "#4 Flo"]
+    expect tab.is_visible("4 entrants will play 2 rounds, with no byes.")
+  })
+}
+
+test "a move shows at once for the organizer, and then on a member's screen" with test_tabs {
+  play(() => {
+    cup = Cup()
+    cup.add_guests("Bo Cy")
+    ann = cup.open_as(joined("Ann"))
+    ann.click("Enter this tournament")
+    expect ann.is_visible("You're in, ranked #3") and not ann.is_visible("Add guest")
+
+    desk = cup.open_as(cup.organizer)
+    desk.set_network(:late_request(3s))
+    desk.click("Move Ann")
+    for key in ["up", "up", "enter"] { desk.press(key) }
+    expect desk.texts(css(".entrant .player")) == ["#1 Ann", "#2 Bo", "#3 Cy"]
+    desk.set_network(:ok)
+    scenarios.wait(5s)
+    expect ann.is_visible("You're in, ranked #1")
+    ann.click("Withdraw")
+    expect ann.texts(css(".entrant .player")) == ["#1 Bo", "#2 Cy"]
   })
 }

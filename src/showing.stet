@@ -20,6 +20,7 @@ pub fn overview(db: State, user: User, id: Str, saved: Tournament) -> Overview {
     id,
     details: saved.details,
     organizer: account.name_of(db, saved.organizer_id),
+    my_id: user.id,
     is_organizer: access.is_organizer(user.id, saved),
     entrants: seats(db, user, saved.entrants),
   }

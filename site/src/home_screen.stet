@@ -1,5 +1,6 @@
 // The first screen lists the club's tournaments.
 import icons { Icon }
+import router
 import widgets/dialog
 import ../../src/tournaments { Summary }
 import ./layout { Field, MemberLayout }
@@ -29,7 +30,7 @@ view HomeScreen() at "/" in MemberLayout {
 
 view TournamentTile(summary: Summary) {
   <li class="card tournament">
-    <h3>{summary.title}</h3>
+    <h3><a href="/tournaments/{summary.id}">{summary.title}</a></h3>
     <p class="muted">"Organized by {summary.organizer}"</p>
   </li>
 }
@@ -39,8 +40,8 @@ view NewTournament(on.close) {
     <h2>"Create a tournament"</h2>
     <form
       on.submit={
-        _ = await Server.tournaments.create(form)
-        on.close()
+        id = await Server.tournaments.create(form)
+        router.push("/tournaments/{id}")
       }
     >
       <Field label="Name" name="title" placeholder="Spring Cup" required autofocus/>

@@ -1,0 +1,61 @@
+// The organizer's two ways to add entrants.
+import text_search
+import widgets/combobox { Option }
+import ../../share/overview { Overview }
+import ../../src/account
+import ../../src/entries
+
+const most_suggestions = 50
+
+pub view AddMembersForm(overview: Overview) {
+  var search = ""
+  var chosen: List<Option> = []
+  live members = Server.account.members()
+  live options = @members.map(everyone => suggestions(everyone, overview, @search))
+
+  <form
+    on.submit={
+      await Server.entries.enter(overview.id, @chosen.map(option => option.value))
+      @chosen = []
+    }
+  >
+    <div>
+      <label for="members">"Club members"</label>
+      <combobox.MultiSelect
+        id="members"
+        placeholder="Search by name"
+        chosen={@chosen}
+        options={@options}
+        on.search={@search = value}
+        on.change={@chosen = value}
+      />
+    </div>
+    <button disabled={@chosen.is_empty()}>"Add members"</button>
+  </form>
+}
+
+// The members who match the search and haven't entered yet.
+fn suggestions(members: [account.Member], overview: Overview, search: Str) -> List<Option> {
+  var found = members.filter(member => {
+    text_search.contains(member.name, search)
+      and not overview.entrants.any(seat => seat.player == :member(member.id))
+  })
+
+  found.truncate(most_suggestions)
+  found.map(member => Option { value: member.id, label: member.name })
+}
+
+pub view AddGuestForm(id: Text) {
+  <form
+    on.submit={
+      await Server.entries.add_guest(id, form)
+      form.reset()
+    }
+  >
+    <div>
+      <label>"Guest's name" <input name="name" required autocomplete="off"/></label>
+      <small class="muted">"A guest has no account, so you choose and report for them."</small>
+    </div>
+    <button>"Add guest"</button>
+  </form>
+}
