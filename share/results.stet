@@ -1,0 +1,10 @@
+// The words that the server and the page both use for a match.
+
+// The favorite is the better-ranked of a match's two players, and is the one who chose.
+pub type Side = favorite | underdog
+
+// What a player says as they choose. It may be empty.
+pub type Remark = Text where it.char_count() <= 100, "Keep it to 100 characters."
+
+// Clubs score in all sorts of ways, so this is only shown. It may be empty.
+pub type Score = Text where it.char_count() <= 40, "Keep the score to 40 characters."
