@@ -8,3 +8,6 @@ pub type Remark = Text where it.char_count() <= 100, "Keep it to 100 characters.
 
 // Clubs score in all sorts of ways, so this is only shown. It may be empty.
 pub type Score = Text where it.char_count() <= 40, "Keep the score to 40 characters."
+
+// Which round a match is in, and where in that round. Both count from 0.
+pub data Place { round: Int, index: Int }
