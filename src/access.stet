@@ -35,3 +35,25 @@ pub fn for_organizer(db: State, tx: Tx, id: Str) -> Tournament {
 pub fn for_entry_of(db: State, tx: Tx, id: Str, player: Player) -> Tournament {
   if player == :member(tx.user_id) { find(db, id) } else { for_organizer(db, tx, id) }
 }
+
+pub fn may_choose_for(user_id: Str, tournament: Tournament, chooser: Player) -> Bool {
+  chooser == :member(user_id) or is_organizer(user_id, tournament)
+}
+
+// A remark is shown as the chooser's own words, and a member can speak for themselves.
+pub fn may_quote(user_id: Str, chooser: Player) -> Bool {
+  chooser == :member(user_id) or chooser is :guest(_)
+}
+
+pub fn for_chooser(db: State, tx: Tx, id: Str, chooser: Player, remark: Str) -> Tournament {
+  tournament = find(db, id)
+  if not may_choose_for(tx.user_id, tournament, chooser) {
+    fail calls.forbidden("It isn't your turn to choose.")
+  }
+
+  if not remark.is_empty() and not may_quote(tx.user_id, chooser) {
+    fail calls.forbidden("You can choose for them, but only they can add a remark.")
+  }
+
+  tournament
+}

@@ -21,7 +21,7 @@ test "each route keeps users apart" with scenarios {
     :shared("/_calls/tournaments/overview"),
     :shared_input("/_calls/entries/enter", "id"),  // A member may enter anyone's tournament.
     :shared_input("/_calls/entries/withdraw", "id"),
-    :shared_input("/_calls/entries/enter", "member_ids"),  // An organizer may enter any member.
+    :shared_input("/_calls/entries/add_members", "member_ids"),  // An organizer may add anyone.
   ])
 }
 
@@ -66,10 +66,19 @@ fn set_up_users(name: Str) -> Customer {
 
 // Shows the test a request that works for each route that it can't guess one for.
 fn organize(user: scenarios.TestClient, name: Str) {
+  open = new_cup(user, name)
+  user.send(Server.entries.move(open.id, open.player(name), none))
+  user.send(Server.entries.move(open.id, open.player(name), open.player("{name}-b")))
+
+  started = new_cup(user, name)
+  started.start()
+  started.choose("{name}-d")
+}
+
+fn new_cup(user: scenarios.TestClient, name: Str) -> Cup {
   id = user.send(Server.tournaments.create(Details { title: "{name}'s cup", description: "" }))
   cup = Cup { id, organizer: user }
-  user.send(Server.entries.enter(id, [cup.member_id(name)]))
+  user.send(Server.entries.add_members(id, [cup.member_id(name)]))
   cup.add_guests("{name}-b {name}-c {name}-d")
-  user.send(Server.entries.move(id, cup.player(name), none))
-  user.send(Server.entries.move(id, cup.player(name), cup.player("{name}-b")))
+  cup
 }

@@ -11,6 +11,10 @@ pub type UserName = state.UserName
 
 pub fn name_of(db: State, user_id: Str) -> Text { db.names.get(user_id) else "" }
 
+pub fn check_is_member(db: State, user_id: Str) {
+  if not db.names.has(user_id) { fail calls.not_found("That person isn't a member.") }
+}
+
 export query my_name(user: User, db: State) -> Text { name_of(db, user.id) }
 
 pub data Member { key id: Text, name: Text }

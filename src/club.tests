@@ -1,9 +1,11 @@
 // A club and its tournament, for scenes to play in.
+import calls { ExportCall, Seen }
 import test_tabs { BrowserTab }
 import server/scenarios { TestClient }
 import ../share/overview { Details, Overview }
 import ../share/players { Player }
 import ./account { joined }
+import ./choosing
 import ./entries
 import ./tournaments
 
@@ -19,7 +21,7 @@ pub fn Cup.new() -> Cup {
 // Has someone join the club and enter themselves.
 pub fn Cup.enter(self, name: Str) -> TestClient {
   member = joined(name)
-  member.send(Server.entries.enter(@id, [@member_id(name)]))
+  member.send(Server.entries.enter(@id))
   member
 }
 
@@ -41,3 +43,26 @@ pub fn Cup.player(self, name: Str) -> Player {
 }
 
 pub fn Cup.open_as(self, member: TestClient) -> BrowserTab { member.open_tab("/tournaments/{@id}") }
+
+pub fn Cup.start_call(self) -> ExportCall<()> {
+  Server.choosing.start(@id, Seen.of(@overview().entrants.map(seat => seat.player)))
+}
+
+pub fn Cup.start(self) { @organizer.send(@start_call()) }
+
+// The call that gives `name` to the player whose turn it is now.
+pub fn Cup.choice_of(self, name: Str, remark: Str = "") -> ExportCall<()> {
+  turn = @overview().turn else panic("it's nobody's turn")
+  Server.choosing.choose(@id, Seen.of(turn), @player(name), remark)
+}
+
+// The organizer makes the next choices.
+pub fn Cup.choose(self, names: Str) {
+  for name in names.split(' ') { @organizer.send(@choice_of(name)) }
+}
+
+// The current round's matches.
+pub fn Cup.pairs(self) -> List<Text> {
+  matches = @overview().rounds.last()?.matches else return []
+  matches.map(it => "{it.favorite.name} v {it.underdog.name}")
+}

@@ -15,7 +15,7 @@ test "members enter and withdraw themselves, and the organizer ranks them" {
     cup = Cup()
     (ann, _) = (cup.enter("Ann"), cup.enter("Bo"))
     cup.add_guests("Cy")
-    ann.send(Server.entries.enter(cup.id, [cup.member_id("Ann")]))
+    ann.send(Server.entries.enter(cup.id))
     cup.organizer.send(Server.entries.move(cup.id, cup.player("Cy"), cup.player("Ann")))
     expect entrants(cup) == ["1 Cy", "2 Ann", "3 Bo"]
     ann.send(Server.entries.withdraw(cup.id, cup.player("Ann")))
@@ -29,7 +29,7 @@ test "a member can't rank anyone, or enter or remove someone else" {
     (_, bo, _) = (cup.enter("Ann"), cup.enter("Bo"), joined("Cy"))
     for call in [
       Server.entries.move(cup.id, cup.player("Bo"), cup.player("Ann")),
-      Server.entries.enter(cup.id, [cup.member_id("Cy")]),
+      Server.entries.add_members(cup.id, [cup.member_id("Cy")]),
       Server.entries.add_guest(cup.id, "Di"),
       Server.entries.withdraw(cup.id, cup.player("Ann")),
     ] {
@@ -42,7 +42,7 @@ test "an entrant has to be a real member, or a guest with a name of their own" {
   play(() => {
     cup = Cup()
     _ = cup.enter("Zoë")
-    expect cup.organizer.send(Server.entries.enter(cup.id, ["nobody"])) fails e
+    expect cup.organizer.send(Server.entries.add_members(cup.id, ["nobody"])) fails e
       and e.message == "That person isn't a member."
     expect cup.organizer.send(Server.entries.add_guest(cup.id, " ZOË ")) fails e
       and e.message == "Someone with that name has already entered."

@@ -3,6 +3,7 @@ import server/backend
 import server/http
 import ./account
 import ./account_mail
+import ./choosing
 import ./entries
 import ./people
 import ./reset
@@ -20,6 +21,7 @@ pub fn config() -> http.Config {
 pub fn add(edit router: backend.Router) {
   account.add_routes(edit router)
   tournaments.add_routes(edit router)
+  choosing.add_routes(edit router)
   entries.add_routes(edit router)
   people.add_routes(edit router)
   reset.add_routes(edit router)

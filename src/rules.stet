@@ -1,20 +1,59 @@
 // Who may make each change to a tournament. `State.rules` holds every mutation to these. Each one
 // compares the tournament as it `was` with how it is `now`, and none uses access.stet, so a slip
 // there can't hide here too.
-import ../share/players { Player }
+import ../share/halves
+import ../share/players { Player, max_entrants }
+import ../share/results { Place }
+import ./round { Choice, Match }
 import ./tournament { Tournament }
 
 // A tournament is none before it's created, and after it's deleted.
 pub fn only_organizer_edits(was: Tournament?, now: Tournament?, user_id: Str) -> Bool {
   previous = was else return now?.organizer_id == user_id
-  previous.organizer_id == user_id or now?.details == previous.details
+  if previous.organizer_id == user_id { return true }
+  current = now else return false
+  current.details == previous.details and current.has_started() == previous.has_started()
 }
 
-// Anyone else can only add themselves at the bottom, or leave.
+// Anyone else can only add themselves at the bottom, or leave. After the start, not even the
+// organizer can change the entrants.
 pub fn only_organizer_ranks(was: Tournament, now: Tournament, user_id: Str) -> Bool {
-  user = Player.member(user_id)
+  (before, after, user) = (was.entrants().players, now.entrants().players, Player.member(user_id))
+  if was.has_started() or now.has_started() { return after == before }
   was.organizer_id == user_id
-    or now.entrants.players == was.entrants.players
-    or now.entrants.players == was.entrants.players + [user]
-    or now.entrants.players == was.entrants.players.filter(player => player != user)
+    or after == before
+    or after == before + [user]
+    or after == before.filter(player => player != user)
+}
+
+pub fn only_chooser_chooses(was: Tournament, now: Tournament, user_id: Str) -> Bool {
+  was.organizer_id == user_id
+    or all_places(
+      place => choice_at(now, place) == choice_at(was, place) or is_turn_of(was, place, user_id)
+    )
+}
+
+fn is_turn_of(tournament: Tournament, place: Place, user_id: Str) -> Bool {
+  :started(bracket) = tournament.stage else return false
+  next_match = Place { round: bracket.current_index(), index: bracket.current().matches.size }
+  place == next_match and bracket.chooser() == Player.member(user_id)
+}
+
+// The rank that was chosen, and how.
+fn choice_at(tournament: Tournament, place: Place) -> (Int, Choice)? {
+  pairing = try match_at(tournament, place)
+  (pairing.underdog, try pairing.choice)
+}
+
+fn match_at(tournament: Tournament, place: Place) -> Match? {
+  if tournament.stage is :started(bracket) { bracket.match_at(place) } else { none }
+}
+
+const max_rounds = halves.round_sizes(max_entrants).size
+
+// Tests every place that the largest tournament has a match in.
+inline fn all_places(rule: fn(Place) -> Bool) -> Bool {
+  every round in 0..max_rounds {
+    every index in 0..max_entrants / 2 { rule(Place { round, index }) }
+  }
 }

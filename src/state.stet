@@ -53,13 +53,20 @@ pub State is saved_state.Stored {
       rules.only_organizer_edits(was, now, tx.user_id)
     })
 
-    kept_edits = tx.keeps_rule("only the organizer creates, edits or deletes", organizer_edits)
+    kept_edits =
+      tx.keeps_rule("only the organizer creates, starts, edits or deletes", organizer_edits)
     proved require kept_edits
 
     organizer_ranks =
       all_edits(before, after, (was, now) => rules.only_organizer_ranks(was, now, tx.user_id))
     kept_ranks = tx.keeps_rule("only the organizer ranks the entrants", organizer_ranks)
     proved require kept_ranks
+
+    chosen_in_turn =
+      all_edits(before, after, (was, now) => rules.only_chooser_chooses(was, now, tx.user_id))
+    kept_turns =
+      tx.keeps_rule("only the player whose turn it is, or the organizer, chooses", chosen_in_turn)
+    proved require kept_turns
   }
 }
 

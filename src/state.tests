@@ -2,12 +2,14 @@
 // would notice if a rule were weakened or removed.
 import ../share/overview { Details }
 import ../share/players { Player }
+import ./bracket { Bracket }
 import ./ranking { Ranking }
+import ./round { plain_choice }
 
 const anns_cup = Tournament {
   organizer_id: "ann",
   details: Details { title: "Cup", description: "" },
-  entrants: members("bo cy di ed"),
+  stage: :entering(members("bo cy di ed")),
 }
 
 fn members(ids: Str) -> Ranking {
@@ -33,17 +35,19 @@ test "only staff can set someone else's name" {
   expect is_allowed("bo", Role.staff.rank(), current => current.names.put("ann", "Ann"))
 }
 
-test "only its organizer creates, edits or deletes a tournament" {
+test "only its organizer creates, starts, edits or deletes a tournament" {
   user_id = each("ann", "bo")
   renamed = Tournament { ..anns_cup, details: Details { title: "Plate", description: "" } }
   is_organizer = user_id == "ann"
   expect is_allowed(user_id, current => current.tournaments.put("new", anns_cup)) == is_organizer
   expect is_allowed(user_id, current => current.tournaments.put("cup", renamed)) == is_organizer
   expect is_allowed(user_id, current => current.tournaments.remove("cup")) == is_organizer
+  started = Tournament { ..anns_cup, stage: :started(Bracket(anns_cup.entrants())) }
+  expect is_allowed(user_id, current => current.tournaments.put("cup", started)) == is_organizer
 }
 
 fn may_set_entrants(user_id: Str, ids: Str) -> Bool {
-  changed = Tournament { ..anns_cup, entrants: members(ids) }
+  changed = Tournament { ..anns_cup, stage: :entering(members(ids)) }
   is_allowed(user_id, current => current.tournaments.put("cup", changed))
 }
 
@@ -52,4 +56,35 @@ test "only the organizer ranks the entrants" {
   expect may_set_entrants("flo", "bo cy di ed flo") and may_set_entrants("cy", "bo di ed")
   expect not may_set_entrants("flo", each("flo bo cy di ed", "bo cy di ed gus"))
   expect not may_set_entrants("cy", each("cy bo di ed", "bo cy di"))
+}
+
+// Returns whether the rules let `user_id` make this edit to a bracket that Ann organizes.
+fn may_play(user_id: Str, bracket: Bracket, make_edit: fn(edit Bracket)) -> Bool {
+  was = Tournament { ..anns_cup, stage: :started(bracket) }
+  var before = State {}, edited = copy bracket
+  before.tournaments.insert("cup", was)
+  make_edit(edit edited)
+  var after = copy before, tx = saved_state.fake_tx(user_id, Moment.epoch())
+  after.tournaments.put("cup", Tournament { ..was, stage: :started(edited) })
+  saved_state.run_rules(before, after, edit tx)
+  tx.broken_rule is none
+}
+
+test "only the player whose turn it is, or the organizer, chooses" {
+  (user_id, fresh) = (each("ann", "bo", "cy", "ed", "mal"), Bracket(members("bo cy di ed")))
+  expect may_play(user_id, fresh, bracket => bracket.choose(:member("ed"), plain_choice))
+    == (user_id is "ann" | "bo")
+}
+
+test "a player can't take the next player's turn along with their own" {
+  expect not may_play("a", Bracket(members("a b c d e f g h")), bracket => {
+    bracket.choose(:member("e"), plain_choice)
+    bracket.choose(:member("f"), plain_choice)
+  })
+}
+
+test "not even the organizer changes the entrants after the start" {
+  expect not may_play("ann", Bracket(members("bo cy")), bracket => {
+    bracket = Bracket(members("cy bo"))
+  })
 }

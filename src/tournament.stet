@@ -1,5 +1,35 @@
 // A tournament, as it's saved.
-import ../share/overview { Details }
+import calls
+import ../share/overview { Details, Turn }
+import ./bracket { Bracket }
 import ./ranking { Ranking }
 
-pub data Tournament { organizer_id: Text, details: Details, entrants: Ranking = Ranking() }
+pub type Stage = entering(Ranking) | started(Bracket)
+
+pub data Tournament { organizer_id: Text, details: Details, stage: Stage = :entering(Ranking()) }
+
+pub fn Tournament.has_started(self) -> Bool { @stage is :started(_) }
+
+// Everyone who entered, as the organizer ranked them.
+pub fn Tournament.entrants(self) -> read Ranking {
+  match @stage {
+    :entering(ranking) => ranking
+    :started(bracket) => bracket.rounds[0].ranking
+  }
+}
+
+// The same, to be changed, which is refused after the start.
+pub fn Tournament.open_ranking(self) -> Ranking {
+  :entering(ranking) = @stage else fail calls.invalid("This tournament has already started.")
+  ranking
+}
+
+pub fn Tournament.bracket(self) -> Bracket {
+  :started(bracket) = @stage else fail calls.invalid("This tournament hasn't started.")
+  bracket
+}
+
+pub fn Tournament.turn(self) -> Turn? {
+  :started(bracket) = @stage else return none
+  Turn { round: bracket.current_index(), chooser: try bracket.chooser() }
+}

@@ -113,7 +113,7 @@ view OwnEntry(overview: Overview) {
       <p class="muted">"You'll start at the bottom, until you've been ranked."</p>
       <button
         class.primary={not overview.is_organizer}
-        on.click={await Server.entries.enter(overview.id, [overview.my_id])}
+        on.click={await Server.entries.enter(overview.id)}
       >
         "Enter this tournament"
       </button>

@@ -15,7 +15,7 @@ pub view AddMembersForm(overview: Overview) {
 
   <form
     on.submit={
-      await Server.entries.enter(overview.id, @chosen.map(option => option.value))
+      await Server.entries.add_members(overview.id, @chosen.map(option => option.value))
       @chosen = []
     }
   >
