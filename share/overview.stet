@@ -1,6 +1,6 @@
 // A tournament as the page is given it, with names filled in and the user's permissions worked out.
 import ./players { Player }
-import ./results { Place }
+import ./results { Place, Side }
 
 pub type Title = Text
   where not it.is_blank() and it.char_count() <= 80, "Enter a name of up to 80 characters."
@@ -10,18 +10,48 @@ pub type Description = Text where it.char_count() <= 500, "Keep this to 500 char
 pub data Details { title: Title, description: Description }
 
 // A player, and the rank that they hold at some point in the tournament.
-pub data Seat { player: Player, name: Text, rank: Int, is_me: Bool }
+pub data Seat { player: Player, name: Text, rank: Int }
 
 pub data Turn { round: Int, chooser: Player }
 
-// `chosen_by_proxy` names the organizer if they chose on a member's behalf.
-pub data MatchView {
-  key place: Place,
+pub type Status = unplayed | reported | disputed | confirmed
+
+// All that a decision about a match depends on. The page sends this back with the decision.
+pub data Fixture {
+  place: Place,
   favorite: Seat,
   underdog: Seat,
+  status: Status,
+  reported_winner: Side?,
+  score: Text,
+}
+
+pub fn Fixture.seat(self, side: Side) -> read Seat {
+  if side is :favorite { @favorite } else { @underdog }
+}
+
+// Nobody has won until the result is confirmed.
+pub fn Fixture.winner(self) -> Seat? {
+  if @status is :confirmed { @seat(try @reported_winner) } else { none }
+}
+
+pub fn Fixture.has(self, player: Player) -> Bool {
+  @favorite.player == player or @underdog.player == player
+}
+
+// What someone is to a match.
+pub type Part = spectator | player | referee
+
+// `chosen_by_proxy` names the organizer if they chose on a member's behalf. `may_answer` is whether
+// the user may confirm or dispute the report.
+pub data MatchView {
+  fixture: Fixture,
   was_chosen: Bool,
   chosen_by_proxy: Text?,
   remark: Text,
+  reporter: Text,
+  my_part: Part,
+  may_answer: Bool,
 }
 
 // `seats` has everyone in the round by rank, beginning with those who have `byes`.
@@ -34,18 +64,21 @@ pub data RoundView {
 }
 
 pub fn RoundView.match_of(self, player: Player) -> read MatchView? {
-  @matches.first_where(it => it.favorite.player == player or it.underdog.player == player)
+  @matches.first_where(it => it.fixture.has(player))
 }
 
-// `rounds` is empty until the tournament starts.
+// `rounds` is empty until the tournament starts. The `champion` has the rank that they entered
+// with.
 pub data Overview {
   id: Text,
   details: Details,
   organizer: Text,
+  me: Player,
   is_organizer: Bool,
   entrants: List<Seat>,
   rounds: List<RoundView>,
   turn: Turn?,
   may_choose: Bool,
   may_remark: Bool,
+  champion: Seat?,
 }

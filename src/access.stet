@@ -2,7 +2,10 @@
 // test the user themselves.
 import calls
 import server/backend { Tx, User }
+import ../share/overview { Part }
 import ../share/players { Player }
+import ../share/results { Place }
+import ./round { Report }
 import ./state { State }
 import ./tournament { Tournament }
 
@@ -56,4 +59,54 @@ pub fn for_chooser(db: State, tx: Tx, id: Str, chooser: Player, remark: Str) -> 
   }
 
   tournament
+}
+
+// The organizer is just a player in their own match, unless it's against a guest, who couldn't
+// confirm it.
+pub fn part_in(user_id: Str, tournament: Tournament, place: Place) -> Part {
+  pairing = tournament.match_at(place) else return :spectator
+  round = tournament.rounds()[place.round]
+  (favorite, underdog) = (round.player(pairing, :favorite), round.player(pairing, :underdog))
+  part_for(
+    organizes: is_organizer(user_id, tournament),
+    plays: favorite == :member(user_id) or underdog == :member(user_id),
+    has_guest: favorite is :guest(_) or underdog is :guest(_),
+  )
+}
+
+table part_for(organizes: Bool, plays: Bool, has_guest: Bool) -> Part {
+  true  | false | _    => :referee
+  true  | true  | true => :referee
+  _     | true  | _    => :player
+  false | false | _    => :spectator
+}
+
+const not_your_match = "Only this match's players or the organizer can do that."
+
+pub fn for_match(db: State, tx: Tx, id: Str, place: Place) -> Tournament {
+  tournament = find(db, id)
+  if tournament.match_at(place) is none {
+    fail calls.not_found("That match is no longer in the draw.")
+  }
+
+  if part_in(tx.user_id, tournament, place) is :spectator { fail calls.forbidden(not_your_match) }
+  tournament
+}
+
+// Returns why the user may not confirm or dispute this match's report, or none if they may.
+pub fn answer_refusal(user_id: Str, tournament: Tournament, place: Place) -> Str? {
+  match (part_in(user_id, tournament, place), tournament.match_at(place)?.outcome else :unplayed) {
+    (:spectator, _) => not_your_match
+    (_, :unplayed) => "No result has been reported."
+    (_, :confirmed(_)) => "That result has already been confirmed."
+    (:player, outcome) if outcome.report()?.reported_by == user_id =>
+      "You reported this result, so it's for your opponent to answer."
+    else => none
+  }
+}
+
+pub fn report_to_answer(tx: Tx, tournament: Tournament, place: Place) -> Report {
+  if answer_refusal(tx.user_id, tournament, place) is some(reason) { fail calls.forbidden(reason) }
+  pairing = tournament.match_at(place) else panic("a missing match is refused")
+  pairing.outcome.report() else panic("a match with no report is refused")
 }

@@ -1,5 +1,5 @@
 import server/access_test { Customer }
-import server/scenarios { anonymous }
+import server/scenarios { TestClient, anonymous }
 import server/two_worlds
 import ../share/overview { Details }
 import ./account { joined, signed_in }
@@ -54,9 +54,10 @@ fn set_up_users(name: Str) -> Customer {
   expect signed_out.post("/_calls/sign_out", "").status() == 204
   ((clerk, _), (leaver, leaver_id)) =
     (invited("clerk-{name}", :staff), invited("left-{name}", :staff))
-  organize(user, name)
+  rival = joined("rival-{name}")
+  organize(user, rival, name)
   Customer {
-    people: [user],
+    people: [user, rival],
     staff: [copy admin, copy clerk],  // They may see every user's data.
     staff_only: ["/_calls/people/*"],
     refused: [(signed_out, "/_calls/account/my_name"), (clerk, only_for_admins)],
@@ -65,20 +66,25 @@ fn set_up_users(name: Str) -> Customer {
 }
 
 // Shows the test a request that works for each route that it can't guess one for.
-fn organize(user: scenarios.TestClient, name: Str) {
+fn organize(user: TestClient, rival: TestClient, name: Str) {
   open = new_cup(user, name)
   user.send(Server.entries.move(open.id, open.player(name), none))
   user.send(Server.entries.move(open.id, open.player(name), open.player("{name}-b")))
 
-  started = new_cup(user, name)
-  started.start()
-  started.choose("{name}-d")
+  for is_disputed in [false, true] {
+    started = new_cup(user, name)
+    rival.send(Server.entries.enter(started.id))
+    started.start()
+    started.choose("rival-{name}")
+    started.record(0, :favorite)
+    rival.send(if is_disputed { started.dispute(0) } else { started.confirm(0) })
+  }
 }
 
-fn new_cup(user: scenarios.TestClient, name: Str) -> Cup {
+fn new_cup(user: TestClient, name: Str) -> Cup {
   id = user.send(Server.tournaments.create(Details { title: "{name}'s cup", description: "" }))
   cup = Cup { id, organizer: user }
   user.send(Server.entries.add_members(id, [cup.member_id(name)]))
-  cup.add_guests("{name}-b {name}-c {name}-d")
+  cup.add_guests("{name}-b {name}-c")
   cup
 }

@@ -2,11 +2,13 @@
 import calls { ExportCall, Seen }
 import test_tabs { BrowserTab }
 import server/scenarios { TestClient }
-import ../share/overview { Details, Overview }
+import ../share/overview { Details, Fixture, Overview }
 import ../share/players { Player }
+import ../share/results { Side }
 import ./account { joined }
 import ./choosing
 import ./entries
+import ./reporting
 import ./tournaments
 
 pub data Cup { id: Text, organizer: TestClient }
@@ -64,5 +66,27 @@ pub fn Cup.choose(self, names: Str) {
 // The current round's matches.
 pub fn Cup.pairs(self) -> List<Text> {
   matches = @overview().rounds.last()?.matches else return []
-  matches.map(it => "{it.favorite.name} v {it.underdog.name}")
+  matches.map(it => "{it.fixture.favorite.name} v {it.fixture.underdog.name}")
+}
+
+// From here on, `index` picks one of the current round's matches.
+pub fn Cup.fixture(self, index: Int) -> Fixture {
+  rounds = @overview().rounds
+  rounds[rounds.size - 1].matches[index].fixture
+}
+
+pub fn Cup.report(self, index: Int, winner: Side, score: Str = "") -> ExportCall<()> {
+  Server.reporting.report(@id, Seen.of(@fixture(index)), winner, score)
+}
+
+pub fn Cup.confirm(self, index: Int) -> ExportCall<()> {
+  Server.reporting.confirm(@id, Seen.of(@fixture(index)))
+}
+
+pub fn Cup.dispute(self, index: Int) -> ExportCall<()> {
+  Server.reporting.dispute(@id, Seen.of(@fixture(index)))
+}
+
+pub fn Cup.record(self, index: Int, winner: Side, score: Str = "") {
+  @organizer.send(@report(index, winner, score))
 }

@@ -12,6 +12,13 @@ pub data Report { winner: Side, score: Score, reported_by: Text }
 
 pub type Outcome = unplayed | reported(Report) | disputed(Report) | confirmed(Report)
 
+pub fn Outcome.report(self) -> Report? {
+  match self {
+    :unplayed => none
+    :reported(report) | :disputed(report) | :confirmed(report) => report
+  }
+}
+
 // `favorite` and `underdog` are ranks. The last two players in a round are paired with no `choice`.
 pub data Match { favorite: Int, underdog: Int, choice: Choice?, outcome: Outcome = :unplayed }
 

@@ -6,6 +6,7 @@ import ./account_mail
 import ./choosing
 import ./entries
 import ./people
+import ./reporting
 import ./reset
 import ./state { database }
 import ./tournaments
@@ -24,6 +25,7 @@ pub fn add(edit router: backend.Router) {
   choosing.add_routes(edit router)
   entries.add_routes(edit router)
   people.add_routes(edit router)
+  reporting.add_routes(edit router)
   reset.add_routes(edit router)
   backend.add_sign_out(edit router, database)
   router.background(() => account_mail.send_codes(database))

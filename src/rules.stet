@@ -4,7 +4,7 @@
 import ../share/halves
 import ../share/players { Player, max_entrants }
 import ../share/results { Place }
-import ./round { Choice, Match }
+import ./round { Choice, Outcome }
 import ./tournament { Tournament }
 
 // A tournament is none before it's created, and after it's deleted.
@@ -41,12 +41,49 @@ fn is_turn_of(tournament: Tournament, place: Place, user_id: Str) -> Bool {
 
 // The rank that was chosen, and how.
 fn choice_at(tournament: Tournament, place: Place) -> (Int, Choice)? {
-  pairing = try match_at(tournament, place)
+  pairing = try tournament.match_at(place)
   (pairing.underdog, try pairing.choice)
 }
 
-fn match_at(tournament: Tournament, place: Place) -> Match? {
-  if tournament.stage is :started(bracket) { bracket.match_at(place) } else { none }
+pub fn only_players_report(was: Tournament, now: Tournament, user_id: Str) -> Bool {
+  was.organizer_id == user_id or all_places(place => {
+    before = outcome_at(was, place)
+    outcome_at(now, place) == before
+      or (before is not :confirmed(_) and opponent_of(was, place, user_id) is not none)
+  })
+}
+
+// Between two members, a player can only put their own name to a new report, and can only confirm
+// one that someone else made. That goes for an organizer who plays, too.
+pub fn nobody_confirms_alone(was: Tournament, now: Tournament, user_id: Str) -> Bool {
+  all_places(place => {
+    (before, after) = (outcome_at(was, place), outcome_at(now, place))
+    after == before
+      or opponent_of(was, place, user_id) is not some(:member(_))
+      or is_fair_step(before, after, user_id)
+  })
+}
+
+fn is_fair_step(before: Outcome, after: Outcome, user_id: Str) -> Bool {
+  match after {
+    :unplayed => true
+    :reported(report) => report.reported_by == user_id
+    :disputed(report) | :confirmed(report) =>
+      before.report() == report and report.reported_by != user_id
+  }
+}
+
+fn outcome_at(tournament: Tournament, place: Place) -> Outcome {
+  tournament.match_at(place)?.outcome else :unplayed
+}
+
+// This is none unless the user plays in that match.
+fn opponent_of(tournament: Tournament, place: Place, user_id: Str) -> Player? {
+  pairing = try tournament.match_at(place)
+  ranking = tournament.rounds()[place.round].ranking
+  (favorite, underdog) = (ranking.holder(pairing.favorite), ranking.holder(pairing.underdog))
+  if favorite == :member(user_id) { return underdog }
+  if underdog == :member(user_id) { favorite } else { none }
 }
 
 const max_rounds = halves.round_sizes(max_entrants).size

@@ -1,13 +1,12 @@
 // Turns a saved tournament into what one member is shown.
-import server/backend { User }
 import ../share/halves
-import ../share/overview { MatchView, Overview, RoundView, Seat }
+import ../share/overview { Fixture, MatchView, Overview, RoundView, Seat, Status }
 import ../share/players { Player }
 import ../share/results { Place }
 import ./access
 import ./account
 import ./ranking { Ranking }
-import ./round { Match, Round }
+import ./round { Match, Outcome, Round }
 import ./state { State }
 import ./tournament { Tournament }
 
@@ -18,68 +17,86 @@ pub fn name_of(db: State, player: Player) -> Text {
   }
 }
 
-pub fn overview(db: State, user: User, id: Str, saved: Tournament) -> Overview {
+pub fn overview(db: State, user_id: Str, id: Str, saved: Tournament) -> Overview {
   turn = saved.turn()
   Overview {
     id,
     details: saved.details,
     organizer: account.name_of(db, saved.organizer_id),
-    is_organizer: access.is_organizer(user.id, saved),
-    entrants: seats(db, user, saved.entrants()),
-    rounds: rounds(db, user, saved),
+    me: :member(user_id),
+    is_organizer: access.is_organizer(user_id, saved),
+    entrants: seats(db, saved.entrants()),
+    rounds: List.filled_by(saved.rounds().size, index => round_view(db, user_id, saved, index)),
     turn,
-    may_choose: turn is some(now) and access.may_choose_for(user.id, saved, now.chooser),
-    may_remark: turn is some(now) and access.may_quote(user.id, now.chooser),
+    may_choose: turn is some(now) and access.may_choose_for(user_id, saved, now.chooser),
+    may_remark: turn is some(now) and access.may_quote(user_id, now.chooser),
+    champion: champion(db, saved),
   }
 }
 
-fn seats(db: State, user: User, ranking: Ranking) -> List<Seat> {
-  List.filled_by(ranking.size(), index => {
-    player = ranking.players[index]
-    Seat { player, name: name_of(db, player), rank: index + 1, is_me: player == :member(user.id) }
-  })
+fn seat(db: State, ranking: Ranking, rank: Int) -> Seat {
+  player = ranking.holder(rank)
+  Seat { player, name: name_of(db, player), rank }
 }
 
-fn rounds(db: State, user: User, saved: Tournament) -> List<RoundView> {
-  :started(bracket) = saved.stage else return []
-  List.filled_by(
-    bracket.rounds.size,
-    number => round_view(db, user, bracket.rounds[number], number),
-  )
+fn seats(db: State, ranking: Ranking) -> List<Seat> {
+  List.filled_by(ranking.size(), index => seat(db, ranking, index + 1))
 }
 
-fn round_view(db: State, user: User, round: Round, number: Int) -> RoundView {
-  in_round = seats(db, user, round.ranking)
-  matches = List.filled_by(round.matches.size, index => {
-    match_view(db, in_round, round.matches[index], Place { round: number, index })
-  })
+fn champion(db: State, saved: Tournament) -> Seat? {
+  :started(bracket) = saved.stage else return none
+  seat(db, saved.entrants(), try saved.entrants().rank_of(try bracket.champion()))
+}
 
+fn round_view(db: State, user_id: Str, saved: Tournament, round_index: Int) -> RoundView {
+  round = saved.rounds()[round_index]
   RoundView {
     name: halves.round_name(round.ranking.size()),
-    seats: in_round,
+    seats: seats(db, round.ranking),
     byes: round.bye_count(),
     top_half: round.top_half(),
-    matches,
+    matches: List.filled_by(round.matches.size, index => {
+      match_view(db, user_id, saved, Place { round: round_index, index })
+    }),
   }
 }
 
-fn match_view(db: State, in_round: [Seat], pairing: Match, place: Place) -> MatchView {
-  favorite = in_round[pairing.favorite - 1]
+fn match_view(db: State, user_id: Str, saved: Tournament, place: Place) -> MatchView {
+  round = saved.rounds()[place.round]
+  pairing = round.matches[place.index]
   MatchView {
-    place,
-    favorite,
-    underdog: in_round[pairing.underdog - 1],
+    fixture: fixture(db, round, place),
     was_chosen: pairing.choice is not none,
-    chosen_by_proxy: proxy(db, pairing, favorite.player),
+    chosen_by_proxy: proxy(db, pairing, round.player(pairing, :favorite)),
     remark: (pairing.choice?.remark else "").trim(),
+    reporter: account.name_of(db, pairing.outcome.report()?.reported_by else ""),
+    my_part: access.part_in(user_id, saved, place),
+    may_answer: access.answer_refusal(user_id, saved, place) is none,
   }
+}
+
+pub fn fixture(db: State, round: Round, place: Place) -> Fixture {
+  pairing = round.matches[place.index]
+  report = pairing.outcome.report()
+  Fixture {
+    place,
+    favorite: seat(db, round.ranking, pairing.favorite),
+    underdog: seat(db, round.ranking, pairing.underdog),
+    status: status(pairing.outcome),
+    reported_winner: report?.winner,
+    score: (report?.score else "").trim(),
+  }
+}
+
+table status(outcome: Outcome) -> Status {
+  :unplayed     => :unplayed
+  :reported(_)  => :reported
+  :disputed(_)  => :disputed
+  :confirmed(_) => :confirmed
 }
 
 fn proxy(db: State, pairing: Match, favorite: Player) -> Text? {
   choice = try pairing.choice
-  if favorite is :member(id) and id != choice.made_by {
-    account.name_of(db, choice.made_by)
-  } else {
-    none
-  }
+  :member(id) = favorite else return none
+  if id == choice.made_by { none } else { account.name_of(db, choice.made_by) }
 }

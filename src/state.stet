@@ -67,6 +67,17 @@ pub State is saved_state.Stored {
     kept_turns =
       tx.keeps_rule("only the player whose turn it is, or the organizer, chooses", chosen_in_turn)
     proved require kept_turns
+
+    players_report =
+      all_edits(before, after, (was, now) => rules.only_players_report(was, now, tx.user_id))
+    kept_reports =
+      tx.keeps_rule("only its players or the organizer change a result", players_report)
+    proved require kept_reports
+
+    takes_two =
+      all_edits(before, after, (was, now) => rules.nobody_confirms_alone(was, now, tx.user_id))
+    kept_takes_two = tx.keeps_rule("nobody confirms their own report", takes_two)
+    proved require kept_takes_two
   }
 }
 

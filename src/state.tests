@@ -2,9 +2,10 @@
 // would notice if a rule were weakened or removed.
 import ../share/overview { Details }
 import ../share/players { Player }
+import ../share/results { Place }
 import ./bracket { Bracket }
 import ./ranking { Ranking }
-import ./round { plain_choice }
+import ./round { Outcome, Report, plain_choice }
 
 const anns_cup = Tournament {
   organizer_id: "ann",
@@ -87,4 +88,33 @@ test "not even the organizer changes the entrants after the start" {
   expect not may_play("ann", Bracket(members("bo cy")), bracket => {
     bracket = Bracket(members("cy bo"))
   })
+}
+
+fn report_by(reported_by: Str) -> Report { Report { winner: :favorite, score: "", reported_by } }
+
+// The two players meet in a final.
+fn may_change_result(user_id: Str, players: Str, from: Outcome, to: Outcome) -> Bool {
+  final = Place { round: 0, index: 0 }
+  var before = Bracket(members(players)), after = Bracket(members(players))
+  before.set_outcome(final, from)
+  after.set_outcome(final, to)
+  may_play(user_id, before, bracket => { bracket = copy after })
+}
+
+test "only its players or the organizer change a result" {
+  user_id = each("ann", "bo", "cy", "mal")
+  expect may_change_result(user_id, "bo cy", :unplayed, :reported(report_by(user_id)))
+    == (user_id != "mal")
+  expect may_change_result(user_id, "bo cy", :confirmed(report_by("bo")), :unplayed)
+    == (user_id == "ann")
+}
+
+test "nobody confirms their own report, or one that they've forged or altered" {
+  user_id = each("ann", "bo")
+  (players, own, theirs) = ("{user_id} cy", report_by(user_id), report_by("cy"))
+  altered = Report { ..theirs, winner: :underdog }
+  expect may_change_result(user_id, players, :reported(theirs), :confirmed(theirs))
+  expect not may_change_result(user_id, players, :reported(own), :confirmed(own))
+  expect not may_change_result(user_id, players, :unplayed, :reported(theirs))
+  expect not may_change_result(user_id, players, :reported(theirs), :confirmed(altered))
 }

@@ -1,8 +1,10 @@
 // A tournament, as it's saved.
 import calls
 import ../share/overview { Details, Turn }
+import ../share/results { Place }
 import ./bracket { Bracket }
 import ./ranking { Ranking }
+import ./round { Match, Round }
 
 pub type Stage = entering(Ranking) | started(Bracket)
 
@@ -32,4 +34,12 @@ pub fn Tournament.bracket(self) -> Bracket {
 pub fn Tournament.turn(self) -> Turn? {
   :started(bracket) = @stage else return none
   Turn { round: bracket.current_index(), chooser: try bracket.chooser() }
+}
+
+pub fn Tournament.rounds(self) -> [Round] {
+  if @stage is :started(bracket) { bracket.rounds } else { [] }
+}
+
+pub fn Tournament.match_at(self, place: Place) -> Match? {
+  if @stage is :started(bracket) { bracket.match_at(place) } else { none }
 }

@@ -18,7 +18,7 @@ export query list(user: User, db: State) -> List<Summary> {
 }
 
 export query overview(user: User, db: State, id: Text) -> Overview {
-  showing.overview(db, user, id, access.for_reader(db, user, id))
+  showing.overview(db, user.id, id, access.for_reader(db, user, id))
 }
 
 // Whoever creates a tournament is its organizer. Returns its id.

@@ -20,7 +20,7 @@ pub view EntriesPanel(overview: Overview) {
       } else {
         <ol class="list">
           for seat in overview.entrants key seat.player {
-            <li><Entrant seat={seat} entrants={overview.entrants.size}/></li>
+            <li><Entrant seat={seat} overview={overview}/></li>
           }
         </ol>
       }
@@ -68,7 +68,7 @@ view RankingEditor(overview: Overview) {
     on.move={Server.entries.move(overview.id, value.id, value.before)}
   >
     view row(seat) {
-      <Entrant seat={seat} entrants={overview.entrants.size}/>
+      <Entrant seat={seat} overview={overview}/>
       <button
         class="ghost icon small"
         aria-label="Remove {seat.name}"
@@ -82,12 +82,12 @@ view RankingEditor(overview: Overview) {
 }
 
 // The badge says what this rank would do in the first round.
-view Entrant(seat: Seat, entrants: Int) {
+view Entrant(seat: Seat, overview: Overview) {
   <div class="entrant">
-    <PlayerName seat={seat}/>
+    <PlayerName seat={seat} me={overview.me}/>
     if seat.player is :guest(_) { " " <small class="muted">"guest"</small> }
     " "
-    size = FieldSize.of(entrants) else return
+    size = FieldSize.of(overview.entrants.size) else return
     if seat.rank <= halves.bye_count(size) {
       <span class="badge success">"Bye"</span>
     } else if seat.rank < halves.top_half(size) {
@@ -101,7 +101,7 @@ view Entrant(seat: Seat, entrants: Int) {
 }
 
 view OwnEntry(overview: Overview) {
-  live own_seat = overview.entrants.first_where(seat => seat.is_me)
+  live own_seat = overview.entrants.first_where(seat => seat.player == overview.me)
 
   <div class="card stack">
     if @own_seat is some(seat) {

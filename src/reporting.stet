@@ -1,0 +1,54 @@
+// Reporting results, and confirming or disputing them. Each call names the match as the person saw
+// it, so nobody confirms a report that was changed under them.
+import calls { Seen }
+import server/backend { Tx }
+import ../share/overview { Fixture }
+import ../share/results { Place, Score, Side }
+import ./access
+import ./round { Outcome, Report }
+import ./showing
+import ./state { State }
+import ./tournament { Tournament }
+
+// A referee's word needs no confirming.
+export mutation report(
+  edit db: State,
+  edit tx: Tx,
+  id: Text,
+  seen: Seen<Fixture>,
+  winner: Side,
+  score: Score,
+) {
+  tournament = as_seen(db, tx, id, seen)
+  made = Report { winner, score, reported_by: tx.user_id }
+  is_referee = access.part_in(tx.user_id, tournament, seen.value.place) is :referee
+  outcome: Outcome = if is_referee { :confirmed(made) } else { :reported(made) }
+  save(edit db, id, tournament, seen.value.place, outcome)
+}
+
+export mutation confirm(edit db: State, edit tx: Tx, id: Text, seen: Seen<Fixture>) {
+  tournament = as_seen(db, tx, id, seen)
+  made = access.report_to_answer(tx, tournament, seen.value.place)
+  save(edit db, id, tournament, seen.value.place, :confirmed(made))
+}
+
+export mutation dispute(edit db: State, edit tx: Tx, id: Text, seen: Seen<Fixture>) {
+  tournament = as_seen(db, tx, id, seen)
+  made = access.report_to_answer(tx, tournament, seen.value.place)
+  save(edit db, id, tournament, seen.value.place, :disputed(made))
+}
+
+// Returns the tournament, if the user has a say in the match and has seen it as it is now.
+fn as_seen(db: State, tx: Tx, id: Str, seen: Seen<Fixture>) -> Tournament {
+  place = seen.value.place
+  tournament = access.for_match(db, tx, id, place)
+  current = showing.fixture(db, tournament.rounds()[place.round], place)
+  seen.check_unchanged(current, "That match has just changed. Take another look.")
+  tournament
+}
+
+fn save(edit db: State, id: Str, tournament: Tournament, place: Place, outcome: Outcome) {
+  var bracket = tournament.bracket()
+  bracket.set_outcome(place, outcome)
+  db.tournaments.put(id, Tournament { ..tournament, stage: :started(bracket) })
+}

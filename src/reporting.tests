@@ -1,0 +1,112 @@
+import tasks
+import server/scenarios { TestClient }
+import ./account { joined, signed_in }
+import ./club { Cup }
+import ./entries
+import ./main { play }
+
+with scenarios
+
+// Ann plays Di in match 0, and two guests play in match 1.
+pub fn semifinals() -> (Cup, TestClient, TestClient) {
+  cup = Cup()
+  ann = cup.enter("Ann")
+  cup.add_guests("Bo Cy")
+  di = cup.enter("Di")
+  cup.start()
+  cup.choose("Di")
+  (cup, ann, di)
+}
+
+test "the next round opens only when the last result is confirmed" {
+  play(() => {
+    (cup, ann, di) = semifinals()
+    cup.record(1, :favorite)
+    di.send(cup.report(0, :underdog))
+    expect di.send(cup.confirm(0)) fails e and e.message.starts_with("You reported this result")
+    expect cup.overview().rounds.size == 1 and cup.overview().turn is none
+    ann.send(cup.confirm(0))
+    expect cup.pairs() == ["Di v Bo"]
+  })
+}
+
+test "only its players and the organizer have a say in a match" {
+  play(() => {
+    (cup, ann, _) = semifinals()
+    expect ann.send(cup.report(1, :favorite)) fails e and e.kind is :forbidden
+    ann.send(cup.report(0, :favorite))
+    for stranger in [joined("Mal"), signed_in("admin")] {
+      for call in [cup.report(0, :underdog), cup.confirm(0), cup.dispute(0)] {
+        expect stranger.send(call) fails e and e.message.starts_with("Only this match's players")
+      }
+    }
+
+    cup.organizer.send(cup.confirm(0))
+    expect ann.send(cup.report(0, :underdog)) fails e
+      and e.message.contains("already been confirmed")
+    expect cup.organizer.send(cup.dispute(0)) fails e
+      and e.message.contains("already been confirmed")
+  })
+}
+
+test "there has to be a match, and a report, to confirm" {
+  play(() => {
+    (cup, ann, _) = semifinals()
+    expect ann.send(cup.confirm(0)) fails e and e.message == "No result has been reported."
+    for place in [Place { round: 0, index: -1 }, Place { round: 9, index: 0 }] {
+      made_up = Seen.of(Fixture { ..cup.fixture(0), place })
+      expect ann.send(Server.reporting.confirm(cup.id, made_up)) fails e and e.kind is :not_found
+    }
+  })
+}
+
+test "a disputed result waits for a new report or for the organizer" {
+  play(() => {
+    (cup, ann, di) = semifinals()
+    ann.send(cup.report(0, :favorite))
+    di.send(cup.dispute(0))
+    expect cup.fixture(0).status is :disputed
+    expect ann.send(cup.confirm(0)) fails e and e.kind is :forbidden
+    cup.record(0, :underdog)
+    expect cup.fixture(0).winner()?.name == "Di"
+  })
+}
+
+test "a report that's switched as it's being confirmed is never the one that counts" {
+  play(() => {
+    (cup, ann, di) = semifinals()
+    di.send(cup.report(0, :favorite))
+    attempts = [(ann, cup.confirm(0)), (di, cup.report(0, :underdog))]
+    replies =
+      simulate(only: [], () => tasks.map_index(2, i => attempts[i].0.post_call(attempts[i].1)))
+    expect replies.count(reply => reply.status() == 200) == 1
+    expect cup.fixture(0).winner()?.name != "Di"
+  })
+}
+
+test "an organizer who plays needs a member's confirmation, but not a guest's" {
+  play(() => {
+    cup = Cup()
+    _ = cup.enter("Ann")
+    cup.organizer.send(Server.entries.enter(cup.id))
+    cup.add_guests("Cy")
+    cup.start()
+    cup.record(0, :favorite)
+    expect cup.pairs() == ["Ann v Olga"]
+    cup.record(0, :underdog)
+    expect cup.fixture(0).status is :reported
+    expect cup.organizer.send(cup.confirm(0)) fails e and e.kind is :forbidden
+  })
+}
+
+test "a confirmation opens one round, even if the server crashes or its disk fails" {
+  play(() => {
+    (cup, ann, di) = semifinals()
+    cup.record(1, :underdog)
+    di.send(cup.report(0, :underdog))
+    (same_call, confirming) = (ann.with_header("idempotency-key", "k1"), cup.confirm(0))
+    _ = simulate(() => same_call.post_call(confirming))
+    same_call.send(confirming)
+    expect cup.overview().rounds.size == 2 and cup.pairs() == ["Di v Cy"]
+  })
+}
