@@ -39,6 +39,10 @@ pub fn Fixture.has(self, player: Player) -> Bool {
   @favorite.player == player or @underdog.player == player
 }
 
+pub fn Fixture.opponent_of(self, player: Player) -> read Seat {
+  if @favorite.player == player { @underdog } else { @favorite }
+}
+
 // What someone is to a match.
 pub type Part = spectator | player | referee
 
@@ -65,6 +69,11 @@ pub data RoundView {
 
 pub fn RoundView.match_of(self, player: Player) -> read MatchView? {
   @matches.first_where(it => it.fixture.has(player))
+}
+
+// Those in the bottom half who haven't been chosen yet.
+pub fn RoundView.available(self) -> List<Seat> {
+  @seats[@top_half..].filter(seat => @match_of(seat.player) is none)
 }
 
 // `rounds` is empty until the tournament starts. The `champion` has the rank that they entered

@@ -2,7 +2,32 @@
 
 @palette { color: #4f3cc9; gray: warm }
 
-:root { --font-heading: "Iowan Old Style", "Palatino Linotype", Georgia, "Liberation Serif", serif }
+:root {
+  --font-size: 15px;
+  --font-heading: "Iowan Old Style", "Palatino Linotype", Georgia, "Liberation Serif", serif;
+  --gold: #f5c451;
+  --regret: light-dark(#b4232f, #ff9d9d);
+  --regret-tint: light-dark(#fdeceb, #3d1d20);
+  --upset: light-dark(#8f5400, #f5c451);
+  --upset-tint: light-dark(#fdf3d9, #382c12);
+}
+
+/* The dark panel for whatever everyone is watching. */
+.spotlight {
+  --muted-foreground: #cfc8f5;
+  --primary-text: var(--gold);
+  --rank-background: var(--gold);
+  --rank-color: #231a5c;
+  display: grid;
+  gap: 1.125rem;
+  padding: clamp(1.125rem, 3vw, 2rem);
+  border-radius: calc(2 * var(--radius));
+  background: radial-gradient(90% 160% at 100% 0%, #5843d6, transparent 70%), #231a5c;
+  color: white;
+}
+
+.spotlight :is(h1, h2) { font: 700 clamp(1.5rem, 3.5vw, 2.125rem) / 1.15 var(--font-heading) }
+.eyebrow { color: var(--primary-text); font-size: 0.75rem; font-weight: 700; letter-spacing: 0.08em; text-transform: uppercase }
 
 /* A grid of cards, with as many columns as fit. */
 .tiles {

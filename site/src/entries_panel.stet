@@ -1,9 +1,11 @@
 // A tournament that hasn't started: who has entered, and how they're ranked.
+import calls
 import icons { Icon }
 import extra/sortable { Sortable }
+import widgets/dialog
 import ../../share/halves { FieldSize }
 import ../../share/overview { Overview, Seat }
-import ../../src/account
+import ../../src/choosing
 import ../../src/entries
 import ./entry_forms { AddGuestForm, AddMembersForm }
 import ./parts { PlayerName }
@@ -26,6 +28,7 @@ pub view EntriesPanel(overview: Overview) {
       }
     </div>
     <aside class="stack">
+      if overview.is_organizer { <StartCard overview={overview}/> }
       <OwnEntry overview={overview}/>
       if overview.is_organizer {
         <div class="card stack">
@@ -118,5 +121,29 @@ view OwnEntry(overview: Overview) {
         "Enter this tournament"
       </button>
     }
+  </div>
+}
+
+view StartCard(overview: Overview) {
+  action start() {
+    skip if running
+
+    // This is taken before the question is asked, so the server refuses if someone enters
+    // meanwhile.
+    ranking = calls.Seen.of(overview.entrants.map(seat => seat.player))
+    if await dialog.confirm(
+      "Start with {overview.entrants.size} entrants?",
+      detail: "This closes the entries and fixes the ranking.",
+      accept: "Start",
+    ) {
+      await Server.choosing.start(overview.id, ranking)
+    }
+  }
+
+  <div class="card stack">
+    <h3>"Happy with the ranking?"</h3>
+    <button class="primary" disabled={overview.entrants.size < 2} on.click={start()}>
+      "Start the tournament"
+    </button>
   </div>
 }

@@ -1,5 +1,6 @@
 // One tournament.
 import ../../src/tournaments
+import ./choosing_panel { ChoosingPanel }
 import ./entries_panel { EntriesPanel }
 import ./layout { MemberLayout }
 
@@ -18,5 +19,8 @@ view TournamentScreen(id: Text) at "/tournaments/{id}" in MemberLayout {
       }
     </hgroup>
   </header>
-  <EntriesPanel overview={@overview}/>
+  if @overview.rounds.is_empty() { <EntriesPanel overview={@overview}/> }
+  if @overview.turn is some(turn) {
+    <ChoosingPanel key={turn} overview={@overview} turn={turn}/>
+  }
 }
