@@ -35,6 +35,10 @@ pub fn Fixture.winner(self) -> Seat? {
   if @status is :confirmed { @seat(try @reported_winner) } else { none }
 }
 
+pub fn Fixture.loser(self) -> Seat? { @opponent_of((try @winner()).player) }
+
+pub fn Fixture.is_upset(self) -> Bool { @winner() == @underdog }
+
 pub fn Fixture.has(self, player: Player) -> Bool {
   @favorite.player == player or @underdog.player == player
 }
@@ -58,6 +62,9 @@ pub data MatchView {
   may_answer: Bool,
 }
 
+// Only someone who had a choice can regret it.
+pub fn MatchView.is_regretted(self) -> Bool { @was_chosen and @fixture.is_upset() }
+
 // `seats` has everyone in the round by rank, beginning with those who have `byes`.
 pub data RoundView {
   name: Text,
@@ -76,6 +83,10 @@ pub fn RoundView.available(self) -> List<Seat> {
   @seats[@top_half..].filter(seat => @match_of(seat.player) is none)
 }
 
+pub fn RoundView.unconfirmed(self) -> List<MatchView> {
+  @matches.filter(it => it.fixture.status is not :confirmed)
+}
+
 // `rounds` is empty until the tournament starts. The `champion` has the rank that they entered
 // with.
 pub data Overview {
@@ -90,4 +101,8 @@ pub data Overview {
   may_choose: Bool,
   may_remark: Bool,
   champion: Seat?,
+}
+
+pub fn Overview.matches_of(self, player: Player) -> List<MatchView> {
+  @rounds.flat_map(round => round.matches.filter(it => it.fixture.has(player)))
 }

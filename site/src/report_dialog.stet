@@ -1,0 +1,47 @@
+// The form for saying who won.
+import calls { Seen }
+import widgets/dialog
+import ../../share/overview { Fixture, MatchView }
+import ../../share/results { Side }
+import ../../src/reporting
+import ./layout { Field }
+import ./wording
+
+pub view ReportDialog(id: Text, shown: MatchView, seen: Seen<Fixture>, on.close) {
+  <dialog.Dialog aria-label="The result" on.close={on.close()}>
+    <h2>{wording.pair(shown.fixture)}</h2>
+    <form
+      on.submit={
+        await Server.reporting.report(id, seen, form)
+        on.close()
+      }
+    >
+      <fieldset>
+        <legend>"Who won?"</legend>
+        for side in Side.all {
+          <label>
+            <input type="radio" name="winner" value={side.name} required/>
+            "{shown.fixture.seat(side).name} won"
+          </label>
+        }
+      </fieldset>
+      <Field
+        label="Score (optional)"
+        name="score"
+        placeholder="3–1, or walkover"
+        autocomplete="off"
+      />
+      <p class="muted">
+        if shown.my_part is :referee {
+          "As the organizer, you confirm this by saving it."
+        } else {
+          "This counts once it has been confirmed."
+        }
+      </p>
+      <footer>
+        <button type="button" on.click={on.close()}>"Cancel"</button>
+        <button class="primary">"Save the result"</button>
+      </footer>
+    </form>
+  </dialog.Dialog>
+}

@@ -1,0 +1,81 @@
+// Reporting and confirming, through the page.
+import test_tabs { BrowserTab, css }
+import server/scenarios { wait }
+import ./account { joined }
+import ./main { play }
+import ./reporting { semifinals }
+
+with scenarios
+
+fn press_own(tab: BrowserTab, label: Str) { tab.click(css(".own-match button", text: label)) }
+
+// Fills in the dialog, and gives the other tabs time to hear of it.
+fn save_result(tab: BrowserTab, winner: Str, score: Str) {
+  tab.click("{winner} won")
+  tab.type("Score (optional)", score)
+  tab.click("Save the result")
+  wait(3s)
+}
+
+test "one player reports, the other confirms, and the organizer records the rest" with test_tabs {
+  play(() => {
+    (cup, ann_client, di_client) = semifinals()
+    (ann, di, desk) = (cup.open_as(ann_client), cup.open_as(di_client), cup.open_as(cup.organizer))
+    press_own(di, "Report the result")
+    save_result(di, "Di", "3–2")
+    expect di.texts(css(".own-match button")) == ["Report again"]
+    expect ann.texts(css(".own-match .news")) == ["Di reports that Di won (3–2)."]
+    expect ann.is_visible("0 of 2 results confirmed") and ann.count(css(".lost")) == 0
+
+    press_own(ann, "Confirm")
+    expect ann.texts(css(".own-match .news")) == ["Di won (3–2) and took rank #1."]
+    expect ann.texts(css(".own-match .lost b")) == ["Ann"]
+    expect ann.is_visible("1 of 2 results confirmed") and ann.is_visible("Waiting for Bo v Cy.")
+
+    wait(3s)
+    desk.click("Record results")
+    desk.click("Record the result")
+    save_result(desk, "Bo", "")
+    expect desk.texts(css(".origin"))
+      == ["Di was left with Bo", "Olga chose Di for Ann", "Bo was left with Cy"]
+    expect desk.texts(css(".match .badge")) == ["To be played", "Regretted", "Confirmed"]
+    cup.record(0, :favorite)
+    wait(3s)
+    expect ann.texts(css(".champion h2")) == ["Di"]
+    expect ann.is_visible("Entered as #4, and beat Ann, then Bo.")
+  })
+}
+
+test "a player disputes a report, and makes their own" with test_tabs {
+  play(() => {
+    (cup, ann, di_client) = semifinals()
+    ann.send(cup.report(0, :favorite))
+    di = cup.open_as(di_client)
+    press_own(di, "Dispute")
+    expect di.texts(css(".own-match .news")) == ["Ann reported that Ann won, and that's disputed."]
+    press_own(di, "Report again")
+    save_result(di, "Di", "")
+    expect di.texts(css(".own-match .news")) == ["Di reports that Di won."]
+  })
+}
+
+test "Confirm is stopped if the report has changed on the screen" with test_tabs {
+  play(() => {
+    (cup, ann_client, di) = semifinals()
+    di.send(cup.report(0, :favorite))
+    ann = cup.open_as(ann_client)
+    di.send(cup.report(0, :underdog))
+    wait(3s)
+    press_own(ann, "Confirm")
+    expect ann.has_text(css("body"), "has changed since") and cup.fixture(0).status is :reported
+  })
+}
+
+test "a spectator sees the matches, and no buttons" with test_tabs {
+  play(() => {
+    (cup, ann, _) = semifinals()
+    ann.send(cup.report(0, :favorite))
+    tab = joined("Mal").open_tab("/tournaments/{cup.id}?show=matches")
+    expect tab.count(css(".match")) == 2 and tab.count(css(".match button")) == 0
+  })
+}
