@@ -6,10 +6,10 @@
   --font-size: 15px;
   --font-heading: "Iowan Old Style", "Palatino Linotype", Georgia, "Liberation Serif", serif;
   --gold: #f5c451;
+  --night: #231a5c;
   --regret: light-dark(#b4232f, #ff9d9d);
   --regret-tint: light-dark(#fdeceb, #3d1d20);
-  --upset: light-dark(#8f5400, #f5c451);
-  --upset-tint: light-dark(#fdf3d9, #382c12);
+  --upset-line: #dd9a12;
 }
 
 /* The dark panel for whatever everyone is watching. */
@@ -17,12 +17,12 @@
   --muted-foreground: #cfc8f5;
   --primary-text: var(--gold);
   --rank-background: var(--gold);
-  --rank-color: #231a5c;
+  --rank-color: var(--night);
   display: grid;
   gap: 1.125rem;
   padding: clamp(1.125rem, 3vw, 2rem);
   border-radius: calc(2 * var(--radius));
-  background: radial-gradient(90% 160% at 100% 0%, #5843d6, transparent 70%), #231a5c;
+  background: radial-gradient(90% 160% at 100% 0%, #5843d6, transparent 70%), var(--night);
   color: white;
 }
 

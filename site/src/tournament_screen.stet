@@ -1,11 +1,21 @@
 // One tournament.
+import widgets/tabs
 import ../../src/tournaments
+import ./diagram { Diagram }
 import ./entries_panel { EntriesPanel }
 import ./layout { MemberLayout }
 import ./match_list { MatchList }
 import ./spotlight { Spotlight }
 
-view TournamentScreen(id: Text) at "/tournaments/{id}" in MemberLayout {
+table Section | label: Str {
+  diagram     | "Diagram"
+  matches     | "Matches"
+}
+
+view TournamentScreen(
+  id: Text,
+  edit show: Section = :diagram,
+) at "/tournaments/{id}" in MemberLayout {
   live overview = await Server.tournaments.overview(id)
 
   details = @overview.details
@@ -23,6 +33,20 @@ view TournamentScreen(id: Text) at "/tournaments/{id}" in MemberLayout {
     <EntriesPanel overview={@overview}/>
   } else {
     <Spotlight overview={@overview}/>
-    <MatchList overview={@overview}/>
+    <tabs.Tabs
+      id="sections"
+      aria-label="Sections"
+      items={Section.all}
+      selected={@show}
+      on.select={@show = value}
+    >
+      view label(section) { {section.label} }
+    </tabs.Tabs>
+    <tabs.Panel id="sections" class="stack">
+      match @show {
+        :diagram => <Diagram overview={@overview}/>
+        :matches => <MatchList overview={@overview}/>
+      }
+    </tabs.Panel>
   }
 }

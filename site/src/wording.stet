@@ -24,3 +24,13 @@ pub fn news(shown: MatchView) -> Text? {
     :confirmed => "{win} and kept rank #{fixture.favorite.rank}."
   }
 }
+
+pub fn story(shown: MatchView) -> Text {
+  opening = if shown.remark.is_empty() {
+    "{origin(shown)}."
+  } else {
+    "{origin(shown)}: “{shown.remark}”"
+  }
+
+  if news(shown) is some(ending) { "{opening} {ending}" } else { opening }
+}

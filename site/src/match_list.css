@@ -1,0 +1,1 @@
+.round + .round { margin-top: 1.25rem }

@@ -1,0 +1,50 @@
+// The diagram, read back from the page.
+import test_tabs { css }
+import server/scenarios { wait }
+import ./club { Cup }
+import ./main { play }
+import ./reporting { semifinals }
+
+with scenarios
+
+test "the diagram grows round by round, with who chose whom and who regretted it" with test_tabs {
+  play(() => {
+    cup = Cup()
+    cup.add_guests("Ann Bo Cy Di Ed Flo")
+    cup.start()
+    tab = cup.open_as(cup.organizer)
+    expect tab.texts(css(".box .aside"))
+      == ["bye", "bye", "choosing", "waiting", "available", "available"]
+
+    // Both underdogs win, but only Cy had a choice to regret.
+    cup.choose("Flo")
+    cup.record(0, :underdog, score: "3–0")
+    cup.record(1, :underdog)
+    cup.choose("Ed")
+    wait(3s)
+    expect tab.texts(css(".box .name")).join(" ") == "Ann Bo Cy Flo Di Ed Ann Ed Bo Flo"
+    expect tab.texts(css(".box .seed")).join(" ") == "1 2 3 6 4 5 1 4 2 3"
+    expect tab.texts(css(".box .caption")) == ["regrets choosing", "meets", "chose", "meets"]
+    expect tab.attribute(css(".box.regret"), "aria-label")
+      == "Cy chose Flo. Flo won (3–0) and took rank #3."
+    expect tab.texts(css(".beaten .name")) == ["Cy", "Di"]
+    expect tab.count(css(".route")) == 4 and tab.count(css(".route.upset")) == 2
+    expect tab.texts(css(".current .heading")) == ["Semifinals"]
+
+    cup.record(0, :favorite)
+    cup.record(1, :underdog)
+    cup.record(0, :underdog)
+    wait(3s)
+    expect tab.texts(css(".crowned")) == ["Flo"]
+  })
+}
+
+test "a report isn't drawn as a result until it's confirmed" with test_tabs {
+  play(() => {
+    (cup, ann, di) = semifinals()
+    di.send(cup.report(0, :underdog))
+    tab = cup.open_as(ann)
+    expect tab.texts(css(".box .aside")) == ["reported", "to play"]
+    expect tab.count(css(".box.regret")) == 0 and tab.count(css(".beaten")) == 0
+  })
+}
