@@ -14,7 +14,7 @@
 - Only the player whose turn it is, or the organizer, can choose.
 - Only a match's two players, or the organizer, can report, dispute or confirm its result.
 - Nobody confirms their own report of their own match, except an organizer who played a guest.
-- Only the organizer can take back a choice or reopen a confirmed result.
+- Only the organizer can take back a choice, clear a result or reopen the entries.
 - Only the organizer or an admin can hand a tournament over.
 
 ### The tournament
@@ -25,6 +25,7 @@
 - Each winner keeps the better of the two ranks, and each loser is out.
 - Surviving players always hold different ranks.
 - The next round's choosing can't begin until every result is confirmed.
+- Correcting one match never loses a choice or a result in another. To go further back, the organizer undoes the later steps first.
 
 ## Other rules that a user would notice
 - A tournament has 2 to 128 entrants. A newcomer starts at the bottom of the ranking.

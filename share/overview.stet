@@ -60,6 +60,8 @@ pub data MatchView {
   reporter: Text,
   my_part: Part,
   may_answer: Bool,
+  may_take_back: Bool,
+  may_clear: Bool,
 }
 
 // Only someone who had a choice can regret it.

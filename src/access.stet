@@ -85,10 +85,7 @@ const not_your_match = "Only this match's players or the organizer can do that."
 
 pub fn for_match(db: State, tx: Tx, id: Str, place: Place) -> Tournament {
   tournament = find(db, id)
-  if tournament.match_at(place) is none {
-    fail calls.not_found("That match is no longer in the draw.")
-  }
-
+  tournament.check_has_match(place)
   if part_in(tx.user_id, tournament, place) is :spectator { fail calls.forbidden(not_your_match) }
   tournament
 }

@@ -1,3 +1,4 @@
+import calls { Seen }
 import server/access_test { Customer }
 import server/scenarios { TestClient, anonymous }
 import server/two_worlds
@@ -8,6 +9,7 @@ import ./main { play }
 import ./people { invited }
 import ./tournaments
 import ./entries
+import ./corrections
 
 // This fails if a user can see or change what's another's, or use what's only for staff. It finds
 // each export by itself. What the app is meant to share is listed here.
@@ -79,6 +81,15 @@ fn organize(user: TestClient, rival: TestClient, name: Str) {
     started.record(0, :favorite)
     rival.send(if is_disputed { started.dispute(0) } else { started.confirm(0) })
   }
+
+  undone = new_cup(user, name)
+  undone.add_guests("{name}-d")
+  undone.start()
+  undone.choose("{name}-d")
+  undone.record(0, :favorite)
+  user.send(Server.corrections.clear_result(undone.id, Seen.of(undone.fixture(0))))
+  user.send(Server.corrections.take_back_choice(undone.id, Seen.of(undone.fixture(0))))
+  user.send(Server.corrections.reopen_entries(undone.id))
 }
 
 fn new_cup(user: TestClient, name: Str) -> Cup {

@@ -63,3 +63,51 @@ pub fn Bracket.set_outcome(edit self, place: Place, outcome: Outcome) {
     @rounds.push(Round(@current().survivors()))
   }
 }
+
+// ## Corrections
+
+pub fn Bracket.is_untouched(self) -> Bool { @rounds.size == 1 and @current().is_untouched() }
+
+pub fn Bracket.can_take_back(self, place: Place) -> Bool {
+  place.round == @current_index() and @current().can_take_back(place.index)
+}
+
+pub fn Bracket.take_back_choice(edit self, place: Place) {
+  claim loses_nothing_else(old self, self, place)
+
+  if not @can_take_back(place) {
+    fail calls.invalid(
+      "Only the latest choice can be taken back, and only until it has led to a result."
+    )
+  }
+
+  @rounds[place.round].take_back(place.index)
+}
+
+// The next round opens by itself, so it doesn't stand in the way until someone has acted in it.
+pub fn Bracket.can_clear(self, place: Place) -> Bool {
+  @match_at(place) is not none
+    and (place.round == @current_index()
+      or (place.round == @current_index() - 1 and @current().is_untouched()))
+}
+
+pub fn Bracket.clear_result(edit self, place: Place) {
+  claim loses_nothing_else(old self, self, place)
+  claim if succeeds { @match_at(place)?.outcome == Outcome.unplayed }
+
+  if not @can_clear(place) {
+    fail calls.invalid("A later round has begun. Take back its results and choices first.")
+  }
+
+  @rounds.truncate(place.round + 1)
+  @rounds[place.round].set_outcome(place.index, :unplayed)
+}
+
+// Correcting one match never costs anyone a choice or a result in another.
+spec fn loses_nothing_else(before: Bracket, after: Bracket, corrected: Place) -> Bool {
+  every place: Place {
+    if place != corrected and before.match_at(place) is some(other) {
+      after.match_at(place) == other or (other.choice is none and other.outcome is :unplayed)
+    }
+  }
+}

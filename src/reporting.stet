@@ -40,11 +40,16 @@ export mutation dispute(edit db: State, edit tx: Tx, id: Text, seen: Seen<Fixtur
 
 // Returns the tournament, if the user has a say in the match and has seen it as it is now.
 fn as_seen(db: State, tx: Tx, id: Str, seen: Seen<Fixture>) -> Tournament {
+  tournament = access.for_match(db, tx, id, seen.value.place)
+  check_unchanged(db, tournament, seen)
+  tournament
+}
+
+pub fn check_unchanged(db: State, tournament: Tournament, seen: Seen<Fixture>) {
   place = seen.value.place
-  tournament = access.for_match(db, tx, id, place)
+  tournament.check_has_match(place)
   current = showing.fixture(db, tournament.rounds()[place.round], place)
   seen.check_unchanged(current, "That match has just changed. Take another look.")
-  tournament
 }
 
 fn save(edit db: State, id: Str, tournament: Tournament, place: Place, outcome: Outcome) {

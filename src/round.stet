@@ -109,6 +109,26 @@ pub fn Round.set_outcome(edit self, index: Int, outcome: Outcome) {
   @matches[index].outcome = outcome
 }
 
+// Whether nobody has chosen or reported anything.
+pub fn Round.is_untouched(self) -> Bool {
+  @matches.all(pairing => pairing.choice is none and pairing.outcome is :unplayed)
+}
+
+// Only the latest choice can be taken back. The last two players may have been paired because of
+// it, so their match has to be unplayed too.
+pub fn Round.can_take_back(self, index: Int) -> Bool {
+  0 <= index < @matches.size and every later in index..@matches.size {
+    @matches[later].outcome is :unplayed
+      and (@matches[later].choice is not none) == (later == index)
+  }
+}
+
+pub fn Round.take_back(edit self, index: Int) {
+  proved require @can_take_back(index)
+
+  @matches.truncate(index)
+}
+
 // Whether every match has been made, and every result is confirmed.
 pub fn Round.is_settled(self) -> Bool {
   @matches.size == halves.match_count(@ranking.size())

@@ -4,6 +4,7 @@ import server/http
 import ./account
 import ./account_mail
 import ./choosing
+import ./corrections
 import ./entries
 import ./people
 import ./reporting
@@ -23,6 +24,7 @@ pub fn add(edit router: backend.Router) {
   account.add_routes(edit router)
   tournaments.add_routes(edit router)
   choosing.add_routes(edit router)
+  corrections.add_routes(edit router)
   entries.add_routes(edit router)
   people.add_routes(edit router)
   reporting.add_routes(edit router)

@@ -47,9 +47,9 @@ fn choice_at(tournament: Tournament, place: Place) -> (Int, Choice)? {
 
 pub fn only_players_report(was: Tournament, now: Tournament, user_id: Str) -> Bool {
   was.organizer_id == user_id or all_places(place => {
-    before = outcome_at(was, place)
-    outcome_at(now, place) == before
-      or (before is not :confirmed(_) and opponent_of(was, place, user_id) is not none)
+    (before, after) = (outcome_at(was, place), outcome_at(now, place))
+    is_correction = before is :confirmed(_) or after is :unplayed
+    after == before or (not is_correction and opponent_of(was, place, user_id) is not none)
   })
 }
 

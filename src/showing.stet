@@ -62,7 +62,9 @@ fn round_view(db: State, user_id: Str, saved: Tournament, round_index: Int) -> R
 }
 
 fn match_view(db: State, user_id: Str, saved: Tournament, place: Place) -> MatchView {
-  round = saved.rounds()[place.round]
+  :started(bracket) = saved.stage else panic("there are no matches before the start")
+  is_organizer = access.is_organizer(user_id, saved)
+  round = bracket.rounds[place.round]
   pairing = round.matches[place.index]
   MatchView {
     fixture: fixture(db, round, place),
@@ -72,6 +74,8 @@ fn match_view(db: State, user_id: Str, saved: Tournament, place: Place) -> Match
     reporter: account.name_of(db, pairing.outcome.report()?.reported_by else ""),
     my_part: access.part_in(user_id, saved, place),
     may_answer: access.answer_refusal(user_id, saved, place) is none,
+    may_take_back: is_organizer and bracket.can_take_back(place),
+    may_clear: is_organizer and bracket.can_clear(place) and pairing.outcome is not :unplayed,
   }
 }
 

@@ -105,6 +105,14 @@ test "only its players or the organizer change a result" {
   user_id = each("ann", "bo", "cy", "mal")
   expect may_change_result(user_id, "bo cy", :unplayed, :reported(report_by(user_id)))
     == (user_id != "mal")
+  expect may_change_result(user_id, "bo cy", :reported(report_by("bo")), :unplayed)
+    == (user_id == "ann")
+  expect may_change_result(
+    user_id,
+    "bo cy",
+    :confirmed(report_by("bo")),
+    :disputed(report_by("bo")),
+  ) == (user_id == "ann")
   expect may_change_result(user_id, "bo cy", :confirmed(report_by("bo")), :unplayed)
     == (user_id == "ann")
 }

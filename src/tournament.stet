@@ -43,3 +43,7 @@ pub fn Tournament.rounds(self) -> [Round] {
 pub fn Tournament.match_at(self, place: Place) -> Match? {
   if @stage is :started(bracket) { bracket.match_at(place) } else { none }
 }
+
+pub fn Tournament.check_has_match(self, place: Place) {
+  if @match_at(place) is none { fail calls.not_found("That match is no longer in the draw.") }
+}

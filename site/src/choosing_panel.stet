@@ -84,7 +84,10 @@ view ChoiceDialog(overview: Overview, turn: Turn, chooser: Seat, opponent: Seat,
       if is_me { "Face {opponent.name}?" } else { "Have {chooser.name} face {opponent.name}?" }
     </h2>
     <form
-      on.submit={await Server.choosing.choose(overview.id, Seen.of(turn), opponent.player, form)}
+      on.submit={
+        // allow(unchecked-edit): this dialog closes as soon as the turn changes.
+        await Server.choosing.choose(overview.id, Seen.of(turn), opponent.player, form)
+      }
     >
       <p>"If {opponent.name} wins, they go from rank #{opponent.rank} to #{chooser.rank}."</p>
       <fieldset name="remark">

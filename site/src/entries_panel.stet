@@ -125,18 +125,17 @@ view OwnEntry(overview: Overview) {
 }
 
 view StartCard(overview: Overview) {
+  live decision = calls.deciding_on(overview.entrants.map(seat => seat.player))
+
   action start() {
     skip if running
 
-    // This is taken before the question is asked, so the server refuses if someone enters
-    // meanwhile.
-    ranking = calls.Seen.of(overview.entrants.map(seat => seat.player))
     if await dialog.confirm(
       "Start with {overview.entrants.size} entrants?",
       detail: "This closes the entries and fixes the ranking.",
       accept: "Start",
     ) {
-      await Server.choosing.start(overview.id, ranking)
+      await Server.choosing.start(overview.id, @decision.seen)
     }
   }
 

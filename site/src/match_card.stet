@@ -4,6 +4,7 @@ import icons { Icon }
 import ../../share/overview { Fixture, MatchView, Overview }
 import ../../share/results { Side }
 import ../../src/reporting
+import ./correction_buttons { CorrectionButtons }
 import ./parts { PlayerName }
 import ./report_dialog { ReportDialog }
 import ./wording
@@ -48,6 +49,7 @@ pub view MatchCard(overview: Overview, shown: MatchView) {
       } else if shown.my_part is not :spectator and @fixture.status is not :confirmed {
         <button class="small" on.click={@is_reporting = true}>{report_label(shown)}</button>
       }
+      <CorrectionButtons id={overview.id} shown={shown}/>
     </div>
     if @is_reporting {
       <ReportDialog

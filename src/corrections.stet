@@ -1,0 +1,34 @@
+// How the organizer undoes a mistake. Each of these goes back one step, and is refused if something
+// has been built on that step since.
+import calls { Seen }
+import server/backend { Tx }
+import ../share/overview { Fixture }
+import ./access
+import ./reporting
+import ./state { State }
+import ./tournament { Tournament }
+
+export mutation take_back_choice(edit db: State, edit tx: Tx, id: Text, seen: Seen<Fixture>) {
+  tournament = access.for_organizer(db, tx, id)
+  reporting.check_unchanged(db, tournament, seen)
+  var bracket = tournament.bracket()
+  bracket.take_back_choice(seen.value.place)
+  db.tournaments.put(id, Tournament { ..tournament, stage: :started(bracket) })
+}
+
+export mutation clear_result(edit db: State, edit tx: Tx, id: Text, seen: Seen<Fixture>) {
+  tournament = access.for_organizer(db, tx, id)
+  reporting.check_unchanged(db, tournament, seen)
+  var bracket = tournament.bracket()
+  bracket.clear_result(seen.value.place)
+  db.tournaments.put(id, Tournament { ..tournament, stage: :started(bracket) })
+}
+
+export mutation reopen_entries(edit db: State, edit tx: Tx, id: Text) {
+  tournament = access.for_organizer(db, tx, id)
+  if not tournament.bracket().is_untouched() {
+    fail calls.invalid("Play has begun. Take back its results and choices first.")
+  }
+
+  db.tournaments.put(id, Tournament { ..tournament, stage: :entering(tournament.entrants()) })
+}
