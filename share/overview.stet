@@ -97,6 +97,8 @@ pub data Overview {
   organizer: Text,
   me: Player,
   is_organizer: Bool,
+  may_hand_over: Bool,
+  may_reopen_entries: Bool,
   entrants: List<Seat>,
   rounds: List<RoundView>,
   turn: Turn?,

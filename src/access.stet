@@ -5,6 +5,7 @@ import server/backend { Tx, User }
 import ../share/overview { Part }
 import ../share/players { Player }
 import ../share/results { Place }
+import ./roles { Role }
 import ./round { Report }
 import ./state { State }
 import ./tournament { Tournament }
@@ -29,6 +30,20 @@ pub fn for_organizer(db: State, tx: Tx, id: Str) -> Tournament {
   tournament = find(db, id)
   if not is_organizer(tx.user_id, tournament) {
     fail calls.forbidden("Only the organizer can do that.")
+  }
+
+  tournament
+}
+
+// An admin can rescue a tournament whose organizer has left.
+pub fn may_hand_over(user_id: Str, role: Int, tournament: Tournament) -> Bool {
+  is_organizer(user_id, tournament) or role >= Role.admin.rank()
+}
+
+pub fn for_handover(db: State, tx: Tx, id: Str) -> Tournament {
+  tournament = find(db, id)
+  if not may_hand_over(tx.user_id, tx.role, tournament) {
+    fail calls.forbidden("Only the organizer or an admin can do that.")
   }
 
   tournament

@@ -24,6 +24,7 @@ test "each route keeps users apart" with scenarios {
     :shared_input("/_calls/entries/enter", "id"),  // A member may enter anyone's tournament.
     :shared_input("/_calls/entries/withdraw", "id"),
     :shared_input("/_calls/entries/add_members", "member_ids"),  // An organizer may add anyone.
+    :shared_input("/_calls/tournaments/hand_over", "member_id"),
   ])
 }
 

@@ -1,7 +1,7 @@
 // Joining, signing in, and a user's own account.
 import calls
 import unicode
-import server/backend { Password, Session, User }
+import server/backend { Password, Session, Tx, User }
 import ../share/joining { anyone_may_join }
 import ./account_mail
 import ./roles { Role }
@@ -11,11 +11,21 @@ pub type UserName = state.UserName
 
 pub fn name_of(db: State, user_id: Str) -> Text { db.names.get(user_id) else "" }
 
-pub fn check_is_member(db: State, user_id: Str) {
-  if not db.names.has(user_id) { fail calls.not_found("That person isn't a member.") }
+// Someone who can't sign in would hold a tournament up.
+pub fn check_is_active(tx: Tx, user_id: Str) {
+  member = tx.members.get(user_id) else fail calls.not_found("That person isn't a member.")
+  if member.disabled {
+    fail calls.invalid("That member's account has been disabled.")
+  }
 }
 
 export query my_name(user: User, db: State) -> Text { name_of(db, user.id) }
+
+export mutation rename(edit db: State, edit tx: Tx, change: calls.Edit<UserName>) -> UserName {
+  name = change.over(db.names.get(tx.user_id) else panic("joining saves a name"))
+  db.names.put(tx.user_id, name)
+  name
+}
 
 pub data Member { key id: Text, name: Text }
 

@@ -23,7 +23,7 @@ export mutation add_members(edit db: State, edit tx: Tx, id: Text, member_ids: L
   tournament = access.for_organizer(db, tx, id)
   var ranking = tournament.open_ranking()
   for member_id in member_ids {
-    account.check_is_member(db, member_id)
+    account.check_is_active(tx, member_id)
     if not ranking.players.has(:member(member_id)) { ranking.add(:member(member_id)) }
   }
 

@@ -17,14 +17,19 @@ pub fn name_of(db: State, player: Player) -> Text {
   }
 }
 
-pub fn overview(db: State, user_id: Str, id: Str, saved: Tournament) -> Overview {
+pub fn overview(db: State, user_id: Str, role: Int, id: Str, saved: Tournament) -> Overview {
   turn = saved.turn()
+  is_organizer = access.is_organizer(user_id, saved)
   Overview {
     id,
     details: saved.details,
     organizer: account.name_of(db, saved.organizer_id),
     me: :member(user_id),
-    is_organizer: access.is_organizer(user_id, saved),
+    is_organizer,
+    may_hand_over: access.may_hand_over(user_id, role, saved),
+    may_reopen_entries: is_organizer
+      and saved.stage is :started(bracket)
+      and bracket.is_untouched(),
     entrants: seats(db, saved.entrants()),
     rounds: List.filled_by(saved.rounds().size, index => round_view(db, user_id, saved, index)),
     turn,

@@ -57,6 +57,15 @@ pub State is saved_state.Stored {
       tx.keeps_rule("only the organizer creates, starts, edits or deletes", organizer_edits)
     proved require kept_edits
 
+    handed_over = all_edits(before, after, (was, now) => {
+      now.organizer_id == was.organizer_id
+        or was.organizer_id == tx.user_id
+        or tx.role >= Role.admin.rank()
+    })
+
+    kept_handover = tx.keeps_rule("only the organizer or an admin hands it over", handed_over)
+    proved require kept_handover
+
     organizer_ranks =
       all_edits(before, after, (was, now) => rules.only_organizer_ranks(was, now, tx.user_id))
     kept_ranks = tx.keeps_rule("only the organizer ranks the entrants", organizer_ranks)

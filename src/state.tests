@@ -47,6 +47,13 @@ test "only its organizer creates, starts, edits or deletes a tournament" {
   expect is_allowed(user_id, current => current.tournaments.put("cup", started)) == is_organizer
 }
 
+test "only the organizer or an admin hands a tournament over" {
+  bos_cup = Tournament { ..anns_cup, organizer_id: "bo" }
+  expect is_allowed("ann", current => current.tournaments.put("cup", bos_cup))
+  expect is_allowed("bo", Role.admin.rank(), current => current.tournaments.put("cup", bos_cup))
+  expect not is_allowed("bo", Role.staff.rank(), current => current.tournaments.put("cup", bos_cup))
+}
+
 fn may_set_entrants(user_id: Str, ids: Str) -> Bool {
   changed = Tournament { ..anns_cup, stage: :entering(members(ids)) }
   is_allowed(user_id, current => current.tournaments.put("cup", changed))

@@ -1,4 +1,5 @@
-// Creating tournaments, and looking at them.
+// Looking at tournaments, and creating, editing, handing over and deleting them.
+import calls { Edit }
 import server/backend { Tx, User }
 import ../share/overview { Details, Overview }
 import ./access
@@ -18,7 +19,7 @@ export query list(user: User, db: State) -> List<Summary> {
 }
 
 export query overview(user: User, db: State, id: Text) -> Overview {
-  showing.overview(db, user.id, id, access.for_reader(db, user, id))
+  showing.overview(db, user.id, user.role, id, access.for_reader(db, user, id))
 }
 
 // Whoever creates a tournament is its organizer. Returns its id.
@@ -26,4 +27,22 @@ export mutation create(edit db: State, edit tx: Tx, details: Details) -> Text {
   id = tx.new_id()
   db.tournaments.insert(id, Tournament { organizer_id: tx.user_id, details })
   id
+}
+
+export mutation update(edit db: State, edit tx: Tx, id: Text, change: Edit<Details>) -> Details {
+  tournament = access.for_organizer(db, tx, id)
+  details = change.over(tournament.details)
+  db.tournaments.put(id, Tournament { ..tournament, details })
+  details
+}
+
+export mutation hand_over(edit db: State, edit tx: Tx, id: Text, member_id: Text) {
+  tournament = access.for_handover(db, tx, id)
+  account.check_is_active(tx, member_id)
+  db.tournaments.put(id, Tournament { ..tournament, organizer_id: member_id })
+}
+
+export mutation delete(edit db: State, edit tx: Tx, id: Text) {
+  _ = access.for_organizer(db, tx, id)
+  db.tournaments.remove(id)
 }

@@ -1,7 +1,9 @@
 import test_tabs { css, open_tab }
 import server/scenarios { anonymous }
-import ./account { join_by_form, joined }
+import ./account { join_by_form, joined, signed_in }
+import ./club { Cup }
 import ./main { play }
+import ./people { invited }
 
 with scenarios
 
@@ -33,5 +35,66 @@ test "members see every tournament, newest first, and visitors see none" {
     expect listed.map(row => "{row.title}, {row.organizer}")
       == ["Summer Cup, Bo", "Spring Cup, Ann"]
     expect anonymous().send(Server.tournaments.list()) fails e and e.kind is :signed_out
+  })
+}
+
+test "the organizer renames a tournament, reopens its entries and deletes it" with test_tabs {
+  play(() => {
+    cup = Cup()
+    cup.add_guests("Ann Bo")
+    cup.start()
+    desk = cup.open_as(cup.organizer)
+    for label in ["Manage", "Edit the details"] { desk.click(label) }
+    desk.type("Name", "Autumn Plate")
+    desk.click("Save")
+    expect desk.texts(css("h1")) == ["Autumn Plate"]
+    for label in ["Manage", "Reopen the entries"] { desk.click(label) }
+    expect desk.is_visible("Add guest")
+    for label in ["Manage", "Delete the tournament", "Delete it"] { desk.click(label) }
+    expect desk.is_visible("No tournaments yet")
+    desk.visit("/tournaments/{cup.id}")
+    expect desk.is_visible("There's no such tournament. It may have been deleted.")
+  })
+}
+
+test "an admin hands a tournament over, and its old organizer loses their say" with test_tabs {
+  play(() => {
+    (cup, ann) = (Cup(), joined("Ann"))
+    office = cup.open_as(signed_in("admin"))
+    office.click("Manage")
+    expect not office.is_visible("Delete the tournament")
+    office.click("Change the organizer")
+    office.type("New organizer", "An")
+    office.click("Ann")
+    office.click("Hand it over")
+    expect office.is_visible("0 entrants · Organized by Ann")
+
+    (olga, details) = (cup.organizer, cup.overview().details)
+    expect not cup.open_as(olga).is_visible("Manage")
+    expect olga.send(Server.tournaments.update(cup.id, Edit.of(details, details))) fails e
+      and e.kind is :forbidden
+    expect olga.send(Server.tournaments.hand_over(cup.id, cup.member_id("Olga"))) fails e
+      and e.kind is :forbidden
+    expect olga.send(Server.tournaments.delete(cup.id)) fails e and e.kind is :forbidden
+    ann.send(Server.tournaments.delete(cup.id))
+  })
+}
+
+test "a tournament can't be handed to someone who has been disabled" {
+  play(() => {
+    (cup, (_, leaver_id)) = (Cup(), invited("leaver"))
+    signed_in("admin").send(Server.people.set_disabled(leaver_id, true))
+    expect cup.organizer.send(Server.tournaments.hand_over(cup.id, leaver_id)) fails e
+      and e.message == "That member's account has been disabled."
+  })
+}
+
+test "a member's new name shows in their tournaments" with test_tabs {
+  play(() => {
+    cup = Cup()
+    tab = cup.enter("Ann").open_tab("/account")
+    tab.type("Your name", "Ann Lee")
+    tab.click("Change name")
+    expect cup.overview().entrants[0].name == "Ann Lee"
   })
 }

@@ -10,11 +10,8 @@ import ./tournament { Tournament }
 
 pub fn overview_of(bracket: Bracket) -> Overview {
   details = Details { title: "Cup", description: "" }
-  showing.overview(State {}, "ann", "cup", Tournament {
-    organizer_id: "ann",
-    details,
-    stage: :started(bracket),
-  })
+  saved = Tournament { organizer_id: "ann", details, stage: :started(bracket) }
+  showing.overview(State {}, "ann", 0, "cup", saved)
 }
 
 // A round's boxes from top to bottom, each as its players' letters.

@@ -1,17 +1,16 @@
 // The organizer's two ways to add entrants.
-import text_search
 import widgets/combobox { Option }
 import ../../share/overview { Overview }
 import ../../src/account
 import ../../src/entries
-
-const most_suggestions = 50
+import ./member_search
 
 pub view AddMembersForm(overview: Overview) {
   var search = ""
   var chosen: List<Option> = []
   live members = Server.account.members()
-  live options = @members.map(everyone => suggestions(everyone, overview, @search))
+  live options =
+    @members.map(everyone => member_search.options(yet_to_enter(everyone, overview), @search))
 
   <form
     on.submit={
@@ -34,15 +33,8 @@ pub view AddMembersForm(overview: Overview) {
   </form>
 }
 
-// The members who match the search and haven't entered yet.
-fn suggestions(members: [account.Member], overview: Overview, search: Str) -> List<Option> {
-  var found = members.filter(member => {
-    text_search.contains(member.name, search)
-      and not overview.entrants.any(seat => seat.player == :member(member.id))
-  })
-
-  found.truncate(most_suggestions)
-  found.map(member => Option { value: member.id, label: member.name })
+fn yet_to_enter(members: [account.Member], overview: Overview) -> List<account.Member> {
+  members.filter(member => not overview.entrants.any(seat => seat.player == :member(member.id)))
 }
 
 pub view AddGuestForm(id: Text) {

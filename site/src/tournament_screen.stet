@@ -5,6 +5,7 @@ import ./diagram { Diagram }
 import ./entries_panel { EntriesPanel }
 import ./layout { MemberLayout }
 import ./match_list { MatchList }
+import ./organizer_menu { OrganizerMenu }
 import ./spotlight { Spotlight }
 
 table Section | label: Str {
@@ -28,6 +29,7 @@ view TournamentScreen(
       <p>"{entrants} · Organized by {@overview.organizer}"</p>
       if not details.description.is_blank() { <p class="description">{details.description}</p> }
     </hgroup>
+    if @overview.may_hand_over { <OrganizerMenu overview={@overview}/> }
   </header>
   if @overview.rounds.is_empty() {
     <EntriesPanel overview={@overview}/>
