@@ -16,6 +16,7 @@
 - Nobody confirms their own report of their own match, except an organizer who played a guest.
 - Only the organizer can take back a choice, clear a result or reopen the entries.
 - Only the organizer or an admin can hand a tournament over.
+- The timeline names who did each thing, and nobody can rewrite it. It goes when its tournament is deleted.
 
 ### The tournament
 - Nobody enters twice. While it's being played, nobody enters, leaves or is ranked by hand.

@@ -7,7 +7,9 @@ import ../share/results { Remark }
 import ./access
 import ./bracket { Bracket }
 import ./round { Choice }
+import ./showing
 import ./state { State }
+import ./timeline
 import ./tournament { Tournament }
 
 // Someone may enter or leave as the organizer presses Start, so this takes the ranking they saw.
@@ -19,6 +21,7 @@ export mutation start(edit db: State, edit tx: Tx, id: Text, seen: Seen<List<Pla
     "The entrants have just changed. Check the ranking, and start again.",
   )
   db.tournaments.put(id, Tournament { ..tournament, stage: :started(Bracket(entrants)) })
+  timeline.add(edit db, edit tx, id, "started the tournament with {entrants.size()} entrants")
 }
 
 // Without `seen`, an organizer whose screen was behind would choose for the wrong player.
@@ -38,4 +41,10 @@ export mutation choose(
 
   bracket.choose(opponent, Choice { made_by: tx.user_id, remark })
   db.tournaments.put(id, Tournament { ..tournament, stage: :started(bracket) })
+  timeline.add(edit db, edit tx, id, describe(db, tx.user_id, seen.value.chooser, opponent))
+}
+
+fn describe(db: State, user_id: Str, chooser: Player, opponent: Player) -> Text {
+  deed = "chose {showing.name_of(db, opponent)}"
+  if chooser == :member(user_id) { deed } else { "{deed} for {showing.name_of(db, chooser)}" }
 }

@@ -6,6 +6,7 @@ import ../share/overview { Fixture }
 import ./access
 import ./reporting
 import ./state { State }
+import ./timeline
 import ./tournament { Tournament }
 
 export mutation take_back_choice(edit db: State, edit tx: Tx, id: Text, seen: Seen<Fixture>) {
@@ -14,6 +15,8 @@ export mutation take_back_choice(edit db: State, edit tx: Tx, id: Text, seen: Se
   var bracket = tournament.bracket()
   bracket.take_back_choice(seen.value.place)
   db.tournaments.put(id, Tournament { ..tournament, stage: :started(bracket) })
+  Fixture { favorite, underdog, .. } = seen.value
+  timeline.add(edit db, edit tx, id, "took back {favorite.name}'s choice of {underdog.name}")
 }
 
 export mutation clear_result(edit db: State, edit tx: Tx, id: Text, seen: Seen<Fixture>) {
@@ -22,6 +25,8 @@ export mutation clear_result(edit db: State, edit tx: Tx, id: Text, seen: Seen<F
   var bracket = tournament.bracket()
   bracket.clear_result(seen.value.place)
   db.tournaments.put(id, Tournament { ..tournament, stage: :started(bracket) })
+  Fixture { favorite, underdog, .. } = seen.value
+  timeline.add(edit db, edit tx, id, "cleared the result of {favorite.name} v {underdog.name}")
 }
 
 export mutation reopen_entries(edit db: State, edit tx: Tx, id: Text) {
@@ -31,4 +36,5 @@ export mutation reopen_entries(edit db: State, edit tx: Tx, id: Text) {
   }
 
   db.tournaments.put(id, Tournament { ..tournament, stage: :entering(tournament.entrants()) })
+  timeline.add(edit db, edit tx, id, "reopened the entries")
 }

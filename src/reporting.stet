@@ -3,11 +3,12 @@
 import calls { Seen }
 import server/backend { Tx }
 import ../share/overview { Fixture }
-import ../share/results { Place, Score, Side }
+import ../share/results { Score, Side }
 import ./access
 import ./round { Outcome, Report }
 import ./showing
 import ./state { State }
+import ./timeline
 import ./tournament { Tournament }
 
 // A referee's word needs no confirming.
@@ -23,19 +24,19 @@ export mutation report(
   made = Report { winner, score, reported_by: tx.user_id }
   is_referee = access.part_in(tx.user_id, tournament, seen.value.place) is :referee
   outcome: Outcome = if is_referee { :confirmed(made) } else { :reported(made) }
-  save(edit db, id, tournament, seen.value.place, outcome)
+  save(edit db, edit tx, id, tournament, seen.value, outcome)
 }
 
 export mutation confirm(edit db: State, edit tx: Tx, id: Text, seen: Seen<Fixture>) {
   tournament = as_seen(db, tx, id, seen)
   made = access.report_to_answer(tx, tournament, seen.value.place)
-  save(edit db, id, tournament, seen.value.place, :confirmed(made))
+  save(edit db, edit tx, id, tournament, seen.value, :confirmed(made))
 }
 
 export mutation dispute(edit db: State, edit tx: Tx, id: Text, seen: Seen<Fixture>) {
   tournament = as_seen(db, tx, id, seen)
   made = access.report_to_answer(tx, tournament, seen.value.place)
-  save(edit db, id, tournament, seen.value.place, :disputed(made))
+  save(edit db, edit tx, id, tournament, seen.value, :disputed(made))
 }
 
 // Returns the tournament, if the user has a say in the match and has seen it as it is now.
@@ -52,8 +53,31 @@ pub fn check_unchanged(db: State, tournament: Tournament, seen: Seen<Fixture>) {
   seen.check_unchanged(current, "That match has just changed. Take another look.")
 }
 
-fn save(edit db: State, id: Str, tournament: Tournament, place: Place, outcome: Outcome) {
+fn save(
+  edit db: State,
+  edit tx: Tx,
+  id: Str,
+  tournament: Tournament,
+  fixture: Fixture,
+  outcome: Outcome,
+) {
   var bracket = tournament.bracket()
-  bracket.set_outcome(place, outcome)
+  bracket.set_outcome(fixture.place, outcome)
   db.tournaments.put(id, Tournament { ..tournament, stage: :started(bracket) })
+  timeline.add(edit db, edit tx, id, describe(fixture, outcome))
+}
+
+fn describe(fixture: Fixture, outcome: Outcome) -> Text {
+  match outcome {
+    :reported(made) => "reported that {who_won(fixture, made)}"
+    :disputed(made) => "disputed that {who_won(fixture, made)}"
+    :confirmed(made) => "confirmed that {who_won(fixture, made)}"
+    :unplayed => panic("only a correction clears a result")
+  }
+}
+
+fn who_won(fixture: Fixture, made: Report) -> Text {
+  winner = fixture.seat(made.winner)
+  score = if made.score.is_blank() { "" } else { " ({made.score.trim()})" }
+  "{winner.name} beat {fixture.opponent_of(winner.player).name}{score}"
 }

@@ -1,5 +1,6 @@
 import tasks
 import server/scenarios { TestClient }
+import ../share/results { Place }
 import ./account { joined, signed_in }
 import ./club { Cup }
 import ./entries

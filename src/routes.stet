@@ -10,6 +10,7 @@ import ./people
 import ./reporting
 import ./reset
 import ./state { database }
+import ./timeline
 import ./tournaments
 
 // To keep one user from filling the server, add `calls_per_tenant` (`stet doc OVERLOAD`).
@@ -22,13 +23,14 @@ pub fn config() -> http.Config {
 // A file's add_routes serves its queries and mutations.
 pub fn add(edit router: backend.Router) {
   account.add_routes(edit router)
-  tournaments.add_routes(edit router)
   choosing.add_routes(edit router)
   corrections.add_routes(edit router)
   entries.add_routes(edit router)
   people.add_routes(edit router)
   reporting.add_routes(edit router)
   reset.add_routes(edit router)
+  timeline.add_routes(edit router)
+  tournaments.add_routes(edit router)
   backend.add_sign_out(edit router, database)
   router.background(() => account_mail.send_codes(database))
   router.background(() => account_mail.send_links(database))

@@ -11,11 +11,14 @@ import ./tournament { Tournament }
 pub type UserName = Text
   where not it.is_blank() and it.char_count() <= 100, "Enter a name of up to 100 characters."
 
+pub data Event { at: Moment, actor_id: Text, deed: Text }
+
 // Every member may see all of these rows. Email addresses are kept with the accounts, and not here.
 pub type State {
   // By user id. Show these to others, and not email addresses.
   pub names: store.Table<Text, UserName> = store.Table(),
   pub tournaments: store.Table<Text, Tournament> = store.Table(),  // by id
+  pub events: store.Table<(Text, Text), Event> = store.Table(),    // by tournament, oldest first
 }
 
 pub State is store.Tables
@@ -41,7 +44,7 @@ pub State is saved_state.Stored {
   // This runs after every change, whichever mutation, job or sign-up made it. If a rule is broken,
   // nothing is saved.
   fn rules(before: State, after: State, edit tx: saved_state.Tx) {
-    State { names, tournaments } = after
+    State { names, tournaments, events } = after
 
     only_own_name = names.all_changes(before.names, (member_id, _, _) => member_id == tx.user_id)
     tx.guard_rule(
@@ -87,6 +90,12 @@ pub State is saved_state.Stored {
       all_edits(before, after, (was, now) => rules.nobody_confirms_alone(was, now, tx.user_id))
     kept_takes_two = tx.keeps_rule("nobody confirms their own report", takes_two)
     proved require kept_takes_two
+
+    is_true_record = events.all_changes(before.events, (key, was, now) => {
+      if was is none { now?.actor_id == tx.user_id } else { not tournaments.has(key.0) }
+    })
+
+    tx.guard_rule("the timeline isn't forged or rewritten", is_true_record)
   }
 }
 

@@ -24,6 +24,7 @@ fn members(ids: Str) -> Ranking {
 fn is_allowed(user_id: Str, role: Int = 0, make_edit: fn(edit State)) -> Bool {
   var before = State {}
   before.tournaments.insert("cup", anns_cup)
+  before.events.insert(("cup", "1"), event_by("bo"))
   var after = copy before, tx = saved_state.fake_tx(user_id, Moment.epoch(), role)
   make_edit(edit after)
   saved_state.run_rules(before, after, edit tx)
@@ -132,4 +133,13 @@ test "nobody confirms their own report, or one that they've forged or altered" {
   expect not may_change_result(user_id, players, :reported(own), :confirmed(own))
   expect not may_change_result(user_id, players, :unplayed, :reported(theirs))
   expect not may_change_result(user_id, players, :reported(theirs), :confirmed(altered))
+}
+
+fn event_by(actor_id: Str) -> Event { Event { at: Moment.epoch(), actor_id, deed: "chose Ed" } }
+
+test "the timeline isn't forged or rewritten, even by the organizer" {
+  expect is_allowed("ann", current => current.events.put(("cup", "2"), event_by("ann")))
+  expect not is_allowed("ann", current => current.events.put(("cup", "2"), event_by("bo")))
+  expect not is_allowed("ann", current => current.events.put(("cup", "1"), event_by("ann")))
+  expect not is_allowed("ann", current => current.events.remove(("cup", "1")))
 }

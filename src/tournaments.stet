@@ -6,6 +6,7 @@ import ./access
 import ./account
 import ./showing
 import ./state { State }
+import ./timeline
 import ./tournament { Tournament }
 
 pub data Summary { key id: Text, title: Text, organizer: Text }
@@ -40,9 +41,11 @@ export mutation hand_over(edit db: State, edit tx: Tx, id: Text, member_id: Text
   tournament = access.for_handover(db, tx, id)
   account.check_is_active(tx, member_id)
   db.tournaments.put(id, Tournament { ..tournament, organizer_id: member_id })
+  timeline.add(edit db, edit tx, id, "made {account.name_of(db, member_id)} the organizer")
 }
 
 export mutation delete(edit db: State, edit tx: Tx, id: Text) {
   _ = access.for_organizer(db, tx, id)
   db.tournaments.remove(id)
+  _ = db.events.remove_range(:under(id))
 }

@@ -7,10 +7,12 @@ import ./layout { MemberLayout }
 import ./match_list { MatchList }
 import ./organizer_menu { OrganizerMenu }
 import ./spotlight { Spotlight }
+import ./timeline_list { TimelineList }
 
 table Section | label: Str {
   diagram     | "Diagram"
   matches     | "Matches"
+  timeline    | "Timeline"
 }
 
 view TournamentScreen(
@@ -48,6 +50,7 @@ view TournamentScreen(
       match @show {
         :diagram => <Diagram overview={@overview}/>
         :matches => <MatchList overview={@overview}/>
+        :timeline => <TimelineList id={id}/>
       }
     </tabs.Panel>
   }
