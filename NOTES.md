@@ -33,3 +33,5 @@
 - A guest is an entrant with no account. The organizer chooses, reports and confirms for them.
 - A match can be played as soon as it's made, while others are still choosing.
 - The next round opens by itself when the last result is confirmed.
+- A choice that the organizer makes for a player counts as that player's, and is marked as the organizer's. Only a member can add a remark to their own choice.
+- The records count confirmed results in every tournament that hasn't been deleted. A bye isn't a win, and a walkover is. Guests whose names are spelled alike count as one person.

@@ -4,3 +4,11 @@
 pub type Player = member(id: Text) | guest(name: Text)
 
 pub const max_entrants = 128
+
+// A text that's different for each player.
+pub fn Player.key(self) -> Text {
+  match self {
+    :member(id) => "member {id}"
+    :guest(name) => "guest {name}"
+  }
+}

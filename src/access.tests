@@ -19,6 +19,7 @@ test "each route keeps users apart" with scenarios {
     :shared("/_calls/account/join"),
     :shared("/_calls/reset/*"),
     :shared("/_calls/account/members"),
+    :shared("/_calls/records/list"),
     :shared("/_calls/timeline/page"),
     :shared("/_calls/tournaments/list"),
     :shared("/_calls/tournaments/overview"),

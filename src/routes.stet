@@ -7,6 +7,7 @@ import ./choosing
 import ./corrections
 import ./entries
 import ./people
+import ./records
 import ./reporting
 import ./reset
 import ./state { database }
@@ -27,6 +28,7 @@ pub fn add(edit router: backend.Router) {
   corrections.add_routes(edit router)
   entries.add_routes(edit router)
   people.add_routes(edit router)
+  records.add_routes(edit router)
   reporting.add_routes(edit router)
   reset.add_routes(edit router)
   timeline.add_routes(edit router)

@@ -39,6 +39,9 @@ pub view MemberLayout(children: view()) in Layout {
         <a href="/" aria-current={if @section == "tournaments" { "page" }}>
           <Icon name={icons.trophy}/>"Tournaments"
         </a>
+        <a href="/records" aria-current={if @section == "records" { "page" }}>
+          <Icon name={icons.medal}/>"Records"
+        </a>
         if @is_staff {
           <a href="/people" aria-current={if @section == "people" { "page" }}>
             <Icon name={icons.users}/>"People"

@@ -7,11 +7,13 @@ import ./layout { MemberLayout }
 import ./match_list { MatchList }
 import ./organizer_menu { OrganizerMenu }
 import ./spotlight { Spotlight }
+import ./standings_table { StandingsTable }
 import ./timeline_list { TimelineList }
 
 table Section | label: Str {
   diagram     | "Diagram"
   matches     | "Matches"
+  standings   | "Standings"
   timeline    | "Timeline"
 }
 
@@ -50,6 +52,7 @@ view TournamentScreen(
       match @show {
         :diagram => <Diagram overview={@overview}/>
         :matches => <MatchList overview={@overview}/>
+        :standings => <StandingsTable overview={@overview}/>
         :timeline => <TimelineList id={id}/>
       }
     </tabs.Panel>

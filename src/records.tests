@@ -1,0 +1,71 @@
+import test_tabs { BrowserTab, css }
+import server/scenarios
+import ../share/overview { Details }
+import ./club { Cup }
+import ./main { play }
+import ./tournaments
+
+with scenarios
+
+fn rows(tab: BrowserTab) -> List<Text> {
+  (cells, width) = (tab.texts(css("tbody td")), tab.count(css("thead th")))
+  List.filled_by(cells.size / width, row => cells[row * width..(row + 1) * width].join("|"))
+}
+
+// Ed upsets Di, who had no choice, and then Ann, who chose him. Bo and Cy have yet to play.
+fn eds_run() -> Cup {
+  cup = Cup()
+  cup.add_guests("Ann Bo Cy Di Ed")
+  cup.start()
+  cup.record(0, :underdog)
+  cup.choose("Ed")
+  cup.record(0, :underdog)
+  cup
+}
+
+fn another(cup: Cup, guests: Str) -> Cup {
+  id = cup.organizer.send(Server.tournaments.create(Details { title: "Plate", description: "" }))
+  next = Cup { ..cup, id }
+  next.add_guests(guests)
+  next
+}
+
+test "the standings have the survivors by rank, and then the rest" with test_tabs {
+  play(() => {
+    cup = eds_run()
+    tab = cup.open_as(cup.organizer)
+    tab.click("Standings")
+    expect rows(tab) == [
+      "Ed|1|5|2|2|Through",
+      "Bo|2|2|0|0|Still in",
+      "Cy|3|3|0|0|Still in",
+      "Ann||1|0|0|Chose Ed and lost in the semifinals",
+      "Di||4|0|0|Lost to Ed in the quarterfinals",
+    ]
+  })
+}
+
+test "the records add up every tournament that has started" with test_tabs {
+  play(() => {
+    cup = eds_run()
+    cup.record(1, :favorite)
+    cup.record(0, :underdog)
+    plate = another(cup, "Bo Ed")
+    plate.start()
+    plate.record(0, :favorite)
+    _ = another(cup, "Flo")
+
+    tab = cup.organizer.open_tab("/records")
+    expect rows(tab)
+      == ["Bo|2|3|0|0|1|0", "Ed|0|2|2|1|2|0", "Ann|0|0|1|0|0|1", "Cy|0|0|1|0|0|0", "Di|0|0|1|0|0|0"]
+    expect tab.texts(css("dd")) == ["Bo", "2 titles", "Ed", "2 upsets", "Ann", "1 regret"]
+  })
+}
+
+test "a new club has no records" with test_tabs {
+  play(() => {
+    tab = Cup().organizer.open_tab("/records")
+    expect tab.is_visible("Records begin with the first tournament.")
+    expect tab.texts(css("dd")) == ["Nobody yet", "Nobody yet", "Nobody yet"]
+  })
+}
