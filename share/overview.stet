@@ -110,3 +110,8 @@ pub data Overview {
 pub fn Overview.matches_of(self, player: Player) -> List<MatchView> {
   @rounds.flat_map(round => round.matches.filter(it => it.fixture.has(player)))
 }
+
+pub fn Overview.chooser(self) -> Seat? {
+  turn = try @turn
+  @rounds[turn.round].seats.first_where(seat => seat.player == turn.chooser)
+}

@@ -40,6 +40,18 @@
   list-style: none;
 }
 
+.welcome {
+  display: flex;
+  flex-wrap: wrap;
+  place-content: center;
+  gap: 1.5rem;
+  min-height: 100dvh;
+  padding: 1rem;
+}
+
+.welcome > .spotlight { flex: 0 1 30rem }
+.welcome > .sign-in { margin: 0 }
+
 .sign-in { width: 100%; max-width: 24rem; margin-inline: auto }
 .signed-out { visibility: hidden }
 .sign-in-again { width: 26rem; border: 0; background: none; box-shadow: none }

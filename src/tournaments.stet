@@ -6,17 +6,16 @@ import ./access
 import ./account
 import ./showing
 import ./state { State }
+import ./summary
 import ./timeline
 import ./tournament { Tournament }
 
-pub data Summary { key id: Text, title: Text, organizer: Text }
+pub type Phase = summary.Phase
+pub type Summary = summary.Summary
 
 export query list(user: User, db: State) -> List<Summary> {
-  access.tournaments(db, user).map(((id, saved)) => Summary {
-    id,
-    title: saved.details.title,
-    organizer: account.name_of(db, saved.organizer_id),
-  })
+  access.tournaments(db, user)
+    .map(((id, saved)) => { Summary(showing.overview(db, user.id, user.role, id, saved)) })
 }
 
 export query overview(user: User, db: State, id: Text) -> Overview {

@@ -11,7 +11,7 @@ pub view ChoosingPanel(overview: Overview, turn: Turn) {
   var candidate: Seat? = none
 
   round = overview.rounds.get(turn.round) else return
-  chooser = round.seats.first_where(seat => seat.player == turn.chooser) else return
+  chooser = overview.chooser() else return
 
   <div class="spotlight dark choosing">
     <hgroup>

@@ -1,12 +1,14 @@
-// The first screen lists the club's tournaments.
+// The first screen has what's waiting for this member, and then all the club's tournaments.
 import icons { Icon }
 import router
 import widgets/dialog
-import ../../src/tournaments { Summary }
+import ../../src/tournaments { Phase, Summary }
+import ./how_it_works { HowItWorks }
 import ./layout { Field, MemberLayout }
 
 view HomeScreen() at "/" in MemberLayout {
   live summaries = await Server.tournaments.list()
+  live waiting = @summaries.filter(summary => summary.to_do is not none)
   var is_creating = false
 
   <header>
@@ -15,6 +17,11 @@ view HomeScreen() at "/" in MemberLayout {
       <Icon name={icons.plus}/>"New tournament"
     </button>
   </header>
+  if not @waiting.is_empty() {
+    <ToDoList waiting={@waiting}/>
+  } else if not @summaries.any(summary => summary.has_entered) {
+    <HowItWorks/>
+  }
   if @summaries.is_empty() {
     <div class="empty">
       <Icon name={icons.trophy}/>
@@ -22,16 +29,51 @@ view HomeScreen() at "/" in MemberLayout {
       <p>"Create one, and you'll be its organizer."</p>
     </div>
   }
-  <ul class="tiles">
-    for summary in @summaries { <TournamentTile summary={summary}/> }
-  </ul>
+  for phase in Phase.all {
+    in_phase = @summaries.filter(summary => summary.phase == phase)
+    if in_phase.is_empty() { continue }
+    <div class="stack phase">
+      <h2>{heading(phase)}</h2>
+      <ul class="tiles">
+        for summary in in_phase { <TournamentTile summary={summary}/> }
+      </ul>
+    </div>
+  }
   if @is_creating { <NewTournament on.close={@is_creating = false}/> }
+}
+
+table heading(phase: Phase) -> Str {
+  :playing  => "In play"
+  :entering => "Open for entries"
+  :finished => "Finished"
+}
+
+view ToDoList(waiting: List<Summary>) {
+  <div class="spotlight dark">
+    <h2>"Waiting for you"</h2>
+    <ul class="tiles">
+      for summary in waiting {
+        <li>
+          <a class="to-do" href="/tournaments/{summary.id}">
+            <span><b>{summary.to_do else ""}</b><small class="muted">{summary.title}</small></span>
+            <Icon name={icons.arrow_right}/>
+          </a>
+        </li>
+      }
+    </ul>
+  </div>
 }
 
 view TournamentTile(summary: Summary) {
   <li class="card tournament">
-    <h3><a href="/tournaments/{summary.id}">{summary.title}</a></h3>
-    <p class="muted">"Organized by {summary.organizer}"</p>
+    <div class="row">
+      <h3><a href="/tournaments/{summary.id}">{summary.title}</a></h3>
+      if summary.has_entered { <span class="badge end">"You entered"</span> }
+    </div>
+    <p class="headline">{summary.headline}</p>
+    <small class="muted">
+      "{summary.entrants.with_noun("entrant", "entrants")} · Organized by {summary.organizer}"
+    </small>
   </li>
 }
 

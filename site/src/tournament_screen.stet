@@ -26,7 +26,9 @@ view TournamentScreen(
   details = @overview.details
   entrants = @overview.entrants.size.with_noun("entrant", "entrants")
 
-  <title>{details.title}</title>
+  alert = if @overview.turn?.chooser == @overview.me { "Your turn! " } else { "" }
+
+  <title>"{alert}{details.title}"</title>
   <header>
     <hgroup>
       <h1>{details.title}</h1>

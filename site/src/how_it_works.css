@@ -1,0 +1,4 @@
+.spotlight { align-content: center; gap: 1.75rem }
+.tiles { --tile-width: 17rem; gap: 1.5rem }
+li { display: flex; gap: 0.875rem; margin: 0 }
+.symbol { flex: none; width: 1.625rem; height: 1.625rem; color: var(--gold) }
