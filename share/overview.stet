@@ -57,7 +57,7 @@ pub data MatchView {
   was_chosen: Bool,
   chosen_by_proxy: Text?,
   remark: Text,
-  reporter: Text,
+  reporter: Text?,
   my_part: Part,
   may_answer: Bool,
   may_take_back: Bool,

@@ -9,7 +9,8 @@ import ./state { database, State }
 
 pub type UserName = state.UserName
 
-pub fn name_of(db: State, user_id: Str) -> Text { db.names.get(user_id) else "" }
+// Someone can be entered in a tournament, and then have their invitation withdrawn.
+pub fn name_of(db: State, user_id: Str) -> Text { db.names.get(user_id) else "Former member" }
 
 // Someone who can't sign in would hold a tournament up.
 pub fn check_is_active(tx: Tx, user_id: Str) {
@@ -29,9 +30,11 @@ export mutation rename(edit db: State, edit tx: Tx, change: calls.Edit<UserName>
 
 pub data Member { key id: Text, name: Text }
 
-// Everyone in the club, for an organizer to pick from.
-export query members(_user: User, db: State) -> List<Member> {
-  everyone = db.names.all().map(row => Member { id: row.key(), name: row.value() })
+// Everyone whose account isn't disabled, for an organizer to pick from.
+export query members(_user: User) -> List<Member> {
+  var everyone =
+    database.state().names.all().map(row => Member { id: row.key(), name: row.value() })
+  everyone.retain(member => database.members().get(member.id)?.disabled == false)
   everyone.sorted_by(member => unicode.name_key(member.name))
 }
 

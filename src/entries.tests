@@ -1,8 +1,9 @@
 import test_tabs { css }
 import server/scenarios
-import ./account { joined }
+import ./account { joined, signed_in }
 import ./club { Cup }
 import ./main { play }
+import ./people { invited }
 
 with scenarios
 
@@ -90,5 +91,18 @@ test "a move shows at once for the organizer, and then on a member's screen" wit
     expect ann.is_visible("You're in, ranked #1")
     ann.click("Withdraw")
     expect ann.texts(css(".entrant .player")) == ["#1 Bo", "#2 Cy"]
+  })
+}
+
+test "someone who has left isn't offered, and isn't left nameless in a ranking" {
+  play(() => {
+    (cup, admin, (_, leaver_id)) = (Cup(), signed_in("admin"), invited("leaver"))
+    admin.send(Server.people.set_disabled(leaver_id, true))
+    admin.send(Server.people.invite("Ivy", "ivy@example.com", :member))
+    ivy_id = cup.member_id("Ivy")
+    cup.organizer.send(Server.entries.add_members(cup.id, [ivy_id]))
+    admin.send(Server.people.withdraw(ivy_id))
+    expect cup.organizer.send(Server.account.members()).map(it => it.name) == ["Admin", "Olga"]
+    expect entrants(cup) == ["1 Former member"]
   })
 }

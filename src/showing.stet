@@ -76,7 +76,7 @@ fn match_view(db: State, user_id: Str, saved: Tournament, place: Place) -> Match
     was_chosen: pairing.choice is not none,
     chosen_by_proxy: proxy(db, pairing, round.player(pairing, :favorite)),
     remark: (pairing.choice?.remark else "").trim(),
-    reporter: account.name_of(db, pairing.outcome.report()?.reported_by else ""),
+    reporter: pairing.outcome.report().map(report => account.name_of(db, report.reported_by)),
     my_part: access.part_in(user_id, saved, place),
     may_answer: access.answer_refusal(user_id, saved, place) is none,
     may_take_back: is_organizer and bracket.can_take_back(place),

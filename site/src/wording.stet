@@ -14,12 +14,13 @@ pub fn origin(shown: MatchView) -> Text {
 // Where the result stands, once there is one.
 pub fn news(shown: MatchView) -> Text? {
   fixture = shown.fixture
+  reporter = try shown.reporter
   score = if fixture.score.is_empty() { "" } else { " ({fixture.score})" }
   win = "{fixture.seat(try fixture.reported_winner).name} won{score}"
   match fixture.status {
     :unplayed => none
-    :reported => "{shown.reporter} reports that {win}."
-    :disputed => "{shown.reporter} reported that {win}, and that's disputed."
+    :reported => "{reporter} reports that {win}."
+    :disputed => "{reporter} reported that {win}, and that's disputed."
     :confirmed if fixture.is_upset() => "{win} and took rank #{fixture.favorite.rank}."
     :confirmed => "{win} and kept rank #{fixture.favorite.rank}."
   }
