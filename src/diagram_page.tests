@@ -17,16 +17,16 @@ test "the diagram grows round by round, with who chose whom and who regretted it
       == ["bye", "bye", "choosing", "waiting", "available", "available"]
 
     // Both underdogs win, but only Cy had a choice to regret.
-    cup.choose("Flo")
+    cup.organizer.send(cup.choice_of("Flo", remark: "Easy."))
     cup.record(0, :underdog, score: "3–0")
     cup.record(1, :underdog)
-    cup.choose("Ed")
+    cup.organizer.send(cup.choice_of("Ed", remark: "Easier."))
     wait(3s)
     expect tab.texts(css(".box .name")).join(" ") == "Ann Bo Cy Flo Di Ed Ann Ed Bo Flo"
     expect tab.texts(css(".box .seed")).join(" ") == "1 2 3 6 4 5 1 4 2 3"
     expect tab.texts(css(".box .caption")) == ["regrets choosing", "meets", "chose", "meets"]
     expect tab.attribute(css(".box.regret"), "aria-label")
-      == "Cy chose Flo. Flo won (3–0) and took rank #3."
+      == "Cy chose Flo: “Easy.” Flo won (3–0) and took rank #3."
     expect tab.texts(css(".beaten .name")) == ["Cy", "Di"]
     expect tab.count(css(".route")) == 4 and tab.count(css(".route.upset")) == 2
     expect tab.texts(css(".current .heading")) == ["Semifinals"]
@@ -36,6 +36,7 @@ test "the diagram grows round by round, with who chose whom and who regretted it
     cup.record(0, :underdog)
     wait(3s)
     expect tab.texts(css(".crowned")) == ["Flo"]
+    expect tab.texts(css("figure > *")) == ["Easy.", "Cy, before losing to Flo"]
   })
 }
 

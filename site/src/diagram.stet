@@ -5,6 +5,7 @@ import ../../share/halves
 import ../../share/overview { Overview }
 import ../../share/tree { Link, Tree }
 import ./diagram_boxes { ChampionBox, NodeBox }
+import ./last_words { LastWords }
 
 const heading_height = 40
 const column_gap = 36
@@ -28,6 +29,7 @@ pub view Diagram(overview: Overview) {
     } else {
       <Zoomable label="Diagram of the tournament"><Drawing overview={overview}/></Zoomable>
     }
+    <LastWords overview={overview}/>
   </div>
 }
 
