@@ -36,9 +36,12 @@
   display: grid;
   grid-template-columns: repeat(auto-fill, minmax(min(100%, var(--tile-width, 20rem)), 1fr));
   gap: 0.875rem;
+  margin: 0;
   padding: 0;
   list-style: none;
 }
+
+.tiles > * { margin: 0 }
 
 .welcome {
   display: flex;

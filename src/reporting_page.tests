@@ -12,7 +12,7 @@ fn press_own(tab: BrowserTab, label: Str) { tab.click(css(".own-match button", t
 // Fills in the dialog, and gives the other tabs time to hear of it.
 fn save_result(tab: BrowserTab, winner: Str, score: Str) {
   tab.click("{winner} won")
-  tab.type("Score (optional)", score)
+  tab.type("Score, with the winner's first (optional)", score)
   tab.click("Save the result")
   wait(3s)
 }

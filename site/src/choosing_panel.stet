@@ -4,7 +4,7 @@ import widgets/dialog
 import ../../share/overview { Overview, RoundView, Seat, Turn }
 import ../../src/choosing
 import ./layout { Field }
-import ./parts { PlayerName }
+import ./player_name { PlayerName }
 
 // Give this the turn as its key, so that a question that's open goes when the turn moves on.
 pub view ChoosingPanel(overview: Overview, turn: Turn) {

@@ -1,6 +1,8 @@
 svg { display: block; width: 100%; height: auto; background: var(--background) }
-.scroller { overflow-x: auto }
-.scroller svg { width: auto; max-width: none }
+
+/* Reversing the row makes it start out scrolled to its end. */
+.scroller { display: flex; flex-direction: row-reverse; overflow-x: auto }
+.scroller svg { flex: none; width: var(--natural-width); max-width: none; margin-inline-end: auto }
 
 .lane { fill: color-mix(in srgb, var(--muted) 70%, transparent) }
 .current .lane { fill: color-mix(in srgb, var(--primary) 9%, transparent) }

@@ -10,7 +10,8 @@ import ./last_words { LastWords }
 const heading_height = 40
 const column_gap = 36
 const least_column_width = 226
-const full_width = 1130
+const desktop_width = 1130
+const phone_width = 328
 
 pub view Diagram(overview: Overview) {
   var is_narrow = Window.matches_media("(max-width: 50rem)")
@@ -23,26 +24,35 @@ pub view Diagram(overview: Overview) {
         <li><span class="swatch line mine"></span>"Your path"</li>
       }
     </ul>
-    // Fitted to a phone it would be too small to read, so there it scrolls sideways.
+    // Fitted to a phone it would be too small to read, so there it scrolls sideways, and ends at
+    // the latest round.
     if @is_narrow {
-      <div class="scroller" tabindex="0"><Drawing overview={overview}/></div>
+      <div class="scroller" tabindex="0"><Drawing overview={overview} room={phone_width}/></div>
     } else {
-      <Zoomable label="Diagram of the tournament"><Drawing overview={overview}/></Zoomable>
+      <Zoomable label="Diagram of the tournament">
+        <Drawing overview={overview} room={desktop_width}/>
+      </Zoomable>
     }
     <LastWords overview={overview}/>
   </div>
 }
 
-view Drawing(overview: Overview) {
+// Rounds that are yet to come are only drawn while they fit in `room`.
+view Drawing(overview: Overview, room: Int) {
   live layout = Tree(overview.rounds)
   live headings =
-    halves.round_sizes(overview.entrants.size).map(size => halves.round_name(size)) + ["Champion"]
-  live column_width = max(least_column_width, full_width / @headings.size)
+    column_names(overview, max(active_column(overview) + 1, room / least_column_width))
+  live column_width = max(least_column_width, room / @headings.size)
 
   (width, height) = (@column_width * @headings.size, heading_height + @layout.height + 16)
   box_width = @column_width - column_gap
 
-  <svg viewBox="0 0 {width} {height}" width={width} role="group" aria-label="Who chose whom">
+  <svg
+    viewBox="0 0 {width} {height}"
+    style.--natural-width="{width}px"
+    role="group"
+    aria-label="Who chose whom"
+  >
     for column, heading in @headings key column {
       <g
         transform="translate({column * @column_width})"
@@ -75,6 +85,13 @@ view Drawing(overview: Overview) {
       }
     </g>
   </svg>
+}
+
+fn column_names(overview: Overview, most: Int) -> List<Text> {
+  var names = halves.round_sizes(overview.entrants.size).map(size => halves.round_name(size))
+  names.push("Champion")
+  names.truncate(most)
+  names
 }
 
 fn active_column(overview: Overview) -> Int {

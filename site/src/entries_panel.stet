@@ -8,7 +8,7 @@ import ../../share/overview { Overview, Seat }
 import ../../src/choosing
 import ../../src/entries
 import ./entry_forms { AddGuestForm, AddMembersForm }
-import ./parts { PlayerName }
+import ./player_name { PlayerName }
 
 pub view EntriesPanel(overview: Overview) {
   <div class="columns">

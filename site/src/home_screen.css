@@ -1,4 +1,5 @@
-.tiles > li { margin: 0 }
+.phase { --gap: 0.75rem; margin-top: 2rem }
+.tournament > * { margin: 0 }
 .tournament { position: relative; display: grid; align-content: start; gap: 0.375rem; overflow-wrap: anywhere }
 .tournament:hover { border-color: var(--primary) }
 .tournament h3 { font: 700 1.3rem / 1.2 var(--font-heading) }

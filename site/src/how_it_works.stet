@@ -5,7 +5,7 @@ pub view HowItWorks() {
   <div class="spotlight dark">
     <hgroup>
       <p class="eyebrow">"A knockout with no luck of the draw"</p>
-      <h2>"Choose your opponent. Live with it."</h2>
+      <h2>"Choose your opponent. " <span>"Live with it."</span></h2>
     </hgroup>
     <ol class="tiles">
       <Step icon={icons.list_ordered} title="Everyone is ranked">

@@ -5,7 +5,7 @@ import ../../share/overview { Fixture, MatchView, Overview }
 import ../../share/results { Side }
 import ../../src/reporting
 import ./correction_buttons { CorrectionButtons }
-import ./parts { PlayerName }
+import ./player_name { PlayerName }
 import ./report_dialog { ReportDialog }
 import ./wording
 

@@ -26,7 +26,7 @@ pub view ReportDialog(id: Text, shown: MatchView, seen: Seen<Fixture>, on.close)
         }
       </fieldset>
       <Field
-        label="Score (optional)"
+        label="Score, with the winner's first (optional)"
         name="score"
         placeholder="3–1, or walkover"
         autocomplete="off"

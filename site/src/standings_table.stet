@@ -21,7 +21,20 @@ pub view StandingsTable(overview: Overview) {
   ]
   live table = data_table.table(standings(overview), row => row.tally.player.key(), @columns)
 
-  <data_table.Table table={@table} label="Standings" cards={false} class="pin-first"/>
+  <data_table.Table table={@table} label="Standings" cards={false} class="pin-first">
+    view cell(row, field) {
+      text = @table.cell_text(row, field)
+      if row.rank is none {
+        <span class="muted">{text}</span>
+      } else if field is "tally.name" | "rank" {
+        <b>{text}</b>
+      } else if field == "fate" {
+        <span class="badge success">{text}</span>
+      } else {
+        {text}
+      }
+    }
+  </data_table.Table>
   if @table.page_count > 1 { <data_table.Footer table={@table}/> }
 }
 
