@@ -173,3 +173,17 @@ pub proof fn winners_go_on_and_losers_are_out(round: Round, index: Size) {
   claim round.survivors().rank_of(round.ranking.holder(winner)) is some(rank) and rank <= winner
   claim round.survivors().rank_of(round.ranking.holder(loser)) is none
 }
+
+pub proof fn nobody_goes_out_without_playing(round: Round, rank: Int) {
+  require round.is_settled() and 1 <= rank <= round.ranking.size()
+  require round.matches.all(pairing => pairing.favorite != rank and pairing.underdog != rank)
+  claim round.survivors().rank_of(round.ranking.holder(rank)) == rank
+
+  // There are as many matches as underdogs, and none is chosen twice, so they all play.
+  proof pigeonhole_in_range(
+    round.matches,
+    pairing => pairing.underdog,
+    round.top_half() + 1,
+    round.ranking.size() + 1,
+  )
+}

@@ -1,7 +1,6 @@
 // Who may make each change to a tournament. `State.rules` holds every mutation to these. Each one
 // compares the tournament as it `was` with how it is `now`, and none uses access.stet, so a slip
 // there can't hide here too.
-import ../share/halves
 import ../share/players { Player, max_entrants }
 import ../share/results { Place }
 import ./round { Choice, Outcome }
@@ -27,10 +26,9 @@ pub fn only_organizer_ranks(was: Tournament, now: Tournament, user_id: Str) -> B
 }
 
 pub fn only_chooser_chooses(was: Tournament, now: Tournament, user_id: Str) -> Bool {
-  was.organizer_id == user_id
-    or all_places(
-      place => choice_at(now, place) == choice_at(was, place) or is_turn_of(was, place, user_id)
-    )
+  was.organizer_id == user_id or all_places(was, now, place => {
+    choice_at(now, place) == choice_at(was, place) or is_turn_of(was, place, user_id)
+  })
 }
 
 fn is_turn_of(tournament: Tournament, place: Place, user_id: Str) -> Bool {
@@ -46,7 +44,7 @@ fn choice_at(tournament: Tournament, place: Place) -> (Int, Choice)? {
 }
 
 pub fn only_players_report(was: Tournament, now: Tournament, user_id: Str) -> Bool {
-  was.organizer_id == user_id or all_places(place => {
+  was.organizer_id == user_id or all_places(was, now, place => {
     (before, after) = (outcome_at(was, place), outcome_at(now, place))
     is_correction = before is :confirmed(_) or after is :unplayed
     after == before or (not is_correction and opponent_of(was, place, user_id) is not none)
@@ -56,7 +54,7 @@ pub fn only_players_report(was: Tournament, now: Tournament, user_id: Str) -> Bo
 // Between two members, a player can only put their own name to a new report, and can only confirm
 // one that someone else made. That goes for an organizer who plays, too.
 pub fn nobody_confirms_alone(was: Tournament, now: Tournament, user_id: Str) -> Bool {
-  all_places(place => {
+  all_places(was, now, place => {
     (before, after) = (outcome_at(was, place), outcome_at(now, place))
     after == before
       or opponent_of(was, place, user_id) is not some(:member(_))
@@ -86,11 +84,9 @@ fn opponent_of(tournament: Tournament, place: Place, user_id: Str) -> Player? {
   if underdog == :member(user_id) { favorite } else { none }
 }
 
-const max_rounds = halves.round_sizes(max_entrants).size
-
-// Tests every place that the largest tournament has a match in.
-inline fn all_places(rule: fn(Place) -> Bool) -> Bool {
-  every round in 0..max_rounds {
+// Tests every place where a match could be, before the change or after it.
+inline fn all_places(was: Tournament, now: Tournament, rule: fn(Place) -> Bool) -> Bool {
+  every round in 0..max(was.rounds().size, now.rounds().size) {
     every index in 0..max_entrants / 2 { rule(Place { round, index }) }
   }
 }
