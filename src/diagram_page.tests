@@ -49,3 +49,21 @@ test "a report isn't drawn as a result until it's confirmed" with test_tabs {
     expect tab.count(css(".box.regret")) == 0 and tab.count(css(".beaten")) == 0
   })
 }
+
+test "each line leads to its player's next row, and a player's own is marked" with test_tabs {
+  play(() => {
+    cup = Cup()
+    cup.add_guests("Ann Bo")
+    cy = cup.enter("Cy")
+    cup.start()
+    cup.record(0, :underdog)
+    tab = cup.open_as(cy)
+
+    // The three columns are 376 wide, and tree_layout.tests works out these heights.
+    expect tab.attribute(css(".route.mine"), "d") == "M 340 112 C 358 112 358 79 376 79"
+    expect tab.attribute(css(".route:not(.mine)"), "d") == "M 340 22 C 358 22 358 31 376 31"
+    expect tab.texts(css(".me .seed")) == ["3", "2"]
+    tab.click("Matches")
+    expect tab.texts(css(".byes")) == ["Through with a bye: Ann"]
+  })
+}

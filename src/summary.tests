@@ -44,3 +44,13 @@ test "the first screen says how each tournament stands, and who it's waiting for
     expect tile(ann) == ["Finished", "Won by Di, from #4"]
   })
 }
+
+test "only the organizer is asked to choose for a guest" with test_tabs {
+  play(() => {
+    cup = Cup()
+    cup.add_guests("Ann Bo Cy")
+    di = cup.enter("Di")
+    cup.start()
+    expect to_dos([di, copy cup.organizer]) == ["", "Choose for Ann"]
+  })
+}
