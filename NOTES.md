@@ -4,7 +4,7 @@
 - **How many byes are there?** We give enough in the first round to leave a power of two, so no later round has any. With 6 entrants, ranks 1 and 2 have byes, and 3 and 4 choose from 5 and 6. The other reading is one bye in each round that has an odd number of players.
 - **Does the last chooser choose?** Only one opponent is left for them, so we pair the two at once. The same goes for the final. Losing that match is an upset, but not a regret.
 - **Who is the organizer?** Whoever created the tournament, until it's handed over. Any member may create one, and may play in it.
-- **Who settles the organizer's own match?** Their opponent confirms it, as for any player. If the two can't agree, the tournament has to be handed to someone else. A guest can't confirm, so against a guest the organizer's word stands.
+- **Who settles the organizer's own match?** Their opponent confirms it, as for any player. If the two can't agree, the tournament has to be handed to someone else. A guest can't confirm, so against a guest the organizer's word stands. The organizer can also clear the result of their own match, which the timeline then shows.
 - **What if someone drops out after the start?** They stay in the draw, and the organizer records their match as a walkover.
 
 ## Rules that always hold
@@ -33,5 +33,5 @@
 - A guest is an entrant with no account. The organizer chooses, reports and confirms for them.
 - A match can be played as soon as it's made, while others are still choosing.
 - The next round opens by itself when the last result is confirmed.
-- A choice that the organizer makes for a player counts as that player's, and is marked as the organizer's. Only a member can add a remark to their own choice.
+- A choice that the organizer makes for a player counts as that player's. For a member, the match says who made it, and the organizer can't add a remark in their name.
 - The records count confirmed results in every tournament that hasn't been deleted. A bye isn't a win, and a walkover is. Guests whose names are spelled alike count as one person.

@@ -27,7 +27,7 @@ It's also proved that taking back a choice or clearing a result loses no other m
 
 ## What's only tested
 - That fair calls succeed and save what was asked for, that there's the right number of byes, and who is named champion. Every size from 2 to 128 is played out against a plain model.
-- Who may see what, the words of each refusal, and that only a member can add a remark to their own choice.
+- Who may see what, the words of each refusal, and that the organizer can't add a remark in a member's name.
 - Screens that are out of date, people acting at once, lost replies, crashes and restarts.
 - All that the page shows, including the diagram, the standings and the records.
 - That the timeline has every step. That it isn't forged or rewritten is checked on every change.
