@@ -34,7 +34,8 @@ pub fn Ranking.rank_of(self, player: Player) -> Int? {
 
 // A newcomer starts at the bottom.
 pub fn Ranking.add(edit self, player: Player) {
-  claim if succeeds { @players == old @players + [player] }
+  claim succeeds == (not (old @players).has(player) and old @size() < 128)
+  claim if succeeds { @players == old @players + [player] } else { @players == old @players }
 
   if @players.has(player) { fail calls.invalid("That player has already entered.") }
   if @size() == max_entrants {
@@ -53,12 +54,37 @@ pub fn Ranking.remove(edit self, player: Player) {
 // Puts `player` just above `next`, or at the bottom if that's none. Naming a neighbor and not a
 // rank keeps the move's meaning when others have entered or left meanwhile.
 pub fn Ranking.move(edit self, player: Player, next: Player?) {
+  claim succeeds
+    == ((old @players).has(player) and if next is some(neighbor) { (old @players).has(neighbor) })
+  claim if fails or next == player { @players == old @players }
+  claim if succeeds and next != player {
+    @rank_of(player) is some(rank) and @players.get(rank) == next
+  }
+
+  // Nobody is lost or added, and the others keep their order.
   claim @size() == old @size()
+  claim @players.filter(other => other != player) == (old @players).filter(other => other != player)
 
   from = @index_of(player)
   to = if next is some(neighbor) { @index_of(neighbor) } else { @size() }
+  landing = if to > from { to - 1 } else { to }
+  proof leaving_out(@players, from, player)
   _ = @players.remove(from)
-  @players.insert(if to > from { to - 1 } else { to }, player)
+  spec others = @players
+  @players.insert(landing, player)
+  prove identical(@players[..landing] + @players[landing + 1..], others)
+  proof leaving_out(@players, landing, player)
+}
+
+proof fn leaving_out(players: [Player], index: Int, player: Player) {
+  require 0 <= index < players.size and players[index] == player
+  claim players.filter(other => other != player)
+    == (players[..index] + players[index + 1..]).filter(other => other != player)
+
+  prove identical(players, players[..index] + [player] + players[index + 1..])
+  proof filter_join(players[..index], [player], other => other != player)
+  proof filter_join(players[..index] + [player], players[index + 1..], other => other != player)
+  proof filter_join(players[..index], players[index + 1..], other => other != player)
 }
 
 fn Ranking.index_of(self, player: Player) -> Size {
