@@ -22,6 +22,13 @@ pub fn match_count(size: FieldSize) -> Int { size - top_half(size) }
 
 pub fn bye_count(size: FieldSize) -> Int { top_half(size) - match_count(size) }
 
+// The byes fill the field to a power of two, and no smaller number would.
+claim every size: FieldSize {
+  bye_count(size) >= 0
+    and (size + bye_count(size)).is_power_of_two()
+    and every fewer in 0..bye_count(size) { not (size + fewer).is_power_of_two() }
+}
+
 // How many players begin each round, from the first to the final.
 pub fn round_sizes(entrants: Int) -> List<Int> {
   var sizes = List<Int>(), left = entrants

@@ -38,6 +38,14 @@ pub fn Bracket.match_at(self, place: Place) -> Match? {
 pub fn Bracket.chooser(self) -> Player? { @current().ranking.holder(try @current().turn()) }
 
 pub fn Bracket.champion(self) -> Player? {
+  // There's a champion just when the last two players' result is confirmed, and it's who won.
+  spec last = @rounds[@rounds.size - 1]
+  claim if last.ranking.size() == 2 and last.matches.get(0)?.outcome is some(:confirmed(report)) {
+    result == last.ranking.players[if report.winner is :favorite { 0 } else { 1 }]
+  } else {
+    result is none
+  }
+
   final = @current()
   if final.top_half() == 1 and final.is_settled() { final.survivors().holder(1) } else { none }
 }
@@ -62,6 +70,25 @@ pub fn Bracket.set_outcome(edit self, place: Place, outcome: Outcome) {
   if @current().is_settled() and @current().top_half() > 1 {
     @rounds.push(Round(@current().survivors()))
   }
+}
+
+// What would hurt the other players most, said without the rules above.
+pub proof fn the_champion_entered_and_never_lost(bracket: Bracket, champion: Player, index: Int) {
+  require bracket.champion() == champion and 0 <= index < bracket.rounds.size
+  claim bracket.rounds[index].is_unbeaten(champion)
+
+  if index + 1 < bracket.rounds.size {
+    the_champion_entered_and_never_lost(bracket, champion, index + 1)
+    spec next = bracket.rounds[index + 1].ranking
+    if next.rank_of(champion) is some(rank) {
+      round.survivors_are_unbeaten(bracket.rounds[index], next, rank)
+    }
+  }
+}
+
+pub proof fn only_the_first_round_has_byes(bracket: Bracket, index: Int) {
+  require 1 <= index < bracket.rounds.size
+  claim bracket.rounds[index].bye_count() == 0
 }
 
 // ## Corrections

@@ -187,3 +187,19 @@ pub proof fn nobody_goes_out_without_playing(round: Round, rank: Int) {
     round.ranking.size() + 1,
   )
 }
+
+// Whether the player is in this round, and no result says that they lost.
+pub spec fn Round.is_unbeaten(self, player: Player) -> Bool {
+  @ranking.players.has(player) and every pairing in @matches {
+    if pairing.outcome is :confirmed(report) {
+      @player(pairing, if report.winner is :favorite { :underdog } else { :favorite }) != player
+    }
+  }
+}
+
+pub proof fn survivors_are_unbeaten(round: Round, next: Ranking, rank: Int) {
+  require round.is_settled() and round.leads_to(next) and 1 <= rank <= next.size()
+  claim round.is_unbeaten(next.holder(rank))
+
+  prove next.holder(rank) == round.heir(rank)
+}
