@@ -51,6 +51,14 @@ pub fn Bracket.champion(self) -> Player? {
 }
 
 pub fn Bracket.choose(edit self, opponent: Player, choice: Choice) {
+  // It's the chooser who then plays that opponent.
+  claim if succeeds {
+    @current().matches.get((old self).current().matches.size) is some(made)
+      and (old self).chooser() == @current().player(made, :favorite)
+      and @current().player(made, :underdog) == opponent
+      and made.choice == choice
+  }
+
   @rounds[@current_index()].choose(opponent, choice)
 }
 

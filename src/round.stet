@@ -34,6 +34,10 @@ pub type Round { pub readonly ranking: Ranking, pub readonly matches: List<Match
   claim every i, pairing in @matches {
     pairing.favorite == halves.bye_count(@ranking.size()) + i + 1
   }
+  // Only the last of them is paired without a choice.
+  claim every pairing in @matches {
+    (pairing.choice is none) == (pairing.favorite == halves.top_half(@ranking.size()))
+  }
   // They choose from the bottom half, and nobody is chosen twice.
   claim every pairing in @matches {
     halves.top_half(@ranking.size()) < pairing.underdog <= @ranking.size()
@@ -60,6 +64,8 @@ fn Round.next_favorite(self) -> Int { @bye_count() + @matches.size + 1 }
 
 // The rank whose turn it is to choose, or none once everyone has an opponent.
 pub fn Round.turn(self) -> Int? {
+  claim (result is none) == (@ranking.size() - @bye_count() - 2 * @matches.size <= 2)
+
   if @next_favorite() < @top_half() { @next_favorite() } else { none }
 }
 

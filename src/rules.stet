@@ -90,3 +90,8 @@ inline fn all_places(was: Tournament, now: Tournament, rule: fn(Place) -> Bool) 
     every index in 0..max_entrants / 2 { rule(Place { round, index }) }
   }
 }
+
+pub proof fn no_match_is_left_out(was: Tournament, now: Tournament, place: Place) {
+  require was.match_at(place) is not none or now.match_at(place) is not none
+  claim not all_places(was, now, other => other != place)
+}

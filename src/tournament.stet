@@ -41,6 +41,17 @@ pub fn Tournament.rounds(self) -> [Round] {
 }
 
 pub fn Tournament.match_at(self, place: Place) -> Match? {
+  // The rules find every match by this, so they wouldn't notice if it missed one.
+  claim every round_index, round in @rounds() {
+    every index, pairing in round.matches {
+      if place == Place { round: round_index, index } { result == pairing }
+    }
+  }
+
+  claim if result is not none {
+    0 <= place.round < @rounds().size and 0 <= place.index < @rounds()[place.round].matches.size
+  }
+
   if @stage is :started(bracket) { bracket.match_at(place) } else { none }
 }
 
