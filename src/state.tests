@@ -1,5 +1,6 @@
 // These tests break each rule in `State.rules` on purpose. The mutations never do, so nothing else
-// would notice if a rule were weakened or removed.
+// would notice if a rule were weakened or removed. They name the rule that refuses each change, so
+// that one rule can't cover for another.
 import ../share/overview { Details }
 import ../share/players { Player }
 import ../share/results { Place }
@@ -7,139 +8,163 @@ import ./bracket { Bracket }
 import ./ranking { Ranking }
 import ./round { Outcome, Report, plain_choice }
 
+const allowed = "allowed"
+const names_rule = "only staff can set someone else's name"
+const editing_rule = "only the organizer creates, starts, edits or deletes"
+const handover_rule = "only the organizer or an admin hands it over"
+const ranking_rule = "only the organizer ranks the entrants"
+const turn_rule = "only the player whose turn it is, or the organizer, chooses"
+const result_rule = "only its players or the organizer change a result"
+const confirming_rule = "nobody confirms their own report"
+const forgery_rule = "the timeline isn't forged or rewritten"
+
 const anns_cup = Tournament {
   organizer_id: "ann",
   details: Details { title: "Cup", description: "" },
-  stage: :entering(members("bo cy di ed")),
+  stage: :entering(ranked("bo cy di ed")),
 }
 
-fn members(ids: Str) -> Ranking {
+fn ranked(ids: Str) -> Ranking {
   var ranking = Ranking()
   for id in ids.split(' ') { ranking.add(Player.member(id)) }
   ranking
 }
 
-// Returns whether the rules let `user_id` make this edit, starting from a State in which Ann
-// organizes a tournament.
-fn is_allowed(user_id: Str, role: Int = 0, make_edit: fn(edit State)) -> Bool {
+fn playing(bracket: Bracket) -> Tournament { Tournament { ..anns_cup, stage: :started(bracket) } }
+
+// Returns the first rule that `user_id` would break by this edit, or else `allowed`. The State
+// starts with one tournament, "cup", which has one event.
+fn verdict(user_id: Str, cup: Tournament, role: Int = 0, make_edit: fn(edit State)) -> Text {
   var before = State {}
-  before.tournaments.insert("cup", anns_cup)
+  before.tournaments.insert("cup", cup)
   before.events.insert(("cup", "1"), event_by("bo"))
   var after = copy before, tx = saved_state.fake_tx(user_id, Moment.epoch(), role)
   make_edit(edit after)
   saved_state.run_rules(before, after, edit tx)
-  tx.broken_rule is none  // It's an Error, whose text() is the rule's message, or else its name.
+  if tx.broken_rule is some(broken) { "{broken.text()}" } else { allowed }
+}
+
+fn saving(user_id: Str, was: Tournament, now: Tournament, role: Int = 0) -> Text {
+  verdict(user_id, was, role, current => current.tournaments.put("cup", now))
+}
+
+fn allowed_if(is_allowed: Bool, rule: Str) -> Text {
+  if is_allowed { allowed } else { rule }
 }
 
 test "only staff can set someone else's name" {
-  expect is_allowed("ann", current => current.names.put("ann", "Ann"))
-  expect not is_allowed("bo", current => current.names.put("ann", "Ann"))
-  expect is_allowed("bo", Role.staff.rank(), current => current.names.put("ann", "Ann"))
+  (user_id, role) = (each("ann", "bo"), each(Role.member, Role.staff))
+  expect verdict(user_id, anns_cup, role.rank(), current => current.names.put("ann", "Ann"))
+    == allowed_if(user_id == "ann" or role is :staff, names_rule)
 }
 
 test "only its organizer creates, starts, edits or deletes a tournament" {
   user_id = each("ann", "bo")
   renamed = Tournament { ..anns_cup, details: Details { title: "Plate", description: "" } }
-  is_organizer = user_id == "ann"
-  expect is_allowed(user_id, current => current.tournaments.put("new", anns_cup)) == is_organizer
-  expect is_allowed(user_id, current => current.tournaments.put("cup", renamed)) == is_organizer
-  expect is_allowed(user_id, current => current.tournaments.remove("cup")) == is_organizer
-  started = Tournament { ..anns_cup, stage: :started(Bracket(anns_cup.entrants())) }
-  expect is_allowed(user_id, current => current.tournaments.put("cup", started)) == is_organizer
+  expected = allowed_if(user_id == "ann", editing_rule)
+  expect verdict(user_id, anns_cup, current => current.tournaments.put("new", anns_cup)) == expected
+  expect saving(user_id, anns_cup, renamed) == expected
+  expect verdict(user_id, anns_cup, current => current.tournaments.remove("cup")) == expected
+  started = playing(Bracket(anns_cup.entrants()))
+  expect saving(user_id, anns_cup, started) == expected
+  expect saving(user_id, started, anns_cup) == expected
 }
 
 test "only the organizer or an admin hands a tournament over" {
   bos_cup = Tournament { ..anns_cup, organizer_id: "bo" }
-  expect is_allowed("ann", current => current.tournaments.put("cup", bos_cup))
-  expect is_allowed("bo", Role.admin.rank(), current => current.tournaments.put("cup", bos_cup))
-  expect not is_allowed("bo", Role.staff.rank(), current => current.tournaments.put("cup", bos_cup))
+  expect saving("ann", anns_cup, bos_cup) == allowed
+  expect saving("bo", anns_cup, bos_cup, Role.admin.rank()) == allowed
+  expect saving("bo", anns_cup, bos_cup, Role.staff.rank()) == handover_rule
 }
 
-fn may_set_entrants(user_id: Str, ids: Str) -> Bool {
-  changed = Tournament { ..anns_cup, stage: :entering(members(ids)) }
-  is_allowed(user_id, current => current.tournaments.put("cup", changed))
+fn setting_entrants(user_id: Str, ids: Str) -> Text {
+  saving(user_id, anns_cup, Tournament { ..anns_cup, stage: :entering(ranked(ids)) })
 }
 
 test "only the organizer ranks the entrants" {
-  expect may_set_entrants("ann", "flo ed cy bo")
-  expect may_set_entrants("flo", "bo cy di ed flo") and may_set_entrants("cy", "bo di ed")
-  expect not may_set_entrants("flo", each("flo bo cy di ed", "bo cy di ed gus"))
-  expect not may_set_entrants("cy", each("cy bo di ed", "bo cy di"))
+  expect setting_entrants("ann", "flo ed cy bo") == allowed
+  expect setting_entrants("flo", "bo cy di ed flo") == allowed
+  expect setting_entrants("cy", "bo di ed") == allowed
+  expect setting_entrants("flo", each("flo bo cy di ed", "bo cy di ed gus")) == ranking_rule
+  expect setting_entrants("cy", each("cy bo di ed", "bo cy di")) == ranking_rule
 }
 
-// Returns whether the rules let `user_id` make this edit to a bracket that Ann organizes.
-fn may_play(user_id: Str, bracket: Bracket, make_edit: fn(edit Bracket)) -> Bool {
-  was = Tournament { ..anns_cup, stage: :started(bracket) }
-  var before = State {}, edited = copy bracket
-  before.tournaments.insert("cup", was)
+// The verdict on this edit to a bracket that Ann organizes.
+fn editing(user_id: Str, bracket: Bracket, make_edit: fn(edit Bracket)) -> Text {
+  var edited = copy bracket
   make_edit(edit edited)
-  var after = copy before, tx = saved_state.fake_tx(user_id, Moment.epoch())
-  after.tournaments.put("cup", Tournament { ..was, stage: :started(edited) })
-  saved_state.run_rules(before, after, edit tx)
-  tx.broken_rule is none
-}
-
-test "only the player whose turn it is, or the organizer, chooses" {
-  (user_id, fresh) = (each("ann", "bo", "cy", "ed", "mal"), Bracket(members("bo cy di ed")))
-  expect may_play(user_id, fresh, bracket => bracket.choose(:member("ed"), plain_choice))
-    == (user_id is "ann" | "bo")
-}
-
-test "a player can't take the next player's turn along with their own" {
-  expect not may_play("a", Bracket(members("a b c d e f g h")), bracket => {
-    bracket.choose(:member("e"), plain_choice)
-    bracket.choose(:member("f"), plain_choice)
-  })
+  saving(user_id, playing(bracket), playing(edited))
 }
 
 test "not even the organizer changes the entrants after the start" {
-  expect not may_play("ann", Bracket(members("bo cy")), bracket => {
-    bracket = Bracket(members("cy bo"))
-  })
+  (was, now) = (playing(Bracket(ranked("bo cy"))), playing(Bracket(ranked("cy bo"))))
+  expect saving("ann", was, now) == ranking_rule
 }
+
+// ## Choices
+
+test "only the player whose turn it is, or the organizer, chooses" {
+  (user_id, fresh) = (each("ann", "bo", "cy", "ed", "mal"), Bracket(ranked("bo cy di ed")))
+  expect editing(user_id, fresh, bracket => bracket.choose(:member("ed"), plain_choice))
+    == allowed_if(user_id is "ann" | "bo", turn_rule)
+}
+
+test "a player can't take the next player's turn along with their own" {
+  expect editing("a", Bracket(ranked("a b c d e f g h")), bracket => {
+    bracket.choose(:member("e"), plain_choice)
+    bracket.choose(:member("f"), plain_choice)
+  }) == turn_rule
+}
+
+// ## Results
 
 fn report_by(reported_by: Str) -> Report { Report { winner: :favorite, score: "", reported_by } }
 
+const first_match = Place { round: 0, index: 0 }
+
 // The two players meet in a final.
-fn may_change_result(user_id: Str, players: Str, from: Outcome, to: Outcome) -> Bool {
-  final = Place { round: 0, index: 0 }
-  var before = Bracket(members(players)), after = Bracket(members(players))
-  before.set_outcome(final, from)
-  after.set_outcome(final, to)
-  may_play(user_id, before, bracket => { bracket = copy after })
+fn final_of(players: Str, outcome: Outcome) -> Tournament {
+  var bracket = Bracket(ranked(players))
+  bracket.set_outcome(first_match, outcome)
+  playing(bracket)
+}
+
+fn changing_result(user_id: Str, players: Str, from: Outcome, to: Outcome) -> Text {
+  saving(user_id, final_of(players, from), final_of(players, to))
 }
 
 test "only its players or the organizer change a result" {
-  user_id = each("ann", "bo", "cy", "mal")
-  expect may_change_result(user_id, "bo cy", :unplayed, :reported(report_by(user_id)))
-    == (user_id != "mal")
-  expect may_change_result(user_id, "bo cy", :reported(report_by("bo")), :unplayed)
-    == (user_id == "ann")
-  expect may_change_result(
-    user_id,
-    "bo cy",
-    :confirmed(report_by("bo")),
-    :disputed(report_by("bo")),
-  ) == (user_id == "ann")
-  expect may_change_result(user_id, "bo cy", :confirmed(report_by("bo")), :unplayed)
-    == (user_id == "ann")
+  (user_id, bos) = (each("ann", "bo", "cy", "mal"), report_by("bo"))
+  expect changing_result(user_id, "bo cy", :unplayed, :reported(report_by(user_id)))
+    == allowed_if(user_id != "mal", result_rule)
+  only_ann = allowed_if(user_id == "ann", result_rule)
+  expect changing_result(user_id, "bo cy", :reported(bos), :unplayed) == only_ann
+  expect changing_result(user_id, "bo cy", :confirmed(bos), :unplayed) == only_ann
+  expect changing_result(user_id, "bo cy", :confirmed(bos), :disputed(bos)) == only_ann
 }
 
 test "nobody confirms their own report, or one that they've forged or altered" {
   user_id = each("ann", "bo")
   (players, own, theirs) = ("{user_id} cy", report_by(user_id), report_by("cy"))
   altered = Report { ..theirs, winner: :underdog }
-  expect may_change_result(user_id, players, :reported(theirs), :confirmed(theirs))
-  expect not may_change_result(user_id, players, :reported(own), :confirmed(own))
-  expect not may_change_result(user_id, players, :unplayed, :reported(theirs))
-  expect not may_change_result(user_id, players, :reported(theirs), :confirmed(altered))
+  expect changing_result(user_id, players, :reported(theirs), :confirmed(theirs)) == allowed
+  expect changing_result(user_id, players, :reported(own), :confirmed(own)) == confirming_rule
+  expect changing_result(user_id, players, :unplayed, :reported(theirs)) == confirming_rule
+  expect changing_result(user_id, players, :reported(theirs), :confirmed(altered))
+    == confirming_rule
 }
+
+// ## The timeline
 
 fn event_by(actor_id: Str) -> Event { Event { at: Moment.epoch(), actor_id, deed: "chose Ed" } }
 
+fn writing(key: (Text, Text), event: Event) -> Text {
+  verdict("ann", anns_cup, current => current.events.put(key, event))
+}
+
 test "the timeline isn't forged or rewritten, even by the organizer" {
-  expect is_allowed("ann", current => current.events.put(("cup", "2"), event_by("ann")))
-  expect not is_allowed("ann", current => current.events.put(("cup", "2"), event_by("bo")))
-  expect not is_allowed("ann", current => current.events.put(("cup", "1"), event_by("ann")))
-  expect not is_allowed("ann", current => current.events.remove(("cup", "1")))
+  expect writing(("cup", "2"), event_by("ann")) == allowed
+  expect writing(("cup", "2"), event_by("bo")) == forgery_rule
+  expect writing(("cup", "1"), event_by("ann")) == forgery_rule
+  expect verdict("ann", anns_cup, current => current.events.remove(("cup", "1"))) == forgery_rule
 }
