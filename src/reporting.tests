@@ -100,6 +100,20 @@ test "an organizer who plays needs a member's confirmation, but not a guest's" {
   })
 }
 
+test "a member who plays a guest needs the organizer's confirmation" {
+  play(() => {
+    cup = Cup()
+    ann = cup.enter("Ann")
+    cup.add_guests("Bo")
+    cup.start()
+    ann.send(cup.report(0, :favorite))
+    expect cup.fixture(0).status is :reported
+    expect ann.send(cup.confirm(0)) fails e and e.message.starts_with("You reported this result")
+    cup.organizer.send(cup.confirm(0))
+    expect cup.overview().champion?.name == "Ann"
+  })
+}
+
 test "a confirmation opens one round, even if the server crashes or its disk fails" {
   play(() => {
     (cup, ann, di) = semifinals()

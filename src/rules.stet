@@ -51,13 +51,14 @@ pub fn only_players_report(was: Tournament, now: Tournament, user_id: Str) -> Bo
   })
 }
 
-// Between two members, a player can only put their own name to a new report, and can only confirm
-// one that someone else made. That goes for an organizer who plays, too.
+// A player can only put their own name to a new report, and can only confirm one that someone else
+// made. That goes for an organizer who plays too, unless their opponent is a guest.
 pub fn nobody_confirms_alone(was: Tournament, now: Tournament, user_id: Str) -> Bool {
   all_places(was, now, place => {
     (before, after) = (outcome_at(was, place), outcome_at(now, place))
+    opponent = opponent_of(now, place, user_id) else return true
     after == before
-      or opponent_of(was, place, user_id) is not some(:member(_))
+      or (opponent is :guest(_) and was.organizer_id == user_id)
       or is_fair_step(before, after, user_id)
   })
 }

@@ -24,9 +24,13 @@ const anns_cup = Tournament {
   stage: :entering(ranked("bo cy di ed")),
 }
 
+// Everyone is a member, apart from "guest".
 fn ranked(ids: Str) -> Ranking {
   var ranking = Ranking()
-  for id in ids.split(' ') { ranking.add(Player.member(id)) }
+  for id in ids.split(' ') {
+    ranking.add(if id == "guest" { Player.guest(id) } else { :member(id) })
+  }
+
   ranking
 }
 
@@ -151,6 +155,22 @@ test "nobody confirms their own report, or one that they've forged or altered" {
   expect changing_result(user_id, players, :reported(own), :confirmed(own)) == confirming_rule
   expect changing_result(user_id, players, :unplayed, :reported(theirs)) == confirming_rule
   expect changing_result(user_id, players, :reported(theirs), :confirmed(altered))
+    == confirming_rule
+}
+
+test "against a guest, only the organizer confirms their own report" {
+  user_id = each("ann", "bo")
+  (players, own) = (each("{user_id} guest", "guest {user_id}"), report_by(user_id))
+  expect changing_result(user_id, players, :unplayed, :reported(own)) == allowed
+  for from in [Outcome.unplayed, :reported(own), :disputed(own)] {
+    expect changing_result(user_id, players, from, :confirmed(own))
+      == allowed_if(user_id == "ann", confirming_rule)
+  }
+}
+
+test "the organizer can't win a match in the change that makes it" {
+  entering = Tournament { ..anns_cup, stage: :entering(ranked("ann cy")) }
+  expect saving("ann", entering, final_of("ann cy", :confirmed(report_by("ann"))))
     == confirming_rule
 }
 
