@@ -72,6 +72,31 @@ fn is_fair_step(before: Outcome, after: Outcome, user_id: Str) -> Bool {
   }
 }
 
+// A remark is shown as the chooser's own words, so nobody else may add one for a member.
+pub fn choices_are_signed(was: Tournament, now: Tournament, user_id: Str) -> Bool {
+  all_places(was, now, place => {
+    pairing = now.match_at(place) else return true
+    choice = pairing.choice else return true
+    if choice_at(now, place) == choice_at(was, place) { return true }
+    chooser = now.rounds()[place.round].ranking.holder(pairing.favorite)
+    choice.made_by == user_id
+      and (choice.remark.is_empty() or chooser == :member(user_id) or chooser is :guest(_))
+  })
+}
+
+// Someone else's report can only be confirmed or disputed, just as they made it.
+pub fn reports_are_signed(was: Tournament, now: Tournament, user_id: Str) -> Bool {
+  all_places(was, now, place => {
+    (before, after) = (outcome_at(was, place), outcome_at(now, place))
+    after == before or match after {
+      :unplayed => true
+      :reported(report) => report.reported_by == user_id
+      :disputed(report) => before.report() == report
+      :confirmed(report) => before.report() == report or report.reported_by == user_id
+    }
+  })
+}
+
 fn outcome_at(tournament: Tournament, place: Place) -> Outcome {
   tournament.match_at(place)?.outcome else :unplayed
 }

@@ -59,6 +59,14 @@ pub State is saved_state.Stored {
       tx.keeps_rule("only the organizer creates, starts, edits or deletes", organizer_edits)
     proved require kept_edits
 
+    // The rules below are about edits, and wouldn't see what a tournament was created with.
+    begins_empty = tournaments.all_changes(before.tournaments, (_, was, now) => {
+      was is not none or now?.entrants().size() == 0
+    })
+
+    kept_begins_empty = tx.keeps_rule("a new tournament has no entrants", begins_empty)
+    proved require kept_begins_empty
+
     handed_over = all_edits(before, after, (was, now) => {
       now.organizer_id == was.organizer_id
         or was.organizer_id == tx.user_id
@@ -89,6 +97,16 @@ pub State is saved_state.Stored {
       all_edits(before, after, (was, now) => rules.nobody_confirms_alone(was, now, tx.user_id))
     kept_takes_two = tx.keeps_rule("nobody confirms their own report", takes_two)
     proved require kept_takes_two
+
+    own_choices =
+      all_edits(before, after, (was, now) => rules.choices_are_signed(was, now, tx.user_id))
+    kept_own_choices = tx.keeps_rule("nobody chooses or speaks in another's name", own_choices)
+    proved require kept_own_choices
+
+    own_reports =
+      all_edits(before, after, (was, now) => rules.reports_are_signed(was, now, tx.user_id))
+    kept_own_reports = tx.keeps_rule("nobody reports in another's name", own_reports)
+    proved require kept_own_reports
 
     is_true_record = events.all_changes(before.events, (key, was, now) => {
       if was is none { now?.actor_id == tx.user_id } else { not tournaments.has(key.0) }

@@ -6,16 +6,19 @@ import ../share/players { Player }
 import ../share/results { Place }
 import ./bracket { Bracket }
 import ./ranking { Ranking }
-import ./round { Outcome, Report, plain_choice }
+import ./round { Choice, Outcome, Report }
 
 const allowed = "allowed"
 const names_rule = "only staff can set someone else's name"
 const editing_rule = "only the organizer creates, starts, edits or deletes"
+const creating_rule = "a new tournament has no entrants"
 const handover_rule = "only the organizer or an admin hands it over"
 const ranking_rule = "only the organizer ranks the entrants"
 const turn_rule = "only the player whose turn it is, or the organizer, chooses"
 const result_rule = "only its players or the organizer change a result"
 const confirming_rule = "nobody confirms their own report"
+const own_choice_rule = "nobody chooses or speaks in another's name"
+const own_report_rule = "nobody reports in another's name"
 const forgery_rule = "the timeline isn't forged or rewritten"
 
 const anns_cup = Tournament {
@@ -66,12 +69,18 @@ test "only its organizer creates, starts, edits or deletes a tournament" {
   user_id = each("ann", "bo")
   renamed = Tournament { ..anns_cup, details: Details { title: "Plate", description: "" } }
   expected = allowed_if(user_id == "ann", editing_rule)
-  expect verdict(user_id, anns_cup, current => current.tournaments.put("new", anns_cup)) == expected
+  empty = Tournament { ..anns_cup, stage: :entering(Ranking()) }
+  expect verdict(user_id, anns_cup, current => current.tournaments.put("new", empty)) == expected
   expect saving(user_id, anns_cup, renamed) == expected
   expect verdict(user_id, anns_cup, current => current.tournaments.remove("cup")) == expected
   started = playing(Bracket(anns_cup.entrants()))
   expect saving(user_id, anns_cup, started) == expected
   expect saving(user_id, started, anns_cup) == expected
+}
+
+test "a tournament can't be created with its result already in" {
+  won = final_of("ann cy", :confirmed(report_by("cy")))
+  expect verdict("ann", anns_cup, current => current.tournaments.put("new", won)) == creating_rule
 }
 
 test "only the organizer or an admin hands a tournament over" {
@@ -107,17 +116,38 @@ test "not even the organizer changes the entrants after the start" {
 
 // ## Choices
 
+fn choice_by(made_by: Str) -> Choice { Choice { made_by, remark: "" } }
+
 test "only the player whose turn it is, or the organizer, chooses" {
   (user_id, fresh) = (each("ann", "bo", "cy", "ed", "mal"), Bracket(ranked("bo cy di ed")))
-  expect editing(user_id, fresh, bracket => bracket.choose(:member("ed"), plain_choice))
+  expect editing(user_id, fresh, bracket => bracket.choose(:member("ed"), choice_by(user_id)))
     == allowed_if(user_id is "ann" | "bo", turn_rule)
 }
 
 test "a player can't take the next player's turn along with their own" {
   expect editing("a", Bracket(ranked("a b c d e f g h")), bracket => {
-    bracket.choose(:member("e"), plain_choice)
-    bracket.choose(:member("f"), plain_choice)
+    bracket.choose(:member("e"), choice_by("a"))
+    bracket.choose(:member("f"), choice_by("a"))
   }) == turn_rule
+}
+
+test "a choice names whoever made it" {
+  (user_id, made_by) = (each("ann", "bo"), each("ann", "bo", "cy"))
+  fresh = Bracket(ranked("bo cy di ed"))
+  expect editing(user_id, fresh, bracket => bracket.choose(:member("ed"), choice_by(made_by)))
+    == allowed_if(made_by == user_id, own_choice_rule)
+}
+
+fn remarking(user_id: Str, chooser: Str) -> Text {
+  editing(user_id, Bracket(ranked("{chooser} cy di ed")), bracket => {
+    bracket.choose(:member("ed"), Choice { made_by: user_id, remark: "Easy." })
+  })
+}
+
+test "the organizer can add a remark for a guest, but not for another member" {
+  expect remarking("bo", chooser: "bo") == allowed
+  expect remarking("ann", chooser: each("ann", "guest")) == allowed
+  expect remarking("ann", chooser: "bo") == own_choice_rule
 }
 
 // ## Results
@@ -172,6 +202,21 @@ test "the organizer can't win a match in the change that makes it" {
   entering = Tournament { ..anns_cup, stage: :entering(ranked("ann cy")) }
   expect saving("ann", entering, final_of("ann cy", :confirmed(report_by("ann"))))
     == confirming_rule
+}
+
+test "a referee signs their own report, and can't forge or alter a player's" {
+  (players, own, bos) = (each("bo cy", "ann guest"), report_by("ann"), report_by("bo"))
+  expect changing_result("ann", players, :reported(bos), :confirmed(own)) == allowed
+  expect changing_result("ann", players, :disputed(bos), :confirmed(bos)) == allowed
+  for forged in [Outcome.reported(bos), :disputed(bos), :confirmed(bos)] {
+    expect changing_result("ann", players, :unplayed, forged) == own_report_rule
+  }
+
+  for altered in [Report { ..bos, winner: :underdog }, Report { ..bos, score: "9–0" }] {
+    expect changing_result("ann", players, :reported(bos), :confirmed(altered)) == own_report_rule
+  }
+
+  expect changing_result("ann", players, :disputed(bos), :reported(bos)) == own_report_rule
 }
 
 // ## The timeline
