@@ -75,10 +75,9 @@ fn is_fair_step(before: Outcome, after: Outcome, user_id: Str) -> Bool {
 // A remark is shown as the chooser's own words, so nobody else may add one for a member.
 pub fn choices_are_signed(was: Tournament, now: Tournament, user_id: Str) -> Bool {
   all_places(was, now, place => {
-    pairing = now.match_at(place) else return true
-    choice = pairing.choice else return true
     if choice_at(now, place) == choice_at(was, place) { return true }
-    chooser = now.rounds()[place.round].ranking.holder(pairing.favorite)
+    (_, choice) = choice_at(now, place) else return true
+    (chooser, _) = players_at(now, place) else return false
     choice.made_by == user_id
       and (choice.remark.is_empty() or chooser == :member(user_id) or chooser is :guest(_))
   })
@@ -97,15 +96,56 @@ pub fn reports_are_signed(was: Tournament, now: Tournament, user_id: Str) -> Boo
   })
 }
 
+// A change does one thing to one match, even if it's the organizer's. So a correction never loses a
+// choice or a result in another.
+pub fn one_step_at_a_time(was: Tournament, now: Tournament) -> Bool {
+  all_places(was, now, place => {
+    is_kept(was, now, place)
+      or (is_one_step(was, now, place)
+        and all_places(was, now, other => other == place or is_kept(was, now, other)))
+  })
+}
+
+// A choice is made, or taken back while it has no result, and is never altered. A confirmed result
+// can only be cleared.
+fn is_one_step(was: Tournament, now: Tournament, place: Place) -> Bool {
+  (before, after) = (outcome_at(was, place), outcome_at(now, place))
+  if was.match_at(place) is none or now.match_at(place) is none { return after == before }
+  players_at(now, place) == players_at(was, place)
+    and choice_at(now, place) == choice_at(was, place)
+    and (before is not :confirmed(_) or after is :unplayed)
+}
+
+pub fn reopening_loses_nothing(was: Tournament, now: Tournament) -> Bool {
+  now.has_started() or all_places(was, now, place => is_blank(was, place))
+}
+
+// The last two in a round are paired by themselves, so a blank match may come and go.
+fn is_kept(was: Tournament, now: Tournament, place: Place) -> Bool {
+  (is_blank(was, place) and is_blank(now, place))
+    or (now.match_at(place) == was.match_at(place)
+      and players_at(now, place) == players_at(was, place))
+}
+
+fn is_blank(tournament: Tournament, place: Place) -> Bool {
+  pairing = tournament.match_at(place) else return true
+  pairing.choice is none and pairing.outcome is :unplayed
+}
+
 fn outcome_at(tournament: Tournament, place: Place) -> Outcome {
   tournament.match_at(place)?.outcome else :unplayed
 }
 
-// This is none unless the user plays in that match.
-fn opponent_of(tournament: Tournament, place: Place, user_id: Str) -> Player? {
+// The favorite and the underdog.
+fn players_at(tournament: Tournament, place: Place) -> (Player, Player)? {
   pairing = try tournament.match_at(place)
   ranking = tournament.rounds()[place.round].ranking
-  (favorite, underdog) = (ranking.holder(pairing.favorite), ranking.holder(pairing.underdog))
+  (ranking.holder(pairing.favorite), ranking.holder(pairing.underdog))
+}
+
+// This is none unless the user plays in that match.
+fn opponent_of(tournament: Tournament, place: Place, user_id: Str) -> Player? {
+  (favorite, underdog) = try players_at(tournament, place)
   if favorite == :member(user_id) { return underdog }
   if underdog == :member(user_id) { favorite } else { none }
 }

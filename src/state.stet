@@ -108,6 +108,14 @@ pub State is saved_state.Stored {
     kept_own_reports = tx.keeps_rule("nobody reports in another's name", own_reports)
     proved require kept_own_reports
 
+    loses_nothing = all_edits(before, after, rules.reopening_loses_nothing)
+    kept_reopening = tx.keeps_rule("reopening the entries loses no choice or result", loses_nothing)
+    proved require kept_reopening
+
+    is_one_step = all_edits(before, after, rules.one_step_at_a_time)
+    kept_one_step = tx.keeps_rule("a change takes one step in one match", is_one_step)
+    proved require kept_one_step
+
     is_true_record = events.all_changes(before.events, (key, was, now) => {
       if was is none { now?.actor_id == tx.user_id } else { not tournaments.has(key.0) }
     })

@@ -19,6 +19,8 @@ const result_rule = "only its players or the organizer change a result"
 const confirming_rule = "nobody confirms their own report"
 const own_choice_rule = "nobody chooses or speaks in another's name"
 const own_report_rule = "nobody reports in another's name"
+const reopening_rule = "reopening the entries loses no choice or result"
+const step_rule = "a change takes one step in one match"
 const forgery_rule = "the timeline isn't forged or rewritten"
 
 const anns_cup = Tournament {
@@ -174,7 +176,8 @@ test "only its players or the organizer change a result" {
   only_ann = allowed_if(user_id == "ann", result_rule)
   expect changing_result(user_id, "bo cy", :reported(bos), :unplayed) == only_ann
   expect changing_result(user_id, "bo cy", :confirmed(bos), :unplayed) == only_ann
-  expect changing_result(user_id, "bo cy", :confirmed(bos), :disputed(bos)) == only_ann
+  expect changing_result(user_id, "bo cy", :confirmed(bos), :disputed(bos))
+    == if user_id == "ann" { step_rule } else { result_rule }
 }
 
 test "nobody confirms their own report, or one that they've forged or altered" {
@@ -217,6 +220,70 @@ test "a referee signs their own report, and can't forge or alter a player's" {
   }
 
   expect changing_result("ann", players, :disputed(bos), :reported(bos)) == own_report_rule
+}
+
+// ## Corrections
+
+const favorite_won = Outcome.confirmed(report_by("ann"))
+const underdog_won = Outcome.confirmed(Report { ..report_by("ann"), winner: :underdog })
+
+// Ann runs a tournament for the players a to h. In `steps`, a letter chooses that player, and + or
+// - gives the round's next unplayed match to its favorite or its underdog.
+fn after_steps(steps: Str) -> Tournament {
+  var bracket = Bracket(ranked("a b c d e f g h"))
+  for step in steps.chars {
+    if step is '+' | '-' {
+      index = bracket.current().matches.count(pairing => pairing.outcome is not :unplayed)
+      outcome = if step == '+' { favorite_won } else { underdog_won }
+      bracket.set_outcome(Place { round: bracket.current_index(), index }, outcome)
+    } else {
+      bracket.choose(:member("{step}"), choice_by("ann"))
+    }
+  }
+
+  playing(bracket)
+}
+
+fn correcting(from: Str, to: Str) -> Text { saving("ann", after_steps(from), after_steps(to)) }
+
+test "the organizer undoes one choice or result, and with it whatever happened by itself" {
+  expect correcting("ef", "e") == allowed
+  expect correcting("efg", "ef") == allowed
+  expect correcting("e+", "e") == allowed
+  expect correcting("efg++++", "efg+++") == allowed
+  expect correcting("efg++++c++", "efg++++c+") == allowed
+}
+
+test "a correction loses no other choice or result" {
+  expect correcting("ef", "") == step_rule
+  expect correcting("ef++", "ef") == step_rule
+  expect correcting("ef+", "e") == step_rule
+  expect correcting("e+", "") == step_rule
+  expect correcting("efg++++c", "efg+++") == step_rule
+  expect correcting("efg++++c+++", "efg++++c+") == step_rule
+}
+
+test "the organizer can't alter a choice or a confirmed result without undoing it" {
+  expect correcting("e", "f") == step_rule
+  expect correcting("e+", each("f+", "e-")) == step_rule
+  expect correcting("efg++++c", "efg-+++c") == step_rule
+}
+
+test "a choice and its result aren't saved as one step" { expect correcting("", "e+") == step_rule }
+
+test "a player can't take back their own choice" {
+  expect saving("a", after_steps("e"), after_steps("")) == turn_rule
+}
+
+fn reopening(was: Tournament) -> Text {
+  saving("ann", was, Tournament { ..was, stage: :entering(was.entrants()) })
+}
+
+test "the entries are only reopened while there's no choice or result to lose" {
+  expect reopening(after_steps("")) == allowed
+  expect reopening(final_of("bo cy", :unplayed)) == allowed
+  expect reopening(after_steps(each("e", "efg++++"))) == reopening_rule
+  expect reopening(final_of("bo cy", :reported(report_by("bo")))) == reopening_rule
 }
 
 // ## The timeline
