@@ -9,6 +9,7 @@ import ./account { joined }
 import ./choosing
 import ./entries
 import ./reporting
+import ./timeline
 import ./tournaments
 
 pub data Cup { id: Text, organizer: TestClient }
@@ -89,4 +90,10 @@ pub fn Cup.dispute(self, index: Int) -> ExportCall<()> {
 
 pub fn Cup.record(self, index: Int, winner: Side, score: Str = "") {
   @organizer.send(@report(index, winner, score))
+}
+
+// The timeline's latest page, with the oldest entry first.
+pub fn Cup.deeds(self) -> List<Text> {
+  latest = @organizer.send(Server.timeline.page(@id, none))
+  latest.entries.reversed().map(entry => "{entry.actor} {entry.deed}")
 }

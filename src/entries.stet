@@ -7,6 +7,7 @@ import ./access
 import ./account { UserName }
 import ./showing
 import ./state { State }
+import ./timeline
 import ./tournament { Tournament }
 
 export mutation enter(edit db: State, edit tx: Tx, id: Text) {
@@ -16,6 +17,7 @@ export mutation enter(edit db: State, edit tx: Tx, id: Text) {
   if ranking.players.has(player) { return }
   ranking.add(player)
   db.tournaments.put(id, Tournament { ..tournament, stage: :entering(ranking) })
+  timeline.add(edit db, edit tx, id, "entered the tournament")
 }
 
 // This passes over any who have entered themselves meanwhile.
@@ -27,7 +29,11 @@ export mutation add_members(edit db: State, edit tx: Tx, id: Text, member_ids: L
     if not ranking.players.has(:member(member_id)) { ranking.add(:member(member_id)) }
   }
 
+  newcomers = ranking.players[tournament.entrants().size()..]
+  if newcomers.is_empty() { return }
   db.tournaments.put(id, Tournament { ..tournament, stage: :entering(ranking) })
+  names = newcomers.map(player => showing.name_of(db, player)).join(", ")
+  timeline.add(edit db, edit tx, id, "entered {names}")
 }
 
 export mutation add_guest(edit db: State, edit tx: Tx, id: Text, name: UserName) {
@@ -40,13 +46,22 @@ export mutation add_guest(edit db: State, edit tx: Tx, id: Text, name: UserName)
 
   ranking.add(:guest(unicode.trim(name)))
   db.tournaments.put(id, Tournament { ..tournament, stage: :entering(ranking) })
+  timeline.add(edit db, edit tx, id, "entered {unicode.trim(name)} as a guest")
 }
 
 export mutation withdraw(edit db: State, edit tx: Tx, id: Text, player: Player) {
   tournament = access.for_entry_of(db, tx, id, player)
   var ranking = tournament.open_ranking()
+  rank = ranking.rank_of(player) else return
   ranking.remove(player)
   db.tournaments.put(id, Tournament { ..tournament, stage: :entering(ranking) })
+  deed = if player == :member(tx.user_id) {
+    "withdrew"
+  } else {
+    "removed {showing.name_of(db, player)}"
+  }
+
+  timeline.add(edit db, edit tx, id, "{deed} from #{rank}")
 }
 
 // Ranks `player` just above `next`, or last if that's none.
@@ -54,5 +69,10 @@ export mutation move(edit db: State, edit tx: Tx, id: Text, player: Player, next
   tournament = access.for_organizer(db, tx, id)
   var ranking = tournament.open_ranking()
   ranking.move(player, next)
+  from = tournament.entrants().rank_of(player) else panic("only an entrant can be moved")
+  to = ranking.rank_of(player) else panic("a move loses nobody")
+  if to == from { return }
   db.tournaments.put(id, Tournament { ..tournament, stage: :entering(ranking) })
+  name = showing.name_of(db, player)
+  timeline.add(edit db, edit tx, id, "moved {name} from #{from} to #{to}")
 }

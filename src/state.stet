@@ -117,10 +117,26 @@ pub State is saved_state.Stored {
     proved require kept_one_step
 
     is_true_record = events.all_changes(before.events, (key, was, now) => {
-      if was is none { now?.actor_id == tx.user_id } else { not tournaments.has(key.0) }
+      event = now else return not tournaments.has(key.0)
+      was is none and tournaments.has(key.0) and event.actor_id == tx.user_id and event.at == tx.now
     })
 
-    tx.guard_rule("the timeline isn't forged or rewritten", is_true_record)
+    kept_true_record = tx.keeps_rule("the timeline isn't forged or rewritten", is_true_record)
+    proved require kept_true_record
+
+    is_recorded = tournaments.all_changes(before.tournaments, (id, _, now) => {
+      now is none or events.count_under(id) > before.events.count_under(id)
+    })
+
+    kept_recorded = tx.keeps_rule("every change is in the timeline", is_recorded)
+    proved require kept_recorded
+
+    leaves_nothing = tournaments.all_changes(before.tournaments, (id, _, now) => {
+      now is not none or events.count_under(id) == 0
+    })
+
+    kept_deleting = tx.keeps_rule("the timeline goes with its tournament", leaves_nothing)
+    proved require kept_deleting
   }
 }
 

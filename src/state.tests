@@ -22,12 +22,16 @@ const own_report_rule = "nobody reports in another's name"
 const reopening_rule = "reopening the entries loses no choice or result"
 const step_rule = "a change takes one step in one match"
 const forgery_rule = "the timeline isn't forged or rewritten"
+const recording_rule = "every change is in the timeline"
+const deleting_rule = "the timeline goes with its tournament"
 
 const anns_cup = Tournament {
   organizer_id: "ann",
   details: Details { title: "Cup", description: "" },
   stage: :entering(ranked("bo cy di ed")),
 }
+
+const empty_cup = Tournament { ..anns_cup, stage: :entering(Ranking()) }
 
 // Everyone is a member, apart from "guest".
 fn ranked(ids: Str) -> Ranking {
@@ -53,8 +57,23 @@ fn verdict(user_id: Str, cup: Tournament, role: Int = 0, make_edit: fn(edit Stat
   if tx.broken_rule is some(broken) { "{broken.text()}" } else { allowed }
 }
 
+// Saves a tournament as a mutation would, with an event.
+fn put_recorded(edit current: State, user_id: Str, id: Str, tournament: Tournament) {
+  current.tournaments.put(id, tournament)
+  current.events.put((id, "2"), event_by(user_id))
+}
+
+fn delete_cup(edit current: State) {
+  current.tournaments.remove("cup")
+  current.events.remove(("cup", "1"))
+}
+
+fn creating(user_id: Str, new: Tournament) -> Text {
+  verdict(user_id, anns_cup, current => put_recorded(edit current, user_id, "new", new))
+}
+
 fn saving(user_id: Str, was: Tournament, now: Tournament, role: Int = 0) -> Text {
-  verdict(user_id, was, role, current => current.tournaments.put("cup", now))
+  verdict(user_id, was, role, current => put_recorded(edit current, user_id, "cup", now))
 }
 
 fn allowed_if(is_allowed: Bool, rule: Str) -> Text {
@@ -71,10 +90,9 @@ test "only its organizer creates, starts, edits or deletes a tournament" {
   user_id = each("ann", "bo")
   renamed = Tournament { ..anns_cup, details: Details { title: "Plate", description: "" } }
   expected = allowed_if(user_id == "ann", editing_rule)
-  empty = Tournament { ..anns_cup, stage: :entering(Ranking()) }
-  expect verdict(user_id, anns_cup, current => current.tournaments.put("new", empty)) == expected
+  expect creating(user_id, empty_cup) == expected
   expect saving(user_id, anns_cup, renamed) == expected
-  expect verdict(user_id, anns_cup, current => current.tournaments.remove("cup")) == expected
+  expect verdict(user_id, anns_cup, current => delete_cup(edit current)) == expected
   started = playing(Bracket(anns_cup.entrants()))
   expect saving(user_id, anns_cup, started) == expected
   expect saving(user_id, started, anns_cup) == expected
@@ -82,7 +100,7 @@ test "only its organizer creates, starts, edits or deletes a tournament" {
 
 test "a tournament can't be created with its result already in" {
   won = final_of("ann cy", :confirmed(report_by("cy")))
-  expect verdict("ann", anns_cup, current => current.tournaments.put("new", won)) == creating_rule
+  expect creating("ann", won) == creating_rule
 }
 
 test "only the organizer or an admin hands a tournament over" {
@@ -297,6 +315,22 @@ fn writing(key: (Text, Text), event: Event) -> Text {
 test "the timeline isn't forged or rewritten, even by the organizer" {
   expect writing(("cup", "2"), event_by("ann")) == allowed
   expect writing(("cup", "2"), event_by("bo")) == forgery_rule
+  expect writing(("cup", "2"), Event { ..event_by("ann"), at: Moment.epoch() + 1h }) == forgery_rule
+  expect writing(("gone", "2"), event_by("ann")) == forgery_rule
   expect writing(("cup", "1"), event_by("ann")) == forgery_rule
   expect verdict("ann", anns_cup, current => current.events.remove(("cup", "1"))) == forgery_rule
+}
+
+test "a tournament isn't created or changed without an event in its own timeline" {
+  id = each("cup", "new")
+  expect verdict("ann", anns_cup, current => current.tournaments.put(id, empty_cup))
+    == recording_rule
+  expect verdict("ann", anns_cup, current => {
+    current.tournaments.put(id, empty_cup)
+    put_recorded(edit current, "ann", "other", empty_cup)
+  }) == recording_rule
+}
+
+test "a tournament isn't deleted without its timeline" {
+  expect verdict("ann", anns_cup, current => current.tournaments.remove("cup")) == deleting_rule
 }

@@ -1,7 +1,11 @@
-import calls { Seen }
+import calls { Edit, Seen }
 import test_tabs { css }
 import server/scenarios
+import ../share/overview { Details }
+import ./account { joined }
+import ./club { Cup }
 import ./corrections
+import ./entries
 import ./main { play }
 import ./reporting { semifinals }
 import ./tournaments
@@ -24,6 +28,11 @@ test "the timeline has every step, including those that were undone" with test_t
     tab = cup.open_as(ann)
     tab.click("Timeline")
     expect tab.texts(css(".deed")).reversed() == [
+      "Olga created the tournament.",
+      "Ann entered the tournament.",
+      "Olga entered Bo as a guest.",
+      "Olga entered Cy as a guest.",
+      "Di entered the tournament.",
       "Olga started the tournament with 4 entrants.",
       "Olga chose Di for Ann.",
       "Ann reported that Ann beat Di (3–1).",
@@ -45,6 +54,59 @@ test "the older entries start where the newest end" with test_tabs {
     tab = ann.open_tab("/tournaments/{cup.id}?show=timeline")
     expect tab.texts(css(".deed"))[49] == "Olga chose Di for Ann."
     tab.click("Older")
-    expect tab.texts(css(".deed")) == ["Olga started the tournament with 4 entrants."]
+    expect tab.texts(css(".deed")).reversed() == [
+      "Olga created the tournament.",
+      "Ann entered the tournament.",
+      "Olga entered Bo as a guest.",
+      "Olga entered Cy as a guest.",
+      "Di entered the tournament.",
+      "Olga started the tournament with 4 entrants.",
+    ]
+  })
+}
+
+test "an organizer who reopens the entries can't rig the ranking unseen" {
+  play(() => {
+    cup = Cup()
+    (olga, _, _) = (cup.organizer, cup.enter("Ann"), cup.enter("Bo"))
+    olga.send(Server.entries.enter(cup.id))
+    cup.start()
+    olga.send(Server.corrections.reopen_entries(cup.id))
+    olga.send(Server.entries.move(cup.id, cup.player("Olga"), cup.player("Ann")))
+    olga.send(Server.entries.withdraw(cup.id, cup.player("Ann")))
+    cup.start()
+    expect cup.deeds()[4..] == [
+      "Olga started the tournament with 3 entrants",
+      "Olga reopened the entries",
+      "Olga moved Olga from #3 to #1",
+      "Olga removed Ann from #2",
+      "Olga started the tournament with 2 entrants",
+    ]
+  })
+}
+
+test "entries and edits are recorded, unless they change nothing" {
+  play(() => {
+    cup = Cup()
+    (olga, ann, _, _) = (cup.organizer, cup.enter("Ann"), joined("Bo"), joined("Cy"))
+    everyone = ["Bo", "Ann", "Cy", "Bo"].map(name => cup.member_id(name))
+    leaving = Server.entries.withdraw(cup.id, cup.player("Ann"))
+    plate = Details { title: "Plate", description: "On Sundays" }
+    for _ in 0..2 { olga.send(Server.entries.add_members(cup.id, everyone)) }
+    for _ in 0..2 {
+      olga.send(Server.entries.move(cup.id, cup.player("Bo"), none))
+      ann.send(leaving)
+      _ = olga.send(Server.tournaments.update(cup.id, Edit.of(cup.overview().details, plate)))
+    }
+
+    expect cup.deeds() == [
+      "Olga created the tournament",
+      "Ann entered the tournament",
+      "Olga entered Bo, Cy",
+      "Olga moved Bo from #2 to #3",
+      "Ann withdrew from #1",
+      "Olga renamed “Spring Cup” to “Plate”",
+      "Olga edited the description",
+    ]
   })
 }

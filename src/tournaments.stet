@@ -26,6 +26,7 @@ export query overview(user: User, db: State, id: Text) -> Overview {
 export mutation create(edit db: State, edit tx: Tx, details: Details) -> Text {
   id = tx.new_id()
   db.tournaments.insert(id, Tournament { organizer_id: tx.user_id, details })
+  timeline.add(edit db, edit tx, id, "created the tournament")
   id
 }
 
@@ -33,6 +34,14 @@ export mutation update(edit db: State, edit tx: Tx, id: Text, change: Edit<Detai
   tournament = access.for_organizer(db, tx, id)
   details = change.over(tournament.details)
   db.tournaments.put(id, Tournament { ..tournament, details })
+  if details.title != tournament.details.title {
+    timeline.add(edit db, edit tx, id, "renamed “{tournament.details.title}” to “{details.title}”")
+  }
+
+  if details.description != tournament.details.description {
+    timeline.add(edit db, edit tx, id, "edited the description")
+  }
+
   details
 }
 
