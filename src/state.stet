@@ -46,10 +46,11 @@ pub State is saved_state.Stored {
     State { names, tournaments, events } = after
 
     only_own_name = names.all_changes(before.names, (member_id, _, _) => member_id == tx.user_id)
-    tx.guard_rule(
+    kept_names = tx.keeps_rule(
       "only staff can set someone else's name",
       only_own_name or tx.role >= Role.staff.rank(),
     )
+    proved require kept_names
 
     organizer_edits = tournaments.all_changes(before.tournaments, (_, was, now) => {
       rules.only_organizer_edits(was, now, tx.user_id)
