@@ -1,5 +1,5 @@
 // The diagram, read back from the page.
-import test_tabs { css }
+import test_tabs { BrowserTab, css }
 import server/scenarios { wait }
 import ./club { Cup }
 import ./main { play }
@@ -65,5 +65,72 @@ test "each line leads to its player's next row, and a player's own is marked" wi
     expect tab.texts(css(".me .seed")) == ["3", "2"]
     tab.click("Matches")
     expect tab.texts(css(".byes")) == ["Through with a bye: Ann"]
+  })
+}
+
+// ## On a phone
+
+// Flo upset Cy, who chose her, and then Bo. She meets Ann in the final.
+fn at_the_final() -> Cup {
+  cup = Cup()
+  cup.add_guests("Ann Bo Cy Di Ed Flo")
+  cup.start()
+  cup.choose("Flo")
+  for index in 0..2 { cup.record(index, :underdog) }
+  cup.choose("Ed")
+  cup.record(0, :favorite)
+  cup.record(1, :underdog)
+  cup
+}
+
+fn open_on_phone(cup: Cup) -> BrowserTab {
+  phone = cup.organizer.open_tab("/")
+  phone.resize(360, 800)
+  phone.visit("/tournaments/{cup.id}")
+  phone
+}
+
+// Whether all of its width shows, without scrolling sideways.
+fn is_in_view(phone: BrowserTab, target: Str) -> Bool {
+  (inner, outer) = (phone.bounding_box(target), phone.bounding_box(css(".scroller")))
+  outer.x <= inner.x and inner.x + inner.width <= outer.x + outer.width
+}
+
+test "on a phone, the first round fills the width" with test_tabs {
+  play(() => {
+    (cup, _, _) = semifinals()
+    phone = open_on_phone(cup)
+    expect phone.texts(css(".scroller .name")) == ["Ann", "Di", "Bo", "Cy"]
+    expect phone.count(css(".lane")) == 1 and phone.bounding_box(css(".lane")).width == 316.0
+    expect not phone.overflows_horizontally(css("html, .scroller"))
+  })
+}
+
+test "on a phone, the diagram opens at the latest round and scrolls back" with test_tabs {
+  play(() => {
+    cup = at_the_final()
+    phone = open_on_phone(cup)
+    expect phone.texts(css(".box .name")).join(" ") == "Ann Bo Cy Flo Di Ed Ann Ed Bo Flo Ann Flo"
+    expect phone.count(css(".route")) == 6 and phone.count(css(".route.upset")) == 3
+    expect is_in_view(phone, css(".current .lane")) and not is_in_view(phone, css(".box.regret"))
+    expect not phone.overflows_horizontally(css("html"))
+
+    cup.record(0, :underdog)
+    wait(3s)
+    expect phone.texts(css(".crowned")) == ["Flo"] and is_in_view(phone, css(".crowned"))
+    phone.scroll_by(css(".scroller"), -2000.0, 0.0)
+    expect is_in_view(phone, css(".box.regret"))
+  })
+}
+
+test "the diagram is full size after a phone is turned upright" with test_tabs {
+  play(() => {
+    phone = open_on_phone(at_the_final())
+    phone.resize(844, 390)
+    phone.reload()
+    expect phone.count(css(".scroller")) == 0
+    phone.resize(390, 844)
+    expect phone.bounding_box(css(".current .lane")).width == 214.0
+    expect is_in_view(phone, css(".current .lane"))
   })
 }

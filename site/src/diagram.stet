@@ -12,9 +12,18 @@ const column_gap = 36
 const least_column_width = 226
 const desktop_width = 1130
 const phone_width = 328
+const narrow_screen = "(max-width: 50rem)"
 
 pub view Diagram(overview: Overview) {
-  var is_narrow = Window.matches_media("(max-width: 50rem)")
+  var is_narrow = Window.matches_media(narrow_screen)
+
+  // A phone on its side can be wide enough to count as a desktop.
+  task follow_width {
+    loop {
+      await Window.wait_for(["resize"])
+      @is_narrow = Window.matches_media(narrow_screen)
+    }
+  }
 
   <div class="stack">
     <ul class="row legend">
