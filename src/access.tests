@@ -11,6 +11,8 @@ import ./people { invited }
 import ./tournaments
 import ./entries
 import ./corrections
+import ./records
+import ./timeline
 
 // This fails if a user can see or change what's another's, or use what's only for staff. It finds
 // each export by itself. What the app is meant to share is listed here.
@@ -43,6 +45,34 @@ test "only staff can tell what a member's email address is" with scenarios {
       () => admin.post_call(Server.people.invite("Ann", "ann@example.com", :member)),
       () => admin.post_call(Server.people.invite("Ann", "amy@example.com", :member)),
     )
+
+    // Bo involves Ann in all the ways that he can, before and after her account is disabled.
+    (played, open) = (new_cup(bo, "bo"), new_cup(bo, "bo"))
+    ann_id = played.member_id("Ann")
+    bo.send(Server.entries.add_members(played.id, [ann_id]))
+    played.start()
+    played.choose("Ann")
+    played.record(0, :favorite)
+    bo.send(Server.tournaments.hand_over(played.id, ann_id))
+    admin.send(Server.people.set_disabled(ann_id, true))
+    expect bo.send(Server.entries.add_members(open.id, [ann_id])) fails e and e.kind is :invalid
+    expect bo.send(Server.tournaments.hand_over(open.id, ann_id)) fails e and e.kind is :invalid
+  })
+}
+
+test "a visitor can't read anything that members share, or enter" with scenarios {
+  play(() => {
+    (cup, visitor) = (Cup(), anonymous())
+    replies = [
+      visitor.post_call(Server.account.members()),
+      visitor.post_call(Server.records.list()),
+      visitor.post_call(Server.timeline.page(cup.id, none)),
+      visitor.post_call(Server.tournaments.list()),
+      visitor.post_call(Server.tournaments.overview(cup.id)),
+      visitor.post_call(Server.entries.enter(cup.id)),
+    ]
+
+    for reply in replies { expect reply.status() == 401 }
   })
 }
 
