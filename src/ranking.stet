@@ -76,15 +76,11 @@ pub fn Ranking.move(edit self, player: Player, next: Player?) {
   proof leaving_out(@players, landing, player)
 }
 
+// Taking a player out of a list leaves the others in their order.
 proof fn leaving_out(players: [Player], index: Int, player: Player) {
   require 0 <= index < players.size and players[index] == player
   claim players.filter(other => other != player)
     == (players[..index] + players[index + 1..]).filter(other => other != player)
-
-  prove identical(players, players[..index] + [player] + players[index + 1..])
-  proof filter_join(players[..index], [player], other => other != player)
-  proof filter_join(players[..index] + [player], players[index + 1..], other => other != player)
-  proof filter_join(players[..index], players[index + 1..], other => other != player)
 }
 
 fn Ranking.index_of(self, player: Player) -> Size {
