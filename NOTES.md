@@ -15,8 +15,9 @@
 - Only a match's two players, or the organizer, can report, dispute or confirm its result.
 - Nobody confirms their own report of their own match, except an organizer who played a guest.
 - Only the organizer can take back a choice, clear a result or reopen the entries.
+- A choice or a report names whoever made it, and nobody can add a remark for another member.
 - Only the organizer or an admin can hand a tournament over.
-- The timeline names who did each thing, and nobody can rewrite it. It goes when its tournament is deleted.
+- The timeline has every change to a tournament, including its entries, ranking and details, with who made it and when. Nobody can rewrite it. It goes when its tournament is deleted.
 
 ### The tournament
 - Nobody enters twice. While it's being played, nobody enters, leaves or is ranked by hand.
@@ -27,11 +28,14 @@
 - Surviving players always hold different ranks.
 - The next round's choosing can't begin until every result is confirmed.
 - Correcting one match never loses a choice or a result in another. To go further back, the organizer undoes the later steps first.
+- A choice or a confirmed result has to be undone before it's replaced, even by the organizer.
+- The entries can only be reopened while there's no choice or result to lose.
 
 ## Other rules that a user would notice
 - A tournament has 2 to 128 entrants. A newcomer starts at the bottom of the ranking.
 - A guest is an entrant with no account. The organizer chooses, reports and confirms for them.
 - A match can be played as soon as it's made, while others are still choosing.
 - The next round opens by itself when the last result is confirmed.
-- A choice that the organizer makes for a player counts as that player's. For a member, the match says who made it, and the organizer can't add a remark in their name.
+- A choice that the organizer makes for a player counts as that player's. For a member, the match says who made it.
+- The page shows the timeline once a tournament has started, and not while its entries are open. An entry, a move or an edit that changes nothing isn't in it.
 - The records count confirmed results in every tournament that hasn't been deleted. A bye isn't a win, and a walkover is. Guests whose names are spelled alike count as one person.

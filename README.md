@@ -13,24 +13,41 @@ Players report and confirm their own results, and the organizer settles disputes
 ## What's proved
 Of every saved tournament:
 - Nobody enters twice, and each round's players all hold different ranks.
-- Byes go to the highest ranks. The rest of the top half are paired in order with players from the bottom half, and nobody is chosen twice in a round.
+- The first round has just enough byes to fill it to a power of two, and no later round has any.
+- Byes go to the highest ranks. The rest of the top half choose in order from the bottom half, and only the last of them is paired without a choice. Nobody is chosen twice in a round.
 - A round only begins once every match of the one before has been made and confirmed.
 - Each winner goes on with the better of the two ranks, and each loser is out. Nobody goes out without playing.
+- There's a champion just when the final is confirmed, and it's the final's winner. They entered, and lost no match.
 
-Of every mutation, and checked again as each is saved:
+Of every change that the server saves, whichever mutation makes it. Each of these is checked again as it's saved:
 - Only the player whose turn it is, or the organizer, makes a choice.
-- Only a match's players or the organizer change its result. Only the organizer clears one, or takes back a choice.
-- In a match between two members, neither confirms their own report, even if they're the organizer.
-- Only the organizer ranks the entrants, enters or removes other people, and starts, edits or deletes a tournament. Only they or an admin hand it over.
+- Only a match's players or the organizer change its result. Only the organizer clears one, takes back a choice or reopens the entries.
+- Nobody confirms their own report of their own match, except an organizer who played a guest.
+- A new choice or report names whoever made the call. Nobody adds a remark for another member, or alters a report and leaves someone else's name on it.
+- A change touches one choice or one result at most, so a correction loses no other. Reopening the entries loses none. Deleting the tournament is the one exception.
+- Not even the organizer alters a choice or a confirmed result without undoing it first.
+- Only the organizer ranks the entrants, enters or removes other people, and starts, edits or deletes a tournament. Only they or an admin hand it over. A tournament begins with no entrants, and they don't change while it's being played.
+- Creating or changing a tournament always adds to its timeline, with the caller and the time. No entry is edited or removed until the tournament is deleted, and then they all go.
+- Only staff set someone else's name.
 
-It's also proved that taking back a choice or clearing a result loses no other match's choice or result. The proofs trust Stet's store.
+Of the functions that the mutations call:
+- A player who is moved lands just above the neighbor who was named, or else last, and everyone else keeps their order. The move is refused only if one of the two isn't entered.
+- A choice pairs the player whose turn it is with the opponent who was named.
+
+### Where the proofs stop
+- They trust Stet's store, and its word for who is calling.
+- The rules about changes say what may be saved. They don't say that a call is accepted, or that it changes the match or the player that it named.
+- They don't reach back to what an earlier release saved. So an older timeline may lack its entries, rankings and edits.
+- They end at the saved tournament, and don't cover what a query makes of it, such as the champion's name on the page.
 
 ## What's only tested
-- That fair calls succeed and save what was asked for, that there's the right number of byes, and who is named champion. Every size from 2 to 128 is played out against a plain model.
-- Who may see what, the words of each refusal, and that the organizer can't add a remark in a member's name.
+- That fair calls succeed and save what was asked for. Members try random choices, reports and corrections in tournaments of 2 to 7, and the server has to accept and refuse just what a plain model does. Every size from 2 to 128 is also played out without the server.
+- That each timeline entry's words say what happened.
+- That a visitor sees nothing, and that no reply to a member, even a refusal, gives away someone else's email address.
+- The words of each refusal.
 - Screens that are out of date, people acting at once, lost replies, crashes and restarts.
-- All that the page shows, including the diagram, the standings and the records.
-- That the timeline has every step. That it isn't forged or rewritten is checked on every change.
+- All that the page shows, including the standings, the records, and the diagram on a desktop and on a phone.
+- That each rule about changes refuses a bad one, which src/state.tests makes on purpose.
 
 ## The code
 Start with ranking.stet, round.stet and bracket.stet in src/, which are the tournament itself. access.stet says who may do what, and state.stet and rules.stet hold every change to that. showing.stet makes what the page is given. The page is in site/, and share/ has what both sides use, such as the diagram's layout. After changing a saved type, run `stet accept`.
