@@ -1,5 +1,6 @@
 #!/usr/bin/env python3
-"""Plays the largest tournament on the built server, with the longest names, and restarts it."""
+"""Plays the largest tournament on the built server, with the longest names, and restarts it.
+Its organizer then uses up the rest of the day's changes."""
 import contextlib
 import json
 import os
@@ -16,6 +17,10 @@ browser = urllib.request.build_opener(
 )
 
 
+class Refused(Exception):
+    pass
+
+
 def call(export, **arguments):
     headers = {
         "content-type": "application/json",
@@ -28,7 +33,7 @@ def call(export, **arguments):
         with browser.open(request, timeout=60) as reply:
             return json.loads(reply.read() or "null")
     except urllib.error.HTTPError as refusal:
-        raise SystemExit(f"{export} was refused: {refusal.read().decode()}")
+        raise Refused(f"{export} was refused: {refusal.read().decode()}")
 
 
 def wait_for_server():
@@ -81,6 +86,22 @@ def play():
     return call("tournaments/overview", id=cup_id)
 
 
+def changes_until_refused():
+    """Creates a tournament, and keeps entering it and withdrawing."""
+    cup_id = call("tournaments/create", details={"title": "Door", "description": ""})
+    me = call("tournaments/overview", id=cup_id)["me"]
+    for made in range(1, 6000):
+        try:
+            if made % 2:
+                call("entries/enter", id=cup_id)
+            else:
+                call("entries/withdraw", id=cup_id, player=me)
+        except Refused as refusal:
+            assert "5,000 changes" in str(refusal), refusal
+            return made
+    raise SystemExit("one member's changes were never refused")
+
+
 with tempfile.TemporaryDirectory() as folder:
     with signed_in_to_server(folder):
         finished = play()
@@ -90,3 +111,6 @@ with tempfile.TemporaryDirectory() as folder:
     with signed_in_to_server(folder):
         assert call("tournaments/overview", id=finished["id"]) == finished
         assert sum(row["regrets"] for row in call("records/list")) == 120
+
+        # The largest tournament took 377 changes, and the restart hasn't forgotten them.
+        assert changes_until_refused() == 5000 - 377
