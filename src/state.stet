@@ -1,5 +1,6 @@
 // What the server saves, and the rules that it follows. Rows are held in memory, and each change is
 // synced to a log on disk before the reply is sent.
+import time
 import server/members
 import server/saved_state
 import server/store
@@ -13,12 +14,35 @@ pub type UserName = Text
 
 pub data Event { at: Moment, actor_id: Text, deed: Text }
 
+// The deed that each timeline begins with.
+pub const creation = "created the tournament"
+
+// Anyone can join, so these keep one account from filling the server. The largest tournament takes
+// its organizer about 500 changes.
+pub const most_daily_changes = 5000
+pub const most_daily_tournaments = 50
+
+// A member's id, and a day in UTC.
+pub type MemberDay = (Text, time.Date)
+
+pub fn member_day(member_id: Str, at: Moment) -> MemberDay { (member_id, time.date(at)) }
+
+pub data EventIndexes { changes: store.Index<MemberDay>, creations: store.Index<MemberDay> }
+
+pub EventIndexes is store.Indexes<(Text, Text), Event> {
+  fn add_keys(edit self, _key: (Text, Text), event: Event) {
+    @changes.add(member_day(event.actor_id, event.at))
+    if event.deed == creation { @creations.add(member_day(event.actor_id, event.at)) }
+  }
+}
+
 // Every member may see all of these rows. Email addresses are kept with the accounts, and not here.
 pub type State {
   // By user id. Show these to others, and not email addresses.
   pub names: store.Table<Text, UserName> = store.Table(),
   pub tournaments: store.Table<Text, Tournament> = store.Table(),  // by id
-  pub events: store.Table<(Text, Text), Event> = store.Table(),    // by tournament, oldest first
+  // By tournament, oldest first.
+  pub events: store.Table<(Text, Text), Event, store.InMemory, EventIndexes> = store.Table(),
 }
 
 pub State is store.Tables
@@ -138,6 +162,24 @@ pub State is saved_state.Stored {
 
     kept_deleting = tx.keeps_rule("the timeline goes with its tournament", leaves_nothing)
     proved require kept_deleting
+
+    today = member_day(tx.user_id, tx.now)
+    has_changes_left = events.all_changes(before.events, (_, _, now) => {
+      now is none or events.count_by(it => it.changes, today) <= most_daily_changes
+    })
+
+    kept_changes = tx.keeps_rule("a member makes only so many changes a day", has_changes_left)
+    proved require kept_changes
+
+    has_tournaments_left = tournaments.all_changes(before.tournaments, (_, was, _) => {
+      created = events.count_by(it => it.creations, today)
+      was is not none
+        or before.events.count_by(it => it.creations, today) < created <= most_daily_tournaments
+    })
+
+    kept_tournaments =
+      tx.keeps_rule("a member creates only so many tournaments a day", has_tournaments_left)
+    proved require kept_tournaments
   }
 }
 

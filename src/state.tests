@@ -24,6 +24,8 @@ const step_rule = "a change takes one step in one match"
 const forgery_rule = "the timeline isn't forged or rewritten"
 const recording_rule = "every change is in the timeline"
 const deleting_rule = "the timeline goes with its tournament"
+const daily_changes_rule = "a member makes only so many changes a day"
+const daily_tournaments_rule = "a member creates only so many tournaments a day"
 
 const anns_cup = Tournament {
   organizer_id: "ann",
@@ -59,8 +61,9 @@ fn verdict(user_id: Str, cup: Tournament, role: Int = 0, make_edit: fn(edit Stat
 
 // Saves a tournament as a mutation would, with an event.
 fn put_recorded(edit current: State, user_id: Str, id: Str, tournament: Tournament) {
+  deed = if current.tournaments.has(id) { "changed it" } else { creation }
   current.tournaments.put(id, tournament)
-  current.events.put((id, "2"), event_by(user_id))
+  current.events.put((id, "2"), Event { ..event_by(user_id), deed })
 }
 
 fn delete_cup(edit current: State) {
@@ -333,4 +336,27 @@ test "a tournament isn't created or changed without an event in its own timeline
 
 test "a tournament isn't deleted without its timeline" {
   expect verdict("ann", anns_cup, current => current.tournaments.remove("cup")) == deleting_rule
+}
+
+// ## What one member may add in a day
+
+test "a member makes 5,000 changes a day, whatever others have made" {
+  count = each(5000, 5001)
+  expect verdict("ann", anns_cup, current => {
+    for number in 0..count { current.events.put(("cup", "2.{number}"), event_by("ann")) }
+  }) == allowed_if(count == 5000, daily_changes_rule)
+}
+
+test "a member creates 50 tournaments a day" {
+  count = each(50, 51)
+  expect verdict("ann", anns_cup, current => {
+    for number in 0..count { put_recorded(edit current, "ann", "{number}", empty_cup) }
+  }) == allowed_if(count == 50, daily_tournaments_rule)
+}
+
+test "a tournament isn't created without being counted" {
+  expect verdict("ann", anns_cup, current => {
+    current.tournaments.put("new", empty_cup)
+    current.events.put(("new", "2"), event_by("ann"))
+  }) == daily_tournaments_rule
 }

@@ -26,7 +26,7 @@ export query overview(user: User, db: State, id: Text) -> Overview {
 export mutation create(edit db: State, edit tx: Tx, details: Details) -> Text {
   id = tx.new_id()
   db.tournaments.insert(id, Tournament { organizer_id: tx.user_id, details })
-  timeline.add(edit db, edit tx, id, "created the tournament")
+  timeline.add(edit db, edit tx, id, state.creation)
   id
 }
 
