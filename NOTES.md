@@ -33,6 +33,7 @@
 
 ## Other rules that a user would notice
 - A tournament has 2 to 128 entrants. A newcomer starts at the bottom of the ranking.
+- In a day, by UTC, a member can create 50 tournaments and make 5,000 changes. Those in a tournament that has been deleted don't count.
 - A guest is an entrant with no account. The organizer chooses, reports and confirms for them.
 - A match can be played as soon as it's made, while others are still choosing.
 - The next round opens by itself when the last result is confirmed.

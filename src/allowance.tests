@@ -1,7 +1,9 @@
 import calls { ExportCall }
+import tasks
 import server/scenarios { wait }
 import ../share/overview { Details }
 import ./account { joined }
+import ./club { Cup }
 import ./main { play }
 import ./tournaments
 
@@ -17,5 +19,17 @@ test "one member can't bury the club in tournaments" with scenarios {
     _ = ann.send(creating())
     wait(24h)
     _ = mal.send(creating())
+  })
+}
+
+test "a tournament counts against its creator until it's deleted" with scenarios {
+  play(() => {
+    (cup, ann) = (Cup(), joined("Ann"))
+    for _ in 0..49 { _ = cup.organizer.send(creating()) }
+    cup.organizer.send(Server.tournaments.hand_over(cup.id, cup.member_id("Ann")))
+    expect cup.organizer.send(creating()) fails e and e.kind is :invalid
+    ann.send(Server.tournaments.delete(cup.id))
+    replies = tasks.map_index(3, _ => cup.organizer.post_call(creating()))
+    expect replies.map(reply => reply.status()).sorted() == [200, 400, 400]
   })
 }

@@ -1,9 +1,10 @@
 // Who did what in a tournament. The diagram only shows how things stand, so this is where everyone
 // can see what the organizer has overruled or undone.
+import calls
 import server/backend { Tx, User }
 import ./access
 import ./account
-import ./state { Event, State }
+import ./state { Event, State, creation, member_day, most_daily_changes, most_daily_tournaments }
 
 pub data Entry { key id: Text, at: Moment, actor: Text, deed: Text }
 
@@ -27,7 +28,18 @@ export query page(user: User, db: State, id: Text, before: Text?) -> EntryPage {
   EntryPage { entries: found.items, next: found.next }
 }
 
-// `deed` follows the user's name, as in "started the tournament".
+// `deed` follows the user's name, as in "started the tournament". This refuses the whole change if
+// it takes the user over their allowance for the day.
 pub fn add(edit db: State, edit tx: Tx, id: Str, deed: Str) {
   db.events.insert((id, tx.new_id()), Event { at: tx.now, actor_id: tx.user_id, deed })
+  today = member_day(tx.user_id, tx.now)
+  if db.events.count_by(it => it.changes, today) > most_daily_changes {
+    fail calls.invalid("You can make {most_daily_changes.with_commas()} changes a day. {try_later}")
+  }
+
+  if deed == creation and db.events.count_by(it => it.creations, today) > most_daily_tournaments {
+    fail calls.invalid("You can create {most_daily_tournaments} tournaments a day. {try_later}")
+  }
 }
+
+const try_later = "Try again after midnight UTC."
