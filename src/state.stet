@@ -6,11 +6,19 @@ import server/saved_state
 import server/store
 import ./roles { Role }
 import ./rules
+import ./spelling
 import ./tournament { Tournament }
 
 // A form shows the message that follows each `where`.
 pub type UserName = Text
   where not it.is_blank() and it.char_count() <= 100, "Enter a name of up to 100 characters."
+
+// This isn't a unique index, since an earlier release let members share a name.
+pub data NameIndexes { spelled: store.Index<Text> }
+
+pub NameIndexes is store.Indexes<Text, UserName> {
+  fn add_keys(edit self, _id: Text, name: UserName) { @spelled.add(spelling.key(name)) }
+}
 
 pub data Event { at: Moment, actor_id: Text, deed: Text }
 
@@ -39,7 +47,7 @@ pub EventIndexes is store.Indexes<(Text, Text), Event> {
 // Every member may see all of these rows. Email addresses are kept with the accounts, and not here.
 pub type State {
   // By user id. Show these to others, and not email addresses.
-  pub names: store.Table<Text, UserName> = store.Table(),
+  pub names: store.Table<Text, UserName, store.InMemory, NameIndexes> = store.Table(),
   pub tournaments: store.Table<Text, Tournament> = store.Table(),  // by id
   // By tournament, oldest first.
   pub events: store.Table<(Text, Text), Event, store.InMemory, EventIndexes> = store.Table(),
@@ -75,6 +83,13 @@ pub State is saved_state.Stored {
       only_own_name or tx.role >= Role.staff.rank(),
     )
     proved require kept_names
+
+    are_distinct = names.all_changes(before.names, (_, _, now) => {
+      names.count_by(it => it.spelled, spelling.key(now else return true)) <= 1
+    })
+
+    kept_distinct = tx.keeps_rule("nobody is given another member's name", are_distinct)
+    proved require kept_distinct
 
     organizer_edits = tournaments.all_changes(before.tournaments, (_, was, now) => {
       rules.only_organizer_edits(was, now, tx.user_id)

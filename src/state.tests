@@ -10,6 +10,7 @@ import ./round { Choice, Outcome, Report }
 
 const allowed = "allowed"
 const names_rule = "only staff can set someone else's name"
+const namesake_rule = "nobody is given another member's name"
 const editing_rule = "only the organizer creates, starts, edits or deletes"
 const creating_rule = "a new tournament has no entrants"
 const handover_rule = "only the organizer or an admin hands it over"
@@ -87,6 +88,14 @@ test "only staff can set someone else's name" {
   (user_id, role) = (each("ann", "bo"), each(Role.member, Role.staff))
   expect verdict(user_id, anns_cup, role.rank(), current => current.names.put("ann", "Ann"))
     == allowed_if(user_id == "ann" or role is :staff, names_rule)
+}
+
+test "not even staff give a member another's name" {
+  name = each("Ann B", "Ann", " ANN")
+  expect verdict("ann", anns_cup, Role.staff.rank(), current => {
+    current.names.put("ann", "Ann")
+    current.names.put("bo", name)
+  }) == allowed_if(name == "Ann B", namesake_rule)
 }
 
 test "only its organizer creates, starts, edits or deletes a tournament" {
