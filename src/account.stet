@@ -1,16 +1,30 @@
 // Joining, signing in, and a user's own account.
 import calls
+import error
 import unicode
 import server/backend { Password, Session, Tx, User }
 import ../share/joining { anyone_may_join }
 import ./account_mail
 import ./roles { Role }
+import ./spelling
 import ./state { database, State }
 
 pub type UserName = state.UserName
 
 // Someone can be entered in a tournament, and then have their invitation withdrawn.
 pub fn name_of(db: State, user_id: Str) -> Text { db.names.get(user_id) else "Former member" }
+
+pub fn count_named(db: State, name: Str) -> Int {
+  db.names.count_by(it => it.spelled, spelling.key(name))
+}
+
+// A name is all that others see of a member, so one who had another's could pass as them.
+pub fn set_name(edit db: State, user_id: Str, name: UserName) {
+  db.names.put(user_id, name)
+  if count_named(db, name) > 1 {
+    fail error.bad_request("Another member has that name. Try adding an initial.")
+  }
+}
 
 // Someone who can't sign in would hold a tournament up.
 pub fn check_is_active(tx: Tx, user_id: Str) {
@@ -24,7 +38,7 @@ export query my_name(user: User, db: State) -> Text { name_of(db, user.id) }
 
 export mutation rename(edit db: State, edit tx: Tx, change: calls.Edit<UserName>) -> UserName {
   name = change.over(db.names.get(tx.user_id) else panic("joining saves a name"))
-  db.names.put(tx.user_id, name)
+  set_name(edit db, tx.user_id, name)
   name
 }
 
@@ -57,7 +71,7 @@ export mutation join(
   if not anyone_may_join { fail calls.forbidden("You need an invitation to join.") }
   account_mail.check_can_send()
   backend.sign_up_with_code(edit session, email, password, code, database, (draft, user) => {
-    draft.state.names.insert(user.id, name)
+    set_name(edit draft.state, user.id, name)
   })
 }
 

@@ -1,10 +1,14 @@
 // People know each other by name alone, so two of them mustn't share one.
 import calls { Edit }
-import server/scenarios { TestClient }
-import ./account { joined }
+import tasks
+import test_tabs { open_tab }
+import server/scenarios { TestClient, checkpoint }
+import ./account { joined, mailed_code, signed_in }
 import ./club { Cup }
 import ./entries
 import ./main { play }
+import ./people
+import ./spelling { one_name }
 
 with scenarios
 
@@ -19,5 +23,54 @@ test "an organizer can't put a rival's name to what they did" {
     cup.organizer.send(Server.entries.withdraw(cup.id, cup.player("Bo")))
     _ = rename(cup.organizer, "Ann") catch refusal { expect refusal.kind is :invalid }
     expect cup.deeds().last() == "Olga removed Bo from #2"
+  })
+}
+
+const taken = "Another member has that name. Try adding an initial."
+
+test "a member can respell their own name, and nobody else can have it" {
+  play(() => {
+    (zoe, mal, admin) = (joined("Zoe"), joined("Mal"), signed_in("admin"))
+    rename(zoe, "Zoë Lee")
+    for name in one_name {
+      expect rename(mal, name) fails e and e.message == taken
+      expect admin.send(Server.people.invite(name, "new@example.com", :member)) fails e
+        and e.message == taken
+      rename(zoe, name)
+    }
+
+    expect admin.send(Server.people.list()).size == 3
+  })
+}
+
+test "of two members who take a name at once, one gets it" {
+  play(() => {
+    (names, members) = (["Ann", "Bo"], [joined("Ann"), joined("Bo")])
+    replies = tasks.map_index(2, i => {
+      members[i].post_call(Server.account.rename(Edit.of(names[i], "Cy")))
+    })
+
+    expect replies.map(reply => reply.status()).sorted() == [200, 400]
+  })
+}
+
+test "a second Ann is told why, and joins with the same code" with test_tabs {
+  play(() => {
+    (_, tab, since) = (joined("Ann"), open_tab("/account"), checkpoint())
+    tab.click("Create an account")
+    tab.type("Email", "lee@example.com")
+    tab.type("Name", "Ann")
+    tab.type("Password", "a-password")
+    tab.click("Join")
+    expect not tab.is_visible(taken)  // Without a code, a visitor can't look for members.
+    tab.type("Code", mailed_code("lee", since))
+    tab.click("Join")
+    expect tab.is_visible(taken)
+    tab.type("Name", "Ann L")
+    tab.click("Join")
+    expect tab.value("Your name") == "Ann L"
+    tab.type("Your name", "ann")
+    tab.click("Change name")
+    expect tab.is_visible(taken)
   })
 }
