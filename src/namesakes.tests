@@ -74,3 +74,27 @@ test "a second Ann is told why, and joins with the same code" with test_tabs {
     expect tab.is_visible(taken)
   })
 }
+
+// ## Members and guests
+
+test "a guest who joins the club can't enter a second time" {
+  play(() => {
+    cup = Cup()
+    cup.add_guests("Ann")
+    ann = joined("Ann")
+    expect ann.send(Server.entries.enter(cup.id)) fails e
+      and e.message.starts_with("Ann has already been entered as a guest.")
+    cup.organizer.send(Server.entries.withdraw(cup.id, cup.player("Ann")))
+    ann.send(Server.entries.enter(cup.id))
+  })
+}
+
+test "a player can't claim a guest's win by taking their name" {
+  play(() => {
+    cup = Cup()
+    ann = cup.enter("Ann")
+    cup.add_guests("Bo")
+    cup.start()
+    expect rename(ann, "Bo") fails e and e.message.starts_with("A guest in the same tournament")
+  })
+}
