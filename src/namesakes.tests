@@ -1,5 +1,6 @@
 // People know each other by name alone, so two of them mustn't share one.
 import calls { Edit }
+import random
 import tasks
 import test_tabs { open_tab }
 import server/scenarios { TestClient, checkpoint }
@@ -96,5 +97,44 @@ test "a player can't claim a guest's win by taking their name" {
     cup.add_guests("Bo")
     cup.start()
     expect rename(ann, "Bo") fails e and e.message.starts_with("A guest in the same tournament")
+  })
+}
+
+type Step = enter | add_member | add_guest | rename | remove
+
+fn has_repeats(names: [Text]) -> Bool {
+  Set.of(names.map(name => name.lower_ascii())).size < names.size
+}
+
+test "in any order, a step is refused just when it would put a name in a tournament twice" {
+  seed = each(0..4)
+  play(() => {
+    (cup, member) = (Cup(), joined("Ann"))
+    (olga, id) = (cup.organizer, cup.member_id("Ann"))
+    var rng = random.new(u64(seed))
+    for _ in 0..60 {
+      (step, name) = (Step.all[rng.below(5)], Text(["Ann", "ANN", "Bo", "bo"][rng.below(4)]))
+      (seats, own_name) = (cup.overview().entrants, member.send(Server.account.my_name()))
+      names = seats.map(seat => seat.name)
+      leaver = seats.get(rng.below(2))?.player else :member(id)
+      wanted = match step {
+        :enter | :add_member if seats.any(seat => seat.player == :member(id)) => copy names
+        :enter | :add_member => names + [own_name]
+        :add_guest => names + [name]
+        :rename => seats.map(seat => if seat.player == :member(id) { name } else { seat.name })
+        :remove => seats.filter(seat => seat.player != leaver).map(seat => seat.name)
+      }
+
+      reply = match step {
+        :enter => member.post_call(Server.entries.enter(cup.id))
+        :add_member => olga.post_call(Server.entries.add_members(cup.id, [id]))
+        :add_guest => olga.post_call(Server.entries.add_guest(cup.id, name))
+        :rename => member.post_call(Server.account.rename(Edit.of(own_name, name)))
+        :remove => olga.post_call(Server.entries.withdraw(cup.id, leaver))
+      }
+
+      expect (reply.status(), cup.overview().entrants.map(seat => seat.name))
+        == if has_repeats(wanted) { (400, names) } else { (200, wanted) }
+    }
   })
 }
