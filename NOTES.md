@@ -35,6 +35,7 @@
 - A tournament has 2 to 128 entrants. A newcomer starts at the bottom of the ranking.
 - In a day, by UTC, a member can create 50 tournaments and make 5,000 changes. Those in a tournament that has been deleted don't count.
 - A member can't join, be invited or rename themselves with a name that another member has. Names that differ only in case, spacing or invisible characters count as the same. Members who already share one keep it.
+- A guest can't share a name with another entrant, so a member can't enter, or rename themselves, if they would then share a guest's.
 - A guest is an entrant with no account. The organizer chooses, reports and confirms for them.
 - A match can be played as soon as it's made, while others are still choosing.
 - The next round opens by itself when the last result is confirmed.

@@ -24,6 +24,12 @@ pub fn set_name(edit db: State, user_id: Str, name: UserName) {
   if count_named(db, name) > 1 {
     fail error.bad_request("Another member has that name. Try adding an initial.")
   }
+
+  for row in db.tournaments.all_with_key(it => it.guests, spelling.key(name)) {
+    if row.value().entrants().players.has(:member(user_id)) {
+      fail error.bad_request("A guest in the same tournament has that name. Try adding an initial.")
+    }
+  }
 }
 
 // Someone who can't sign in would hold a tournament up.

@@ -6,6 +6,7 @@ import ../share/players { Player }
 import ./access
 import ./account { UserName }
 import ./showing
+import ./spelling
 import ./state { State }
 import ./timeline
 import ./tournament { Tournament }
@@ -15,6 +16,7 @@ export mutation enter(edit db: State, edit tx: Tx, id: Text) {
   tournament = access.for_entry_of(db, tx, id, player)
   var ranking = tournament.open_ranking()
   if ranking.players.has(player) { return }
+  check_are_not_guests(db, tournament, [player])
   ranking.add(player)
   db.tournaments.put(id, Tournament { ..tournament, stage: :entering(ranking) })
   timeline.add(edit db, edit tx, id, "entered the tournament")
@@ -31,16 +33,29 @@ export mutation add_members(edit db: State, edit tx: Tx, id: Text, member_ids: L
 
   newcomers = ranking.players[tournament.entrants().size()..]
   if newcomers.is_empty() { return }
+  check_are_not_guests(db, tournament, newcomers)
   db.tournaments.put(id, Tournament { ..tournament, stage: :entering(ranking) })
   names = newcomers.map(player => showing.name_of(db, player)).join(", ")
   timeline.add(edit db, edit tx, id, "entered {names}")
 }
 
+// Someone who was entered as a guest may have joined the club since.
+fn check_are_not_guests(db: State, tournament: Tournament, members: [Player]) {
+  guests = tournament.guest_keys()
+  for name in members.map(member => showing.name_of(db, member)) {
+    if guests.has(spelling.key(name)) {
+      fail calls.invalid(
+        "{name} has already been entered as a guest. The organizer has to remove the guest first."
+      )
+    }
+  }
+}
+
 export mutation add_guest(edit db: State, edit tx: Tx, id: Text, name: UserName) {
   tournament = access.for_organizer(db, tx, id)
   var ranking = tournament.open_ranking()
-  key = unicode.name_key(name)
-  if ranking.players.any(player => unicode.name_key(showing.name_of(db, player)) == key) {
+  key = spelling.key(name)
+  if ranking.players.any(player => spelling.key(showing.name_of(db, player)) == key) {
     fail calls.invalid("Someone with that name has already entered.", field: "name")
   }
 

@@ -20,6 +20,14 @@ pub NameIndexes is store.Indexes<Text, UserName> {
   fn add_keys(edit self, _id: Text, name: UserName) { @spelled.add(spelling.key(name)) }
 }
 
+pub data TournamentIndexes { guests: store.Index<Text> }
+
+pub TournamentIndexes is store.Indexes<Text, Tournament> {
+  fn add_keys(edit self, _id: Text, tournament: Tournament) {
+    for key in tournament.guest_keys() { @guests.add(key) }
+  }
+}
+
 pub data Event { at: Moment, actor_id: Text, deed: Text }
 
 // The deed that each timeline begins with.
@@ -48,7 +56,8 @@ pub EventIndexes is store.Indexes<(Text, Text), Event> {
 pub type State {
   // By user id. Show these to others, and not email addresses.
   pub names: store.Table<Text, UserName, store.InMemory, NameIndexes> = store.Table(),
-  pub tournaments: store.Table<Text, Tournament> = store.Table(),  // by id
+  // By id.
+  pub tournaments: store.Table<Text, Tournament, store.InMemory, TournamentIndexes> = store.Table(),
   // By tournament, oldest first.
   pub events: store.Table<(Text, Text), Event, store.InMemory, EventIndexes> = store.Table(),
 }

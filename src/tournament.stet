@@ -5,6 +5,7 @@ import ../share/results { Place }
 import ./bracket { Bracket }
 import ./ranking { Ranking }
 import ./round { Match, Round }
+import ./spelling
 
 pub type Stage = entering(Ranking) | started(Bracket)
 
@@ -24,6 +25,14 @@ pub fn Tournament.entrants(self) -> read Ranking {
 pub fn Tournament.open_ranking(self) -> Ranking {
   :entering(ranking) = @stage else fail calls.invalid("This tournament has already started.")
   ranking
+}
+
+// The `spelling.key` of each guest's name.
+pub fn Tournament.guest_keys(self) -> List<Text> {
+  @entrants().players.filter_map(player => {
+    :guest(name) = player else return none
+    spelling.key(name)
+  })
 }
 
 pub fn Tournament.bracket(self) -> Bracket {
