@@ -69,3 +69,17 @@ test "a new club has no records" with test_tabs {
     expect tab.texts(css("dd")) == ["Nobody yet", "Nobody yet", "Nobody yet"]
   })
 }
+
+test "a guest keeps their record when their name is typed in lower case" {
+  play(() => {
+    cup = Cup()
+    for guests in ["ann Bo", "Ann Bo"] {
+      plate = another(cup, guests)
+      plate.start()
+      plate.record(0, :favorite)
+    }
+
+    expect cup.organizer.send(Server.records.list()).map(row => "{row.name} {row.titles}")
+      == ["Ann 2", "Bo 0"]
+  })
+}
