@@ -1,9 +1,13 @@
+import random
 import test_tabs { BrowserTab, css }
 import server/scenarios
 import ../share/overview { Details }
+import ../share/results { Side }
 import ./club { Cup }
 import ./main { play }
+import ./spelling { one_name }
 import ./tournaments
+import ./entries
 
 with scenarios
 
@@ -81,5 +85,36 @@ test "a guest keeps their record when their name is typed in lower case" {
 
     expect cup.organizer.send(Server.records.list()).map(row => "{row.name} {row.titles}")
       == ["Ann 2", "Bo 0"]
+  })
+}
+
+// Plays a tournament at random for each way of typing one guest's name, and deletes them after.
+fn records_with(cup: Cup, spellings: [Str], seed: Int) -> List<Tally> {
+  var rng = random.new(u64(seed)), ids = List<Text>()
+  for index, name in spellings {
+    plate = another(cup, "Ann Bo Cy")
+    plate.organizer.send(Server.entries.add_guest(plate.id, name))
+    guest = plate.overview().entrants[3].player
+    if index % 2 == 0 {
+      plate.organizer.send(Server.entries.move(plate.id, guest, :guest("Ann")))
+    }
+
+    plate.start()
+    plate.organizer.send(plate.choice_of(plate.overview().entrants[3].name))
+    for place in [0, 1, 0] { plate.record(place, Side.all[rng.below(2)]) }
+    ids.push(plate.id)
+  }
+
+  records = cup.organizer.send(Server.records.list())
+  for id in ids { cup.organizer.send(Server.tournaments.delete(id)) }
+  records
+}
+
+test "no figure in the records depends on how a guest's name was typed" {
+  seed = each(0..3)
+  play(() => {
+    (cup, plain) = (Cup(), one_name[0])
+    expect records_with(cup, one_name.reversed(), seed)
+      == records_with(cup, one_name.map(_ => plain), seed)
   })
 }
