@@ -18,6 +18,15 @@ pub data Tally {
 
 pub Tally is fields.Fields
 
+pub fn Tally.add(edit self, other: Tally) {
+  @titles += other.titles
+  @wins += other.wins
+  @losses += other.losses
+  @upsets += other.upsets
+  @regrets += other.regrets
+  @times_chosen += other.times_chosen
+}
+
 pub fn add_tournament(edit tallies: Map<Player, Tally>, overview: Overview) {
   if overview.rounds.is_empty() { return }
   for seat in overview.entrants {
