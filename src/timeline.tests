@@ -110,3 +110,12 @@ test "entries and edits are recorded, unless they change nothing" {
     ]
   })
 }
+
+test "someone who is removed can see who did it, before the start" with test_tabs {
+  play(() => {
+    cup = Cup()
+    ann = cup.enter("Ann")
+    cup.organizer.send(Server.entries.withdraw(cup.id, cup.player("Ann")))
+    expect cup.open_as(ann).texts(css(".deed")).first() == "Olga removed Ann from #1."
+  })
+}
