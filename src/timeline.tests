@@ -119,3 +119,22 @@ test "someone who is removed can see who did it, before the start" with test_tab
     expect cup.open_as(ann).texts(css(".deed")).first() == "Olga removed Ann from #1."
   })
 }
+
+test "an open page shows the whole timeline at every stage" with test_tabs {
+  play(() => {
+    cup = Cup()
+    tab = joined("Mal").open_tab("/tournaments/{cup.id}?show=timeline")
+    for step in 0..6 {
+      match step {
+        0 => {}
+        1 => cup.add_guests("Ann Bo")
+        2 | 4 => cup.start()
+        3 => cup.organizer.send(Server.corrections.reopen_entries(cup.id))
+        else => cup.record(0, :favorite)
+      }
+
+      scenarios.wait(3s)
+      expect tab.texts(css(".deed")).reversed() == cup.deeds().map(deed => "{deed}.")
+    }
+  })
+}
