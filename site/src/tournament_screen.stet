@@ -39,6 +39,7 @@ view TournamentScreen(
   </header>
   if @overview.rounds.is_empty() {
     <EntriesPanel overview={@overview}/>
+    <div class="stack"><h2>"Timeline"</h2><TimelineList id={id}/></div>
   } else {
     <Spotlight overview={@overview}/>
     <tabs.Tabs
