@@ -4,6 +4,7 @@ import ./account { join_by_form, joined, signed_in }
 import ./club { Cup }
 import ./main { play }
 import ./people { invited }
+import ./entries
 
 with scenarios
 
@@ -96,5 +97,20 @@ test "a member's new name shows in their tournaments" with test_tabs {
     tab.type("Your name", "Ann Lee")
     tab.click("Change name")
     expect cup.overview().entrants[0].name == "Ann Lee"
+  })
+}
+
+test "a tournament that looked empty isn't deleted once someone has entered" with test_tabs {
+  play(() => {
+    (cup, ann) = (Cup(), joined("Ann"))
+    desk = cup.open_as(cup.organizer)
+    for label in ["Manage", "Delete the tournament"] { desk.click(label) }
+    ann.send(Server.entries.enter(cup.id))
+    scenarios.wait(3s)
+    desk.click("Delete it")
+    expect ann.send(Server.tournaments.list()).size == 1
+    expect desk.has_text(css("body"), "has changed since")
+    for label in ["Manage", "Delete the tournament", "Delete it"] { desk.click(label) }
+    expect desk.is_visible("No tournaments yet")
   })
 }
