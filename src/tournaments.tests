@@ -1,10 +1,13 @@
+import calls { Seen }
 import test_tabs { css, open_tab }
 import server/scenarios { anonymous }
 import ./account { join_by_form, joined, signed_in }
 import ./club { Cup }
 import ./main { play }
 import ./people { invited }
+import ./reporting { semifinals }
 import ./entries
+import ./corrections
 
 with scenarios
 
@@ -112,5 +115,30 @@ test "a tournament that looked empty isn't deleted once someone has entered" wit
     expect desk.has_text(css("body"), "has changed since")
     for label in ["Manage", "Delete the tournament", "Delete it"] { desk.click(label) }
     expect desk.is_visible("No tournaments yet")
+  })
+}
+
+test "a Delete that arrives late goes through only if nothing has happened since" with test_tabs {
+  meanwhile = each("nothing", "result", "correction", "edit")
+  play(() => {
+    (cup, ann, _) = semifinals()
+    (olga, details) = (cup.organizer, cup.overview().details)
+    desk = cup.open_as(olga)
+    desk.set_network(:late_request(5s))
+    for label in ["Manage", "Delete the tournament", "Delete it"] { desk.click(label) }
+    match meanwhile {
+      "result" => ann.send(cup.report(0, :favorite))
+      "correction" =>
+        olga.send(Server.corrections.take_back_choice(cup.id, Seen.of(cup.fixture(0))))
+      "edit" => {
+        change = Edit.of(details, Details { ..details, title: "Keep this" })
+        _ = olga.send(Server.tournaments.update(cup.id, change))
+      }
+      else => {}
+    }
+
+    desk.set_network(:ok)
+    scenarios.wait(10s)
+    expect ann.send(Server.tournaments.list()).is_empty() == (meanwhile == "nothing")
   })
 }
