@@ -39,6 +39,7 @@
 - A guest is an entrant with no account. The organizer chooses, reports and confirms for them.
 - A match can be played as soon as it's made, while others are still choosing.
 - The next round opens by itself when the last result is confirmed.
+- Deleting a tournament is stopped if it has changed since the organizer saw it, and they can then press again.
 - A choice that the organizer makes for a player counts as that player's. For a member, the match says who made it.
 - An entry, a move or an edit that changes nothing isn't in the timeline.
 - The records count confirmed results in every tournament that hasn't been deleted. A bye isn't a win, and a walkover is. Guests whose names are spelled alike count as one person, under the spelling in the newest tournament.

@@ -90,9 +90,10 @@ pub fn RoundView.unconfirmed(self) -> List<MatchView> {
 }
 
 // `rounds` is empty until the tournament starts. The `champion` has the rank that they entered
-// with.
+// with. The `revision` goes up with every change.
 pub data Overview {
   id: Text,
+  revision: Int,
   details: Details,
   organizer: Text,
   me: Player,

@@ -129,6 +129,7 @@ fn organize(user: TestClient, rival: TestClient, name: Str) {
   user.send(Server.corrections.clear_result(undone.id, Seen.of(undone.fixture(0))))
   user.send(Server.corrections.take_back_choice(undone.id, Seen.of(undone.fixture(0))))
   user.send(Server.corrections.reopen_entries(undone.id))
+  user.send(new_cup(user, name).delete_call())
 }
 
 fn new_cup(user: TestClient, name: Str) -> Cup {

@@ -28,7 +28,7 @@ test "a tournament counts against its creator until it's deleted" with scenarios
     for _ in 0..49 { _ = cup.organizer.send(creating()) }
     cup.organizer.send(Server.tournaments.hand_over(cup.id, cup.member_id("Ann")))
     expect cup.organizer.send(creating()) fails e and e.kind is :invalid
-    ann.send(Server.tournaments.delete(cup.id))
+    ann.send(cup.delete_call())
     replies = tasks.map_index(3, _ => cup.organizer.post_call(creating()))
     expect replies.map(reply => reply.status()).sorted() == [200, 400, 400]
   })

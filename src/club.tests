@@ -53,6 +53,10 @@ pub fn Cup.start_call(self) -> ExportCall<()> {
 
 pub fn Cup.start(self) { @organizer.send(@start_call()) }
 
+pub fn Cup.delete_call(self) -> ExportCall<()> {
+  Server.tournaments.delete(@id, Seen.of(@overview().revision))
+}
+
 // The call that gives `name` to the player whose turn it is now.
 pub fn Cup.choice_of(self, name: Str, remark: Str = "") -> ExportCall<()> {
   turn = @overview().turn else panic("it's nobody's turn")

@@ -90,7 +90,7 @@ test "a guest keeps their record when their name is typed in lower case" {
 
 // Plays a tournament at random for each way of typing one guest's name, and deletes them after.
 fn records_with(cup: Cup, spellings: [Str], seed: Int) -> List<Tally> {
-  var rng = random.new(u64(seed)), ids = List<Text>()
+  var rng = random.new(u64(seed)), plates = List<Cup>()
   for index, name in spellings {
     plate = another(cup, "Ann Bo Cy")
     plate.organizer.send(Server.entries.add_guest(plate.id, name))
@@ -102,11 +102,11 @@ fn records_with(cup: Cup, spellings: [Str], seed: Int) -> List<Tally> {
     plate.start()
     plate.organizer.send(plate.choice_of(plate.overview().entrants[3].name))
     for place in [0, 1, 0] { plate.record(place, Side.all[rng.below(2)]) }
-    ids.push(plate.id)
+    plates.push(plate)
   }
 
   records = cup.organizer.send(Server.records.list())
-  for id in ids { cup.organizer.send(Server.tournaments.delete(id)) }
+  for plate in plates { cup.organizer.send(plate.delete_call()) }
   records
 }
 

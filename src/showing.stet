@@ -17,11 +17,15 @@ pub fn name_of(db: State, player: Player) -> Text {
   }
 }
 
+// Every change to a tournament lengthens its timeline.
+pub fn revision(db: State, id: Str) -> Int { db.events.count_under(id) }
+
 pub fn overview(db: State, user_id: Str, role: Int, id: Str, saved: Tournament) -> Overview {
   turn = saved.turn()
   is_organizer = access.is_organizer(user_id, saved)
   Overview {
     id,
+    revision: revision(db, id),
     details: saved.details,
     organizer: account.name_of(db, saved.organizer_id),
     me: :member(user_id),

@@ -1,5 +1,5 @@
 // Looking at tournaments, and creating, editing, handing over and deleting them.
-import calls { Edit }
+import calls { Edit, Seen }
 import server/backend { Tx, User }
 import ../share/overview { Details, Overview }
 import ./access
@@ -52,8 +52,13 @@ export mutation hand_over(edit db: State, edit tx: Tx, id: Text, member_id: Text
   timeline.add(edit db, edit tx, id, "made {account.name_of(db, member_id)} the organizer")
 }
 
-export mutation delete(edit db: State, edit tx: Tx, id: Text) {
+// `seen` is the revision that the organizer saw.
+export mutation delete(edit db: State, edit tx: Tx, id: Text, seen: Seen<Int>) {
   _ = access.for_organizer(db, tx, id)
+  seen.check_unchanged(
+    showing.revision(db, id),
+    "This tournament has just changed. Take another look.",
+  )
   db.tournaments.remove(id)
   _ = db.events.remove_range(:under(id))
 }

@@ -1,4 +1,3 @@
-import calls { Seen }
 import test_tabs { css, open_tab }
 import server/scenarios { anonymous }
 import ./account { join_by_form, joined, signed_in }
@@ -79,8 +78,8 @@ test "an admin hands a tournament over, and its old organizer loses their say" w
       and e.kind is :forbidden
     expect olga.send(Server.tournaments.hand_over(cup.id, cup.member_id("Olga"))) fails e
       and e.kind is :forbidden
-    expect olga.send(Server.tournaments.delete(cup.id)) fails e and e.kind is :forbidden
-    ann.send(Server.tournaments.delete(cup.id))
+    expect olga.send(cup.delete_call()) fails e and e.kind is :forbidden
+    ann.send(cup.delete_call())
   })
 }
 

@@ -1,4 +1,5 @@
 // What the organizer can do to the tournament as a whole. An admin can only hand it over.
+import calls
 import editing { Draft }
 import icons { Icon }
 import router
@@ -17,6 +18,7 @@ type OpenForm = details | handover
 
 pub view OrganizerMenu(overview: Overview) {
   var open_form: OpenForm? = none
+  live decision = calls.deciding_on(overview.revision)
 
   action delete() {
     skip if running
@@ -28,7 +30,7 @@ pub view OrganizerMenu(overview: Overview) {
       accept: "Delete it",
       is_destructive: true,
     ) {
-      await Server.tournaments.delete(overview.id)
+      await Server.tournaments.delete(overview.id, @decision.seen)
       router.push("/")
     }
   }
