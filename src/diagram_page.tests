@@ -134,3 +134,31 @@ test "the diagram is full size after a phone is turned upright" with test_tabs {
     expect is_in_view(phone, css(".current .lane"))
   })
 }
+
+test "the longest name doesn't push a phone's screen sideways, at any stage" with test_tabs {
+  set_time_limit(2m)
+  play(() => {
+    (cup, long) = (Cup(), "W".repeat(100))
+    cup.add_guests("{long} Bo Cy Di {"M".repeat(100)}")
+    phone = open_on_phone(cup)
+    var too_wide = List<Text>()
+    for stage in ["entering", "playing", "choosing", "won"] {
+      match stage {
+        "playing" => cup.start()
+        "choosing" => cup.record(0, :favorite)
+        "won" => {
+          cup.choose("Di")
+          for index in [0, 1, 0] { cup.record(index, :favorite) }
+        }
+        else => {}
+      }
+
+      for section in ["matches", "timeline"] {
+        phone.visit("/tournaments/{cup.id}?show={section}")
+        if phone.overflows_horizontally(css("html")) { too_wide.push("{stage} {section}") }
+      }
+    }
+
+    expect too_wide == []
+  })
+}
