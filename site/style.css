@@ -29,7 +29,10 @@
 .spotlight :is(h1, h2) { font: 700 clamp(1.5rem, 3.5vw, 2.125rem) / 1.15 var(--font-heading) }
 .eyebrow { color: var(--primary-text); font-size: 0.75rem; font-weight: 700; letter-spacing: 0.08em; text-transform: uppercase }
 
-.description { max-width: 46rem; white-space: pre-line; overflow-wrap: anywhere }
+/* These have names and titles, which may be one long word. */
+.spotlight, hgroup { overflow-wrap: anywhere }
+
+.description { max-width: 46rem; white-space: pre-line }
 
 /* A grid of cards, with as many columns as fit. */
 .tiles {
