@@ -27,6 +27,7 @@
 - Each winner keeps the better of the two ranks, and each loser is out.
 - Surviving players always hold different ranks.
 - The next round's choosing can't begin until every result is confirmed.
+- Play never stalls. Until there's a champion, there's a choice to make or a result to settle.
 - Correcting one match never loses a choice or a result in another. To go further back, the organizer undoes the later steps first.
 - A choice or a confirmed result has to be undone before it's replaced, even by the organizer.
 - The entries can only be reopened while there's no choice or result to lose.

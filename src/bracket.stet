@@ -109,6 +109,12 @@ pub fn Bracket.can_take_back(self, place: Place) -> Bool {
 
 pub fn Bracket.take_back_choice(edit self, place: Place) {
   claim loses_nothing_else(old self, self, place)
+  claim succeeds == (old self).can_take_back(place)
+
+  // It's then that chooser's turn again.
+  claim if succeeds {
+    @current_index() == place.round and @current().turn() == (old self).match_at(place)?.favorite
+  }
 
   if not @can_take_back(place) {
     fail calls.invalid(

@@ -8,6 +8,9 @@ pub fn settle(edit bracket: Bracket, index: Int, winner: Side) {
   bracket.set_outcome(Place { round: bracket.current_index(), index }, :confirmed(win_for(winner)))
 }
 
+// This has no later round, even if `first` is over.
+pub fn with_only(first: Round) -> Bracket { Bracket { rounds: [first] } }
+
 test "the next round waits for the last confirmation" {
   var bracket = Bracket(ranking_of("ABCDEF"))
   bracket.choose(:guest("F"), plain_choice)

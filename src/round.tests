@@ -4,6 +4,9 @@ pub const plain_choice = Choice { made_by: "ann", remark: "" }
 
 pub fn win_for(winner: Side) -> Report { Report { winner, score: "", reported_by: "ann" } }
 
+// Unlike `Round.new`, this doesn't pair the last two.
+pub fn with_no_matches(ranking: Ranking) -> Round { Round { ranking, matches: [] } }
+
 fn pairs(round: Round) -> List<(Int, Int)> {
   round.matches.map(pairing => (pairing.favorite, pairing.underdog))
 }

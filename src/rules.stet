@@ -120,6 +120,16 @@ pub fn reopening_loses_nothing(was: Tournament, now: Tournament) -> Bool {
   now.has_started() or all_places(was, now, place => is_blank(was, place))
 }
 
+// Whether play has stopped short of a champion, with nothing that anyone can do to move it on.
+pub fn is_stalled(tournament: Tournament) -> Bool {
+  :started(bracket) = tournament.stage else return false
+  round = bracket.current()
+  if round.turn() is not none { return false }
+  has_unpaired = round.bye_count() + 2 * round.matches.size < round.ranking.size()
+  has_unpaired
+    or (round.ranking.size() > 2 and round.matches.all(pairing => pairing.outcome is :confirmed(_)))
+}
+
 // The last two in a round are paired by themselves, so a blank match may come and go.
 fn is_kept(was: Tournament, now: Tournament, place: Place) -> Bool {
   (is_blank(was, place) and is_blank(now, place))

@@ -165,6 +165,11 @@ pub State is saved_state.Stored {
     kept_one_step = tx.keeps_rule("a change takes one step in one match", is_one_step)
     proved require kept_one_step
 
+    goes_on =
+      all_edits(before, after, (was, now) => rules.is_stalled(was) or not rules.is_stalled(now))
+    kept_going = tx.keeps_rule("no change stalls a tournament", goes_on)
+    proved require kept_going
+
     is_true_record = events.all_changes(before.events, (key, was, now) => {
       event = now else return not tournaments.has(key.0)
       was is none and tournaments.has(key.0) and event.actor_id == tx.user_id and event.at == tx.now

@@ -4,9 +4,9 @@
 import ../share/overview { Details }
 import ../share/players { Player }
 import ../share/results { Place }
-import ./bracket { Bracket }
+import ./bracket { Bracket, with_only }
 import ./ranking { Ranking }
-import ./round { Choice, Outcome, Report }
+import ./round { Choice, Outcome, Report, with_no_matches }
 
 const allowed = "allowed"
 const names_rule = "only staff can set someone else's name"
@@ -22,6 +22,7 @@ const own_choice_rule = "nobody chooses or speaks in another's name"
 const own_report_rule = "nobody reports in another's name"
 const reopening_rule = "reopening the entries loses no choice or result"
 const step_rule = "a change takes one step in one match"
+const stalling_rule = "no change stalls a tournament"
 const forgery_rule = "the timeline isn't forged or rewritten"
 const recording_rule = "every change is in the timeline"
 const deleting_rule = "the timeline goes with its tournament"
@@ -314,6 +315,13 @@ test "the entries are only reopened while there's no choice or result to lose" {
   expect reopening(final_of("bo cy", :unplayed)) == allowed
   expect reopening(after_steps(each("e", "efg++++"))) == reopening_rule
   expect reopening(final_of("bo cy", :reported(report_by("bo")))) == reopening_rule
+}
+
+test "nobody can drop a round or a match that came by itself, and leave nothing to do" {
+  (user_id, semifinals) = (each("ann", "mal"), after_steps("efg++++"))
+  expect saving(user_id, semifinals, playing(with_only(semifinals.rounds()[0]))) == stalling_rule
+  unpaired = playing(with_only(with_no_matches(ranked("bo cy"))))
+  expect saving(user_id, final_of("bo cy", :unplayed), unpaired) == stalling_rule
 }
 
 // ## The timeline
