@@ -7,7 +7,7 @@ import ../share/overview { Details }
 import ./account { joined, signed_in }
 import ./club { Cup }
 import ./main { play }
-import ./people { invited }
+import ./people { id_of, invited }
 import ./tournaments
 import ./entries
 import ./corrections
@@ -79,7 +79,11 @@ test "a visitor can't read anything that members share, or enter" with scenarios
 // A seed takes half a minute, so this leaves out the other 126 that there are.
 test "no request breaks a rule or panics" with scenarios {
   set_time_limit(10m)
-  request_search.run(play, each(0, 1), set_up_users)
+  request_search.run(play, each(0, 1), name => {
+    customer = set_up_users(name)
+    administer(customer.staff[0], name)
+    customer
+  })
 }
 
 // List what a lower role may use after `except`, so that a route that's added later is refused too.
@@ -130,6 +134,18 @@ fn organize(user: TestClient, rival: TestClient, name: Str) {
   user.send(Server.corrections.take_back_choice(undone.id, Seen.of(undone.fixture(0))))
   user.send(Server.corrections.reopen_entries(undone.id))
   user.send(new_cup(user, name).delete_call())
+}
+
+// Only the search needs these. The first test would count them as used up, and not try them.
+fn administer(admin: TestClient, name: Str) {
+  for is_withdrawn in [true, false] {
+    admin.send(Server.people.invite("new-{name}", "new-{name}@example.com", :member))
+    id = id_of(admin, "new-{name}")
+    admin.send(Server.people.set_role(id, :staff))
+    admin.send(Server.people.set_role(id, :member))
+    for is_disabled in [true, false] { admin.send(Server.people.set_disabled(id, is_disabled)) }
+    if is_withdrawn { admin.send(Server.people.withdraw(id)) }
+  }
 }
 
 fn new_cup(user: TestClient, name: Str) -> Cup {
