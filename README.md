@@ -12,9 +12,9 @@ Players report and confirm their own results, and the organizer settles disputes
 
 ## What's proved
 Of every saved tournament:
-- Nobody enters twice, and each round's players all hold different ranks.
+- No account or guest is entered twice, and each round's players all hold different ranks.
 - The first round has just enough byes to fill it to a power of two, and no later round has any.
-- Byes go to the highest ranks. The rest of the top half choose in order from the bottom half, and only the last of them is paired without a choice. Nobody is chosen twice in a round.
+- Byes go to the highest ranks. Of those who are left, the top half choose in order from the bottom half, and only the last of them is paired without a choice. Nobody is chosen twice in a round.
 - A round only begins once every match of the one before has been made and confirmed.
 - Each winner goes on with the better of the two ranks, and each loser is out. Nobody goes out without playing.
 - There's a champion just when the final is confirmed, and it's the final's winner. They entered, and lost no match.
@@ -26,22 +26,28 @@ Of every change that the server saves, whichever mutation makes it. Each of thes
 - A new choice or report names whoever made the call. Nobody adds a remark for another member, or alters a report and leaves someone else's name on it.
 - A change touches one choice or one result at most, so a correction loses no other. Reopening the entries loses none. Deleting the tournament is the one exception.
 - Not even the organizer alters a choice or a confirmed result without undoing it first.
+- No change stalls a tournament. Until the final is confirmed, it leaves a choice to make or a result to settle.
 - Only the organizer ranks the entrants, enters or removes other people, and starts, edits or deletes a tournament. Only they or an admin hand it over. A tournament begins with no entrants, and they don't change while it's being played.
 - Creating or changing a tournament always adds to its timeline, with the caller and the time. No entry is edited or removed until the tournament is deleted, and then they all go.
-- Only staff set someone else's name.
+- Only staff set someone else's name, and nobody is given a name that another member has.
+- A member creates at most 50 tournaments and adds at most 5,000 timeline entries in a day, not counting any that have been deleted.
 
 Of the functions that the mutations call:
 - A player who is moved lands just above the neighbor who was named, or else last, and everyone else keeps their order. The move is refused only if one of the two isn't entered.
 - A choice pairs the player whose turn it is with the opponent who was named.
+- Taking a choice back gives that player their turn again.
 
 ### Where the proofs stop
 - They trust Stet's store, and its word for who is calling.
 - The rules about changes say what may be saved. They don't say that a call is accepted, or that it changes the match or the player that it named.
-- They don't reach back to what an earlier release saved. So an older timeline may lack its entries, rankings and edits.
+- They don't reach back to what an earlier release saved. So an older timeline may lack its entries, rankings and edits, and older members may share a name.
+- They know accounts, and not people. One person can have two, and confirm their own result with the second.
 - They end at the saved tournament, and don't cover what a query makes of it, such as the champion's name on the page.
 
 ## What's only tested
 - That fair calls succeed and save what was asked for. Members try random choices, reports and corrections in tournaments of 2 to 7, and the server has to accept and refuse just what a plain model does. Every size from 2 to 128 is also played out without the server.
+- Which spellings count as one name, and that a guest never gets to share one with another entrant.
+- That a member can use the whole of their day's allowance.
 - That each timeline entry's words say what happened.
 - That a visitor sees nothing, and that no reply to a member, even a refusal, gives away someone else's email address.
 - The words of each refusal.
