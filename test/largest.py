@@ -102,6 +102,11 @@ def changes_until_refused():
     raise SystemExit("one member's changes were never refused")
 
 
+# The allowance starts again at midnight UTC, which mustn't come partway through.
+until_midnight = 86400 - time.time() % 86400
+if until_midnight < 45:
+    time.sleep(until_midnight)
+
 with tempfile.TemporaryDirectory() as folder:
     with signed_in_to_server(folder):
         finished = play()
