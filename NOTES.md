@@ -1,16 +1,11 @@
 # Notes
 
 ## Open questions about the spec
-Each of the first four lets someone do harm today, so please answer them before a release.
+Each of the first three lets someone do harm today, so please answer them before a release.
 - **May an organizer undo their own defeat?** They can clear the confirmed result of their own match, and against a guest then record a win. They can also delete a finished tournament, which takes its title out of the records and leaves no timeline. An admin can do both, by handing the tournament to themselves. The alternative is to need the opponent's consent, or that of an admin who isn't playing.
 - **May a stranger add to a member's record?** Anyone can join, enter members without asking them, and record their defeats, which they can't dispute. Beating made-up guests earns titles too. The alternatives are to let only staff organize, to have members accept their entry, or to admit only those who are invited.
 - **Should anyone be able to join?** The daily limits are for each account, so someone with 2,000 addresses could still create the 100,000 tournaments at which the first screen fails. An admin would have to take over and delete each one. Requiring an invitation, in share/joining.stet, rules that out.
-- **How should members be told apart?** By name alone, so a second Ann has to add something to hers. An impostor can still take a name before its owner joins, or spell it with look-alike letters such as a Cyrillic A. The alternative is for only staff to set names.
-- **How many byes are there?** We give enough in the first round to leave a power of two, so no later round has any. With 6 entrants, ranks 1 and 2 have byes, and 3 and 4 choose from 5 and 6. The other reading is one bye in each round that has an odd number of players.
-- **Does the last chooser choose?** Only one opponent is left for them, so we pair the two at once. The same goes for the final. Losing that match is an upset, but not a regret.
-- **Who is the organizer?** Whoever created the tournament, until it's handed over. Any member may create one, and may play in it.
 - **Who settles the organizer's own match?** Their opponent confirms it, as for any player. If the two can't agree, the tournament has to be handed to someone else. A guest can't confirm, so against a guest the organizer's word stands.
-- **What if someone drops out after the start?** They stay in the draw, and the organizer records their match as a walkover. If the dropout is a member and that match is the organizer's own, it waits until the tournament is handed to someone who can confirm it, and the page doesn't suggest that. The alternative is to let an admin settle the organizer's matches.
 - **Does a dispute outlast a new report?** No. Either player can report again, even the same result, and the match leaves the organizer's to-do list until it's disputed again. The alternative is that only the organizer ends a dispute.
 
 ## Rules that always hold
@@ -27,9 +22,10 @@ Each of the first four lets someone do harm today, so please answer them before 
 
 ### The tournament
 - Nobody enters twice. While it's being played, nobody enters, leaves or is ranked by hand.
-- Byes go to the highest ranks.
+- Byes go to the highest ranks, and fill the first round to a power of two, so no later round has any. With 6 entrants, ranks 1 and 2 have byes, and 3 and 4 choose from 5 and 6.
 - The rest of the top half choose in order of rank, and only from the bottom half.
 - Nobody is chosen twice in a round.
+- The last two in a round are paired without a choice, as are the finalists. If the favorite loses that match, it's an upset but not a regret.
 - Each winner keeps the better of the two ranks, and each loser is out.
 - Surviving players always hold different ranks.
 - The next round's choosing can't begin until every result is confirmed.
@@ -39,12 +35,14 @@ Each of the first four lets someone do harm today, so please answer them before 
 - The entries can only be reopened while there's no choice or result to lose.
 
 ## Other rules that a user would notice
+- Any member may create a tournament. They're its organizer until it's handed over, and may play in it.
 - A tournament has 2 to 128 entrants. A newcomer starts at the bottom of the ranking.
 - In a day, by UTC, a member can create 50 tournaments and make 5,000 changes to tournaments. Those in a tournament that has been deleted don't count.
-- A member can't join, be invited or rename themselves with a name that another member has. Names that differ only in case, spacing or invisible characters count as the same. Members who already share one keep it.
+- Members are told apart by name, so nobody can join, be invited or rename themselves with a name that another member has. Names that differ only in case, spacing or invisible characters count as the same. Members who already share one keep it.
 - A guest can't share a name with another entrant, so a member can't enter, or rename themselves, if they would then share a guest's.
 - A guest is an entrant with no account. The organizer chooses, reports and confirms for them.
 - A match can be played as soon as it's made, while others are still choosing.
+- Someone who drops out after the start stays in the draw, and loses by walkover.
 - The next round opens by itself when the last result is confirmed.
 - Deleting a tournament is stopped if it has changed since the organizer saw it, and they can then press again.
 - A choice that the organizer makes for a player counts as that player's. For a member, the match says who made it.
