@@ -7,7 +7,9 @@ import ../share/players { Player }
 import ../share/results { Side }
 import ./account { joined }
 import ./choosing
+import ./corrections
 import ./entries
+import ./records
 import ./reporting
 import ./timeline
 import ./tournaments
@@ -33,6 +35,12 @@ pub fn Cup.add_guests(self, names: Str) {
   for name in names.split(' ') { @organizer.send(Server.entries.add_guest(@id, name)) }
 }
 
+// The organizer enters people who have already joined.
+pub fn Cup.add_members(self, names: Str) {
+  ids = names.split(' ').list().map(name => @member_id(name))
+  @organizer.send(Server.entries.add_members(@id, ids))
+}
+
 pub fn Cup.overview(self) -> Overview { @organizer.send(Server.tournaments.overview(@id)) }
 
 pub fn Cup.member_id(self, name: Str) -> Text {
@@ -55,6 +63,10 @@ pub fn Cup.start(self) { @organizer.send(@start_call()) }
 
 pub fn Cup.delete_call(self) -> ExportCall<()> {
   Server.tournaments.delete(@id, Seen.of(@overview().revision))
+}
+
+pub fn Cup.handover_to(self, name: Str) -> ExportCall<()> {
+  Server.tournaments.hand_over(@id, @member_id(name))
 }
 
 // The call that gives `name` to the player whose turn it is now.
@@ -92,6 +104,10 @@ pub fn Cup.dispute(self, index: Int) -> ExportCall<()> {
   Server.reporting.dispute(@id, Seen.of(@fixture(index)))
 }
 
+pub fn Cup.clear(self, index: Int) -> ExportCall<()> {
+  Server.corrections.clear_result(@id, Seen.of(@fixture(index)))
+}
+
 pub fn Cup.record(self, index: Int, winner: Side, score: Str = "") {
   @organizer.send(@report(index, winner, score))
 }
@@ -100,4 +116,20 @@ pub fn Cup.record(self, index: Int, winner: Side, score: Str = "") {
 pub fn Cup.deeds(self) -> List<Text> {
   latest = @organizer.send(Server.timeline.page(@id, none))
   latest.entries.reversed().map(entry => "{entry.actor} {entry.deed}")
+}
+
+pub fn Cup.titles_of(self, name: Str) -> Int {
+  @organizer.send(Server.records.list()).filter(row => row.name == name).sum(row => row.titles)
+}
+
+// Sends a call that should be refused and change nothing, and returns the reason that's given.
+pub fn Cup.refusal(self, member: TestClient, call: ExportCall<()>) -> Text {
+  before = (@overview(), @deeds())
+  member.send(call) catch refused {
+    expect refused.kind is :forbidden | :invalid
+    expect (@overview(), @deeds()) == before
+    return refused.message
+  }
+
+  "It was accepted."
 }

@@ -1,0 +1,92 @@
+// What an organizer who plays can erase, and what they can't.
+import test_tabs
+import server/scenarios { TestClient }
+import ./account { joined }
+import ./club { Cup }
+import ./main { play }
+import ./people { invited }
+
+with scenarios
+
+pub const not_yours_to_clear =
+  "In your own match, you can only clear a confirmed win, or what you reported against a guest."
+
+const not_yours_to_delete = "You can't delete a tournament that holds a defeat of yours."
+
+// Olga, the organizer, meets Ann in a final.
+pub fn olga_v_ann() -> (Cup, TestClient) {
+  (cup, ann) = (Cup(), joined("Ann"))
+  cup.add_members("Olga Ann")
+  cup.start()
+  (cup, ann)
+}
+
+test "a beaten organizer can't clear the result or delete the tournament" {
+  play(() => {
+    (cup, ann) = olga_v_ann()
+    olga = cup.organizer
+    ann.send(cup.report(0, :underdog))
+    expect cup.refusal(olga, cup.clear(0)) == not_yours_to_clear
+    olga.send(cup.confirm(0))
+    expect cup.refusal(olga, cup.clear(0)) == not_yours_to_clear
+    expect cup.refusal(olga, cup.delete_call()) == not_yours_to_delete
+    expect cup.titles_of("Ann") == 1
+  })
+}
+
+test "a defeat by a member stands even if the organizer reported it" {
+  play(() => {
+    (cup, ann) = olga_v_ann()
+    cup.record(0, :underdog)
+    ann.send(cup.confirm(0))
+    expect cup.refusal(cup.organizer, cup.clear(0)) == not_yours_to_clear
+    expect cup.refusal(cup.organizer, cup.delete_call()) == not_yours_to_delete
+  })
+}
+
+test "a beaten admin gains nothing by taking the tournament over" {
+  play(() => {
+    (cup, (ada, _)) = (Cup(), invited("Ada", :admin))
+    cup.add_members("Ada")
+    cup.add_guests("Gus")
+    cup.start()
+    cup.record(0, :underdog)
+    ada.send(cup.handover_to("Ada"))
+    expect cup.refusal(ada, cup.clear(0)) == not_yours_to_clear
+    expect cup.refusal(ada, cup.delete_call()) == not_yours_to_delete
+    expect cup.titles_of("Gus") == 1
+    ada.send(cup.handover_to("Olga"))
+    cup.organizer.send(cup.clear(0))
+    expect cup.titles_of("Gus") == 0
+  })
+}
+
+test "an organizer can undo what they themselves reported against a guest" {
+  play(() => {
+    cup = Cup()
+    cup.add_members("Olga")
+    cup.add_guests("Gus")
+    cup.start()
+    cup.record(0, :underdog)
+    cup.organizer.send(cup.clear(0))
+    cup.record(0, :underdog)
+    cup.organizer.send(cup.delete_call())
+    expect cup.titles_of("Gus") == 0
+  })
+}
+
+test "the page offers Clear and Delete to an organizer who won, and not to one who lost"
+    with test_tabs {
+  has_won = each(true, false)
+  play(() => {
+    (cup, ann) = olga_v_ann()
+    ann.send(cup.report(0, if has_won { :favorite } else { :underdog }))
+    desk = cup.organizer.open_tab("/tournaments/{cup.id}?show=matches")
+    expect not desk.is_visible("Clear result: Olga v Ann")
+    cup.organizer.send(cup.confirm(0))
+    scenarios.wait(3s)
+    expect desk.is_visible("Clear result: Olga v Ann") == has_won
+    desk.click("Manage")
+    expect desk.is_visible("Delete the tournament") == has_won
+  })
+}
