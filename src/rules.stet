@@ -72,6 +72,30 @@ fn is_fair_step(before: Outcome, after: Outcome, user_id: Str) -> Bool {
   }
 }
 
+// Whatever their role, a player clears only a confirmed win or their own report against a guest.
+pub fn own_results_are_cleared_fairly(was: Tournament, now: Tournament, user_id: Str) -> Bool {
+  all_places(was, now, place => {
+    is_cleared = outcome_at(was, place) is not :unplayed and outcome_at(now, place) is :unplayed
+    opponent = opponent_of(was, place, user_id) else return true
+    not is_cleared or loser_at(was, place) == opponent or is_own_word(was, place, user_id)
+  })
+}
+
+// A defeat outlasts anything that the loser does, which includes deleting the tournament.
+pub fn own_defeats_stand(was: Tournament, now: Tournament?, user_id: Str) -> Bool {
+  all_places(was, was, place => {
+    loser_at(was, place) != Player.member(user_id)
+      or is_own_word(was, place, user_id)
+      or (now is some(current) and is_kept(was, current, place))
+  })
+}
+
+// Whether the user played a guest there, and made the report themselves.
+fn is_own_word(tournament: Tournament, place: Place, user_id: Str) -> Bool {
+  opponent_of(tournament, place, user_id) is some(:guest(_))
+    and outcome_at(tournament, place).report()?.reported_by == user_id
+}
+
 // A remark is shown as the chooser's own words, so nobody else may add one for a member.
 pub fn choices_are_signed(was: Tournament, now: Tournament, user_id: Str) -> Bool {
   all_places(was, now, place => {
@@ -151,6 +175,13 @@ fn players_at(tournament: Tournament, place: Place) -> (Player, Player)? {
   pairing = try tournament.match_at(place)
   ranking = tournament.rounds()[place.round].ranking
   (ranking.holder(pairing.favorite), ranking.holder(pairing.underdog))
+}
+
+// This is none until the result is confirmed.
+fn loser_at(tournament: Tournament, place: Place) -> Player? {
+  (favorite, underdog) = try players_at(tournament, place)
+  :confirmed(report) = outcome_at(tournament, place) else return none
+  if report.winner is :favorite { underdog } else { favorite }
 }
 
 // This is none unless the user plays in that match.

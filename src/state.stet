@@ -147,6 +147,21 @@ pub State is saved_state.Stored {
     kept_takes_two = tx.keeps_rule("nobody confirms their own report", takes_two)
     proved require kept_takes_two
 
+    defeats_stand = tournaments.all_changes(before.tournaments, (_, was, now) => {
+      rules.own_defeats_stand(was else return true, now, tx.user_id)
+    })
+
+    kept_defeats = tx.keeps_rule("nobody erases their own defeat", defeats_stand)
+    proved require kept_defeats
+
+    cleared_fairly = all_edits(before, after, (was, now) => {
+      rules.own_results_are_cleared_fairly(was, now, tx.user_id)
+    })
+
+    kept_clearing =
+      tx.keeps_rule("a player clears only a win, or their word against a guest", cleared_fairly)
+    proved require kept_clearing
+
     own_choices =
       all_edits(before, after, (was, now) => rules.choices_are_signed(was, now, tx.user_id))
     kept_own_choices = tx.keeps_rule("nobody chooses or speaks in another's name", own_choices)

@@ -3,7 +3,7 @@
 // that one rule can't cover for another.
 import ../share/overview { Details }
 import ../share/players { Player }
-import ../share/results { Place }
+import ../share/results { Place, Side }
 import ./bracket { Bracket, with_only }
 import ./ranking { Ranking }
 import ./round { Choice, Outcome, Report, with_no_matches }
@@ -18,6 +18,8 @@ const ranking_rule = "only the organizer ranks the entrants"
 const turn_rule = "only the player whose turn it is, or the organizer, chooses"
 const result_rule = "only its players or the organizer change a result"
 const confirming_rule = "nobody confirms their own report"
+const defeat_rule = "nobody erases their own defeat"
+const own_clearing_rule = "a player clears only a win, or their word against a guest"
 const own_choice_rule = "nobody chooses or speaks in another's name"
 const own_report_rule = "nobody reports in another's name"
 const reopening_rule = "reopening the entries loses no choice or result"
@@ -304,6 +306,32 @@ test "a choice and its result aren't saved as one step" { expect correcting("", 
 
 test "a player can't take back their own choice" {
   expect saving("a", after_steps("e"), after_steps("")) == turn_rule
+}
+
+test "an organizer clears or deletes their defeat only if they reported it against a guest" {
+  (opponent, reporter) = (each("cy", "guest"), each("ann", "cy"))
+  is_own_word = opponent == "guest" and reporter == "ann"
+  for (players, winner) in [("{opponent} ann", Side.favorite), ("ann {opponent}", Side.underdog)] {
+    lost = Outcome.confirmed(Report { ..report_by(reporter), winner })
+    expect changing_result("ann", players, lost, :unplayed) == allowed_if(is_own_word, defeat_rule)
+    expect verdict("ann", final_of(players, lost), current => delete_cup(edit current))
+      == allowed_if(is_own_word, defeat_rule)
+  }
+}
+
+test "a defeat in an earlier round keeps its loser from deleting the tournament" {
+  user_id = each("a", "b", "c", "h")
+  finished = Tournament { ..after_steps("efg++++c+++"), organizer_id: user_id }
+  expect verdict(user_id, finished, current => delete_cup(edit current))
+    == allowed_if(user_id == "a", defeat_rule)
+}
+
+test "an organizer clears their own win against a member only once it's confirmed" {
+  win = report_by(each("ann", "cy"))
+  expect changing_result("ann", "ann cy", :confirmed(win), :unplayed) == allowed
+  for open in [Outcome.reported(win), :disputed(win)] {
+    expect changing_result("ann", "ann cy", open, :unplayed) == own_clearing_rule
+  }
 }
 
 fn reopening(was: Tournament) -> Text {
