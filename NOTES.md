@@ -1,8 +1,7 @@
 # Notes
 
 ## Open questions about the spec
-Each of the first three lets someone do harm today, so please answer them before a release.
-- **May an organizer undo their own defeat?** They can clear the confirmed result of their own match, and against a guest then record a win. They can also delete a finished tournament, which takes its title out of the records and leaves no timeline. An admin can do both, by handing the tournament to themselves. The alternative is to need the opponent's consent, or that of an admin who isn't playing.
+Each of the first two lets someone do harm today, so please answer them before a release.
 - **May a stranger add to a member's record?** Anyone can join, enter members without asking them, and record their defeats, which they can't dispute. Beating made-up guests earns titles too. The alternatives are to let only staff organize, to have members accept their entry, or to admit only those who are invited.
 - **Should anyone be able to join?** The daily limits are for each account, so someone with 2,000 addresses could still create the 100,000 tournaments at which the first screen fails. An admin would have to take over and delete each one. Requiring an invitation, in share/joining.stet, rules that out.
 - **Who settles the organizer's own match?** Their opponent confirms it, as for any player. If the two can't agree, the tournament has to be handed to someone else. A guest can't confirm, so against a guest the organizer's word stands.
@@ -16,6 +15,8 @@ Each of the first three lets someone do harm today, so please answer them before
 - Only a match's two players, or the organizer, can report, dispute or confirm its result.
 - Nobody confirms their own report of their own match, except an organizer who played a guest.
 - Only the organizer can take back a choice, clear a result or reopen the entries.
+- Nobody, whatever their role, clears their own confirmed defeat or deletes a tournament that holds it, unless they themselves reported it against a guest.
+- In their own match, the organizer can clear only a confirmed win of theirs, or a result that they themselves reported against a guest.
 - A choice or a report names whoever made it, and nobody can add a remark for another member.
 - Only the organizer or an admin can hand a tournament over.
 - The timeline has every change to a tournament, including its entries, ranking and details, with who made it and when. Nobody can rewrite it. It goes when its tournament is deleted.

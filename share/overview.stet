@@ -99,6 +99,7 @@ pub data Overview {
   me: Player,
   is_organizer: Bool,
   may_hand_over: Bool,
+  may_delete: Bool,
   may_reopen_entries: Bool,
   entrants: List<Seat>,
   rounds: List<RoundView>,

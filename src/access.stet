@@ -6,7 +6,7 @@ import ../share/overview { Part }
 import ../share/players { Player }
 import ../share/results { Place }
 import ./roles { Role }
-import ./round { Report }
+import ./round { Match, Report, Round }
 import ./state { State }
 import ./tournament { Tournament }
 
@@ -26,12 +26,11 @@ pub fn is_organizer(user_id: Str, tournament: Tournament) -> Bool {
   tournament.organizer_id == user_id
 }
 
+const only_the_organizer = "Only the organizer can do that."
+
 pub fn for_organizer(db: State, tx: Tx, id: Str) -> Tournament {
   tournament = find(db, id)
-  if not is_organizer(tx.user_id, tournament) {
-    fail calls.forbidden("Only the organizer can do that.")
-  }
-
+  if not is_organizer(tx.user_id, tournament) { fail calls.forbidden(only_the_organizer) }
   tournament
 }
 
@@ -81,11 +80,10 @@ pub fn for_chooser(db: State, tx: Tx, id: Str, chooser: Player, remark: Str) -> 
 pub fn part_in(user_id: Str, tournament: Tournament, place: Place) -> Part {
   pairing = tournament.match_at(place) else return :spectator
   round = tournament.rounds()[place.round]
-  (favorite, underdog) = (round.player(pairing, :favorite), round.player(pairing, :underdog))
   part_for(
     organizes: is_organizer(user_id, tournament),
-    plays: favorite == :member(user_id) or underdog == :member(user_id),
-    has_guest: favorite is :guest(_) or underdog is :guest(_),
+    plays: round.side_of(pairing, :member(user_id)) is not none,
+    has_guest: round.has_guest(pairing),
   )
 }
 
@@ -121,4 +119,50 @@ pub fn report_to_answer(tx: Tx, tournament: Tournament, place: Place) -> Report 
   if answer_refusal(tx.user_id, tournament, place) is some(reason) { fail calls.forbidden(reason) }
   pairing = tournament.match_at(place) else panic("a missing match is refused")
   pairing.outcome.report() else panic("a match with no report is refused")
+}
+
+// Returns why the user may not clear this match's result, or none if they may.
+pub fn clearing_refusal(user_id: Str, tournament: Tournament, place: Place) -> Str? {
+  if not is_organizer(user_id, tournament) { return only_the_organizer }
+  pairing = try tournament.match_at(place)
+  round = tournament.rounds()[place.round]
+  side = try round.side_of(pairing, :member(user_id))
+  has_won = pairing.outcome is :confirmed(report) and report.winner == side
+  if has_won or reported_against_guest(user_id, round, pairing) { return none }
+  "In your own match, you can only clear a confirmed win, or what you reported against a guest."
+}
+
+pub fn for_clearing(db: State, tx: Tx, id: Str, place: Place) -> Tournament {
+  tournament = find(db, id)
+  if clearing_refusal(tx.user_id, tournament, place) is some(reason) {
+    fail calls.forbidden(reason)
+  }
+
+  tournament
+}
+
+// Nobody else's word is lost with such a result, so its player may take it back.
+fn reported_against_guest(user_id: Str, round: Round, pairing: Match) -> Bool {
+  round.has_guest(pairing) and pairing.outcome.report()?.reported_by == user_id
+}
+
+pub fn may_delete(user_id: Str, tournament: Tournament) -> Bool {
+  is_organizer(user_id, tournament) and tournament.rounds().all(round => {
+    round.matches.all(pairing => not is_lasting_defeat(user_id, round, pairing))
+  })
+}
+
+fn is_lasting_defeat(user_id: Str, round: Round, pairing: Match) -> Bool {
+  :confirmed(report) = pairing.outcome else return false
+  side = round.side_of(pairing, :member(user_id)) else return false
+  report.winner != side and not reported_against_guest(user_id, round, pairing)
+}
+
+pub fn for_deleting(db: State, tx: Tx, id: Str) -> Tournament {
+  tournament = for_organizer(db, tx, id)
+  if not may_delete(tx.user_id, tournament) {
+    fail calls.forbidden("You can't delete a tournament that holds a defeat of yours.")
+  }
+
+  tournament
 }

@@ -20,7 +20,7 @@ export mutation take_back_choice(edit db: State, edit tx: Tx, id: Text, seen: Se
 }
 
 export mutation clear_result(edit db: State, edit tx: Tx, id: Text, seen: Seen<Fixture>) {
-  tournament = access.for_organizer(db, tx, id)
+  tournament = access.for_clearing(db, tx, id, seen.value.place)
   reporting.check_unchanged(db, tournament, seen)
   var bracket = tournament.bracket()
   bracket.clear_result(seen.value.place)

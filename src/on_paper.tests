@@ -28,6 +28,14 @@ data Game {
   reporter: Text? = none,
 }
 
+fn Game.has_guest(self) -> Bool { guests.has(@favorite) or guests.has(@underdog) }
+fn Game.is_word_of(self, who: Str) -> Bool { @has_guest() and @reporter == who }
+
+fn Game.victor(self) -> Text? {
+  if @status is not :confirmed { return none }
+  if @winner == :favorite { @favorite } else { @underdog }
+}
+
 data Sheet { field: List<Text>, games: List<Game> = [] }
 
 fn Sheet.places(self) -> Int {
@@ -66,7 +74,7 @@ fn Paper.choose(edit self, who: Str, underdog: Str) -> Bool {
 fn Paper.act(edit self, who: Str, place: Place, act: Act) -> Bool {
   game = @sheets[place.round].games[place.index]
   plays = who == game.favorite or who == game.underdog
-  referees = who == "Olga" and (not plays or guests.has(game.favorite) or guests.has(game.underdog))
+  referees = who == "Olga" and (not plays or game.has_guest())
   has_say = (plays or referees) and game.status is not :confirmed
   may_answer = has_say and game.status is not :unplayed and (referees or game.reporter != who)
   match act {
@@ -76,7 +84,10 @@ fn Paper.act(edit self, who: Str, place: Place, act: Act) -> Bool {
     }
     :confirm => may_answer and @record(place, Game { ..game, status: :confirmed })
     :dispute => may_answer and @record(place, Game { ..game, status: :disputed })
-    :clear => who == "Olga" and @clear(place)
+    :clear => {
+      may_clear = not plays or game.victor() == who or game.is_word_of(who)
+      who == "Olga" and may_clear and @clear(place)
+    }
     :take_back => who == "Olga" and game.was_chosen and @take_back(place)
   }
 }

@@ -169,6 +169,16 @@ pub fn Round.player(self, pairing: Match, side: Side) -> Player {
   @ranking.holder(if side is :favorite { pairing.favorite } else { pairing.underdog })
 }
 
+// This is none unless they play in that match.
+pub fn Round.side_of(self, pairing: Match, player: Player) -> Side? {
+  if @player(pairing, :favorite) == player { return :favorite }
+  if @player(pairing, :underdog) == player { :underdog } else { none }
+}
+
+pub fn Round.has_guest(self, pairing: Match) -> Bool {
+  @player(pairing, :favorite) is :guest(_) or @player(pairing, :underdog) is :guest(_)
+}
+
 // What would hurt a player most, said without the rule above.
 pub proof fn winners_go_on_and_losers_are_out(round: Round, index: Size) {
   require round.is_settled() and index < round.matches.size

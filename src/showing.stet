@@ -31,6 +31,7 @@ pub fn overview(db: State, user_id: Str, role: Int, id: Str, saved: Tournament) 
     me: :member(user_id),
     is_organizer,
     may_hand_over: access.may_hand_over(user_id, role, saved),
+    may_delete: access.may_delete(user_id, saved),
     may_reopen_entries: is_organizer
       and saved.stage is :started(bracket)
       and bracket.is_untouched(),
@@ -84,7 +85,7 @@ fn match_view(db: State, user_id: Str, saved: Tournament, place: Place) -> Match
     my_part: access.part_in(user_id, saved, place),
     may_answer: access.answer_refusal(user_id, saved, place) is none,
     may_take_back: is_organizer and bracket.can_take_back(place),
-    may_clear: is_organizer and bracket.can_clear(place) and pairing.outcome is not :unplayed,
+    may_clear: access.clearing_refusal(user_id, saved, place) is none and bracket.can_clear(place) and pairing.outcome is not :unplayed,
   }
 }
 

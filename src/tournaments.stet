@@ -54,7 +54,7 @@ export mutation hand_over(edit db: State, edit tx: Tx, id: Text, member_id: Text
 
 // `seen` is the revision that the organizer saw.
 export mutation delete(edit db: State, edit tx: Tx, id: Text, seen: Seen<Int>) {
-  _ = access.for_organizer(db, tx, id)
+  _ = access.for_deleting(db, tx, id)
   seen.check_unchanged(
     showing.revision(db, id),
     "This tournament has just changed. Take another look.",

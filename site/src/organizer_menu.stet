@@ -46,7 +46,7 @@ pub view OrganizerMenu(overview: Overview) {
       </menus.MenuItem>
     }
     <menus.MenuItem on.click={@open_form = :handover}>"Change the organizer"</menus.MenuItem>
-    if overview.is_organizer {
+    if overview.may_delete {
       <menus.MenuItem class="danger" on.click={delete()}>"Delete the tournament"</menus.MenuItem>
     }
   </menus.Menu>
