@@ -133,3 +133,6 @@ pub fn Cup.refusal(self, member: TestClient, call: ExportCall<()>) -> Text {
 
   "It was accepted."
 }
+
+// What the member's first screen asks of them in the newest tournament.
+pub fn to_do_of(member: TestClient) -> Text? { member.send(Server.tournaments.list())[0].to_do }
