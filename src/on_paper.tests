@@ -10,12 +10,15 @@ import ./club { Cup }
 import ./corrections
 import ./entries
 import ./main { play }
+import ./people { invited }
 import ./reporting
+import ./tournaments
 
 type Act = report(Side) | confirm | dispute | clear | take_back
 
 const acts: [Act] = [:report(:favorite), :report(:underdog), :confirm, :dispute, :clear, :take_back]
 const guests: [Str] = ["Gus", "Hal", "Ida"]
+const admins: [Str] = ["Ada", "Abe"]
 
 // ## The model
 
@@ -28,6 +31,7 @@ data Game {
   reporter: Text? = none,
 }
 
+fn Game.has(self, who: Str) -> Bool { who == @favorite or who == @underdog }
 fn Game.has_guest(self) -> Bool { guests.has(@favorite) or guests.has(@underdog) }
 fn Game.is_word_of(self, who: Str) -> Bool { @has_guest() and @reporter == who }
 
@@ -54,8 +58,20 @@ fn Sheet.pair_last(edit self) {
   @games.push(Game { favorite: @chooser(), underdog, was_chosen: false })
 }
 
-// Olga is the organizer. Each method returns whether the step was allowed.
-data Paper { sheets: List<Sheet> = [] }
+// Each method that takes a step returns whether it was allowed.
+data Paper { organizer: Text = "Olga", sheets: List<Sheet> = [] }
+
+fn Paper.hand_over(edit self, who: Str, heir: Str) -> Bool {
+  if who != @organizer and not admins.has(who) { return false }
+  @organizer = heir
+  true
+}
+
+fn Paper.may_delete(self, who: Str) -> Bool {
+  played =
+    @sheets.flat_map(sheet => sheet.games).filter(it => it.has(who) and it.status is :confirmed)
+  who == @organizer and played.all(game => game.victor() == who or game.is_word_of(who))
+}
 
 fn Paper.open_round(edit self, field: [Text]) {
   var sheet = Sheet { field }
@@ -65,7 +81,10 @@ fn Paper.open_round(edit self, field: [Text]) {
 
 fn Paper.choose(edit self, who: Str, underdog: Str) -> Bool {
   edit sheet = @sheets[@sheets.size - 1]
-  if not sheet.pool().has(underdog) or (who != "Olga" and who != sheet.chooser()) { return false }
+  if not sheet.pool().has(underdog) or (who != @organizer and who != sheet.chooser()) {
+    return false
+  }
+
   sheet.games.push(Game { favorite: sheet.chooser(), underdog, was_chosen: true })
   sheet.pair_last()
   true
@@ -73,8 +92,9 @@ fn Paper.choose(edit self, who: Str, underdog: Str) -> Bool {
 
 fn Paper.act(edit self, who: Str, place: Place, act: Act) -> Bool {
   game = @sheets[place.round].games[place.index]
-  plays = who == game.favorite or who == game.underdog
-  referees = who == "Olga" and (not plays or game.has_guest())
+  (plays, organizes) = (game.has(who), who == @organizer)
+  stands_in = admins.has(who) and not plays and game.has(@organizer)
+  referees = stands_in or (organizes and (not plays or game.has_guest()))
   has_say = (plays or referees) and game.status is not :confirmed
   may_answer = has_say and game.status is not :unplayed and (referees or game.reporter != who)
   match act {
@@ -86,9 +106,9 @@ fn Paper.act(edit self, who: Str, place: Place, act: Act) -> Bool {
     :dispute => may_answer and @record(place, Game { ..game, status: :disputed })
     :clear => {
       may_clear = not plays or game.victor() == who or game.is_word_of(who)
-      who == "Olga" and may_clear and @clear(place)
+      (stands_in or (organizes and may_clear)) and @clear(place)
     }
-    :take_back => who == "Olga" and game.was_chosen and @take_back(place)
+    :take_back => who == @organizer and game.was_chosen and @take_back(place)
   }
 }
 
@@ -163,7 +183,9 @@ test "the server accepts every fair step and no other, and saves what was asked"
   play(() => {
     var rng = random.new(u64(10 * size + seed)), paper = Paper {}
     cup = Cup()
-    var clients = Map.of(["Ann", "Bo", "Cy"], name => (Text(name), joined(name)))
+    var clients = Map.of(admins, name => (Text(name), invited(name, :admin).0))
+    clients["Sam"] = invited("Sam", :staff).0
+    clients["Ann"] = joined("Ann")
     clients["Olga"] = cup.organizer
     var field = clients.keys() + guests.map(name => Text(name))
     rng.shuffle(edit field)
@@ -183,7 +205,12 @@ test "the server accepts every fair step and no other, and saves what was asked"
       who = clients.keys()[rng.below(clients.size)]
       round = max(rng.below(shown.rounds.size), rng.below(shown.rounds.size))
       matches = shown.rounds[round].matches.size
-      if shown.turn is not none and rng.below(matches + 1) == 0 {
+      offered = clients[who].send(Server.tournaments.overview(cup.id))
+      expect offered.may_delete == paper.may_delete(who)
+      if rng.below(15) == 0 {
+        heir = clients.keys()[rng.below(clients.size)]
+        expect is_accepted(clients[who], cup.handover_to(heir)) == paper.hand_over(who, heir)
+      } else if shown.turn is not none and rng.below(matches + 1) == 0 {
         opponent = field[rng.below(size)]
         expect is_accepted(clients[who], cup.choice_of(opponent)) == paper.choose(who, opponent)
       } else {
@@ -194,6 +221,14 @@ test "the server accepts every fair step and no other, and saves what was asked"
       shown = cup.overview()
       expect as_sheets(shown) == paper.sheets
       steps += 1
+    }
+
+    // Each in turn takes it over and tries to delete it.
+    for who, client in clients {
+      clients["Ada"].send(cup.handover_to(who))
+      paper.organizer = who
+      expect is_accepted(client, cup.delete_call()) == paper.may_delete(who)
+      if paper.may_delete(who) { break }
     }
   })
 }
