@@ -4,7 +4,6 @@
 Each of the first two lets someone do harm today, so please answer them before a release.
 - **May a stranger add to a member's record?** Anyone can join, enter members without asking them, and record their defeats, which they can't dispute. Beating made-up guests earns titles too. The alternatives are to let only staff organize, to have members accept their entry, or to admit only those who are invited.
 - **Should anyone be able to join?** The daily limits are for each account, so someone with 2,000 addresses could still create the 100,000 tournaments at which the first screen fails. An admin would have to take over and delete each one. Requiring an invitation, in share/joining.stet, rules that out.
-- **Who settles the organizer's own match?** Their opponent confirms it, as for any player. If the two can't agree, the tournament has to be handed to someone else. A guest can't confirm, so against a guest the organizer's word stands.
 - **Does a dispute outlast a new report?** No. Either player can report again, even the same result, and the match leaves the organizer's to-do list until it's disputed again. The alternative is that only the organizer ends a dispute.
 
 ## Rules that always hold
@@ -12,9 +11,10 @@ Each of the first two lets someone do harm today, so please answer them before a
 - A visitor sees nothing but the sign-in screens. A member sees every tournament. Only staff see email addresses.
 - Only the organizer ranks the entrants, enters or removes other people, and starts, edits or deletes the tournament. A member can enter or withdraw themselves.
 - Only the player whose turn it is, or the organizer, can choose.
-- Only a match's two players, or the organizer, can report, dispute or confirm its result.
+- Only a match's two players, the organizer, or an admin who referees it can change its result.
+- An admin who isn't one of its two players referees any match that the organizer plays in. They record, confirm or clear its result, as the organizer does for other matches. That gives them no say in choices or other matches, and gives other staff nothing.
 - Nobody confirms their own report of their own match, except an organizer who played a guest.
-- Only the organizer can take back a choice, clear a result or reopen the entries.
+- Only the organizer can take back a choice or reopen the entries. Only they, or an admin who referees the match, can clear a result.
 - Nobody, whatever their role, clears their own confirmed defeat or deletes a tournament that holds it, unless they themselves reported it against a guest.
 - In their own match, the organizer can clear only a confirmed win of theirs, or a result that they themselves reported against a guest.
 - A choice or a report names whoever made it, and nobody can add a remark for another member.
@@ -43,6 +43,7 @@ Each of the first two lets someone do harm today, so please answer them before a
 - A guest can't share a name with another entrant, so a member can't enter, or rename themselves, if they would then share a guest's.
 - A guest is an entrant with no account. The organizer chooses, reports and confirms for them.
 - A match can be played as soon as it's made, while others are still choosing.
+- While the organizer's match against a member is reported or disputed, its card tells everyone that an admin can settle it, or that the tournament can be handed over.
 - Someone who drops out after the start stays in the draw, and loses by walkover.
 - The next round opens by itself when the last result is confirmed.
 - Deleting a tournament is stopped if it has changed since the organizer saw it, and they can then press again.

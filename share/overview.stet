@@ -58,6 +58,7 @@ pub data MatchView {
   chosen_by_proxy: Text?,
   remark: Text,
   reporter: Text?,
+  is_organizer_against_member: Bool,
   my_part: Part,
   may_answer: Bool,
   may_take_back: Bool,

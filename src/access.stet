@@ -34,9 +34,11 @@ pub fn for_organizer(db: State, tx: Tx, id: Str) -> Tournament {
   tournament
 }
 
+fn is_admin(role: Int) -> Bool { role >= Role.admin.rank() }
+
 // An admin can rescue a tournament whose organizer has left.
 pub fn may_hand_over(user_id: Str, role: Int, tournament: Tournament) -> Bool {
-  is_organizer(user_id, tournament) or role >= Role.admin.rank()
+  is_organizer(user_id, tournament) or is_admin(role)
 }
 
 pub fn for_handover(db: State, tx: Tx, id: Str) -> Tournament {
@@ -76,22 +78,25 @@ pub fn for_chooser(db: State, tx: Tx, id: Str, chooser: Player, remark: Str) -> 
 }
 
 // The organizer is just a player in their own match, unless it's against a guest, who couldn't
-// confirm it.
-pub fn part_in(user_id: Str, tournament: Tournament, place: Place) -> Part {
+// confirm it. Either way, an admin who isn't playing in that match referees it.
+pub fn part_in(user_id: Str, role: Int, tournament: Tournament, place: Place) -> Part {
   pairing = tournament.match_at(place) else return :spectator
   round = tournament.rounds()[place.round]
   part_for(
     organizes: is_organizer(user_id, tournament),
     plays: round.side_of(pairing, :member(user_id)) is not none,
     has_guest: round.has_guest(pairing),
+    stands_in: is_admin(role)
+      and round.side_of(pairing, :member(tournament.organizer_id)) is not none,
   )
 }
 
-table part_for(organizes: Bool, plays: Bool, has_guest: Bool) -> Part {
-  true  | false | _    => :referee
-  true  | true  | true => :referee
-  _     | true  | _    => :player
-  false | false | _    => :spectator
+table part_for(organizes: Bool, plays: Bool, has_guest: Bool, stands_in: Bool) -> Part {
+  true  | false | _    | _     => :referee
+  true  | true  | true | _     => :referee
+  _     | true  | _    | _     => :player
+  false | false | _    | true  => :referee
+  false | false | _    | false => :spectator
 }
 
 const not_your_match = "Only this match's players or the organizer can do that."
@@ -99,13 +104,19 @@ const not_your_match = "Only this match's players or the organizer can do that."
 pub fn for_match(db: State, tx: Tx, id: Str, place: Place) -> Tournament {
   tournament = find(db, id)
   tournament.check_has_match(place)
-  if part_in(tx.user_id, tournament, place) is :spectator { fail calls.forbidden(not_your_match) }
+  if part_in(tx.user_id, tx.role, tournament, place) is :spectator {
+    fail calls.forbidden(not_your_match)
+  }
+
   tournament
 }
 
 // Returns why the user may not confirm or dispute this match's report, or none if they may.
-pub fn answer_refusal(user_id: Str, tournament: Tournament, place: Place) -> Str? {
-  match (part_in(user_id, tournament, place), tournament.match_at(place)?.outcome else :unplayed) {
+pub fn answer_refusal(user_id: Str, role: Int, tournament: Tournament, place: Place) -> Str? {
+  match (
+    part_in(user_id, role, tournament, place),
+    tournament.match_at(place)?.outcome else :unplayed,
+  ) {
     (:spectator, _) => not_your_match
     (_, :unplayed) => "No result has been reported."
     (_, :confirmed(_)) => "That result has already been confirmed."
@@ -116,14 +127,21 @@ pub fn answer_refusal(user_id: Str, tournament: Tournament, place: Place) -> Str
 }
 
 pub fn report_to_answer(tx: Tx, tournament: Tournament, place: Place) -> Report {
-  if answer_refusal(tx.user_id, tournament, place) is some(reason) { fail calls.forbidden(reason) }
+  if answer_refusal(tx.user_id, tx.role, tournament, place) is some(reason) {
+    fail calls.forbidden(reason)
+  }
+
   pairing = tournament.match_at(place) else panic("a missing match is refused")
   pairing.outcome.report() else panic("a match with no report is refused")
 }
 
 // Returns why the user may not clear this match's result, or none if they may.
-pub fn clearing_refusal(user_id: Str, tournament: Tournament, place: Place) -> Str? {
-  if not is_organizer(user_id, tournament) { return only_the_organizer }
+pub fn clearing_refusal(user_id: Str, role: Int, tournament: Tournament, place: Place) -> Str? {
+  if not is_organizer(user_id, tournament)
+      and part_in(user_id, role, tournament, place) is not :referee {
+    return only_the_organizer
+  }
+
   pairing = try tournament.match_at(place)
   round = tournament.rounds()[place.round]
   side = try round.side_of(pairing, :member(user_id))
@@ -134,7 +152,7 @@ pub fn clearing_refusal(user_id: Str, tournament: Tournament, place: Place) -> S
 
 pub fn for_clearing(db: State, tx: Tx, id: Str, place: Place) -> Tournament {
   tournament = find(db, id)
-  if clearing_refusal(tx.user_id, tournament, place) is some(reason) {
+  if clearing_refusal(tx.user_id, tx.role, tournament, place) is some(reason) {
     fail calls.forbidden(reason)
   }
 

@@ -1,5 +1,5 @@
-// How the organizer undoes a mistake. Each of these goes back one step, and is refused if something
-// has been built on that step since.
+// Undoing a mistake. Each of these goes back one step, and is refused if something has been built
+// on that step since.
 import calls { Seen }
 import server/backend { Tx }
 import ../share/overview { Fixture }

@@ -22,7 +22,7 @@ export mutation report(
 ) {
   tournament = as_seen(db, tx, id, seen)
   made = Report { winner, score, reported_by: tx.user_id }
-  is_referee = access.part_in(tx.user_id, tournament, seen.value.place) is :referee
+  is_referee = access.part_in(tx.user_id, tx.role, tournament, seen.value.place) is :referee
   outcome: Outcome = if is_referee { :confirmed(made) } else { :reported(made) }
   save(edit db, edit tx, id, tournament, seen.value, outcome)
 }

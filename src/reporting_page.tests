@@ -1,8 +1,10 @@
 // Reporting and confirming, through the page.
 import test_tabs { BrowserTab, css }
 import server/scenarios { wait }
-import ./account { joined }
+import ./account { joined, signed_in }
+import ./club { Cup }
 import ./main { play }
+import ./own_defeats { olga_v_ann }
 import ./reporting { semifinals }
 
 with scenarios
@@ -77,5 +79,55 @@ test "a spectator sees the matches, and no buttons" with test_tabs {
     ann.send(cup.report(0, :favorite))
     tab = joined("Mal").open_tab("/tournaments/{cup.id}?show=matches")
     expect tab.count(css(".match")) == 2 and tab.count(css(".match button")) == 0
+  })
+}
+
+test "an admin confirms, clears and records the organizer's result" with test_tabs {
+  play(() => {
+    (cup, _) = olga_v_ann()
+    cup.record(0, :favorite)
+    office = cup.open_as(signed_in("admin"))
+    for label in ["Record results", "Confirm"] { office.click(label) }
+    expect office.texts(css(".champion h2")) == ["Olga"]
+    for label in ["Clear result: Olga v Ann", "Clear it", "Record the result"] {
+      office.click(label)
+    }
+
+    expect office.is_visible("As an admin, you confirm this by saving it.")
+    save_result(office, "Ann", "walkover")
+    expect office.texts(css(".champion h2")) == ["Ann"]
+  })
+}
+
+fn ways_out(cup: Cup) -> List<Text> {
+  cup.organizer.open_tab("/tournaments/{cup.id}?show=matches").texts(css(".round .way-out"))
+}
+
+test "the organizer's match says who can settle it while it's reported or disputed" with test_tabs {
+  play(() => {
+    (cup, ann) = olga_v_ann()
+    way_out = "This is the organizer's own match. An admin can settle it, unless they're playing in it, or the tournament can be handed over."
+    expect ways_out(cup).is_empty()
+    cup.record(0, :favorite)
+    expect ways_out(cup) == [way_out]
+    ann.send(cup.dispute(0))
+    expect ways_out(cup) == [way_out]
+    expect cup.open_as(ann).texts(css(".own-match .way-out")) == [way_out]
+    ann.send(cup.confirm(0))
+    expect ways_out(cup).is_empty()
+  })
+}
+
+test "a match that the organizer can settle doesn't send anyone to an admin" with test_tabs {
+  play(() => {
+    cup = Cup()
+    (ann, bo, _) = (cup.enter("Ann"), cup.enter("Bo"), cup.enter("Cy"))
+    cup.add_guests("Gus")
+    cup.start()
+    cup.choose("Gus")
+    ann.send(cup.report(0, :favorite))
+    bo.send(cup.report(1, :favorite))
+    cup.organizer.send(cup.handover_to("Ann"))
+    expect ways_out(cup).is_empty()
   })
 }

@@ -43,11 +43,14 @@ fn choice_at(tournament: Tournament, place: Place) -> (Int, Choice)? {
   (pairing.underdog, try pairing.choice)
 }
 
-pub fn only_players_report(was: Tournament, now: Tournament, user_id: Str) -> Bool {
+// Besides a match's players and the organizer, an admin has a say if the organizer plays in it.
+pub fn only_players_report(was: Tournament, now: Tournament, user_id: Str, is_admin: Bool) -> Bool {
   was.organizer_id == user_id or all_places(was, now, place => {
     (before, after) = (outcome_at(was, place), outcome_at(now, place))
     is_correction = before is :confirmed(_) or after is :unplayed
-    after == before or (not is_correction and opponent_of(was, place, user_id) is not none)
+    if after == before { return true }
+    if opponent_of(was, place, user_id) is not none { return not is_correction }
+    is_admin and opponent_of(was, place, was.organizer_id) is not none
   })
 }
 

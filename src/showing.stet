@@ -36,7 +36,10 @@ pub fn overview(db: State, user_id: Str, role: Int, id: Str, saved: Tournament) 
       and saved.stage is :started(bracket)
       and bracket.is_untouched(),
     entrants: seats(db, saved.entrants()),
-    rounds: List.filled_by(saved.rounds().size, index => round_view(db, user_id, saved, index)),
+    rounds: List.filled_by(
+      saved.rounds().size,
+      index => round_view(db, user_id, role, saved, index),
+    ),
     turn,
     may_choose: turn is some(now) and access.may_choose_for(user_id, saved, now.chooser),
     may_remark: turn is some(now) and access.may_quote(user_id, now.chooser),
@@ -58,7 +61,13 @@ fn champion(db: State, saved: Tournament) -> Seat? {
   seat(db, saved.entrants(), try saved.entrants().rank_of(try bracket.champion()))
 }
 
-fn round_view(db: State, user_id: Str, saved: Tournament, round_index: Int) -> RoundView {
+fn round_view(
+  db: State,
+  user_id: Str,
+  role: Int,
+  saved: Tournament,
+  round_index: Int,
+) -> RoundView {
   round = saved.rounds()[round_index]
   RoundView {
     name: halves.round_name(round.ranking.size()),
@@ -66,12 +75,12 @@ fn round_view(db: State, user_id: Str, saved: Tournament, round_index: Int) -> R
     byes: round.bye_count(),
     top_half: round.top_half(),
     matches: List.filled_by(round.matches.size, index => {
-      match_view(db, user_id, saved, Place { round: round_index, index })
+      match_view(db, user_id, role, saved, Place { round: round_index, index })
     }),
   }
 }
 
-fn match_view(db: State, user_id: Str, saved: Tournament, place: Place) -> MatchView {
+fn match_view(db: State, user_id: Str, role: Int, saved: Tournament, place: Place) -> MatchView {
   :started(bracket) = saved.stage else panic("there are no matches before the start")
   is_organizer = access.is_organizer(user_id, saved)
   round = bracket.rounds[place.round]
@@ -82,10 +91,14 @@ fn match_view(db: State, user_id: Str, saved: Tournament, place: Place) -> Match
     chosen_by_proxy: proxy(db, pairing, round.player(pairing, :favorite)),
     remark: (pairing.choice?.remark else "").trim(),
     reporter: pairing.outcome.report().map(report => account.name_of(db, report.reported_by)),
-    my_part: access.part_in(user_id, saved, place),
-    may_answer: access.answer_refusal(user_id, saved, place) is none,
+    is_organizer_against_member: not round.has_guest(pairing)
+      and round.side_of(pairing, :member(saved.organizer_id)) is not none,
+    my_part: access.part_in(user_id, role, saved, place),
+    may_answer: access.answer_refusal(user_id, role, saved, place) is none,
     may_take_back: is_organizer and bracket.can_take_back(place),
-    may_clear: access.clearing_refusal(user_id, saved, place) is none and bracket.can_clear(place) and pairing.outcome is not :unplayed,
+    may_clear: access.clearing_refusal(user_id, role, saved, place) is none
+      and bracket.can_clear(place)
+      and pairing.outcome is not :unplayed,
   }
 }
 

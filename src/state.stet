@@ -85,6 +85,7 @@ pub State is saved_state.Stored {
   // nothing is saved.
   fn rules(before: State, after: State, edit tx: saved_state.Tx) {
     State { names, tournaments, events } = after
+    is_admin = tx.role >= Role.admin.rank()
 
     only_own_name = names.all_changes(before.names, (member_id, _, _) => member_id == tx.user_id)
     kept_names = tx.keeps_rule(
@@ -117,9 +118,7 @@ pub State is saved_state.Stored {
     proved require kept_begins_empty
 
     handed_over = all_edits(before, after, (was, now) => {
-      now.organizer_id == was.organizer_id
-        or was.organizer_id == tx.user_id
-        or tx.role >= Role.admin.rank()
+      now.organizer_id == was.organizer_id or was.organizer_id == tx.user_id or is_admin
     })
 
     kept_handover = tx.keeps_rule("only the organizer or an admin hands it over", handed_over)
@@ -136,10 +135,12 @@ pub State is saved_state.Stored {
       tx.keeps_rule("only the player whose turn it is, or the organizer, chooses", chosen_in_turn)
     proved require kept_turns
 
-    players_report =
-      all_edits(before, after, (was, now) => rules.only_players_report(was, now, tx.user_id))
-    kept_reports =
-      tx.keeps_rule("only its players or the organizer change a result", players_report)
+    players_report = all_edits(
+      before,
+      after,
+      (was, now) => rules.only_players_report(was, now, tx.user_id, is_admin),
+    )
+    kept_reports = tx.keeps_rule("only its players or a referee change a result", players_report)
     proved require kept_reports
 
     takes_two =

@@ -16,7 +16,7 @@ const creating_rule = "a new tournament has no entrants"
 const handover_rule = "only the organizer or an admin hands it over"
 const ranking_rule = "only the organizer ranks the entrants"
 const turn_rule = "only the player whose turn it is, or the organizer, chooses"
-const result_rule = "only its players or the organizer change a result"
+const result_rule = "only its players or a referee change a result"
 const confirming_rule = "nobody confirms their own report"
 const defeat_rule = "nobody erases their own defeat"
 const own_clearing_rule = "a player clears only a win, or their word against a guest"
@@ -211,6 +211,21 @@ test "only its players or the organizer change a result" {
   expect changing_result(user_id, "bo cy", :confirmed(bos), :unplayed) == only_ann
   expect changing_result(user_id, "bo cy", :confirmed(bos), :disputed(bos))
     == if user_id == "ann" { step_rule } else { result_rule }
+}
+
+test "an admin changes a result if the organizer plays in the match, and staff never do" {
+  (players, role) = (each("ann cy", "guest ann", "bo cy"), each(Role.staff, Role.admin))
+  (unplayed, won) = (final_of(players, :unplayed), final_of(players, :confirmed(report_by("ada"))))
+  expected = allowed_if(role is :admin and players != "bo cy", result_rule)
+  expect saving("ada", unplayed, won, role.rank()) == expected
+  expect saving("ada", won, unplayed, role.rank()) == expected
+}
+
+test "an admin who plays the organizer can't record or clear the result" {
+  (unplayed, won) =
+    (final_of("ada ann", :unplayed), final_of("ada ann", :confirmed(report_by("ada"))))
+  expect saving("ada", unplayed, won, Role.admin.rank()) == confirming_rule
+  expect saving("ada", won, unplayed, Role.admin.rank()) == result_rule
 }
 
 test "nobody confirms their own report, or one that they've forged or altered" {

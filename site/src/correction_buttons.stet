@@ -1,4 +1,4 @@
-// The organizer's buttons for undoing a match's choice or result.
+// The buttons for undoing a match's choice or result.
 import calls
 import icons { Icon }
 import widgets/dialog

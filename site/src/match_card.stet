@@ -30,6 +30,11 @@ pub view MatchCard(overview: Overview, shown: MatchView) {
       <p class="remark">"“{shown.remark}” — {@fixture.favorite.name}"</p>
     }
     if wording.news(shown) is some(news) { <p class="news" role="status">{news}</p> }
+    if shown.is_organizer_against_member and @fixture.status is :reported | :disputed {
+      <small class="way-out muted">
+        "This is the organizer's own match. An admin can settle it, unless they're playing in it, or the tournament can be handed over."
+      </small>
+    }
     <div class="row buttons">
       if shown.may_answer {
         <button
@@ -56,6 +61,7 @@ pub view MatchCard(overview: Overview, shown: MatchView) {
         id={overview.id}
         shown={shown}
         seen={@decision.seen}
+        is_organizer={overview.is_organizer}
         on.close={@is_reporting = false}
       />
     }

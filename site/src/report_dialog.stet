@@ -7,7 +7,13 @@ import ../../src/reporting
 import ./layout { Field }
 import ./wording
 
-pub view ReportDialog(id: Text, shown: MatchView, seen: Seen<Fixture>, on.close) {
+pub view ReportDialog(
+  id: Text,
+  shown: MatchView,
+  seen: Seen<Fixture>,
+  is_organizer: Bool,
+  on.close,
+) {
   <dialog.Dialog aria-label="The result" on.close={on.close()}>
     <h2>{wording.pair(shown.fixture)}</h2>
     <form
@@ -32,8 +38,10 @@ pub view ReportDialog(id: Text, shown: MatchView, seen: Seen<Fixture>, on.close)
         autocomplete="off"
       />
       <p class="muted">
-        if shown.my_part is :referee {
+        if shown.my_part is :referee and is_organizer {
           "As the organizer, you confirm this by saving it."
+        } else if shown.my_part is :referee {
+          "As an admin, you confirm this by saving it."
         } else {
           "This counts once it has been confirmed."
         }
