@@ -33,8 +33,8 @@ pub data Event { at: Moment, actor_id: Text, deed: Text }
 // The deed that each timeline begins with.
 pub const creation = "created the tournament"
 
-// Anyone can join, so these keep one account from filling the server. The largest tournament takes
-// its organizer about 500 changes.
+// These keep one account, which may be a stranger's, from filling the server. The largest
+// tournament takes its organizer about 500 changes.
 pub const most_daily_changes = 5000
 pub const most_daily_tournaments = 50
 
@@ -60,6 +60,8 @@ pub type State {
   pub tournaments: store.Table<Text, Tournament, store.InMemory, TournamentIndexes> = store.Table(),
   // By tournament, oldest first.
   pub events: store.Table<(Text, Text), Event, store.InMemory, EventIndexes> = store.Table(),
+  // Whether people can create their own accounts. If not, staff have to invite each of them.
+  pub is_joining_open: Bool = true,
 }
 
 pub State is store.Tables
@@ -84,7 +86,7 @@ pub State is saved_state.Stored {
   // This runs after every change, whichever mutation, job or sign-up made it. If a rule is broken,
   // nothing is saved.
   fn rules(before: State, after: State, edit tx: saved_state.Tx) {
-    State { names, tournaments, events } = after
+    State { names, tournaments, events, is_joining_open } = after
     is_admin = tx.role >= Role.admin.rank()
 
     only_own_name = names.all_changes(before.names, (member_id, _, _) => member_id == tx.user_id)
@@ -100,6 +102,21 @@ pub State is saved_state.Stored {
 
     kept_distinct = tx.keeps_rule("nobody is given another member's name", are_distinct)
     proved require kept_distinct
+
+    kept_joining = tx.keeps_rule(
+      "only an admin closes or opens joining",
+      is_joining_open == before.is_joining_open or is_admin,
+    )
+    proved require kept_joining
+
+    // Each account gets its name in the change that adds it. ADMIN_EMAIL's counts as the admin's
+    // own.
+    adds_nobody = names.all_changes(before.names, (_, was, _) => was is not none)
+    kept_closed = tx.keeps_rule(
+      "while joining is closed, only staff add a member",
+      before.is_joining_open or adds_nobody or tx.role >= Role.staff.rank(),
+    )
+    proved require kept_closed
 
     organizer_edits = tournaments.all_changes(before.tournaments, (_, was, now) => {
       rules.only_organizer_edits(was, now, tx.user_id)

@@ -11,6 +11,8 @@ import ./round { Choice, Outcome, Report, with_no_matches }
 const allowed = "allowed"
 const names_rule = "only staff can set someone else's name"
 const namesake_rule = "nobody is given another member's name"
+const joining_rule = "only an admin closes or opens joining"
+const closed_rule = "while joining is closed, only staff add a member"
 const editing_rule = "only the organizer creates, starts, edits or deletes"
 const creating_rule = "a new tournament has no entrants"
 const handover_rule = "only the organizer or an admin hands it over"
@@ -51,16 +53,20 @@ fn ranked(ids: Str) -> Ranking {
 
 fn playing(bracket: Bracket) -> Tournament { Tournament { ..anns_cup, stage: :started(bracket) } }
 
-// Returns the first rule that `user_id` would break by this edit, or else `allowed`. The State
-// starts with one tournament, "cup", which has one event.
-fn verdict(user_id: Str, cup: Tournament, role: Int = 0, make_edit: fn(edit State)) -> Text {
-  var before = State {}
-  before.tournaments.insert("cup", cup)
-  before.events.insert(("cup", "1"), event_by("bo"))
+// Returns the first rule that `user_id` would break by this edit, or else `allowed`.
+fn verdict_from(before: State, user_id: Str, role: Int, make_edit: fn(edit State)) -> Text {
   var after = copy before, tx = saved_state.fake_tx(user_id, Moment.epoch(), role)
   make_edit(edit after)
   saved_state.run_rules(before, after, edit tx)
   if tx.broken_rule is some(broken) { "{broken.text()}" } else { allowed }
+}
+
+// The same, for a State that starts with one tournament, "cup", which has one event.
+fn verdict(user_id: Str, cup: Tournament, role: Int = 0, make_edit: fn(edit State)) -> Text {
+  var before = State {}
+  before.tournaments.insert("cup", cup)
+  before.events.insert(("cup", "1"), event_by("bo"))
+  verdict_from(before, user_id, role, make_edit)
 }
 
 // Saves a tournament as a mutation would, with an event.
@@ -99,6 +105,20 @@ test "not even staff give a member another's name" {
     current.names.put("ann", "Ann")
     current.names.put("bo", name)
   }) == allowed_if(name == "Ann B", namesake_rule)
+}
+
+test "only an admin closes or opens joining" {
+  (is_joining_open, role) = (each(true, false), each(Role.member, Role.staff, Role.admin))
+  expect verdict_from(State { is_joining_open }, "ann", role.rank(), current => {
+    current.is_joining_open = not is_joining_open
+  }) == allowed_if(role is :admin, joining_rule)
+}
+
+test "while joining is closed, only staff add a member" {
+  (is_joining_open, role) = (each(true, false), each(Role.member, Role.staff))
+  expect verdict_from(State { is_joining_open }, "zed", role.rank(), current => {
+    current.names.put("zed", "Zed")
+  }) == allowed_if(is_joining_open or role is :staff, closed_rule)
 }
 
 test "only its organizer creates, starts, edits or deletes a tournament" {
