@@ -1,14 +1,12 @@
 # Notes
 
 ## Open questions about the spec
-Each of the first two lets someone do harm today, so please answer them before a release.
-- **May a stranger add to a member's record?** Anyone can join, enter members without asking them, and record their defeats, which they can't dispute. Beating made-up guests earns titles too. The alternatives are to let only staff organize, to have members accept their entry, or to admit only those who are invited.
-- **Should anyone be able to join?** The daily limits are for each account, so someone with 2,000 addresses could still create the 100,000 tournaments at which the first screen fails. An admin would have to take over and delete each one. Requiring an invitation, in share/joining.stet, rules that out.
 - **Does a dispute outlast a new report?** No. Either player can report again, even the same result, and the match leaves the organizer's to-do list until it's disputed again. The alternative is that only the organizer ends a dispute.
 
 ## Rules that always hold
 ### Who may see and do what
 - A visitor sees nothing but the sign-in screens. A member sees every tournament. Only staff see email addresses.
+- Only an admin closes or opens joining. While it's closed, no visitor gets an account without an invitation, even with a code that was mailed earlier.
 - Only the organizer ranks the entrants, enters or removes other people, and starts, edits or deletes the tournament. A member can enter or withdraw themselves.
 - Only the player whose turn it is, or the organizer, can choose.
 - Only a match's two players, the organizer, or an admin who referees it can change its result.
@@ -36,6 +34,7 @@ Each of the first two lets someone do harm today, so please answer them before a
 - The entries can only be reopened while there's no choice or result to lose.
 
 ## Other rules that a user would notice
+- Joining starts open, also on existing data, and stays as an admin left it over a restart. Other staff can see which it is. A code that was mailed before it closed works again if it's opened within the code's hour.
 - Any member may create a tournament. They're its organizer until it's handed over, and may play in it.
 - A tournament has 2 to 128 entrants. A newcomer starts at the bottom of the ranking.
 - In a day, by UTC, a member can create 50 tournaments and make 5,000 changes to tournaments. Those in a tournament that has been deleted don't count.

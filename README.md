@@ -61,10 +61,12 @@ Start with ranking.stet, round.stet and bracket.stet in src/, which are the tour
 The page uses Stet's look, sortable, zoomable, data_table, dialog, tabs, menus, toasts, tooltips and combobox. On a phone the diagram scrolls sideways without zoomable, since fitting it to the screen would leave the names too small to read.
 
 ## Accounts
-Anyone can join and then see every tournament, unless share/joining.stet says that they have to be invited. Staff can invite members and disable them. Admins give roles, can demote or disable each other, and can hand any tournament to anyone, including themselves.
+Anyone can join and then see every tournament, until an admin closes joining on the People screen. Either way, staff can invite members and disable them. Admins give roles, can demote or disable each other, and can hand any tournament to anyone, including themselves.
 
 ## Putting it online
 Stet's pages are experimental, and `stet doc KNOWN.pages` lists their known bugs.
+
+**Close joining once the club is in,** as an admin on the People screen, and invite whoever comes later. While it's open, a stranger can join, enter your members unasked and record defeats that they can't dispute, or make enough accounts to fill the server. Closing it removes nobody, so look through the list and disable anyone whom you don't know.
 
 For a hosting service, run `stet release --verify --target x86_64-linux-gnu` and then `stet deploy docker`, which adds a Dockerfile and out/backup. Ship everything in out/, and give it these settings. `stet doc DEPLOY BACKUPS` has the rest.
 - HOST=0.0.0.0 serves other machines, and PORT is 8080 by default. HOSTS lists the names that people call it by, separated by commas, such as notes.example.com or a router's nas.lan or nas.fritz.box. The server refuses any other, apart from an address or a local name such as localhost.

@@ -20,6 +20,7 @@ test "each route keeps users apart" with scenarios {
   set_time_limit(5m)
   access_test.run(play, set_up_users, [
     :shared("/_calls/account/join"),
+    :shared("/_calls/account/is_joining_open"),
     :shared("/_calls/reset/*"),
     :shared("/_calls/account/members"),
     :shared("/_calls/records/list"),
@@ -138,6 +139,7 @@ fn organize(user: TestClient, rival: TestClient, name: Str) {
 
 // Only the search needs these. The first test would count them as used up, and not try them.
 fn administer(admin: TestClient, name: Str) {
+  for is_open in [false, true] { admin.send(Server.people.set_joining(is_open)) }
   for is_withdrawn in [true, false] {
     admin.send(Server.people.invite("new-{name}", "new-{name}@example.com", :member))
     id = id_of(admin, "new-{name}")

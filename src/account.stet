@@ -3,7 +3,6 @@ import calls
 import error
 import unicode
 import server/backend { Password, Session, Tx, User }
-import ../share/joining { anyone_may_join }
 import ./account_mail
 import ./roles { Role }
 import ./spelling
@@ -61,6 +60,12 @@ export query members(_user: User) -> List<Member> {
 export query is_staff(user: User) -> Bool { user.role >= Role.staff.rank() }
 export query is_admin(user: User) -> Bool { user.role >= Role.admin.rank() }
 
+export query is_joining_open(db: State) -> Bool by anyone { db.is_joining_open }
+
+fn check_joining_is_open(db: State) {
+  if not db.is_joining_open { fail error.forbidden("You need an invitation to join.") }
+}
+
 // The page calls this twice: the first call mails a code, and the second brings it. Without that, a
 // stranger could take someone's address, and be given their records by staff who go by it. The
 // function that's passed last runs in the transaction that adds the user. It can refuse them or
@@ -74,9 +79,10 @@ export mutation join(
 ) by anyone {
   safe to repeat
 
-  if not anyone_may_join { fail calls.forbidden("You need an invitation to join.") }
+  check_joining_is_open(database.state())
   account_mail.check_can_send()
   backend.sign_up_with_code(edit session, email, password, code, database, (draft, user) => {
+    check_joining_is_open(draft.state)  // It may have closed while the password was being hashed.
     set_name(edit draft.state, user.id, name)
   })
 }

@@ -108,3 +108,9 @@ export mutation set_disabled(
     members.enable(edit tx, id, members.as_staff(staff), database)
   }
 }
+
+// Invitations work either way.
+export mutation set_joining(_: Staff, edit db: State, edit tx: Tx, is_open: Bool) {
+  roles.check_at_least(tx.role, :admin)
+  db.is_joining_open = is_open
+}

@@ -7,9 +7,11 @@ import ./layout { Field, MemberLayout }
 view PeopleScreen() at "/people" in MemberLayout {
   live everyone = await Server.people.list()
   live is_admin = await Server.account.is_admin()
+  live is_joining_open = await Server.account.is_joining_open()
 
   <title>"People"</title>
   <h1>"People"</h1>
+  <JoiningCard is_open={@is_joining_open} is_admin={@is_admin}/>
   <ul class="list">
     for person in @everyone { <PersonRow person={person} is_admin={@is_admin}/> }
   </ul>
@@ -36,6 +38,23 @@ view PeopleScreen() at "/people" in MemberLayout {
     }
     <button class="primary">"Invite"</button>
   </form>
+}
+
+view JoiningCard(is_open: Bool, is_admin: Bool) {
+  <div class="card row">
+    <span role="status">
+      if is_open {
+        "Joining is open, so anyone can create an account."
+      } else {
+        "Joining is closed, so a newcomer needs an invitation."
+      }
+    </span>
+    if is_admin {
+      <button class="end" on.click={await Server.people.set_joining(not is_open)}>
+        if is_open { "Close joining" } else { "Open joining" }
+      </button>
+    }
+  </div>
 }
 
 view PersonRow(person: Person, is_admin: Bool) {
