@@ -2,7 +2,7 @@ import tasks
 import server/scenarios { TestClient }
 import ../share/results { Place }
 import ./account { joined, signed_in }
-import ./club { Cup }
+import ./club { Cup, to_do_of }
 import ./entries
 import ./main { play }
 
@@ -70,6 +70,31 @@ test "a disputed result waits for a new report or for the organizer" {
     expect ann.send(cup.confirm(0)) fails e and e.kind is :forbidden
     cup.record(0, :underdog)
     expect cup.fixture(0).winner()?.name == "Di"
+  })
+}
+
+test "a dispute outlasts new reports, until the latest is confirmed" {
+  play(() => {
+    cup = Cup()
+    (olga, ann, bo) = (cup.organizer, cup.enter("Ann"), cup.enter("Bo"))
+    cup.start()
+    ann.send(cup.report(0, :favorite))
+    bo.send(cup.dispute(0))
+    ann.send(cup.report(0, :favorite))
+    expect cup.fixture(0).status is :disputed and to_do_of(olga) == "Settle a dispute"
+    bo.send(cup.report(0, :underdog, score: "3-2"))
+    expect cup.fixture(0).status is :disputed and to_do_of(olga) == "Settle a dispute"
+    expect cup.refusal(bo, cup.confirm(0)).starts_with("You reported this result")
+    ann.send(cup.confirm(0))
+    expect cup.overview().champion?.name == "Bo" and cup.fixture(0).score == "3-2"
+    expect to_do_of(olga) is none
+    expect cup.deeds()[4..] == [
+      "Ann reported that Ann beat Bo",
+      "Bo disputed that Ann beat Bo",
+      "Ann reported that Ann beat Bo",
+      "Bo reported that Bo beat Ann (3-2)",
+      "Ann confirmed that Bo beat Ann (3-2)",
+    ]
   })
 }
 

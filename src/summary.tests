@@ -1,6 +1,6 @@
 import test_tabs { css }
 import server/scenarios { TestClient }
-import ./club { Cup }
+import ./club { Cup, to_do_of }
 import ./main { play }
 
 with scenarios
@@ -52,5 +52,19 @@ test "only the organizer is asked to choose for a guest" with test_tabs {
     di = cup.enter("Di")
     cup.start()
     expect to_dos([di, copy cup.organizer]) == ["", "Choose for Ann"]
+  })
+}
+
+test "a match that guests have yet to play doesn't hide a dispute" {
+  play(() => {
+    cup = Cup()
+    cup.add_guests("Gus")
+    (ann, bo) = (cup.enter("Ann"), cup.enter("Bo"))
+    cup.add_guests("Hal")
+    cup.start()
+    cup.choose("Hal")
+    ann.send(cup.report(1, :favorite))
+    bo.send(cup.dispute(1))
+    expect to_do_of(cup.organizer) == "Settle a dispute"
   })
 }
