@@ -123,6 +123,13 @@ pub fn reports_are_signed(was: Tournament, now: Tournament, user_id: Str) -> Boo
   })
 }
 
+pub fn disputes_last(was: Tournament, now: Tournament) -> Bool {
+  all_places(was, now, place => {
+    outcome_at(was, place) is not :disputed(_)
+      or outcome_at(now, place) is :disputed(_) | :confirmed(_) | :unplayed
+  })
+}
+
 // A change does one thing to one match, even if it's the organizer's. So a correction never loses a
 // choice or a result in another.
 pub fn one_step_at_a_time(was: Tournament, now: Tournament) -> Bool {

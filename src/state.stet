@@ -190,6 +190,10 @@ pub State is saved_state.Stored {
     kept_own_reports = tx.keeps_rule("nobody reports in another's name", own_reports)
     proved require kept_own_reports
 
+    disputes_last = all_edits(before, after, rules.disputes_last)
+    kept_disputes = tx.keeps_rule("a dispute lasts until it's confirmed or cleared", disputes_last)
+    proved require kept_disputes
+
     loses_nothing = all_edits(before, after, rules.reopening_loses_nothing)
     kept_reopening = tx.keeps_rule("reopening the entries loses no choice or result", loses_nothing)
     proved require kept_reopening

@@ -24,6 +24,7 @@ const defeat_rule = "nobody erases their own defeat"
 const own_clearing_rule = "a player clears only a win, or their word against a guest"
 const own_choice_rule = "nobody chooses or speaks in another's name"
 const own_report_rule = "nobody reports in another's name"
+const dispute_rule = "a dispute lasts until it's confirmed or cleared"
 const reopening_rule = "reopening the entries loses no choice or result"
 const step_rule = "a change takes one step in one match"
 const stalling_rule = "no change stalls a tournament"
@@ -288,6 +289,11 @@ test "a referee signs their own report, and can't forge or alter a player's" {
   }
 
   expect changing_result("ann", players, :disputed(bos), :reported(bos)) == own_report_rule
+}
+
+test "a new report doesn't end a dispute" {
+  (user_id, disputed) = (each("ann", "bo", "cy"), Outcome.disputed(report_by("bo")))
+  expect changing_result(user_id, "bo cy", disputed, :reported(report_by(user_id))) == dispute_rule
 }
 
 // ## Corrections

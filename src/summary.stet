@@ -61,6 +61,12 @@ fn to_do(overview: Overview) -> Text? {
 
 // Two members confirm their own result, so the organizer is only needed if they disagree.
 fn to_do_as_referee(round: RoundView) -> Text? {
+  claim every shown in round.matches {
+    if shown.my_part is :referee and shown.fixture.status is :disputed {
+      result == "Settle a dispute"
+    }
+  }
+
   for shown in round.unconfirmed().filter(it => it.my_part is :referee) {
     guests = Side.all.count(side => shown.fixture.seat(side).player is :guest(_))
     match shown.fixture.status {
