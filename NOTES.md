@@ -1,7 +1,6 @@
 # Notes
 
 ## Open questions about the spec
-- **Does a dispute outlast a new report?** No. Either player can report again, even the same result, and the match leaves the organizer's to-do list until it's disputed again. The alternative is that only the organizer ends a dispute.
 
 ## Rules that always hold
 ### Who may see and do what
@@ -28,6 +27,7 @@
 - Each winner keeps the better of the two ranks, and each loser is out.
 - Surviving players always hold different ranks.
 - The next round's choosing can't begin until every result is confirmed.
+- A dispute lasts until the result is confirmed or cleared. Either player can still report again, and the other can confirm the latest report.
 - Play never stalls. Until there's a champion, there's a choice to make or a result to settle.
 - Correcting one match never loses a choice or a result in another. To go further back, the organizer undoes the later steps first.
 - A choice or a confirmed result has to be undone before it's replaced, even by the organizer.
@@ -43,6 +43,7 @@
 - A guest is an entrant with no account. The organizer chooses, reports and confirms for them.
 - A match can be played as soon as it's made, while others are still choosing.
 - While the organizer's match against a member is reported or disputed, its card tells everyone that an admin can settle it, or that the tournament can be handed over.
+- The first screen gives a member one thing to do in each tournament. A choice that they have to make comes first, and then a dispute in a match that they referee.
 - Someone who drops out after the start stays in the draw, and loses by walkover.
 - The next round opens by itself when the last result is confirmed.
 - Deleting a tournament is stopped if it has changed since the organizer saw it, and they can then press again.

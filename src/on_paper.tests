@@ -99,7 +99,8 @@ fn Paper.act(edit self, who: Str, place: Place, act: Act) -> Bool {
   may_answer = has_say and game.status is not :unplayed and (referees or game.reporter != who)
   match act {
     :report(winner) => {
-      status: Status = if referees { :confirmed } else { :reported }
+      waiting: Status = if game.status is :disputed { :disputed } else { :reported }
+      status: Status = if referees { :confirmed } else { waiting }
       has_say and @record(place, Game { ..game, status, winner, reporter: who })
     }
     :confirm => may_answer and @record(place, Game { ..game, status: :confirmed })

@@ -11,7 +11,7 @@ import ./state { State }
 import ./timeline
 import ./tournament { Tournament }
 
-// A referee's word needs no confirming.
+// A referee's word needs no confirming. A player's doesn't end a dispute.
 export mutation report(
   edit db: State,
   edit tx: Tx,
@@ -22,21 +22,25 @@ export mutation report(
 ) {
   tournament = as_seen(db, tx, id, seen)
   made = Report { winner, score, reported_by: tx.user_id }
-  is_referee = access.part_in(tx.user_id, tx.role, tournament, seen.value.place) is :referee
-  outcome: Outcome = if is_referee { :confirmed(made) } else { :reported(made) }
-  save(edit db, edit tx, id, tournament, seen.value, outcome)
+  if access.part_in(tx.user_id, tx.role, tournament, seen.value.place) is :referee {
+    return save(edit db, edit tx, id, tournament, seen.value, :confirmed(made), "confirmed")
+  }
+
+  is_disputed = tournament.match_at(seen.value.place)?.outcome is some(:disputed(_))
+  outcome: Outcome = if is_disputed { :disputed(made) } else { :reported(made) }
+  save(edit db, edit tx, id, tournament, seen.value, outcome, "reported")
 }
 
 export mutation confirm(edit db: State, edit tx: Tx, id: Text, seen: Seen<Fixture>) {
   tournament = as_seen(db, tx, id, seen)
   made = access.report_to_answer(tx, tournament, seen.value.place)
-  save(edit db, edit tx, id, tournament, seen.value, :confirmed(made))
+  save(edit db, edit tx, id, tournament, seen.value, :confirmed(made), "confirmed")
 }
 
 export mutation dispute(edit db: State, edit tx: Tx, id: Text, seen: Seen<Fixture>) {
   tournament = as_seen(db, tx, id, seen)
   made = access.report_to_answer(tx, tournament, seen.value.place)
-  save(edit db, edit tx, id, tournament, seen.value, :disputed(made))
+  save(edit db, edit tx, id, tournament, seen.value, :disputed(made), "disputed")
 }
 
 // Returns the tournament, if the user has a say in the match and has seen it as it is now.
@@ -60,20 +64,13 @@ fn save(
   tournament: Tournament,
   fixture: Fixture,
   outcome: Outcome,
+  verb: Str,
 ) {
   var bracket = tournament.bracket()
   bracket.set_outcome(fixture.place, outcome)
   db.tournaments.put(id, Tournament { ..tournament, stage: :started(bracket) })
-  timeline.add(edit db, edit tx, id, describe(fixture, outcome))
-}
-
-fn describe(fixture: Fixture, outcome: Outcome) -> Text {
-  match outcome {
-    :reported(made) => "reported that {who_won(fixture, made)}"
-    :disputed(made) => "disputed that {who_won(fixture, made)}"
-    :confirmed(made) => "confirmed that {who_won(fixture, made)}"
-    :unplayed => panic("only a correction clears a result")
-  }
+  made = outcome.report() else panic("only a correction clears a result")
+  timeline.add(edit db, edit tx, id, "{verb} that {who_won(fixture, made)}")
 }
 
 fn who_won(fixture: Fixture, made: Report) -> Text {

@@ -61,7 +61,7 @@ test "there has to be a match, and a report, to confirm" {
   })
 }
 
-test "a disputed result waits for a new report or for the organizer" {
+test "the organizer settles a disputed result, and its reporter can't" {
   play(() => {
     (cup, ann, di) = semifinals()
     ann.send(cup.report(0, :favorite))

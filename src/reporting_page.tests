@@ -57,7 +57,10 @@ test "a player disputes a report, and makes their own" with test_tabs {
     expect di.texts(css(".own-match .news")) == ["Ann reported that Ann won, and that's disputed."]
     press_own(di, "Report again")
     save_result(di, "Di", "")
-    expect di.texts(css(".own-match .news")) == ["Di reports that Di won."]
+    expect di.texts(css(".own-match .news")) == ["Di reported that Di won, and that's disputed."]
+    expect di.texts(css(".own-match .badge")).has("Disputed")
+    expect di.texts(css(".own-match button")) == ["Report again"]
+    expect cup.open_as(ann).texts(css(".own-match button")) == ["Confirm", "Report again"]
   })
 }
 

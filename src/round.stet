@@ -10,6 +10,7 @@ import ./ranking { Ranking }
 pub data Choice { made_by: Text, remark: Remark }
 pub data Report { winner: Side, score: Score, reported_by: Text }
 
+// A disputed match holds its latest report, which may have come after the dispute.
 pub type Outcome = unplayed | reported(Report) | disputed(Report) | confirmed(Report)
 
 pub fn Outcome.report(self) -> Report? {

@@ -70,6 +70,7 @@ fn is_fair_step(before: Outcome, after: Outcome, user_id: Str) -> Bool {
   match after {
     :unplayed => true
     :reported(report) => report.reported_by == user_id
+    :disputed(report) if before is :disputed(_) => report.reported_by == user_id
     :disputed(report) | :confirmed(report) =>
       before.report() == report and report.reported_by != user_id
   }
@@ -117,6 +118,7 @@ pub fn reports_are_signed(was: Tournament, now: Tournament, user_id: Str) -> Boo
     after == before or match after {
       :unplayed => true
       :reported(report) => report.reported_by == user_id
+      :disputed(report) if before is :disputed(_) => report.reported_by == user_id
       :disputed(report) => before.report() == report
       :confirmed(report) => before.report() == report or report.reported_by == user_id
     }

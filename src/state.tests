@@ -294,6 +294,14 @@ test "a referee signs their own report, and can't forge or alter a player's" {
 test "a new report doesn't end a dispute" {
   (user_id, disputed) = (each("ann", "bo", "cy"), Outcome.disputed(report_by("bo")))
   expect changing_result(user_id, "bo cy", disputed, :reported(report_by(user_id))) == dispute_rule
+  expect changing_result(user_id, "bo cy", disputed, :disputed(report_by(user_id))) == allowed
+}
+
+test "a report in a dispute names whoever made it, and nobody begins a dispute alone" {
+  (bos, cys) = (report_by("bo"), report_by("cy"))
+  expect changing_result("bo", "bo cy", :disputed(bos), :disputed(cys)) == confirming_rule
+  expect changing_result("ann", "bo cy", :disputed(bos), :disputed(cys)) == own_report_rule
+  expect changing_result("bo", "bo cy", :unplayed, :disputed(bos)) == confirming_rule
 }
 
 // ## Corrections

@@ -67,10 +67,11 @@ fn to_do_as_referee(round: RoundView) -> Text? {
     }
   }
 
-  for shown in round.unconfirmed().filter(it => it.my_part is :referee) {
+  refereed = round.unconfirmed().filter(it => it.my_part is :referee)
+  if refereed.any(it => it.fixture.status is :disputed) { return "Settle a dispute" }
+  for shown in refereed {
     guests = Side.all.count(side => shown.fixture.seat(side).player is :guest(_))
     match shown.fixture.status {
-      :disputed => return "Settle a dispute"
       :reported if guests > 0 => return "Confirm a guest's result"
       :unplayed if guests == 2 => return "Record the guests' results"
       else => {}
