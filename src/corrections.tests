@@ -1,7 +1,9 @@
 import test_tabs { css }
 import server/scenarios
+import ./account { signed_in }
 import ./club { Cup }
 import ./main { play }
+import ./own_defeats { olga_v_ann }
 import ./reporting { semifinals }
 import ./tournaments
 
@@ -65,6 +67,26 @@ test "nothing is undone once something has been built on it" {
     played = Seen.of(cup.overview().rounds[0].matches[0].fixture)
     expect olga.send(Server.corrections.clear_result(cup.id, played)) fails e
       and e.message.starts_with("A later round")
+  })
+}
+
+const nothing_to_clear = "That match has no result to clear."
+
+test "clearing a match that has no result is refused, and adds nothing" {
+  play(() => {
+    cup = Cup()
+    (_, _) = (cup.enter("Ann"), cup.enter("Bo"))
+    cup.start()
+    expect cup.refusal(cup.organizer, cup.clear(0)) == nothing_to_clear
+  })
+}
+
+test "the organizer's own match can't be cleared before it has a result" {
+  play(() => {
+    (cup, _) = olga_v_ann()
+    for member in [copy cup.organizer, signed_in("admin")] {
+      expect cup.refusal(member, cup.clear(0)) == nothing_to_clear
+    }
   })
 }
 
