@@ -109,6 +109,7 @@ pub fn Bracket.can_take_back(self, place: Place) -> Bool {
 
 pub fn Bracket.take_back_choice(edit self, place: Place) {
   claim loses_nothing_else(old self, self, place)
+  claim if succeeds { undoes_something(old self, self, place) }
   claim succeeds == (old self).can_take_back(place)
 
   // It's then that chooser's turn again.
@@ -134,6 +135,7 @@ pub fn Bracket.can_clear(self, place: Place) -> Bool {
 
 pub fn Bracket.clear_result(edit self, place: Place) {
   claim loses_nothing_else(old self, self, place)
+  claim if succeeds { undoes_something(old self, self, place) }
   claim if succeeds { @match_at(place)?.outcome == Outcome.unplayed }
 
   if not @can_clear(place) {
@@ -151,4 +153,9 @@ spec fn loses_nothing_else(before: Bracket, after: Bracket, corrected: Place) ->
       after.match_at(place) == other or (other.choice is none and other.outcome is :unplayed)
     }
   }
+}
+
+// The timeline says of each correction that something was undone, so it has to have been.
+spec fn undoes_something(before: Bracket, after: Bracket, corrected: Place) -> Bool {
+  after.match_at(corrected) != before.match_at(corrected)
 }

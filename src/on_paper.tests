@@ -126,6 +126,7 @@ fn Paper.record(edit self, place: Place, game: Game) -> Bool {
 }
 
 fn Paper.clear(edit self, place: Place) -> Bool {
+  if @sheets[place.round].games[place.index].status is :unplayed { return false }
   later = @sheets[place.round + 1..].flat_map(sheet => sheet.games)
   if later.any(game => game.was_chosen or game.status is not :unplayed) { return false }
   @sheets.truncate(place.round + 1)
