@@ -30,6 +30,7 @@
 - A dispute lasts until the result is confirmed or cleared. Either player can still report again, and the other can confirm the latest report.
 - Play never stalls. Until there's a champion, there's a choice to make or a result to settle.
 - Correcting one match never loses a choice or a result in another. To go further back, the organizer undoes the later steps first.
+- A match that has no result can't be cleared.
 - A choice or a confirmed result has to be undone before it's replaced, even by the organizer.
 - The entries can only be reopened while there's no choice or result to lose.
 

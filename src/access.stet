@@ -143,6 +143,7 @@ pub fn clearing_refusal(user_id: Str, role: Int, tournament: Tournament, place: 
   }
 
   pairing = try tournament.match_at(place)
+  if pairing.outcome is :unplayed { return none }  // The bracket refuses that, whoever asks.
   round = tournament.rounds()[place.round]
   side = try round.side_of(pairing, :member(user_id))
   has_won = pairing.outcome is :confirmed(report) and report.winner == side

@@ -126,9 +126,13 @@ pub fn Bracket.take_back_choice(edit self, place: Place) {
   @rounds[place.round].take_back(place.index)
 }
 
+fn Bracket.has_result(self, place: Place) -> Bool {
+  @match_at(place) is some(pairing) and pairing.outcome is not :unplayed
+}
+
 // The next round opens by itself, so it doesn't stand in the way until someone has acted in it.
 pub fn Bracket.can_clear(self, place: Place) -> Bool {
-  @match_at(place) is not none
+  @has_result(place)
     and (place.round == @current_index()
       or (place.round == @current_index() - 1 and @current().is_untouched()))
 }
@@ -138,6 +142,7 @@ pub fn Bracket.clear_result(edit self, place: Place) {
   claim if succeeds { undoes_something(old self, self, place) }
   claim if succeeds { @match_at(place)?.outcome == Outcome.unplayed }
 
+  if not @has_result(place) { fail calls.invalid("That match has no result to clear.") }
   if not @can_clear(place) {
     fail calls.invalid("A later round has begun. Take back its results and choices first.")
   }

@@ -97,8 +97,7 @@ fn match_view(db: State, user_id: Str, role: Int, saved: Tournament, place: Plac
     may_answer: access.answer_refusal(user_id, role, saved, place) is none,
     may_take_back: is_organizer and bracket.can_take_back(place),
     may_clear: access.clearing_refusal(user_id, role, saved, place) is none
-      and bracket.can_clear(place)
-      and pairing.outcome is not :unplayed,
+      and bracket.can_clear(place),
   }
 }
 
