@@ -1,6 +1,6 @@
 #!/usr/bin/env python3
 """Plays the largest tournament on the built server, with the longest names, and restarts it.
-Its organizer then uses up the rest of the day's changes."""
+Its organizer then clears the final, uses up the rest of the day's changes, and deletes it."""
 import contextlib
 import json
 import os
@@ -117,5 +117,13 @@ with tempfile.TemporaryDirectory() as folder:
         assert call("tournaments/overview", id=finished["id"]) == finished
         assert sum(row["regrets"] for row in call("records/list")) == 120
 
-        # The largest tournament took 377 changes, and the restart hasn't forgotten them.
-        assert changes_until_refused() == 5000 - 377
+        final = finished["rounds"][-1]["matches"][0]["fixture"]
+        call("corrections/clear_result", id=finished["id"], seen=final)
+        cleared = call("tournaments/overview", id=finished["id"])
+        assert not cleared.get("champion"), cleared["champion"]
+
+        # That's one change after the tournament's 377, and the restart hasn't forgotten those.
+        assert changes_until_refused() == 5000 - 378
+
+        call("tournaments/delete", id=cleared["id"], seen=cleared["revision"])
+        assert [cup["title"] for cup in call("tournaments/list")] == ["Door"]
