@@ -1,6 +1,7 @@
 # Notes
 
 ## Open questions about the spec
+- **May an organizer delete a tournament before their defeat is confirmed?** They can, since only a confirmed defeat stops them. So if Ann reports that she beat Olga, Olga can delete the tournament until an admin confirms it. The alternative is to refuse while the organizer's own match against a member is reported or disputed.
 
 ## Rules that always hold
 ### Who may see and do what
