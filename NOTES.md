@@ -1,29 +1,35 @@
 # Notes
 
 ## Open questions about the spec
-- **May an organizer delete a tournament before their defeat is confirmed?** They can, since only a confirmed defeat stops them. So if Ann reports that she beat Olga, Olga can delete the tournament until an admin confirms it. The alternative is to refuse while the organizer's own match against a member is reported or disputed.
+- **Should a member be able to stop a tournament's mail?** They can't. Any member can enter them unasked, and have them mailed at each change of the time limit, which only the 5,000 changes a day hold back. The alternatives are a cap on mail, or a way to opt out.
 
 ## Rules that always hold
 ### Who may see and do what
 - A visitor sees nothing but the sign-in screens. A member sees every tournament. Only staff see email addresses.
+- Nobody but its owner can see or edit a shortlist, or tell that it exists before it chooses. That goes for the organizer and admins too.
 - Only an admin closes or opens joining. While it's closed, no visitor gets an account without an invitation, even with a code that was mailed earlier.
-- Only the organizer ranks the entrants, enters or removes other people, and starts, edits or deletes the tournament. A member can enter or withdraw themselves.
-- Only the player whose turn it is, or the organizer, can choose.
+- Only the organizer ranks the entrants, enters or removes other people, sets the time limit, and starts, edits or deletes the tournament. A member can enter or withdraw themselves.
+- Only the player whose turn it is, or the organizer, can choose. A shortlist's choice is the player's own, and the time limit is the organizer's standing instruction.
+- An automatic choice is made only at that player's turn. It's the first available name on their own shortlist or, once their whole time is up, the lowest-ranked opponent who's available. It has no remark.
 - Only a match's two players, the organizer, or an admin who referees it can change its result.
 - An admin who isn't one of its two players referees any match that the organizer plays in. They record, confirm or clear its result, as the organizer does for other matches. That gives them no say in choices or other matches, and gives other staff nothing.
 - Nobody confirms their own report of their own match, except an organizer who played a guest.
 - Only the organizer can take back a choice or reopen the entries. Only they, or an admin who referees the match, can clear a result.
 - Nobody, whatever their role, clears their own confirmed defeat or deletes a tournament that holds it, unless they themselves reported it against a guest.
+- An organizer can't delete a tournament while their own match against a member is reported or disputed.
 - In their own match, the organizer can clear only a confirmed win of theirs, or a result that they themselves reported against a guest.
 - A choice or a report names whoever made it, and nobody can add a remark for another member.
 - Only the organizer or an admin can hand a tournament over.
-- The timeline has every change to a tournament, including its entries, ranking and details, with who made it and when. Nobody can rewrite it. It goes when its tournament is deleted.
+- The timeline has every change to a tournament, including its entries, ranking, details and time limit, with who made it and when. Saving a shortlist isn't one. Nobody can rewrite it. It goes when its tournament is deleted.
 
 ### The tournament
 - Nobody enters twice. While it's being played, nobody enters, leaves or is ranked by hand.
 - Byes go to the highest ranks, and fill the first round to a power of two, so no later round has any. With 6 entrants, ranks 1 and 2 have byes, and 3 and 4 choose from 5 and 6.
 - The rest of the top half choose in order of rank, and only from the bottom half.
 - Nobody is chosen twice in a round.
+- Each turn gets the whole time limit. Only a new limit restarts a turn's clock, and a restart of the server doesn't. If the server was down at a deadline, only that one turn runs out.
+- A turn that was given back never ends by itself. It has no clock, and ignores the shortlist. The turns after it are as usual.
+- A shortlist is for one round, and goes if that round is undone. It never blocks a correction.
 - The last two in a round are paired without a choice, as are the finalists. If the favorite loses that match, it's an upset but not a regret.
 - Each winner keeps the better of the two ranks, and each loser is out.
 - Surviving players always hold different ranks.
@@ -39,13 +45,21 @@
 - Joining starts open, also on existing data, and stays as an admin left it over a restart. Other staff can see which it is. A code that was mailed before it closed works again if it's opened within the code's hour.
 - Any member may create a tournament. They're its organizer until it's handed over, and may play in it.
 - A tournament has 2 to 128 entrants. A newcomer starts at the bottom of the ranking.
-- In a day, by UTC, a member can create 50 tournaments and make 5,000 changes to tournaments. Those in a tournament that has been deleted don't count.
+- In a day, by UTC, a member can create 50 tournaments and make 5,000 changes to tournaments. Those in a tournament that has been deleted don't count. Automatic choices and saving a shortlist neither need nor use that allowance.
 - Members are told apart by name, so nobody can join, be invited or rename themselves with a name that another member has. Names that differ only in case, spacing or invisible characters count as the same. Members who already share one keep it.
 - A guest can't share a name with another entrant, so a member can't enter, or rename themselves, if they would then share a guest's.
 - A guest is an entrant with no account. The organizer chooses, reports and confirms for them.
+- A member can save, reorder or remove a shortlist only while their turn to choose is still to come in the current round. It has different players from that round's bottom half, who may already be taken. If none is available, the turn waits.
+- The names that are sure to be enough are one more than the choices still to be made before the member's, not counting names that are taken.
+- A shortlist is kept after it has chosen and after its round is over, so it chooses again if the organizer goes back past its turn. It also chooses for a member who has since been disabled.
+- A time limit is 1 to 10,080 whole minutes, and a tournament has none until the organizer sets one. Saving the same limit again changes nothing.
+- From the deadline on, a choice by hand is refused. If a shortlist and a deadline are both due, as after an outage, the shortlist chooses.
+- When time runs out, the timeline's entry bears the name of whoever is then the organizer. The match counts as neither a regret nor a time chosen, but can be an upset.
+- Only a tournament with a time limit sends mail. When a clock starts, its player is mailed, or the organizer for a guest, unless a shortlist chooses. When a round opens, the members who choose later in it are mailed to make a shortlist. Setting a limit partway through a round doesn't mail them.
+- Mail that can't be sent holds nothing up. It's tried again for up to three days, and dropped once it's out of date. A disabled member isn't mailed.
 - A match can be played as soon as it's made, while others are still choosing.
 - While the organizer's match against a member is reported or disputed, its card tells everyone that an admin can settle it, or that the tournament can be handed over.
-- The first screen gives a member one thing to do in each tournament. A choice that they have to make comes first, and then a dispute in a match that they referee.
+- The first screen gives a member one thing to do in each tournament. A choice that they have to make comes first, and then a dispute in a match that they referee. A choice shows its deadline, also to an organizer who has to choose for a guest.
 - Someone who drops out after the start stays in the draw, and loses by walkover.
 - The next round opens by itself when the last result is confirmed.
 - Deleting a tournament is stopped if it has changed since the organizer saw it, and they can then press again.
