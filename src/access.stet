@@ -165,10 +165,26 @@ fn reported_against_guest(user_id: Str, round: Round, pairing: Match) -> Bool {
   round.has_guest(pairing) and pairing.outcome.report()?.reported_by == user_id
 }
 
-pub fn may_delete(user_id: Str, tournament: Tournament) -> Bool {
-  is_organizer(user_id, tournament) and tournament.rounds().all(round => {
-    round.matches.all(pairing => not is_lasting_defeat(user_id, round, pairing))
-  })
+// Returns why the user may not delete this tournament, or none if they may.
+pub fn deleting_refusal(user_id: Str, tournament: Tournament) -> Str? {
+  if not is_organizer(user_id, tournament) { return only_the_organizer }
+  for round in tournament.rounds() {
+    if round.matches.any(pairing => is_lasting_defeat(user_id, round, pairing)) {
+      return "You can't delete a tournament that holds a defeat of yours."
+    }
+
+    if round.matches.any(pairing => is_unsettled_with_member(user_id, round, pairing)) {
+      return "You can't delete a tournament while your own result is reported or disputed."
+    }
+  }
+
+  none
+}
+
+fn is_unsettled_with_member(user_id: Str, round: Round, pairing: Match) -> Bool {
+  pairing.outcome is :reported(_) | :disputed(_)
+    and round.side_of(pairing, :member(user_id)) is not none
+    and not round.has_guest(pairing)
 }
 
 fn is_lasting_defeat(user_id: Str, round: Round, pairing: Match) -> Bool {
@@ -178,10 +194,7 @@ fn is_lasting_defeat(user_id: Str, round: Round, pairing: Match) -> Bool {
 }
 
 pub fn for_deleting(db: State, tx: Tx, id: Str) -> Tournament {
-  tournament = for_organizer(db, tx, id)
-  if not may_delete(tx.user_id, tournament) {
-    fail calls.forbidden("You can't delete a tournament that holds a defeat of yours.")
-  }
-
+  tournament = find(db, id)
+  if deleting_refusal(tx.user_id, tournament) is some(reason) { fail calls.forbidden(reason) }
   tournament
 }

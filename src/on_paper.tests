@@ -68,9 +68,12 @@ fn Paper.hand_over(edit self, who: Str, heir: Str) -> Bool {
 }
 
 fn Paper.may_delete(self, who: Str) -> Bool {
-  played =
-    @sheets.flat_map(sheet => sheet.games).filter(it => it.has(who) and it.status is :confirmed)
-  who == @organizer and played.all(game => game.victor() == who or game.is_word_of(who))
+  own = @sheets.flat_map(sheet => sheet.games).filter(it => it.has(who))
+  who == @organizer and own.all(game => match game.status {
+    :unplayed => true
+    :reported | :disputed => game.has_guest()
+    :confirmed => game.victor() == who or game.is_word_of(who)
+  })
 }
 
 fn Paper.open_round(edit self, field: [Text]) {

@@ -90,3 +90,22 @@ test "the page offers Clear and Delete to an organizer who won, and not to one w
     expect desk.is_visible("Delete the tournament") == has_won
   })
 }
+
+test "an organizer can't delete a tournament while their own result is unsettled" with test_tabs {
+  play(() => {
+    ((cup, ann), (ada, _)) = (olga_v_ann(), invited("Ada", :admin))
+    ann.send(cup.report(0, :underdog))
+    for is_disputed in [false, true] {
+      if is_disputed { cup.organizer.send(cup.dispute(0)) }
+      expect cup.refusal(cup.organizer, cup.delete_call())
+        == "You can't delete a tournament while your own result is reported or disputed."
+      desk = cup.open_as(cup.organizer)
+      desk.click("Manage")
+      expect desk.is_visible("Edit the details") and not desk.is_visible("Delete the tournament")
+    }
+
+    ada.send(cup.clear(0))
+    cup.organizer.send(cup.delete_call())
+    expect cup.overview() fails e and e.kind is :not_found
+  })
+}

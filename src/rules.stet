@@ -94,6 +94,14 @@ pub fn own_defeats_stand(was: Tournament, now: Tournament?, user_id: Str) -> Boo
   })
 }
 
+// Whether the user's match against a member has a result that's yet to be confirmed.
+pub fn has_unsettled_result(tournament: Tournament, user_id: Str) -> Bool {
+  not all_places(tournament, tournament, place => {
+    opponent_of(tournament, place, user_id) is not some(:member(_))
+      or outcome_at(tournament, place) is :unplayed | :confirmed(_)
+  })
+}
+
 // Whether the user played a guest there, and made the report themselves.
 fn is_own_word(tournament: Tournament, place: Place, user_id: Str) -> Bool {
   opponent_of(tournament, place, user_id) is some(:guest(_))

@@ -31,7 +31,7 @@ pub fn overview(db: State, user_id: Str, role: Int, id: Str, saved: Tournament) 
     me: :member(user_id),
     is_organizer,
     may_hand_over: access.may_hand_over(user_id, role, saved),
-    may_delete: access.may_delete(user_id, saved),
+    may_delete: access.deleting_refusal(user_id, saved) is none,
     may_reopen_entries: is_organizer
       and saved.stage is :started(bracket)
       and bracket.is_untouched(),

@@ -172,6 +172,13 @@ pub State is saved_state.Stored {
     kept_defeats = tx.keeps_rule("nobody erases their own defeat", defeats_stand)
     proved require kept_defeats
 
+    reports_stand = tournaments.all_changes(before.tournaments, (_, was, now) => {
+      now is not none or not rules.has_unsettled_result(was else return true, tx.user_id)
+    })
+
+    kept_unsettled = tx.keeps_rule("nobody deletes their own unsettled result", reports_stand)
+    proved require kept_unsettled
+
     cleared_fairly = all_edits(before, after, (was, now) => {
       rules.own_results_are_cleared_fairly(was, now, tx.user_id)
     })

@@ -21,6 +21,7 @@ const turn_rule = "only the player whose turn it is, or the organizer, chooses"
 const result_rule = "only its players or a referee change a result"
 const confirming_rule = "nobody confirms their own report"
 const defeat_rule = "nobody erases their own defeat"
+const unsettled_rule = "nobody deletes their own unsettled result"
 const own_clearing_rule = "a player clears only a win, or their word against a guest"
 const own_choice_rule = "nobody chooses or speaks in another's name"
 const own_report_rule = "nobody reports in another's name"
@@ -373,6 +374,14 @@ test "a defeat in an earlier round keeps its loser from deleting the tournament"
   finished = Tournament { ..after_steps("efg++++c+++"), organizer_id: user_id }
   expect verdict(user_id, finished, current => delete_cup(edit current))
     == allowed_if(user_id == "a", defeat_rule)
+}
+
+test "an organizer can't delete their own reported or disputed match against a member" {
+  (players, report) = (each("ann cy", "cy ann", "ann guest", "bo cy"), report_by(each("ann", "cy")))
+  for open in [Outcome.reported(report), :disputed(report)] {
+    expect verdict("ann", final_of(players, open), current => delete_cup(edit current))
+      == allowed_if(players is "ann guest" | "bo cy", unsettled_rule)
+  }
 }
 
 test "an organizer clears their own win against a member only once it's confirmed" {
