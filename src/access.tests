@@ -87,6 +87,32 @@ test "no request breaks a rule or panics" with scenarios {
   })
 }
 
+// The search above doesn't get these three to save anything. It does from a set-up that's short.
+test "no request to withdraw, confirm or dispute breaks a rule or panics" with scenarios {
+  set_time_limit(10m)
+  not_set_up = """
+    choosing/choose corrections/clear_result corrections/reopen_entries corrections/take_back_choice
+    entries/move people/invite people/set_disabled people/set_joining people/set_role people/withdraw
+    reset/set_password tournaments/delete
+    """
+  routes: List<Text> = not_set_up.words().list().map(name => "POST /_calls/{name}")
+  request_search.run(play, each(0, 1), set_up_rivals, except: routes.map(route => route[..]))
+}
+
+fn set_up_rivals(name: Str) -> Customer {
+  (user, rival) = (joined(name), joined("rival-{name}"))
+  id = user.send(Server.tournaments.create(Details { title: "{name}'s cup", description: "" }))
+  cup = Cup { id, organizer: user }
+  cup.add_guests("{name}-b {name}-c")
+  user.send(Server.entries.withdraw(id, cup.player("{name}-c")))
+  rival.send(Server.entries.enter(id))
+  cup.start()
+  rival.send(cup.report(0, :underdog))
+  user.send(cup.dispute(0))
+  user.send(cup.confirm(0))
+  Customer { people: [user, rival] }
+}
+
 // List what a lower role may use after `except`, so that a route that's added later is refused too.
 const only_for_admins = """
   /_calls/people/* except /_calls/people/list /_calls/people/invite /_calls/people/withdraw
