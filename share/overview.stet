@@ -1,6 +1,7 @@
 // A tournament as the page is given it, with names filled in and the user's permissions worked out.
 import ./players { Player }
 import ./results { Place, Side }
+import ./time_limits { TimeLimit }
 
 pub type Title = Text
   where not it.is_blank() and it.char_count() <= 80, "Enter a name of up to 80 characters."
@@ -104,7 +105,9 @@ pub data Overview {
   may_reopen_entries: Bool,
   entrants: List<Seat>,
   rounds: List<RoundView>,
+  time_limit: TimeLimit?,
   turn: Turn?,
+  deadline: Moment?,
   may_choose: Bool,
   may_remark: Bool,
   champion: Seat?,

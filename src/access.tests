@@ -142,6 +142,7 @@ fn organize(user: TestClient, rival: TestClient, name: Str) {
   open = new_cup(user, name)
   user.send(Server.entries.move(open.id, open.player(name), none))
   user.send(Server.entries.move(open.id, open.player(name), open.player("{name}-b")))
+  open.set_limit(60)
 
   for is_disputed in [false, true] {
     started = new_cup(user, name)

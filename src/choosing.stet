@@ -1,16 +1,16 @@
-// Starting a tournament, and choosing opponents.
-import calls { Seen }
+// Starting a tournament, choosing opponents, and limiting how long that may take.
+import calls { Edit, Seen }
 import server/backend { Tx }
 import ../share/overview { Turn }
 import ../share/players { Player }
 import ../share/results { Remark }
+import ../share/time_limits { TimeLimit }
 import ./access
 import ./bracket { Bracket }
 import ./round { Choice }
 import ./showing
 import ./state { State }
 import ./timeline
-import ./tournament { Tournament }
 
 // Someone may enter or leave as the organizer presses Start, so this takes the ranking they saw.
 export mutation start(edit db: State, edit tx: Tx, id: Text, seen: Seen<List<Player>>) {
@@ -20,7 +20,7 @@ export mutation start(edit db: State, edit tx: Tx, id: Text, seen: Seen<List<Pla
     entrants.players,
     "The entrants have just changed. Check the ranking, and start again.",
   )
-  db.tournaments.put(id, Tournament { ..tournament, stage: :started(Bracket(entrants)) })
+  db.tournaments.put(id, tournament.with_stage(:started(Bracket(entrants)), tx.now))
   timeline.add(edit db, edit tx, id, "started the tournament with {entrants.size()} entrants")
 }
 
@@ -40,11 +40,26 @@ export mutation choose(
   }
 
   bracket.choose(opponent, Choice { made_by: tx.user_id, remark })
-  db.tournaments.put(id, Tournament { ..tournament, stage: :started(bracket) })
+  db.tournaments.put(id, tournament.with_stage(:started(bracket), tx.now))
   timeline.add(edit db, edit tx, id, describe(db, tx.user_id, seen.value.chooser, opponent))
 }
 
 fn describe(db: State, user_id: Str, chooser: Player, opponent: Player) -> Text {
   deed = "chose {showing.name_of(db, opponent)}"
   if chooser == :member(user_id) { deed } else { "{deed} for {showing.name_of(db, chooser)}" }
+}
+
+export mutation set_time_limit(edit db: State, edit tx: Tx, id: Text, change: Edit<TimeLimit?>) -> TimeLimit? {
+  tournament = access.for_organizer(db, tx, id)
+  limit = change.over(tournament.time_limit)
+  if limit == tournament.time_limit { return limit }
+  db.tournaments.put(id, tournament.with_time_limit(limit, tx.now))
+  deed = if limit is some(minutes) {
+    "set the time limit to {time_limits.in_words(minutes)} a turn"
+  } else {
+    "removed the time limit"
+  }
+
+  timeline.add(edit db, edit tx, id, deed)
+  limit
 }

@@ -1,10 +1,12 @@
 // A club and its tournament, for scenes to play in.
-import calls { ExportCall, Seen }
+import calls { Edit, ExportCall, Seen }
 import test_tabs { BrowserTab }
+import time
 import server/scenarios { TestClient }
 import ../share/overview { Details, Fixture, Overview }
 import ../share/players { Player }
 import ../share/results { Side }
+import ../share/time_limits { TimeLimit }
 import ./account { joined }
 import ./choosing
 import ./corrections
@@ -28,6 +30,12 @@ pub fn Cup.enter(self, name: Str) -> TestClient {
   member = joined(name)
   member.send(Server.entries.enter(@id))
   member
+}
+
+// The members Ann, Bo, Cy, Di, Ed, Flo, Gil and Hal enter in that order, or the first `count` do.
+pub fn Cup.enter_members(self, count: Int = 8) -> Map<Text, TestClient> {
+  names = "Ann Bo Cy Di Ed Flo Gil Hal".split(' ').list()
+  Map.of(names[..count], name => (Text(name), @enter(name)))
 }
 
 // The names are separated by spaces.
@@ -80,6 +88,32 @@ pub fn Cup.choose(self, names: Str) {
   for name in names.split(' ') { @organizer.send(@choice_of(name)) }
 }
 
+pub fn Cup.chooser(self) -> Text? { @overview().chooser()?.name }
+
+pub fn Cup.limit_of(self, minutes: TimeLimit?) -> ExportCall<TimeLimit?> {
+  Server.choosing.set_time_limit(@id, Edit.of(@overview().time_limit, minutes))
+}
+
+pub fn Cup.set_limit(self, minutes: TimeLimit?) { _ = @organizer.send(@limit_of(minutes)) }
+
+// The deadline's hour and minute, as in "11:00".
+pub fn Cup.deadline(self) -> Text? { Text("{time.time_of_day(try @overview().deadline)}".first_bytes(5)) }
+
+// Waits until a time today, such as "11:00".
+pub fn wait_until(time_of_day: Str) {
+  now = Moment.checked_from_ms(scenarios.checkpoint().at) else panic("a scene has a date")
+  then = time.date(now).at(time.TimeOfDay.parse(time_of_day) else panic("that isn't a time"))
+  scenarios.wait(then - now)
+}
+
+// Gives the server a few seconds for whatever it does by itself.
+pub fn wait_a_moment() { scenarios.wait(3s) }
+
+pub fn restart() {
+  scenarios.kill()
+  scenarios.start([])
+}
+
 // The current round's matches.
 pub fn Cup.pairs(self) -> List<Text> {
   matches = @overview().rounds.last()?.matches else return []
@@ -108,6 +142,10 @@ pub fn Cup.clear(self, index: Int) -> ExportCall<()> {
   Server.corrections.clear_result(@id, Seen.of(@fixture(index)))
 }
 
+pub fn Cup.take_back(self, index: Int) {
+  @organizer.send(Server.corrections.take_back_choice(@id, Seen.of(@fixture(index))))
+}
+
 pub fn Cup.record(self, index: Int, winner: Side, score: Str = "") {
   @organizer.send(@report(index, winner, score))
 }
@@ -123,9 +161,9 @@ pub fn Cup.titles_of(self, name: Str) -> Int {
 }
 
 // Sends a call that should be refused and change nothing, and returns the reason that's given.
-pub fn Cup.refusal(self, member: TestClient, call: ExportCall<()>) -> Text {
+pub fn Cup.refusal<T: Owned>(self, member: TestClient, call: ExportCall<T>) -> Text {
   before = (@overview(), @deeds())
-  member.send(call) catch refused {
+  _ = member.send(call) catch refused {
     expect refused.kind is :forbidden | :invalid
     expect (@overview(), @deeds()) == before
     return refused.message

@@ -14,7 +14,7 @@ export mutation take_back_choice(edit db: State, edit tx: Tx, id: Text, seen: Se
   reporting.check_unchanged(db, tournament, seen)
   var bracket = tournament.bracket()
   bracket.take_back_choice(seen.value.place)
-  db.tournaments.put(id, Tournament { ..tournament, stage: :started(bracket) })
+  db.tournaments.put(id, Tournament { ..tournament, stage: :started(bracket), clock: :given_back })
   Fixture { favorite, underdog, .. } = seen.value
   timeline.add(edit db, edit tx, id, "took back {favorite.name}'s choice of {underdog.name}")
 }
@@ -24,7 +24,7 @@ export mutation clear_result(edit db: State, edit tx: Tx, id: Text, seen: Seen<F
   reporting.check_unchanged(db, tournament, seen)
   var bracket = tournament.bracket()
   bracket.clear_result(seen.value.place)
-  db.tournaments.put(id, Tournament { ..tournament, stage: :started(bracket) })
+  db.tournaments.put(id, tournament.with_stage(:started(bracket), tx.now))
   Fixture { favorite, underdog, .. } = seen.value
   timeline.add(edit db, edit tx, id, "cleared the result of {favorite.name} v {underdog.name}")
 }
@@ -35,6 +35,6 @@ export mutation reopen_entries(edit db: State, edit tx: Tx, id: Text) {
     fail calls.invalid("Play has begun. Take back its results and choices first.")
   }
 
-  db.tournaments.put(id, Tournament { ..tournament, stage: :entering(tournament.entrants()) })
+  db.tournaments.put(id, tournament.with_stage(:entering(tournament.entrants()), tx.now))
   timeline.add(edit db, edit tx, id, "reopened the entries")
 }

@@ -68,7 +68,7 @@ fn save(
 ) {
   var bracket = tournament.bracket()
   bracket.set_outcome(fixture.place, outcome)
-  db.tournaments.put(id, Tournament { ..tournament, stage: :started(bracket) })
+  db.tournaments.put(id, tournament.with_stage(:started(bracket), tx.now))
   made = outcome.report() else panic("only a correction clears a result")
   timeline.add(edit db, edit tx, id, "{verb} that {who_won(fixture, made)}")
 }

@@ -11,7 +11,7 @@ pub fn only_organizer_edits(was: Tournament?, now: Tournament?, user_id: Str) ->
   previous = was else return now?.organizer_id == user_id
   if previous.organizer_id == user_id { return true }
   current = now else return false
-  current.details == previous.details and current.has_started() == previous.has_started()
+  current.details == previous.details and current.time_limit == previous.time_limit and current.has_started() == previous.has_started()
 }
 
 // Anyone else can only add themselves at the bottom, or leave. After the start, not even the
@@ -32,9 +32,35 @@ pub fn only_chooser_chooses(was: Tournament, now: Tournament, user_id: Str) -> B
 }
 
 fn is_turn_of(tournament: Tournament, place: Place, user_id: Str) -> Bool {
-  :started(bracket) = tournament.stage else return false
-  next_match = Place { round: bracket.current_index(), index: bracket.current().matches.size }
-  place == next_match and bracket.chooser() == Player.member(user_id)
+  next_place(tournament) == place and tournament.turn()?.chooser == Player.member(user_id)
+}
+
+// Where the current round's next match would go.
+fn next_place(tournament: Tournament) -> Place? {
+  :started(bracket) = tournament.stage else return none
+  Place { round: bracket.current_index(), index: bracket.current().matches.size }
+}
+
+// A turn is marked from when its choice is taken back until it ends, and no other turn is.
+pub fn given_back_turns_are_marked(was: Tournament, now: Tournament) -> Bool {
+  is_given_back = if now.turn() == was.turn() {
+    was.clock is :given_back
+  } else {
+    next_place(now) is some(place) and choice_at(was, place) is not none
+  }
+
+  (now.clock is :given_back) == is_given_back
+}
+
+// The whole limit is counted from when the turn began or the limit changed, which is `at`.
+pub fn turns_get_their_time(was: Tournament, now: Tournament, at: Moment) -> Bool {
+  if now.turn() == was.turn() and now.time_limit == was.time_limit { return now.clock == was.clock }
+  if now.clock is :given_back { return true }
+  if now.turn() is not none and now.time_limit is some(minutes) {
+    now.clock == :runs_until(at + minutes * 60s)
+  } else {
+    now.clock is :untimed
+  }
 }
 
 // The rank that was chosen, and how.

@@ -40,7 +40,9 @@ pub fn overview(db: State, user_id: Str, role: Int, id: Str, saved: Tournament) 
       saved.rounds().size,
       index => round_view(db, user_id, role, saved, index),
     ),
+    time_limit: saved.time_limit,
     turn,
+    deadline: saved.deadline(),
     may_choose: turn is some(now) and access.may_choose_for(user_id, saved, now.chooser),
     may_remark: turn is some(now) and access.may_quote(user_id, now.chooser),
     champion: champion(db, saved),

@@ -214,6 +214,15 @@ pub State is saved_state.Stored {
     kept_going = tx.keeps_rule("no change stalls a tournament", goes_on)
     proved require kept_going
 
+    are_marked = all_edits(before, after, rules.given_back_turns_are_marked)
+    kept_given_back = tx.keeps_rule("a turn that's given back stays so until it ends", are_marked)
+    proved require kept_given_back
+
+    is_timed_fairly =
+      all_edits(before, after, (was, now) => rules.turns_get_their_time(was, now, tx.now))
+    kept_clock = tx.keeps_rule("each turn gets the whole time limit", is_timed_fairly)
+    proved require kept_clock
+
     is_true_record = events.all_changes(before.events, (key, was, now) => {
       event = now else return not tournaments.has(key.0)
       was is none and tournaments.has(key.0) and event.actor_id == tx.user_id and event.at == tx.now

@@ -7,6 +7,7 @@ import ../share/results { Place, Side }
 import ./bracket { Bracket, with_only }
 import ./ranking { Ranking }
 import ./round { Choice, Outcome, Report, with_no_matches }
+import ./tournament { TurnClock }
 
 const allowed = "allowed"
 const names_rule = "only staff can set someone else's name"
@@ -29,6 +30,8 @@ const dispute_rule = "a dispute lasts until it's confirmed or cleared"
 const reopening_rule = "reopening the entries loses no choice or result"
 const step_rule = "a change takes one step in one match"
 const stalling_rule = "no change stalls a tournament"
+const given_back_rule = "a turn that's given back stays so until it ends"
+const clock_rule = "each turn gets the whole time limit"
 const forgery_rule = "the timeline isn't forged or rewritten"
 const recording_rule = "every change is in the timeline"
 const deleting_rule = "the timeline goes with its tournament"
@@ -129,6 +132,7 @@ test "only its organizer creates, starts, edits or deletes a tournament" {
   expected = allowed_if(user_id == "ann", editing_rule)
   expect creating(user_id, empty_cup) == expected
   expect saving(user_id, anns_cup, renamed) == expected
+  expect saving(user_id, anns_cup, Tournament { ..anns_cup, time_limit: 60 }) == expected
   expect verdict(user_id, anns_cup, current => delete_cup(edit current)) == expected
   started = playing(Bracket(anns_cup.entrants()))
   expect saving(user_id, anns_cup, started) == expected
@@ -327,11 +331,13 @@ fn after_steps(steps: Str) -> Tournament {
   playing(bracket)
 }
 
+fn given_back(steps: Str) -> Tournament { Tournament { ..after_steps(steps), clock: :given_back } }
+
 fn correcting(from: Str, to: Str) -> Text { saving("ann", after_steps(from), after_steps(to)) }
 
 test "the organizer undoes one choice or result, and with it whatever happened by itself" {
-  expect correcting("ef", "e") == allowed
-  expect correcting("efg", "ef") == allowed
+  expect saving("ann", after_steps("ef"), given_back("e")) == allowed
+  expect saving("ann", after_steps("efg"), given_back("ef")) == allowed
   expect correcting("e+", "e") == allowed
   expect correcting("efg++++", "efg+++") == allowed
   expect correcting("efg++++c++", "efg++++c+") == allowed
@@ -408,6 +414,36 @@ test "nobody can drop a round or a match that came by itself, and leave nothing 
   expect saving(user_id, semifinals, playing(with_only(semifinals.rounds()[0]))) == stalling_rule
   unpaired = playing(with_only(with_no_matches(ranked("bo cy"))))
   expect saving(user_id, final_of("bo cy", :unplayed), unpaired) == stalling_rule
+}
+
+// ## The clock
+
+// The limit is an hour.
+fn timed(steps: Str, clock: TurnClock) -> Tournament {
+  Tournament { ..after_steps(steps), time_limit: 60, clock }
+}
+
+fn ending_in(left: Duration) -> TurnClock { :runs_until(Moment.epoch() + left) }
+
+test "a new turn or a new limit gets the whole time, and nothing else moves a deadline" {
+  clock = each(ending_in(1h), ending_in(1h - 1ms), ending_in(2h), ending_in(5m), TurnClock.untimed)
+  (running, if_whole) = (timed("e", ending_in(5m)), allowed_if(clock == ending_in(1h), clock_rule))
+  expect saving("ann", running, timed("ef", clock)) == if_whole
+  expect saving("ann", after_steps("e"), timed("e", clock)) == if_whole
+  expect saving("ann", running, timed("e+", clock))
+    == allowed_if(clock == running.clock, clock_rule)
+  expect saving("ann", timed("ef", running.clock), timed("efg", clock))
+    == allowed_if(clock is :untimed, clock_rule)
+}
+
+test "a turn that's given back gets no clock, and the next one does" {
+  clock = each(TurnClock.given_back, ending_in(1h))
+  if_marked = allowed_if(clock is :given_back, given_back_rule)
+  expect saving("ann", timed("ef", ending_in(5m)), timed("e", clock)) == if_marked
+  expect saving("ann", given_back("e"), timed("e", clock)) == if_marked
+  expect saving("ann", timed("e", :given_back), timed("e+", clock)) == if_marked
+  expect saving("ann", timed("e", :given_back), timed("ef", clock))
+    == allowed_if(clock is not :given_back, given_back_rule)
 }
 
 // ## The timeline

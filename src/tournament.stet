@@ -2,6 +2,7 @@
 import calls
 import ../share/overview { Details, Turn }
 import ../share/results { Place }
+import ../share/time_limits { TimeLimit }
 import ./bracket { Bracket }
 import ./ranking { Ranking }
 import ./round { Match, Round }
@@ -9,7 +10,16 @@ import ./spelling
 
 pub type Stage = entering(Ranking) | started(Bracket)
 
-pub data Tournament { organizer_id: Text, details: Details, stage: Stage = :entering(Ranking()) }
+// The current turn's clock. Only a choice by hand ends a turn that was `given_back`.
+pub type TurnClock = untimed | runs_until(Moment) | given_back
+
+pub data Tournament {
+  organizer_id: Text,
+  details: Details,
+  stage: Stage = :entering(Ranking()),
+  time_limit: TimeLimit? = none,
+  clock: TurnClock = :untimed,
+}
 
 pub fn Tournament.has_started(self) -> Bool { @stage is :started(_) }
 
@@ -43,6 +53,31 @@ pub fn Tournament.bracket(self) -> Bracket {
 pub fn Tournament.turn(self) -> Turn? {
   :started(bracket) = @stage else return none
   Turn { round: bracket.current_index(), chooser: try bracket.chooser() }
+}
+
+pub fn Tournament.deadline(self) -> Moment? {
+  if @clock is :runs_until(deadline) { deadline } else { none }
+}
+
+// A turn that this begins gets the whole time limit, and one that goes on keeps its clock.
+pub fn Tournament.with_stage(self, take stage: Stage, now: Moment) -> Tournament {
+  var next = Tournament { ..self, stage }
+  if next.turn() != @turn() { next.restart_clock(now) }
+  next
+}
+
+pub fn Tournament.with_time_limit(self, time_limit: TimeLimit?, now: Moment) -> Tournament {
+  var next = Tournament { ..self, time_limit }
+  if @clock is not :given_back { next.restart_clock(now) }
+  next
+}
+
+fn Tournament.restart_clock(edit self, now: Moment) {
+  @clock = if @turn() is not none and @time_limit is some(minutes) {
+    :runs_until(now + minutes * 1m)
+  } else {
+    :untimed
+  }
 }
 
 pub fn Tournament.rounds(self) -> [Round] {
