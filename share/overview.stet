@@ -52,10 +52,11 @@ pub fn Fixture.opponent_of(self, player: Player) -> read Seat {
 pub type Part = spectator | player | referee
 
 // `chosen_by_proxy` names the organizer if they chose on a member's behalf. `may_answer` is whether
-// the user may confirm or dispute the report.
+// the user may confirm or dispute the report. If `time_ran_out`, nobody counts as chosen.
 pub data MatchView {
   fixture: Fixture,
   was_chosen: Bool,
+  time_ran_out: Bool,
   chosen_by_proxy: Text?,
   remark: Text,
   reporter: Text?,

@@ -39,6 +39,11 @@ export mutation choose(
     fail calls.invalid("The turn has moved on, so that choice wasn't made.")
   }
 
+  // The job that ends the turn may be a moment late.
+  if tournament.is_out_of_time(tx.now) {
+    fail calls.invalid("Time has run out, so that choice wasn't made.")
+  }
+
   bracket.choose(opponent, Choice { made_by: tx.user_id, remark })
   db.tournaments.put(id, tournament.with_stage(:started(bracket), tx.now))
   timeline.add(edit db, edit tx, id, describe(db, tx.user_id, seen.value.chooser, opponent))
@@ -49,7 +54,12 @@ fn describe(db: State, user_id: Str, chooser: Player, opponent: Player) -> Text 
   if chooser == :member(user_id) { deed } else { "{deed} for {showing.name_of(db, chooser)}" }
 }
 
-export mutation set_time_limit(edit db: State, edit tx: Tx, id: Text, change: Edit<TimeLimit?>) -> TimeLimit? {
+export mutation set_time_limit(
+  edit db: State,
+  edit tx: Tx,
+  id: Text,
+  change: Edit<TimeLimit?>,
+) -> TimeLimit? {
   tournament = access.for_organizer(db, tx, id)
   limit = change.over(tournament.time_limit)
   if limit == tournament.time_limit { return limit }

@@ -6,6 +6,7 @@ import server/scenarios { TestClient }
 import ../share/overview { Details, Fixture, Overview }
 import ../share/players { Player }
 import ../share/results { Side }
+import ../share/tally { Tally }
 import ../share/time_limits { TimeLimit }
 import ./account { joined }
 import ./choosing
@@ -97,13 +98,18 @@ pub fn Cup.limit_of(self, minutes: TimeLimit?) -> ExportCall<TimeLimit?> {
 pub fn Cup.set_limit(self, minutes: TimeLimit?) { _ = @organizer.send(@limit_of(minutes)) }
 
 // The deadline's hour and minute, as in "11:00".
-pub fn Cup.deadline(self) -> Text? { Text("{time.time_of_day(try @overview().deadline)}".first_bytes(5)) }
+pub fn Cup.deadline(self) -> Text? {
+  Text("{time.time_of_day(try @overview().deadline)}".first_bytes(5))
+}
+
+pub fn now() -> Moment {
+  Moment.checked_from_ms(scenarios.checkpoint().at) else panic("a scene has a date")
+}
 
 // Waits until a time today, such as "11:00".
 pub fn wait_until(time_of_day: Str) {
-  now = Moment.checked_from_ms(scenarios.checkpoint().at) else panic("a scene has a date")
-  then = time.date(now).at(time.TimeOfDay.parse(time_of_day) else panic("that isn't a time"))
-  scenarios.wait(then - now)
+  then = time.date(now()).at(time.TimeOfDay.parse(time_of_day) else panic("that isn't a time"))
+  scenarios.wait(then - now())
 }
 
 // Gives the server a few seconds for whatever it does by itself.
@@ -158,6 +164,11 @@ pub fn Cup.deeds(self) -> List<Text> {
 
 pub fn Cup.titles_of(self, name: Str) -> Int {
   @organizer.send(Server.records.list()).filter(row => row.name == name).sum(row => row.titles)
+}
+
+pub fn Cup.tally_of(self, name: Str) -> Tally {
+  @organizer.send(Server.records.list()).first_where(row => row.name == name)
+    else panic("they haven't played")
 }
 
 // Sends a call that should be refused and change nothing, and returns the reason that's given.

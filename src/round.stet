@@ -6,8 +6,12 @@ import ../share/players { Player }
 import ../share/results { Remark, Score, Side }
 import ./ranking { Ranking }
 
+// A `shortlist` chooses in its owner's name. A `timeout` is the organizer's standing instruction,
+// and so is in theirs.
+pub type Means = by_hand | shortlist | timeout
+
 // `made_by` and `reported_by` are account ids.
-pub data Choice { made_by: Text, remark: Remark }
+pub data Choice { made_by: Text, remark: Remark, means: Means = :by_hand }
 pub data Report { winner: Side, score: Score, reported_by: Text }
 
 // A disputed match holds its latest report, which may have come after the dispute.
@@ -110,6 +114,18 @@ fn Round.first_available(self) -> Int {
   }
 
   panic("there's an underdog for each favorite")
+}
+
+pub fn Round.lowest_available(self) -> Player {
+  claim @ranking.rank_of(result) is some(rank)
+    and @is_available(rank)
+    and every lower in rank + 1..=@ranking.size() { not @is_available(lower) }
+
+  for rank in reverse 1..=@ranking.size() {
+    if @is_available(rank) { return @ranking.holder(rank) }
+  }
+
+  panic("a turn has someone to choose")
 }
 
 pub fn Round.set_outcome(edit self, index: Int, outcome: Outcome) {

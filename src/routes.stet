@@ -13,6 +13,7 @@ import ./reset
 import ./state { database }
 import ./timeline
 import ./tournaments
+import ./turns
 
 // To keep one user from filling the server, add `calls_per_tenant` (`stet doc OVERLOAD`).
 pub fn config() -> http.Config {
@@ -34,6 +35,7 @@ pub fn add(edit router: backend.Router) {
   timeline.add_routes(edit router)
   tournaments.add_routes(edit router)
   backend.add_sign_out(edit router, database)
+  turns.add_jobs(edit router)
   router.background(() => account_mail.send_codes(database))
   router.background(() => account_mail.send_links(database))
 }

@@ -3,7 +3,7 @@
 // there can't hide here too.
 import ../share/players { Player, max_entrants }
 import ../share/results { Place }
-import ./round { Choice, Outcome }
+import ./round { Choice, Outcome, Round }
 import ./tournament { Tournament }
 
 // A tournament is none before it's created, and after it's deleted.
@@ -11,7 +11,9 @@ pub fn only_organizer_edits(was: Tournament?, now: Tournament?, user_id: Str) ->
   previous = was else return now?.organizer_id == user_id
   if previous.organizer_id == user_id { return true }
   current = now else return false
-  current.details == previous.details and current.time_limit == previous.time_limit and current.has_started() == previous.has_started()
+  current.details == previous.details
+    and current.time_limit == previous.time_limit
+    and current.has_started() == previous.has_started()
 }
 
 // Anyone else can only add themselves at the bottom, or leave. After the start, not even the
@@ -25,9 +27,12 @@ pub fn only_organizer_ranks(was: Tournament, now: Tournament, user_id: Str) -> B
     or after == before.filter(player => player != user)
 }
 
+// `automatic_choices_are_due` judges those that nobody makes by hand.
 pub fn only_chooser_chooses(was: Tournament, now: Tournament, user_id: Str) -> Bool {
   was.organizer_id == user_id or all_places(was, now, place => {
-    choice_at(now, place) == choice_at(was, place) or is_turn_of(was, place, user_id)
+    choice_at(now, place) == choice_at(was, place)
+      or is_turn_of(was, place, user_id)
+      or is_automatic(now, place)
   })
 }
 
@@ -39,6 +44,41 @@ fn is_turn_of(tournament: Tournament, place: Place, user_id: Str) -> Bool {
 fn next_place(tournament: Tournament) -> Place? {
   :started(bracket) = tournament.stage else return none
   Place { round: bracket.current_index(), index: bracket.current().matches.size }
+}
+
+// An automatic choice ends the current turn, which wasn't given back, and says nothing.
+pub fn automatic_choices_are_due(was: Tournament, now: Tournament, at: Moment) -> Bool {
+  all_places(was, now, place => {
+    if choice_at(now, place) == choice_at(was, place) { return true }
+    (rank, choice) = choice_at(now, place) else return true
+    is_in_turn =
+      next_place(was) == place and was.clock is not :given_back and choice.remark.is_empty()
+    match choice.means {
+      :by_hand => true
+      :shortlist => false
+      :timeout => is_in_turn
+        and choice.made_by == was.organizer_id
+        and was.clock is :runs_until(deadline)
+        and at >= deadline
+        and is_lowest_left(was.rounds()[place.round], rank)
+    }
+  })
+}
+
+fn is_lowest_left(round: Round, rank: Int) -> Bool {
+  every other in 1..=round.ranking.size() {
+    other <= rank or round.matches.any(pairing => pairing.underdog == other)
+  }
+}
+
+fn is_automatic(tournament: Tournament, place: Place) -> Bool {
+  choice_at(tournament, place) is some((_, choice)) and choice.means is not :by_hand
+}
+
+// The choice that ended the turn, if that was automatic.
+pub fn automatic_choice(was: Tournament, now: Tournament) -> Choice? {
+  (_, choice) = try choice_at(now, try next_place(was))
+  if choice.means is :by_hand { none } else { choice }
 }
 
 // A turn is marked from when its choice is taken back until it ends, and no other turn is.
@@ -140,7 +180,7 @@ pub fn choices_are_signed(was: Tournament, now: Tournament, user_id: Str) -> Boo
     if choice_at(now, place) == choice_at(was, place) { return true }
     (_, choice) = choice_at(now, place) else return true
     (chooser, _) = players_at(now, place) else return false
-    choice.made_by == user_id
+    (choice.made_by == user_id or is_automatic(now, place))
       and (choice.remark.is_empty() or chooser == :member(user_id) or chooser is :guest(_))
   })
 }

@@ -87,9 +87,11 @@ fn match_view(db: State, user_id: Str, role: Int, saved: Tournament, place: Plac
   is_organizer = access.is_organizer(user_id, saved)
   round = bracket.rounds[place.round]
   pairing = round.matches[place.index]
+  time_ran_out = pairing.choice?.means is some(:timeout)
   MatchView {
     fixture: fixture(db, round, place),
-    was_chosen: pairing.choice is not none,
+    was_chosen: pairing.choice is not none and not time_ran_out,
+    time_ran_out,
     chosen_by_proxy: proxy(db, pairing, round.player(pairing, :favorite)),
     remark: (pairing.choice?.remark else "").trim(),
     reporter: pairing.outcome.report().map(report => account.name_of(db, report.reported_by)),
@@ -126,5 +128,9 @@ table status(outcome: Outcome) -> Status {
 fn proxy(db: State, pairing: Match, favorite: Player) -> Text? {
   choice = try pairing.choice
   :member(id) = favorite else return none
-  if id == choice.made_by { none } else { account.name_of(db, choice.made_by) }
+  if id == choice.made_by or choice.means is :timeout {
+    none
+  } else {
+    account.name_of(db, choice.made_by)
+  }
 }

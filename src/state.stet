@@ -20,15 +20,16 @@ pub NameIndexes is store.Indexes<Text, UserName> {
   fn add_keys(edit self, _id: Text, name: UserName) { @spelled.add(spelling.key(name)) }
 }
 
-pub data TournamentIndexes { guests: store.Index<Text> }
+pub data TournamentIndexes { guests: store.Index<Text>, deadlines: store.Due }
 
 pub TournamentIndexes is store.Indexes<Text, Tournament> {
   fn add_keys(edit self, _id: Text, tournament: Tournament) {
     for key in tournament.guest_keys() { @guests.add(key) }
+    @deadlines.add(tournament.deadline())
   }
 }
 
-pub data Event { at: Moment, actor_id: Text, deed: Text }
+pub data Event { at: Moment, actor_id: Text, deed: Text, is_automatic: Bool = false }
 
 // The deed that each timeline begins with.
 pub const creation = "created the tournament"
@@ -47,6 +48,7 @@ pub data EventIndexes { changes: store.Index<MemberDay>, creations: store.Index<
 
 pub EventIndexes is store.Indexes<(Text, Text), Event> {
   fn add_keys(edit self, _key: (Text, Text), event: Event) {
+    if event.is_automatic { return }
     @changes.add(member_day(event.actor_id, event.at))
     if event.deed == creation { @creations.add(member_day(event.actor_id, event.at)) }
   }
@@ -152,6 +154,11 @@ pub State is saved_state.Stored {
       tx.keeps_rule("only the player whose turn it is, or the organizer, chooses", chosen_in_turn)
     proved require kept_turns
 
+    is_as_instructed =
+      all_edits(before, after, (was, now) => rules.automatic_choices_are_due(was, now, tx.now))
+    kept_instructions = tx.keeps_rule("an automatic choice is the one that's due", is_as_instructed)
+    proved require kept_instructions
+
     players_report = all_edits(
       before,
       after,
@@ -225,7 +232,15 @@ pub State is saved_state.Stored {
 
     is_true_record = events.all_changes(before.events, (key, was, now) => {
       event = now else return not tournaments.has(key.0)
-      was is none and tournaments.has(key.0) and event.actor_id == tx.user_id and event.at == tx.now
+      tournament = tournaments.get(key.0) else return false
+      is_signed = if event.is_automatic {
+        previous = before.tournaments.get(key.0) else return false
+        rules.automatic_choice(previous, tournament)?.made_by == event.actor_id
+      } else {
+        event.actor_id == tx.user_id
+      }
+
+      was is none and is_signed and event.at == tx.now
     })
 
     kept_true_record = tx.keeps_rule("the timeline isn't forged or rewritten", is_true_record)
@@ -247,7 +262,8 @@ pub State is saved_state.Stored {
 
     today = member_day(tx.user_id, tx.now)
     has_changes_left = events.all_changes(before.events, (_, _, now) => {
-      now is none or events.count_by(it => it.changes, today) <= most_daily_changes
+      event = now else return true
+      event.is_automatic or events.count_by(it => it.changes, today) <= most_daily_changes
     })
 
     kept_changes = tx.keeps_rule("a member makes only so many changes a day", has_changes_left)

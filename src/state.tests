@@ -19,6 +19,7 @@ const creating_rule = "a new tournament has no entrants"
 const handover_rule = "only the organizer or an admin hands it over"
 const ranking_rule = "only the organizer ranks the entrants"
 const turn_rule = "only the player whose turn it is, or the organizer, chooses"
+const automatic_rule = "an automatic choice is the one that's due"
 const result_rule = "only its players or a referee change a result"
 const confirming_rule = "nobody confirms their own report"
 const defeat_rule = "nobody erases their own defeat"
@@ -446,6 +447,35 @@ test "a turn that's given back gets no clock, and the next one does" {
     == allowed_if(clock is not :given_back, given_back_rule)
 }
 
+// The verdict on a job that makes this choice, with an event in the name of `actor_id`.
+fn automating(was: Tournament, opponent: Str, choice: Choice, actor_id: Str) -> Text {
+  var bracket = was.bracket()
+  bracket.choose(:member(opponent), choice)
+  verdict("", was, current => {
+    current.tournaments.put("cup", was.with_stage(:started(bracket), Moment.epoch()))
+    current.events.put(("cup", "2"), Event { ..event_by(actor_id), is_automatic: true })
+  })
+}
+
+const timeout = Choice { made_by: "ann", remark: "", means: :timeout }
+
+test "time runs out only at the deadline, and gives the lowest rank that's left" {
+  (clock, opponent) =
+    (each(ending_in(0s), ending_in(1ms), TurnClock.untimed, TurnClock.given_back), each("f", "g"))
+  expect automating(timed("h", clock), opponent, timeout, "ann")
+    == allowed_if(clock == ending_in(0s) and opponent == "g", automatic_rule)
+}
+
+test "time runs out in the organizer's name, with no remark" {
+  overdue = timed("", ending_in(0s))
+  for forged in [Choice { ..timeout, made_by: "a" }, Choice { ..timeout, remark: "Easy." }] {
+    expect automating(overdue, "h", forged, forged.made_by) == automatic_rule
+  }
+
+  expect automating(overdue, "h", timeout, "a") == forgery_rule
+  expect automating(overdue, "h", choice_by(""), "") == turn_rule
+}
+
 // ## The timeline
 
 fn event_by(actor_id: Str) -> Event { Event { at: Moment.epoch(), actor_id, deed: "chose Ed" } }
@@ -458,6 +488,7 @@ test "the timeline isn't forged or rewritten, even by the organizer" {
   expect writing(("cup", "2"), event_by("ann")) == allowed
   expect writing(("cup", "2"), event_by("bo")) == forgery_rule
   expect writing(("cup", "2"), Event { ..event_by("ann"), at: Moment.epoch() + 1h }) == forgery_rule
+  expect writing(("cup", "2"), Event { ..event_by("ann"), is_automatic: true }) == forgery_rule
   expect writing(("gone", "2"), event_by("ann")) == forgery_rule
   expect writing(("cup", "1"), event_by("ann")) == forgery_rule
   expect verdict("ann", anns_cup, current => current.events.remove(("cup", "1"))) == forgery_rule

@@ -42,4 +42,9 @@ pub fn add(edit db: State, edit tx: Tx, id: Str, deed: Str) {
   }
 }
 
+// For a choice that's made in someone's name. It's no part of their allowance.
+pub fn add_automatic(edit db: State, edit tx: Tx, id: Str, actor_id: Str, deed: Str) {
+  db.events.insert((id, tx.new_id()), Event { at: tx.now, actor_id, deed, is_automatic: true })
+}
+
 const try_later = "Try again after midnight UTC."

@@ -59,6 +59,10 @@ pub fn Tournament.deadline(self) -> Moment? {
   if @clock is :runs_until(deadline) { deadline } else { none }
 }
 
+pub fn Tournament.is_out_of_time(self, now: Moment) -> Bool {
+  @deadline() is some(deadline) and deadline <= now
+}
+
 // A turn that this begins gets the whole time limit, and one that goes on keeps its clock.
 pub fn Tournament.with_stage(self, take stage: Stage, now: Moment) -> Tournament {
   var next = Tournament { ..self, stage }
