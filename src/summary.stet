@@ -4,7 +4,7 @@ import ../share/results { Side }
 
 pub type Phase = playing | entering | finished
 
-// `to_do` is whatever the tournament is waiting for this user to do.
+// `to_do` is whatever the tournament is waiting for this user to do, and `deadline` is by when.
 pub data Summary {
   key id: Text,
   title: Text,
@@ -14,6 +14,7 @@ pub data Summary {
   phase: Phase,
   headline: Text,
   to_do: Text?,
+  deadline: Moment?,
 }
 
 pub fn Summary.new(overview: Overview) -> Summary {
@@ -26,6 +27,7 @@ pub fn Summary.new(overview: Overview) -> Summary {
     phase: phase(overview),
     headline: headline(overview),
     to_do: to_do(overview),
+    deadline: if choice_to_make(overview) is none { none } else { overview.deadline },
   }
 }
 
@@ -41,13 +43,16 @@ fn headline(overview: Overview) -> Text {
   "{round.name}: {round.unconfirmed().size.with_noun("result", "results")} to come"
 }
 
+fn choice_to_make(overview: Overview) -> Text? {
+  chooser = try overview.chooser()
+  if chooser.player == overview.me { return "Choose your opponent" }
+  if overview.may_choose and chooser.player is :guest(_) { return "Choose for {chooser.name}" }
+  none
+}
+
 fn to_do(overview: Overview) -> Text? {
   round = try overview.rounds.last()
-  if overview.chooser() is some(chooser) {
-    if chooser.player == overview.me { return "Choose your opponent" }
-    if overview.may_choose and chooser.player is :guest(_) { return "Choose for {chooser.name}" }
-  }
-
+  if choice_to_make(overview) is some(task) { return task }
   if to_do_as_referee(round) is some(task) { return task }
   own = try round.match_of(overview.me)
   opponent = own.fixture.opponent_of(overview.me).name

@@ -3,6 +3,7 @@ import calls { Seen }
 import widgets/dialog
 import ../../share/overview { Overview, RoundView, Seat, Turn }
 import ../../src/choosing
+import ./deadline { Deadline }
 import ./layout { Field }
 import ./player_name { PlayerName }
 
@@ -26,6 +27,11 @@ pub view ChoosingPanel(overview: Overview, turn: Turn) {
         }
       </h2>
       <p class="stakes">"Rank #{chooser.rank} is at stake. {who_is_next(round, chooser)}"</p>
+      if overview.deadline is some(at) {
+        <p><b><Deadline at={at}/></b></p>
+      } else if overview.time_limit is not none {
+        <p>"This turn was given back, so it has no deadline."</p>
+      }
     </hgroup>
     <ul class="tiles">
       for seat in round.available() key seat.player {

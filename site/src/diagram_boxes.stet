@@ -73,6 +73,7 @@ view MatchBox(overview: Overview, shown: MatchView, width: Int, height: Int) {
 
 fn caption(shown: MatchView) -> Text {
   if shown.is_regretted() { return "regrets choosing" }
+  if shown.time_ran_out { return "time ran out" }
   if shown.was_chosen { "chose" } else { "meets" }
 }
 

@@ -3,6 +3,7 @@ import icons { Icon }
 import router
 import widgets/dialog
 import ../../src/tournaments { Phase, Summary }
+import ./deadline { Deadline }
 import ./how_it_works { HowItWorks }
 import ./layout { Field, MemberLayout }
 
@@ -55,7 +56,11 @@ view ToDoList(waiting: List<Summary>) {
       for summary in waiting {
         <li>
           <a class="to-do" href="/tournaments/{summary.id}">
-            <span><b>{summary.to_do else ""}</b><small class="muted">{summary.title}</small></span>
+            <span>
+              <b>{summary.to_do else ""}</b>
+              <small class="muted">{summary.title}</small>
+              if summary.deadline is some(at) { <small><Deadline at={at}/></small> }
+            </span>
             <Icon name={icons.arrow_right}/>
           </a>
         </li>

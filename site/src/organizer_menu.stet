@@ -13,8 +13,9 @@ import ../../src/corrections
 import ../../src/tournaments
 import ./layout { Field }
 import ./member_search
+import ./time_limit_dialog { TimeLimitDialog }
 
-type OpenForm = details | handover
+type OpenForm = details | time_limit | handover
 
 pub view OrganizerMenu(overview: Overview) {
   var open_form: OpenForm? = none
@@ -39,6 +40,7 @@ pub view OrganizerMenu(overview: Overview) {
     view label() { <Icon name={icons.settings}/>"Manage" }
     if overview.is_organizer {
       <menus.MenuItem on.click={@open_form = :details}>"Edit the details"</menus.MenuItem>
+      <menus.MenuItem on.click={@open_form = :time_limit}>"Set the time limit"</menus.MenuItem>
     }
     if overview.may_reopen_entries {
       <menus.MenuItem on.click={await Server.corrections.reopen_entries(overview.id)}>
@@ -52,6 +54,9 @@ pub view OrganizerMenu(overview: Overview) {
   </menus.Menu>
   if @open_form is some(:details) {
     <DetailsDialog overview={overview} on.close={@open_form = none}/>
+  }
+  if @open_form is some(:time_limit) {
+    <TimeLimitDialog overview={overview} on.close={@open_form = none}/>
   }
   if @open_form is some(:handover) {
     <HandoverDialog overview={overview} on.close={@open_form = none}/>

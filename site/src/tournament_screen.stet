@@ -1,5 +1,6 @@
 // One tournament.
 import widgets/tabs
+import ../../share/time_limits
 import ../../src/tournaments
 import ./diagram { Diagram }
 import ./entries_panel { EntriesPanel }
@@ -33,6 +34,9 @@ view TournamentScreen(
     <hgroup>
       <h1>{details.title}</h1>
       <p>"{entrants} · Organized by {@overview.organizer}"</p>
+      if @overview.time_limit is some(limit) {
+        <p>"Time limit: {time_limits.in_words(limit)} a turn"</p>
+      }
       if not details.description.is_blank() { <p class="description">{details.description}</p> }
     </hgroup>
     if @overview.may_hand_over { <OrganizerMenu overview={@overview}/> }

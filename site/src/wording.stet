@@ -6,6 +6,7 @@ pub fn pair(fixture: Fixture) -> Text { "{fixture.favorite.name} v {fixture.unde
 // How the two came to meet.
 pub fn origin(shown: MatchView) -> Text {
   (favorite, underdog) = (shown.fixture.favorite.name, shown.fixture.underdog.name)
+  if shown.time_ran_out { return "Time ran out, so {favorite} was given {underdog}" }
   if not shown.was_chosen { return "{favorite} was left with {underdog}" }
   organizer = shown.chosen_by_proxy else return "{favorite} chose {underdog}"
   "{organizer} chose {underdog} for {favorite}"
