@@ -77,6 +77,28 @@ pub fn for_chooser(db: State, tx: Tx, id: Str, chooser: Player, remark: Str) -> 
   tournament
 }
 
+// How many turns end before the user's begins. It's none unless theirs is still to come in this
+// round.
+pub fn turns_to_wait(user_id: Str, tournament: Tournament) -> Int? {
+  round = try tournament.rounds().last()
+  (try round.later_choosers().find(:member(user_id))) + 1
+}
+
+pub fn for_shortlisting(db: State, tx: Tx, id: Str) -> Tournament {
+  tournament = find(db, id)
+  if turns_to_wait(tx.user_id, tournament) is none {
+    fail calls.forbidden("A shortlist is for a player whose turn to choose is still to come.")
+  }
+
+  tournament
+}
+
+pub fn own_shortlist(db: State, user: User, id: Str, round: Int) -> List<Player> {
+  claim before State.shortlist(_, key) { key.2 == user.id }
+
+  db.shortlist((id, round, user.id))
+}
+
 // The organizer is just a player in their own match, unless it's against a guest, who couldn't
 // confirm it. Either way, an admin who isn't playing in that match referees it.
 pub fn part_in(user_id: Str, role: Int, tournament: Tournament, place: Place) -> Part {

@@ -12,6 +12,7 @@ import ./tournaments
 import ./entries
 import ./corrections
 import ./records
+import ./shortlists
 import ./timeline
 
 // This fails if a user can see or change what's another's, or use what's only for staff. It finds
@@ -29,6 +30,7 @@ test "each route keeps users apart" with scenarios {
     :shared("/_calls/tournaments/overview"),
     :shared_input("/_calls/entries/enter", "id"),  // A member may enter anyone's tournament.
     :shared_input("/_calls/entries/withdraw", "id"),
+    :shared_input("/_calls/shortlists/own", "id"),
     :shared_input("/_calls/entries/add_members", "member_ids"),  // An organizer may add anyone.
     :shared_input("/_calls/tournaments/hand_over", "member_id"),
   ])
@@ -67,6 +69,7 @@ test "a visitor can't read anything that members share, or enter" with scenarios
     replies = [
       visitor.post_call(Server.account.members()),
       visitor.post_call(Server.records.list()),
+      visitor.post_call(Server.shortlists.own(cup.id)),
       visitor.post_call(Server.timeline.page(cup.id, none)),
       visitor.post_call(Server.tournaments.list()),
       visitor.post_call(Server.tournaments.overview(cup.id)),
@@ -93,7 +96,7 @@ test "no request to withdraw, confirm or dispute breaks a rule or panics" with s
   not_set_up = """
     choosing/choose corrections/clear_result corrections/reopen_entries corrections/take_back_choice
     entries/move people/invite people/set_disabled people/set_joining people/set_role people/withdraw
-    reset/set_password tournaments/delete
+    reset/set_password shortlists/save tournaments/delete
     """
   routes: List<Text> = not_set_up.words().list().map(name => "POST /_calls/{name}")
   request_search.run(play, each(0, 1), set_up_rivals, except: routes.map(route => route[..]))
@@ -152,6 +155,13 @@ fn organize(user: TestClient, rival: TestClient, name: Str) {
     started.record(0, :favorite)
     rival.send(if is_disputed { started.dispute(0) } else { started.confirm(0) })
   }
+
+  // The user is second to choose, after a guest who has a bye and one who hasn't.
+  waiting = new_cup(user, name)
+  waiting.add_guests("{name}-d {name}-e {name}-f {name}-g")
+  user.send(Server.entries.move(waiting.id, waiting.player(name), waiting.player("{name}-d")))
+  waiting.start()
+  waiting.shortlist(user, "{name}-g {name}-f")
 
   undone = new_cup(user, name)
   undone.add_guests("{name}-d")

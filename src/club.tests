@@ -14,6 +14,7 @@ import ./corrections
 import ./entries
 import ./records
 import ./reporting
+import ./shortlists
 import ./timeline
 import ./tournaments
 
@@ -90,6 +91,20 @@ pub fn Cup.choose(self, names: Str) {
 }
 
 pub fn Cup.chooser(self) -> Text? { @overview().chooser()?.name }
+
+// The call that replaces the member's shortlist for the current round, or removes it if `names` is "".
+pub fn Cup.shortlisting(self, member: TestClient, names: Str) -> ExportCall<List<Player>> {
+  saved = member.send(Server.shortlists.own(@id))?.players else []
+  players = names.words().list().map(name => @player(name))
+  Server.shortlists.save(@id, @overview().rounds.size - 1, Edit.of(saved, players))
+}
+
+pub fn Cup.shortlist(self, member: TestClient, names: Str) { _ = member.send(@shortlisting(member, names)) }
+
+pub fn Cup.shortlist_of(self, member: TestClient) -> Text? {
+  (own, entrants) = (try member.send(Server.shortlists.own(@id)), @overview().entrants)
+  own.players.filter_map(player => entrants.first_where(it => it.player == player)?.name).join(" ")
+}
 
 pub fn Cup.limit_of(self, minutes: TimeLimit?) -> ExportCall<TimeLimit?> {
   Server.choosing.set_time_limit(@id, Edit.of(@overview().time_limit, minutes))

@@ -25,6 +25,7 @@ export mutation clear_result(edit db: State, edit tx: Tx, id: Text, seen: Seen<F
   var bracket = tournament.bracket()
   bracket.clear_result(seen.value.place)
   db.tournaments.put(id, tournament.with_stage(:started(bracket), tx.now))
+  db.remove_shortlists(:under((id, seen.value.place.round + 1)))
   Fixture { favorite, underdog, .. } = seen.value
   timeline.add(edit db, edit tx, id, "cleared the result of {favorite.name} v {underdog.name}")
 }
@@ -36,5 +37,6 @@ export mutation reopen_entries(edit db: State, edit tx: Tx, id: Text) {
   }
 
   db.tournaments.put(id, tournament.with_stage(:entering(tournament.entrants()), tx.now))
+  db.remove_shortlists(:under(id))
   timeline.add(edit db, edit tx, id, "reopened the entries")
 }

@@ -5,6 +5,7 @@ import ./main { play }
 import ./people
 import ./reset
 import ./roles { Role }
+import ./state { empty_state }
 
 // Returns someone whom the admin has invited, and their account's id.
 pub fn invited(name: Str, role: Role = :member) -> (TestClient, Text) {
@@ -61,7 +62,7 @@ test "an admin can disable another, even the first, but not themselves" with sce
 }
 
 test "an admin who is added at a start gets a name that no member has" {
-  var db = State {}
+  var db = empty_state()
   expect name_for_admin(db) == "Admin"
   db.names.insert("mal", "ADMIN")
   db.names.insert("max", "admin  2")

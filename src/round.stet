@@ -74,6 +74,14 @@ pub fn Round.turn(self) -> Int? {
   if @next_favorite() < @top_half() { @next_favorite() } else { none }
 }
 
+// Those who will choose after the player whose turn it is.
+pub fn Round.later_choosers(self) -> [Player] {
+  rank = @turn() else return []
+  @ranking.players[rank..@top_half() - 1]
+}
+
+pub fn Round.bottom_half(self) -> [Player] { @ranking.players[@top_half()..] }
+
 pub fn Round.is_available(self, rank: Int) -> Bool {
   @top_half() < rank <= @ranking.size() and @matches.all(pairing => pairing.underdog != rank)
 }

@@ -10,6 +10,7 @@ import ./people
 import ./records
 import ./reporting
 import ./reset
+import ./shortlists
 import ./state { database }
 import ./timeline
 import ./tournaments
@@ -32,6 +33,7 @@ pub fn add(edit router: backend.Router) {
   records.add_routes(edit router)
   reporting.add_routes(edit router)
   reset.add_routes(edit router)
+  shortlists.add_routes(edit router)
   timeline.add_routes(edit router)
   tournaments.add_routes(edit router)
   backend.add_sign_out(edit router, database)

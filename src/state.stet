@@ -4,6 +4,7 @@ import time
 import server/members
 import server/saved_state
 import server/store
+import ../share/players { Player }
 import ./roles { Role }
 import ./rules
 import ./spelling
@@ -54,7 +55,10 @@ pub EventIndexes is store.Indexes<(Text, Text), Event> {
   }
 }
 
-// Every member may see all of these rows. Email addresses are kept with the accounts, and not here.
+// A tournament's id, a round's index and a member's id.
+pub type ShortlistKey = (Text, Int, Text)
+
+// Every member may see what's `pub` here. Email addresses are kept with the accounts, and not here.
 pub type State {
   // By user id. Show these to others, and not email addresses.
   pub names: store.Table<Text, UserName, store.InMemory, NameIndexes> = store.Table(),
@@ -64,9 +68,22 @@ pub type State {
   pub events: store.Table<(Text, Text), Event, store.InMemory, EventIndexes> = store.Table(),
   // Whether people can create their own accounts. If not, staff have to invite each of them.
   pub is_joining_open: Bool = true,
+  // This is private, so that other code can't even count them.
+  shortlists: store.Table<ShortlistKey, List<Player>> = store.Table(),
 }
 
 pub State is store.Tables
+
+// main.stet lists the functions that may call this.
+pub fn State.shortlist(self, key: ShortlistKey) -> List<Player> { @shortlists.get(key) else [] }
+
+pub fn State.set_shortlist(edit self, key: ShortlistKey, players: [Player]) {
+  if players.is_empty() { @shortlists.remove(key) } else { @shortlists.put(key, players) }
+}
+
+pub fn State.remove_shortlists(edit self, range: store.Range<ShortlistKey>) {
+  _ = @shortlists.remove_range(range)
+}
 
 pub const database = saved_state.Database<State>.new()
 
@@ -88,7 +105,7 @@ pub State is saved_state.Stored {
   // This runs after every change, whichever mutation, job or sign-up made it. If a rule is broken,
   // nothing is saved.
   fn rules(before: State, after: State, edit tx: saved_state.Tx) {
-    State { names, tournaments, events, is_joining_open } = after
+    State { names, tournaments, events, is_joining_open, shortlists } = after
     is_admin = tx.role >= Role.admin.rank()
 
     only_own_name = names.all_changes(before.names, (member_id, _, _) => member_id == tx.user_id)
@@ -230,6 +247,22 @@ pub State is saved_state.Stored {
     kept_clock = tx.keeps_rule("each turn gets the whole time limit", is_timed_fairly)
     proved require kept_clock
 
+    only_own_shortlist = shortlists.all_changes(before.shortlists, (key, _, now) => {
+      if key.1 < round_count(tournaments.get(key.0)) { key.2 == tx.user_id } else { now is none }
+    })
+
+    kept_shortlists = tx.keeps_rule("only its owner edits a shortlist", only_own_shortlist)
+    proved require kept_shortlists
+
+    go_with_round = tournaments.all_changes(before.tournaments, (id, was, now) => {
+      if round_count(now) >= round_count(was) { return true }
+      if round_count(now) == 0 { return shortlists.count_under(id) == 0 }
+      every round in round_count(now)..round_count(was) { shortlists.count_under((id, round)) == 0 }
+    })
+
+    kept_undoing = tx.keeps_rule("a shortlist goes with its round", go_with_round)
+    proved require kept_undoing
+
     is_true_record = events.all_changes(before.events, (key, was, now) => {
       event = now else return not tournaments.has(key.0)
       tournament = tournaments.get(key.0) else return false
@@ -280,6 +313,8 @@ pub State is saved_state.Stored {
     proved require kept_tournaments
   }
 }
+
+fn round_count(tournament: Tournament?) -> Int { tournament?.rounds().size else 0 }
 
 // Tests each tournament that was there before a change, and has been edited by it.
 inline fn all_edits(before: State, after: State, rule: fn(Tournament, Tournament) -> Bool) -> Bool {

@@ -33,6 +33,8 @@ const step_rule = "a change takes one step in one match"
 const stalling_rule = "no change stalls a tournament"
 const given_back_rule = "a turn that's given back stays so until it ends"
 const clock_rule = "each turn gets the whole time limit"
+const shortlist_rule = "only its owner edits a shortlist"
+const undoing_rule = "a shortlist goes with its round"
 const forgery_rule = "the timeline isn't forged or rewritten"
 const recording_rule = "every change is in the timeline"
 const deleting_rule = "the timeline goes with its tournament"
@@ -69,10 +71,16 @@ fn verdict_from(before: State, user_id: Str, role: Int, make_edit: fn(edit State
 
 // The same, for a State that starts with one tournament, "cup", which has one event.
 fn verdict(user_id: Str, cup: Tournament, role: Int = 0, make_edit: fn(edit State)) -> Text {
-  var before = State {}
-  before.tournaments.insert("cup", cup)
-  before.events.insert(("cup", "1"), event_by("bo"))
-  verdict_from(before, user_id, role, make_edit)
+  verdict_from(state_with(cup), user_id, role, make_edit)
+}
+
+pub fn empty_state() -> State { State {} }
+
+fn state_with(cup: Tournament) -> State {
+  var made = State {}
+  made.tournaments.insert("cup", cup)
+  made.events.insert(("cup", "1"), event_by("bo"))
+  made
 }
 
 // Saves a tournament as a mutation would, with an event.
@@ -474,6 +482,50 @@ test "time runs out in the organizer's name, with no remark" {
 
   expect automating(overdue, "h", timeout, "a") == forgery_rule
   expect automating(overdue, "h", choice_by(""), "") == turn_rule
+}
+
+// ## Shortlists
+
+// Like `verdict`, where b has the shortlist `ids` in the latest round.
+fn verdict_with_shortlist(
+  user_id: Str,
+  cup: Tournament,
+  ids: Str,
+  make_edit: fn(edit State),
+) -> Text {
+  var before = state_with(cup)
+  before.set_shortlist(("cup", cup.rounds().size - 1, "b"), ranked(ids).players)
+  verdict_from(before, user_id, Role.admin.rank(), make_edit)
+}
+
+test "not even an admin who organizes adds, edits or removes another's shortlist" {
+  (user_id, fresh) = (each("ann", "b", "c"), after_steps(""))
+  for (owner, count) in [("b", 0), ("b", 1), ("c", 1)] {
+    expect verdict_with_shortlist(user_id, fresh, "h", current => {
+      current.set_shortlist(("cup", 0, owner), ranked("e").players[..count])
+    }) == allowed_if(user_id == owner, shortlist_rule)
+  }
+}
+
+test "a shortlist goes when its round is undone, or its tournament deleted" {
+  (is_removed, fresh) = (each(true, false), after_steps(""))
+  reopened = Tournament { ..fresh, stage: :entering(fresh.entrants()) }
+  undoings: List<(Tournament, Tournament?)> = [
+    (after_steps("efg++++"), after_steps("efg+++")),
+    (fresh, reopened),
+    (fresh, none),
+  ]
+  for (was, now) in undoings {
+    expect verdict_with_shortlist("ann", was, "h", current => {
+      if now is some(left) {
+        put_recorded(edit current, "ann", "cup", left)
+      } else {
+        delete_cup(edit current)
+      }
+
+      if is_removed { current.remove_shortlists(:all) }
+    }) == allowed_if(is_removed, undoing_rule)
+  }
 }
 
 // ## The timeline

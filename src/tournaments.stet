@@ -61,4 +61,5 @@ export mutation delete(edit db: State, edit tx: Tx, id: Text, seen: Seen<Int>) {
   )
   db.tournaments.remove(id)
   _ = db.events.remove_range(:under(id))
+  db.remove_shortlists(:under(id))
 }

@@ -5,13 +5,13 @@ import ./bracket { Bracket, played_out, settle }
 import ./ranking { ranking_of }
 import ./round { plain_choice }
 import ./showing
-import ./state { State }
+import ./state { empty_state }
 import ./tournament { Tournament }
 
 pub fn overview_of(bracket: Bracket) -> Overview {
   details = Details { title: "Cup", description: "" }
   saved = Tournament { organizer_id: "ann", details, stage: :started(bracket) }
-  showing.overview(State {}, "ann", 0, "cup", saved)
+  showing.overview(empty_state(), "ann", 0, "cup", saved)
 }
 
 // A round's boxes from top to bottom, each as its players' letters.
