@@ -11,6 +11,7 @@ import ./round { Choice }
 import ./showing
 import ./state { State }
 import ./timeline
+import ./turns
 
 // Someone may enter or leave as the organizer presses Start, so this takes the ranking they saw.
 export mutation start(edit db: State, edit tx: Tx, id: Text, seen: Seen<List<Player>>) {
@@ -20,7 +21,8 @@ export mutation start(edit db: State, edit tx: Tx, id: Text, seen: Seen<List<Pla
     entrants.players,
     "The entrants have just changed. Check the ranking, and start again.",
   )
-  db.tournaments.put(id, tournament.with_stage(:started(Bracket(entrants)), tx.now))
+  bracket = Bracket(entrants)
+  turns.save(edit db, edit tx, id, tournament, tournament.with_stage(:started(bracket), tx.now))
   timeline.add(edit db, edit tx, id, "started the tournament with {entrants.size()} entrants")
 }
 
@@ -45,7 +47,7 @@ export mutation choose(
   }
 
   bracket.choose(opponent, Choice { made_by: tx.user_id, remark })
-  db.tournaments.put(id, tournament.with_stage(:started(bracket), tx.now))
+  turns.save(edit db, edit tx, id, tournament, tournament.with_stage(:started(bracket), tx.now))
   timeline.add(edit db, edit tx, id, describe(db, tx.user_id, seen.value.chooser, opponent))
 }
 

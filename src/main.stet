@@ -15,9 +15,10 @@ import ./access
 import ./people
 import ./routes
 import ./state { database }
+import ./turns
 
-// A shortlist is only looked up for its owner.
-claim never uses state.State.shortlist except [access.own_shortlist]
+// A shortlist is only looked up for its owner, or to make their choice.
+claim never uses state.State.shortlist except [access.own_shortlist, turns.first_shortlisted]
 
 fn main() {
   system.private_file_modes()  // so that this machine's other users can't read what it saves

@@ -10,6 +10,7 @@ import ./showing
 import ./state { State }
 import ./timeline
 import ./tournament { Tournament }
+import ./turns
 
 // A referee's word needs no confirming. A player's doesn't end a dispute.
 export mutation report(
@@ -68,7 +69,7 @@ fn save(
 ) {
   var bracket = tournament.bracket()
   bracket.set_outcome(fixture.place, outcome)
-  db.tournaments.put(id, tournament.with_stage(:started(bracket), tx.now))
+  turns.save(edit db, edit tx, id, tournament, tournament.with_stage(:started(bracket), tx.now))
   made = outcome.report() else panic("only a correction clears a result")
   timeline.add(edit db, edit tx, id, "{verb} that {who_won(fixture, made)}")
 }

@@ -46,8 +46,8 @@ fn next_place(tournament: Tournament) -> Place? {
   Place { round: bracket.current_index(), index: bracket.current().matches.size }
 }
 
-// An automatic choice ends the current turn, which wasn't given back, and says nothing.
-pub fn automatic_choices_are_due(was: Tournament, now: Tournament, at: Moment) -> Bool {
+// An automatic choice ends the current turn, which wasn't given back, and says nothing. `listed` is the shortlist of the player whose turn it was.
+pub fn automatic_choices_are_due(was: Tournament, now: Tournament, at: Moment, listed: [Player]) -> Bool {
   all_places(was, now, place => {
     if choice_at(now, place) == choice_at(was, place) { return true }
     (rank, choice) = choice_at(now, place) else return true
@@ -55,7 +55,9 @@ pub fn automatic_choices_are_due(was: Tournament, now: Tournament, at: Moment) -
       next_place(was) == place and was.clock is not :given_back and choice.remark.is_empty()
     match choice.means {
       :by_hand => true
-      :shortlist => false
+      :shortlist => is_in_turn
+        and is_turn_of(was, place, choice.made_by)
+        and is_first_left(was.rounds()[place.round], rank, listed)
       :timeout => is_in_turn
         and choice.made_by == was.organizer_id
         and was.clock is :runs_until(deadline)
@@ -65,9 +67,19 @@ pub fn automatic_choices_are_due(was: Tournament, now: Tournament, at: Moment) -
   })
 }
 
+fn is_first_left(round: Round, rank: Int, listed: [Player]) -> Bool {
+  position = listed.find(round.ranking.holder(rank)) else return false
+  listed[..position].all(earlier => {
+    other = round.ranking.rank_of(earlier) else return true
+    other <= round.top_half() or is_taken(round, other)
+  })
+}
+
+fn is_taken(round: Round, rank: Int) -> Bool { round.matches.any(pairing => pairing.underdog == rank) }
+
 fn is_lowest_left(round: Round, rank: Int) -> Bool {
   every other in 1..=round.ranking.size() {
-    other <= rank or round.matches.any(pairing => pairing.underdog == other)
+    other <= rank or is_taken(round, other)
   }
 }
 

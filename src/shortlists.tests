@@ -1,5 +1,8 @@
+import calls { Seen }
+import tasks
 import server/scenarios { TestClient, anonymous }
 import server/two_worlds
+import ./clock { timed_cup }
 import ./club { Cup, restart, wait_a_moment }
 import ./corrections
 import ./main { play }
@@ -65,6 +68,107 @@ test "a bye has no shortlist, and reopening the entries removes the others'" {
   })
 }
 
+fn choose_by_shortlists(cup: Cup, members: Map<Text, TestClient>) {
+  cup.shortlist(members["Bo"], "Hal Gil")
+  cup.shortlist(members["Cy"], "Gil Hal Ed")
+  members["Ann"].send(cup.choice_of("Hal"))
+  wait_a_moment()
+  expect cup.pairs() == ["Ann v Hal", "Bo v Gil", "Cy v Ed", "Di v Flo"]
+}
+
+test "each shortlist chooses its first available name, as the player's own choice" {
+  play(() => {
+    (cup, members) = started_cup()
+    choose_by_shortlists(cup, members)
+    expect cup.deeds()[9..] == [
+      "Olga started the tournament with 8 entrants",
+      "Ann chose Hal",
+      "Bo chose Gil from a shortlist",
+      "Cy chose Ed from a shortlist",
+    ]
+    expect cup.overview().rounds[0].matches
+      .all(it => it.remark == "" and it.chosen_by_proxy is none)
+    cup.record(1, :underdog)
+    expect cup.tally_of("Bo").regrets == 1 and cup.tally_of("Gil").times_chosen == 1
+  })
+}
+
+test "if every name is taken, the turn waits" {
+  play(() => {
+    (cup, members) = started_cup()
+    cup.shortlist(members["Bo"], "Hal")
+    members["Ann"].send(cup.choice_of("Hal"))
+    scenarios.wait(24h)
+    expect cup.chooser() == "Bo"
+  })
+}
+
+test "a turn that's given back ignores its shortlist, and the turns after it don't" {
+  play(() => {
+    (cup, members) = timed_cup()
+    choose_by_shortlists(cup, members)
+    for index in [2, 1] {
+      cup.take_back(index)
+      wait_a_moment()
+    }
+
+    cup.set_limit(30)
+    scenarios.wait(24h)
+    restart()
+    wait_a_moment()
+    expect cup.chooser() == "Bo" and cup.deadline() is none
+    members["Bo"].send(cup.choice_of("Ed"))
+    wait_a_moment()
+    expect cup.pairs() == ["Ann v Hal", "Bo v Ed", "Cy v Gil", "Di v Flo"]
+  })
+}
+
+test "clearing a result removes the next round's shortlists, and leaves those of its own" {
+  play(() => {
+    cup = Cup()
+    bo = cup.enter_members(2)["Bo"]
+    cup.add_guests("C D E F G H I J K L M N O P")
+    cup.start()
+    cup.shortlist(bo, "P")
+    cup.choose("I")
+    wait_a_moment()
+    cup.choose("J K L M N")
+    for index in 0..8 { cup.record(index, :favorite) }
+    expect cup.shortlist_of(bo) == ""
+    cup.shortlist(bo, "H")
+
+    clearing =
+      Server.corrections.clear_result(cup.id, Seen.of(cup.overview().rounds[0].matches[0].fixture))
+    cup.organizer.send(clearing)
+    cup.record(0, :favorite)
+    expect cup.shortlist_of(bo) == ""
+
+    cup.organizer.send(clearing)
+    for index in 1..8 { cup.organizer.send(cup.clear(index)) }
+    for index in reverse 0..7 { cup.take_back(index) }
+    expect cup.shortlist_of(bo) == "P"
+    cup.organizer.send(cup.delete_call())
+    expect scenarios.stored_rows("shortlists") == []
+  })
+}
+
+test "a shortlist that's saved just as its turn begins either chooses or is refused" {
+  play(() => {
+    cup = Cup()
+    members = cup.enter_members(2)
+    cup.add_guests("Cy Di Ed Flo Gil Hal")
+    cup.start()
+    attempts = [
+      members["Ann"].new_call(cup.choice_of("Hal")),
+      members["Bo"].new_call(cup.shortlisting(members["Bo"], "Hal Ed")),
+    ]
+    statuses = simulate(only: [], () => tasks.map_index(2, i => attempts[i].send().status()))
+    wait_a_moment()
+    expect (statuses == [200, 200] and cup.pairs() == ["Ann v Hal", "Bo v Ed"])
+      or (statuses == [200, 403] and cup.pairs() == ["Ann v Hal"])
+  })
+}
+
 test "nobody else can tell that a shortlist exists" {
   set_time_limit(5m)
   two_worlds.run(play, worlds => {
@@ -80,8 +184,11 @@ test "nobody else can tell that a shortlist exists" {
       () => members["Cy"].post_call(saving),
     )
 
-    cup.shortlist(members["Bo"], "Hal")
+    // Cy's turn comes, with his one name taken, and Olga then goes back to the start.
+    cup.shortlist(members["Bo"], "Gil")
     members["Ann"].send(cup.choice_of("Hal"))
     wait_a_moment()
+    expect cup.chooser() == "Cy"
+    for index in [1, 0] { cup.take_back(index) }
   })
 }

@@ -58,6 +58,15 @@ pub EventIndexes is store.Indexes<(Text, Text), Event> {
 // A tournament's id, a round's index and a member's id.
 pub type ShortlistKey = (Text, Int, Text)
 
+// A tournament's id, and the `Player.key` of its chooser.
+pub type TurnKey = (Text, Text)
+
+pub data TurnIndexes { begun: store.Due }
+
+pub TurnIndexes is store.Indexes<TurnKey, Moment> {
+  fn add_keys(edit self, _key: TurnKey, at: Moment) { @begun.add(at) }
+}
+
 // Every member may see what's `pub` here. Email addresses are kept with the accounts, and not here.
 pub type State {
   // By user id. Show these to others, and not email addresses.
@@ -68,6 +77,8 @@ pub type State {
   pub events: store.Table<(Text, Text), Event, store.InMemory, EventIndexes> = store.Table(),
   // Whether people can create their own accounts. If not, staff have to invite each of them.
   pub is_joining_open: Bool = true,
+  // The turns that turns.stet has yet to act on, and when each began.
+  pub new_turns: store.Table<TurnKey, Moment, store.InMemory, TurnIndexes> = store.Table(),
   // This is private, so that other code can't even count them.
   shortlists: store.Table<ShortlistKey, List<Player>> = store.Table(),
 }
@@ -105,7 +116,7 @@ pub State is saved_state.Stored {
   // This runs after every change, whichever mutation, job or sign-up made it. If a rule is broken,
   // nothing is saved.
   fn rules(before: State, after: State, edit tx: saved_state.Tx) {
-    State { names, tournaments, events, is_joining_open, shortlists } = after
+    State { names, tournaments, events, is_joining_open, new_turns: _, shortlists } = after
     is_admin = tx.role >= Role.admin.rank()
 
     only_own_name = names.all_changes(before.names, (member_id, _, _) => member_id == tx.user_id)
@@ -171,8 +182,16 @@ pub State is saved_state.Stored {
       tx.keeps_rule("only the player whose turn it is, or the organizer, chooses", chosen_in_turn)
     proved require kept_turns
 
-    is_as_instructed =
-      all_edits(before, after, (was, now) => rules.automatic_choices_are_due(was, now, tx.now))
+    is_as_instructed = tournaments.all_changes(before.tournaments, (id, was, now) => {
+      (some(previous), some(current)) = (was, now) else return true
+      rules.automatic_choices_are_due(
+        previous,
+        current,
+        tx.now,
+        before.choosers_shortlist(id, previous),
+      )
+    })
+
     kept_instructions = tx.keeps_rule("an automatic choice is the one that's due", is_as_instructed)
     proved require kept_instructions
 
@@ -312,6 +331,12 @@ pub State is saved_state.Stored {
       tx.keeps_rule("a member creates only so many tournaments a day", has_tournaments_left)
     proved require kept_tournaments
   }
+}
+
+fn State.choosers_shortlist(self, id: Str, tournament: Tournament) -> List<Player> {
+  turn = tournament.turn() else return []
+  :member(member_id) = turn.chooser else return []
+  @shortlists.get((id, turn.round, member_id)) else []
 }
 
 fn round_count(tournament: Tournament?) -> Int { tournament?.rounds().size else 0 }

@@ -455,11 +455,12 @@ test "a turn that's given back gets no clock, and the next one does" {
     == allowed_if(clock is not :given_back, given_back_rule)
 }
 
-// The verdict on a job that makes this choice, with an event in the name of `actor_id`.
+// The verdict on a job that makes this choice, with an event in the name of `actor_id`. The only
+// shortlist is b's, which is h, g, e.
 fn automating(was: Tournament, opponent: Str, choice: Choice, actor_id: Str) -> Text {
   var bracket = was.bracket()
   bracket.choose(:member(opponent), choice)
-  verdict("", was, current => {
+  verdict_with_shortlist("", was, "h g e", current => {
     current.tournaments.put("cup", was.with_stage(:started(bracket), Moment.epoch()))
     current.events.put(("cup", "2"), Event { ..event_by(actor_id), is_automatic: true })
   })
@@ -496,6 +497,25 @@ fn verdict_with_shortlist(
   var before = state_with(cup)
   before.set_shortlist(("cup", cup.rounds().size - 1, "b"), ranked(ids).players)
   verdict_from(before, user_id, Role.admin.rank(), make_edit)
+}
+
+test "a shortlist gives its first available name, unless the turn was given back" {
+  (clock, opponent) = (each(ending_in(5m), TurnClock.given_back), each("e", "f", "g"))
+  expect automating(timed("h", clock), opponent, shortlisted_by("b"), "b")
+    == allowed_if(clock is not :given_back and opponent == "g", automatic_rule)
+}
+
+fn shortlisted_by(made_by: Str) -> Choice { Choice { made_by, remark: "", means: :shortlist } }
+
+test "a shortlist chooses only at its owner's turn, in their name, and with no remark" {
+  made_by = each("a", "b", "c")
+  for (steps, opponent) in [("", "h"), ("h", "g"), ("fh", "g")] {
+    expect automating(after_steps(steps), opponent, shortlisted_by(made_by), made_by)
+      == allowed_if(steps == "h" and made_by == "b", automatic_rule)
+  }
+
+  boast = Choice { ..shortlisted_by("b"), remark: "Easy." }
+  expect automating(after_steps("h"), "g", boast, "b") == automatic_rule
 }
 
 test "not even an admin who organizes adds, edits or removes another's shortlist" {

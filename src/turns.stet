@@ -1,50 +1,78 @@
-// The choices that are made by themselves.
+// The choices that are made by themselves. Each is a change of its own, which a job makes.
 import server/backend { Tx }
 import server/jobs
 import ../share/players { Player }
 import ./round { Choice }
 import ./showing
-import ./state { State, database }
+import ./state { State, TurnKey, database }
 import ./timeline
 import ./tournament { Tournament }
 
 pub fn add_jobs(edit router: backend.Router) {
+  router.background(() => jobs.when_due(database, db => db.new_turns.times(it => it.begun), begin))
   router.background(
     () => jobs.when_due(database, db => db.tournaments.times(it => it.deadlines), run_out)
   )
+}
+
+// Saves a change that may begin a turn. It does the same whether or not there's a shortlist.
+pub fn save(edit db: State, edit tx: Tx, id: Str, was: Tournament, now: Tournament) {
+  db.tournaments.put(id, now)
+  turn = now.turn() else return
+  if was.turn() != turn { db.new_turns.put((id, turn.chooser.key()), tx.now) }
+}
+
+fn begin(edit db: State, edit tx: Tx, key: TurnKey) {
+  db.new_turns.remove(key)
+  (id, chooser_key) = key
+  tournament = db.tournaments.get(id) else return
+  if tournament.turn()?.chooser.key() != chooser_key { return }
+  _ = use_shortlist(edit db, edit tx, id, tournament)
 }
 
 // The next turn's time counts from now, and not from this deadline, so an outage costs one turn.
 fn run_out(edit db: State, edit tx: Tx, id: Str) {
   tournament = db.tournaments.get(id) else panic("a row that's due is there")
   if not tournament.is_out_of_time(tx.now) { return }
+
+  // If the server stopped just as the turn began, its shortlist has yet to be tried.
+  if use_shortlist(edit db, edit tx, id, tournament) { return }
+
   turn = tournament.turn() else panic("only a turn has a deadline")
   opponent = tournament.rounds()[turn.round].lowest_available()
   choice = Choice { made_by: tournament.organizer_id, remark: "", means: :timeout }
-  deed = "gave {showing.name_of(db, opponent)} to {showing.name_of(db, turn.chooser)}"
-  choose(
-    edit db,
-    edit tx,
-    id,
-    tournament,
-    opponent,
-    choice,
-    "{deed} by standing instruction, since time ran out",
-  )
+  choose(edit db, edit tx, id, tournament, opponent, choice)
+  pair = "{showing.name_of(db, opponent)} to {showing.name_of(db, turn.chooser)}"
+  deed = "gave {pair} by standing instruction, since time ran out"
+  timeline.add_automatic(edit db, edit tx, id, choice.made_by, deed)
 }
 
-fn choose(
-  edit db: State,
-  edit tx: Tx,
-  id: Str,
-  tournament: Tournament,
-  opponent: Player,
-  choice: Choice,
-  deed: Str,
-) {
-  :started(saved) = tournament.stage else panic("there are no turns before the start")
+// Returns whether it made a choice.
+fn use_shortlist(edit db: State, edit tx: Tx, id: Str, tournament: Tournament) -> Bool {
+  if tournament.clock is :given_back { return false }
+  (member_id, opponent) = first_shortlisted(db, id, tournament) else return false
+  choice = Choice { made_by: member_id, remark: "", means: :shortlist }
+  choose(edit db, edit tx, id, tournament, opponent, choice)
+  deed = "chose {showing.name_of(db, opponent)} from a shortlist"
+  timeline.add_automatic(edit db, edit tx, id, choice.made_by, deed)
+  true
+}
+
+// The id of the member whose turn it is, and the first available player on their shortlist.
+pub fn first_shortlisted(db: State, id: Str, tournament: Tournament) -> (Text, Player)? {
+  turn = try tournament.turn()
+  :member(member_id) = turn.chooser else return none
+  round = tournament.rounds()[turn.round]
+  listed = db.shortlist((id, turn.round, member_id))
+  opponent = try listed.first_where(
+    player => round.ranking.rank_of(player) is some(rank) and round.is_available(rank)
+  )
+  (member_id, opponent)
+}
+
+fn choose(edit db: State, edit tx: Tx, id: Str, was: Tournament, opponent: Player, choice: Choice) {
+  :started(saved) = was.stage else panic("there are no turns before the start")
   var bracket = copy saved
   bracket.choose(opponent, choice) catch _ { panic("the opponent was found to be available") }
-  db.tournaments.put(id, tournament.with_stage(:started(bracket), tx.now))
-  timeline.add_automatic(edit db, edit tx, id, choice.made_by, deed)
+  save(edit db, edit tx, id, was, was.with_stage(:started(bracket), tx.now))
 }
