@@ -1,11 +1,15 @@
 // What's happening now in a tournament that has started, and the user's own match beside it.
 import icons { Icon }
 import ../../share/overview { Overview, RoundView, Seat }
+import ../../src/shortlists
 import ./choosing_panel { ChoosingPanel }
 import ./match_card { MatchCard }
+import ./shortlist_card { ShortlistCard }
 import ./wording
 
 pub view Spotlight(overview: Overview) {
+  live shortlist = Server.shortlists.own(overview.id)
+
   round = overview.rounds.last() else return
 
   <div class="now">
@@ -16,6 +20,7 @@ pub view Spotlight(overview: Overview) {
     } else {
       <ProgressPanel overview={overview} round={round}/>
     }
+    if @shortlist is some(some(saved)) { <ShortlistCard overview={overview} saved={saved}/> }
     if overview.champion is none and round.match_of(overview.me) is some(own) {
       <aside class="own-match">
         <h2 class="eyebrow">"Your match"</h2>
