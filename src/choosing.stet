@@ -65,7 +65,7 @@ export mutation set_time_limit(
   tournament = access.for_organizer(db, tx, id)
   limit = change.over(tournament.time_limit)
   if limit == tournament.time_limit { return limit }
-  db.tournaments.put(id, tournament.with_time_limit(limit, tx.now))
+  turns.save(edit db, edit tx, id, tournament, tournament.with_time_limit(limit, tx.now))
   deed = if limit is some(minutes) {
     "set the time limit to {time_limits.in_words(minutes)} a turn"
   } else {

@@ -14,6 +14,7 @@ import ./shortlists
 import ./state { database }
 import ./timeline
 import ./tournaments
+import ./turn_mail
 import ./turns
 
 // To keep one user from filling the server, add `calls_per_tenant` (`stet doc OVERLOAD`).
@@ -38,6 +39,7 @@ pub fn add(edit router: backend.Router) {
   tournaments.add_routes(edit router)
   backend.add_sign_out(edit router, database)
   turns.add_jobs(edit router)
+  router.background(turn_mail.send_all)
   router.background(() => account_mail.send_codes(database))
   router.background(() => account_mail.send_links(database))
 }

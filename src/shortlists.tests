@@ -78,8 +78,12 @@ fn choose_by_shortlists(cup: Cup, members: Map<Text, TestClient>) {
 
 test "each shortlist chooses its first available name, as the player's own choice" {
   play(() => {
-    (cup, members) = started_cup()
+    cup = Cup()
+    members = cup.enter_members()
+    since = scenarios.checkpoint()
+    cup.start()
     choose_by_shortlists(cup, members)
+    expect since.outgoing_calls("MAIL") == []
     expect cup.deeds()[9..] == [
       "Olga started the tournament with 8 entrants",
       "Ann chose Hal",

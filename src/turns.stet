@@ -1,4 +1,5 @@
-// The choices that are made by themselves. Each is a change of its own, which a job makes.
+// What happens by itself as a turn begins or runs out. Each choice is a change of its own, which a
+// job makes.
 import server/backend { Tx }
 import server/jobs
 import ../share/players { Player }
@@ -7,6 +8,7 @@ import ./showing
 import ./state { State, TurnKey, database }
 import ./timeline
 import ./tournament { Tournament }
+import ./turn_mail
 
 pub fn add_jobs(edit router: backend.Router) {
   router.background(() => jobs.when_due(database, db => db.new_turns.times(it => it.begun), begin))
@@ -15,11 +17,15 @@ pub fn add_jobs(edit router: backend.Router) {
   )
 }
 
-// Saves a change that may begin a turn. It does the same whether or not there's a shortlist.
+// Saves a change that may begin a turn, or restart its clock. It does the same whether or not
+// there's a shortlist.
 pub fn save(edit db: State, edit tx: Tx, id: Str, was: Tournament, now: Tournament) {
   db.tournaments.put(id, now)
+  if now.rounds().size > was.rounds().size { turn_mail.announce_round(edit tx, id, now) }
   turn = now.turn() else return
-  if was.turn() != turn { db.new_turns.put((id, turn.chooser.key()), tx.now) }
+  if was.turn() != turn or now.time_limit != was.time_limit {
+    db.new_turns.put((id, turn.chooser.key()), tx.now)
+  }
 }
 
 fn begin(edit db: State, edit tx: Tx, key: TurnKey) {
@@ -27,7 +33,9 @@ fn begin(edit db: State, edit tx: Tx, key: TurnKey) {
   (id, chooser_key) = key
   tournament = db.tournaments.get(id) else return
   if tournament.turn()?.chooser.key() != chooser_key { return }
-  _ = use_shortlist(edit db, edit tx, id, tournament)
+  if not use_shortlist(edit db, edit tx, id, tournament) {
+    turn_mail.announce_clock(edit tx, id, tournament)
+  }
 }
 
 // The next turn's time counts from now, and not from this deadline, so an outage costs one turn.

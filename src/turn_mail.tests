@@ -1,0 +1,127 @@
+import calls { Seen }
+import server/scenarios { checkpoint, set_peer, wait }
+import ../share/overview { Details }
+import ./account { joined, signed_in }
+import ./clock { timed_cup }
+import ./club { Cup, restart, wait_a_moment, wait_until }
+import ./corrections
+import ./main { play }
+import ./people
+import ./tournaments
+
+with scenarios
+
+// Each mail that `step` leads to, as in "ann: Make a shortlist".
+fn mail_from(step: fn()) -> List<Text> {
+  since = checkpoint()
+  step()
+  wait_a_moment()
+  since.outgoing_calls("MAIL")
+    .map(it => "{it.header("to").cut('@').0}: {it.header("subject")}")
+    .sorted()
+}
+
+const own_turn = "It's your turn to choose"
+
+test "each player is mailed as their clock starts, unless their shortlist chooses" {
+  play(() => {
+    cup = Cup()
+    members = cup.enter_members()
+    expect mail_from(() => cup.set_limit(60)) == []
+    wait_until("10:00")
+    since = checkpoint()
+    expect mail_from(() => cup.start())
+      == ["ann: {own_turn}", "bo: Make a shortlist", "cy: Make a shortlist"]
+    expect since.outgoing_calls("MAIL")
+      .all(it => it.body.contains("https://app.example/tournaments/{cup.id}"))
+    expect since.outgoing_calls("MAIL ann@example.com")[0].body
+      .contains("1 hour, until 2027-03-01 at 11:00 UTC")
+
+    from_old_screen = cup.choice_of("Flo")
+    expect mail_from(() => {
+      cup.shortlist(members["Bo"], "Hal Ed")
+      wait_until("10:59")
+    }) == []
+
+    expect cup.chooser() == "Ann"
+    expect mail_from(() => wait_until("11:00")) == ["cy: {own_turn}"]
+    expect cup.pairs() == ["Ann v Hal", "Bo v Ed"] and cup.deadline() == "12:00"
+    wait_until("11:01")
+    expect cup.refusal(members["Ann"], from_old_screen).starts_with("The turn has moved on")
+    expect mail_from(() => wait_until("12:00")) == []
+    expect cup.pairs() == ["Ann v Hal", "Bo v Ed", "Cy v Gil", "Di v Flo"]
+  })
+}
+
+test "a new limit mails the chooser again, and a restart or a turn that's given back doesn't" {
+  play(() => {
+    (cup, _) = timed_cup()
+    wait_until("11:50")
+    expect mail_from(() => cup.set_limit(30)) == ["bo: {own_turn}"]
+    expect mail_from(() => cup.set_limit(30)) == []
+    expect mail_from(() => cup.record(0, :favorite)) == []
+    expect mail_from(() => cup.organizer.send(cup.clear(0))) == []
+    expect mail_from(restart) == []
+    expect mail_from(() => cup.set_limit(none)) == []
+    expect mail_from(() => cup.set_limit(30)) == ["bo: {own_turn}"]
+    expect mail_from(() => cup.take_back(0)) == []
+    expect mail_from(() => cup.set_limit(60)) == []
+  })
+}
+
+test "the organizer is mailed for a guest, and mail that can't be sent holds nothing up" {
+  play(() => {
+    cup = Cup()
+    cup.add_guests("Gus")
+    for name in ["Bo", "Cy", "Di", "Ed"] { _ = cup.enter(name) }
+    cup.set_limit(60)
+    expect mail_from(() => cup.start()) == [] and cup.deadline() is none
+
+    wait_until("14:00")
+    expect mail_from(() => cup.record(0, :favorite)) == ["olga: It's a guest's turn to choose"]
+    expect cup.chooser() == "Gus" and cup.deadline() == "15:00"
+    wait_until("14:30")
+    won = Seen.of(cup.overview().rounds[0].matches[0].fixture)
+    cup.organizer.send(Server.corrections.clear_result(cup.id, won))
+    cleared = cup.overview()
+    expect mail_from(() => wait_until("16:00")) == [] and cup.overview() == cleared
+
+    set_peer("smtp", each(:down, :stall))
+    cup.record(0, :favorite)
+    wait_until("17:00:10")
+    expect cup.pairs() == ["Gus v Di", "Bo v Cy"]
+    set_peer("smtp", :ok)
+    expect mail_from(() => wait(1h)) == []
+  })
+}
+
+test "once mail works again, only what's still true is sent, and not to a disabled member" {
+  play(() => {
+    cup = Cup()
+    _ = cup.enter_members(4)
+    cup.add_guests("E F G H I J K L M N O P")
+    signed_in("admin").send(Server.people.set_disabled(cup.member_id("Di"), true))
+    cup.set_limit(1440)
+    set_peer("smtp", :down)
+    cup.start()
+    cup.organizer.send(Server.corrections.reopen_entries(cup.id))
+    cup.start()
+    cup.choose("P")
+    restart()
+    expect mail_from(() => {
+      set_peer("smtp", :ok)
+      wait(1h)
+    }) == ["bo: {own_turn}", "cy: Make a shortlist"]
+  })
+}
+
+test "whatever the title has in it, the mail is sent, and only to its player" {
+  play(() => {
+    olga = joined("Olga")
+    details = Details { title: "Cup\r\nBcc: mal@example.com\r\n.\r\n\r\u{0}é", description: "" }
+    cup = Cup { id: olga.send(Server.tournaments.create(details)), organizer: olga }
+    _ = cup.enter_members(4)
+    cup.set_limit(60)
+    expect mail_from(() => cup.start()) == ["ann: {own_turn}"]
+  })
+}
