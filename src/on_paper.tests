@@ -6,7 +6,7 @@ import server/scenarios { TestClient }
 import ../share/overview { Overview, Status }
 import ../share/results { Place, Side }
 import ./account { joined }
-import ./club { Cup }
+import ./club { Cup, restart, wait_a_moment }
 import ./corrections
 import ./entries
 import ./main { play }
@@ -26,12 +26,14 @@ data Game {
   favorite: Text,
   underdog: Text,
   was_chosen: Bool,
+  time_ran_out: Bool = false,
   status: Status = :unplayed,
   winner: Side? = none,
   reporter: Text? = none,
 }
 
 fn Game.has(self, who: Str) -> Bool { who == @favorite or who == @underdog }
+fn Game.took_a_turn(self) -> Bool { @was_chosen or @time_ran_out }
 fn Game.has_guest(self) -> Bool { guests.has(@favorite) or guests.has(@underdog) }
 fn Game.is_word_of(self, who: Str) -> Bool { @has_guest() and @reporter == who }
 
@@ -43,7 +45,7 @@ fn Game.victor(self) -> Text? {
 data Sheet { field: List<Text>, games: List<Game> = [] }
 
 fn Sheet.places(self) -> Int {
-  [1, 2, 4].filter(places => places < @field.size).max() else 0
+  [1, 2, 4, 8].filter(places => places < @field.size).max() else 0
 }
 
 fn Sheet.byes(self) -> Int { 2 * @places() - @field.size }
@@ -59,7 +61,14 @@ fn Sheet.pair_last(edit self) {
 }
 
 // Each method that takes a step returns whether it was allowed.
-data Paper { organizer: Text = "Olga", sheets: List<Sheet> = [] }
+data Paper {
+  organizer: Text = "Olga",
+  sheets: List<Sheet> = [],
+  shortlists: Map<(Int, Text), List<Text>> = Map(),  // By round and owner.
+  hours_allowed: Int? = none,
+  hours_used: Int = 0,
+  is_given_back: Bool = false,
+}
 
 fn Paper.hand_over(edit self, who: Str, heir: Str) -> Bool {
   if who != @organizer and not admins.has(who) { return false }
@@ -80,16 +89,71 @@ fn Paper.open_round(edit self, field: [Text]) {
   var sheet = Sheet { field }
   sheet.pair_last()
   @sheets.push(sheet)
+  @begin_turn()
+}
+
+fn Paper.round(self) -> Int { @sheets.size - 1 }
+
+fn Paper.begin_turn(edit self) {
+  @hours_used = 0
+  @is_given_back = false
+  sheet = @sheets[@round()]
+  if sheet.pool().is_empty() { return }
+  listed = @shortlists.get((@round(), sheet.chooser())) else return
+  underdog = copy listed.first_where(name => sheet.pool().has(name)) else return
+  @pair(underdog, time_ran_out: false)
+}
+
+fn Paper.pair(edit self, underdog: Str, time_ran_out: Bool) {
+  edit sheet = @sheets[@sheets.size - 1]
+  sheet.games.push(Game {
+    favorite: sheet.chooser(),
+    underdog,
+    was_chosen: not time_ran_out,
+    time_ran_out,
+  })
+
+  sheet.pair_last()
+  @begin_turn()
+}
+
+fn Paper.shortlist(edit self, who: Str, names: [Text]) -> Bool {
+  sheet = @sheets[@round()]
+  position = sheet.field.find(who) else return false
+  is_to_come = sheet.byes() + sheet.games.size < position < sheet.places() - 1
+  is_fair = names.all(
+    name => sheet.field[sheet.places()..].has(name) and names.count(it => it == name) == 1
+  )
+  if is_to_come and is_fair { @shortlists[(@round(), who)] = names }
+  is_to_come and is_fair
+}
+
+fn Paper.set_limit(edit self, who: Str, hours: Int?) -> Bool {
+  if who != @organizer { return false }
+  if hours != @hours_allowed { @hours_used = 0 }
+  @hours_allowed = hours
+  true
+}
+
+fn Paper.hours_left(self) -> Int? {
+  if @is_given_back or @sheets[@round()].pool().is_empty() { return none }
+  (try @hours_allowed) - @hours_used
+}
+
+fn Paper.pass_an_hour(edit self) {
+  @hours_used += 1
+  if @hours_left() == 0 {
+    @pair(@sheets[@round()].pool().reversed()[0], time_ran_out: true)
+  }
 }
 
 fn Paper.choose(edit self, who: Str, underdog: Str) -> Bool {
-  edit sheet = @sheets[@sheets.size - 1]
+  sheet = @sheets[@round()]
   if not sheet.pool().has(underdog) or (who != @organizer and who != sheet.chooser()) {
     return false
   }
 
-  sheet.games.push(Game { favorite: sheet.chooser(), underdog, was_chosen: true })
-  sheet.pair_last()
+  @pair(underdog, time_ran_out: false)
   true
 }
 
@@ -112,7 +176,7 @@ fn Paper.act(edit self, who: Str, place: Place, act: Act) -> Bool {
       may_clear = not plays or game.victor() == who or game.is_word_of(who)
       (stands_in or (organizes and may_clear)) and @clear(place)
     }
-    :take_back => who == @organizer and game.was_chosen and @take_back(place)
+    :take_back => who == @organizer and game.took_a_turn() and @take_back(place)
   }
 }
 
@@ -131,17 +195,19 @@ fn Paper.record(edit self, place: Place, game: Game) -> Bool {
 fn Paper.clear(edit self, place: Place) -> Bool {
   if @sheets[place.round].games[place.index].status is :unplayed { return false }
   later = @sheets[place.round + 1..].flat_map(sheet => sheet.games)
-  if later.any(game => game.was_chosen or game.status is not :unplayed) { return false }
+  if later.any(game => game.took_a_turn() or game.status is not :unplayed) { return false }
   @sheets.truncate(place.round + 1)
-  Game { favorite, underdog, was_chosen, .. } = @sheets[place.round].games[place.index]
-  @record(place, Game { favorite, underdog, was_chosen })
+  @shortlists.retain((key, _) => key.0 <= place.round)
+  game = @sheets[place.round].games[place.index]
+  @record(place, Game { ..game, status: :unplayed, winner: none, reporter: none })
 }
 
 fn Paper.take_back(edit self, place: Place) -> Bool {
   undone = @sheets[place.round].games[place.index..]
   if undone.any(game => game.status is not :unplayed) { return false }
-  if undone.count(game => game.was_chosen) > 1 { return false }
+  if undone.count(game => game.took_a_turn()) > 1 { return false }
   @sheets[place.round].games.truncate(place.index)
+  @is_given_back = true
   true
 }
 
@@ -154,6 +220,7 @@ fn as_sheets(shown: Overview) -> List<Sheet> {
       favorite: it.fixture.favorite.name,
       underdog: it.fixture.underdog.name,
       was_chosen: it.was_chosen,
+      time_ran_out: it.time_ran_out,
       status: it.fixture.status,
       winner: it.fixture.reported_winner,
       reporter: it.reporter,
@@ -173,8 +240,8 @@ fn call_for(shown: Overview, place: Place, act: Act) -> ExportCall<()> {
 }
 
 // A refusal has to be the mutation's own, and not a broken rule or a panic.
-fn is_accepted(client: TestClient, call: ExportCall<()>) -> Bool {
-  client.send(call) catch refusal {
+fn is_accepted<T: Owned>(client: TestClient, call: ExportCall<T>) -> Bool {
+  _ = client.send(call) catch refusal {
     expect refusal.kind is :forbidden | :invalid
     return false
   }
@@ -236,4 +303,77 @@ test "the server accepts every fair step and no other, and saves what was asked"
       if paper.may_delete(who) { break }
     }
   })
+}
+
+// Time passes in whole hours, apart from a few seconds a step, which add up to less than one.
+test "shortlists and the clock make just the choices that they would on paper" with scenarios {
+  set_time_limit(3m)
+  (size, seed) = (each(8, 9, 13, 16), each(0..3))
+  play(() => {
+    var rng = random.new(u64(10 * size + seed)), paper = Paper {}
+    (cup, field) = (Cup(), List.filled_by(size, index => Text("P{index + 1}")))
+    var clients = Map.of(field, name => (name, cup.enter(name)))
+    clients["Olga"] = cup.organizer
+    cup.start()
+    paper.open_round(field)
+    for _ in 0..150 {
+      take_turn_step(cup, clients, edit paper, edit rng)
+      wait_a_moment()
+      shown = cup.overview()
+      expect as_sheets(shown) == paper.sheets
+      expect shown.deadline.map(at => (at - club.now()) / 1h + 1) == paper.hours_left()
+    }
+  })
+}
+
+fn take_turn_step(
+  cup: Cup,
+  clients: Map<Text, TestClient>,
+  edit paper: Paper,
+  edit rng: random.Rng,
+) {
+  (round, sheet) = (paper.round(), copy paper.sheets[paper.round()])
+  who = if rng.below(4) == 0 { "Olga" } else { sheet.field[rng.below(sheet.places() + 1)] }
+
+  // These are from the bottom half, or just above it.
+  candidates = sheet.field[sheet.places() - 1..]
+  names = List.filled_by(rng.below(4), _ => candidates[rng.below(candidates.size)])
+  match rng.below(20) {
+    0..=6 => {
+      saving = cup.shortlisting(clients[who], names.join(" "))
+      expect is_accepted(clients[who], saving) == paper.shortlist(who, names)
+    }
+    7..=8 if not sheet.pool().is_empty() and not names.is_empty() => {
+      expect is_accepted(cup.organizer, cup.choice_of(names[0])) == paper.choose("Olga", names[0])
+    }
+    9..=10 => {
+      hours = [1, 1, 2].get(rng.below(4))
+      expect is_accepted(clients[who], cup.limit_of(hours.map(it => 60 * it)))
+        == paper.set_limit(who, hours)
+    }
+    11..=13 => {
+      scenarios.wait(1h)
+      paper.pass_an_hour()
+    }
+    14 => restart()
+    else => {
+      (place, act) = organizers_step(sheet, round, is_backward: rng.below(4) == 0) else return
+      expect is_accepted(cup.organizer, call_for(cup.overview(), place, act))
+        == paper.act("Olga", place, act)
+    }
+  }
+}
+
+// Records the next result, or undoes the latest choice or the round itself.
+fn organizers_step(sheet: Sheet, round: Int, is_backward: Bool) -> (Place, Act)? {
+  if not is_backward {
+    index = try sheet.games.find_where(game => game.status is :unplayed)
+    return (Place { round, index }, :report(Side.all[index % 2]))
+  }
+
+  if sheet.games.find_last_where(game => game.took_a_turn()) is some(index) {
+    return (Place { round, index }, :take_back)
+  }
+
+  if round == 0 { none } else { (Place { round: round - 1, index: 0 }, :clear) }
 }
