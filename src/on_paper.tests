@@ -340,6 +340,10 @@ fn take_turn_step(
   names = List.filled_by(rng.below(4), _ => candidates[rng.below(candidates.size)])
   match rng.below(20) {
     0..=6 => {
+      if cup.shortlist_of(clients[who]) is some(saved) {
+        expect saved == (paper.shortlists.get((round, who))?.join(" ") else "")
+      }
+
       saving = cup.shortlisting(clients[who], names.join(" "))
       expect is_accepted(clients[who], saving) == paper.shortlist(who, names)
     }
@@ -357,23 +361,25 @@ fn take_turn_step(
     }
     14 => restart()
     else => {
-      (place, act) = organizers_step(sheet, round, is_backward: rng.below(4) == 0) else return
-      expect is_accepted(cup.organizer, call_for(cup.overview(), place, act))
-        == paper.act("Olga", place, act)
+      for (place, act) in organizers_steps(sheet, round, is_backward: rng.below(2) == 0) {
+        expect is_accepted(cup.organizer, call_for(cup.overview(), place, act))
+          == paper.act("Olga", place, act)
+      }
     }
   }
 }
 
-// Records the next result, or undoes the latest choice or the round itself.
-fn organizers_step(sheet: Sheet, round: Int, is_backward: Bool) -> (Place, Act)? {
+// Records the results of a round that's fully paired, or undoes the latest choice or the round
+// itself.
+fn organizers_steps(sheet: Sheet, round: Int, is_backward: Bool) -> List<(Place, Act)> {
   if not is_backward {
-    index = try sheet.games.find_where(game => game.status is :unplayed)
-    return (Place { round, index }, :report(Side.all[index % 2]))
+    count = if sheet.pool().is_empty() { sheet.games.size } else { 0 }
+    return List.filled_by(count, index => (Place { round, index }, Act.report(Side.all[index % 2])))
   }
 
   if sheet.games.find_last_where(game => game.took_a_turn()) is some(index) {
-    return (Place { round, index }, :take_back)
+    return [(Place { round, index }, :take_back)]
   }
 
-  if round == 0 { none } else { (Place { round: round - 1, index: 0 }, :clear) }
+  if round == 0 { [] } else { [(Place { round: round - 1, index: 0 }, :clear)] }
 }
