@@ -1,9 +1,12 @@
 #!/usr/bin/env python3
 """Plays the largest tournament on the built server, with the longest names, and restarts it.
-Its organizer then clears the final, uses up the rest of the day's changes, and deletes it."""
+Its organizer then clears the final, uses up the rest of the day's changes, and deletes it.
+In another, one choice by hand sets off 62 of the longest shortlists."""
 import contextlib
 import json
 import os
+import pathlib
+import re
 import subprocess
 import tempfile
 import time
@@ -12,16 +15,22 @@ import uuid
 
 URL = os.environ["URL"]
 ADMIN = {"email": "admin@example.com", "password": str(uuid.uuid4())}
-browser = urllib.request.build_opener(
-    urllib.request.ProxyHandler({}), urllib.request.HTTPCookieProcessor()
-)
+
+
+def new_browser():
+    return urllib.request.build_opener(
+        urllib.request.ProxyHandler({}), urllib.request.HTTPCookieProcessor()
+    )
+
+
+browser = new_browser()
 
 
 class Refused(Exception):
     pass
 
 
-def call(export, **arguments):
+def call(export, by=browser, **arguments):
     headers = {
         "content-type": "application/json",
         "origin": URL,
@@ -30,7 +39,7 @@ def call(export, **arguments):
     body = json.dumps(arguments).encode()
     request = urllib.request.Request(f"{URL}/_calls/{export}", body, headers)
     try:
-        with browser.open(request, timeout=60) as reply:
+        with by.open(request, timeout=60) as reply:
             return json.loads(reply.read() or "null")
     except urllib.error.HTTPError as refusal:
         raise Refused(f"{export} was refused: {refusal.read().decode()}")
@@ -45,9 +54,10 @@ def wait_for_server():
 
 
 @contextlib.contextmanager
-def signed_in_to_server(data):
+def signed_in_to_server(data, log=None):
     settings = {"DATA": data, "ADMIN_EMAIL": ADMIN["email"], "ADMIN_PASSWORD": ADMIN["password"]}
-    server = subprocess.Popen([os.environ["PROGRAM"]], env=os.environ | settings)
+    settings["SMTP"] = "log"
+    server = subprocess.Popen([os.environ["PROGRAM"]], env=os.environ | settings, stderr=log)
     try:
         wait_for_server()
         call("account/sign_in", **ADMIN)
@@ -102,6 +112,48 @@ def changes_until_refused():
     raise SystemExit("one member's changes were never refused")
 
 
+def wait_for(find):
+    for _ in range(3000):
+        if found := find():
+            return found
+        time.sleep(0.01)
+    raise SystemExit("the server took over 30 seconds")
+
+
+def invited(number, log):
+    """Returns the browser of a new member, whose invitation is the next one in the log."""
+    member, email = new_browser(), f"member{number}@example.com"
+    call("people/invite", name=name_of(number), email=email, role="member")
+    code = wait_for(lambda: re.findall(r"/reset#(\w+)", log.read_text())[number - 1 :])[0]
+    call("reset/set_password", by=member, code=code, password=ADMIN["password"])
+    call("account/sign_in", by=member, email=email, password=ADMIN["password"])
+    return member
+
+
+def choose_by_shortlists(log):
+    cup_id = call("tournaments/create", details={"title": "Open", "description": ""})
+    members = [invited(number, log) for number in range(1, 64)]
+    for member in members:
+        call("entries/enter", by=member, id=cup_id)
+    for number in range(64, 129):
+        call("entries/add_guest", id=cup_id, name=name_of(number))
+    players = [seat["player"] for seat in call("tournaments/overview", id=cup_id)["entrants"]]
+    call("choosing/set_time_limit", id=cup_id, change={"now": 10080})
+    call("choosing/start", id=cup_id, seen=players)
+    wait_for(lambda: log.read_text().count(f"/tournaments/{cup_id}") == 63)
+
+    for member in members[1:]:
+        change = {"was": [], "now": players[64:]}
+        call("shortlists/save", by=member, id=cup_id, round=0, change=change)
+    began = time.time()
+    turn = call("tournaments/overview", id=cup_id)["turn"]
+    call("choosing/choose", by=members[0], id=cup_id, seen=turn, opponent=players[-1])
+    wait_for(lambda: not call("tournaments/overview", id=cup_id).get("turn"))
+    print(f"62 shortlists chose in {time.time() - began:.1f} s")
+    matches = call("tournaments/overview", id=cup_id)["rounds"][0]["matches"]
+    assert [match["fixture"]["underdog"]["rank"] for match in matches] == [128, *range(65, 128)]
+
+
 # The allowance starts again at midnight UTC, which mustn't come partway through.
 until_midnight = 86400 - time.time() % 86400
 if until_midnight < 45:
@@ -127,3 +179,7 @@ with tempfile.TemporaryDirectory() as folder:
 
         call("tournaments/delete", id=cleared["id"], seen=cleared["revision"])
         assert [cup["title"] for cup in call("tournaments/list")] == ["Door"]
+
+with tempfile.TemporaryDirectory() as folder, tempfile.NamedTemporaryFile() as log_file:
+    with signed_in_to_server(folder, log_file):
+        choose_by_shortlists(pathlib.Path(log_file.name))
