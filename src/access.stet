@@ -190,17 +190,19 @@ fn reported_against_guest(user_id: Str, round: Round, pairing: Match) -> Bool {
 // Returns why the user may not delete this tournament, or none if they may.
 pub fn deleting_refusal(user_id: Str, tournament: Tournament) -> Str? {
   if not is_organizer(user_id, tournament) { return only_the_organizer }
-  for round in tournament.rounds() {
-    if round.matches.any(pairing => is_lasting_defeat(user_id, round, pairing)) {
-      return "You can't delete a tournament that holds a defeat of yours."
-    }
+  if any_match(tournament, (round, pairing) => is_lasting_defeat(user_id, round, pairing)) {
+    return "You can't delete a tournament that holds a defeat of yours."
+  }
 
-    if round.matches.any(pairing => is_unsettled_with_member(user_id, round, pairing)) {
-      return "You can't delete a tournament while your own result is reported or disputed."
-    }
+  if any_match(tournament, (round, pairing) => is_unsettled_with_member(user_id, round, pairing)) {
+    return "You can't delete a tournament while your own result is reported or disputed."
   }
 
   none
+}
+
+inline fn any_match(tournament: Tournament, fits: fn(Round, Match) -> Bool) -> Bool {
+  tournament.rounds().any(round => round.matches.any(pairing => fits(round, pairing)))
 }
 
 fn is_unsettled_with_member(user_id: Str, round: Round, pairing: Match) -> Bool {

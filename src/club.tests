@@ -92,14 +92,17 @@ pub fn Cup.choose(self, names: Str) {
 
 pub fn Cup.chooser(self) -> Text? { @overview().chooser()?.name }
 
-// The call that replaces the member's shortlist for the current round, or removes it if `names` is "".
+// The call that replaces the member's shortlist for the current round, or removes it if `names` is
+// "".
 pub fn Cup.shortlisting(self, member: TestClient, names: Str) -> ExportCall<List<Player>> {
   saved = member.send(Server.shortlists.own(@id))?.players else []
   players = names.words().list().map(name => @player(name))
   Server.shortlists.save(@id, @overview().rounds.size - 1, Edit.of(saved, players))
 }
 
-pub fn Cup.shortlist(self, member: TestClient, names: Str) { _ = member.send(@shortlisting(member, names)) }
+pub fn Cup.shortlist(self, member: TestClient, names: Str) {
+  _ = member.send(@shortlisting(member, names))
+}
 
 pub fn Cup.shortlist_of(self, member: TestClient) -> Text? {
   (own, entrants) = (try member.send(Server.shortlists.own(@id)), @overview().entrants)

@@ -46,8 +46,14 @@ fn next_place(tournament: Tournament) -> Place? {
   Place { round: bracket.current_index(), index: bracket.current().matches.size }
 }
 
-// An automatic choice ends the current turn, which wasn't given back, and says nothing. `listed` is the shortlist of the player whose turn it was.
-pub fn automatic_choices_are_due(was: Tournament, now: Tournament, at: Moment, listed: [Player]) -> Bool {
+// An automatic choice ends the current turn, which wasn't given back, and says nothing. `listed` is
+// the shortlist of the player whose turn it was.
+pub fn automatic_choices_are_due(
+  was: Tournament,
+  now: Tournament,
+  at: Moment,
+  listed: [Player],
+) -> Bool {
   all_places(was, now, place => {
     if choice_at(now, place) == choice_at(was, place) { return true }
     (rank, choice) = choice_at(now, place) else return true
@@ -75,12 +81,12 @@ fn is_first_left(round: Round, rank: Int, listed: [Player]) -> Bool {
   })
 }
 
-fn is_taken(round: Round, rank: Int) -> Bool { round.matches.any(pairing => pairing.underdog == rank) }
+fn is_taken(round: Round, rank: Int) -> Bool {
+  round.matches.any(pairing => pairing.underdog == rank)
+}
 
 fn is_lowest_left(round: Round, rank: Int) -> Bool {
-  every other in 1..=round.ranking.size() {
-    other <= rank or is_taken(round, other)
-  }
+  every other in 1..=round.ranking.size() { other <= rank or is_taken(round, other) }
 }
 
 fn is_automatic(tournament: Tournament, place: Place) -> Bool {

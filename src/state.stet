@@ -267,7 +267,11 @@ pub State is saved_state.Stored {
     proved require kept_clock
 
     only_own_shortlist = shortlists.all_changes(before.shortlists, (key, _, now) => {
-      if key.1 < round_count(tournaments.get(key.0)) { key.2 == tx.user_id } else { now is none }
+      if 0 <= key.1 < round_count(tournaments.get(key.0)) {
+        key.2 == tx.user_id
+      } else {
+        now is none
+      }
     })
 
     kept_shortlists = tx.keeps_rule("only its owner edits a shortlist", only_own_shortlist)

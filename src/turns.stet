@@ -67,7 +67,7 @@ fn use_shortlist(edit db: State, edit tx: Tx, id: Str, tournament: Tournament) -
 }
 
 // The id of the member whose turn it is, and the first available player on their shortlist.
-pub fn first_shortlisted(db: State, id: Str, tournament: Tournament) -> (Text, Player)? {
+fn first_shortlisted(db: State, id: Str, tournament: Tournament) -> (Text, Player)? {
   turn = try tournament.turn()
   :member(member_id) = turn.chooser else return none
   round = tournament.rounds()[turn.round]

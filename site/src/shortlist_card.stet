@@ -31,7 +31,12 @@ pub view ShortlistCard(overview: Overview, saved: Shortlist) {
     </button>
   </aside>
   if @is_editing {
-    <ShortlistDialog overview={overview} round={round} saved={saved} on.close={@is_editing = false}/>
+    <ShortlistDialog
+      overview={overview}
+      round={round}
+      saved={saved}
+      on.close={@is_editing = false}
+    />
   }
 }
 
@@ -59,7 +64,9 @@ view ShortlistDialog(overview: Overview, round: RoundView, saved: Shortlist, on.
   live players = @draft.value() else []
 
   fn toggle(player: Player) {
-    @draft.set(if @players.has(player) { @players.filter(it => it != player) } else { @players + [player] })
+    @draft.set(
+      if @players.has(player) { @players.filter(it => it != player) } else { @players + [player] }
+    )
   }
 
   fn reorder(move: sortable.Move<Player>) {
@@ -100,7 +107,9 @@ view ShortlistDialog(overview: Overview, round: RoundView, saved: Shortlist, on.
       } else {
         <div class="row">
           <small class="muted">"{@players.size} listed. Drag to reorder."</small>
-          <button type="button" class="ghost small end" on.click={@draft.set([])}>"Remove all"</button>
+          <button type="button" class="ghost small end" on.click={@draft.set([])}>
+            "Remove all"
+          </button>
         </div>
         <Sortable
           items={seats_of(round, @players)}
@@ -111,7 +120,12 @@ view ShortlistDialog(overview: Overview, round: RoundView, saved: Shortlist, on.
         >
           view row(seat) {
             <Listed round={round} seat={seat} me={overview.me}/>
-            <button type="button" class="ghost icon small" aria-label="Remove {seat.name}" on.click={toggle(seat.player)}>
+            <button
+              type="button"
+              class="ghost icon small"
+              aria-label="Remove {seat.name}"
+              on.click={toggle(seat.player)}
+            >
               <Icon name={icons.x}/>
             </button>
           }

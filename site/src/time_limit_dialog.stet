@@ -27,7 +27,9 @@ pub view TimeLimitDialog(overview: Overview, on.close) {
       <Field label="Minutes" value={edit @draft} inputmode="numeric" placeholder="No limit"/>
       <div class="row">
         for limit in usual_limits {
-          <button type="button" class="small" on.click={@draft.set(limit)}>{time_limits.in_words(limit)}</button>
+          <button type="button" class="small" on.click={@draft.set(limit)}>
+            {time_limits.in_words(limit)}
+          </button>
         }
         <button type="button" class="small" on.click={@draft.set(none)}>"No limit"</button>
       </div>
