@@ -173,6 +173,29 @@ test "a shortlist that's saved just as its turn begins either chooses or is refu
   })
 }
 
+test "wherever the server fails, each shortlist chooses once if the choice before it was saved" {
+  set_time_limit(2m)
+  play(() => {
+    cup = Cup()
+    members = cup.enter_members(3)
+    cup.add_guests("Di Ed Flo Gil Hal")
+    cup.start()
+    for name in ["Bo", "Cy"] { cup.shortlist(members[name], "Hal Gil Ed") }
+    (choice, earlier) = (cup.choice_of("Hal"), cup.deeds().size)
+    was_answered = simulate(() => {
+      members["Ann"].send(choice) catch _ { return false }
+      wait_a_moment()
+      true
+    })
+
+    scenarios.wait(2m)
+    deeds = cup.deeds()
+    expect deeds[earlier..]
+        == ["Ann chose Hal", "Bo chose Gil from a shortlist", "Cy chose Ed from a shortlist"]
+      or (not was_answered and deeds.size == earlier)
+  })
+}
+
 test "nobody else can tell that a shortlist exists" {
   set_time_limit(5m)
   two_worlds.run(play, worlds => {
