@@ -8,7 +8,9 @@ A web app for a club's knockout tournaments. In each round the top half take tur
 
 It needs no settings. Create an account, with the code that the server prints in place of mailing it. Any member can then create a tournament, and is its organizer. To try it alone, enter a few guests, for whom the organizer acts.
 
-Players report and confirm their own results, and the organizer settles disputes and undoes mistakes. An admin referees the organizer's own matches. Each tournament has standings and a timeline, and the club has records over all of them. Open screens update by themselves, but nobody is mailed when it's their turn. NOTES.md has the rules, and how we read the spec.
+Players report and confirm their own results, and the organizer settles disputes and undoes mistakes. An admin referees the organizer's own matches. Each tournament has standings and a timeline, and the club has records over all of them. Open screens update by themselves.
+
+Two things keep the choosing moving. A member can save a secret shortlist, which chooses as their turn begins. And under Manage, the organizer can set a time limit for each turn. Players are then mailed, and one whose time runs out is given the lowest-ranked opponent who's left. NOTES.md has the rules, and how we read the spec.
 
 ## What's proved
 Of every saved tournament:
@@ -19,38 +21,48 @@ Of every saved tournament:
 - Each winner goes on with the better of the two ranks, and each loser is out. Nobody goes out without playing.
 - There's a champion just when the final is confirmed, and it's the final's winner. They entered, and lost no match.
 
-Of every change that the server saves, whichever mutation makes it. Each of these is checked again as it's saved:
-- Only the player whose turn it is, or the organizer, makes a choice.
+Of every change that the server saves, whichever mutation or job makes it. Each of these is checked again as it's saved:
+- Only the player whose turn it is, or the organizer, makes a choice by hand.
+- An automatic choice is made only at that player's turn, and has no remark. It's the first available name on their own shortlist, in their name, or from the deadline on, the lowest-ranked opponent who's available, in the organizer's.
+- A turn's deadline is the whole limit after the turn began or the limit changed, and nothing else moves it.
+- A turn that was given back has no deadline, and no automatic choice ends it.
+- Only its owner saves, edits or removes a shortlist, except that it goes when its round is undone or its tournament deleted.
 - Only a match's players, the organizer, or an admin who referees it change its result. An admin referees only a match that the organizer plays in and they don't.
 - Only the organizer or that admin clears a result. Only the organizer takes back a choice or reopens the entries.
 - Nobody, whatever their role, clears or deletes their own confirmed defeat, except one that they themselves reported against a guest. In their own match, they clear nothing but a confirmed win or their own report against a guest.
+- Nobody deletes a tournament while their own match against a member is reported or disputed.
 - A disputed match stays so until its result is confirmed or cleared, or its tournament is deleted.
 - Nobody confirms their own report of their own match, except an organizer who played a guest.
-- A new choice or report names whoever made the call. Nobody adds a remark for another member, or alters a report and leaves someone else's name on it.
+- A new report, or a choice by hand, names whoever made the call. Nobody adds a remark for another member, or alters a report and leaves someone else's name on it.
 - A change touches one choice or one result at most, so a correction loses no other. Reopening the entries loses none. Deleting the tournament is the one exception.
 - Not even the organizer alters a choice or a confirmed result without undoing it first.
 - No change stalls a tournament. Until the final is confirmed, it leaves a choice to make or a result to settle.
-- Only the organizer ranks the entrants, enters or removes other people, and starts, edits or deletes a tournament. Only they or an admin hand it over. A tournament begins with no entrants, and they don't change while it's being played.
-- Creating or changing a tournament always adds to its timeline, with the caller and the time. No entry is edited or removed until the tournament is deleted, and then they all go.
+- Only the organizer ranks the entrants, enters or removes other people, changes the time limit, and starts, edits or deletes a tournament. Only they or an admin hand it over. A tournament begins with no entrants, and they don't change while it's being played.
+- Creating or changing a tournament always adds to its timeline, with the time and the caller, or whoever an automatic choice names. No entry is edited or removed until the tournament is deleted, and then they all go.
 - Only an admin closes or opens joining. While it's closed, only staff or a new ADMIN_EMAIL add a name to the club's members. That every new account gets a name is only tested.
 - Only staff set someone else's name, and nobody is given a name that another member has.
-- A member creates at most 50 tournaments and adds at most 5,000 timeline entries in a day, not counting any that have been deleted.
+- A member creates at most 50 tournaments and adds at most 5,000 timeline entries in a day, not counting automatic choices or any that have been deleted.
 
 Of the functions that the mutations call:
 - A player who is moved lands just above the neighbor who was named, or else last, and everyone else keeps their order. The move is refused only if one of the two isn't entered.
 - A choice pairs the player whose turn it is with the opponent who was named.
 - Taking a choice back gives that player their turn again.
 - Clearing a result is refused if there's none to clear.
+- Apart from the rules above, only two functions can look a shortlist up. One reads only that of the user whom it's given, and the other is private to the jobs that choose. That nothing else gives a shortlist away is only tested.
 
 ### Where the proofs stop
-- They trust Stet's store, and its word for who is calling.
-- The rules about changes say what may be saved. They don't say that a call is accepted, or that it changes the match or the player that it named.
-- They don't reach back to what an earlier release saved. So an older timeline may lack its entries, rankings and edits, and older members may share a name.
+- They trust Stet's store, and its word for who is calling and what time it is.
+- The rules about changes say what may be saved. They don't say that a call is accepted, or that it changes the match or the player that it named. Nor do they say that an automatic choice is ever made.
+- They don't reach back to what an earlier release saved. So an older timeline may lack its entries, rankings and edits, and older members may share a name. A turn that an earlier release gave back isn't marked, so setting a limit starts its clock.
 - They know accounts, and not people. One person can have two, and use the second to confirm their own result or, once it has been handed the tournament, to erase their defeat.
 - They end at the saved tournament, and don't cover what a query makes of it, such as the champion's name on the page.
 
 ## What's only tested
 - That fair calls succeed and save what was asked for. Members, staff and admins try random choices, reports, corrections and handovers in tournaments of 2 to 7, and the server has to accept and refuse just what a plain model does. Every size from 2 to 128 is also played out without the server.
+- That shortlists and the clock choose when they should, also after a crash or an outage, and which shortlists are refused. They're played at random against the same model, in tournaments of 8 to 16.
+- That the organizer, an admin and other players are sent just the same with a shortlist as without it, until it chooses.
+- Who is mailed and when, and that mail which can't be sent holds nothing up. After a crash, a mail may arrive twice.
+- That an automatic choice needs and uses nobody's allowance.
 - Which spellings count as one name, and that a guest never gets to share one with another entrant.
 - That invitations, password resets and ADMIN_EMAIL work while joining is closed, and that it stays closed over a restart.
 - That a member can use the whole of their day's allowance.
@@ -62,9 +74,9 @@ Of the functions that the mutations call:
 - That each rule about changes refuses a bad one, which src/state.tests makes on purpose.
 
 ## The code
-Start with ranking.stet, round.stet and bracket.stet in src/, which are the tournament itself. access.stet says who may do what, and state.stet and rules.stet hold every change to that. showing.stet makes what the page is given. The page is in site/, and share/ has what both sides use, such as the diagram's layout. After changing a saved type, run `stet accept`.
+Start with ranking.stet, round.stet and bracket.stet in src/, which are the tournament itself. access.stet says who may do what, and state.stet and rules.stet hold every change to that. turns.stet makes the automatic choices, and turn_mail.stet sends a tournament's mail. showing.stet makes what the page is given. The page is in site/, and share/ has what both sides use, such as the diagram's layout. After changing a saved type, run `stet accept`.
 
-The page uses Stet's look, sortable, zoomable, data_table, dialog, tabs, menus, toasts, tooltips and combobox. On a phone the diagram scrolls sideways without zoomable, since fitting it to the screen would leave the names too small to read.
+The page uses Stet's look, sortable, zoomable, data_table, dialog, tabs, menus, toasts, tooltips and combobox. On a phone the diagram scrolls sideways without zoomable, since fitting it to the screen would leave the names too small to read. A shortlist is picked with buttons and not combobox's MultiSelect, since on a phone its keyboard would cover the names.
 
 ## Accounts
 Anyone can join and then see every tournament, until an admin closes joining on the People screen. Either way, staff can invite members and disable them. Admins give roles, can demote or disable each other, and can hand any tournament to anyone, including themselves.
@@ -79,6 +91,6 @@ Stet's pages are experimental, and `stet doc KNOWN.pages` lists their known bugs
 For a hosting service, run `stet release --verify --target x86_64-linux-gnu` and then `stet deploy docker`, which adds a Dockerfile and out/backup. Ship everything in out/, and give it these settings. `stet doc DEPLOY BACKUPS` has the rest.
 - HOST=0.0.0.0 serves other machines, and PORT is 8080 by default. HOSTS lists the names that people call it by, separated by commas, such as notes.example.com or a router's nas.lan or nas.fritz.box. The server refuses any other, apart from an address or a local name such as localhost.
 - STET_BEHIND_PROXY=https says that a proxy in front of it handles TLS. With no proxy, as on a local network, set it to `none`. Passwords and cookies then travel unencrypted.
-- DATA is the folder that it saves in, which has to be on a disk that lasts. After the first start, set DATA_THERE=1, so that it won't start empty if that disk is missing. Back it up with `out/backup --from FOLDER --to NEW_FOLDER`, and never with cp. A release from before joining could be closed refuses to start on this one's data. Its log says how to go back anyway, which lets anyone join again.
+- DATA is the folder that it saves in, which has to be on a disk that lasts. After the first start, set DATA_THERE=1, so that it won't start empty if that disk is missing. Back it up with `out/backup --from FOLDER --to NEW_FOLDER`, and never with cp. An earlier release refuses to start on this one's data. Its log says how to go back anyway, which loses the time limits, the shortlists and the record of which choices were automatic. One from before joining could be closed also lets anyone join again.
 - ADMIN_EMAIL and ADMIN_PASSWORD add an admin. Use an address that's yours, since its mail can reset the password. If no admin can sign in, a new address adds another.
 - SMTP is the mail relay's HOST:PORT, and SMTP_LOGIN is user:password@HOST if it needs a login. MAIL_FROM is the sender's address, and SITE_URL is where a mail's links lead.
