@@ -1,7 +1,7 @@
 # Notes
 
 ## Open questions about the spec
-- **Should a member be able to stop a tournament's mail?** They can't. Any member can enter them unasked, and have them mailed at each change of the time limit, which only the 5,000 changes a day hold back. The alternatives are a cap on mail, or a way to opt out.
+- **Should "Confirm reported results" cover the organizer's own match?** It does where the match's card lets them confirm: when their opponent reported it, or is a guest. Their own report against a member isn't listed. If the list confirms a defeat that their opponent reported, they can't clear it, though an admin who referees it can. The alternative is to leave their own match to its card.
 
 ## Rules that always hold
 ### Who may see and do what
@@ -14,6 +14,7 @@
 - Only a match's two players, the organizer, or an admin who referees it can change its result.
 - An admin who isn't one of its two players referees any match that the organizer plays in. They record, confirm or clear its result, as the organizer does for other matches. That gives them no say in choices or other matches, and gives other staff nothing.
 - Nobody confirms their own report of their own match, except an organizer who played a guest.
+- Only the organizer confirms several results at once, and not even an admin.
 - Only the organizer can take back a choice or reopen the entries. Only they, or an admin who referees the match, can clear a result.
 - Nobody, whatever their role, clears their own confirmed defeat or deletes a tournament that holds it, unless they themselves reported it against a guest.
 - An organizer can't delete a tournament while their own match against a member is reported or disputed.
@@ -34,6 +35,8 @@
 - Each winner keeps the better of the two ranks, and each loser is out.
 - Surviving players always hold different ranks.
 - The next round's choosing can't begin until every result is confirmed.
+- "Confirm reported results" confirms only results that the organizer was shown, exactly as shown. Each keeps its reporter and score.
+- It never confirms a disputed result, and never gives a result to a match that has none.
 - A dispute lasts until the result is confirmed or cleared. Either player can still report again, and the other can confirm the latest report.
 - Play never stalls. Until there's a champion, there's a choice to make or a result to settle.
 - Correcting one match never loses a choice or a result in another. To go further back, the organizer undoes the later steps first.
@@ -56,8 +59,12 @@
 - From the deadline on, a choice by hand is refused. If a shortlist and a deadline are both due, as after an outage, the shortlist chooses.
 - When time runs out, the timeline's entry bears the name of whoever is then the organizer. The match counts as neither a regret nor a time chosen, but can be an upset.
 - Only a tournament with a time limit sends mail. When a clock starts, its player is mailed, or the organizer for a guest, unless a shortlist chooses. When a round opens, the members who choose later in it are mailed to make a shortlist. Setting a limit partway through a round doesn't mail them.
+- There's no cap on a tournament's mail, and no opting out.
 - Mail that can't be sent holds nothing up. It's tried again for up to three days, and dropped once it's out of date. A disabled member isn't mailed.
 - A match can be played as soon as it's made, while others are still choosing.
+- The organizer has "Confirm reported results" whenever the current round has a result for it to confirm, even while players are choosing. Its list is in match order, and stays as it was when opened.
+- A listed match that has changed since is left, and the others are confirmed. It counts as changed if it was reported again, even in the same words, or if one of its players has a new name. The page says how many were confirmed, and how many left.
+- Each result on that list gets its own timeline entry, and counts as one of the day's changes. If there aren't enough of those left, none is confirmed.
 - While the organizer's match against a member is reported or disputed, its card tells everyone that an admin can settle it, or that the tournament can be handed over.
 - The first screen gives a member one thing to do in each tournament. A choice that they have to make comes first, and then a dispute in a match that they referee. A choice shows its deadline, also to an organizer who has to choose for a guest.
 - Someone who drops out after the start stays in the draw, and loses by walkover.
