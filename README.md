@@ -88,6 +88,8 @@ Stet's pages are experimental, and `stet doc KNOWN.pages` lists their known bugs
 
 **Close joining once the club is in,** as an admin on the People screen, and invite whoever comes later. While it's open, a stranger can join, enter your members unasked and record defeats that they can't dispute, or make enough accounts to fill the server. Closing it removes nobody, so look through the list and disable anyone whom you don't know.
 
+**A member can flood others with mail,** by entering them in a tournament and changing its time limit again and again. There's no cap on a tournament's mail, and no opting out. The remedy is to disable that member and close joining, so that they can't come back with a new account.
+
 For a hosting service, run `stet release --verify --target x86_64-linux-gnu` and then `stet deploy docker`, which adds a Dockerfile and out/backup. Ship everything in out/, and give it these settings. `stet doc DEPLOY BACKUPS` has the rest.
 - HOST=0.0.0.0 serves other machines, and PORT is 8080 by default. HOSTS lists the names that people call it by, separated by commas, such as notes.example.com or a router's nas.lan or nas.fritz.box. The server refuses any other, apart from an address or a local name such as localhost.
 - STET_BEHIND_PROXY=https says that a proxy in front of it handles TLS. With no proxy, as on a local network, set it to `none`. Passwords and cookies then travel unencrypted.
