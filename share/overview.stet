@@ -48,6 +48,9 @@ pub fn Fixture.opponent_of(self, player: Player) -> read Seat {
   if @favorite.player == player { @underdog } else { @favorite }
 }
 
+// A line of the organizer's list of results to confirm. Each new report has a new `revision`.
+pub data ReportedResult { fixture: Fixture, reporter: Text, revision: Int }
+
 // What someone is to a match.
 pub type Part = spectator | player | referee
 
@@ -93,7 +96,7 @@ pub fn RoundView.unconfirmed(self) -> List<MatchView> {
 }
 
 // `rounds` is empty until the tournament starts. The `champion` has the rank that they entered
-// with. The `revision` goes up with every change.
+// with. The `revision` goes up with every change. `to_confirm` is empty for all but the organizer.
 pub data Overview {
   id: Text,
   revision: Int,
@@ -111,6 +114,7 @@ pub data Overview {
   deadline: Moment?,
   may_choose: Bool,
   may_remark: Bool,
+  to_confirm: List<ReportedResult>,
   champion: Seat?,
 }
 

@@ -157,6 +157,12 @@ pub fn report_to_answer(tx: Tx, tournament: Tournament, place: Place) -> Report 
   pairing.outcome.report() else panic("a match with no report is refused")
 }
 
+// The list gives the organizer no more say than the match's card does, so it leaves out their own
+// report against a member.
+pub fn may_confirm_in_list(user_id: Str, role: Int, tournament: Tournament, place: Place) -> Bool {
+  is_organizer(user_id, tournament) and answer_refusal(user_id, role, tournament, place) is none
+}
+
 // Returns why the user may not clear this match's result, or none if they may.
 pub fn clearing_refusal(user_id: Str, role: Int, tournament: Tournament, place: Place) -> Str? {
   if not is_organizer(user_id, tournament)

@@ -22,7 +22,7 @@ export mutation report(
   score: Score,
 ) {
   tournament = as_seen(db, tx, id, seen)
-  made = Report { winner, score, reported_by: tx.user_id }
+  made = Report { winner, score, reported_by: tx.user_id, revision: showing.revision(db, id) }
   if access.part_in(tx.user_id, tx.role, tournament, seen.value.place) is :referee {
     return save(edit db, edit tx, id, tournament, seen.value, :confirmed(made), "confirmed")
   }

@@ -1,6 +1,6 @@
 // Turns a saved tournament into what one member is shown.
 import ../share/halves
-import ../share/overview { Fixture, MatchView, Overview, RoundView, Seat, Status }
+import ../share/overview { Fixture, MatchView, Overview, ReportedResult, RoundView, Seat, Status }
 import ../share/players { Player }
 import ../share/results { Place }
 import ./access
@@ -45,8 +45,27 @@ pub fn overview(db: State, user_id: Str, role: Int, id: Str, saved: Tournament) 
     deadline: saved.deadline(),
     may_choose: turn is some(now) and access.may_choose_for(user_id, saved, now.chooser),
     may_remark: turn is some(now) and access.may_quote(user_id, now.chooser),
+    to_confirm: to_confirm(db, user_id, role, saved),
     champion: champion(db, saved),
   }
+}
+
+// The current round's results that the user may confirm in one go, in match order.
+pub fn to_confirm(db: State, user_id: Str, role: Int, saved: Tournament) -> List<ReportedResult> {
+  :started(bracket) = saved.stage else return []
+  var found = List<ReportedResult>()
+  for index, pairing in bracket.current().matches {
+    :reported(report) = pairing.outcome else continue
+    place = Place { round: bracket.current_index(), index }
+    if not access.may_confirm_in_list(user_id, role, saved, place) { continue }
+    found.push(ReportedResult {
+      fixture: fixture(db, bracket.current(), place),
+      reporter: account.name_of(db, report.reported_by),
+      revision: report.revision,
+    })
+  }
+
+  found
 }
 
 fn seat(db: State, ranking: Ranking, rank: Int) -> Seat {
