@@ -5,6 +5,7 @@ import server/backend { Tx, User }
 import ../share/overview { Part }
 import ../share/players { Player }
 import ../share/results { Place }
+import ./account
 import ./roles { Role }
 import ./round { Match, Report, Round }
 import ./state { State }
@@ -155,6 +156,17 @@ pub fn report_to_answer(tx: Tx, tournament: Tournament, place: Place) -> Report 
 
   pairing = tournament.match_at(place) else panic("a missing match is refused")
   pairing.outcome.report() else panic("a match with no report is refused")
+}
+
+// The tournament may have been handed over since the list was opened.
+pub fn for_confirming_list(db: State, tx: Tx, id: Str) -> Tournament {
+  tournament = find(db, id)
+  if not is_organizer(tx.user_id, tournament) {
+    organizer = account.name_of(db, tournament.organizer_id)
+    fail calls.forbidden("Nothing was confirmed, since the organizer is now {organizer}.")
+  }
+
+  tournament
 }
 
 // The list gives the organizer no more say than the match's card does, so it leaves out their own

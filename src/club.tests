@@ -3,7 +3,7 @@ import calls { Edit, ExportCall, Seen }
 import test_tabs { BrowserTab }
 import time
 import server/scenarios { TestClient }
-import ../share/overview { Details, Fixture, Overview }
+import ../share/overview { Details, Fixture, Overview, Status }
 import ../share/players { Player }
 import ../share/results { Side }
 import ../share/tally { Tally }
@@ -158,6 +158,11 @@ pub fn Cup.confirm(self, index: Int) -> ExportCall<()> {
   Server.reporting.confirm(@id, Seen.of(@fixture(index)))
 }
 
+// The call that confirms the organizer's list, as it is now.
+pub fn Cup.confirm_listed(self) -> ExportCall<Int> {
+  Server.reporting.confirm_listed(@id, Seen.of(@overview().to_confirm))
+}
+
 pub fn Cup.dispute(self, index: Int) -> ExportCall<()> {
   Server.reporting.dispute(@id, Seen.of(@fixture(index)))
 }
@@ -172,6 +177,10 @@ pub fn Cup.take_back(self, index: Int) {
 
 pub fn Cup.record(self, index: Int, winner: Side, score: Str = "") {
   @organizer.send(@report(index, winner, score))
+}
+
+pub fn Cup.statuses(self, round: Int = 0) -> List<Status> {
+  @overview().rounds[round].matches.map(it => it.fixture.status)
 }
 
 // The timeline's latest page, with the oldest entry first.

@@ -1,11 +1,18 @@
 // Confirming a round's reported results in one go.
+import calls { Edit, Seen }
 import server/scenarios { TestClient }
+import ../share/overview { Fixture, ReportedResult }
+import ../share/results { Place }
 import ./account { joined }
-import ./club { Cup }
+import ./clock { timed_cup }
+import ./club { Cup, wait_until }
+import ./corrections
 import ./main { play }
-import ./own_defeats { olga_v_ann }
+import ./own_defeats { not_yours_to_clear, olga_v_ann }
 import ./people { invited }
+import ./reporting
 import ./tournaments
+import ./turn_mail { mail_from }
 
 with scenarios
 
@@ -62,5 +69,117 @@ test "a new organizer's own report against a guest is listed" {
     ann.send(cup.report(0, :favorite, "3-0"))
     cup.organizer.send(cup.handover_to("Ann"))
     expect list_of(cup, ann) == ["Ann 3-0, says Ann"] and list_of(cup, cup.organizer) == []
+  })
+}
+
+test "a list that completes the round opens the next, and each result can be cleared by itself" {
+  play(() => {
+    (cup, members) = timed_cup()
+    cup.choose("Hal Gil Flo")
+    members["Hal"].send(cup.report(0, :underdog, "3-0"))
+    members["Bo"].send(cup.report(1, :favorite, "3-1"))
+    members["Flo"].send(cup.report(2, :underdog, "3-2"))
+    members["Di"].send(cup.report(3, :favorite))
+    wait_until("14:00")
+    expect mail_from(() => { expect cup.organizer.send(cup.confirm_listed()) == 4 })
+      == ["hal: It's your turn to choose"]
+    [first, semifinals] = cup.overview().rounds else panic("there should be two rounds")
+    expect first.matches.map(it => "{it.reporter else ""} {it.fixture.score}")
+      == ["Hal 3-0", "Bo 3-1", "Flo 3-2", "Di "]
+    expect semifinals.seats.map(it => "{it.rank} {it.name}") == ["1 Hal", "2 Bo", "3 Flo", "4 Di"]
+    expect cup.chooser() == "Hal" and cup.deadline() == "15:00"
+    expect ["Ann", "Cy", "Gil", "Ed"].map(name => cup.tally_of(name).regrets) == [1, 1, 0, 0]
+
+    cup.organizer.send(Server.corrections.clear_result(cup.id, Seen.of(first.matches[2].fixture)))
+    expect cup.overview().rounds.size == 1
+    expect cup.statuses() == [:confirmed, :confirmed, :unplayed, :confirmed]
+  })
+}
+
+test "confirming the list while players are choosing leaves the turn and its clock alone" {
+  play(() => {
+    (cup, members) = timed_cup()
+    members["Ann"].send(cup.choice_of("Hal"))
+    wait_until("10:20")
+    members["Ann"].send(cup.report(0, :favorite))
+    wait_until("10:30")
+    expect mail_from(() => { expect cup.organizer.send(cup.confirm_listed()) == 1 }) == []
+    expect cup.statuses() == [:confirmed]
+    expect cup.chooser() == "Bo" and cup.deadline() == "11:00"
+  })
+}
+
+test "nobody but the organizer confirms a list, not even an admin or its players" {
+  play(() => {
+    (cup, members) = quarterfinals()
+    members["Ann"].send(cup.report(0, :favorite))
+    for other in [members["Ann"], members["Hal"], members["Bo"], invited("Ada", :admin).0] {
+      expect cup.refusal(other, cup.confirm_listed())
+        == "Nothing was confirmed, since the organizer is now Olga."
+    }
+  })
+}
+
+test "a listed match is left however it has changed, even if it has changed back" {
+  play(() => {
+    (cup, members) = quarterfinals()
+    (olga, di, ed) = (cup.organizer, members["Di"], members["Ed"])
+    members["Ann"].send(cup.report(0, :favorite))
+    di.send(cup.report(3, :favorite, "3-0"))
+    press = cup.confirm_listed()
+    change = each("score", "winner", "reporter", "dispute", "clear", "back", "draw", "name")
+    match change {
+      "score" => di.send(cup.report(3, :favorite, "3-1"))
+      "winner" => di.send(cup.report(3, :underdog, "3-0"))
+      "reporter" => ed.send(cup.report(3, :favorite, "3-0"))
+      "dispute" => ed.send(cup.dispute(3))
+      "name" => _ = ed.send(Server.account.rename(Edit.of("Ed", "Eddie")))
+      else => olga.send(cup.clear(3))
+    }
+
+    if change == "back" { di.send(cup.report(3, :favorite, "3-0")) }
+    if change == "draw" { cup.take_back(2) }
+    (others, earlier) = (copy cup.overview().rounds[0].matches[1..], cup.deeds().size)
+    expect olga.send(press) == 1
+    expect cup.fixture(0).status is :confirmed and cup.overview().rounds[0].matches[1..] == others
+    expect cup.deeds()[earlier..] == ["Olga confirmed that Ann beat Hal"]
+  })
+}
+
+test "a made-up list confirms nothing that the real one doesn't have" {
+  play(() => {
+    (cup, members) = quarterfinals()
+    members["Ann"].send(cup.report(0, :favorite))
+    members["Bo"].send(cup.report(1, :favorite))
+    [anns, bos] = cup.overview().to_confirm else panic("both should be listed")
+    members["Gil"].send(cup.dispute(1))
+    fixtures = [
+      cup.fixture(1),
+      cup.fixture(2),
+      Fixture { ..cup.fixture(2), status: :reported, reported_winner: :favorite },
+      Fixture { ..anns.fixture, reported_winner: :underdog },
+      Fixture { ..anns.fixture, place: Place { round: 9, index: -1 } },
+    ]
+    made_up =
+      [anns, bos].flat_map(real => fixtures.map(fixture => ReportedResult { ..real, fixture }))
+    before = cup.overview()
+    expect cup.organizer.send(Server.reporting.confirm_listed(cup.id, Seen.of(made_up))) == 0
+    expect cup.overview() == before
+    twice = made_up + [anns, anns]
+    expect cup.organizer.send(Server.reporting.confirm_listed(cup.id, Seen.of(twice))) == 1
+    expect cup.statuses() == [:confirmed, :disputed, :unplayed, :unplayed]
+  })
+}
+
+test "the list doesn't let an organizer confirm their own report, or clear their own defeat" {
+  play(() => {
+    (cup, ann) = olga_v_ann()
+    cup.record(0, :favorite)
+    revision = cup.overview().revision - 1
+    own = ReportedResult { fixture: cup.fixture(0), reporter: "Olga", revision }
+    expect cup.organizer.send(Server.reporting.confirm_listed(cup.id, Seen.of([own]))) == 0
+    ann.send(cup.report(0, :underdog))
+    expect cup.organizer.send(cup.confirm_listed()) == 1 and cup.overview().champion?.name == "Ann"
+    expect cup.refusal(cup.organizer, cup.clear(0)) == not_yours_to_clear
   })
 }

@@ -2,7 +2,7 @@
 // it, so nobody confirms a report that was changed under them.
 import calls { Seen }
 import server/backend { Tx }
-import ../share/overview { Fixture }
+import ../share/overview { Fixture, ReportedResult }
 import ../share/results { Score, Side }
 import ./access
 import ./round { Outcome, Report }
@@ -36,6 +36,28 @@ export mutation confirm(edit db: State, edit tx: Tx, id: Text, seen: Seen<Fixtur
   tournament = as_seen(db, tx, id, seen)
   made = access.report_to_answer(tx, tournament, seen.value.place)
   save(edit db, edit tx, id, tournament, seen.value, :confirmed(made), "confirmed")
+}
+
+// Confirms those of the listed results that are still as they were seen, and returns how many.
+export mutation confirm_listed(
+  edit db: State,
+  edit tx: Tx,
+  id: Text,
+  seen: Seen<List<ReportedResult>>,
+) -> Int {
+  tournament = access.for_confirming_list(db, tx, id)
+  unchanged =
+    showing.to_confirm(db, tx.user_id, tx.role, tournament).filter(it => seen.value.has(it))
+  if unchanged.is_empty() { return 0 }
+  var bracket = tournament.bracket()
+  for listed in unchanged {
+    made = access.report_to_answer(tx, tournament, listed.fixture.place)
+    bracket.set_outcome(listed.fixture.place, :confirmed(made))
+    timeline.add(edit db, edit tx, id, "confirmed that {who_won(listed.fixture, made)}")
+  }
+
+  turns.save(edit db, edit tx, id, tournament, tournament.with_stage(:started(bracket), tx.now))
+  unchanged.size
 }
 
 export mutation dispute(edit db: State, edit tx: Tx, id: Text, seen: Seen<Fixture>) {

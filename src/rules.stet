@@ -224,13 +224,24 @@ pub fn disputes_last(was: Tournament, now: Tournament) -> Bool {
   })
 }
 
-// A change does one thing to one match, even if it's the organizer's. So a correction never loses a
-// choice or a result in another.
-pub fn one_step_at_a_time(was: Tournament, now: Tournament) -> Bool {
+// A change does one thing to one match, unless it's the organizer's and only confirms reports. So a
+// correction never loses a choice or a result in another.
+pub fn one_step_at_a_time(was: Tournament, now: Tournament, user_id: Str) -> Bool {
+  if was.organizer_id == user_id and only_confirms_reports(was, now) { return true }
   all_places(was, now, place => {
     is_kept(was, now, place)
       or (is_one_step(was, now, place)
         and all_places(was, now, other => other == place or is_kept(was, now, other)))
+  })
+}
+
+// Each match that changes had an undisputed report, which is confirmed just as it was made.
+fn only_confirms_reports(was: Tournament, now: Tournament) -> Bool {
+  all_places(was, now, place => {
+    is_kept(was, now, place)
+      or (is_one_step(was, now, place)
+        and outcome_at(was, place) is :reported(report)
+        and outcome_at(now, place) == :confirmed(report))
   })
 }
 

@@ -248,8 +248,9 @@ pub State is saved_state.Stored {
     kept_reopening = tx.keeps_rule("reopening the entries loses no choice or result", loses_nothing)
     proved require kept_reopening
 
-    is_one_step = all_edits(before, after, rules.one_step_at_a_time)
-    kept_one_step = tx.keeps_rule("a change takes one step in one match", is_one_step)
+    is_one_step =
+      all_edits(before, after, (was, now) => rules.one_step_at_a_time(was, now, tx.user_id))
+    kept_one_step = tx.keeps_rule("a change takes one step, or only confirms reports", is_one_step)
     proved require kept_one_step
 
     goes_on =

@@ -29,7 +29,7 @@ const own_choice_rule = "nobody chooses or speaks in another's name"
 const own_report_rule = "nobody reports in another's name"
 const dispute_rule = "a dispute lasts until it's confirmed or cleared"
 const reopening_rule = "reopening the entries loses no choice or result"
-const step_rule = "a change takes one step in one match"
+const step_rule = "a change takes one step, or only confirms reports"
 const stalling_rule = "no change stalls a tournament"
 const given_back_rule = "a turn that's given back stays so until it ends"
 const clock_rule = "each turn gets the whole time limit"
@@ -316,6 +316,46 @@ test "a report in a dispute names whoever made it, and nobody begins a dispute a
   expect changing_result("bo", "bo cy", :disputed(bos), :disputed(cys)) == confirming_rule
   expect changing_result("ann", "bo cy", :disputed(bos), :disputed(cys)) == own_report_rule
   expect changing_result("bo", "bo cy", :unplayed, :disputed(bos)) == confirming_rule
+}
+
+// The four players meet in semifinals, where the first plays the last.
+fn semifinals_of(players: Str, first: Outcome, second: Outcome) -> Tournament {
+  var bracket = Bracket(ranked(players))
+  bracket.choose(bracket.current().lowest_available(), choice_by("ann"))
+  bracket.set_outcome(first_match, first)
+  bracket.set_outcome(Place { round: 0, index: 1 }, second)
+  playing(bracket)
+}
+
+// The verdict on confirming c's report in the second semifinal, along with a change to the first.
+fn confirming_two(user_id: Str, players: Str, from: Outcome, to: Outcome) -> Text {
+  cs = report_by("c")
+  (was, now) =
+    (semifinals_of(players, from, :reported(cs)), semifinals_of(players, to, :confirmed(cs)))
+  saving(user_id, was, now, Role.admin.rank())
+}
+
+test "several results change at once only if each is an undisputed report, confirmed as made" {
+  (bs, own) = (report_by("b"), report_by("ann"))
+  expect confirming_two("ann", "b c d e", :reported(bs), :confirmed(bs)) == allowed
+  for (from, to) in [
+    (Outcome.disputed(bs), Outcome.confirmed(bs)),
+    (:unplayed, :confirmed(own)),
+    (:reported(bs), :confirmed(own)),
+    (:reported(bs), :disputed(bs)),
+    (:reported(bs), :unplayed),
+  ] {
+    expect confirming_two("ann", "b c d e", from, to) == step_rule
+  }
+}
+
+test "only the organizer confirms several results, and not their own report among them" {
+  (own, es) = (report_by("ann"), report_by("e"))
+  expect confirming_two("ann", "ann c d e", :reported(es), :confirmed(es)) == allowed
+  expect confirming_two("ann", "ann c d e", :reported(own), :confirmed(own)) == confirming_rule
+
+  // As an admin, d referees the first match and plays in the second.
+  expect confirming_two("d", "ann c d e", :reported(es), :confirmed(es)) == step_rule
 }
 
 // ## Corrections

@@ -12,7 +12,7 @@ import ./tournaments
 with scenarios
 
 // Each mail that `step` leads to, as in "ann: Make a shortlist".
-fn mail_from(step: fn()) -> List<Text> {
+pub fn mail_from(step: fn()) -> List<Text> {
   since = checkpoint()
   step()
   wait_a_moment()
