@@ -3,36 +3,39 @@ import calls { Seen }
 import widgets/dialog
 import ../../share/overview { Overview, RoundView, Seat, Turn }
 import ../../src/choosing
+import ./confirm_reported { RoundProgress }
 import ./deadline { Deadline }
 import ./layout { Field }
 import ./player_name { PlayerName }
 
 // Give this the turn as its key, so that a question that's open goes when the turn moves on.
-pub view ChoosingPanel(overview: Overview, turn: Turn) {
+pub view ChoosingPanel(overview: Overview, turn: Turn, on.open_list) {
   var candidate: Seat? = none
 
   round = overview.rounds.get(turn.round) else return
   chooser = overview.chooser() else return
 
   <div class="spotlight dark choosing">
-    <hgroup>
-      <p class="eyebrow">
-        "{round.name} · Choice {round.matches.size + 1} of {round.top_half - round.byes - 1}"
-      </p>
-      <h2 aria-live="polite">
-        if chooser.player == overview.me {
-          "Your turn. Whom will you face?"
-        } else {
-          "{chooser.name} is choosing"
+    <RoundProgress overview={overview} on.open_list={on.open_list()}>
+      <hgroup>
+        <p class="eyebrow">
+          "{round.name} · Choice {round.matches.size + 1} of {round.top_half - round.byes - 1}"
+        </p>
+        <h2 aria-live="polite">
+          if chooser.player == overview.me {
+            "Your turn. Whom will you face?"
+          } else {
+            "{chooser.name} is choosing"
+          }
+        </h2>
+        <p class="stakes">"Rank #{chooser.rank} is at stake. {who_is_next(round, chooser)}"</p>
+        if overview.deadline is some(at) {
+          <p><b><Deadline at={at}/></b></p>
+        } else if overview.time_limit is not none {
+          <p>"This turn was given back, so it has no deadline."</p>
         }
-      </h2>
-      <p class="stakes">"Rank #{chooser.rank} is at stake. {who_is_next(round, chooser)}"</p>
-      if overview.deadline is some(at) {
-        <p><b><Deadline at={at}/></b></p>
-      } else if overview.time_limit is not none {
-        <p>"This turn was given back, so it has no deadline."</p>
-      }
-    </hgroup>
+      </hgroup>
+    </RoundProgress>
     <ul class="tiles">
       for seat in round.available() key seat.player {
         <li>

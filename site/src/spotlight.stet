@@ -3,11 +3,12 @@ import icons { Icon }
 import ../../share/overview { Overview, RoundView, Seat }
 import ../../src/shortlists
 import ./choosing_panel { ChoosingPanel }
+import ./confirm_reported { RoundProgress }
 import ./match_card { MatchCard }
 import ./shortlist_card { ShortlistCard }
 import ./wording
 
-pub view Spotlight(overview: Overview) {
+pub view Spotlight(overview: Overview, on.open_list) {
   live shortlist = Server.shortlists.own(overview.id)
 
   round = overview.rounds.last() else return
@@ -16,9 +17,9 @@ pub view Spotlight(overview: Overview) {
     if overview.champion is some(champion) {
       <ChampionPanel overview={overview} champion={champion}/>
     } else if overview.turn is some(turn) {
-      <ChoosingPanel key={turn} overview={overview} turn={turn}/>
+      <ChoosingPanel key={turn} overview={overview} turn={turn} on.open_list={on.open_list()}/>
     } else {
-      <ProgressPanel overview={overview} round={round}/>
+      <ProgressPanel overview={overview} round={round} on.open_list={on.open_list()}/>
     }
     if @shortlist is some(some(saved)) { <ShortlistCard overview={overview} saved={saved}/> }
     if overview.champion is none and round.match_of(overview.me) is some(own) {
@@ -32,18 +33,20 @@ pub view Spotlight(overview: Overview) {
 
 const most_awaited = 4
 
-view ProgressPanel(overview: Overview, round: RoundView) {
+view ProgressPanel(overview: Overview, round: RoundView, on.open_list) {
   awaited = round.unconfirmed()
   confirmed = round.matches.size - awaited.size
 
   <div class="spotlight dark">
-    <hgroup>
-      <p class="eyebrow">"{round.name} · In play"</p>
-      <h2>"{confirmed} of {round.matches.size.with_noun("result", "results")} confirmed"</h2>
-      if awaited.size <= most_awaited {
-        <p>"Waiting for {awaited.map(it => wording.pair(it.fixture)).join(", ")}."</p>
-      }
-    </hgroup>
+    <RoundProgress overview={overview} on.open_list={on.open_list()}>
+      <hgroup>
+        <p class="eyebrow">"{round.name} · In play"</p>
+        <h2>"{confirmed} of {round.matches.size.with_noun("result", "results")} confirmed"</h2>
+        if awaited.size <= most_awaited {
+          <p>"Waiting for {awaited.map(it => wording.pair(it.fixture)).join(", ")}."</p>
+        }
+      </hgroup>
+    </RoundProgress>
     <div class="pips" aria-hidden="true">
       for index in 0..round.matches.size { <span class.done={index < confirmed}></span> }
     </div>

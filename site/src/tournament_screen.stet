@@ -1,7 +1,9 @@
 // One tournament.
 import widgets/tabs
+import ../../share/overview { ReportedResult }
 import ../../share/time_limits
 import ../../src/tournaments
+import ./confirm_reported { ConfirmReportedDialog }
 import ./diagram { Diagram }
 import ./entries_panel { EntriesPanel }
 import ./layout { MemberLayout }
@@ -24,6 +26,9 @@ view TournamentScreen(
 ) at "/tournaments/{id}" in MemberLayout {
   live overview = await Server.tournaments.overview(id)
 
+  // This is kept here so that it stays as it was opened, whatever becomes of the round.
+  var open_list: List<ReportedResult>? = none
+
   details = @overview.details
   entrants = @overview.entrants.size.with_noun("entrant", "entrants")
 
@@ -45,7 +50,7 @@ view TournamentScreen(
     <EntriesPanel overview={@overview}/>
     <div class="stack"><h2>"Timeline"</h2><TimelineList id={id}/></div>
   } else {
-    <Spotlight overview={@overview}/>
+    <Spotlight overview={@overview} on.open_list={@open_list = @overview.to_confirm}/>
     <tabs.Tabs
       id="sections"
       aria-label="Sections"
@@ -63,5 +68,8 @@ view TournamentScreen(
         :timeline => <TimelineList id={id}/>
       }
     </tabs.Panel>
+  }
+  if @open_list is some(listed) {
+    <ConfirmReportedDialog id={id} listed={listed} on.close={@open_list = none}/>
   }
 }

@@ -16,8 +16,7 @@ pub fn origin(shown: MatchView) -> Text {
 pub fn news(shown: MatchView) -> Text? {
   fixture = shown.fixture
   reporter = try shown.reporter
-  score = if fixture.score.is_empty() { "" } else { " ({fixture.score})" }
-  win = "{fixture.seat(try fixture.reported_winner).name} won{score}"
+  win = "{fixture.seat(try fixture.reported_winner).name} won{bracketed_score(fixture)}"
   match fixture.status {
     :unplayed => none
     :reported => "{reporter} reports that {win}."
@@ -25,6 +24,16 @@ pub fn news(shown: MatchView) -> Text? {
     :confirmed if fixture.is_upset() => "{win} and took rank #{fixture.favorite.rank}."
     :confirmed => "{win} and kept rank #{fixture.favorite.rank}."
   }
+}
+
+// As in "Ann beat Hal (3-1)".
+pub fn reported_win(fixture: Fixture) -> Text {
+  winner = fixture.seat(fixture.reported_winner else panic("only a reported result is listed"))
+  "{winner.name} beat {fixture.opponent_of(winner.player).name}{bracketed_score(fixture)}"
+}
+
+fn bracketed_score(fixture: Fixture) -> Text {
+  if fixture.score.is_empty() { "" } else { " ({fixture.score})" }
 }
 
 pub fn story(shown: MatchView) -> Text {
