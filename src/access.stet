@@ -5,7 +5,6 @@ import server/backend { Tx, User }
 import ../share/overview { Part }
 import ../share/players { Player }
 import ../share/results { Place }
-import ./account
 import ./roles { Role }
 import ./round { Match, Report, Round }
 import ./state { State }
@@ -162,8 +161,7 @@ pub fn report_to_answer(tx: Tx, tournament: Tournament, place: Place) -> Report 
 pub fn for_confirming_list(db: State, tx: Tx, id: Str) -> Tournament {
   tournament = find(db, id)
   if not is_organizer(tx.user_id, tournament) {
-    organizer = account.name_of(db, tournament.organizer_id)
-    fail calls.forbidden("Nothing was confirmed, since the organizer is now {organizer}.")
+    fail calls.forbidden("Nothing was confirmed, since someone else is the organizer now.")
   }
 
   tournament

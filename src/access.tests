@@ -90,7 +90,7 @@ test "no request breaks a rule or panics" with scenarios {
   })
 }
 
-// The search above doesn't get these three to save anything. It does from a set-up that's short.
+// The search above doesn't get these to save anything. It does from a set-up that's short.
 test "no request to withdraw, confirm or dispute breaks a rule or panics" with scenarios {
   set_time_limit(10m)
   not_set_up = """
@@ -113,7 +113,18 @@ fn set_up_rivals(name: Str) -> Customer {
   rival.send(cup.report(0, :underdog))
   user.send(cup.dispute(0))
   user.send(cup.confirm(0))
+  confirm_a_list(user, rival, name)
   Customer { people: [user, rival] }
+}
+
+fn confirm_a_list(user: TestClient, rival: TestClient, name: Str) {
+  id = user.send(Server.tournaments.create(Details { title: "{name}'s cup", description: "" }))
+  cup = Cup { id, organizer: user }
+  cup.add_guests("{name}-b")
+  rival.send(Server.entries.enter(id))
+  cup.start()
+  rival.send(cup.report(0, :underdog))
+  expect user.send(cup.confirm_listed()) == 1
 }
 
 // List what a lower role may use after `except`, so that a route that's added later is refused too.

@@ -1,7 +1,8 @@
 // Confirming a round's reported results in one go.
 import calls { Edit, Seen }
+import tasks
 import server/scenarios { TestClient }
-import ../share/overview { Fixture, ReportedResult }
+import ../share/overview { Fixture, ReportedResult, Status }
 import ../share/results { Place }
 import ./account { joined }
 import ./clock { timed_cup }
@@ -10,7 +11,7 @@ import ./corrections
 import ./main { play }
 import ./own_defeats { not_yours_to_clear, olga_v_ann }
 import ./people { invited }
-import ./reporting
+import ./reporting { semifinals }
 import ./tournaments
 import ./turn_mail { mail_from }
 
@@ -115,7 +116,7 @@ test "nobody but the organizer confirms a list, not even an admin or its players
     members["Ann"].send(cup.report(0, :favorite))
     for other in [members["Ann"], members["Hal"], members["Bo"], invited("Ada", :admin).0] {
       expect cup.refusal(other, cup.confirm_listed())
-        == "Nothing was confirmed, since the organizer is now Olga."
+        == "Nothing was confirmed, since someone else is the organizer now."
     }
   })
 }
@@ -181,5 +182,48 @@ test "the list doesn't let an organizer confirm their own report, or clear their
     ann.send(cup.report(0, :underdog))
     expect cup.organizer.send(cup.confirm_listed()) == 1 and cup.overview().champion?.name == "Ann"
     expect cup.refusal(cup.organizer, cup.clear(0)) == not_yours_to_clear
+  })
+}
+
+test "a result that's disputed as the list is confirmed ends up as one or the other" {
+  play(() => {
+    (cup, ann, di) = semifinals()
+    ann.send(cup.report(0, :favorite))
+    press = cup.confirm_listed()
+    attempts = [
+      cup.organizer.new_call(press),
+      cup.organizer.new_call(press),
+      di.new_call(cup.dispute(0)),
+    ]
+    earlier = cup.deeds().size
+    statuses = simulate(only: [], () => tasks.map_index(3, i => attempts[i].send().status()))
+    expect statuses[..2] == [200, 200]
+    expect (cup.fixture(0).status, cup.deeds()[earlier..].join(", "))
+      == if statuses[2] == 200 {
+        (Status.disputed, "Di disputed that Ann beat Di")
+      } else {
+        (Status.confirmed, "Olga confirmed that Ann beat Di")
+      }
+  })
+}
+
+test "wherever the server fails, a list is confirmed whole or not at all" {
+  set_time_limit(2m)
+  play(() => {
+    cup = Cup()
+    members = cup.enter_members(2)
+    cup.add_guests("Cy Di")
+    cup.start()
+    cup.choose("Di")
+    for index, member in members.values() { member.send(cup.report(index, :favorite)) }
+    (press, before) = (cup.confirm_listed(), cup.overview())
+    was_answered = simulate(() => {
+      _ = cup.organizer.send(press) catch _ { return false }
+      true
+    })
+
+    after = cup.overview()
+    expect (cup.pairs() == ["Ann v Bo"] and after.revision == before.revision + 2)
+      or (not was_answered and after == before)
   })
 }

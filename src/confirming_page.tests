@@ -123,7 +123,7 @@ test "only the organizer has the button, and it goes with a handover" with test_
     ada_client.send(cup.handover_to("Ada"))
     wait_a_moment()
     olga.click("Confirm 1 result")
-    expect olga.is_visible("Nothing was confirmed, since the organizer is now Ada.")
+    expect olga.is_visible("Nothing was confirmed, since someone else is the organizer now.")
     expect cup.fixture(0).status is :reported and not has_button(olga)
 
     open_list(ada)

@@ -68,6 +68,7 @@ data Paper {
   hours_allowed: Int? = none,
   hours_used: Int = 0,
   is_given_back: Bool = false,
+  open_list: List<Place> = [],  // A match is struck off as soon as anything happens to it.
 }
 
 fn Paper.hand_over(edit self, who: Str, heir: Str) -> Bool {
@@ -182,6 +183,7 @@ fn Paper.act(edit self, who: Str, place: Place, act: Act) -> Bool {
 
 fn Paper.record(edit self, place: Place, game: Game) -> Bool {
   @sheets[place.round].games[place.index] = game
+  @open_list.retain(listed => listed != place)
   sheet = @sheets[place.round]
   is_over = sheet.pool().is_empty() and sheet.games.all(it => it.status is :confirmed)
   if is_over and sheet.field.size > 2 {
@@ -190,6 +192,26 @@ fn Paper.record(edit self, place: Place, game: Game) -> Bool {
   }
 
   true
+}
+
+fn Paper.list_for(self, who: Str) -> List<Place> {
+  var places = List<Place>()
+  for index, game in @sheets[@round()].games {
+    is_own_report = game.has(who) and game.reporter == who and not game.has_guest()
+    if who == @organizer and game.status is :reported and not is_own_report {
+      places.push(Place { round: @round(), index })
+    }
+  }
+
+  places
+}
+
+// Returns how many it confirmed, or none if it's refused.
+fn Paper.confirm_list(edit self, who: Str) -> Int? {
+  if who != @organizer { return none }
+  places = @list_for(who).filter(place => @open_list.has(place))
+  for place in places { expect @act(who, place, :confirm) }
+  places.size
 }
 
 fn Paper.clear(edit self, place: Place) -> Bool {
@@ -279,6 +301,7 @@ test "the server accepts every fair step and no other, and saves what was asked"
       matches = shown.rounds[round].matches.size
       offered = clients[who].send(Server.tournaments.overview(cup.id))
       expect offered.may_delete == paper.may_delete(who)
+      expect offered.to_confirm.map(it => it.fixture.place) == paper.list_for(who)
       if rng.below(15) == 0 {
         heir = clients.keys()[rng.below(clients.size)]
         expect is_accepted(clients[who], cup.handover_to(heir)) == paper.hand_over(who, heir)
@@ -301,6 +324,59 @@ test "the server accepts every fair step and no other, and saves what was asked"
       paper.organizer = who
       expect is_accepted(client, cup.delete_call()) == paper.may_delete(who)
       if paper.may_delete(who) { break }
+    }
+  })
+}
+
+test "a list that's left open confirms just what it would on paper" with scenarios {
+  set_time_limit(3m)
+  (size, seed) = (each(4, 7, 8, 13), each(0..2))
+  play(() => {
+    var rng = random.new(u64(10 * size + seed)), paper = Paper {}
+    (cup, members) = (Cup(), List.filled_by(size - 1, index => Text("P{index + 1}")))
+    var clients = Map.of(members, name => (name, cup.enter(name)))
+    clients["Olga"] = cup.organizer
+    cup.add_guests("Gus")
+    cup.start()
+    paper.open_round(members + ["Gus"])
+    var press = cup.confirm_listed(), shown = cup.overview()
+    while shown.champion is none {
+      (anyone, organizer) = (clients.keys()[rng.below(clients.size)], copy paper.organizer)
+      (round, sheet) = (paper.round(), copy paper.sheets[paper.round()])
+      match rng.below(20) {
+        0 => expect is_accepted(clients[organizer], cup.handover_to(anyone))
+          == paper.hand_over(organizer, anyone)
+        1..=2 => {
+          listed = clients[organizer].send(Server.tournaments.overview(cup.id)).to_confirm
+          press = Server.reporting.confirm_listed(cup.id, Seen.of(listed))
+          paper.open_list = paper.list_for(organizer)
+        }
+        3..=4 => {
+          who = if rng.below(4) == 0 { anyone } else { organizer }
+          if paper.confirm_list(who) is some(count) {
+            expect clients[who].send(press) == count
+          } else {
+            expect not is_accepted(clients[who], press)
+          }
+        }
+        _ if rng.below(sheet.games.size + sheet.pool().size) >= sheet.games.size => {
+          expect is_accepted(clients[organizer], cup.choice_of(sheet.pool()[0]))
+            == paper.choose(organizer, sheet.pool()[0])
+        }
+        else => {
+          // Mostly it's the favorite, who reports.
+          place = Place { round, index: rng.below(sheet.games.size) }
+          game = sheet.games[place.index]
+          actor = [organizer, game.underdog].get(rng.below(6)) else game.favorite
+          who = if guests.has(actor) { organizer } else { actor }
+          act = acts.get(rng.below(2 * acts.size)) else :report(:favorite)
+          expect is_accepted(clients[who], call_for(shown, place, act))
+            == paper.act(who, place, act)
+        }
+      }
+
+      shown = cup.overview()
+      expect as_sheets(shown) == paper.sheets
     }
   })
 }

@@ -13,8 +13,8 @@ pub type Means = by_hand | shortlist | timeout
 // `made_by` and `reported_by` are account ids.
 pub data Choice { made_by: Text, remark: Remark, means: Means = :by_hand }
 
-// `revision` is the tournament's as the report was made, which tells it from a later one in the same
-// words. An earlier release's reports have 0.
+// `revision` is the tournament's as the report was made, which tells it from a later one in the
+// same words. An earlier release's reports have 0.
 pub data Report { winner: Side, score: Score, reported_by: Text, revision: Int = 0 }
 
 // A disputed match holds its latest report, which may have come after the dispute.

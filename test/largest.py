@@ -1,7 +1,8 @@
 #!/usr/bin/env python3
 """Plays the largest tournament on the built server, with the longest names, and restarts it.
 Its organizer then clears the final, uses up the rest of the day's changes, and deletes it.
-In another, one choice by hand sets off 62 of the longest shortlists."""
+In another, one choice by hand sets off 62 of the longest shortlists.
+In a third, the organizer confirms 64 reported results at once, when the day's allowance lets them."""
 import contextlib
 import json
 import os
@@ -154,11 +155,61 @@ def choose_by_shortlists(log):
     assert [match["fixture"]["underdog"]["rank"] for match in matches] == [128, *range(65, 128)]
 
 
-# The allowance starts again at midnight UTC, which mustn't come partway through.
-until_midnight = 86400 - time.time() % 86400
-if until_midnight < 45:
-    time.sleep(until_midnight)
+def report_a_round(log):
+    """Returns the id of a tournament where 64 members have each reported beating a guest."""
+    cup_id = call("tournaments/create", details={"title": "Open", "description": ""})
+    members = [invited(number, log) for number in range(1, 65)]
+    for member in members:
+        call("entries/enter", by=member, id=cup_id)
+    for number in range(65, 129):
+        call("entries/add_guest", id=cup_id, name=name_of(number))
+    players = [seat["player"] for seat in call("tournaments/overview", id=cup_id)["entrants"]]
+    call("choosing/set_time_limit", id=cup_id, change={"now": 10080})
+    call("choosing/start", id=cup_id, seen=players)
+    for chooser, opponent in zip(players[:63], players[64:]):
+        call("choosing/choose", id=cup_id, seen={"round": 0, "chooser": chooser}, opponent=opponent)
+    matches = call("tournaments/overview", id=cup_id)["rounds"][0]["matches"]
+    for member, match in zip(members, matches):
+        report = {"seen": match["fixture"], "winner": "favorite", "score": "é" * 40}
+        call("reporting/report", by=member, id=cup_id, **report)
+    return cup_id
 
+
+def confirm_a_round(log):
+    cup = call("tournaments/overview", id=report_a_round(log))
+
+    # With 63 of the day's changes left, the list is refused whole.
+    spare = call("tournaments/create", details={"title": "Spare", "description": ""})
+    for number in range(62):
+        call("entries/add_guest", id=spare, name=name_of(number))
+    changes_until_refused()
+    call("tournaments/delete", id=spare, seen=63)
+    try:
+        call("reporting/confirm_listed", id=cup["id"], seen=cup["to_confirm"])
+        raise SystemExit("a list went over the day's allowance")
+    except Refused as refusal:
+        assert "5,000 changes" in str(refusal), refusal
+    assert call("tournaments/overview", id=cup["id"]) == cup
+
+    door = call("tournaments/overview", id=call("tournaments/list")[0]["id"])
+    call("tournaments/delete", id=door["id"], seen=door["revision"])
+    began = time.time()
+    assert call("reporting/confirm_listed", id=cup["id"], seen=cup["to_confirm"]) == 64
+    after = call("tournaments/overview", id=cup["id"])
+    took = time.time() - began
+    print(f"64 results were confirmed in {took:.2f} s")
+    assert took < 10
+    assert after["turn"]["round"] == 1 and after["revision"] == cup["revision"] + 64
+
+
+# The allowance starts again at midnight UTC, which mustn't come partway through.
+def keep_clear_of_midnight():
+    until_midnight = 86400 - time.time() % 86400
+    if until_midnight < 45:
+        time.sleep(until_midnight)
+
+
+keep_clear_of_midnight()
 with tempfile.TemporaryDirectory() as folder:
     with signed_in_to_server(folder):
         finished = play()
@@ -183,3 +234,8 @@ with tempfile.TemporaryDirectory() as folder:
 with tempfile.TemporaryDirectory() as folder, tempfile.NamedTemporaryFile() as log_file:
     with signed_in_to_server(folder, log_file):
         choose_by_shortlists(pathlib.Path(log_file.name))
+
+keep_clear_of_midnight()
+with tempfile.TemporaryDirectory() as folder, tempfile.NamedTemporaryFile() as log_file:
+    with signed_in_to_server(folder, log_file):
+        confirm_a_round(pathlib.Path(log_file.name))

@@ -38,6 +38,7 @@ pub view ConfirmReportedDialog(id: Text, listed: List<ReportedResult>, on.close)
       <button
         class="primary"
         on.click={
+          // allow(unchecked-edit): no refresh changes this list.
           confirmed = await Server.reporting.confirm_listed(id, Seen.of(listed))
           announce(confirmed, left: listed.size - confirmed)
           on.close()
