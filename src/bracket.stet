@@ -75,6 +75,24 @@ pub fn Bracket.set_outcome(edit self, place: Place, outcome: Outcome) {
   }
 
   @rounds[place.round].set_outcome(place.index, outcome)
+  @open_next_round_if_due()
+}
+
+// `indexes` picks matches in the current round.
+pub fn Bracket.confirm_reports(edit self, indexes: [Int]) {
+  claim @rounds.size >= old @rounds.size
+  claim if @current().is_settled() { @champion() is not none }
+  claim every place: Place {
+    (old self).match_at(place) is none
+      or @match_at(place) == (old self).match_at(place)
+      or (place.round == (old self).current_index() and indexes.has(place.index))
+  }
+
+  @rounds[@current_index()].confirm_reports(indexes)
+  @open_next_round_if_due()
+}
+
+fn Bracket.open_next_round_if_due(edit self) {
   if @current().is_settled() and @current().top_half() > 1 {
     @rounds.push(Round(@current().survivors()))
   }
@@ -141,6 +159,11 @@ pub fn Bracket.clear_result(edit self, place: Place) {
   claim loses_nothing_else(old self, self, place)
   claim if succeeds { undoes_something(old self, self, place) }
   claim if succeeds { @match_at(place)?.outcome == Outcome.unplayed }
+
+  // Only the next round can go with it.
+  claim if succeeds {
+    @rounds.size == place.round + 1 and old @rounds.size <= place.round + 2
+  }
 
   if not @has_result(place) { fail calls.invalid("That match has no result to clear.") }
   if not @can_clear(place) {

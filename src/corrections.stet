@@ -28,6 +28,12 @@ export mutation clear_result(edit db: State, edit tx: Tx, id: Text, seen: Seen<F
   db.remove_shortlists(:under((id, seen.value.place.round + 1)))
   Fixture { favorite, underdog, .. } = seen.value
   timeline.add(edit db, edit tx, id, "cleared the result of {favorite.name} v {underdog.name}")
+
+  // At most one round was undone, and its shortlists have gone with it.
+  prove db.tournaments.row(id)?.rounds().size == seen.value.place.round + 1
+  prove every round in seen.value.place.round + 1..tournament.rounds().size {
+    db.has_no_shortlists(id, round)
+  }
 }
 
 export mutation reopen_entries(edit db: State, edit tx: Tx, id: Text) {

@@ -3,9 +3,10 @@
 import calls { Seen }
 import server/backend { Tx }
 import ../share/overview { Fixture, ReportedResult }
-import ../share/results { Score, Side }
+import ../share/results { Place, Score, Side }
 import ./access
 import ./round { Outcome, Report }
+import ./rules
 import ./showing
 import ./state { State }
 import ./timeline
@@ -45,19 +46,72 @@ export mutation confirm_listed(
   id: Text,
   seen: Seen<List<ReportedResult>>,
 ) -> Int {
+  // It only ever confirms an undisputed report, as it was made, and as it's shown on the list.
+  claim if succeeds {
+    old db.tournaments.row(id) is some(was)
+      and db.tournaments.row(id) is some(now)
+      and every place: Place {
+        outcome_at(now, place) == outcome_at(was, place)
+          or (outcome_at(was, place) is :reported(made)
+            and outcome_at(now, place) == :confirmed(made)
+            and seen.value.any(
+              listed => listed.fixture.place == place and showing.shows_report(old db, was, listed)
+            ))
+      }
+  }
+
   tournament = access.for_confirming_list(db, tx, id)
   unchanged =
     showing.to_confirm(db, tx.user_id, tx.role, tournament).filter(it => seen.value.has(it))
   if unchanged.is_empty() { return 0 }
-  var bracket = tournament.bracket()
-  for listed in unchanged {
-    made = access.report_to_answer(tx, tournament, listed.fixture.place)
-    bracket.set_outcome(listed.fixture.place, :confirmed(made))
-    timeline.add(edit db, edit tx, id, "confirmed that {who_won(listed.fixture, made)}")
+
+  prove every shown in unchanged {
+    shown.fixture.place.round == tournament.rounds().size - 1
+      and access.may_confirm_in_list(tx.user_id, tx.role, tournament, shown.fixture.place)
+      and seen.value.any(
+        listed => listed.fixture.place == shown.fixture.place
+          and showing.shows_report(db, tournament, listed)
+      )
   }
 
-  turns.save(edit db, edit tx, id, tournament, tournament.with_stage(:started(bracket), tx.now))
+  add_confirmations(edit db, edit tx, id, tournament, unchanged)
+  var bracket = tournament.bracket()
+  bracket.confirm_reports(unchanged.map(it => it.fixture.place.index))
+
+  // The organizer's own report against a member isn't listed, and so isn't confirmed.
+  prove every place: Place {
+    if tournament.match_at(place) is some(pairing) and bracket.match_at(place) != pairing {
+      access.may_confirm_in_list(tx.user_id, tx.role, tournament, place)
+    }
+  }
+
+  confirmed = tournament.with_stage(:started(bracket), tx.now)
+  prove rules.nobody_confirms_alone(tournament, confirmed, tx.user_id)
+  turns.save(edit db, edit tx, id, tournament, confirmed)
   unchanged.size
+}
+
+fn add_confirmations(
+  edit db: State,
+  edit tx: Tx,
+  id: Str,
+  tournament: Tournament,
+  results: [ReportedResult],
+) {
+  claim if succeeds {
+    db.events.count_in(:under(id)) == (old db.events).count_in(:under(id)) + results.size
+  }
+
+  for done, listed in results {
+    invariant db.events.count_in(:under(id)) == (old db.events).count_in(:under(id)) + done
+
+    made = access.report_to_answer(tx, tournament, listed.fixture.place)
+    timeline.add(edit db, edit tx, id, "confirmed that {who_won(listed.fixture, made)}")
+  }
+}
+
+spec fn outcome_at(tournament: Tournament, place: Place) -> Outcome {
+  tournament.match_at(place)?.outcome else :unplayed
 }
 
 export mutation dispute(edit db: State, edit tx: Tx, id: Text, seen: Seen<Fixture>) {

@@ -143,6 +143,27 @@ pub fn Round.set_outcome(edit self, index: Int, outcome: Outcome) {
   @matches[index].outcome = outcome
 }
 
+// Confirms the undisputed report of each of these matches, just as it was made.
+pub fn Round.confirm_reports(edit self, indexes: [Int]) {
+  claim identical(@ranking, old @ranking) and @matches.size == old @matches.size
+  claim every index, pairing in old @matches {
+    if indexes.has(index) and pairing.outcome is :reported(report) {
+      @matches[index] == Match { ..pairing, outcome: :confirmed(report) }
+    } else {
+      @matches[index] == pairing
+    }
+  }
+
+  @matches = List.filled_by(@matches.size, index => {
+    pairing = @matches[index]
+    if indexes.has(index) and pairing.outcome is :reported(report) {
+      Match { ..pairing, outcome: :confirmed(report) }
+    } else {
+      pairing
+    }
+  })
+}
+
 // Whether nobody has chosen or reported anything.
 pub fn Round.is_untouched(self) -> Bool {
   @matches.all(pairing => pairing.choice is none and pairing.outcome is :unplayed)

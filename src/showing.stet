@@ -52,20 +52,38 @@ pub fn overview(db: State, user_id: Str, role: Int, id: Str, saved: Tournament) 
 
 // The current round's results that the user may confirm in one go, in match order.
 pub fn to_confirm(db: State, user_id: Str, role: Int, saved: Tournament) -> List<ReportedResult> {
-  :started(bracket) = saved.stage else return []
-  var found = List<ReportedResult>()
-  for index, pairing in bracket.current().matches {
-    :reported(report) = pairing.outcome else continue
-    place = Place { round: bracket.current_index(), index }
-    if not access.may_confirm_in_list(user_id, role, saved, place) { continue }
-    found.push(ReportedResult {
-      fixture: fixture(db, bracket.current(), place),
-      reporter: account.name_of(db, report.reported_by),
-      revision: report.revision,
-    })
+  claim every listed in result {
+    listed.fixture.place.round == saved.rounds().size - 1
+      and access.may_confirm_in_list(user_id, role, saved, listed.fixture.place)
+      and shows_report(db, saved, listed)
   }
 
-  found
+  :started(bracket) = saved.stage else return []
+  round = bracket.current()
+  places =
+    List.filled_by(round.matches.size, index => Place { round: bracket.current_index(), index })
+  places.filter_map(place => {
+    :reported(report) = round.matches[place.index].outcome else return none
+    if not access.may_confirm_in_list(user_id, role, saved, place) { return none }
+    ReportedResult {
+      fixture: fixture(db, round, place),
+      reporter: account.name_of(db, report.reported_by),
+      revision: report.revision,
+    }
+  })
+}
+
+// Whether its match has an undisputed report, with just those players, winner, score and reporter.
+pub spec fn shows_report(db: State, saved: Tournament, listed: ReportedResult) -> Bool {
+  pairing = saved.match_at(listed.fixture.place) else return false
+  :reported(made) = pairing.outcome else return false
+  round = saved.rounds()[listed.fixture.place.round]
+  listed.fixture.favorite.player == round.player(pairing, :favorite)
+    and listed.fixture.underdog.player == round.player(pairing, :underdog)
+    and listed.fixture.reported_winner == made.winner
+    and listed.fixture.score == made.score.trim()
+    and listed.reporter == account.name_of(db, made.reported_by)
+    and listed.revision == made.revision
 }
 
 fn seat(db: State, ranking: Ranking, rank: Int) -> Seat {

@@ -93,7 +93,13 @@ pub fn State.set_shortlist(edit self, key: ShortlistKey, players: [Player]) {
 }
 
 pub fn State.remove_shortlists(edit self, range: store.Range<ShortlistKey>) {
+  claim @shortlists.count_in(range) == 0
+
   _ = @shortlists.remove_range(range)
+}
+
+pub spec fn State.has_no_shortlists(self, id: Str, round: Int) -> Bool {
+  @shortlists.count_in(:under((id, round))) == 0
 }
 
 pub const database = saved_state.Database<State>.new()

@@ -20,6 +20,8 @@ pub fn add_jobs(edit router: backend.Router) {
 // Saves a change that may begin a turn, or restart its clock. It does the same whether or not
 // there's a shortlist.
 pub fn save(edit db: State, edit tx: Tx, id: Str, was: Tournament, now: Tournament) {
+  claim db.tournaments.row(id) is some(saved) and identical(saved, now)
+
   db.tournaments.put(id, now)
   if now.rounds().size > was.rounds().size { turn_mail.announce_round(edit tx, id, now) }
   turn = now.turn() else return
