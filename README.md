@@ -8,7 +8,7 @@ A web app for a club's knockout tournaments. In each round the top half take tur
 
 It needs no settings. Create an account, with the code that the server prints in place of mailing it. Any member can then create a tournament, and is its organizer. To try it alone, enter a few guests, for whom the organizer acts.
 
-Players report and confirm their own results, and the organizer settles disputes and undoes mistakes. An admin referees the organizer's own matches. Each tournament has standings and a timeline, and the club has records over all of them. Open screens update by themselves.
+Players report and confirm their own results, and the organizer settles disputes and undoes mistakes. When losers go home without confirming, the organizer can confirm the round's reported results in one go. An admin referees the organizer's own matches. Each tournament has standings and a timeline, and the club has records over all of them. Open screens update by themselves.
 
 Two things keep the choosing moving. A member can save a secret shortlist, which chooses as their turn begins. And under Manage, the organizer can set a time limit for each turn. Players are then mailed, and one whose time runs out is given the lowest-ranked opponent who's left. NOTES.md has the rules, and how we read the spec.
 
@@ -34,7 +34,7 @@ Of every change that the server saves, whichever mutation or job makes it. Each 
 - A disputed match stays so until its result is confirmed or cleared, or its tournament is deleted.
 - Nobody confirms their own report of their own match, except an organizer who played a guest.
 - A new report, or a choice by hand, names whoever made the call. Nobody adds a remark for another member, or alters a report and leaves someone else's name on it.
-- A change touches one choice or one result at most, so a correction loses no other. Reopening the entries loses none. Deleting the tournament is the one exception.
+- A change touches one choice or one result at most, so a correction loses no other. Reopening the entries loses none. There are two exceptions: deleting the tournament, and a change of the organizer's that only confirms undisputed reports, just as they were made.
 - Not even the organizer alters a choice or a confirmed result without undoing it first.
 - No change stalls a tournament. Until the final is confirmed, it leaves a choice to make or a result to settle.
 - Only the organizer ranks the entrants, enters or removes other people, changes the time limit, and starts, edits or deletes a tournament. Only they or an admin hand it over. A tournament begins with no entrants, and they don't change while it's being played.
@@ -42,6 +42,10 @@ Of every change that the server saves, whichever mutation or job makes it. Each 
 - Only an admin closes or opens joining. While it's closed, only staff or a new ADMIN_EMAIL add a name to the club's members. That every new account gets a name is only tested.
 - Only staff set someone else's name, and nobody is given a name that another member has.
 - A member creates at most 50 tournaments and adds at most 5,000 timeline entries in a day, not counting automatic choices or any that have been deleted.
+
+Of "Confirm reported results":
+- It changes a result only by confirming an undisputed report, just as it was made. So it never confirms a disputed result, or gives one to a match that has none.
+- Each report that it confirms is on the list that the page sent, with the same match, players, winner, score and reporter. That the page sends the list that it showed is only tested, and so is that every unchanged result on it gets confirmed.
 
 Of the functions that the mutations call:
 - A player who is moved lands just above the neighbor who was named, or else last, and everyone else keeps their order. The move is refused only if one of the two isn't entered.
@@ -59,6 +63,7 @@ Of the functions that the mutations call:
 
 ## What's only tested
 - That fair calls succeed and save what was asked for. Members, staff and admins try random choices, reports, corrections and handovers in tournaments of 2 to 7, and the server has to accept and refuse just what a plain model does. Every size from 2 to 128 is also played out without the server.
+- Which results the organizer's list has, that a match which changes and changes back is left, the counts that the page gives, and that each result gets its own timeline entry. Lists are left open and confirmed at random against the same model, in tournaments of 4 to 13, and one of 64 is confirmed on a phone and on the built server.
 - That shortlists and the clock choose when they should, also after a crash or an outage, and which shortlists are refused. They're played at random against the same model, in tournaments of 8 to 16.
 - That the organizer, an admin and other players are sent just the same with a shortlist as without it, until it chooses.
 - Who is mailed and when, and that mail which can't be sent holds nothing up. After a crash, a mail may arrive twice.
@@ -76,7 +81,7 @@ Of the functions that the mutations call:
 ## The code
 Start with ranking.stet, round.stet and bracket.stet in src/, which are the tournament itself. access.stet says who may do what, and state.stet and rules.stet hold every change to that. turns.stet makes the automatic choices, and turn_mail.stet sends a tournament's mail. showing.stet makes what the page is given. The page is in site/, and share/ has what both sides use, such as the diagram's layout. After changing a saved type, run `stet accept`.
 
-The page uses Stet's look, sortable, zoomable, data_table, dialog, tabs, menus, toasts, tooltips and combobox. On a phone the diagram scrolls sideways without zoomable, since fitting it to the screen would leave the names too small to read. A shortlist is picked with buttons and not combobox's MultiSelect, since on a phone its keyboard would cover the names.
+The page uses Stet's look, sortable, zoomable, data_table, dialog, tabs, menus, toasts, tooltips and combobox. On a phone the diagram scrolls sideways without zoomable, since fitting it to the screen would leave the names too small to read. A shortlist is picked with buttons and not combobox's MultiSelect, since on a phone its keyboard would cover the names. The results to confirm are a plain list and not a data_table, since they're sentences to be read in match order, with nothing to sort or page.
 
 ## Accounts
 Anyone can join and then see every tournament, until an admin closes joining on the People screen. Either way, staff can invite members and disable them. Admins give roles, can demote or disable each other, and can hand any tournament to anyone, including themselves.
@@ -93,6 +98,6 @@ Stet's pages are experimental, and `stet doc KNOWN.pages` lists their known bugs
 For a hosting service, run `stet release --verify --target x86_64-linux-gnu` and then `stet deploy docker`, which adds a Dockerfile and out/backup. Ship everything in out/, and give it these settings. `stet doc DEPLOY BACKUPS` has the rest.
 - HOST=0.0.0.0 serves other machines, and PORT is 8080 by default. HOSTS lists the names that people call it by, separated by commas, such as notes.example.com or a router's nas.lan or nas.fritz.box. The server refuses any other, apart from an address or a local name such as localhost.
 - STET_BEHIND_PROXY=https says that a proxy in front of it handles TLS. With no proxy, as on a local network, set it to `none`. Passwords and cookies then travel unencrypted.
-- DATA is the folder that it saves in, which has to be on a disk that lasts. After the first start, set DATA_THERE=1, so that it won't start empty if that disk is missing. Back it up with `out/backup --from FOLDER --to NEW_FOLDER`, and never with cp. An earlier release refuses to start on this one's data. Its log says how to go back anyway, which loses the time limits, the shortlists and the record of which choices were automatic. One from before joining could be closed also lets anyone join again.
+- DATA is the folder that it saves in, which has to be on a disk that lasts. After the first start, set DATA_THERE=1, so that it won't start empty if that disk is missing. Back it up with `out/backup --from FOLDER --to NEW_FOLDER`, and never with cp. An earlier release refuses to start on this one's data. Its log says how to go back anyway. Going back to one from before shortlists loses the time limits, the shortlists and the record of which choices were automatic. One from before joining could be closed also lets anyone join again.
 - ADMIN_EMAIL and ADMIN_PASSWORD add an admin. Use an address that's yours, since its mail can reset the password. If no admin can sign in, a new address adds another.
 - SMTP is the mail relay's HOST:PORT, and SMTP_LOGIN is user:password@HOST if it needs a login. MAIL_FROM is the sender's address, and SITE_URL is where a mail's links lead.
