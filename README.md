@@ -21,45 +21,55 @@ Of every saved tournament:
 - Each winner goes on with the better of the two ranks, and each loser is out. Nobody goes out without playing.
 - There's a champion just when the final is confirmed, and it's the final's winner. They entered, and lost no match.
 
-Of every change that the server saves, whichever mutation or job makes it. Each of these is checked again as it's saved:
+Of every change that the server saves, each of these is proved, and is checked again as it's saved.
+
+**Choosing**
 - Only the player whose turn it is, or the organizer, makes a choice by hand.
-- An automatic choice is made only at that player's turn, and has no remark. It's the first available name on their own shortlist, in their name, or from the deadline on, the lowest-ranked opponent who's available, in the organizer's.
-- A turn's deadline is the whole limit after the turn began or the limit changed, and nothing else moves it.
-- A turn that was given back has no deadline, and no automatic choice ends it.
-- Only its owner saves, edits or removes a shortlist, except that it goes when its round is undone or its tournament deleted.
+- An automatic choice is made only at that player's turn, and has no remark. A shortlist gives its first available name, as the player's own choice. The clock gives the lowest-ranked opponent who's available, in the organizer's name, and never before the deadline.
+- A turn gets the whole time limit, counted from when it began or the limit last changed. Nothing else moves its deadline.
+- When a choice is taken back, that turn has no deadline, and only a choice by hand ends it.
+- Only its owner saves, edits or removes a shortlist. It also goes when its round is undone or its tournament deleted.
+
+**Results**
 - Only a match's players, the organizer, or an admin who referees it change its result. An admin referees only a match that the organizer plays in and they don't.
-- Only the organizer or that admin clears a result. Only the organizer takes back a choice or reopens the entries.
-- Nobody, whatever their role, clears or deletes their own confirmed defeat, except one that they themselves reported against a guest. In their own match, they clear nothing but a confirmed win or their own report against a guest.
-- Nobody deletes a tournament while their own match against a member is reported or disputed.
-- A disputed match stays so until its result is confirmed or cleared, or its tournament is deleted.
 - Nobody confirms their own report of their own match, except an organizer who played a guest.
-- A new report, or a choice by hand, names whoever made the call. Nobody adds a remark for another member, or alters a report and leaves someone else's name on it.
-- A change touches one choice or one result at most, so a correction loses no other. Reopening the entries loses none. There are two exceptions: deleting the tournament, and a change of the organizer's that only confirms undisputed reports, just as they were made.
+- A disputed match stays so until its result is confirmed or cleared, or its tournament is deleted.
+- A new report, or a choice by hand, names whoever made it. Nobody adds a remark for another member, or alters a report and leaves someone else's name on it.
+- A change touches at most one choice or one result, so a correction loses no other. There are two exceptions: the organizer can delete the tournament, and can confirm several undisputed reports just as they were made.
+- Play never stalls: until the final is confirmed, there's a choice to make or a result to settle. That someone is allowed to make or settle it is only tested.
+
+**Undoing**
+- Only the organizer, or an admin who referees the match, clears a result. Only the organizer takes back a choice or reopens the entries, and reopening loses no choice or result.
 - Not even the organizer alters a choice or a confirmed result without undoing it first.
-- No change stalls a tournament. Until the final is confirmed, it leaves a choice to make or a result to settle.
-- Only the organizer ranks the entrants, enters or removes other people, changes the time limit, and starts, edits or deletes a tournament. Only they or an admin hand it over. A tournament begins with no entrants, and they don't change while it's being played.
-- Creating or changing a tournament always adds to its timeline, with the time and the caller, or whoever an automatic choice names. No entry is edited or removed until the tournament is deleted, and then they all go.
-- Only an admin closes or opens joining. While it's closed, only staff or a new ADMIN_EMAIL add a name to the club's members. That every new account gets a name is only tested.
+- In their own match, nobody clears anything but a confirmed win, or their own report against a guest.
+- Nobody deletes a tournament that holds a confirmed defeat of theirs, unless they themselves reported it against a guest. Nor can they while their own match against a member is reported or disputed.
+
+**Running the club**
+- Only the organizer ranks the entrants, enters or removes other people, changes the time limit, and starts, edits or deletes a tournament. Only they or an admin hand it over.
+- A tournament begins with no entrants, and they don't change while it's being played.
+- Creating or changing a tournament always adds to its timeline, with the time and who did it. An automatic choice's entry is in the same name as the choice. No entry is edited or removed until the tournament is deleted, and then they all go.
+- Only an admin closes or opens joining. While it's closed, only staff or a new ADMIN_EMAIL add a member. That's proved of the list of members' names, and that every new account goes on that list is only tested.
 - Only staff set someone else's name, and nobody is given a name that another member has.
-- A member creates at most 50 tournaments and adds at most 5,000 timeline entries in a day, not counting automatic choices or any that have been deleted.
+- In a day, a member creates at most 50 tournaments and adds at most 5,000 timeline entries. Automatic choices don't count, and nor does anything in a tournament that has been deleted.
 
 Of "Confirm reported results":
 - It changes a result only by confirming an undisputed report, just as it was made. So it never confirms a disputed result, or gives one to a match that has none.
-- Each report that it confirms is on the list that the page sent, with the same match, players, winner, score and reporter. That the page sends the list that it showed is only tested, and so is that every unchanged result on it gets confirmed.
+- Each report that it confirms is on the list that the page sent, with the same match, players, winner, score and reporter. That the page shows that same list is only tested, and so is that every unchanged result on it gets confirmed.
 
-Of the functions that the mutations call:
-- A player who is moved lands just above the neighbor who was named, or else last, and everyone else keeps their order. The move is refused only if one of the two isn't entered.
+Of the steps that the server's changes are built from:
+- A player who is moved in the ranking lands just above the neighbor who was named, or else last, and everyone else keeps their order. The move is refused only if one of the two isn't entered.
 - A choice pairs the player whose turn it is with the opponent who was named.
 - Taking a choice back gives that player their turn again.
 - Clearing a result is refused if there's none to clear.
-- Apart from the rules above, only two functions can look a shortlist up. One reads only that of the user whom it's given, and the other is private to the jobs that choose. That nothing else gives a shortlist away is only tested.
+- A shortlist is secret, but only part of that is proved. Outside the file that stores them, just two functions read one: the first for its owner, and the second to make an automatic choice. That no reply gives one away is only tested.
 
 ### Where the proofs stop
-- They trust Stet's store, and its word for who is calling and what time it is.
-- The rules about changes say what may be saved. They don't say that a call is accepted, or that it changes the match or the player that it named. Nor do they say that an automatic choice is ever made.
+- They trust Stet's store, and its word for who is calling, their role and the time. That only an admin gives roles is only tested.
+- The rules about changes say what may be saved. They don't say that a call is accepted, or that it changes the match or the player that it named. Nor do they say that an automatic choice is ever made, that a shortlist goes before the clock, or that a late choice by hand is refused.
+- "Disputed" means that someone has pressed Dispute. Either player's new report replaces an unconfirmed one, even if it names the other winner. That isn't a dispute, so "Confirm reported results" can confirm it.
+- They know accounts, and not people. Someone with two accounts can confirm their own result. They can also erase their defeat, by handing the tournament to the second account or to a friend.
 - They don't reach back to what an earlier release saved. So an older timeline may lack its entries, rankings and edits, and older members may share a name. A turn that an earlier release gave back isn't marked, so setting a limit starts its clock.
-- They know accounts, and not people. One person can have two, and use the second to confirm their own result or, once it has been handed the tournament, to erase their defeat.
-- They end at the saved tournament, and don't cover what a query makes of it, such as the champion's name on the page.
+- They end at the saved tournament, and don't cover how it's shown, such as the champion's name on the page.
 
 ## What's only tested
 - That fair calls succeed and save what was asked for. Members, staff and admins try random choices, reports, corrections and handovers in tournaments of 2 to 7, and the server has to accept and refuse just what a plain model does. Every size from 2 to 128 is also played out without the server.
