@@ -64,7 +64,7 @@ Of the steps that the server's changes are built from:
 - A shortlist is secret, but only part of that is proved. Outside the file that stores them, just two functions read one: the first for its owner, and the second to make an automatic choice. That no reply gives one away is only tested.
 
 ### Where the proofs stop
-- They trust Stet's store, and its word for who is calling, their role and the time. That only an admin gives roles is only tested.
+- They trust Stet's store, and its word for who is calling, their role and the time. It isn't proved that only an admin gives roles.
 - The rules about changes say what may be saved. They don't say that a call is accepted, or that it changes the match or the player that it named. Nor do they say that an automatic choice is ever made, that a shortlist goes before the clock, or that a late choice by hand is refused.
 - "Disputed" means that someone has pressed Dispute. Either player's new report replaces an unconfirmed one, even if it names the other winner. That isn't a dispute, so "Confirm reported results" can confirm it.
 - They know accounts, and not people. Someone with two accounts can confirm their own result. They can also erase their defeat, by handing the tournament to the second account or to a friend.
