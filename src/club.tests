@@ -40,6 +40,14 @@ pub fn Cup.enter_members(self, count: Int = 8) -> Map<Text, TestClient> {
   Map.of(names[..count], name => (Text(name), @enter(name)))
 }
 
+// Ann meets Hal in a final.
+pub fn ann_v_hal() -> (Cup, TestClient, TestClient) {
+  cup = Cup()
+  (ann, hal) = (cup.enter("Ann"), cup.enter("Hal"))
+  cup.start()
+  (cup, ann, hal)
+}
+
 // The names are separated by spaces.
 pub fn Cup.add_guests(self, names: Str) {
   for name in names.split(' ') { @organizer.send(Server.entries.add_guest(@id, name)) }
