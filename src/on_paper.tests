@@ -169,7 +169,8 @@ fn Paper.act(edit self, who: Str, place: Place, act: Act) -> Bool {
     :report(winner) => {
       waiting: Status = if game.status is :disputed { :disputed } else { :reported }
       status: Status = if referees { :confirmed } else { waiting }
-      has_say and @record(place, Game { ..game, status, winner, reporter: who })
+      must_answer = not referees and game.status is :reported and game.reporter != who
+      has_say and not must_answer and @record(place, Game { ..game, status, winner, reporter: who })
     }
     :confirm => may_answer and @record(place, Game { ..game, status: :confirmed })
     :dispute => may_answer and @record(place, Game { ..game, status: :disputed })

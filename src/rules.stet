@@ -217,6 +217,16 @@ pub fn reports_are_signed(was: Tournament, now: Tournament, user_id: Str) -> Boo
   })
 }
 
+// Whatever a player does, their opponent's undisputed report is still there afterwards.
+pub fn opponents_reports_stand(was: Tournament, now: Tournament, user_id: Str) -> Bool {
+  all_places(was, now, place => {
+    :reported(report) = outcome_at(was, place) else return true
+    opponent_of(was, place, user_id) is not some(:member(_))
+      or report.reported_by == user_id
+      or outcome_at(now, place).report() == report
+  })
+}
+
 pub fn disputes_last(was: Tournament, now: Tournament) -> Bool {
   all_places(was, now, place => {
     outcome_at(was, place) is not :disputed(_)

@@ -246,6 +246,11 @@ pub State is saved_state.Stored {
     kept_own_reports = tx.keeps_rule("nobody reports in another's name", own_reports)
     proved require kept_own_reports
 
+    rivals_stand =
+      all_edits(before, after, (was, now) => rules.opponents_reports_stand(was, now, tx.user_id))
+    kept_rivals = tx.keeps_rule("no player replaces an opponent's undisputed report", rivals_stand)
+    proved require kept_rivals
+
     disputes_last = all_edits(before, after, rules.disputes_last)
     kept_disputes = tx.keeps_rule("a dispute lasts until it's confirmed or cleared", disputes_last)
     proved require kept_disputes

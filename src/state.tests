@@ -27,6 +27,7 @@ const unsettled_rule = "nobody deletes their own unsettled result"
 const own_clearing_rule = "a player clears only a win, or their word against a guest"
 const own_choice_rule = "nobody chooses or speaks in another's name"
 const own_report_rule = "nobody reports in another's name"
+const rival_rule = "no player replaces an opponent's undisputed report"
 const dispute_rule = "a dispute lasts until it's confirmed or cleared"
 const reopening_rule = "reopening the entries loses no choice or result"
 const step_rule = "a change takes one step, or only confirms reports"
@@ -303,6 +304,17 @@ test "a referee signs their own report, and can't forge or alter a player's" {
   }
 
   expect changing_result("ann", players, :disputed(bos), :reported(bos)) == own_report_rule
+}
+
+test "a player, even the organizer, replaces their opponent's report only in a dispute" {
+  user_id = each("ann", "bo")
+  (players, theirs) = (each("{user_id} cy", "cy {user_id}"), report_by("cy"))
+  own = Report { ..report_by(user_id), winner: each(Side.favorite, Side.underdog) }
+  earlier = Report { ..own, score: "3-0" }
+  expect changing_result(user_id, players, :reported(theirs), :reported(own)) == rival_rule
+  expect changing_result(user_id, players, :reported(theirs), :disputed(theirs)) == allowed
+  expect changing_result(user_id, players, :disputed(theirs), :disputed(own)) == allowed
+  expect changing_result(user_id, players, :reported(earlier), :reported(own)) == allowed
 }
 
 test "a new report doesn't end a dispute" {
