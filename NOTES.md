@@ -37,6 +37,7 @@
 - The next round's choosing can't begin until every result is confirmed.
 - "Confirm reported results" confirms only results that the organizer was shown, exactly as shown. Each keeps its reporter and score.
 - It never confirms a disputed result, and never gives a result to a match that has none.
+- A player's report is never replaced by their opponent's unless the match is disputed. Until then the opponent's own is refused, even if it says the same, and they're told what was reported. A player can replace their own report, and a referee can record the result.
 - A dispute lasts until the result is confirmed or cleared. Either player can still report again, and the other can confirm the latest report.
 - Play never stalls. Until there's a champion, there's a choice to make or a result to settle.
 - Correcting one match never loses a choice or a result in another. To go further back, the organizer undoes the later steps first.

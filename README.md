@@ -33,6 +33,7 @@ Of every change that the server saves, each of these is proved, and is checked a
 **Results**
 - Only a match's players, the organizer, or an admin who referees it change its result. An admin referees only a match that the organizer plays in and they don't.
 - Nobody confirms their own report of their own match, except an organizer who played a guest.
+- While a member's report is undisputed, their opponent can't replace it or clear it, whatever their role.
 - A disputed match stays so until its result is confirmed or cleared, or its tournament is deleted.
 - A new report, or a choice by hand, names whoever made it. Nobody adds a remark for another member, or alters a report and leaves someone else's name on it.
 - A change touches at most one choice or one result, so a correction loses no other. There are two exceptions: the organizer can delete the tournament, and can confirm several undisputed reports just as they were made.
@@ -66,7 +67,7 @@ Of the steps that the server's changes are built from:
 ### Where the proofs stop
 - They trust Stet's store, and its word for who is calling, their role and the time. It isn't proved that only an admin gives roles.
 - The rules about changes say what may be saved. They don't say that a call is accepted, or that it changes the match or the player that it named. Nor do they say that an automatic choice is ever made, that a shortlist goes before the clock, or that a late choice by hand is refused.
-- "Disputed" means that someone has pressed Dispute. Either player's new report replaces an unconfirmed one, even if it names the other winner. That isn't a dispute, so "Confirm reported results" can confirm it.
+- "Disputed" means that someone has pressed Dispute. A player can still replace their own undisputed report, even with one that names the other winner.
 - They know accounts, and not people. Someone with two accounts can confirm their own result. They can also erase their defeat, by handing the tournament to the second account or to a friend.
 - They don't reach back to what an earlier release saved. So an older timeline may lack its entries, rankings and edits, and older members may share a name. A turn that an earlier release gave back isn't marked, so setting a limit starts its clock.
 - They end at the saved tournament, and don't cover how it's shown, such as the champion's name on the page.

@@ -70,6 +70,11 @@ pub data MatchView {
   may_clear: Bool,
 }
 
+// Whether the user has to confirm or dispute their opponent's report before making their own.
+pub fn MatchView.must_answer(self) -> Bool {
+  @may_answer and @my_part is :player and @fixture.status is :reported
+}
+
 // Only someone who had a choice can regret it.
 pub fn MatchView.is_regretted(self) -> Bool { @was_chosen and @fixture.is_upset() }
 

@@ -5,6 +5,7 @@ import server/backend { Tx }
 import ../share/overview { Fixture, ReportedResult }
 import ../share/results { Place, Score, Side }
 import ./access
+import ./account
 import ./round { Outcome, Report }
 import ./rules
 import ./showing
@@ -22,7 +23,11 @@ export mutation report(
   winner: Side,
   score: Score,
 ) {
-  tournament = as_seen(db, tx, id, seen)
+  tournament = access.for_match(db, tx, id, seen.value.place)
+
+  // This comes first, since it says more than that the match has changed.
+  check_nothing_to_answer(db, tx, tournament, seen.value.place)
+  check_unchanged(db, tournament, seen)
   made = Report { winner, score, reported_by: tx.user_id, revision: showing.revision(db, id) }
   if access.part_in(tx.user_id, tx.role, tournament, seen.value.place) is :referee {
     return save(edit db, edit tx, id, tournament, seen.value, :confirmed(made), "confirmed")
@@ -31,6 +36,13 @@ export mutation report(
   is_disputed = tournament.match_at(seen.value.place)?.outcome is some(:disputed(_))
   outcome: Outcome = if is_disputed { :disputed(made) } else { :reported(made) }
   save(edit db, edit tx, id, tournament, seen.value, outcome, "reported")
+}
+
+fn check_nothing_to_answer(db: State, tx: Tx, tournament: Tournament, place: Place) {
+  made = access.report_in_the_way(tx.user_id, tx.role, tournament, place) else return
+  winner = showing.fixture(db, tournament.rounds()[place.round], place).seat(made.winner).name
+  news = "{account.name_of(db, made.reported_by)} has reported that {winner} won{bracketed_score(made)}"
+  fail calls.invalid("{news}. You can confirm or dispute it.")
 }
 
 export mutation confirm(edit db: State, edit tx: Tx, id: Text, seen: Seen<Fixture>) {
@@ -152,6 +164,9 @@ fn save(
 
 fn who_won(fixture: Fixture, made: Report) -> Text {
   winner = fixture.seat(made.winner)
-  score = if made.score.is_blank() { "" } else { " ({made.score.trim()})" }
-  "{winner.name} beat {fixture.opponent_of(winner.player).name}{score}"
+  "{winner.name} beat {fixture.opponent_of(winner.player).name}{bracketed_score(made)}"
+}
+
+fn bracketed_score(made: Report) -> Text {
+  if made.score.is_blank() { "" } else { " ({made.score.trim()})" }
 }

@@ -44,7 +44,7 @@ pub view MatchCard(overview: Overview, shown: MatchView) {
           "Confirm"
         </button>
       }
-      if shown.may_answer and shown.my_part is :player and @fixture.status is :reported {
+      if shown.must_answer() {
         <button
           class="small"
           on.click={await Server.reporting.dispute(overview.id, @decision.seen)}

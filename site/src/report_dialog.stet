@@ -18,7 +18,9 @@ pub view ReportDialog(
     <h2>{wording.pair(shown.fixture)}</h2>
     <form
       on.submit={
-        await Server.reporting.report(id, seen, form)
+        // `seen` would stop this with only "changed", where the server says what was reported.
+        sent = if shown.must_answer() { Seen.of(shown.fixture) } else { seen }
+        await Server.reporting.report(id, sent, form)
         on.close()
       }
     >
