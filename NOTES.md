@@ -1,7 +1,7 @@
 # Notes
 
 ## Open questions about the spec
-- **Should "Confirm reported results" cover the organizer's own match?** It does where the match's card lets them confirm: when their opponent reported it, or is a guest. Their own report against a member isn't listed. If the list confirms a defeat that their opponent reported, they can't clear it, though an admin who referees it can. The alternative is to leave their own match to its card.
+None.
 
 ## Rules that always hold
 ### Who may see and do what
@@ -64,6 +64,7 @@
 - Mail that can't be sent holds nothing up. It's tried again for up to three days, and dropped once it's out of date. A disabled member isn't mailed.
 - A match can be played as soon as it's made, while others are still choosing.
 - The organizer has "Confirm reported results" whenever the current round has a result for it to confirm, even while players are choosing. Its list is in match order, and stays as it was when opened.
+- That list covers the organizer's own match where its card lets them confirm: when their opponent reported it, or is a guest. Their own report against a member isn't listed. If it confirms a defeat that their opponent reported, they can't clear that, though an admin who referees it can.
 - A listed match that has changed since is left, and the others are confirmed. It counts as changed if it was reported again, even in the same words, or if one of its players has a new name. The page says how many were confirmed, and how many left.
 - Each result on that list gets its own timeline entry, and counts as one of the day's changes. If there aren't enough of those left, none is confirmed.
 - While the organizer's match against a member is reported or disputed, its card tells everyone that an admin can settle it, or that the tournament can be handed over.
