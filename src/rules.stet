@@ -27,6 +27,10 @@ pub fn only_organizer_ranks(was: Tournament, now: Tournament, user_id: Str) -> B
     or after == before.filter(player => player != user)
 }
 
+pub fn has_no_part_in(tournament: Tournament, member_id: Str) -> Bool {
+  tournament.organizer_id != member_id and not tournament.entrants().players.has(:member(member_id))
+}
+
 // `automatic_choices_are_due` judges those that nobody makes by hand.
 pub fn only_chooser_chooses(was: Tournament, now: Tournament, user_id: Str) -> Bool {
   was.organizer_id == user_id or all_places(was, now, place => {

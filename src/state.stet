@@ -154,6 +154,14 @@ pub State is saved_state.Stored {
     )
     proved require kept_closed
 
+    // Deleting an invitation removes its name in the same change.
+    strands_nobody = names.all_changes(before.names, (member_id, _, now) => {
+      now is not none or tournaments.all().values().all(it => rules.has_no_part_in(it, member_id))
+    })
+
+    kept_places = tx.keeps_rule("no entrant or organizer is removed from the club", strands_nobody)
+    proved require kept_places
+
     organizer_edits = tournaments.all_changes(before.tournaments, (_, was, now) => {
       rules.only_organizer_edits(was, now, tx.user_id)
     })

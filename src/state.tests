@@ -14,6 +14,7 @@ const names_rule = "only staff can set someone else's name"
 const namesake_rule = "nobody is given another member's name"
 const joining_rule = "only an admin closes or opens joining"
 const closed_rule = "while joining is closed, only staff add a member"
+const removing_rule = "no entrant or organizer is removed from the club"
 const editing_rule = "only the organizer creates, starts, edits or deletes"
 const creating_rule = "a new tournament has no entrants"
 const handover_rule = "only the organizer or an admin hands it over"
@@ -134,6 +135,16 @@ test "while joining is closed, only staff add a member" {
   expect verdict_from(State { is_joining_open }, "zed", role.rank(), current => {
     current.names.put("zed", "Zed")
   }) == allowed_if(is_joining_open or role is :staff, closed_rule)
+}
+
+test "not even an admin removes someone who organizes a tournament or is entered in one" {
+  id = each("ann", "bo", "ed", "zed")
+  for cup in [anns_cup, playing(Bracket(anns_cup.entrants())), final_of("bo ed", favorite_won)] {
+    var before = state_with(cup)
+    before.names.put(id, "Ivy")
+    expect verdict_from(before, "ada", Role.admin.rank(), current => current.names.remove(id))
+      == allowed_if(id == "zed", removing_rule)
+  }
 }
 
 test "only its organizer creates, starts, edits or deletes a tournament" {
