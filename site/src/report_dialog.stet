@@ -18,7 +18,7 @@ pub view ReportDialog(
     <h2>{wording.pair(shown.fixture)}</h2>
     <form
       on.submit={
-        // `seen` would stop this with only "changed", where the server says what was reported.
+        // allow(unchecked-edit): the server refuses this one, and says what was reported.
         sent = if shown.must_answer() { Seen.of(shown.fixture) } else { seen }
         await Server.reporting.report(id, sent, form)
         on.close()
