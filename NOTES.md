@@ -8,6 +8,7 @@ None.
 - A visitor sees nothing but the sign-in screens. A member sees every tournament. Only staff see email addresses.
 - Nobody but its owner can see or edit a shortlist, or tell that it exists before it chooses. That goes for the organizer and admins too.
 - Only an admin closes or opens joining. While it's closed, no visitor gets an account without an invitation, even with a code that was mailed earlier.
+- Nobody loses their place in a tournament, or their record, because an invitation was deleted. So it can't be deleted while its owner is entered in a tournament or organizes one, at any stage, even if they're disabled.
 - Only the organizer ranks the entrants, enters or removes other people, sets the time limit, and starts, edits or deletes the tournament. A member can enter or withdraw themselves.
 - Only the player whose turn it is, or the organizer, can choose. A shortlist's choice is the player's own, and the time limit is the organizer's standing instruction.
 - An automatic choice is made only at that player's turn. It's the first available name on their own shortlist or, once their whole time is up, the lowest-ranked opponent who's available. It has no remark.
@@ -47,6 +48,7 @@ None.
 
 ## Other rules that a user would notice
 - Joining starts open, also on existing data, and stays as an admin left it over a restart. Other staff can see which it is. A code that was mailed before it closed works again if it's opened within the code's hour.
+- The refusal to delete an invitation names the newest tournament that's in the way. It says that inviting them again sends a new link, and that disabling them stops the old one.
 - Any member may create a tournament. They're its organizer until it's handed over, and may play in it.
 - A tournament has 2 to 128 entrants. A newcomer starts at the bottom of the ranking.
 - In a day, by UTC, a member can create 50 tournaments and make 5,000 changes to tournaments. Those in a tournament that has been deleted don't count. Automatic choices and saving a shortlist neither need nor use that allowance.

@@ -50,6 +50,7 @@ Of every change that the server saves, each of these is proved, and is checked a
 - A tournament begins with no entrants, and they don't change while it's being played.
 - Creating or changing a tournament always adds to its timeline, with the time and who did it. An automatic choice's entry is in the same name as the choice. No entry is edited or removed until the tournament is deleted, and then they all go.
 - Only an admin closes or opens joining. While it's closed, only staff or a new ADMIN_EMAIL add a member. That's proved of the list of members' names, and that every new account goes on that list is only tested.
+- Nobody is taken off the list of members' names while they're entered in a tournament or organize one. That deleting an invitation is then refused whole, and that its owner can still accept, is only tested.
 - Only staff set someone else's name, and nobody is given a name that another member has.
 - In a day, a member creates at most 50 tournaments and adds at most 5,000 timeline entries. Automatic choices don't count, and nor does anything in a tournament that has been deleted.
 
@@ -69,7 +70,7 @@ Of the steps that the server's changes are built from:
 - The rules about changes say what may be saved. They don't say that a call is accepted, or that it changes the match or the player that it named. Nor do they say that an automatic choice is ever made, that a shortlist goes before the clock, or that a late choice by hand is refused.
 - "Disputed" means that someone has pressed Dispute. A player can still replace their own undisputed report, even with one that names the other winner.
 - They know accounts, and not people. Someone with two accounts can confirm their own result. They can also erase their defeat, by handing the tournament to the second account or to a friend.
-- They don't reach back to what an earlier release saved. So an older timeline may lack its entries, rankings and edits, and older members may share a name. A turn that an earlier release gave back isn't marked, so setting a limit starts its clock.
+- They don't reach back to what an earlier release saved. So an older timeline may lack its entries, rankings and edits, and older members may share a name. A place whose invitation was deleted then stays with "Former member". A turn that an earlier release gave back isn't marked, so setting a limit starts its clock.
 - They end at the saved tournament, and don't cover how it's shown, such as the champion's name on the page.
 
 ## What's only tested

@@ -10,7 +10,8 @@ import ./state { database, State }
 
 pub type UserName = state.UserName
 
-// Someone can be entered in a tournament, and then have their invitation withdrawn.
+// An invitation can be deleted after its owner has left a tournament, and in an earlier release
+// while they were still in it.
 pub fn name_of(db: State, user_id: Str) -> Text { db.names.get(user_id) else "Former member" }
 
 pub fn count_named(db: State, name: Str) -> Int {

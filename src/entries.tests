@@ -101,8 +101,10 @@ test "someone who has left isn't offered, and isn't left nameless in a ranking" 
     admin.send(Server.people.invite("Ivy", "ivy@example.com", :member))
     ivy_id = cup.member_id("Ivy")
     cup.organizer.send(Server.entries.add_members(cup.id, [ivy_id]))
+    expect admin.send(Server.people.withdraw(ivy_id)) fails e and e.kind is :invalid
+    expect entrants(cup) == ["1 Ivy"]
+    cup.organizer.send(Server.entries.withdraw(cup.id, :member(ivy_id)))
     admin.send(Server.people.withdraw(ivy_id))
     expect cup.organizer.send(Server.account.members()).map(it => it.name) == ["Admin", "Olga"]
-    expect entrants(cup) == ["1 Former member"]
   })
 }

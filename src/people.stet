@@ -4,6 +4,7 @@
 //
 // Nothing here sets a password or an address, since whoever can do that can sign in as anyone, and
 // read what's private to them. People choose their own passwords, by a link that's mailed to them.
+import calls
 import server/backend { After, Staff, Tx }
 import server/members
 import server/password_reset
@@ -86,8 +87,23 @@ Invitation is backend.Change {
 // Removes someone who hasn't accepted, which ends their link and frees their address.
 export mutation withdraw(staff: Staff, edit db: State, edit tx: Tx, id: Text) {
   members.withdraw_invitation(edit tx, id, members.as_staff(staff), database)
+  check_has_no_tournament(db, id)
   db.names.remove(id)
 }
+
+// A tournament knows people by their ids, and an invitation after this one would have a new id.
+fn check_has_no_tournament(db: State, id: Str) {
+  found = db.tournaments.all().values().last_where(
+    it => it.organizer_id == id or it.entrants().players.has(:member(id))
+  ) else return
+  part = if found.organizer_id == id { "organizes" } else { "is entered in" }
+  fail calls.invalid(
+    "{account.name_of(db, id)} {part} “{found.details.title}”, so their invitation can't be deleted. {instead}"
+  )
+}
+
+const instead =
+  "Inviting them again at the same address sends a new link, and disabling them stops the old one."
 
 export mutation set_role(staff: Staff, edit _db: State, edit tx: Tx, id: Text, role: Role) {
   roles.check_at_least(staff.role, :admin)
