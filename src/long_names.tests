@@ -1,6 +1,8 @@
 // On a phone, no name keeps anyone from reading the records or the standings.
+import random
 import test_tabs { BrowserTab, css }
 import server/scenarios
+import ../share/results { Side }
 import ./club { Cup }
 import ./entries
 import ./main { play }
@@ -54,6 +56,49 @@ test "every figure can be scrolled into view beside a long name" with test_tabs 
     cup.organizer.send(Server.entries.add_guest(cup.id, name))
     cup.start()
     cup.record(0, :favorite)
+    expect_readable_tables(cup)
+  })
+}
+
+// These are the widest letters, and those that give a browser nowhere to break a line.
+const alphabets: [Str] = [
+  "W",
+  "Wi ",
+  "W\u{a0}",
+  "\u{fdfd}",
+  "\u{2e3b}",
+  "王",
+  "🏓",
+  "علي",
+  "M\u{2060}",
+]
+
+// Half of them are as long as a name may be.
+fn drawn_name(edit rng: random.Rng, number: Int, alphabet: Str) -> Text {
+  var letters = List<Char>(), name = "{number}"
+  for letter in alphabet.chars { letters.push(letter) }
+  for _ in 0..min(rng.below(200), 99) { name.push_char(letters[rng.below(letters.size)]) }
+  name
+}
+
+test "every cell can be scrolled into view, whatever the winners and losers are called"
+    with test_tabs {
+  set_time_limit(3m)
+  seed = each(0..3)
+  play(() => {
+    cup = Cup()
+    var rng = random.new(u64(seed))
+    for number, alphabet in alphabets {
+      cup.organizer.send(Server.entries.add_guest(cup.id, drawn_name(edit rng, number, alphabet)))
+    }
+
+    cup.start()
+    cup.record(0, Side.all[rng.below(2)])
+    for seat in cup.overview().rounds[1].available()[..3] {
+      cup.organizer.send(cup.choice_of(seat.name))
+    }
+
+    for index in 0..4 { cup.record(index, Side.all[rng.below(2)]) }
     expect_readable_tables(cup)
   })
 }
