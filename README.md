@@ -87,7 +87,7 @@ Of the steps that the server's changes are built from:
 - That a visitor sees nothing, and that no reply to a member, even a refusal, gives away someone else's email address.
 - The words of each refusal.
 - Screens that are out of date, people acting at once, lost replies, crashes and restarts.
-- All that the page shows, including the standings, the records, and the diagram on a desktop and on a phone.
+- All that the page shows, including the standings, the records, and the diagram on a desktop and on a phone. On a phone, every cell of both tables can be read beside the longest and widest names.
 - That each rule about changes refuses a bad one, which src/state.tests makes on purpose.
 
 ## The code

@@ -32,6 +32,9 @@
 /* These have names and titles, which may be one long word. */
 .spotlight, hgroup { overflow-wrap: anywhere }
 
+/* A table's cell that has a name in it. On a phone, one fits beside the pinned column, which is another. */
+.named { display: block; width: max-content; max-width: 36vw; overflow: hidden; white-space: normal; overflow-wrap: anywhere }
+
 .description { max-width: 46rem; white-space: pre-line }
 
 /* A grid of cards, with as many columns as fit. */

@@ -38,7 +38,11 @@ view RecordsScreen() at "/records" in MemberLayout {
     empty="Records begin with the first tournament."
     cards={false}
     class="pin-first"
-  />
+  >
+    view cell(row, field) {
+      <span class.named={field == "name"}>{@table.cell_text(row, field)}</span>
+    }
+  </DataTable>
 }
 
 const most_named = 2

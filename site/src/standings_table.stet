@@ -25,9 +25,9 @@ pub view StandingsTable(overview: Overview) {
     view cell(row, field) {
       text = @table.cell_text(row, field)
       if row.rank is none {
-        <span class="muted">{text}</span>
+        <span class="muted" class.named={field is "tally.name" | "fate"}>{text}</span>
       } else if field is "tally.name" | "rank" {
-        <b>{text}</b>
+        <b class.named={field == "tally.name"}>{text}</b>
       } else if field == "fate" {
         <span class="badge success">{text}</span>
       } else {
