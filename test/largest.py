@@ -3,69 +3,11 @@
 Its organizer then clears the final, uses up the rest of the day's changes, and deletes it.
 In another, one choice by hand sets off 62 of the longest shortlists.
 In a third, the organizer confirms 64 reported results at once, when the day's allowance lets them."""
-import contextlib
-import json
-import os
 import pathlib
-import re
-import subprocess
 import tempfile
 import time
-import urllib.request
-import uuid
 
-URL = os.environ["URL"]
-ADMIN = {"email": "admin@example.com", "password": str(uuid.uuid4())}
-
-
-def new_browser():
-    return urllib.request.build_opener(
-        urllib.request.ProxyHandler({}), urllib.request.HTTPCookieProcessor()
-    )
-
-
-browser = new_browser()
-
-
-class Refused(Exception):
-    pass
-
-
-def call(export, by=browser, **arguments):
-    headers = {
-        "content-type": "application/json",
-        "origin": URL,
-        "idempotency-key": str(uuid.uuid4()),
-    }
-    body = json.dumps(arguments).encode()
-    request = urllib.request.Request(f"{URL}/_calls/{export}", body, headers)
-    try:
-        with by.open(request, timeout=60) as reply:
-            return json.loads(reply.read() or "null")
-    except urllib.error.HTTPError as refusal:
-        raise Refused(f"{export} was refused: {refusal.read().decode()}")
-
-
-def wait_for_server():
-    for _ in range(600):
-        with contextlib.suppress(OSError):
-            return browser.open(f"{URL}/healthz", timeout=5).close()
-        time.sleep(0.1)
-    raise SystemExit("the server didn't start")
-
-
-@contextlib.contextmanager
-def signed_in_to_server(data, log=None):
-    settings = {"DATA": data, "ADMIN_EMAIL": ADMIN["email"], "ADMIN_PASSWORD": ADMIN["password"]}
-    settings["SMTP"] = "log"
-    server = subprocess.Popen([os.environ["PROGRAM"]], env=os.environ | settings, stderr=log)
-    try:
-        wait_for_server()
-        call("account/sign_in", **ADMIN)
-        yield
-    finally:
-        server.kill()
-        server.wait()
+from built_server import Refused, call, invited, signed_in_to_server, wait_for
 
 
 def name_of(number):
@@ -113,27 +55,9 @@ def changes_until_refused():
     raise SystemExit("one member's changes were never refused")
 
 
-def wait_for(find):
-    for _ in range(3000):
-        if found := find():
-            return found
-        time.sleep(0.01)
-    raise SystemExit("the server took over 30 seconds")
-
-
-def invited(number, log):
-    """Returns the browser of a new member, whose invitation is the next one in the log."""
-    member, email = new_browser(), f"member{number}@example.com"
-    call("people/invite", name=name_of(number), email=email, role="member")
-    code = wait_for(lambda: re.findall(r"/reset#(\w+)", log.read_text())[number - 1 :])[0]
-    call("reset/set_password", by=member, code=code, password=ADMIN["password"])
-    call("account/sign_in", by=member, email=email, password=ADMIN["password"])
-    return member
-
-
 def choose_by_shortlists(log):
     cup_id = call("tournaments/create", details={"title": "Open", "description": ""})
-    members = [invited(number, log) for number in range(1, 64)]
+    members = [invited(number, name_of(number), log) for number in range(1, 64)]
     for member in members:
         call("entries/enter", by=member, id=cup_id)
     for number in range(64, 129):
@@ -158,7 +82,7 @@ def choose_by_shortlists(log):
 def report_a_round(log):
     """Returns the id of a tournament where 64 members have each reported beating a guest."""
     cup_id = call("tournaments/create", details={"title": "Open", "description": ""})
-    members = [invited(number, log) for number in range(1, 65)]
+    members = [invited(number, name_of(number), log) for number in range(1, 65)]
     for member in members:
         call("entries/enter", by=member, id=cup_id)
     for number in range(65, 129):
