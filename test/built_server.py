@@ -1,5 +1,6 @@
 """Starts the built server and calls it, for the scripts beside this file."""
 import contextlib
+import http.cookiejar
 import json
 import os
 import re
@@ -12,13 +13,15 @@ URL = os.environ["URL"]
 ADMIN = {"email": "admin@example.com", "password": str(uuid.uuid4())}
 
 
-def new_browser():
+def new_browser(jar=None):
     return urllib.request.build_opener(
-        urllib.request.ProxyHandler({}), urllib.request.HTTPCookieProcessor()
+        urllib.request.ProxyHandler({}), urllib.request.HTTPCookieProcessor(jar)
     )
 
 
-browser = new_browser()
+# The admin's.
+cookies = http.cookiejar.CookieJar()
+browser = new_browser(cookies)
 
 
 class Refused(Exception):
@@ -67,7 +70,7 @@ def wait_for(find):
         if found := find():
             return found
         time.sleep(0.01)
-    raise SystemExit("the server took over 30 seconds")
+    raise TimeoutError("it took over 30 seconds")
 
 
 def invited(number, name, log):
