@@ -88,6 +88,7 @@ Of the steps that the server's changes are built from:
 - The words of each refusal.
 - Screens that are out of date, people acting at once, lost replies, crashes and restarts.
 - All that the page shows, including the standings, the records, and the diagram on a desktop and on a phone. On a phone, every cell of both tables can be read beside the longest and widest names.
+- That no name reorders what's around it. The screens, dialogs and refusals are read with names in Hebrew, and Chromium is asked where it draws each letter of the organizer's list and the timeline.
 - That each rule about changes refuses a bad one, which src/state.tests makes on purpose.
 
 ## The code
@@ -99,6 +100,8 @@ The page uses Stet's look, sortable, zoomable, data_table, dialog, tabs, menus, 
 Anyone can join and then see every tournament, until an admin closes joining on the People screen. Either way, staff can invite members and disable them. Admins give roles, can demote or disable each other, and can hand any tournament to anyone, including themselves.
 
 Members are told apart by name, which has a limit. Look-alike letters, such as a Cyrillic and a Latin A, count as different, so an impostor can take a name that looks just like a member's. They can also take a name before its owner joins.
+
+Timeline entries that an earlier release saved have a limit too. A name in Arabic or Hebrew may still reorder the words or the score in one.
 
 ## Putting it online
 Stet's pages are experimental, and `stet doc KNOWN.pages` lists their known bugs.

@@ -1,4 +1,5 @@
 // A tournament as the page is given it, with names filled in and the user's permissions worked out.
+import ./direction { isolated }
 import ./players { Player }
 import ./results { Place, Side }
 import ./time_limits { TimeLimit }
@@ -12,6 +13,9 @@ pub data Details { title: Title, description: Description }
 
 // A player, and the rank that they hold at some point in the tournament.
 pub data Seat { player: Player, name: Text, rank: Int }
+
+// Their name, to go among other words.
+pub fn Seat.mention(self) -> Text { isolated(@name) }
 
 pub data Turn { round: Int, chooser: Player }
 

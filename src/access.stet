@@ -133,7 +133,7 @@ pub fn for_match(db: State, tx: Tx, id: Str, place: Place) -> Tournament {
   tournament
 }
 
-// The opponent's undisputed report, which a player has to confirm or dispute before making their own.
+// The opponent's undisputed report, which a player has to answer before making their own.
 pub fn report_in_the_way(user_id: Str, role: Int, tournament: Tournament, place: Place) -> Report? {
   :reported(made) = (try tournament.match_at(place)).outcome else return none
   is_player = part_in(user_id, role, tournament, place) is :player

@@ -52,8 +52,8 @@ export mutation choose(
 }
 
 fn describe(db: State, user_id: Str, chooser: Player, opponent: Player) -> Text {
-  deed = "chose {showing.name_of(db, opponent)}"
-  if chooser == :member(user_id) { deed } else { "{deed} for {showing.name_of(db, chooser)}" }
+  deed = "chose {showing.mention(db, opponent)}"
+  if chooser == :member(user_id) { deed } else { "{deed} for {showing.mention(db, chooser)}" }
 }
 
 export mutation set_time_limit(

@@ -16,7 +16,8 @@ export mutation take_back_choice(edit db: State, edit tx: Tx, id: Text, seen: Se
   bracket.take_back_choice(seen.value.place)
   db.tournaments.put(id, Tournament { ..tournament, stage: :started(bracket), clock: :given_back })
   Fixture { favorite, underdog, .. } = seen.value
-  timeline.add(edit db, edit tx, id, "took back {favorite.name}'s choice of {underdog.name}")
+  deed = "took back {favorite.mention()}'s choice of {underdog.mention()}"
+  timeline.add(edit db, edit tx, id, deed)
 }
 
 export mutation clear_result(edit db: State, edit tx: Tx, id: Text, seen: Seen<Fixture>) {
@@ -27,7 +28,8 @@ export mutation clear_result(edit db: State, edit tx: Tx, id: Text, seen: Seen<F
   db.tournaments.put(id, tournament.with_stage(:started(bracket), tx.now))
   db.remove_shortlists(:under((id, seen.value.place.round + 1)))
   Fixture { favorite, underdog, .. } = seen.value
-  timeline.add(edit db, edit tx, id, "cleared the result of {favorite.name} v {underdog.name}")
+  deed = "cleared the result of {favorite.mention()} v {underdog.mention()}"
+  timeline.add(edit db, edit tx, id, deed)
 
   // At most one round was undone, and its shortlists have gone with it.
   prove db.tournaments.row(id)?.rounds().size == seen.value.place.round + 1

@@ -2,6 +2,7 @@
 import calls
 import unicode
 import server/backend { Tx }
+import ../share/direction { isolated }
 import ../share/players { Player }
 import ./access
 import ./account { UserName }
@@ -35,7 +36,7 @@ export mutation add_members(edit db: State, edit tx: Tx, id: Text, member_ids: L
   if newcomers.is_empty() { return }
   check_are_not_guests(db, tournament, newcomers)
   db.tournaments.put(id, Tournament { ..tournament, stage: :entering(ranking) })
-  names = newcomers.map(player => showing.name_of(db, player)).join(", ")
+  names = newcomers.map(player => showing.mention(db, player)).join(", ")
   timeline.add(edit db, edit tx, id, "entered {names}")
 }
 
@@ -45,7 +46,7 @@ fn check_are_not_guests(db: State, tournament: Tournament, members: [Player]) {
   for name in members.map(member => showing.name_of(db, member)) {
     if guests.has(spelling.key(name)) {
       fail calls.invalid(
-        "{name} has already been entered as a guest. The organizer has to remove the guest first."
+        "{isolated(name)} has already been entered as a guest. The organizer has to remove the guest first."
       )
     }
   }
@@ -61,7 +62,7 @@ export mutation add_guest(edit db: State, edit tx: Tx, id: Text, name: UserName)
 
   ranking.add(:guest(unicode.trim(name)))
   db.tournaments.put(id, Tournament { ..tournament, stage: :entering(ranking) })
-  timeline.add(edit db, edit tx, id, "entered {unicode.trim(name)} as a guest")
+  timeline.add(edit db, edit tx, id, "entered {isolated(unicode.trim(name))} as a guest")
 }
 
 export mutation withdraw(edit db: State, edit tx: Tx, id: Text, player: Player) {
@@ -73,7 +74,7 @@ export mutation withdraw(edit db: State, edit tx: Tx, id: Text, player: Player) 
   deed = if player == :member(tx.user_id) {
     "withdrew"
   } else {
-    "removed {showing.name_of(db, player)}"
+    "removed {showing.mention(db, player)}"
   }
 
   timeline.add(edit db, edit tx, id, "{deed} from #{rank}")
@@ -88,6 +89,6 @@ export mutation move(edit db: State, edit tx: Tx, id: Text, player: Player, next
   to = ranking.rank_of(player) else panic("a move loses nobody")
   if to == from { return }
   db.tournaments.put(id, Tournament { ..tournament, stage: :entering(ranking) })
-  name = showing.name_of(db, player)
+  name = showing.mention(db, player)
   timeline.add(edit db, edit tx, id, "moved {name} from #{from} to #{to}")
 }

@@ -104,8 +104,8 @@ test "no screen lets a name, a title, a score or a remark reorder what's around 
     read_after_pressing(cup, olga, ["Confirm reported results"])
     expect olga.send(cup.confirm_listed()) == 1
     read_after_pressing(cup, olga, [css("button", text: "Clear")])
-    cup.record(1, :favorite)
-    olga.send(cup.clear(1))
+    olga.send(cup.clear(0))
+    cup.record(0, :underdog, score: "פרישה")
     cup.record(1, :favorite)
     read_every_screen(cup, everyone)
 

@@ -8,6 +8,7 @@ import calls
 import server/backend { After, Staff, Tx }
 import server/members
 import server/password_reset
+import ../share/direction { isolated }
 import ./account
 import ./account { UserName }
 import ./account_mail
@@ -93,13 +94,12 @@ export mutation withdraw(staff: Staff, edit db: State, edit tx: Tx, id: Text) {
 
 // A tournament knows people by their ids, and an invitation after this one would have a new id.
 fn check_has_no_tournament(db: State, id: Str) {
-  found = db.tournaments.all().values().last_where(
-    it => it.organizer_id == id or it.entrants().players.has(:member(id))
-  ) else return
+  saved = db.tournaments.all().values()
+  found = saved.last_where(it => it.organizer_id == id or it.entrants().players.has(:member(id)))
+    else return
   part = if found.organizer_id == id { "organizes" } else { "is entered in" }
-  fail calls.invalid(
-    "{account.name_of(db, id)} {part} “{found.details.title}”, so their invitation can't be deleted. {instead}"
-  )
+  (name, title) = (isolated(account.name_of(db, id)), isolated(found.details.title))
+  fail calls.invalid("{name} {part} “{title}”, so their invitation can't be deleted. {instead}")
 }
 
 const instead =

@@ -2,10 +2,10 @@
 // it, so nobody confirms a report that was changed under them.
 import calls { Seen }
 import server/backend { Tx }
+import ../share/direction { isolated }
 import ../share/overview { Fixture, ReportedResult }
 import ../share/results { Place, Score, Side }
 import ./access
-import ./account
 import ./round { Outcome, Report }
 import ./rules
 import ./showing
@@ -40,8 +40,9 @@ export mutation report(
 
 fn check_nothing_to_answer(db: State, tx: Tx, tournament: Tournament, place: Place) {
   made = access.report_in_the_way(tx.user_id, tx.role, tournament, place) else return
-  winner = showing.fixture(db, tournament.rounds()[place.round], place).seat(made.winner).name
-  news = "{account.name_of(db, made.reported_by)} has reported that {winner} won{bracketed_score(made)}"
+  winner = showing.fixture(db, tournament.rounds()[place.round], place).seat(made.winner).mention()
+  reporter = showing.mention(db, :member(made.reported_by))
+  news = "{reporter} has reported that {winner} won{bracketed_score(made)}"
   fail calls.invalid("{news}. You can confirm or dispute it.")
 }
 
@@ -164,9 +165,9 @@ fn save(
 
 fn who_won(fixture: Fixture, made: Report) -> Text {
   winner = fixture.seat(made.winner)
-  "{winner.name} beat {fixture.opponent_of(winner.player).name}{bracketed_score(made)}"
+  "{winner.mention()} beat {fixture.opponent_of(winner.player).mention()}{bracketed_score(made)}"
 }
 
 fn bracketed_score(made: Report) -> Text {
-  if made.score.is_blank() { "" } else { " ({made.score.trim()})" }
+  if made.score.is_blank() { "" } else { " ({isolated(made.score.trim())})" }
 }

@@ -2,7 +2,6 @@
 import tasks
 import test_tabs { BrowserTab, css }
 import server/scenarios { TestClient }
-import ../share/results { Side }
 import ./club { Cup, ann_v_hal, to_do_of, wait_a_moment }
 import ./main { play }
 import ./own_defeats { olga_v_ann }

@@ -1,4 +1,5 @@
 // Turns a saved tournament into what one member is shown.
+import ../share/direction { isolated }
 import ../share/halves
 import ../share/overview { Fixture, MatchView, Overview, ReportedResult, RoundView, Seat, Status }
 import ../share/players { Player }
@@ -16,6 +17,9 @@ pub fn name_of(db: State, player: Player) -> Text {
     :guest(name) => name
   }
 }
+
+// Their name, to go among other words.
+pub fn mention(db: State, player: Player) -> Text { isolated(name_of(db, player)) }
 
 // Every change to a tournament lengthens its timeline.
 pub fn revision(db: State, id: Str) -> Int { db.events.count_under(id) }

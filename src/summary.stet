@@ -38,15 +38,18 @@ fn phase(overview: Overview) -> Phase {
 
 fn headline(overview: Overview) -> Text {
   round = overview.rounds.last() else return "Entries are open"
-  if overview.champion is some(champion) { return "Won by {champion.name}, from #{champion.rank}" }
-  if overview.chooser() is some(chooser) { return "{round.name}: {chooser.name} is choosing" }
+  if overview.champion is some(champion) {
+    return "Won by {champion.mention()}, from #{champion.rank}"
+  }
+
+  if overview.chooser() is some(chooser) { return "{round.name}: {chooser.mention()} is choosing" }
   "{round.name}: {round.unconfirmed().size.with_noun("result", "results")} to come"
 }
 
 fn choice_to_make(overview: Overview) -> Text? {
   chooser = try overview.chooser()
   if chooser.player == overview.me { return "Choose your opponent" }
-  if overview.may_choose and chooser.player is :guest(_) { return "Choose for {chooser.name}" }
+  if overview.may_choose and chooser.player is :guest(_) { return "Choose for {chooser.mention()}" }
   none
 }
 
@@ -55,7 +58,7 @@ fn to_do(overview: Overview) -> Text? {
   if choice_to_make(overview) is some(task) { return task }
   if to_do_as_referee(round) is some(task) { return task }
   own = try round.match_of(overview.me)
-  opponent = own.fixture.opponent_of(overview.me).name
+  opponent = own.fixture.opponent_of(overview.me).mention()
   match own.fixture.status {
     :unplayed => "Play {opponent}"
     :reported if own.may_answer => "Confirm your result against {opponent}"

@@ -1,6 +1,7 @@
 // Looking at tournaments, and creating, editing, handing over and deleting them.
 import calls { Edit, Seen }
 import server/backend { Tx, User }
+import ../share/direction { isolated }
 import ../share/overview { Details, Overview }
 import ./access
 import ./account
@@ -35,7 +36,8 @@ export mutation update(edit db: State, edit tx: Tx, id: Text, change: Edit<Detai
   details = change.over(tournament.details)
   db.tournaments.put(id, Tournament { ..tournament, details })
   if details.title != tournament.details.title {
-    timeline.add(edit db, edit tx, id, "renamed “{tournament.details.title}” to “{details.title}”")
+    (was, now) = (isolated(tournament.details.title), isolated(details.title))
+    timeline.add(edit db, edit tx, id, "renamed “{was}” to “{now}”")
   }
 
   if details.description != tournament.details.description {
@@ -49,7 +51,7 @@ export mutation hand_over(edit db: State, edit tx: Tx, id: Text, member_id: Text
   tournament = access.for_handover(db, tx, id)
   account.check_is_active(tx, member_id)
   db.tournaments.put(id, Tournament { ..tournament, organizer_id: member_id })
-  timeline.add(edit db, edit tx, id, "made {account.name_of(db, member_id)} the organizer")
+  timeline.add(edit db, edit tx, id, "made {showing.mention(db, :member(member_id))} the organizer")
 }
 
 // `seen` is the revision that the organizer saw.

@@ -52,7 +52,7 @@ fn run_out(edit db: State, edit tx: Tx, id: Str) {
   opponent = tournament.rounds()[turn.round].lowest_available()
   choice = Choice { made_by: tournament.organizer_id, remark: "", means: :timeout }
   choose(edit db, edit tx, id, tournament, opponent, choice)
-  pair = "{showing.name_of(db, opponent)} to {showing.name_of(db, turn.chooser)}"
+  pair = "{showing.mention(db, opponent)} to {showing.mention(db, turn.chooser)}"
   deed = "gave {pair} by standing instruction, since time ran out"
   timeline.add_automatic(edit db, edit tx, id, choice.made_by, deed)
 }
@@ -63,7 +63,7 @@ fn use_shortlist(edit db: State, edit tx: Tx, id: Str, tournament: Tournament) -
   (member_id, opponent) = first_shortlisted(db, id, tournament) else return false
   choice = Choice { made_by: member_id, remark: "", means: :shortlist }
   choose(edit db, edit tx, id, tournament, opponent, choice)
-  deed = "chose {showing.name_of(db, opponent)} from a shortlist"
+  deed = "chose {showing.mention(db, opponent)} from a shortlist"
   timeline.add_automatic(edit db, edit tx, id, choice.made_by, deed)
   true
 }

@@ -25,7 +25,7 @@ pub view ChoosingPanel(overview: Overview, turn: Turn, on.open_list) {
           if chooser.player == overview.me {
             "Your turn. Whom will you face?"
           } else {
-            "{chooser.name} is choosing"
+            "{chooser.mention()} is choosing"
           }
         </h2>
         <p class="stakes">"Rank #{chooser.rank} is at stake. {who_is_next(round, chooser)}"</p>
@@ -54,7 +54,7 @@ pub view ChoosingPanel(overview: Overview, turn: Turn, on.open_list) {
       }
     </ul>
     if overview.may_choose and chooser.player != overview.me {
-      <small class="muted">"As the organizer, you can choose for {chooser.name}."</small>
+      <small class="muted">"As the organizer, you can choose for {chooser.mention()}."</small>
     }
   </div>
   if @candidate is some(opponent) {
@@ -71,9 +71,9 @@ pub view ChoosingPanel(overview: Overview, turn: Turn, on.open_list) {
 fn who_is_next(round: RoundView, chooser: Seat) -> Text {
   next = round.seats[chooser.rank]
   if next.rank == round.top_half {
-    "{next.name} gets whoever is left."
+    "{next.mention()} gets whoever is left."
   } else {
-    "{next.name} chooses next."
+    "{next.mention()} chooses next."
   }
 }
 
@@ -82,7 +82,7 @@ fn form_so_far(overview: Overview, seat: Seat, turn: Turn) -> Text? {
   previous = try overview.rounds.get(turn.round - 1)
   entered = try overview.entrants.first_where(entrant => entrant.player == seat.player)
   won = previous.match_of(seat.player) else return "Entered as #{entered.rank} · Had a bye"
-  "Entered as #{entered.rank} · Beat {won.fixture.opponent_of(seat.player).name}"
+  "Entered as #{entered.rank} · Beat {won.fixture.opponent_of(seat.player).mention()}"
 }
 
 view ChoiceDialog(overview: Overview, turn: Turn, chooser: Seat, opponent: Seat, on.close) {
@@ -90,7 +90,11 @@ view ChoiceDialog(overview: Overview, turn: Turn, chooser: Seat, opponent: Seat,
 
   <dialog.Dialog aria-label="Make the choice" on.close={on.close()}>
     <h2>
-      if is_me { "Face {opponent.name}?" } else { "Have {chooser.name} face {opponent.name}?" }
+      if is_me {
+        "Face {opponent.mention()}?"
+      } else {
+        "Have {chooser.mention()} face {opponent.mention()}?"
+      }
     </h2>
     <form
       on.submit={
@@ -98,7 +102,7 @@ view ChoiceDialog(overview: Overview, turn: Turn, chooser: Seat, opponent: Seat,
         await Server.choosing.choose(overview.id, Seen.of(turn), opponent.player, form)
       }
     >
-      <p>"If {opponent.name} wins, they go from rank #{opponent.rank} to #{chooser.rank}."</p>
+      <p>"If {opponent.mention()} wins, they go from rank #{opponent.rank} to #{chooser.rank}."</p>
       <fieldset name="remark">
         if overview.may_remark {
           <Field

@@ -3,6 +3,7 @@ import calls { Seen }
 import icons { Icon }
 import widgets/dialog
 import widgets/toasts
+import ../../share/direction { isolated }
 import ../../share/overview { Overview, ReportedResult }
 import ../../src/reporting
 import ./wording
@@ -28,7 +29,7 @@ pub view ConfirmReportedDialog(id: Text, listed: List<ReportedResult>, on.close)
         <li>
           <div>
             <span>{wording.reported_win(reported.fixture)}</span>
-            <small>"Reported by {reported.reporter}"</small>
+            <small>"Reported by {isolated(reported.reporter)}"</small>
           </div>
         </li>
       }

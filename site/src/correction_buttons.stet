@@ -12,7 +12,8 @@ pub view CorrectionButtons(id: Text, shown: MatchView) {
   action take_back_choice() {
     skip if running
 
-    detail = "It will be {shown.fixture.favorite.name}'s turn again, until someone chooses by hand."
+    detail =
+      "It will be {shown.fixture.favorite.mention()}'s turn again, until someone chooses by hand."
     if await dialog.confirm("Take back this choice?", detail: detail, accept: "Take it back") {
       await Server.corrections.take_back_choice(id, @decision.seen)
     }

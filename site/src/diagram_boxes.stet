@@ -34,7 +34,7 @@ view SingleBox(overview: Overview, seat: Seat, note: Str, width: Int, is_open: B
     class.turn={is_open and overview.turn?.chooser == seat.player}
     role="img"
     aria-label="{seat.name}: {note}"
-    data-tip="{seat.name}: {note}"
+    data-tip="{seat.mention()}: {note}"
   >
     <rect class="frame" width={width} height={row_height} rx="8"/>
     <PlayerRow

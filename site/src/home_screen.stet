@@ -2,6 +2,7 @@
 import icons { Icon }
 import router
 import widgets/dialog
+import ../../share/direction { isolated }
 import ../../src/tournaments { Phase, Summary }
 import ./deadline { Deadline }
 import ./how_it_works { HowItWorks }
@@ -77,7 +78,7 @@ view TournamentTile(summary: Summary) {
     </div>
     <p class="headline">{summary.headline}</p>
     <small class="muted">
-      "{summary.entrants.with_noun("entrant", "entrants")} · Organized by {summary.organizer}"
+      "{summary.entrants.with_noun("entrant", "entrants")} · Organized by {isolated(summary.organizer)}"
     </small>
   </li>
 }

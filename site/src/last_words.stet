@@ -1,4 +1,5 @@
 // The remarks of those who chose an opponent, and then lost to them.
+import ../../share/direction { isolated }
 import ../../share/overview { Overview }
 
 pub view LastWords(overview: Overview) {
@@ -10,9 +11,9 @@ pub view LastWords(overview: Overview) {
   <div class="tiles">
     for shown in quoted key shown.fixture.place {
       <figure>
-        <q>{shown.remark}</q>
+        <q>{isolated(shown.remark)}</q>
         <figcaption>
-          "{shown.fixture.favorite.name}, before losing to {shown.fixture.underdog.name}"
+          "{shown.fixture.favorite.mention()}, before losing to {shown.fixture.underdog.mention()}"
         </figcaption>
       </figure>
     }

@@ -1,6 +1,7 @@
 // One match, with the buttons that this user may press.
 import calls
 import icons { Icon }
+import ../../share/direction { isolated }
 import ../../share/overview { Fixture, MatchView, Overview }
 import ../../share/results { Side }
 import ../../src/reporting
@@ -27,7 +28,7 @@ pub view MatchCard(overview: Overview, shown: MatchView) {
       </div>
     }
     if not shown.remark.is_empty() {
-      <p class="remark">"“{shown.remark}” — {@fixture.favorite.name}"</p>
+      <p class="remark">"“{isolated(shown.remark)}” — {@fixture.favorite.mention()}"</p>
     }
     if wording.news(shown) is some(news) { <p class="news" role="status">{news}</p> }
     if shown.is_organizer_against_member and @fixture.status is :reported | :disputed {

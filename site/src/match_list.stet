@@ -9,7 +9,7 @@ pub view MatchList(overview: Overview) {
         <h2>{round.name}</h2>
         if round.byes > 0 {
           <p class="byes">
-            "Through with a bye: {round.seats[..round.byes].map(seat => seat.name).join(", ")}"
+            "Through with a bye: {round.seats[..round.byes].map(seat => seat.mention()).join(", ")}"
           </p>
         }
         if round.matches.is_empty() { <p>"Nobody has been chosen yet."</p> }

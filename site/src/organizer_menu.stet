@@ -7,6 +7,7 @@ import widgets/combobox { Option }
 import widgets/dialog
 import widgets/menus
 import widgets/toasts
+import ../../share/direction { isolated }
 import ../../share/overview { Overview }
 import ../../src/account
 import ../../src/corrections
@@ -26,7 +27,7 @@ pub view OrganizerMenu(overview: Overview) {
 
     detail = "Its choices and results go too, and this can't be undone."
     if await dialog.confirm(
-      "Delete {overview.details.title}?",
+      "Delete {isolated(overview.details.title)}?",
       detail: detail,
       accept: "Delete it",
       is_destructive: true,
@@ -102,7 +103,7 @@ view HandoverDialog(overview: Overview, on.close) {
       }
     >
       <p>
-        "They'll take the place of {overview.organizer}. Only they or an admin can hand it back."
+        "They'll take the place of {isolated(overview.organizer)}. Only they or an admin can hand it back."
       </p>
       <label>
         "New organizer"

@@ -6,7 +6,7 @@ pub view PlayerName(seat: Seat, me: Player) {
   <span class="player">
     <span class="rank">"#{seat.rank}"</span>
     " "
-    <b>{seat.name}</b>
+    <b>{seat.mention()}</b>
     if seat.player == me { " " <small>"you"</small> }
   </span>
 }

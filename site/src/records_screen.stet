@@ -1,5 +1,6 @@
 // The club's records.
 import extra/data_table { DataTable, column }
+import ../../share/direction { isolated }
 import ../../src/records
 import ./layout { MemberLayout }
 
@@ -49,7 +50,7 @@ const most_named = 2
 
 view Honor(title: Str, noun: Str, counts: List<(Text, Int)>) {
   best = counts.map(count => count.1).max() else 0
-  holders = counts.filter(count => count.1 == best).map(count => count.0)
+  holders = counts.filter(count => count.1 == best).map(count => isolated(count.0))
 
   <div>
     <dt>{title}</dt>

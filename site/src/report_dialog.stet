@@ -29,7 +29,7 @@ pub view ReportDialog(
         for side in Side.all {
           <label>
             <input type="radio" name="winner" value={side.name} required/>
-            "{shown.fixture.seat(side).name} won"
+            "{shown.fixture.seat(side).mention()} won"
           </label>
         }
       </fieldset>

@@ -57,8 +57,8 @@ view ProgressPanel(overview: Overview, round: RoundView, on.open_list) {
 }
 
 view ChampionPanel(overview: Overview, champion: Seat) {
-  beaten =
-    overview.matches_of(champion.player).map(it => it.fixture.opponent_of(champion.player).name)
+  beaten = overview.matches_of(champion.player)
+    .map(it => it.fixture.opponent_of(champion.player).mention())
 
   <div class="spotlight dark champion">
     <Icon name={icons.trophy} class="trophy"/>

@@ -62,6 +62,11 @@ fn rank_and_fate(round: RoundView, player: Player) -> (Int?, Text)? {
     return (shown.fixture.favorite.rank, if round.top_half == 1 { "Champion" } else { "Through" })
   }
 
-  loss = if shown.is_regretted() { "Chose {winner.name} and lost" } else { "Lost to {winner.name}" }
+  loss = if shown.is_regretted() {
+    "Chose {winner.mention()} and lost"
+  } else {
+    "Lost to {winner.mention()}"
+  }
+
   (none, "{loss} in the {round.name.lower_ascii()}")
 }

@@ -1,6 +1,7 @@
 // Who did what, with the newest first.
 import avatar { Avatar }
 import widgets/relative_time { RelativeTime }
+import ../../share/direction { isolated }
 import ../../src/timeline
 
 pub view TimelineList(id: Text) {
@@ -14,7 +15,7 @@ pub view TimelineList(id: Text) {
       <li>
         <Avatar name={entry.actor}/>
         <div>
-          <span class="deed"><b>{entry.actor}</b> " {entry.deed}."</span>
+          <span class="deed"><b>{isolated(entry.actor)}</b> " {entry.deed}."</span>
           <small><RelativeTime at={entry.at} is_past={true}/></small>
         </div>
       </li>

@@ -1,5 +1,6 @@
 // One tournament.
 import widgets/tabs
+import ../../share/direction { isolated }
 import ../../share/overview { ReportedResult }
 import ../../share/time_limits
 import ../../src/tournaments
@@ -34,11 +35,11 @@ view TournamentScreen(
 
   alert = if @overview.turn?.chooser == @overview.me { "Your turn! " } else { "" }
 
-  <title>"{alert}{details.title}"</title>
+  <title>"{alert}{isolated(details.title)}"</title>
   <header>
     <hgroup>
       <h1>{details.title}</h1>
-      <p>"{entrants} · Organized by {@overview.organizer}"</p>
+      <p>"{entrants} · Organized by {isolated(@overview.organizer)}"</p>
       if @overview.time_limit is some(limit) {
         <p>"Time limit: {time_limits.in_words(limit)} a turn"</p>
       }

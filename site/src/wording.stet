@@ -1,22 +1,25 @@
 // The sentences that tell a match's story.
+import ../../share/direction { isolated }
 import ../../share/overview { Fixture, MatchView }
 
-pub fn pair(fixture: Fixture) -> Text { "{fixture.favorite.name} v {fixture.underdog.name}" }
+pub fn pair(fixture: Fixture) -> Text {
+  "{fixture.favorite.mention()} v {fixture.underdog.mention()}"
+}
 
 // How the two came to meet.
 pub fn origin(shown: MatchView) -> Text {
-  (favorite, underdog) = (shown.fixture.favorite.name, shown.fixture.underdog.name)
+  (favorite, underdog) = (shown.fixture.favorite.mention(), shown.fixture.underdog.mention())
   if shown.time_ran_out { return "Time ran out, so {favorite} was given {underdog}" }
   if not shown.was_chosen { return "{favorite} was left with {underdog}" }
   organizer = shown.chosen_by_proxy else return "{favorite} chose {underdog}"
-  "{organizer} chose {underdog} for {favorite}"
+  "{isolated(organizer)} chose {underdog} for {favorite}"
 }
 
 // Where the result stands, once there is one.
 pub fn news(shown: MatchView) -> Text? {
   fixture = shown.fixture
-  reporter = try shown.reporter
-  win = "{fixture.seat(try fixture.reported_winner).name} won{bracketed_score(fixture)}"
+  reporter = isolated(try shown.reporter)
+  win = "{fixture.seat(try fixture.reported_winner).mention()} won{bracketed_score(fixture)}"
   match fixture.status {
     :unplayed => none
     :reported => "{reporter} reports that {win}."
@@ -29,18 +32,18 @@ pub fn news(shown: MatchView) -> Text? {
 // As in "Ann beat Hal (3-1)".
 pub fn reported_win(fixture: Fixture) -> Text {
   winner = fixture.seat(fixture.reported_winner else panic("only a reported result is listed"))
-  "{winner.name} beat {fixture.opponent_of(winner.player).name}{bracketed_score(fixture)}"
+  "{winner.mention()} beat {fixture.opponent_of(winner.player).mention()}{bracketed_score(fixture)}"
 }
 
 fn bracketed_score(fixture: Fixture) -> Text {
-  if fixture.score.is_empty() { "" } else { " ({fixture.score})" }
+  if fixture.score.is_empty() { "" } else { " ({isolated(fixture.score)})" }
 }
 
 pub fn story(shown: MatchView) -> Text {
   opening = if shown.remark.is_empty() {
     "{origin(shown)}."
   } else {
-    "{origin(shown)}: “{shown.remark}”"
+    "{origin(shown)}: “{isolated(shown.remark)}”"
   }
 
   if news(shown) is some(ending) { "{opening} {ending}" } else { opening }
