@@ -218,5 +218,9 @@ pub fn Cup.refusal<T: Owned>(self, member: TestClient, call: ExportCall<T>) -> T
   "It was accepted."
 }
 
+pub fn rename(member: TestClient, name: Str) {
+  _ = member.send(Server.account.rename(Edit.of(member.send(Server.account.my_name()), name)))
+}
+
 // What the member's first screen asks of them in the newest tournament.
 pub fn to_do_of(member: TestClient) -> Text? { member.send(Server.tournaments.list())[0].to_do }

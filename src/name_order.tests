@@ -66,7 +66,7 @@ fn read_after_pressing(cup: Cup, member: TestClient, buttons: [Text]) {
 }
 
 fn renamed(take member: TestClient, name: Str) -> TestClient {
-  _ = member.send(Server.account.rename(Edit.of(member.send(Server.account.my_name()), name)))
+  club.rename(member, name)
   member
 }
 
@@ -113,7 +113,7 @@ test "no screen lets a name, a title, a score or a remark reorder what's around 
     wait(2m)
     for index in [0, 1, 0] { cup.record(index, :underdog) }
     olga.send(cup.handover_to("דנה"))
-    _ = renamed(olga, "אורית")
+    club.rename(olga, "אורית")
     read_every_screen(cup, everyone)
   })
 }
@@ -123,7 +123,7 @@ test "nor do a shortlist, a dispute, the People screen or a refusal" with test_t
     (cup, admin) = (Cup(), signed_in("admin"))
     members = cup.enter_members()
     for index, name in "אב גד הו זח טי כל מנ סע".split(' ').list() {
-      _ = renamed(members.values()[index], name)
+      club.rename(members.values()[index], name)
     }
 
     admin.send(Server.people.invite("עדי", "ivy@example.com", :member))

@@ -5,17 +5,13 @@ import tasks
 import test_tabs { open_tab }
 import server/scenarios { TestClient, checkpoint }
 import ./account { joined, mailed_code, signed_in }
-import ./club { Cup }
+import ./club { Cup, rename }
 import ./entries
 import ./main { play }
 import ./people
 import ./spelling { one_name }
 
 with scenarios
-
-fn rename(member: TestClient, name: Str) {
-  _ = member.send(Server.account.rename(Edit.of(member.send(Server.account.my_name()), name)))
-}
 
 test "an organizer can't put a rival's name to what they did" {
   play(() => {

@@ -2,11 +2,12 @@ import calls { Edit, Seen }
 import test_tabs { css }
 import server/scenarios
 import ../share/overview { Details }
-import ./account { joined }
-import ./club { Cup }
+import ./account { joined, signed_in }
+import ./club { Cup, ann_v_hal, rename, restart, wait_a_moment }
 import ./corrections
 import ./entries
 import ./main { play }
+import ./people
 import ./reporting { semifinals }
 import ./tournaments
 
@@ -136,5 +137,67 @@ test "an open page shows the whole timeline at every stage" with test_tabs {
       scenarios.wait(3s)
       expect tab.texts(css(".deed")).reversed() == cup.deeds().map(deed => "{deed}.")
     }
+  })
+}
+
+// ## Names that change
+
+// The last few entries on the page, with the oldest first.
+fn latest(cup: Cup, count: Int) -> List<Text> {
+  tab = cup.organizer.open_tab("/tournaments/{cup.id}?show=timeline")
+  tab.texts(css(".deed"))[..count].reversed()
+}
+
+test "an entry begins with the name that its maker had then" with test_tabs {
+  play(() => {
+    (cup, ann, hal) = ann_v_hal()
+    hal.send(cup.report(0, :underdog, "3-0"))
+    ann.send(cup.dispute(0))
+    rename(ann, "Ann B")
+    rename(hal, "Ann")
+    for _ in 0..2 {
+      expect latest(cup, 2) == [
+        "Hal (now Ann) reported that Hal beat Ann (3-0).",
+        "Ann (now Ann B) disputed that Hal beat Ann (3-0).",
+      ]
+
+      restart()
+    }
+
+    rename(hal, "Hal")
+    expect latest(cup, 2)[0] == "Hal reported that Hal beat Ann (3-0)."
+  })
+}
+
+test "an automatic choice's entry has the name from when it was made" with test_tabs {
+  play(() => {
+    cup = Cup()
+    bo = cup.enter_members()["Bo"]
+    cup.set_limit(1)
+    cup.start()
+    cup.shortlist(bo, "Ed")
+    rename(bo, "Bob")
+    scenarios.wait(70s)
+    rename(bo, "Robert")
+    rename(cup.organizer, "Bob")
+    expect latest(cup, 2) == [
+      "Olga (now Bob) gave Hal to Ann by standing instruction, since time ran out.",
+      "Bob (now Robert) chose Ed from a shortlist.",
+    ]
+  })
+}
+
+test "an entry keeps the name of someone whose invitation has been deleted" with test_tabs {
+  play(() => {
+    (cup, admin) = (Cup(), signed_in("admin"))
+    admin.send(Server.people.invite("Kim", "kim@example.com", :member))
+    cup.add_guests("Ann Bo Cy Di")
+    cup.set_limit(1)
+    cup.start()
+    admin.send(cup.handover_to("Kim"))
+    scenarios.wait(70s)
+    admin.send(cup.handover_to("Olga"))
+    admin.send(Server.people.withdraw(cup.member_id("Kim")))
+    expect latest(cup, 2)[0].starts_with("Kim (now Former member) gave Di to Ann")
   })
 }
