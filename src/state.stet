@@ -30,7 +30,14 @@ pub TournamentIndexes is store.Indexes<Text, Tournament> {
   }
 }
 
-pub data Event { at: Moment, actor_id: Text, deed: Text, is_automatic: Bool = false }
+// `actor_name` is the name that they had then. An earlier release's events have none.
+pub data Event {
+  at: Moment,
+  actor_id: Text,
+  actor_name: Text? = none,
+  deed: Text,
+  is_automatic: Bool = false,
+}
 
 // The deed that each timeline begins with.
 pub const creation = "created the tournament"
@@ -321,6 +328,14 @@ pub State is saved_state.Stored {
 
     kept_true_record = tx.keeps_rule("the timeline isn't forged or rewritten", is_true_record)
     proved require kept_true_record
+
+    are_named = events.all_changes(before.events, (_, _, now) => {
+      event = now else return true
+      event.actor_name == names.get(event.actor_id)
+    })
+
+    kept_named = tx.keeps_rule("an entry has the name that it was made under", are_named)
+    proved require kept_named
 
     is_recorded = tournaments.all_changes(before.tournaments, (id, _, now) => {
       now is none or events.count_under(id) > before.events.count_under(id)

@@ -38,6 +38,7 @@ const clock_rule = "each turn gets the whole time limit"
 const shortlist_rule = "only its owner edits a shortlist"
 const undoing_rule = "a shortlist goes with its round"
 const forgery_rule = "the timeline isn't forged or rewritten"
+const naming_rule = "an entry has the name that it was made under"
 const recording_rule = "every change is in the timeline"
 const deleting_rule = "the timeline goes with its tournament"
 const daily_changes_rule = "a member makes only so many changes a day"
@@ -627,6 +628,17 @@ test "the timeline isn't forged or rewritten, even by the organizer" {
   expect writing(("gone", "2"), event_by("ann")) == forgery_rule
   expect writing(("cup", "1"), event_by("ann")) == forgery_rule
   expect verdict("ann", anns_cup, current => current.events.remove(("cup", "1"))) == forgery_rule
+}
+
+test "a new entry has its maker's name, as it is then" {
+  actor_name: Text? = each(some("Ann"), some("Bo"), none)
+  var before = state_with(anns_cup)
+  before.names.put("ann", "Ann")
+  before.names.put("bo", "Bo")
+  expect verdict_from(before, "ann", 0, current => {
+    current.tournaments.put("cup", empty_cup)
+    current.events.put(("cup", "2"), Event { ..event_by("ann"), actor_name })
+  }) == allowed_if(actor_name == "Ann", naming_rule)
 }
 
 test "a tournament isn't created or changed without an event in its own timeline" {
