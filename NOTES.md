@@ -23,6 +23,7 @@ None.
 - A choice or a report names whoever made it, and nobody can add a remark for another member.
 - Only the organizer or an admin can hand a tournament over.
 - The timeline has every change to a tournament, including its entries, ranking, details and time limit, with who made it and when. Saving a shortlist isn't one. Nobody can rewrite it. It goes when its tournament is deleted.
+- Renaming never changes the name that a timeline entry was made under, also for an automatic choice. If the person's name is now different, that follows in brackets. README.md has the limit for older entries.
 
 ### The tournament
 - Nobody enters twice. While it's being played, nobody enters, leaves or is ranked by hand.
@@ -60,6 +61,7 @@ None.
 - A shortlist is kept after it has chosen and after its round is over, so it chooses again if the organizer goes back past its turn. It also chooses for a member who has since been disabled.
 - A time limit is 1 to 10,080 whole minutes, and a tournament has none until the organizer sets one. Saving the same limit again changes nothing.
 - From the deadline on, a choice by hand is refused. If a shortlist and a deadline are both due, as after an outage, the shortlist chooses.
+- In the timeline, someone whose invitation has since been deleted is "now Former member".
 - When time runs out, the timeline's entry bears the name of whoever is then the organizer. The match counts as neither a regret nor a time chosen, but can be an upset.
 - Only a tournament with a time limit sends mail. When a clock starts, its player is mailed, or the organizer for a guest, unless a shortlist chooses. When a round opens, the members who choose later in it are mailed to make a shortlist. Setting a limit partway through a round doesn't mail them.
 - There's no cap on a tournament's mail, and no opting out.

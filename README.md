@@ -49,6 +49,7 @@ Of every change that the server saves, each of these is proved, and is checked a
 - Only the organizer ranks the entrants, enters or removes other people, changes the time limit, and starts, edits or deletes a tournament. Only they or an admin hand it over.
 - A tournament begins with no entrants, and they don't change while it's being played.
 - Creating or changing a tournament always adds to its timeline, with the time and who did it. An automatic choice's entry is in the same name as the choice. No entry is edited or removed until the tournament is deleted, and then they all go.
+- Each new entry is saved with the name that its maker has then, so no renaming changes it. That the page shows that name, and today's in brackets, is only tested.
 - Only an admin closes or opens joining. While it's closed, only staff or a new ADMIN_EMAIL add a member. That's proved of the list of members' names, and that every new account goes on that list is only tested.
 - Nobody is taken off the list of members' names while they're entered in a tournament or organize one. That deleting an invitation is then refused whole, and that its owner can still accept, is only tested.
 - Only staff set someone else's name, and nobody is given a name that another member has.
@@ -101,7 +102,7 @@ Anyone can join and then see every tournament, until an admin closes joining on 
 
 Members are told apart by name, which has a limit. Look-alike letters, such as a Cyrillic and a Latin A, count as different, so an impostor can take a name that looks just like a member's. They can also take a name before its owner joins.
 
-Timeline entries that an earlier release saved have a limit too. A name in Arabic or Hebrew may still reorder the words or the score in one.
+Timeline entries that an earlier release saved have two limits. Each begins with the name that its maker has now, and not the one that they had then. And a name in Arabic or Hebrew may still reorder its words or its score.
 
 ## Putting it online
 Stet's pages are experimental, and `stet doc KNOWN.pages` lists their known bugs.
@@ -113,6 +114,6 @@ Stet's pages are experimental, and `stet doc KNOWN.pages` lists their known bugs
 For a hosting service, run `stet release --verify --target x86_64-linux-gnu` and then `stet deploy docker`, which adds a Dockerfile and out/backup. Ship everything in out/, and give it these settings. `stet doc DEPLOY BACKUPS` has the rest.
 - HOST=0.0.0.0 serves other machines, and PORT is 8080 by default. HOSTS lists the names that people call it by, separated by commas, such as notes.example.com or a router's nas.lan or nas.fritz.box. The server refuses any other, apart from an address or a local name such as localhost.
 - STET_BEHIND_PROXY=https says that a proxy in front of it handles TLS. With no proxy, as on a local network, set it to `none`. Passwords and cookies then travel unencrypted.
-- DATA is the folder that it saves in, which has to be on a disk that lasts. After the first start, set DATA_THERE=1, so that it won't start empty if that disk is missing. Back it up with `out/backup --from FOLDER --to NEW_FOLDER`, and never with cp. An earlier release refuses to start on this one's data. Its log says how to go back anyway. Going back to one from before shortlists loses the time limits, the shortlists and the record of which choices were automatic. One from before joining could be closed also lets anyone join again.
+- DATA is the folder that it saves in, which has to be on a disk that lasts. After the first start, set DATA_THERE=1, so that it won't start empty if that disk is missing. Back it up with `out/backup --from FOLDER --to NEW_FOLDER`, and never with cp. An earlier release refuses to start on this one's data. Its log says how to go back anyway. Going back to one from before the timeline kept names loses the name that each entry was made under. One from before shortlists also loses the time limits, the shortlists and the record of which choices were automatic. One from before joining could be closed also lets anyone join again.
 - ADMIN_EMAIL and ADMIN_PASSWORD add an admin. Use an address that's yours, since its mail can reset the password. If no admin can sign in, a new address adds another.
 - SMTP is the mail relay's HOST:PORT, and SMTP_LOGIN is user:password@HOST if it needs a login. MAIL_FROM is the sender's address, and SITE_URL is where a mail's links lead.

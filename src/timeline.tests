@@ -9,6 +9,7 @@ import ./entries
 import ./main { play }
 import ./people
 import ./reporting { semifinals }
+import ./state { empty_state }
 import ./tournaments
 
 with scenarios
@@ -200,4 +201,11 @@ test "an entry keeps the name of someone whose invitation has been deleted" with
     admin.send(Server.people.withdraw(cup.member_id("Kim")))
     expect latest(cup, 2)[0].starts_with("Kim (now Former member) gave Di to Ann")
   })
+}
+
+test "an entry that an earlier release saved has its maker's name of today" {
+  var db = empty_state()
+  db.names.put("hal", "Hal B")
+  shown = entry(db, "1", Event { at: Moment.epoch(), actor_id: "hal", deed: "withdrew from #2" })
+  expect shown.actor == "Hal B" and shown.new_name is none
 }

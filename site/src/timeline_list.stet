@@ -15,7 +15,11 @@ pub view TimelineList(id: Text) {
       <li>
         <Avatar name={entry.actor}/>
         <div>
-          <span class="deed"><b>{isolated(entry.actor)}</b> " {entry.deed}."</span>
+          <span class="deed">
+            <b>{isolated(entry.actor)}</b>
+            if entry.new_name is some(name) { " (now {isolated(name)})" }
+            " {entry.deed}."
+          </span>
           <small><RelativeTime at={entry.at} is_past={true}/></small>
         </div>
       </li>
