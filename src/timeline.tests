@@ -113,6 +113,19 @@ test "entries and edits are recorded, unless they change nothing" {
   })
 }
 
+test "a second dispute, or a handover to the organizer, is accepted and adds nothing" {
+  is_handover = each(false, true)
+  play(() => {
+    (cup, ann, hal) = ann_v_hal()
+    ann.send(cup.report(0, :favorite))
+    hal.send(cup.dispute(0))
+    before = cup.overview()
+    if is_handover { cup.organizer.send(cup.handover_to("Olga")) } else { hal.send(cup.dispute(0)) }
+    expect cup.deeds()[4..] == ["Ann reported that Ann beat Hal", "Hal disputed that Ann beat Hal"]
+    expect cup.overview() == before and before.is_organizer and cup.statuses() == [:disputed]
+  })
+}
+
 test "someone who is removed can see who did it, before the start" with test_tabs {
   play(() => {
     cup = Cup()
