@@ -344,6 +344,13 @@ pub State is saved_state.Stored {
     kept_recorded = tx.keeps_rule("every change is in the timeline", is_recorded)
     proved require kept_recorded
 
+    are_news = events.all_changes(before.events, (key, _, now) => {
+      now is none or tournaments.get(key.0) != before.tournaments.get(key.0)
+    })
+
+    kept_news = tx.keeps_rule("an entry is only added with a change", are_news)
+    proved require kept_news
+
     leaves_nothing = tournaments.all_changes(before.tournaments, (id, _, now) => {
       now is not none or events.count_under(id) == 0
     })

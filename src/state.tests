@@ -40,6 +40,7 @@ const undoing_rule = "a shortlist goes with its round"
 const forgery_rule = "the timeline isn't forged or rewritten"
 const naming_rule = "an entry has the name that it was made under"
 const recording_rule = "every change is in the timeline"
+const news_rule = "an entry is only added with a change"
 const deleting_rule = "the timeline goes with its tournament"
 const daily_changes_rule = "a member makes only so many changes a day"
 const daily_tournaments_rule = "a member creates only so many tournaments a day"
@@ -332,7 +333,8 @@ test "a player, even the organizer, replaces their opponent's report only in a d
 test "a new report doesn't end a dispute" {
   (user_id, disputed) = (each("ann", "bo", "cy"), Outcome.disputed(report_by("bo")))
   expect changing_result(user_id, "bo cy", disputed, :reported(report_by(user_id))) == dispute_rule
-  expect changing_result(user_id, "bo cy", disputed, :disputed(report_by(user_id))) == allowed
+  again = Report { ..report_by(user_id), revision: 1 }
+  expect changing_result(user_id, "bo cy", disputed, :disputed(again)) == allowed
 }
 
 test "a report in a dispute names whoever made it, and nobody begins a dispute alone" {
@@ -617,7 +619,10 @@ test "a shortlist goes when its round is undone, or its tournament deleted" {
 fn event_by(actor_id: Str) -> Event { Event { at: Moment.epoch(), actor_id, deed: "chose Ed" } }
 
 fn writing(key: (Text, Text), event: Event) -> Text {
-  verdict("ann", anns_cup, current => current.events.put(key, event))
+  verdict("ann", anns_cup, current => {
+    current.tournaments.put("cup", empty_cup)
+    current.events.put(key, event)
+  })
 }
 
 test "the timeline isn't forged or rewritten, even by the organizer" {
@@ -651,6 +656,14 @@ test "a tournament isn't created or changed without an event in its own timeline
   }) == recording_rule
 }
 
+test "the timeline gains no entry unless its tournament changes" {
+  expect saving("ann", anns_cup, anns_cup) == news_rule
+  expect verdict("ann", anns_cup, current => {
+    put_recorded(edit current, "ann", "other", empty_cup)
+    current.events.put(("cup", "2"), event_by("ann"))
+  }) == news_rule
+}
+
 test "a tournament isn't deleted without its timeline" {
   expect verdict("ann", anns_cup, current => current.tournaments.remove("cup")) == deleting_rule
 }
@@ -660,6 +673,7 @@ test "a tournament isn't deleted without its timeline" {
 test "a member makes 5,000 changes a day, whatever others have made" {
   count = each(5000, 5001)
   expect verdict("ann", anns_cup, current => {
+    current.tournaments.put("cup", empty_cup)
     for number in 0..count { current.events.put(("cup", "2.{number}"), event_by("ann")) }
   }) == allowed_if(count == 5000, daily_changes_rule)
 }
