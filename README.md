@@ -48,7 +48,7 @@ Of every change that the server saves, each of these is proved, and is checked a
 **Running the club**
 - Only the organizer ranks the entrants, enters or removes other people, changes the time limit, and starts, edits or deletes a tournament. Only they or an admin hand it over.
 - A tournament begins with no entrants, and they don't change while it's being played.
-- Creating or changing a tournament always adds to its timeline, with the time and who did it. An automatic choice's entry is in the same name as the choice. No entry is edited or removed until the tournament is deleted, and then they all go.
+- Creating or changing a tournament always adds to its timeline, with the time and who did it. No entry is added unless that tournament changes. An automatic choice's entry is in the same name as the choice. No entry is edited or removed until the tournament is deleted, and then they all go.
 - Each new entry is saved with the name that its maker has then, so no renaming changes it. That the page shows that name, and today's in brackets, is only tested.
 - Only an admin closes or opens joining. While it's closed, only staff or a new ADMIN_EMAIL add a member. That's proved of the list of members' names, and that every new account goes on that list is only tested.
 - Nobody is taken off the list of members' names while they're entered in a tournament or organize one. That deleting an invitation is then refused whole, and that its owner can still accept, is only tested.

@@ -100,6 +100,11 @@ export mutation confirm_listed(
 
   confirmed = tournament.with_stage(:started(bracket), tx.now)
   prove rules.nobody_confirms_alone(tournament, confirmed, tx.user_id)
+
+  // The timeline's new entries come with a change.
+  spec first = unchanged[0].fixture.place
+  prove outcome_at(tournament, first) is :reported(_)
+  prove outcome_at(confirmed, first) is :confirmed(_)
   turns.save(edit db, edit tx, id, tournament, confirmed)
   unchanged.size
 }
@@ -158,6 +163,7 @@ fn save(
 ) {
   var bracket = tournament.bracket()
   bracket.set_outcome(fixture.place, outcome)
+  if tournament.match_at(fixture.place)?.outcome == outcome { return }  // As in a second dispute.
   turns.save(edit db, edit tx, id, tournament, tournament.with_stage(:started(bracket), tx.now))
   made = outcome.report() else panic("only a correction clears a result")
   timeline.add(edit db, edit tx, id, "{verb} that {who_won(fixture, made)}")

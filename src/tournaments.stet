@@ -50,6 +50,7 @@ export mutation update(edit db: State, edit tx: Tx, id: Text, change: Edit<Detai
 export mutation hand_over(edit db: State, edit tx: Tx, id: Text, member_id: Text) {
   tournament = access.for_handover(db, tx, id)
   account.check_is_active(tx, member_id)
+  if member_id == tournament.organizer_id { return }
   db.tournaments.put(id, Tournament { ..tournament, organizer_id: member_id })
   timeline.add(edit db, edit tx, id, "made {showing.mention(db, :member(member_id))} the organizer")
 }
