@@ -77,7 +77,7 @@ None.
 - The next round opens by itself when the last result is confirmed.
 - Deleting a tournament is stopped if it has changed since the organizer saw it, and they can then press again.
 - A choice that the organizer makes for a player counts as that player's. For a member, the match says who made it.
-- An entry, a move or an edit that changes nothing is accepted, and isn't in the timeline. The same goes for disputing a report in a match that's already disputed, and for handing a tournament to its organizer.
+- An entry, a move or an edit that changes nothing is accepted, and isn't in the timeline. The same goes for disputing someone else's report in a match that's already disputed, and for handing a tournament to its organizer.
 - On the page, no name reorders the words, names or numbers around it, and nor does a title, a score or a remark. Among other words, any characters in it that override the direction of text are left out.
 - In the records and the standings, a long name wraps, so that on a phone every figure can be scrolled into view beside it.
 - The records count confirmed results in every tournament that hasn't been deleted. A bye isn't a win, and a walkover is. Guests whose names are spelled alike count as one person, under the spelling in the newest tournament.
