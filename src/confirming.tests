@@ -56,6 +56,7 @@ test "the organizer's own match is listed only if their opponent reported it" {
     ((cup, ann), (ada, _)) = (olga_v_ann(), invited("Ada", :admin))
     cup.record(0, :favorite, "3-0")
     expect list_of(cup, cup.organizer) == [] and list_of(cup, ada) == []
+    ada.send(cup.clear(0))
     ann.send(cup.report(0, :underdog, "3-2"))
     expect list_of(cup, cup.organizer) == ["Ann 3-2, says Ann"] and list_of(cup, ada) == []
   })
@@ -132,12 +133,12 @@ test "a listed match is left however it has changed, even if it has changed back
     match change {
       "score" => di.send(cup.report(3, :favorite, "3-1"))
       "winner" => di.send(cup.report(3, :underdog, "3-0"))
-      "reporter" => ed.send(cup.report(3, :favorite, "3-0"))
       "dispute" => ed.send(cup.dispute(3))
       "name" => _ = ed.send(Server.account.rename(Edit.of("Ed", "Eddie")))
       else => olga.send(cup.clear(3))
     }
 
+    if change == "reporter" { ed.send(cup.report(3, :favorite, "3-0")) }
     if change == "back" { di.send(cup.report(3, :favorite, "3-0")) }
     if change == "draw" { cup.take_back(2) }
     (others, earlier) = (copy cup.overview().rounds[0].matches[1..], cup.deeds().size)
@@ -179,6 +180,7 @@ test "the list doesn't let an organizer confirm their own report, or clear their
     revision = cup.overview().revision - 1
     own = ReportedResult { fixture: cup.fixture(0), reporter: "Olga", revision }
     expect cup.organizer.send(Server.reporting.confirm_listed(cup.id, Seen.of([own]))) == 0
+    invited("Ada", :admin).0.send(cup.clear(0))
     ann.send(cup.report(0, :underdog))
     expect cup.organizer.send(cup.confirm_listed()) == 1 and cup.overview().champion?.name == "Ann"
     expect cup.refusal(cup.organizer, cup.clear(0)) == not_yours_to_clear
