@@ -32,10 +32,10 @@ export mutation clear_result(edit db: State, edit tx: Tx, id: Text, seen: Seen<F
   timeline.add(edit db, edit tx, id, deed)
 
   // At most one round was undone, and its shortlists have gone with it.
-  prove db.tournaments.row(id)?.rounds().size == seen.value.place.round + 1
-  prove every round in seen.value.place.round + 1..tournament.rounds().size {
-    db.has_no_shortlists(id, round)
-  }
+  spec kept = seen.value.place.round + 1
+  prove db.tournaments.row(id)?.rounds().size == kept
+  prove (old db.tournaments).row(id)?.rounds().size == tournament.rounds().size
+  proof state.one_round_is_dropped(db, id, kept, tournament.rounds().size)
 }
 
 export mutation reopen_entries(edit db: State, edit tx: Tx, id: Text) {

@@ -99,6 +99,12 @@ export mutation confirm_listed(
   }
 
   confirmed = tournament.with_stage(:started(bracket), tx.now)
+  prove every place: Place {
+    outcome_at(confirmed, place) == outcome_at(tournament, place)
+      or (outcome_at(tournament, place) is :reported(made)
+        and outcome_at(confirmed, place) == :confirmed(made))
+  }
+
   prove rules.nobody_confirms_alone(tournament, confirmed, tx.user_id)
 
   // The timeline's new entries come with a change.

@@ -305,9 +305,7 @@ pub State is saved_state.Stored {
     proved require kept_shortlists
 
     go_with_round = tournaments.all_changes(before.tournaments, (id, was, now) => {
-      if round_count(now) >= round_count(was) { return true }
-      if round_count(now) == 0 { return shortlists.count_under(id) == 0 }
-      every round in round_count(now)..round_count(was) { shortlists.count_under((id, round)) == 0 }
+      after.has_dropped_shortlists(id, kept: round_count(now), had: round_count(was))
     })
 
     kept_undoing = tx.keeps_rule("a shortlist goes with its round", go_with_round)
@@ -383,6 +381,18 @@ fn State.choosers_shortlist(self, id: Str, tournament: Tournament) -> List<Playe
   turn = tournament.turn() else return []
   :member(member_id) = turn.chooser else return []
   @shortlists.get((id, turn.round, member_id)) else []
+}
+
+// Whether no shortlist is left in a round that has gone, when a tournament `had` so many rounds.
+fn State.has_dropped_shortlists(self, id: Str, kept: Int, had: Int) -> Bool {
+  if kept >= had { return true }
+  if kept == 0 { return @shortlists.count_under(id) == 0 }
+  every round in kept..had { @shortlists.count_under((id, round)) == 0 }
+}
+
+pub proof fn one_round_is_dropped(db: State, id: Str, kept: Int, had: Int) {
+  require kept > 0 and had <= kept + 1 and db.has_no_shortlists(id, kept)
+  claim db.has_dropped_shortlists(id, kept, had)
 }
 
 fn round_count(tournament: Tournament?) -> Int { tournament?.rounds().size else 0 }
