@@ -1,21 +1,11 @@
 // The time limit, and each turn's deadline.
 import tasks
-import server/scenarios { TestClient, wait }
-import ./club { Cup, restart, wait_a_moment, wait_until }
+import server/scenarios { wait }
+import ./club { Cup, restart, timed_cup, wait_a_moment, wait_until }
 import ./main { play }
 import ./people { invited }
 
 with scenarios
-
-// Eight members start at 10:00, with 60 minutes a turn.
-pub fn timed_cup() -> (Cup, Map<Text, TestClient>) {
-  cup = Cup()
-  members = cup.enter_members()
-  cup.set_limit(60)
-  wait_until("10:00")
-  cup.start()
-  (cup, members)
-}
 
 test "only the organizer sets the limit, from 1 minute to 7 days" {
   play(() => {

@@ -1,8 +1,7 @@
 // The time limit and the deadline, through the page.
 import test_tabs { BrowserTab, css }
 import server/scenarios
-import ./clock { timed_cup }
-import ./club { Cup, wait_a_moment, wait_until }
+import ./club { Cup, timed_cup, wait_a_moment, wait_until }
 import ./main { play }
 
 with scenarios

@@ -40,14 +40,6 @@ pub fn Cup.enter_members(self, count: Int = 8) -> Map<Text, TestClient> {
   Map.of(names[..count], name => (Text(name), @enter(name)))
 }
 
-// Ann meets Hal in a final.
-pub fn ann_v_hal() -> (Cup, TestClient, TestClient) {
-  cup = Cup()
-  (ann, hal) = (cup.enter("Ann"), cup.enter("Hal"))
-  cup.start()
-  (cup, ann, hal)
-}
-
 // The names are separated by spaces.
 pub fn Cup.add_guests(self, names: Str) {
   for name in names.split(' ') { @organizer.send(Server.entries.add_guest(@id, name)) }
@@ -224,3 +216,70 @@ pub fn rename(member: TestClient, name: Str) {
 
 // What the member's first screen asks of them in the newest tournament.
 pub fn to_do_of(member: TestClient) -> Text? { member.send(Server.tournaments.list())[0].to_do }
+
+pub const not_yours_to_clear =
+  "In your own match, you can only clear a confirmed win, or what you reported against a guest."
+
+// Each mail that `step` leads to, as in "ann: Make a shortlist".
+pub fn mail_from(step: fn()) -> List<Text> {
+  since = scenarios.checkpoint()
+  step()
+  wait_a_moment()
+  since.outgoing_calls("MAIL")
+    .map(it => "{it.header("to").cut('@').0}: {it.header("subject")}")
+    .sorted()
+}
+
+// ## Tournaments to begin a scene with
+
+// Ann meets Hal in a final.
+pub fn ann_v_hal() -> (Cup, TestClient, TestClient) {
+  cup = Cup()
+  (ann, hal) = (cup.enter("Ann"), cup.enter("Hal"))
+  cup.start()
+  (cup, ann, hal)
+}
+
+// Olga, the organizer, meets Ann in a final.
+pub fn olga_v_ann() -> (Cup, TestClient) {
+  (cup, ann) = (Cup(), joined("Ann"))
+  cup.add_members("Olga Ann")
+  cup.start()
+  (cup, ann)
+}
+
+// Ann plays Di in match 0, and two guests play in match 1.
+pub fn semifinals() -> (Cup, TestClient, TestClient) {
+  cup = Cup()
+  ann = cup.enter("Ann")
+  cup.add_guests("Bo Cy")
+  di = cup.enter("Di")
+  cup.start()
+  cup.choose("Di")
+  (cup, ann, di)
+}
+
+// The first `count` of `enter_members` have started, and nobody has chosen yet.
+pub fn started_cup(count: Int = 8) -> (Cup, Map<Text, TestClient>) {
+  cup = Cup()
+  members = cup.enter_members(count)
+  cup.start()
+  (cup, members)
+}
+
+// The matches are Ann v Hal, Bo v Gil, Cy v Flo and Di v Ed.
+pub fn quarterfinals() -> (Cup, Map<Text, TestClient>) {
+  (cup, members) = started_cup()
+  cup.choose("Hal Gil Flo")
+  (cup, members)
+}
+
+// Eight members start at 10:00, with 60 minutes a turn.
+pub fn timed_cup() -> (Cup, Map<Text, TestClient>) {
+  cup = Cup()
+  members = cup.enter_members()
+  cup.set_limit(60)
+  wait_until("10:00")
+  cup.start()
+  (cup, members)
+}

@@ -5,26 +5,16 @@ import server/scenarios { TestClient }
 import ../share/overview { Fixture, ReportedResult, Status }
 import ../share/results { Place }
 import ./account { joined }
-import ./clock { timed_cup }
-import ./club { Cup, wait_until }
+import ./club {
+  Cup, mail_from, not_yours_to_clear, olga_v_ann, quarterfinals, semifinals, timed_cup, wait_until,
+}
 import ./corrections
 import ./main { play }
-import ./own_defeats { not_yours_to_clear, olga_v_ann }
 import ./people { invited }
-import ./reporting { semifinals }
+import ./reporting
 import ./tournaments
-import ./turn_mail { mail_from }
 
 with scenarios
-
-// The matches are Ann v Hal, Bo v Gil, Cy v Flo and Di v Ed.
-pub fn quarterfinals() -> (Cup, Map<Text, TestClient>) {
-  cup = Cup()
-  members = cup.enter_members()
-  cup.start()
-  cup.choose("Hal Gil Flo")
-  (cup, members)
-}
 
 // Each result that the member is offered, as in "Ann 3-1, says Hal".
 fn list_of(cup: Cup, member: TestClient) -> List<Text> {

@@ -2,9 +2,7 @@
 import test_tabs { BrowserTab, css }
 import server/scenarios { TestClient }
 import ../share/overview { Status }
-import ./clock { timed_cup }
-import ./club { Cup, wait_a_moment }
-import ./confirming { quarterfinals }
+import ./club { Cup, quarterfinals, timed_cup, wait_a_moment }
 import ./main { play }
 import ./people { invited }
 

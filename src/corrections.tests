@@ -1,10 +1,8 @@
 import test_tabs { css }
 import server/scenarios
 import ./account { signed_in }
-import ./club { Cup }
+import ./club { Cup, olga_v_ann, semifinals }
 import ./main { play }
-import ./own_defeats { olga_v_ann }
-import ./reporting { semifinals }
 import ./tournaments
 
 with scenarios

@@ -1,9 +1,8 @@
 // The diagram, read back from the page.
 import test_tabs { BrowserTab, css }
 import server/scenarios { wait }
-import ./club { Cup }
+import ./club { Cup, semifinals }
 import ./main { play }
-import ./reporting { semifinals }
 
 with scenarios
 

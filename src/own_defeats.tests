@@ -1,25 +1,13 @@
 // What an organizer who plays can erase, and what they can't.
 import test_tabs
-import server/scenarios { TestClient }
-import ./account { joined }
-import ./club { Cup }
+import server/scenarios
+import ./club { Cup, not_yours_to_clear, olga_v_ann }
 import ./main { play }
 import ./people { invited }
 
 with scenarios
 
-pub const not_yours_to_clear =
-  "In your own match, you can only clear a confirmed win, or what you reported against a guest."
-
 const not_yours_to_delete = "You can't delete a tournament that holds a defeat of yours."
-
-// Olga, the organizer, meets Ann in a final.
-pub fn olga_v_ann() -> (Cup, TestClient) {
-  (cup, ann) = (Cup(), joined("Ann"))
-  cup.add_members("Olga Ann")
-  cup.start()
-  (cup, ann)
-}
 
 test "a beaten organizer can't clear the result or delete the tournament" {
   play(() => {

@@ -3,10 +3,9 @@ import calls { Seen }
 import tasks
 import server/scenarios
 import ./account { joined, signed_in }
-import ./club { Cup, to_do_of }
+import ./club { Cup, not_yours_to_clear, olga_v_ann, to_do_of }
 import ./corrections
 import ./main { play }
-import ./own_defeats { not_yours_to_clear, olga_v_ann }
 import ./people { invited }
 import ./tournaments
 

@@ -1,23 +1,12 @@
 import tasks
-import server/scenarios { TestClient }
+import server/scenarios
 import ../share/results { Place }
 import ./account { joined, signed_in }
-import ./club { Cup, to_do_of }
+import ./club { Cup, semifinals, to_do_of }
 import ./entries
 import ./main { play }
 
 with scenarios
-
-// Ann plays Di in match 0, and two guests play in match 1.
-pub fn semifinals() -> (Cup, TestClient, TestClient) {
-  cup = Cup()
-  ann = cup.enter("Ann")
-  cup.add_guests("Bo Cy")
-  di = cup.enter("Di")
-  cup.start()
-  cup.choose("Di")
-  (cup, ann, di)
-}
 
 test "the next round opens only when the last result is confirmed" {
   play(() => {

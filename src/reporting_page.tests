@@ -2,10 +2,8 @@
 import test_tabs { BrowserTab, css }
 import server/scenarios { wait }
 import ./account { joined, signed_in }
-import ./club { Cup }
+import ./club { Cup, olga_v_ann, semifinals }
 import ./main { play }
-import ./own_defeats { olga_v_ann }
-import ./reporting { semifinals }
 
 with scenarios
 

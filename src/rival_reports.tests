@@ -1,10 +1,9 @@
 // A player can't report over their opponent, unless the match is disputed.
 import tasks
 import test_tabs { BrowserTab, css }
-import server/scenarios { TestClient }
-import ./club { Cup, ann_v_hal, to_do_of, wait_a_moment }
+import server/scenarios
+import ./club { ann_v_hal, olga_v_ann, to_do_of, wait_a_moment }
 import ./main { play }
-import ./own_defeats { olga_v_ann }
 import ./people { invited }
 
 with scenarios

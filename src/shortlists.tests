@@ -1,21 +1,13 @@
 import calls { Seen }
 import tasks
-import server/scenarios { TestClient, anonymous }
+import server/scenarios { TestClient }
 import server/two_worlds
-import ./clock { timed_cup }
-import ./club { Cup, restart, wait_a_moment }
+import ./club { Cup, restart, started_cup, timed_cup, wait_a_moment }
 import ./corrections
 import ./main { play }
 import ./people { invited }
 
 with scenarios
-
-pub fn started_cup(count: Int = 8) -> (Cup, Map<Text, TestClient>) {
-  cup = Cup()
-  members = cup.enter_members(count)
-  cup.start()
-  (cup, members)
-}
 
 const no_turn_to_come = "A shortlist is for a player whose turn to choose is still to come."
 

@@ -1,9 +1,8 @@
 // Making a shortlist, through the page.
 import test_tabs { BrowserTab, css }
 import server/scenarios
-import ./club { Cup, wait_a_moment }
+import ./club { Cup, started_cup, wait_a_moment }
 import ./main { play }
-import ./shortlists { started_cup }
 
 with scenarios
 

@@ -3,12 +3,11 @@ import test_tabs { css }
 import server/scenarios
 import ../share/overview { Details }
 import ./account { joined, signed_in }
-import ./club { Cup, ann_v_hal, rename, restart, wait_a_moment }
+import ./club { Cup, ann_v_hal, rename, restart, semifinals }
 import ./corrections
 import ./entries
 import ./main { play }
 import ./people
-import ./reporting { semifinals }
 import ./state { empty_state }
 import ./tournaments
 

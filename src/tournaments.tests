@@ -1,10 +1,9 @@
 import test_tabs { css, open_tab }
 import server/scenarios { anonymous }
 import ./account { join_by_form, joined, signed_in }
-import ./club { Cup }
+import ./club { Cup, semifinals }
 import ./main { play }
 import ./people { invited }
-import ./reporting { semifinals }
 import ./entries
 import ./corrections
 

@@ -2,24 +2,13 @@ import calls { Seen }
 import server/scenarios { checkpoint, set_peer, wait }
 import ../share/overview { Details }
 import ./account { joined, signed_in }
-import ./clock { timed_cup }
-import ./club { Cup, restart, wait_a_moment, wait_until }
+import ./club { Cup, mail_from, restart, timed_cup, wait_until }
 import ./corrections
 import ./main { play }
 import ./people
 import ./tournaments
 
 with scenarios
-
-// Each mail that `step` leads to, as in "ann: Make a shortlist".
-pub fn mail_from(step: fn()) -> List<Text> {
-  since = checkpoint()
-  step()
-  wait_a_moment()
-  since.outgoing_calls("MAIL")
-    .map(it => "{it.header("to").cut('@').0}: {it.header("subject")}")
-    .sorted()
-}
 
 const own_turn = "It's your turn to choose"
 
