@@ -1,4 +1,3 @@
-import calls { Seen }
 import server/access_test { Customer }
 import server/request_search
 import server/scenarios { TestClient, anonymous }
@@ -110,9 +109,9 @@ fn set_up_rivals(name: Str) -> Customer {
   user.send(Server.entries.withdraw(id, cup.player("{name}-c")))
   rival.send(Server.entries.enter(id))
   cup.start()
-  rival.send(cup.report(0, :underdog))
-  user.send(cup.dispute(0))
-  user.send(cup.confirm(0))
+  rival.send(cup.report_call(0, :underdog))
+  user.send(cup.dispute_call(0))
+  user.send(cup.confirm_call(0))
   confirm_a_list(user, rival, name)
   Customer { people: [user, rival] }
 }
@@ -123,8 +122,8 @@ fn confirm_a_list(user: TestClient, rival: TestClient, name: Str) {
   cup.add_guests("{name}-b")
   rival.send(Server.entries.enter(id))
   cup.start()
-  rival.send(cup.report(0, :underdog))
-  expect user.send(cup.confirm_listed()) == 1
+  rival.send(cup.report_call(0, :underdog))
+  expect user.send(cup.confirm_listed_call()) == 1
 }
 
 // List what a lower role may use after `except`, so that a route that's added later is refused too.
@@ -164,7 +163,7 @@ fn organize(user: TestClient, rival: TestClient, name: Str) {
     started.start()
     started.choose("rival-{name}")
     started.record(0, :favorite)
-    rival.send(if is_disputed { started.dispute(0) } else { started.confirm(0) })
+    rival.send(if is_disputed { started.dispute_call(0) } else { started.confirm_call(0) })
   }
 
   // The user is second to choose, after a guest who has a bye and one who hasn't.
@@ -172,15 +171,15 @@ fn organize(user: TestClient, rival: TestClient, name: Str) {
   waiting.add_guests("{name}-d {name}-e {name}-f {name}-g")
   user.send(Server.entries.move(waiting.id, waiting.player(name), waiting.player("{name}-d")))
   waiting.start()
-  waiting.shortlist(user, "{name}-g {name}-f")
+  waiting.save_shortlist(user, "{name}-g {name}-f")
 
   undone = new_cup(user, name)
   undone.add_guests("{name}-d")
   undone.start()
   undone.choose("{name}-d")
   undone.record(0, :favorite)
-  user.send(Server.corrections.clear_result(undone.id, Seen.of(undone.fixture(0))))
-  user.send(Server.corrections.take_back_choice(undone.id, Seen.of(undone.fixture(0))))
+  user.send(undone.clear_call(0))
+  user.send(undone.take_back_call(0))
   user.send(Server.corrections.reopen_entries(undone.id))
   user.send(new_cup(user, name).delete_call())
 }

@@ -21,15 +21,15 @@ test "only the player whose turn it is, or the organizer, can choose" {
   play(() => {
     (cup, ann, bo, hal) = cup_of_eight()
     for other in [copy bo, hal, joined("Mal"), signed_in("admin")] {
-      expect other.send(cup.choice_of("Ed")) fails e
+      expect other.send(cup.choice_call("Ed")) fails e
         and e.message == "It isn't your turn to choose."
     }
 
     jumping_ahead = Seen.of(Turn { round: 0, chooser: cup.player("Bo") })
     expect bo.send(Server.choosing.choose(cup.id, jumping_ahead, cup.player("Ed"))) fails e
       and e.kind is :invalid
-    ann.send(cup.choice_of("Hal"))
-    expect bo.send(cup.choice_of("Hal")) fails e
+    ann.send(cup.choice_call("Hal"))
+    expect bo.send(cup.choice_call("Hal")) fails e
       and e.message == "That player has already been chosen."
     cup.choose("Ed Gus")
     expect cup.pairs() == ["Ann v Hal", "Bo v Ed", "Cy v Gus", "Di v Flo"]
@@ -39,9 +39,10 @@ test "only the player whose turn it is, or the organizer, can choose" {
 test "the organizer can quote a guest, but not a member" {
   play(() => {
     (cup, _, _, _) = cup_of_eight()
-    expect cup.organizer.send(cup.choice_of("Ed", remark: "Easy.")) fails e and e.kind is :forbidden
+    expect cup.organizer.send(cup.choice_call("Ed", remark: "Easy.")) fails e
+      and e.kind is :forbidden
     cup.choose("Ed Flo")
-    cup.organizer.send(cup.choice_of("Gus", remark: "Easy."))
+    cup.organizer.send(cup.choice_call("Gus", remark: "Easy."))
     expect cup.overview().rounds[0].matches.map(it => it.remark) == ["", "", "Easy.", ""]
   })
 }
@@ -49,7 +50,7 @@ test "the organizer can quote a guest, but not a member" {
 test "if a player and the organizer choose at once, only one choice is made" {
   play(() => {
     (cup, ann, _, _) = cup_of_eight()
-    attempts = [(ann, cup.choice_of("Ed")), (copy cup.organizer, cup.choice_of("Flo"))]
+    attempts = [(ann, cup.choice_call("Ed")), (copy cup.organizer, cup.choice_call("Flo"))]
     replies =
       simulate(only: [], () => tasks.map_index(2, i => attempts[i].0.post_call(attempts[i].1)))
     expect replies.count(reply => reply.contains("The turn has moved on")) == 1
@@ -60,7 +61,7 @@ test "if a player and the organizer choose at once, only one choice is made" {
 test "a choice lasts through a restart, and is made once if it's sent again" {
   play(() => {
     (cup, ann, _, _) = cup_of_eight()
-    (same_call, choice) = (ann.with_header("idempotency-key", "k1"), cup.choice_of("Ed"))
+    (same_call, choice) = (ann.with_header("idempotency-key", "k1"), cup.choice_call("Ed"))
     same_call.send(choice)
     scenarios.kill()
     scenarios.start([])

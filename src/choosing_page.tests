@@ -48,7 +48,7 @@ test "an organizer whose choice arrives late doesn't choose for the next player"
     desk.click("Choose Ed")
     desk.set_network(:late_request(2s))
     desk.click("Lock it in")
-    ann.send(cup.choice_of("Hal"))
+    ann.send(cup.choice_call("Hal"))
     desk.set_network(:ok)
     wait(3s)
     expect desk.is_visible("The turn has moved on, so that choice wasn't made.")

@@ -12,11 +12,11 @@ test "only the organizer sets the limit, from 1 minute to 7 days" {
     (cup, (ada, _)) = (Cup(), invited("Ada", :admin))
     expect cup.overview().time_limit is none
     for other in [cup.enter("Bo"), ada] {
-      expect cup.refusal(other, cup.limit_of(30)) == "Only the organizer can do that."
+      expect cup.send_refused(other, cup.limit_call(30)) == "Only the organizer can do that."
     }
 
     for minutes in ["0", "10081", "1.5"] {
-      var call = cup.organizer.new_call(cup.limit_of(777))
+      var call = cup.organizer.new_call(cup.limit_call(777))
       call.body = call.body.replace(":777", ":{minutes}")
       expect call.send().status() == 400
     }
@@ -36,12 +36,12 @@ test "each turn gets the whole limit, and only a new limit restarts its clock" {
     (cup, members) = timed_cup()
     expect cup.deadline() == "11:00"
     wait_until("10:20")
-    members["Ann"].send(cup.choice_of("Hal"))
+    members["Ann"].send(cup.choice_call("Hal"))
     expect cup.deadline() == "11:20"
 
     wait_until("10:30")
     cup.record(0, :favorite)
-    cup.organizer.send(cup.clear(0))
+    cup.organizer.send(cup.clear_call(0))
     restart()
     expect cup.deadline() == "11:20"
     cup.set_limit(15)
@@ -69,19 +69,19 @@ test "a turn that's given back has no clock, whatever happens to the limit" {
 test "when time runs out the player is given the lowest rank, which is nobody's regret" {
   play(() => {
     (cup, members) = timed_cup()
-    from_old_screen = cup.choice_of("Flo")
+    from_old_screen = cup.choice_call("Flo")
     wait_until("10:59:59")
     expect cup.chooser() == "Ann"
     wait_a_moment()
     expect cup.pairs() == ["Ann v Hal"] and cup.deadline() == "12:00"
     expect cup.deeds().last() == "Olga gave Hal to Ann by standing instruction, since time ran out"
     wait_until("11:01")
-    expect cup.refusal(members["Ann"], from_old_screen).starts_with("The turn has moved on")
+    expect cup.send_refused(members["Ann"], from_old_screen).starts_with("The turn has moved on")
 
     cup.record(0, :underdog)
     (ann, hal) = (cup.tally_of("Ann"), cup.tally_of("Hal"))
     expect hal.upsets == 1 and hal.times_chosen == 0 and ann.regrets == 0
-    cup.organizer.send(cup.clear(0))
+    cup.organizer.send(cup.clear_call(0))
     cup.take_back(0)
     wait(24h)
     expect cup.chooser() == "Ann"
@@ -115,7 +115,7 @@ test "after an outage only one turn runs out, and the limit can be changed or re
 test "a choice after the deadline is refused, even before the server has acted on it" {
   play(() => {
     (cup, members) = timed_cup()
-    choice = cup.choice_of("Flo")
+    choice = cup.choice_call("Flo")
     wait_a_moment()
     scenarios.move_clock(1h)
     expect members["Ann"].send(choice) fails e and e.message.starts_with("Time has run out")
@@ -132,7 +132,7 @@ test "if the player and the organizer choose just as time runs out, one choice i
     cup.add_guests("Bo Cy Di Ed Flo Gil Hal")
     cup.set_limit(1)
     cup.start()
-    attempts = [(ann, cup.choice_of("Ed")), (copy cup.organizer, cup.choice_of("Flo"))]
+    attempts = [(ann, cup.choice_call("Ed")), (copy cup.organizer, cup.choice_call("Flo"))]
     deadline = cup.overview().deadline else panic("the turn has a clock")
     wait(deadline - early_by - club.now())
     replies =

@@ -63,7 +63,7 @@ test "the chooser's first screen has the deadline, and the page says when time r
     tab.click("Timeline")
     expect tab.is_visible("Olga gave Hal to Ann by standing instruction, since time ran out.")
 
-    cup.organizer.send(cup.clear(0))
+    cup.organizer.send(cup.clear_call(0))
     cup.take_back(0)
     wait_a_moment()
     expect tab.is_visible("This turn was given back, so it has no deadline.")

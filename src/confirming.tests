@@ -28,12 +28,12 @@ test "the organizer's list has the undisputed reports in match order, and nobody
   play(() => {
     (cup, members) = quarterfinals()
     expect list_of(cup, cup.organizer) == []
-    members["Di"].send(cup.report(3, :underdog, "3-0"))
-    members["Ann"].send(cup.report(0, :favorite, "3-1"))
+    members["Di"].send(cup.report_call(3, :underdog, "3-0"))
+    members["Ann"].send(cup.report_call(0, :favorite, "3-1"))
     cup.record(1, :favorite)
-    members["Cy"].send(cup.report(2, :favorite))
-    members["Flo"].send(cup.dispute(2))
-    members["Flo"].send(cup.report(2, :underdog))
+    members["Cy"].send(cup.report_call(2, :favorite))
+    members["Flo"].send(cup.dispute_call(2))
+    members["Flo"].send(cup.report_call(2, :underdog))
     expect list_of(cup, cup.organizer) == ["Ann 3-1, says Ann", "Ed 3-0, says Di"]
     for other in [members["Ann"], members["Hal"], joined("Mal"), invited("Ada", :admin).0] {
       expect list_of(cup, other) == []
@@ -46,8 +46,8 @@ test "the organizer's own match is listed only if their opponent reported it" {
     ((cup, ann), (ada, _)) = (olga_v_ann(), invited("Ada", :admin))
     cup.record(0, :favorite, "3-0")
     expect list_of(cup, cup.organizer) == [] and list_of(cup, ada) == []
-    ada.send(cup.clear(0))
-    ann.send(cup.report(0, :underdog, "3-2"))
+    ada.send(cup.clear_call(0))
+    ann.send(cup.report_call(0, :underdog, "3-2"))
     expect list_of(cup, cup.organizer) == ["Ann 3-2, says Ann"] and list_of(cup, ada) == []
   })
 }
@@ -58,8 +58,8 @@ test "a new organizer's own report against a guest is listed" {
     ann = cup.enter("Ann")
     cup.add_guests("Gus")
     cup.start()
-    ann.send(cup.report(0, :favorite, "3-0"))
-    cup.organizer.send(cup.handover_to("Ann"))
+    ann.send(cup.report_call(0, :favorite, "3-0"))
+    cup.organizer.send(cup.handover_call("Ann"))
     expect list_of(cup, ann) == ["Ann 3-0, says Ann"] and list_of(cup, cup.organizer) == []
   })
 }
@@ -68,12 +68,12 @@ test "a list that completes the round opens the next, and each result can be cle
   play(() => {
     (cup, members) = timed_cup()
     cup.choose("Hal Gil Flo")
-    members["Hal"].send(cup.report(0, :underdog, "3-0"))
-    members["Bo"].send(cup.report(1, :favorite, "3-1"))
-    members["Flo"].send(cup.report(2, :underdog, "3-2"))
-    members["Di"].send(cup.report(3, :favorite))
+    members["Hal"].send(cup.report_call(0, :underdog, "3-0"))
+    members["Bo"].send(cup.report_call(1, :favorite, "3-1"))
+    members["Flo"].send(cup.report_call(2, :underdog, "3-2"))
+    members["Di"].send(cup.report_call(3, :favorite))
     wait_until("14:00")
-    expect mail_from(() => { expect cup.organizer.send(cup.confirm_listed()) == 4 })
+    expect mail_from(() => { expect cup.organizer.send(cup.confirm_listed_call()) == 4 })
       == ["hal: It's your turn to choose"]
     [first, semifinals] = cup.overview().rounds else panic("there should be two rounds")
     expect first.matches.map(it => "{it.reporter else ""} {it.fixture.score}")
@@ -91,11 +91,11 @@ test "a list that completes the round opens the next, and each result can be cle
 test "confirming the list while players are choosing leaves the turn and its clock alone" {
   play(() => {
     (cup, members) = timed_cup()
-    members["Ann"].send(cup.choice_of("Hal"))
+    members["Ann"].send(cup.choice_call("Hal"))
     wait_until("10:20")
-    members["Ann"].send(cup.report(0, :favorite))
+    members["Ann"].send(cup.report_call(0, :favorite))
     wait_until("10:30")
-    expect mail_from(() => { expect cup.organizer.send(cup.confirm_listed()) == 1 }) == []
+    expect mail_from(() => { expect cup.organizer.send(cup.confirm_listed_call()) == 1 }) == []
     expect cup.statuses() == [:confirmed]
     expect cup.chooser() == "Bo" and cup.deadline() == "11:00"
   })
@@ -104,9 +104,9 @@ test "confirming the list while players are choosing leaves the turn and its clo
 test "nobody but the organizer confirms a list, not even an admin or its players" {
   play(() => {
     (cup, members) = quarterfinals()
-    members["Ann"].send(cup.report(0, :favorite))
+    members["Ann"].send(cup.report_call(0, :favorite))
     for other in [members["Ann"], members["Hal"], members["Bo"], invited("Ada", :admin).0] {
-      expect cup.refusal(other, cup.confirm_listed())
+      expect cup.send_refused(other, cup.confirm_listed_call())
         == "Nothing was confirmed, since someone else is the organizer now."
     }
   })
@@ -116,20 +116,20 @@ test "a listed match is left however it has changed, even if it has changed back
   play(() => {
     (cup, members) = quarterfinals()
     (olga, di, ed) = (cup.organizer, members["Di"], members["Ed"])
-    members["Ann"].send(cup.report(0, :favorite))
-    di.send(cup.report(3, :favorite, "3-0"))
-    press = cup.confirm_listed()
+    members["Ann"].send(cup.report_call(0, :favorite))
+    di.send(cup.report_call(3, :favorite, "3-0"))
+    press = cup.confirm_listed_call()
     change = each("score", "winner", "reporter", "dispute", "clear", "back", "draw", "name")
     match change {
-      "score" => di.send(cup.report(3, :favorite, "3-1"))
-      "winner" => di.send(cup.report(3, :underdog, "3-0"))
-      "dispute" => ed.send(cup.dispute(3))
+      "score" => di.send(cup.report_call(3, :favorite, "3-1"))
+      "winner" => di.send(cup.report_call(3, :underdog, "3-0"))
+      "dispute" => ed.send(cup.dispute_call(3))
       "name" => _ = ed.send(Server.account.rename(Edit.of("Ed", "Eddie")))
-      else => olga.send(cup.clear(3))
+      else => olga.send(cup.clear_call(3))
     }
 
-    if change == "reporter" { ed.send(cup.report(3, :favorite, "3-0")) }
-    if change == "back" { di.send(cup.report(3, :favorite, "3-0")) }
+    if change == "reporter" { ed.send(cup.report_call(3, :favorite, "3-0")) }
+    if change == "back" { di.send(cup.report_call(3, :favorite, "3-0")) }
     if change == "draw" { cup.take_back(2) }
     (others, earlier) = (copy cup.overview().rounds[0].matches[1..], cup.deeds().size)
     expect olga.send(press) == 1
@@ -141,10 +141,10 @@ test "a listed match is left however it has changed, even if it has changed back
 test "a made-up list confirms nothing that the real one doesn't have" {
   play(() => {
     (cup, members) = quarterfinals()
-    members["Ann"].send(cup.report(0, :favorite))
-    members["Bo"].send(cup.report(1, :favorite))
+    members["Ann"].send(cup.report_call(0, :favorite))
+    members["Bo"].send(cup.report_call(1, :favorite))
     [anns, bos] = cup.overview().to_confirm else panic("both should be listed")
-    members["Gil"].send(cup.dispute(1))
+    members["Gil"].send(cup.dispute_call(1))
     fixtures = [
       cup.fixture(1),
       cup.fixture(2),
@@ -170,22 +170,23 @@ test "the list doesn't let an organizer confirm their own report, or clear their
     revision = cup.overview().revision - 1
     own = ReportedResult { fixture: cup.fixture(0), reporter: "Olga", revision }
     expect cup.organizer.send(Server.reporting.confirm_listed(cup.id, Seen.of([own]))) == 0
-    invited("Ada", :admin).0.send(cup.clear(0))
-    ann.send(cup.report(0, :underdog))
-    expect cup.organizer.send(cup.confirm_listed()) == 1 and cup.overview().champion?.name == "Ann"
-    expect cup.refusal(cup.organizer, cup.clear(0)) == not_yours_to_clear
+    invited("Ada", :admin).0.send(cup.clear_call(0))
+    ann.send(cup.report_call(0, :underdog))
+    expect cup.organizer.send(cup.confirm_listed_call()) == 1
+      and cup.overview().champion?.name == "Ann"
+    expect cup.send_refused(cup.organizer, cup.clear_call(0)) == not_yours_to_clear
   })
 }
 
 test "a result that's disputed as the list is confirmed ends up as one or the other" {
   play(() => {
     (cup, ann, di) = semifinals()
-    ann.send(cup.report(0, :favorite))
-    press = cup.confirm_listed()
+    ann.send(cup.report_call(0, :favorite))
+    press = cup.confirm_listed_call()
     attempts = [
       cup.organizer.new_call(press),
       cup.organizer.new_call(press),
-      di.new_call(cup.dispute(0)),
+      di.new_call(cup.dispute_call(0)),
     ]
     earlier = cup.deeds().size
     statuses = simulate(only: [], () => tasks.map_index(3, i => attempts[i].send().status()))
@@ -207,8 +208,8 @@ test "wherever the server fails, a list is confirmed whole or not at all" {
     cup.add_guests("Cy Di")
     cup.start()
     cup.choose("Di")
-    for index, member in members.values() { member.send(cup.report(index, :favorite)) }
-    (press, before) = (cup.confirm_listed(), cup.overview())
+    for index, member in members.values() { member.send(cup.report_call(index, :favorite)) }
+    (press, before) = (cup.confirm_listed_call(), cup.overview())
     was_answered = simulate(() => {
       _ = cup.organizer.send(press) catch _ { return false }
       true

@@ -27,7 +27,7 @@ fn is_told(tab: BrowserTab, news: Str) -> Bool { tab.has_text(css(".toasts"), ne
 // The first players each report their own win, 3-0.
 fn report_wins(cup: Cup, members: Map<Text, TestClient>, count: Int) {
   for index, name in members.keys()[..count] {
-    members[name].send(cup.report(index, :favorite, "3-0"))
+    members[name].send(cup.report_call(index, :favorite, "3-0"))
   }
 }
 
@@ -36,10 +36,10 @@ test "the organizer reads the list, cancels, and then confirms it" with test_tab
     (cup, members) = quarterfinals()
     olga = cup.open_as(cup.organizer)
     expect not has_button(olga)
-    members["Ann"].send(cup.report(0, :favorite, "3-1"))
-    members["Gil"].send(cup.report(1, :underdog, "3-2"))
-    members["Cy"].send(cup.report(2, :favorite))
-    members["Flo"].send(cup.dispute(2))
+    members["Ann"].send(cup.report_call(0, :favorite, "3-1"))
+    members["Gil"].send(cup.report_call(1, :underdog, "3-2"))
+    members["Cy"].send(cup.report_call(2, :favorite))
+    members["Flo"].send(cup.dispute_call(2))
     (before, earlier) = (cup.overview(), cup.deeds().size)
     open_list(olga)
     expect lines(olga) == ["Ann beat Hal (3-1)", "Gil beat Bo (3-2)"]
@@ -64,9 +64,9 @@ test "the list stays as it was opened, and what has changed since is left" with 
     report_wins(cup, members, 3)
     olga = cup.open_as(cup.organizer)
     open_list(olga)
-    members["Hal"].send(cup.dispute(0))
-    members["Bo"].send(cup.report(1, :favorite, "3-1"))
-    members["Di"].send(cup.report(3, :favorite))
+    members["Hal"].send(cup.dispute_call(0))
+    members["Bo"].send(cup.report_call(1, :favorite, "3-1"))
+    members["Di"].send(cup.report_call(3, :favorite))
     wait_a_moment()
     expect lines(olga) == ["Ann beat Hal (3-0)", "Bo beat Gil (3-0)", "Cy beat Flo (3-0)"]
     olga.click("Confirm 3 results")
@@ -83,7 +83,7 @@ test "a result that its loser confirms meanwhile isn't confirmed twice" with tes
     report_wins(cup, members, 2)
     (olga, earlier) = (cup.open_as(cup.organizer), cup.deeds().size)
     open_list(olga)
-    members["Hal"].send(cup.confirm(0))
+    members["Hal"].send(cup.confirm_call(0))
     olga.click("Confirm 2 results")
     expect is_told(olga, "1 result was confirmed. 1 was left, since it had changed.")
     expect cup.statuses() == [:confirmed, :confirmed, :unplayed, :unplayed]
@@ -96,7 +96,7 @@ test "the button is there while players choose, and the list outlasts their turn
   play(() => {
     (cup, members) = timed_cup()
     cup.choose("Hal")
-    members["Hal"].send(cup.report(0, :favorite))
+    members["Hal"].send(cup.report_call(0, :favorite))
     olga = cup.open_as(cup.organizer)
     expect olga.is_visible("Bo is choosing")
     open_list(olga)
@@ -118,7 +118,7 @@ test "only the organizer has the button, and it goes with a handover" with test_
     expect not has_button(ada)
 
     open_list(olga)
-    ada_client.send(cup.handover_to("Ada"))
+    ada_client.send(cup.handover_call("Ada"))
     wait_a_moment()
     olga.click("Confirm 1 result")
     expect olga.is_visible("Nothing was confirmed, since someone else is the organizer now.")
@@ -151,7 +151,7 @@ fn largest_round() -> Cup {
   cup.add_guests(guests.join(" "))
   cup.start()
   cup.choose(guests[..63].join(" "))
-  for index, member in members { member.send(cup.report(index, :favorite, "3-0")) }
+  for index, member in members { member.send(cup.report_call(index, :favorite, "3-0")) }
   cup
 }
 

@@ -32,7 +32,7 @@ test "a player can't undo anything" {
   play(() => {
     (cup, ann, di) = semifinals()
     expect not ann.send(Server.tournaments.overview(cup.id)).rounds[0].matches[0].may_take_back
-    di.send(cup.report(0, :underdog))
+    di.send(cup.report_call(0, :underdog))
     expect not ann.send(Server.tournaments.overview(cup.id)).rounds[0].matches[0].may_clear
     seen = Seen.of(cup.fixture(0))
     for call in [
@@ -61,7 +61,7 @@ test "nothing is undone once something has been built on it" {
     cup.record(0, :favorite)
     expect olga.send(Server.corrections.clear_result(cup.id, unplayed)) fails e
       and e.code == "changed_elsewhere"
-    ann.send(cup.report(0, :favorite))
+    ann.send(cup.report_call(0, :favorite))
     played = Seen.of(cup.overview().rounds[0].matches[0].fixture)
     expect olga.send(Server.corrections.clear_result(cup.id, played)) fails e
       and e.message.starts_with("A later round")
@@ -75,7 +75,7 @@ test "clearing a match that has no result is refused, and adds nothing" {
     cup = Cup()
     (_, _) = (cup.enter("Ann"), cup.enter("Bo"))
     cup.start()
-    expect cup.refusal(cup.organizer, cup.clear(0)) == nothing_to_clear
+    expect cup.send_refused(cup.organizer, cup.clear_call(0)) == nothing_to_clear
   })
 }
 
@@ -83,7 +83,7 @@ test "the organizer's own match can't be cleared before it has a result" {
   play(() => {
     (cup, _) = olga_v_ann()
     for member in [copy cup.organizer, signed_in("admin")] {
-      expect cup.refusal(member, cup.clear(0)) == nothing_to_clear
+      expect cup.send_refused(member, cup.clear_call(0)) == nothing_to_clear
     }
   })
 }

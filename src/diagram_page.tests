@@ -16,10 +16,10 @@ test "the diagram grows round by round, with who chose whom and who regretted it
       == ["bye", "bye", "choosing", "waiting", "available", "available"]
 
     // Both underdogs win, but only Cy had a choice to regret.
-    cup.organizer.send(cup.choice_of("Flo", remark: "Easy."))
+    cup.organizer.send(cup.choice_call("Flo", remark: "Easy."))
     cup.record(0, :underdog, score: "3–0")
     cup.record(1, :underdog)
-    cup.organizer.send(cup.choice_of("Ed", remark: "Easier."))
+    cup.organizer.send(cup.choice_call("Ed", remark: "Easier."))
     wait(3s)
     expect tab.texts(css(".box .name")).join(" ") == "Ann Bo Cy Flo Di Ed Ann Ed Bo Flo"
     expect tab.texts(css(".box .seed")).join(" ") == "1 2 3 6 4 5 1 4 2 3"
@@ -42,7 +42,7 @@ test "the diagram grows round by round, with who chose whom and who regretted it
 test "a report isn't drawn as a result until it's confirmed" with test_tabs {
   play(() => {
     (cup, ann, di) = semifinals()
-    di.send(cup.report(0, :underdog))
+    di.send(cup.report_call(0, :underdog))
     tab = cup.open_as(ann)
     expect tab.texts(css(".box .aside")) == ["reported", "to play"]
     expect tab.count(css(".box.regret")) == 0 and tab.count(css(".beaten")) == 0

@@ -40,7 +40,7 @@ test "an invitation outlasts its owner's tournament, and a new link gives them t
     for stage in ["entering", "playing", "won"] {
       if stage == "playing" { cup.start() }
       if stage == "won" { cup.record(0, :favorite) }
-      for staff in [sam, ada] { expect cup.refusal(staff, deleting) == ivy_has_a_place }
+      for staff in [sam, ada] { expect cup.send_refused(staff, deleting) == ivy_has_a_place }
       expect sam.send(Server.people.list()) == everyone
     }
 
@@ -61,10 +61,10 @@ test "an invitation can be deleted once its owner neither plays nor organizes" {
     sam.send(Server.people.withdraw(id_of(sam, "Jo")))
 
     deleting = Server.people.withdraw(id_of(sam, "Kim"))
-    ada.send(cup.handover_to("Kim"))
-    expect cup.refusal(sam, deleting)
+    ada.send(cup.handover_call("Kim"))
+    expect cup.send_refused(sam, deleting)
       == "Kim organizes “Spring Cup”, so their invitation can't be deleted. {advice}"
-    ada.send(cup.handover_to("Olga"))
+    ada.send(cup.handover_call("Olga"))
     sam.send(deleting)
     expect not sam.send(Server.people.list()).any(person => person.is_invited)
   })
@@ -81,7 +81,7 @@ test "staff are told why on the People screen, and disabling does stop the link"
     expect office.has_text(css("body"), ivy_has_a_place)
     office.click("Disable ivy@example.com")
     expect accept(code) fails _
-    expect cup.refusal(sam, Server.people.withdraw(id_of(sam, "Ivy"))) == ivy_has_a_place
+    expect cup.send_refused(sam, Server.people.withdraw(id_of(sam, "Ivy"))) == ivy_has_a_place
   })
 }
 

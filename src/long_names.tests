@@ -95,7 +95,7 @@ test "every cell can be scrolled into view, whatever the winners and losers are 
     cup.start()
     cup.record(0, Side.all[rng.below(2)])
     for seat in cup.overview().rounds[1].available()[..3] {
-      cup.organizer.send(cup.choice_of(seat.name))
+      cup.organizer.send(cup.choice_call(seat.name))
     }
 
     for index in 0..4 { cup.record(index, Side.all[rng.below(2)]) }

@@ -98,13 +98,13 @@ test "no screen lets a name, a title, a score or a remark reorder what's around 
     read_after_pressing(cup, olga, [css("button", text: "Take back choice")])
     read_after_pressing(cup, dana, [css(".own-match button")])
     cup.take_back(0)
-    dana.send(cup.choice_of("חן", remark: "קל"))
-    dana.send(cup.report(0, :underdog, score: "פרישה"))
+    dana.send(cup.choice_call("חן", remark: "קל"))
+    dana.send(cup.report_call(0, :underdog, score: "פרישה"))
     read_every_screen(cup, everyone)
     read_after_pressing(cup, olga, ["Confirm reported results"])
-    expect olga.send(cup.confirm_listed()) == 1
+    expect olga.send(cup.confirm_listed_call()) == 1
     read_after_pressing(cup, olga, [css("button", text: "Clear")])
-    olga.send(cup.clear(0))
+    olga.send(cup.clear_call(0))
     cup.record(0, :underdog, score: "פרישה")
     cup.record(1, :favorite)
     read_every_screen(cup, everyone)
@@ -112,7 +112,7 @@ test "no screen lets a name, a title, a score or a remark reorder what's around 
     cup.set_limit(1)
     wait(2m)
     for index in [0, 1, 0] { cup.record(index, :underdog) }
-    olga.send(cup.handover_to("דנה"))
+    olga.send(cup.handover_call("דנה"))
     club.rename(olga, "אורית")
     read_every_screen(cup, everyone)
   })
@@ -132,19 +132,19 @@ test "nor do a shortlist, a dispute, the People screen or a refusal" with test_t
     other.add_members("עדי")
     other.add_guests("אב")
     cup.start()
-    cup.shortlist(members["Bo"], "מנ")
+    cup.save_shortlist(members["Bo"], "מנ")
     read_after_pressing(cup, members["Bo"], ["Edit your shortlist"])
     cup.choose("סע")
-    members["Ann"].send(cup.report(0, :favorite))
+    members["Ann"].send(cup.report_call(0, :favorite))
     wait_a_moment()
     expect_in_order([
-      cup.refusal(members["Hal"], cup.report(0, :underdog)),
-      other.refusal(members["Ann"], Server.entries.enter(other.id)),
-      other.refusal(admin, Server.people.withdraw(id_of(admin, "Ivy"))),
+      cup.send_refused(members["Hal"], cup.report_call(0, :underdog)),
+      other.send_refused(members["Ann"], Server.entries.enter(other.id)),
+      other.send_refused(admin, Server.people.withdraw(id_of(admin, "Ivy"))),
     ])
 
     read_every_screen(cup, [members["Hal"]])
-    members["Hal"].send(cup.dispute(0))
+    members["Hal"].send(cup.dispute_call(0))
     read_every_screen(cup, [members["Hal"]])
     read_page(admin.open_tab("/people"))
   })

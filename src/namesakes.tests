@@ -3,7 +3,7 @@ import calls { Edit }
 import random
 import tasks
 import test_tabs { open_tab }
-import server/scenarios { TestClient, checkpoint }
+import server/scenarios { checkpoint }
 import ./account { joined, mailed_code, signed_in }
 import ./club { Cup, rename }
 import ./entries

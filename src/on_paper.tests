@@ -305,10 +305,10 @@ test "the server accepts every fair step and no other, and saves what was asked"
       expect offered.to_confirm.map(it => it.fixture.place) == paper.list_for(who)
       if rng.below(15) == 0 {
         heir = clients.keys()[rng.below(clients.size)]
-        expect is_accepted(clients[who], cup.handover_to(heir)) == paper.hand_over(who, heir)
+        expect is_accepted(clients[who], cup.handover_call(heir)) == paper.hand_over(who, heir)
       } else if shown.turn is not none and rng.below(matches + 1) == 0 {
         opponent = field[rng.below(size)]
-        expect is_accepted(clients[who], cup.choice_of(opponent)) == paper.choose(who, opponent)
+        expect is_accepted(clients[who], cup.choice_call(opponent)) == paper.choose(who, opponent)
       } else {
         (place, act) = (Place { round, index: rng.below(matches) }, acts[rng.below(acts.size)])
         expect is_accepted(clients[who], call_for(shown, place, act)) == paper.act(who, place, act)
@@ -321,7 +321,7 @@ test "the server accepts every fair step and no other, and saves what was asked"
 
     // Each in turn takes it over and tries to delete it.
     for who, client in clients {
-      clients["Ada"].send(cup.handover_to(who))
+      clients["Ada"].send(cup.handover_call(who))
       paper.organizer = who
       expect is_accepted(client, cup.delete_call()) == paper.may_delete(who)
       if paper.may_delete(who) { break }
@@ -340,12 +340,12 @@ test "a list that's left open confirms just what it would on paper" with scenari
     cup.add_guests("Gus")
     cup.start()
     paper.open_round(members + ["Gus"])
-    var press = cup.confirm_listed(), shown = cup.overview()
+    var press = cup.confirm_listed_call(), shown = cup.overview()
     while shown.champion is none {
       (anyone, organizer) = (clients.keys()[rng.below(clients.size)], copy paper.organizer)
       (round, sheet) = (paper.round(), copy paper.sheets[paper.round()])
       match rng.below(20) {
-        0 => expect is_accepted(clients[organizer], cup.handover_to(anyone))
+        0 => expect is_accepted(clients[organizer], cup.handover_call(anyone))
           == paper.hand_over(organizer, anyone)
         1..=2 => {
           listed = clients[organizer].send(Server.tournaments.overview(cup.id)).to_confirm
@@ -361,7 +361,7 @@ test "a list that's left open confirms just what it would on paper" with scenari
           }
         }
         _ if rng.below(sheet.games.size + sheet.pool().size) >= sheet.games.size => {
-          expect is_accepted(clients[organizer], cup.choice_of(sheet.pool()[0]))
+          expect is_accepted(clients[organizer], cup.choice_call(sheet.pool()[0]))
             == paper.choose(organizer, sheet.pool()[0])
         }
         else => {
@@ -421,15 +421,15 @@ fn take_turn_step(
         expect saved == (paper.shortlists.get((round, who))?.join(" ") else "")
       }
 
-      saving = cup.shortlisting(clients[who], names.join(" "))
+      saving = cup.shortlist_call(clients[who], names.join(" "))
       expect is_accepted(clients[who], saving) == paper.shortlist(who, names)
     }
     7..=8 if not sheet.pool().is_empty() and not names.is_empty() => {
-      expect is_accepted(cup.organizer, cup.choice_of(names[0])) == paper.choose("Olga", names[0])
+      expect is_accepted(cup.organizer, cup.choice_call(names[0])) == paper.choose("Olga", names[0])
     }
     9..=10 => {
       hours = [1, 1, 2].get(rng.below(4))
-      expect is_accepted(clients[who], cup.limit_of(hours.map(it => 60 * it)))
+      expect is_accepted(clients[who], cup.limit_call(hours.map(it => 60 * it)))
         == paper.set_limit(who, hours)
     }
     11..=13 => {

@@ -13,11 +13,11 @@ test "a beaten organizer can't clear the result or delete the tournament" {
   play(() => {
     (cup, ann) = olga_v_ann()
     olga = cup.organizer
-    ann.send(cup.report(0, :underdog))
-    expect cup.refusal(olga, cup.clear(0)) == not_yours_to_clear
-    olga.send(cup.confirm(0))
-    expect cup.refusal(olga, cup.clear(0)) == not_yours_to_clear
-    expect cup.refusal(olga, cup.delete_call()) == not_yours_to_delete
+    ann.send(cup.report_call(0, :underdog))
+    expect cup.send_refused(olga, cup.clear_call(0)) == not_yours_to_clear
+    olga.send(cup.confirm_call(0))
+    expect cup.send_refused(olga, cup.clear_call(0)) == not_yours_to_clear
+    expect cup.send_refused(olga, cup.delete_call()) == not_yours_to_delete
     expect cup.titles_of("Ann") == 1
   })
 }
@@ -26,9 +26,9 @@ test "a defeat by a member stands even if the organizer reported it" {
   play(() => {
     (cup, ann) = olga_v_ann()
     cup.record(0, :underdog)
-    ann.send(cup.confirm(0))
-    expect cup.refusal(cup.organizer, cup.clear(0)) == not_yours_to_clear
-    expect cup.refusal(cup.organizer, cup.delete_call()) == not_yours_to_delete
+    ann.send(cup.confirm_call(0))
+    expect cup.send_refused(cup.organizer, cup.clear_call(0)) == not_yours_to_clear
+    expect cup.send_refused(cup.organizer, cup.delete_call()) == not_yours_to_delete
   })
 }
 
@@ -39,12 +39,12 @@ test "a beaten admin gains nothing by taking the tournament over" {
     cup.add_guests("Gus")
     cup.start()
     cup.record(0, :underdog)
-    ada.send(cup.handover_to("Ada"))
-    expect cup.refusal(ada, cup.clear(0)) == not_yours_to_clear
-    expect cup.refusal(ada, cup.delete_call()) == not_yours_to_delete
+    ada.send(cup.handover_call("Ada"))
+    expect cup.send_refused(ada, cup.clear_call(0)) == not_yours_to_clear
+    expect cup.send_refused(ada, cup.delete_call()) == not_yours_to_delete
     expect cup.titles_of("Gus") == 1
-    ada.send(cup.handover_to("Olga"))
-    cup.organizer.send(cup.clear(0))
+    ada.send(cup.handover_call("Olga"))
+    cup.organizer.send(cup.clear_call(0))
     expect cup.titles_of("Gus") == 0
   })
 }
@@ -56,7 +56,7 @@ test "an organizer can undo what they themselves reported against a guest" {
     cup.add_guests("Gus")
     cup.start()
     cup.record(0, :underdog)
-    cup.organizer.send(cup.clear(0))
+    cup.organizer.send(cup.clear_call(0))
     cup.record(0, :underdog)
     cup.organizer.send(cup.delete_call())
     expect cup.titles_of("Gus") == 0
@@ -68,10 +68,10 @@ test "the page offers Clear and Delete to an organizer who won, and not to one w
   has_won = each(true, false)
   play(() => {
     (cup, ann) = olga_v_ann()
-    ann.send(cup.report(0, if has_won { :favorite } else { :underdog }))
+    ann.send(cup.report_call(0, if has_won { :favorite } else { :underdog }))
     desk = cup.organizer.open_tab("/tournaments/{cup.id}?show=matches")
     expect not desk.is_visible("Clear result: Olga v Ann")
-    cup.organizer.send(cup.confirm(0))
+    cup.organizer.send(cup.confirm_call(0))
     scenarios.wait(3s)
     expect desk.is_visible("Clear result: Olga v Ann") == has_won
     desk.click("Manage")
@@ -82,17 +82,17 @@ test "the page offers Clear and Delete to an organizer who won, and not to one w
 test "an organizer can't delete a tournament while their own result is unsettled" with test_tabs {
   play(() => {
     ((cup, ann), (ada, _)) = (olga_v_ann(), invited("Ada", :admin))
-    ann.send(cup.report(0, :underdog))
+    ann.send(cup.report_call(0, :underdog))
     for is_disputed in [false, true] {
-      if is_disputed { cup.organizer.send(cup.dispute(0)) }
-      expect cup.refusal(cup.organizer, cup.delete_call())
+      if is_disputed { cup.organizer.send(cup.dispute_call(0)) }
+      expect cup.send_refused(cup.organizer, cup.delete_call())
         == "You can't delete a tournament while your own result is reported or disputed."
       desk = cup.open_as(cup.organizer)
       desk.click("Manage")
       expect desk.is_visible("Edit the details") and not desk.is_visible("Delete the tournament")
     }
 
-    ada.send(cup.clear(0))
+    ada.send(cup.clear_call(0))
     cup.organizer.send(cup.delete_call())
     expect cup.overview() fails e and e.kind is :not_found
   })

@@ -100,7 +100,7 @@ fn records_with(cup: Cup, spellings: [Str], seed: Int) -> List<Tally> {
     }
 
     plate.start()
-    plate.organizer.send(plate.choice_of(plate.overview().entrants[3].name))
+    plate.organizer.send(plate.choice_call(plate.overview().entrants[3].name))
     for place in [0, 1, 0] { plate.record(place, Side.all[rng.below(2)]) }
     plates.push(plate)
   }

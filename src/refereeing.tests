@@ -18,9 +18,9 @@ const your_own_report = "You reported this result, so it's for your opponent to 
 test "an admin clears the organizer's defeat, without taking the tournament over" {
   play(() => {
     ((cup, ann), (ada, _)) = (olga_v_ann(), invited("Ada", :admin))
-    ann.send(cup.report(0, :underdog))
-    cup.organizer.send(cup.confirm(0))
-    ada.send(cup.clear(0))
+    ann.send(cup.report_call(0, :underdog))
+    cup.organizer.send(cup.confirm_call(0))
+    ada.send(cup.clear_call(0))
     expect cup.fixture(0).status is :unplayed and cup.titles_of("Ann") == 0
     expect cup.deeds().last() == "Ada cleared the result of Olga v Ann"
     expect cup.overview().organizer == "Olga"
@@ -35,27 +35,27 @@ test "an admin settles the organizer's match, and has no say in choices or other
     cup.add_members("Olga Bo Ann")
     cup.add_guests("Gus")
     cup.start()
-    expect cup.refusal(ada, cup.choice_of("Ann")) == "It isn't your turn to choose."
+    expect cup.send_refused(ada, cup.choice_call("Ann")) == "It isn't your turn to choose."
     cup.choose("Ann")
     expect cup.pairs() == ["Olga v Ann", "Bo v Gus"]
-    taking_back = Server.corrections.take_back_choice(cup.id, Seen.of(cup.fixture(0)))
-    expect cup.refusal(ada, taking_back) == only_the_organizer
-    expect cup.refusal(ada, cup.report(1, :favorite)) == not_your_match
+    taking_back = cup.take_back_call(0)
+    expect cup.send_refused(ada, taking_back) == only_the_organizer
+    expect cup.send_refused(ada, cup.report_call(1, :favorite)) == not_your_match
     cup.record(1, :favorite)
-    expect cup.refusal(ada, cup.clear(1)) == only_the_organizer
+    expect cup.send_refused(ada, cup.clear_call(1)) == only_the_organizer
 
-    olga.send(cup.report(0, :favorite))
-    expect cup.refusal(olga, cup.confirm(0)) == your_own_report
-    expect cup.refusal(sam, cup.confirm(0)) == not_your_match
-    ada.send(cup.confirm(0))
+    olga.send(cup.report_call(0, :favorite))
+    expect cup.send_refused(olga, cup.confirm_call(0)) == your_own_report
+    expect cup.send_refused(sam, cup.confirm_call(0)) == not_your_match
+    ada.send(cup.confirm_call(0))
     expect cup.pairs() == ["Olga v Bo"]
     expect (cup.fixture(0).favorite.rank, cup.fixture(0).underdog.rank) == (1, 2)
 
     semifinal = Seen.of(cup.overview().rounds[0].matches[0].fixture)
     clearing = Server.corrections.clear_result(cup.id, semifinal)
-    olga.send(cup.report(0, :favorite))
-    expect cup.refusal(ada, clearing).starts_with("A later round has begun.")
-    ada.send(cup.clear(0))
+    olga.send(cup.report_call(0, :favorite))
+    expect cup.send_refused(ada, clearing).starts_with("A later round has begun.")
+    ada.send(cup.clear_call(0))
     olga.send(clearing)
     expect cup.pairs() == ["Olga v Ann", "Bo v Gus"] and cup.fixture(0).status is :unplayed
   })
@@ -66,15 +66,15 @@ test "an admin who plays the organizer is just a player, and another admin refer
     (cup, (ada, _), second) = (Cup(), invited("Ada", :admin), signed_in("admin"))
     cup.add_members("Olga Ada")
     cup.start()
-    ada.send(cup.report(0, :underdog))
+    ada.send(cup.report_call(0, :underdog))
     expect cup.fixture(0).status is :reported
-    expect cup.refusal(ada, cup.confirm(0)) == your_own_report
-    expect cup.refusal(ada, cup.clear(0)) == only_the_organizer
-    cup.organizer.send(cup.dispute(0))
-    expect cup.refusal(cup.organizer, cup.clear(0)) == not_yours_to_clear
+    expect cup.send_refused(ada, cup.confirm_call(0)) == your_own_report
+    expect cup.send_refused(ada, cup.clear_call(0)) == only_the_organizer
+    cup.organizer.send(cup.dispute_call(0))
+    expect cup.send_refused(cup.organizer, cup.clear_call(0)) == not_yours_to_clear
     expect to_do_of(ada) == "Settle your result with Olga"
     expect to_do_of(second) == "Settle a dispute"
-    second.send(cup.report(0, :favorite))
+    second.send(cup.report_call(0, :favorite))
     expect cup.overview().champion?.name == "Olga"
     expect cup.deeds().last() == "Admin confirmed that Olga beat Ada"
   })
@@ -86,15 +86,18 @@ test "the organizer can't clear a defeat by a guest that an admin recorded" {
     cup.add_members("Olga")
     cup.add_guests("Gus")
     cup.start()
-    signed_in("admin").send(cup.report(0, :underdog))
-    expect cup.refusal(cup.organizer, cup.clear(0)) == not_yours_to_clear
+    signed_in("admin").send(cup.report_call(0, :underdog))
+    expect cup.send_refused(cup.organizer, cup.clear_call(0)) == not_yours_to_clear
   })
 }
 
 test "if the organizer deletes as an admin records her defeat, just one of them succeeds" {
   play(() => {
     (cup, ann) = olga_v_ann()
-    attempts = [(signed_in("admin"), cup.report(0, :underdog)), (cup.organizer, cup.delete_call())]
+    attempts = [
+      (signed_in("admin"), cup.report_call(0, :underdog)),
+      (cup.organizer, cup.delete_call()),
+    ]
     replies =
       simulate(only: [], () => tasks.map_index(2, i => attempts[i].0.post_call(attempts[i].1)))
     expect replies.count(reply => reply.status() == 200) == 1

@@ -12,10 +12,11 @@ test "the next round opens only when the last result is confirmed" {
   play(() => {
     (cup, ann, di) = semifinals()
     cup.record(1, :favorite)
-    di.send(cup.report(0, :underdog))
-    expect di.send(cup.confirm(0)) fails e and e.message.starts_with("You reported this result")
+    di.send(cup.report_call(0, :underdog))
+    expect di.send(cup.confirm_call(0)) fails e
+      and e.message.starts_with("You reported this result")
     expect cup.overview().rounds.size == 1 and cup.overview().turn is none
-    ann.send(cup.confirm(0))
+    ann.send(cup.confirm_call(0))
     expect cup.pairs() == ["Di v Bo"]
   })
 }
@@ -23,18 +24,18 @@ test "the next round opens only when the last result is confirmed" {
 test "only its players and the organizer have a say in a match" {
   play(() => {
     (cup, ann, _) = semifinals()
-    expect ann.send(cup.report(1, :favorite)) fails e and e.kind is :forbidden
-    ann.send(cup.report(0, :favorite))
+    expect ann.send(cup.report_call(1, :favorite)) fails e and e.kind is :forbidden
+    ann.send(cup.report_call(0, :favorite))
     for stranger in [joined("Mal"), signed_in("admin")] {
-      for call in [cup.report(0, :underdog), cup.confirm(0), cup.dispute(0)] {
+      for call in [cup.report_call(0, :underdog), cup.confirm_call(0), cup.dispute_call(0)] {
         expect stranger.send(call) fails e and e.message.starts_with("Only this match's players")
       }
     }
 
-    cup.organizer.send(cup.confirm(0))
-    expect ann.send(cup.report(0, :underdog)) fails e
+    cup.organizer.send(cup.confirm_call(0))
+    expect ann.send(cup.report_call(0, :underdog)) fails e
       and e.message.contains("already been confirmed")
-    expect cup.organizer.send(cup.dispute(0)) fails e
+    expect cup.organizer.send(cup.dispute_call(0)) fails e
       and e.message.contains("already been confirmed")
   })
 }
@@ -42,7 +43,7 @@ test "only its players and the organizer have a say in a match" {
 test "there has to be a match, and a report, to confirm" {
   play(() => {
     (cup, ann, _) = semifinals()
-    expect ann.send(cup.confirm(0)) fails e and e.message == "No result has been reported."
+    expect ann.send(cup.confirm_call(0)) fails e and e.message == "No result has been reported."
     for place in [Place { round: 0, index: -1 }, Place { round: 9, index: 0 }] {
       made_up = Seen.of(Fixture { ..cup.fixture(0), place })
       expect ann.send(Server.reporting.confirm(cup.id, made_up)) fails e and e.kind is :not_found
@@ -53,10 +54,10 @@ test "there has to be a match, and a report, to confirm" {
 test "the organizer settles a disputed result, and its reporter can't" {
   play(() => {
     (cup, ann, di) = semifinals()
-    ann.send(cup.report(0, :favorite))
-    di.send(cup.dispute(0))
+    ann.send(cup.report_call(0, :favorite))
+    di.send(cup.dispute_call(0))
     expect cup.fixture(0).status is :disputed
-    expect ann.send(cup.confirm(0)) fails e and e.kind is :forbidden
+    expect ann.send(cup.confirm_call(0)) fails e and e.kind is :forbidden
     cup.record(0, :underdog)
     expect cup.fixture(0).winner()?.name == "Di"
   })
@@ -67,14 +68,14 @@ test "a dispute outlasts new reports, until the latest is confirmed" {
     cup = Cup()
     (olga, ann, bo) = (cup.organizer, cup.enter("Ann"), cup.enter("Bo"))
     cup.start()
-    ann.send(cup.report(0, :favorite))
-    bo.send(cup.dispute(0))
-    ann.send(cup.report(0, :favorite))
+    ann.send(cup.report_call(0, :favorite))
+    bo.send(cup.dispute_call(0))
+    ann.send(cup.report_call(0, :favorite))
     expect cup.fixture(0).status is :disputed and to_do_of(olga) == "Settle a dispute"
-    bo.send(cup.report(0, :underdog, score: "3-2"))
+    bo.send(cup.report_call(0, :underdog, score: "3-2"))
     expect cup.fixture(0).status is :disputed and to_do_of(olga) == "Settle a dispute"
-    expect cup.refusal(bo, cup.confirm(0)).starts_with("You reported this result")
-    ann.send(cup.confirm(0))
+    expect cup.send_refused(bo, cup.confirm_call(0)).starts_with("You reported this result")
+    ann.send(cup.confirm_call(0))
     expect cup.overview().champion?.name == "Bo" and cup.fixture(0).score == "3-2"
     expect to_do_of(olga) is none
     expect cup.deeds()[4..] == [
@@ -90,8 +91,8 @@ test "a dispute outlasts new reports, until the latest is confirmed" {
 test "a report that's switched as it's being confirmed is never the one that counts" {
   play(() => {
     (cup, ann, di) = semifinals()
-    di.send(cup.report(0, :favorite))
-    attempts = [(ann, cup.confirm(0)), (di, cup.report(0, :underdog))]
+    di.send(cup.report_call(0, :favorite))
+    attempts = [(ann, cup.confirm_call(0)), (di, cup.report_call(0, :underdog))]
     replies =
       simulate(only: [], () => tasks.map_index(2, i => attempts[i].0.post_call(attempts[i].1)))
     expect replies.count(reply => reply.status() == 200) == 1
@@ -110,7 +111,7 @@ test "an organizer who plays needs a member's confirmation, but not a guest's" {
     expect cup.pairs() == ["Ann v Olga"]
     cup.record(0, :underdog)
     expect cup.fixture(0).status is :reported
-    expect cup.organizer.send(cup.confirm(0)) fails e and e.kind is :forbidden
+    expect cup.organizer.send(cup.confirm_call(0)) fails e and e.kind is :forbidden
   })
 }
 
@@ -120,10 +121,11 @@ test "a member who plays a guest needs the organizer's confirmation" {
     ann = cup.enter("Ann")
     cup.add_guests("Bo")
     cup.start()
-    ann.send(cup.report(0, :favorite))
+    ann.send(cup.report_call(0, :favorite))
     expect cup.fixture(0).status is :reported
-    expect ann.send(cup.confirm(0)) fails e and e.message.starts_with("You reported this result")
-    cup.organizer.send(cup.confirm(0))
+    expect ann.send(cup.confirm_call(0)) fails e
+      and e.message.starts_with("You reported this result")
+    cup.organizer.send(cup.confirm_call(0))
     expect cup.overview().champion?.name == "Ann"
   })
 }
@@ -132,8 +134,8 @@ test "a confirmation opens one round, even if the server crashes or its disk fai
   play(() => {
     (cup, ann, di) = semifinals()
     cup.record(1, :underdog)
-    di.send(cup.report(0, :underdog))
-    (same_call, confirming) = (ann.with_header("idempotency-key", "k1"), cup.confirm(0))
+    di.send(cup.report_call(0, :underdog))
+    (same_call, confirming) = (ann.with_header("idempotency-key", "k1"), cup.confirm_call(0))
     _ = simulate(() => same_call.post_call(confirming))
     same_call.send(confirming)
     expect cup.overview().rounds.size == 2 and cup.pairs() == ["Di v Cy"]

@@ -49,7 +49,7 @@ test "one player reports, the other confirms, and the organizer records the rest
 test "a player disputes a report, and makes their own" with test_tabs {
   play(() => {
     (cup, ann, di_client) = semifinals()
-    ann.send(cup.report(0, :favorite))
+    ann.send(cup.report_call(0, :favorite))
     di = cup.open_as(di_client)
     press_own(di, "Dispute")
     expect di.texts(css(".own-match .news")) == ["Ann reported that Ann won, and that's disputed."]
@@ -65,9 +65,9 @@ test "a player disputes a report, and makes their own" with test_tabs {
 test "Confirm is stopped if the report has changed on the screen" with test_tabs {
   play(() => {
     (cup, ann_client, di) = semifinals()
-    di.send(cup.report(0, :favorite))
+    di.send(cup.report_call(0, :favorite))
     ann = cup.open_as(ann_client)
-    di.send(cup.report(0, :underdog))
+    di.send(cup.report_call(0, :underdog))
     wait(3s)
     press_own(ann, "Confirm")
     expect ann.has_text(css("body"), "has changed since") and cup.fixture(0).status is :reported
@@ -77,7 +77,7 @@ test "Confirm is stopped if the report has changed on the screen" with test_tabs
 test "a spectator sees the matches, and no buttons" with test_tabs {
   play(() => {
     (cup, ann, _) = semifinals()
-    ann.send(cup.report(0, :favorite))
+    ann.send(cup.report_call(0, :favorite))
     tab = joined("Mal").open_tab("/tournaments/{cup.id}?show=matches")
     expect tab.count(css(".match")) == 2 and tab.count(css(".match button")) == 0
   })
@@ -111,10 +111,10 @@ test "the organizer's match says who can settle it while it's reported or disput
     expect ways_out(cup).is_empty()
     cup.record(0, :favorite)
     expect ways_out(cup) == [way_out]
-    ann.send(cup.dispute(0))
+    ann.send(cup.dispute_call(0))
     expect ways_out(cup) == [way_out]
     expect cup.open_as(ann).texts(css(".own-match .way-out")) == [way_out]
-    ann.send(cup.confirm(0))
+    ann.send(cup.confirm_call(0))
     expect ways_out(cup).is_empty()
   })
 }
@@ -126,9 +126,9 @@ test "a match that the organizer can settle doesn't send anyone to an admin" wit
     cup.add_guests("Gus")
     cup.start()
     cup.choose("Gus")
-    ann.send(cup.report(0, :favorite))
-    bo.send(cup.report(1, :favorite))
-    cup.organizer.send(cup.handover_to("Ann"))
+    ann.send(cup.report_call(0, :favorite))
+    bo.send(cup.report_call(1, :favorite))
+    cup.organizer.send(cup.handover_call("Ann"))
     expect ways_out(cup).is_empty()
   })
 }

@@ -23,7 +23,7 @@ test "a player whose form was open is told of their opponent's report at each pr
     (olga, hal) = (cup.organizer, cup.open_as(hal_client))
     hal.click("Report the result")
     if not has_heard { hal.set_network(:offline) }
-    ann.send(cup.report(0, :favorite, "3-0"))
+    ann.send(cup.report_call(0, :favorite, "3-0"))
     wait_a_moment()
     hal.set_network(:ok)
     for _ in 0..2 {
@@ -32,7 +32,7 @@ test "a player whose form was open is told of their opponent's report at each pr
       wait_a_moment()
     }
 
-    expect cup.refusal(hal_client, cup.report(0, :underdog)) == ann_has_reported
+    expect cup.send_refused(hal_client, cup.report_call(0, :underdog)) == ann_has_reported
     expect cup.deeds()[4..] == ["Ann reported that Ann beat Hal (3-0)"]
     desk = cup.open_as(olga)
     desk.click("Confirm reported results")
@@ -49,12 +49,12 @@ test "a player whose form was open is told of their opponent's report at each pr
 test "a report is refused even if it agrees, but its maker or a referee can replace one" {
   play(() => {
     (cup, ann, hal) = ann_v_hal()
-    ann.send(cup.report(0, :favorite, "3-0"))
+    ann.send(cup.report_call(0, :favorite, "3-0"))
     for score in ["3-0", "3-2"] {
-      expect cup.refusal(hal, cup.report(0, :favorite, score)) == ann_has_reported
+      expect cup.send_refused(hal, cup.report_call(0, :favorite, score)) == ann_has_reported
     }
 
-    ann.send(cup.report(0, :favorite, "3-1"))
+    ann.send(cup.report_call(0, :favorite, "3-1"))
     expect cup.fixture(0).score == "3-1"
     cup.record(0, :underdog)
     expect cup.overview().champion?.name == "Hal"
@@ -64,10 +64,10 @@ test "a report is refused even if it agrees, but its maker or a referee can repl
 test "an organizer can't report over their own opponent, and an admin can" {
   play(() => {
     ((cup, ann), (ada, _)) = (olga_v_ann(), invited("Ada", :admin))
-    ann.send(cup.report(0, :underdog))
-    expect cup.refusal(cup.organizer, cup.report(0, :favorite))
+    ann.send(cup.report_call(0, :underdog))
+    expect cup.send_refused(cup.organizer, cup.report_call(0, :favorite))
       == "Ann has reported that Ann won. You can confirm or dispute it."
-    ada.send(cup.report(0, :favorite))
+    ada.send(cup.report_call(0, :favorite))
     expect cup.overview().champion?.name == "Olga"
   })
 }
@@ -75,7 +75,7 @@ test "an organizer can't report over their own opponent, and an admin can" {
 test "of two players who report at once, one is told what the other said" {
   play(() => {
     (cup, ann, hal) = ann_v_hal()
-    attempts = [(ann, cup.report(0, :favorite)), (hal, cup.report(0, :underdog))]
+    attempts = [(ann, cup.report_call(0, :favorite)), (hal, cup.report_call(0, :underdog))]
     replies =
       simulate(only: [], () => tasks.map_index(2, i => attempts[i].0.post_call(attempts[i].1)))
     first = if replies[0].status() == 200 { "Ann" } else { "Hal" }

@@ -15,15 +15,17 @@ test "a shortlist is for a turn that's to come, and has different players from t
   play(() => {
     (cup, members) = started_cup()
     for other in [members["Ann"], members["Di"], members["Ed"], cup.organizer] {
-      expect cup.refusal(other, cup.shortlisting(other, "Hal")) == no_turn_to_come
+      expect cup.send_refused(other, cup.shortlist_call(other, "Hal")) == no_turn_to_come
     }
 
     bo = members["Bo"]
-    cup.shortlist(bo, "Hal")
-    expect cup.refusal(bo, cup.shortlisting(bo, "Gil Cy"))
+    cup.save_shortlist(bo, "Hal")
+    expect cup.send_refused(bo, cup.shortlist_call(bo, "Gil Cy"))
       == "List only players from the bottom half."
-    expect cup.refusal(bo, cup.shortlisting(bo, "Di")) == "List only players from the bottom half."
-    expect cup.refusal(bo, cup.shortlisting(bo, "Hal Ed Hal")) == "List each player only once."
+    expect cup.send_refused(bo, cup.shortlist_call(bo, "Di"))
+      == "List only players from the bottom half."
+    expect cup.send_refused(bo, cup.shortlist_call(bo, "Hal Ed Hal"))
+      == "List each player only once."
     restart()
     expect cup.shortlist_of(bo) == "Hal" and cup.shortlist_of(members["Cy"]) == ""
   })
@@ -33,14 +35,14 @@ test "a shortlist is reordered and removed, but not from a screen that's out of 
   play(() => {
     (cup, members) = started_cup()
     bo = members["Bo"]
-    out_of_date = cup.shortlisting(bo, "Ed")
-    cup.shortlist(bo, "Hal Gil")
-    cup.shortlist(bo, "Gil Hal")
+    out_of_date = cup.shortlist_call(bo, "Ed")
+    cup.save_shortlist(bo, "Hal Gil")
+    cup.save_shortlist(bo, "Gil Hal")
     expect bo.send(out_of_date) fails _
     expect cup.shortlist_of(bo) == "Gil Hal"
-    cup.shortlist(bo, "")
+    cup.save_shortlist(bo, "")
     for_another_round = Server.shortlists.save(cup.id, 1, Edit.of([], [cup.player("Ed")]))
-    expect cup.refusal(bo, for_another_round).starts_with("The round has changed")
+    expect cup.send_refused(bo, for_another_round).starts_with("The round has changed")
     expect cup.shortlist_of(bo) == ""
   })
 }
@@ -49,21 +51,21 @@ test "a bye has no shortlist, and reopening the entries removes the others'" {
   play(() => {
     (cup, members) = started_cup(7)
     (ann, cy) = (members["Ann"], members["Cy"])
-    expect cup.refusal(ann, cup.shortlisting(ann, "Gil")) == no_turn_to_come
-    cup.shortlist(cy, "Gil")
+    expect cup.send_refused(ann, cup.shortlist_call(ann, "Gil")) == no_turn_to_come
+    cup.save_shortlist(cy, "Gil")
     cup.organizer.send(Server.corrections.reopen_entries(cup.id))
     cup.start()
     expect cup.shortlist_of(cy) == ""
-    members["Bo"].send(cup.choice_of("Ed"))
+    members["Bo"].send(cup.choice_call("Ed"))
     wait_a_moment()
     expect cup.chooser() == "Cy"
   })
 }
 
 fn choose_by_shortlists(cup: Cup, members: Map<Text, TestClient>) {
-  cup.shortlist(members["Bo"], "Hal Gil")
-  cup.shortlist(members["Cy"], "Gil Hal Ed")
-  members["Ann"].send(cup.choice_of("Hal"))
+  cup.save_shortlist(members["Bo"], "Hal Gil")
+  cup.save_shortlist(members["Cy"], "Gil Hal Ed")
+  members["Ann"].send(cup.choice_call("Hal"))
   wait_a_moment()
   expect cup.pairs() == ["Ann v Hal", "Bo v Gil", "Cy v Ed", "Di v Flo"]
 }
@@ -92,8 +94,8 @@ test "each shortlist chooses its first available name, as the player's own choic
 test "if every name is taken, the turn waits" {
   play(() => {
     (cup, members) = started_cup()
-    cup.shortlist(members["Bo"], "Hal")
-    members["Ann"].send(cup.choice_of("Hal"))
+    cup.save_shortlist(members["Bo"], "Hal")
+    members["Ann"].send(cup.choice_call("Hal"))
     scenarios.wait(24h)
     expect cup.chooser() == "Bo"
   })
@@ -113,7 +115,7 @@ test "a turn that's given back ignores its shortlist, and the turns after it don
     restart()
     wait_a_moment()
     expect cup.chooser() == "Bo" and cup.deadline() is none
-    members["Bo"].send(cup.choice_of("Ed"))
+    members["Bo"].send(cup.choice_call("Ed"))
     wait_a_moment()
     expect cup.pairs() == ["Ann v Hal", "Bo v Ed", "Cy v Gil", "Di v Flo"]
   })
@@ -125,13 +127,13 @@ test "clearing a result removes the next round's shortlists, and leaves those of
     bo = cup.enter_members(2)["Bo"]
     cup.add_guests("C D E F G H I J K L M N O P")
     cup.start()
-    cup.shortlist(bo, "P")
+    cup.save_shortlist(bo, "P")
     cup.choose("I")
     wait_a_moment()
     cup.choose("J K L M N")
     for index in 0..8 { cup.record(index, :favorite) }
     expect cup.shortlist_of(bo) == ""
-    cup.shortlist(bo, "H")
+    cup.save_shortlist(bo, "H")
 
     clearing =
       Server.corrections.clear_result(cup.id, Seen.of(cup.overview().rounds[0].matches[0].fixture))
@@ -140,7 +142,7 @@ test "clearing a result removes the next round's shortlists, and leaves those of
     expect cup.shortlist_of(bo) == ""
 
     cup.organizer.send(clearing)
-    for index in 1..8 { cup.organizer.send(cup.clear(index)) }
+    for index in 1..8 { cup.organizer.send(cup.clear_call(index)) }
     for index in reverse 0..7 { cup.take_back(index) }
     expect cup.shortlist_of(bo) == "P"
     cup.organizer.send(cup.delete_call())
@@ -155,8 +157,8 @@ test "a shortlist that's saved just as its turn begins either chooses or is refu
     cup.add_guests("Cy Di Ed Flo Gil Hal")
     cup.start()
     attempts = [
-      members["Ann"].new_call(cup.choice_of("Hal")),
-      members["Bo"].new_call(cup.shortlisting(members["Bo"], "Hal Ed")),
+      members["Ann"].new_call(cup.choice_call("Hal")),
+      members["Bo"].new_call(cup.shortlist_call(members["Bo"], "Hal Ed")),
     ]
     statuses = simulate(only: [], () => tasks.map_index(2, i => attempts[i].send().status()))
     wait_a_moment()
@@ -172,8 +174,8 @@ test "wherever the server fails, each shortlist chooses once if the choice befor
     members = cup.enter_members(3)
     cup.add_guests("Di Ed Flo Gil Hal")
     cup.start()
-    for name in ["Bo", "Cy"] { cup.shortlist(members[name], "Hal Gil Ed") }
-    (choice, earlier) = (cup.choice_of("Hal"), cup.deeds().size)
+    for name in ["Bo", "Cy"] { cup.save_shortlist(members[name], "Hal Gil Ed") }
+    (choice, earlier) = (cup.choice_call("Hal"), cup.deeds().size)
     was_answered = simulate(() => {
       members["Ann"].send(choice) catch _ { return false }
       wait_a_moment()
@@ -196,7 +198,7 @@ test "nobody else can tell that a shortlist exists" {
     cup.add_guests("Di Ed Flo Gil Hal")
     cup.set_limit(60)
     cup.start()
-    saving = cup.shortlisting(members["Cy"], "Hal")
+    saving = cup.shortlist_call(members["Cy"], "Hal")
     _ = worlds.secretly(
       owner: members["Cy"],
       outsiders: [cup.organizer, ada, members["Ann"], members["Bo"]],
@@ -204,8 +206,8 @@ test "nobody else can tell that a shortlist exists" {
     )
 
     // Cy's turn comes, with his one name taken, and Olga then goes back to the start.
-    cup.shortlist(members["Bo"], "Gil")
-    members["Ann"].send(cup.choice_of("Hal"))
+    cup.save_shortlist(members["Bo"], "Gil")
+    members["Ann"].send(cup.choice_call("Hal"))
     wait_a_moment()
     expect cup.chooser() == "Cy"
     for index in [1, 0] { cup.take_back(index) }

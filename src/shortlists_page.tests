@@ -20,7 +20,7 @@ test "only those whose turn is to come are offered one, and told how many names 
     expect bo.is_visible("2 names are sure to be enough.")
     expect cy.is_visible("3 names are sure to be enough.")
 
-    cup.shortlist(members["Cy"], "Gil Hal")
+    cup.save_shortlist(members["Cy"], "Gil Hal")
     cup.choose("Hal")
     wait_a_moment()
     expect bo.count(css(".shortlist")) == 0 and listed(cy) == ["#7 Gil", "#8 Hal Taken"]

@@ -30,17 +30,17 @@ test "the first screen says how each tournament stands, and who it's waiting for
     expect to_dos(everyone) == ["Play Di", "Play Ann", "Record the guests' results"]
 
     cup.record(1, :favorite)
-    di.send(cup.report(0, :underdog))
+    di.send(cup.report_call(0, :underdog))
     expect tile(di) == ["In play", "Semifinals: 1 result to come"]
     expect to_dos(everyone) == ["Confirm your result against Di", "", ""]
-    ann.send(cup.dispute(0))
+    ann.send(cup.dispute_call(0))
     expect to_dos(everyone)
       == ["Settle your result with Di", "Settle your result with Ann", "Settle a dispute"]
 
     cup.record(0, :underdog)
-    di.send(cup.report(0, :favorite))
+    di.send(cup.report_call(0, :favorite))
     expect to_dos(everyone) == ["", "", "Confirm a guest's result"]
-    cup.organizer.send(cup.confirm(0))
+    cup.organizer.send(cup.confirm_call(0))
     expect tile(ann) == ["Finished", "Won by Di, from #4"]
   })
 }
@@ -63,8 +63,8 @@ test "a match that guests have yet to play doesn't hide a dispute" {
     cup.add_guests("Hal")
     cup.start()
     cup.choose("Hal")
-    ann.send(cup.report(1, :favorite))
-    bo.send(cup.dispute(1))
+    ann.send(cup.report_call(1, :favorite))
+    bo.send(cup.dispute_call(1))
     expect to_do_of(cup.organizer) == "Settle a dispute"
   })
 }

@@ -1,4 +1,4 @@
-import calls { Edit, Seen }
+import calls { Edit }
 import test_tabs { css }
 import server/scenarios
 import ../share/overview { Details }
@@ -17,12 +17,12 @@ test "the timeline has every step, including those that were undone" with test_t
   play(() => {
     (cup, ann, di) = semifinals()
     olga = cup.organizer
-    ann.send(cup.report(0, :favorite, score: "3–1"))
-    di.send(cup.dispute(0))
-    di.send(cup.confirm(0))
-    olga.send(Server.corrections.clear_result(cup.id, Seen.of(cup.fixture(0))))
-    olga.send(Server.corrections.take_back_choice(cup.id, Seen.of(cup.fixture(0))))
-    ann.send(cup.choice_of("Cy"))
+    ann.send(cup.report_call(0, :favorite, score: "3–1"))
+    di.send(cup.dispute_call(0))
+    di.send(cup.confirm_call(0))
+    olga.send(cup.clear_call(0))
+    olga.send(cup.take_back_call(0))
+    ann.send(cup.choice_call("Cy"))
     cup.record(0, :underdog)
     olga.send(Server.tournaments.hand_over(cup.id, cup.member_id("Di")))
 
@@ -51,7 +51,7 @@ test "the timeline has every step, including those that were undone" with test_t
 test "the older entries start where the newest end" with test_tabs {
   play(() => {
     (cup, ann, _) = semifinals()
-    for number in 1..=49 { ann.send(cup.report(0, :favorite, score: "{number}")) }
+    for number in 1..=49 { ann.send(cup.report_call(0, :favorite, score: "{number}")) }
     tab = ann.open_tab("/tournaments/{cup.id}?show=timeline")
     expect tab.texts(css(".deed"))[49] == "Olga chose Di for Ann."
     tab.click("Older")
@@ -116,10 +116,15 @@ test "a second dispute, or a handover to the organizer, is accepted and adds not
   is_handover = each(false, true)
   play(() => {
     (cup, ann, hal) = ann_v_hal()
-    ann.send(cup.report(0, :favorite))
-    hal.send(cup.dispute(0))
+    ann.send(cup.report_call(0, :favorite))
+    hal.send(cup.dispute_call(0))
     before = cup.overview()
-    if is_handover { cup.organizer.send(cup.handover_to("Olga")) } else { hal.send(cup.dispute(0)) }
+    if is_handover {
+      cup.organizer.send(cup.handover_call("Olga"))
+    } else {
+      hal.send(cup.dispute_call(0))
+    }
+
     expect cup.deeds()[4..] == ["Ann reported that Ann beat Hal", "Hal disputed that Ann beat Hal"]
     expect cup.overview() == before and before.is_organizer and cup.statuses() == [:disputed]
   })
@@ -164,8 +169,8 @@ fn latest(cup: Cup, count: Int) -> List<Text> {
 test "an entry begins with the name that its maker had then" with test_tabs {
   play(() => {
     (cup, ann, hal) = ann_v_hal()
-    hal.send(cup.report(0, :underdog, "3-0"))
-    ann.send(cup.dispute(0))
+    hal.send(cup.report_call(0, :underdog, "3-0"))
+    ann.send(cup.dispute_call(0))
     rename(ann, "Ann B")
     rename(hal, "Ann")
     for _ in 0..2 {
@@ -188,7 +193,7 @@ test "an automatic choice's entry has the name from when it was made" with test_
     bo = cup.enter_members()["Bo"]
     cup.set_limit(1)
     cup.start()
-    cup.shortlist(bo, "Ed")
+    cup.save_shortlist(bo, "Ed")
     rename(bo, "Bob")
     scenarios.wait(70s)
     rename(bo, "Robert")
@@ -207,9 +212,9 @@ test "an entry keeps the name of someone whose invitation has been deleted" with
     cup.add_guests("Ann Bo Cy Di")
     cup.set_limit(1)
     cup.start()
-    admin.send(cup.handover_to("Kim"))
+    admin.send(cup.handover_call("Kim"))
     scenarios.wait(70s)
-    admin.send(cup.handover_to("Olga"))
+    admin.send(cup.handover_call("Olga"))
     admin.send(Server.people.withdraw(cup.member_id("Kim")))
     expect latest(cup, 2)[0].starts_with("Kim (now Former member) gave Di to Ann")
   })

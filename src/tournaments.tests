@@ -5,7 +5,6 @@ import ./club { Cup, semifinals }
 import ./main { play }
 import ./people { invited }
 import ./entries
-import ./corrections
 
 with scenarios
 
@@ -125,9 +124,8 @@ test "a Delete that arrives late goes through only if nothing has happened since
     desk.set_network(:late_request(5s))
     for label in ["Manage", "Delete the tournament", "Delete it"] { desk.click(label) }
     match meanwhile {
-      "result" => ann.send(cup.report(0, :favorite))
-      "correction" =>
-        olga.send(Server.corrections.take_back_choice(cup.id, Seen.of(cup.fixture(0))))
+      "result" => ann.send(cup.report_call(0, :favorite))
+      "correction" => olga.send(cup.take_back_call(0))
       "edit" => {
         change = Edit.of(details, Details { ..details, title: "Keep this" })
         _ = olga.send(Server.tournaments.update(cup.id, change))

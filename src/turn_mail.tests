@@ -26,9 +26,9 @@ test "each player is mailed as their clock starts, unless their shortlist choose
     expect since.outgoing_calls("MAIL ann@example.com")[0].body
       .contains("1 hour, until 2027-03-01 at 11:00 UTC")
 
-    from_old_screen = cup.choice_of("Flo")
+    from_old_screen = cup.choice_call("Flo")
     expect mail_from(() => {
-      cup.shortlist(members["Bo"], "Hal Ed")
+      cup.save_shortlist(members["Bo"], "Hal Ed")
       wait_until("10:59")
     }) == []
 
@@ -36,7 +36,7 @@ test "each player is mailed as their clock starts, unless their shortlist choose
     expect mail_from(() => wait_until("11:00")) == ["cy: {own_turn}"]
     expect cup.pairs() == ["Ann v Hal", "Bo v Ed"] and cup.deadline() == "12:00"
     wait_until("11:01")
-    expect cup.refusal(members["Ann"], from_old_screen).starts_with("The turn has moved on")
+    expect cup.send_refused(members["Ann"], from_old_screen).starts_with("The turn has moved on")
     expect mail_from(() => wait_until("12:00")) == []
     expect cup.pairs() == ["Ann v Hal", "Bo v Ed", "Cy v Gil", "Di v Flo"]
   })
@@ -49,7 +49,7 @@ test "a new limit mails the chooser again, and a restart or a turn that's given 
     expect mail_from(() => cup.set_limit(30)) == ["bo: {own_turn}"]
     expect mail_from(() => cup.set_limit(30)) == []
     expect mail_from(() => cup.record(0, :favorite)) == []
-    expect mail_from(() => cup.organizer.send(cup.clear(0))) == []
+    expect mail_from(() => cup.organizer.send(cup.clear_call(0))) == []
     expect mail_from(restart) == []
     expect mail_from(() => cup.set_limit(none)) == []
     expect mail_from(() => cup.set_limit(30)) == ["bo: {own_turn}"]
