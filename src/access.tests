@@ -2,9 +2,8 @@ import server/access_test { Customer }
 import server/request_search
 import server/scenarios { TestClient, anonymous }
 import server/two_worlds
-import ../share/overview { Details }
 import ./account { joined, signed_in }
-import ./club { Cup }
+import ./club { Cup, create_cup }
 import ./main { play }
 import ./people { id_of, invited }
 import ./tournaments
@@ -103,11 +102,10 @@ test "no request to withdraw, confirm or dispute breaks a rule or panics" with s
 
 fn set_up_rivals(name: Str) -> Customer {
   (user, rival) = (joined(name), joined("rival-{name}"))
-  id = user.send(Server.tournaments.create(Details { title: "{name}'s cup", description: "" }))
-  cup = Cup { id, organizer: user }
+  cup = create_cup(user, "{name}'s cup")
   cup.add_guests("{name}-b {name}-c")
-  user.send(Server.entries.withdraw(id, cup.player("{name}-c")))
-  rival.send(Server.entries.enter(id))
+  user.send(Server.entries.withdraw(cup.id, cup.player("{name}-c")))
+  rival.send(Server.entries.enter(cup.id))
   cup.start()
   rival.send(cup.report_call(0, :underdog))
   user.send(cup.dispute_call(0))
@@ -117,10 +115,9 @@ fn set_up_rivals(name: Str) -> Customer {
 }
 
 fn confirm_a_list(user: TestClient, rival: TestClient, name: Str) {
-  id = user.send(Server.tournaments.create(Details { title: "{name}'s cup", description: "" }))
-  cup = Cup { id, organizer: user }
+  cup = create_cup(user, "{name}'s cup")
   cup.add_guests("{name}-b")
-  rival.send(Server.entries.enter(id))
+  rival.send(Server.entries.enter(cup.id))
   cup.start()
   rival.send(cup.report_call(0, :underdog))
   expect user.send(cup.confirm_listed_call()) == 1
@@ -198,9 +195,8 @@ fn administer(admin: TestClient, name: Str) {
 }
 
 fn new_cup(user: TestClient, name: Str) -> Cup {
-  id = user.send(Server.tournaments.create(Details { title: "{name}'s cup", description: "" }))
-  cup = Cup { id, organizer: user }
-  user.send(Server.entries.add_members(id, [cup.member_id(name)]))
+  cup = create_cup(user, "{name}'s cup")
+  user.send(Server.entries.add_members(cup.id, [cup.member_id(name)]))
   cup.add_guests("{name}-b {name}-c")
   cup
 }

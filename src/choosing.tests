@@ -1,7 +1,6 @@
-import tasks
 import server/scenarios { TestClient }
 import ./account { joined, signed_in }
-import ./club { Cup }
+import ./club { Cup, race, restart }
 import ./entries
 import ./main { play }
 
@@ -50,9 +49,8 @@ test "the organizer can quote a guest, but not a member" {
 test "if a player and the organizer choose at once, only one choice is made" {
   play(() => {
     (cup, ann, _, _) = cup_of_eight()
-    attempts = [(ann, cup.choice_call("Ed")), (copy cup.organizer, cup.choice_call("Flo"))]
     replies =
-      simulate(only: [], () => tasks.map_index(2, i => attempts[i].0.post_call(attempts[i].1)))
+      race([ann.new_call(cup.choice_call("Ed")), cup.organizer.new_call(cup.choice_call("Flo"))])
     expect replies.count(reply => reply.contains("The turn has moved on")) == 1
     expect cup.pairs() == [if replies[0].status() == 200 { "Ann v Ed" } else { "Ann v Flo" }]
   })
@@ -63,8 +61,7 @@ test "a choice lasts through a restart, and is made once if it's sent again" {
     (cup, ann, _, _) = cup_of_eight()
     (same_call, choice) = (ann.with_header("idempotency-key", "k1"), cup.choice_call("Ed"))
     same_call.send(choice)
-    scenarios.kill()
-    scenarios.start([])
+    restart()
     same_call.send(choice)
     expect cup.pairs() == ["Ann v Ed"]
   })

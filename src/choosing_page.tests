@@ -1,7 +1,7 @@
 // Starting and choosing, through the page.
 import test_tabs { css }
 import server/scenarios { becomes_true, wait }
-import ./club { Cup }
+import ./club { Cup, wait_a_moment }
 import ./main { play }
 
 with scenarios
@@ -50,7 +50,7 @@ test "an organizer whose choice arrives late doesn't choose for the next player"
     desk.click("Lock it in")
     ann.send(cup.choice_call("Hal"))
     desk.set_network(:ok)
-    wait(3s)
+    wait_a_moment()
     expect desk.is_visible("The turn has moved on, so that choice wasn't made.")
     expect cup.pairs() == ["Ann v Hal"]
   })

@@ -1,7 +1,6 @@
 // The time limit, and each turn's deadline.
-import tasks
 import server/scenarios { wait }
-import ./club { Cup, restart, timed_cup, wait_a_moment, wait_until }
+import ./club { Cup, race, restart, timed_cup, wait_a_moment, wait_until }
 import ./main { play }
 import ./people { invited }
 
@@ -132,11 +131,10 @@ test "if the player and the organizer choose just as time runs out, one choice i
     cup.add_guests("Bo Cy Di Ed Flo Gil Hal")
     cup.set_limit(1)
     cup.start()
-    attempts = [(ann, cup.choice_call("Ed")), (copy cup.organizer, cup.choice_call("Flo"))]
+    attempts = [ann.new_call(cup.choice_call("Ed")), cup.organizer.new_call(cup.choice_call("Flo"))]
     deadline = cup.overview().deadline else panic("the turn has a clock")
     wait(deadline - early_by - club.now())
-    replies =
-      simulate(only: [], () => tasks.map_index(2, i => attempts[i].0.post_call(attempts[i].1)))
+    replies = race(attempts)
     wait_a_moment()
     expect cup.pairs() == [
       match (replies[0].status(), replies[1].status()) {

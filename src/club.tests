@@ -6,9 +6,10 @@
 //
 // An `index` picks one of the current round's matches, and `names` are separated by spaces.
 import calls { Edit, ExportCall, Seen }
+import tasks
 import test_tabs { BrowserTab }
 import time
-import server/scenarios { TestClient }
+import server/scenarios { Call, Reply, TestClient }
 import ../share/overview { Details, Fixture, Overview, Status }
 import ../share/players { Player }
 import ../share/results { Side }
@@ -27,10 +28,10 @@ import ./tournaments
 pub data Cup { id: Text, organizer: TestClient }
 
 // Olga creates a tournament, and doesn't enter it.
-pub fn Cup.new() -> Cup {
-  organizer = joined("Olga")
-  id = organizer.send(Server.tournaments.create(Details { title: "Spring Cup", description: "" }))
-  Cup { id, organizer }
+pub fn Cup.new() -> Cup { create_cup(joined("Olga"), "Spring Cup") }
+
+pub fn create_cup(organizer: TestClient, title: Str) -> Cup {
+  Cup { id: organizer.send(create_call(title)), organizer }
 }
 
 // ## Tournaments to begin a scene with
@@ -88,6 +89,10 @@ pub fn timed_cup() -> (Cup, Map<Text, TestClient>) {
 }
 
 // ## Building a call
+
+pub fn create_call(title: Str = "Cup") -> ExportCall<Text> {
+  Server.tournaments.create(Details { title, description: "" })
+}
 
 pub fn Cup.start_call(self) -> ExportCall<()> {
   Server.choosing.start(@id, Seen.of(@overview().entrants.map(seat => seat.player)))
@@ -203,6 +208,12 @@ pub fn Cup.send_refused<T: Owned>(self, member: TestClient, call: ExportCall<T>)
   }
 
   "It was accepted."
+}
+
+// Sends these at once, and returns their replies. The test is run again for each order that's
+// tried.
+pub fn race(attempts: [Call]) -> List<Reply> {
+  simulate(only: [], () => tasks.map_index(attempts.size, index => attempts[index].send()))
 }
 
 pub const not_yours_to_clear =

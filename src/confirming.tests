@@ -1,12 +1,12 @@
 // Confirming a round's reported results in one go.
 import calls { Edit, Seen }
-import tasks
 import server/scenarios { TestClient }
 import ../share/overview { Fixture, ReportedResult, Status }
 import ../share/results { Place }
 import ./account { joined }
 import ./club {
-  Cup, mail_from, not_yours_to_clear, olga_v_ann, quarterfinals, semifinals, timed_cup, wait_until,
+  Cup, mail_from, not_yours_to_clear, olga_v_ann, quarterfinals, race, semifinals, timed_cup,
+  wait_until,
 }
 import ./corrections
 import ./main { play }
@@ -189,7 +189,7 @@ test "a result that's disputed as the list is confirmed ends up as one or the ot
       di.new_call(cup.dispute_call(0)),
     ]
     earlier = cup.deeds().size
-    statuses = simulate(only: [], () => tasks.map_index(3, i => attempts[i].send().status()))
+    statuses = race(attempts).map(reply => reply.status())
     expect statuses[..2] == [200, 200]
     expect (cup.fixture(0).status, cup.deeds()[earlier..].join(", "))
       == if statuses[2] == 200 {

@@ -1,7 +1,7 @@
 // The diagram, read back from the page.
 import test_tabs { BrowserTab, css }
-import server/scenarios { wait }
-import ./club { Cup, semifinals }
+import server/scenarios
+import ./club { Cup, semifinals, wait_a_moment }
 import ./main { play }
 
 with scenarios
@@ -20,7 +20,7 @@ test "the diagram grows round by round, with who chose whom and who regretted it
     cup.record(0, :underdog, score: "3–0")
     cup.record(1, :underdog)
     cup.organizer.send(cup.choice_call("Ed", remark: "Easier."))
-    wait(3s)
+    wait_a_moment()
     expect tab.texts(css(".box .name")).join(" ") == "Ann Bo Cy Flo Di Ed Ann Ed Bo Flo"
     expect tab.texts(css(".box .seed")).join(" ") == "1 2 3 6 4 5 1 4 2 3"
     expect tab.texts(css(".box .caption")) == ["regrets choosing", "meets", "chose", "meets"]
@@ -33,7 +33,7 @@ test "the diagram grows round by round, with who chose whom and who regretted it
     cup.record(0, :favorite)
     cup.record(1, :underdog)
     cup.record(0, :underdog)
-    wait(3s)
+    wait_a_moment()
     expect tab.texts(css(".crowned")) == ["Flo"]
     expect tab.texts(css("figure > *")) == ["Easy.", "Cy, before losing to Flo"]
   })
@@ -115,7 +115,7 @@ test "on a phone, the diagram opens at the latest round and scrolls back" with t
     expect not phone.overflows_horizontally(css("html"))
 
     cup.record(0, :underdog)
-    wait(3s)
+    wait_a_moment()
     expect phone.texts(css(".crowned")) == ["Flo"] and is_in_view(phone, css(".crowned"))
     phone.scroll_by(css(".scroller"), -2000.0, 0.0)
     expect is_in_view(phone, css(".box.regret"))

@@ -1,9 +1,8 @@
 // Deleting the invitation of someone who has a part in a tournament.
-import tasks
 import test_tabs { css }
 import server/scenarios { TestClient, anonymous, checkpoint }
 import ./account { joined, mailed_code, signed_in }
-import ./club { Cup, restart }
+import ./club { Cup, race, restart }
 import ./entries
 import ./main { play }
 import ./people { id_of, invited }
@@ -90,13 +89,10 @@ test "someone who is entered as their invitation is deleted either keeps both or
     (cup, admin) = (Cup(), signed_in("admin"))
     _ = invite(admin, "Ivy")
     ivy_id = id_of(admin, "Ivy")
-    attempts = [
-      (cup.organizer, Server.entries.add_members(cup.id, [ivy_id])),
-      (admin, Server.people.withdraw(ivy_id)),
-    ]
-
-    replies =
-      simulate(only: [], () => tasks.map_index(2, i => attempts[i].0.post_call(attempts[i].1)))
+    replies = race([
+      cup.organizer.new_call(Server.entries.add_members(cup.id, [ivy_id])),
+      admin.new_call(Server.people.withdraw(ivy_id)),
+    ])
     expect replies.count(reply => reply.status() == 200) == 1
     expect cup.overview().entrants.all(seat => seat.name == "Ivy")
   })

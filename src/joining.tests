@@ -3,6 +3,7 @@ import tasks
 import test_tabs { open_tab }
 import server/scenarios { anonymous, checkpoint, kill, start, wait }
 import ./account { join_by_form, joined, mailed_code, post_join, sign_in_by_form, signed_in }
+import ./club { restart, wait_a_moment }
 import ./main { play }
 import ./people { invited }
 import ./reset
@@ -46,8 +47,7 @@ test "a code that was mailed before joining closed is refused, even after a rest
 
     ada.send(closing)
     expect anonymous().send(with_code) fails e and e.message == needs_invitation
-    kill()
-    start([])
+    restart()
     expect anonymous().send(with_code) fails e and e.message == needs_invitation
     expect not has_account("zed")
 
@@ -123,7 +123,7 @@ test "staff see that joining is closed but can't open it, and can still sign in 
     (admin, (sam, sam_id)) = (signed_in("admin"), invited("sam", :staff))
     office = sam.open_tab("/people")
     admin.send(Server.people.set_joining(false))
-    wait(3s)
+    wait_a_moment()
     expect office.is_visible("Joining is closed, so a newcomer needs an invitation.")
     expect not office.is_visible("Open joining")
 

@@ -5,7 +5,7 @@ import test_tabs { BrowserTab, css }
 import server/scenarios { TestClient, wait }
 import ../share/overview { Details }
 import ./account { joined, signed_in }
-import ./club { Cup, wait_a_moment }
+import ./club { Cup, create_cup, wait_a_moment }
 import ./entries
 import ./main { play }
 import ./people { id_of }
@@ -127,8 +127,7 @@ test "nor do a shortlist, a dispute, the People screen or a refusal" with test_t
     }
 
     admin.send(Server.people.invite("עדי", "ivy@example.com", :member))
-    details = Details { title: "גביע", description: "" }
-    other = Cup { id: admin.send(Server.tournaments.create(details)), organizer: admin }
+    other = create_cup(admin, "גביע")
     other.add_members("עדי")
     other.add_guests("אב")
     cup.start()

@@ -1,11 +1,10 @@
 // People know each other by name alone, so two of them mustn't share one.
 import calls { Edit }
 import random
-import tasks
 import test_tabs { open_tab }
 import server/scenarios { checkpoint }
 import ./account { joined, mailed_code, signed_in }
-import ./club { Cup, rename }
+import ./club { Cup, race, rename }
 import ./entries
 import ./main { play }
 import ./people
@@ -42,10 +41,9 @@ test "a member can respell their own name, and nobody else can have it" {
 
 test "of two members who take a name at once, one gets it" {
   play(() => {
-    (names, members) = (["Ann", "Bo"], [joined("Ann"), joined("Bo")])
-    replies = tasks.map_index(2, i => {
-      members[i].post_call(Server.account.rename(Edit.of(names[i], "Cy")))
-    })
+    replies = race(
+      ["Ann", "Bo"].map(name => joined(name).new_call(Server.account.rename(Edit.of(name, "Cy"))))
+    )
 
     expect replies.map(reply => reply.status()).sorted() == [200, 400]
   })

@@ -1,7 +1,7 @@
 // What an organizer who plays can erase, and what they can't.
 import test_tabs
 import server/scenarios
-import ./club { Cup, not_yours_to_clear, olga_v_ann }
+import ./club { Cup, not_yours_to_clear, olga_v_ann, wait_a_moment }
 import ./main { play }
 import ./people { invited }
 
@@ -72,7 +72,7 @@ test "the page offers Clear and Delete to an organizer who won, and not to one w
     desk = cup.organizer.open_tab("/tournaments/{cup.id}?show=matches")
     expect not desk.is_visible("Clear result: Olga v Ann")
     cup.organizer.send(cup.confirm_call(0))
-    scenarios.wait(3s)
+    wait_a_moment()
     expect desk.is_visible("Clear result: Olga v Ann") == has_won
     desk.click("Manage")
     expect desk.is_visible("Delete the tournament") == has_won

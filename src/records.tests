@@ -1,12 +1,10 @@
 import random
 import test_tabs { BrowserTab, css }
 import server/scenarios
-import ../share/overview { Details }
 import ../share/results { Side }
-import ./club { Cup }
+import ./club { Cup, create_cup }
 import ./main { play }
 import ./spelling { one_name }
-import ./tournaments
 import ./entries
 
 with scenarios
@@ -28,8 +26,7 @@ fn eds_run() -> Cup {
 }
 
 fn another(cup: Cup, guests: Str) -> Cup {
-  id = cup.organizer.send(Server.tournaments.create(Details { title: "Plate", description: "" }))
-  next = Cup { ..cup, id }
+  next = create_cup(cup.organizer, "Plate")
   next.add_guests(guests)
   next
 }

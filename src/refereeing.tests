@@ -1,9 +1,8 @@
 // An admin referees the matches that the organizer plays in.
 import calls { Seen }
-import tasks
 import server/scenarios
 import ./account { joined, signed_in }
-import ./club { Cup, not_yours_to_clear, olga_v_ann, to_do_of }
+import ./club { Cup, not_yours_to_clear, olga_v_ann, race, to_do_of }
 import ./corrections
 import ./main { play }
 import ./people { invited }
@@ -94,12 +93,10 @@ test "the organizer can't clear a defeat by a guest that an admin recorded" {
 test "if the organizer deletes as an admin records her defeat, just one of them succeeds" {
   play(() => {
     (cup, ann) = olga_v_ann()
-    attempts = [
-      (signed_in("admin"), cup.report_call(0, :underdog)),
-      (cup.organizer, cup.delete_call()),
-    ]
-    replies =
-      simulate(only: [], () => tasks.map_index(2, i => attempts[i].0.post_call(attempts[i].1)))
+    replies = race([
+      signed_in("admin").new_call(cup.report_call(0, :underdog)),
+      cup.organizer.new_call(cup.delete_call()),
+    ])
     expect replies.count(reply => reply.status() == 200) == 1
     expect ann.send(Server.tournaments.list()).is_empty() == (replies[1].status() == 200)
   })

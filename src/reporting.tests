@@ -1,8 +1,7 @@
-import tasks
 import server/scenarios
 import ../share/results { Place }
 import ./account { joined, signed_in }
-import ./club { Cup, semifinals, to_do_of }
+import ./club { Cup, race, semifinals, to_do_of }
 import ./entries
 import ./main { play }
 
@@ -92,9 +91,7 @@ test "a report that's switched as it's being confirmed is never the one that cou
   play(() => {
     (cup, ann, di) = semifinals()
     di.send(cup.report_call(0, :favorite))
-    attempts = [(ann, cup.confirm_call(0)), (di, cup.report_call(0, :underdog))]
-    replies =
-      simulate(only: [], () => tasks.map_index(2, i => attempts[i].0.post_call(attempts[i].1)))
+    replies = race([ann.new_call(cup.confirm_call(0)), di.new_call(cup.report_call(0, :underdog))])
     expect replies.count(reply => reply.status() == 200) == 1
     expect cup.fixture(0).winner()?.name != "Di"
   })

@@ -1,8 +1,8 @@
 // Reporting and confirming, through the page.
 import test_tabs { BrowserTab, css }
-import server/scenarios { wait }
+import server/scenarios
 import ./account { joined, signed_in }
-import ./club { Cup, olga_v_ann, semifinals }
+import ./club { Cup, olga_v_ann, semifinals, wait_a_moment }
 import ./main { play }
 
 with scenarios
@@ -14,7 +14,7 @@ fn save_result(tab: BrowserTab, winner: Str, score: Str) {
   tab.click("{winner} won")
   tab.type("Score, with the winner's first (optional)", score)
   tab.click("Save the result")
-  wait(3s)
+  wait_a_moment()
 }
 
 test "one player reports, the other confirms, and the organizer records the rest" with test_tabs {
@@ -32,7 +32,7 @@ test "one player reports, the other confirms, and the organizer records the rest
     expect ann.texts(css(".own-match .lost b")) == ["Ann"]
     expect ann.is_visible("1 of 2 results confirmed") and ann.is_visible("Waiting for Bo v Cy.")
 
-    wait(3s)
+    wait_a_moment()
     desk.click("Record results")
     desk.click("Record the result")
     save_result(desk, "Bo", "")
@@ -40,7 +40,7 @@ test "one player reports, the other confirms, and the organizer records the rest
       == ["Di was left with Bo", "Olga chose Di for Ann", "Bo was left with Cy"]
     expect desk.texts(css(".match .badge")) == ["To be played", "Regretted", "Confirmed"]
     cup.record(0, :favorite)
-    wait(3s)
+    wait_a_moment()
     expect ann.texts(css(".champion h2")) == ["Di"]
     expect ann.is_visible("Entered as #4, and beat Ann, then Bo.")
   })
@@ -68,7 +68,7 @@ test "Confirm is stopped if the report has changed on the screen" with test_tabs
     di.send(cup.report_call(0, :favorite))
     ann = cup.open_as(ann_client)
     di.send(cup.report_call(0, :underdog))
-    wait(3s)
+    wait_a_moment()
     press_own(ann, "Confirm")
     expect ann.has_text(css("body"), "has changed since") and cup.fixture(0).status is :reported
   })

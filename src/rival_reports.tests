@@ -1,8 +1,7 @@
 // A player can't report over their opponent, unless the match is disputed.
-import tasks
 import test_tabs { BrowserTab, css }
 import server/scenarios
-import ./club { ann_v_hal, olga_v_ann, to_do_of, wait_a_moment }
+import ./club { ann_v_hal, olga_v_ann, race, to_do_of, wait_a_moment }
 import ./main { play }
 import ./people { invited }
 
@@ -75,9 +74,10 @@ test "an organizer can't report over their own opponent, and an admin can" {
 test "of two players who report at once, one is told what the other said" {
   play(() => {
     (cup, ann, hal) = ann_v_hal()
-    attempts = [(ann, cup.report_call(0, :favorite)), (hal, cup.report_call(0, :underdog))]
-    replies =
-      simulate(only: [], () => tasks.map_index(2, i => attempts[i].0.post_call(attempts[i].1)))
+    replies = race([
+      ann.new_call(cup.report_call(0, :favorite)),
+      hal.new_call(cup.report_call(0, :underdog)),
+    ])
     first = if replies[0].status() == 200 { "Ann" } else { "Hal" }
     expect replies.count(reply => reply.contains("{first} has reported that {first} won.")) == 1
     expect cup.deeds()[4..].map(deed => deed.starts_with(first)) == [true]

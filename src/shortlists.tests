@@ -1,8 +1,7 @@
 import calls { Seen }
-import tasks
 import server/scenarios { TestClient }
 import server/two_worlds
-import ./club { Cup, restart, started_cup, timed_cup, wait_a_moment }
+import ./club { Cup, race, restart, started_cup, timed_cup, wait_a_moment }
 import ./corrections
 import ./main { play }
 import ./people { invited }
@@ -160,7 +159,7 @@ test "a shortlist that's saved just as its turn begins either chooses or is refu
       members["Ann"].new_call(cup.choice_call("Hal")),
       members["Bo"].new_call(cup.shortlist_call(members["Bo"], "Hal Ed")),
     ]
-    statuses = simulate(only: [], () => tasks.map_index(2, i => attempts[i].send().status()))
+    statuses = race(attempts).map(reply => reply.status())
     wait_a_moment()
     expect (statuses == [200, 200] and cup.pairs() == ["Ann v Hal", "Bo v Ed"])
       or (statuses == [200, 403] and cup.pairs() == ["Ann v Hal"])

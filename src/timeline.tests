@@ -3,7 +3,7 @@ import test_tabs { css }
 import server/scenarios
 import ../share/overview { Details }
 import ./account { joined, signed_in }
-import ./club { Cup, ann_v_hal, rename, restart, semifinals }
+import ./club { Cup, ann_v_hal, rename, restart, semifinals, wait_a_moment }
 import ./corrections
 import ./entries
 import ./main { play }
@@ -152,7 +152,7 @@ test "an open page shows the whole timeline at every stage" with test_tabs {
         else => cup.record(0, :favorite)
       }
 
-      scenarios.wait(3s)
+      wait_a_moment()
       expect tab.texts(css(".deed")).reversed() == cup.deeds().map(deed => "{deed}.")
     }
   })

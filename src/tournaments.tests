@@ -1,7 +1,7 @@
 import test_tabs { css, open_tab }
 import server/scenarios { anonymous }
 import ./account { join_by_form, joined, signed_in }
-import ./club { Cup, semifinals }
+import ./club { Cup, create_cup, semifinals, wait_a_moment }
 import ./main { play }
 import ./people { invited }
 import ./entries
@@ -30,8 +30,8 @@ test "a newcomer joins, creates a tournament and signs out" with test_tabs {
 test "members see every tournament, newest first, and visitors see none" {
   play(() => {
     (ann, bo) = (joined("Ann"), joined("Bo"))
-    _ = ann.send(Server.tournaments.create(Details { title: "Spring Cup", description: "" }))
-    _ = bo.send(Server.tournaments.create(Details { title: "Summer Cup", description: "" }))
+    _ = create_cup(ann, "Spring Cup")
+    _ = create_cup(bo, "Summer Cup")
     listed = bo.send(Server.tournaments.list())
     expect listed.map(row => "{row.title}, {row.organizer}")
       == ["Summer Cup, Bo", "Spring Cup, Ann"]
@@ -106,7 +106,7 @@ test "a tournament that looked empty isn't deleted once someone has entered" wit
     desk = cup.open_as(cup.organizer)
     for label in ["Manage", "Delete the tournament"] { desk.click(label) }
     ann.send(Server.entries.enter(cup.id))
-    scenarios.wait(3s)
+    wait_a_moment()
     desk.click("Delete it")
     expect ann.send(Server.tournaments.list()).size == 1
     expect desk.has_text(css("body"), "has changed since")

@@ -1,12 +1,10 @@
 import calls { Seen }
 import server/scenarios { checkpoint, set_peer, wait }
-import ../share/overview { Details }
 import ./account { joined, signed_in }
-import ./club { Cup, mail_from, restart, timed_cup, wait_until }
+import ./club { Cup, create_cup, mail_from, restart, timed_cup, wait_until }
 import ./corrections
 import ./main { play }
 import ./people
-import ./tournaments
 
 with scenarios
 
@@ -106,9 +104,7 @@ test "once mail works again, only what's still true is sent, and not to a disabl
 
 test "whatever the title has in it, the mail is sent, and only to its player" {
   play(() => {
-    olga = joined("Olga")
-    details = Details { title: "Cup\r\nBcc: mal@example.com\r\n.\r\n\r\u{0}é", description: "" }
-    cup = Cup { id: olga.send(Server.tournaments.create(details)), organizer: olga }
+    cup = create_cup(joined("Olga"), "Cup\r\nBcc: mal@example.com\r\n.\r\n\r\u{0}é")
     _ = cup.enter_members(4)
     cup.set_limit(60)
     expect mail_from(() => cup.start()) == ["ann: {own_turn}"]
