@@ -43,6 +43,11 @@ def call(export, by=browser, **arguments):
         raise Refused(f"{export} was refused: {refusal.read().decode()}")
 
 
+def create(title):
+    """Returns the id of a new tournament, which the admin organizes."""
+    return call("tournaments/create", details={"title": title, "description": ""})
+
+
 def wait_for_server():
     for _ in range(600):
         with contextlib.suppress(OSError):

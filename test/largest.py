@@ -7,7 +7,7 @@ import pathlib
 import tempfile
 import time
 
-from built_server import Refused, call, invited, signed_in_to_server, wait_for
+from built_server import Refused, call, create, invited, signed_in_to_server, wait_for
 
 
 def name_of(number):
@@ -27,7 +27,7 @@ def take_step(cup):
 
 
 def play():
-    cup_id = call("tournaments/create", details={"title": "Open", "description": ""})
+    cup_id = create("Open")
     for number in range(1, 129):
         call("entries/add_guest", id=cup_id, name=name_of(number))
     entrants = call("tournaments/overview", id=cup_id)["entrants"]
@@ -41,7 +41,7 @@ def play():
 
 def changes_until_refused():
     """Creates a tournament, and keeps entering it and withdrawing."""
-    cup_id = call("tournaments/create", details={"title": "Door", "description": ""})
+    cup_id = create("Door")
     me = call("tournaments/overview", id=cup_id)["me"]
     for made in range(1, 6000):
         try:
@@ -55,16 +55,23 @@ def changes_until_refused():
     raise SystemExit("one member's changes were never refused")
 
 
-def choose_by_shortlists(log):
-    cup_id = call("tournaments/create", details={"title": "Open", "description": ""})
-    members = [invited(number, name_of(number), log) for number in range(1, 64)]
+def start_with_members(count, log):
+    """Starts a tournament of 128 with a time limit, where all but the first `count` are guests.
+    Returns its id, the members' browsers, and the players in order of rank."""
+    cup_id = create("Open")
+    members = [invited(number, name_of(number), log) for number in range(1, count + 1)]
     for member in members:
         call("entries/enter", by=member, id=cup_id)
-    for number in range(64, 129):
+    for number in range(count + 1, 129):
         call("entries/add_guest", id=cup_id, name=name_of(number))
     players = [seat["player"] for seat in call("tournaments/overview", id=cup_id)["entrants"]]
     call("choosing/set_time_limit", id=cup_id, change={"now": 10080})
     call("choosing/start", id=cup_id, seen=players)
+    return cup_id, members, players
+
+
+def choose_by_shortlists(log):
+    cup_id, members, players = start_with_members(63, log)
     wait_for(lambda: log.read_text().count(f"/tournaments/{cup_id}") == 63)
 
     for member in members[1:]:
@@ -81,15 +88,7 @@ def choose_by_shortlists(log):
 
 def report_a_round(log):
     """Returns the id of a tournament where 64 members have each reported beating a guest."""
-    cup_id = call("tournaments/create", details={"title": "Open", "description": ""})
-    members = [invited(number, name_of(number), log) for number in range(1, 65)]
-    for member in members:
-        call("entries/enter", by=member, id=cup_id)
-    for number in range(65, 129):
-        call("entries/add_guest", id=cup_id, name=name_of(number))
-    players = [seat["player"] for seat in call("tournaments/overview", id=cup_id)["entrants"]]
-    call("choosing/set_time_limit", id=cup_id, change={"now": 10080})
-    call("choosing/start", id=cup_id, seen=players)
+    cup_id, members, players = start_with_members(64, log)
     for chooser, opponent in zip(players[:63], players[64:]):
         call("choosing/choose", id=cup_id, seen={"round": 0, "chooser": chooser}, opponent=opponent)
     matches = call("tournaments/overview", id=cup_id)["rounds"][0]["matches"]
@@ -103,7 +102,7 @@ def confirm_a_round(log):
     cup = call("tournaments/overview", id=report_a_round(log))
 
     # With 63 of the day's changes left, the list is refused whole.
-    spare = call("tournaments/create", details={"title": "Spare", "description": ""})
+    spare = create("Spare")
     for number in range(62):
         call("entries/add_guest", id=spare, name=name_of(number))
     changes_until_refused()

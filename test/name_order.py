@@ -10,7 +10,7 @@ import shutil
 import subprocess
 import tempfile
 
-from built_server import URL, call, cookies, invited, signed_in_to_server, wait_for
+from built_server import URL, call, cookies, create, invited, signed_in_to_server, wait_for
 
 CHROMIUM = shutil.which("chromium") or shutil.which("google-chrome")
 
@@ -88,7 +88,7 @@ def admins_tab():
 
 def check_a_win_over(name, score, tab, ann, hal):
     call("account/rename", by=hal, change={"was": call("account/my_name", by=hal), "now": name})
-    cup_id = call("tournaments/create", details={"title": "Cup", "description": ""})
+    cup_id = create("Cup")
     for member in [ann, hal]:
         call("entries/enter", by=member, id=cup_id)
     entrants = call("tournaments/overview", id=cup_id)["entrants"]
