@@ -1,7 +1,7 @@
 // Starting and choosing, through the page.
 import test_tabs { css }
 import server/scenarios { becomes_true, wait }
-import ./club { Cup, wait_a_moment }
+import ./club { Cup, started_cup, wait_a_moment }
 import ./main { play }
 
 with scenarios
@@ -35,6 +35,17 @@ test "the organizer starts, and the turn passes from one player's screen to the 
     desk.click("Lock it in")
     expect cup.pairs() == ["Bo v Flo", "Cy v Gus", "Di v Ed"]
     expect cup.overview().rounds[0].matches[0].remark == "Easy."
+  })
+}
+
+test "a tab's title says when it's its member's turn" with test_tabs {
+  play(() => {
+    (cup, members) = started_cup()
+    (ann, bo) = (cup.open_as(members["Ann"]), cup.open_as(members["Bo"]))
+    expect ann.title() == "Your turn! Spring Cup" and bo.title() == "Spring Cup"
+    for label in ["Choose Hal", "Lock it in"] { ann.click(label) }
+    wait_a_moment()
+    expect ann.title() == "Spring Cup" and bo.title() == "Your turn! Spring Cup"
   })
 }
 

@@ -2,7 +2,7 @@
 import test_tabs { css }
 import server/scenarios { TestClient, anonymous, checkpoint }
 import ./account { joined, mailed_code, signed_in }
-import ./club { Cup, race, restart }
+import ./club { Cup, create_cup, race, restart }
 import ./entries
 import ./main { play }
 import ./people { id_of, invited }
@@ -66,6 +66,23 @@ test "an invitation can be deleted once its owner neither plays nor organizes" {
     ada.send(cup.handover_call("Olga"))
     sam.send(deleting)
     expect not sam.send(Server.people.list()).any(person => person.is_invited)
+  })
+}
+
+test "the refusal names the newest tournament that's in the way" {
+  play(() => {
+    (ada, _) = invited("Ada", :admin)
+    _ = invite(ada, "Ivy")
+    spring = Cup()
+    summer = create_cup(spring.organizer, "Summer Cup")
+    for cup in [summer, spring] { cup.add_members("Ivy") }
+    deleting = Server.people.withdraw(id_of(ada, "Ivy"))
+    expect spring.send_refused(ada, deleting).starts_with("Ivy is entered in “Summer Cup”")
+    ada.send(summer.handover_call("Ivy"))
+    expect spring.send_refused(ada, deleting).starts_with("Ivy organizes “Summer Cup”")
+    ada.send(summer.handover_call("Olga"))
+    summer.organizer.send(summer.delete_call())
+    expect spring.send_refused(ada, deleting) == ivy_has_a_place
   })
 }
 

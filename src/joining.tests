@@ -62,6 +62,21 @@ test "a code that was mailed before joining closed is refused, even after a rest
   })
 }
 
+test "a code that was refused works once joining is opened again within its hour" {
+  play(() => {
+    ((ada, _), since) = (invited("Ada", :admin), checkpoint())
+    _ = post_join("zed", none)
+    with_code =
+      Server.account.join("zed", "zed@example.com", "a-password", mailed_code("zed", since))
+    ada.send(Server.people.set_joining(false))
+    expect anonymous().send(with_code) fails e and e.message == needs_invitation
+    wait(55m)
+    ada.send(Server.people.set_joining(true))
+    anonymous().send(with_code)
+    expect signed_in("zed").send(Server.account.my_name()) == "zed"
+  })
+}
+
 test "while joining is closed, resets and ADMIN_EMAIL work, and no stranger is mailed" {
   play(() => {
     _ = joined("ann")

@@ -2,7 +2,7 @@ import random
 import test_tabs { BrowserTab, css }
 import server/scenarios
 import ../share/results { Side }
-import ./club { Cup, create_cup }
+import ./club { Cup, create_cup, started_cup, wait_a_moment }
 import ./main { play }
 import ./spelling { one_name }
 import ./entries
@@ -60,6 +60,22 @@ test "the records add up every tournament that has started" with test_tabs {
     expect rows(tab)
       == ["Bo|2|3|0|0|1|0", "Ed|0|2|2|1|2|0", "Ann|0|0|1|0|0|1", "Cy|0|0|1|0|0|0", "Di|0|0|1|0|0|0"]
     expect tab.texts(css("dd")) == ["Bo", "2 titles", "Ed", "2 upsets", "Ann", "1 regret"]
+  })
+}
+
+test "two players who share an honor are named, and three are counted" with test_tabs {
+  play(() => {
+    (cup, members) = started_cup()
+    members["Ann"].send(cup.choice_call("Hal"))
+    cup.choose("Gil Flo")
+    for index in [0, 1] { cup.record(index, :underdog) }
+    tab = cup.organizer.open_tab("/records")
+    expect tab.texts(css("dt")) == ["Most titles", "Giant killer", "Should have known better"]
+    expect tab.texts(css("dd"))
+      == ["Nobody yet", "Gil and Hal", "1 upset", "Ann and Bo", "1 regret"]
+    cup.record(2, :underdog)
+    wait_a_moment()
+    expect tab.texts(css("dd")) == ["Nobody yet", "3 players", "1 upset", "3 players", "1 regret"]
   })
 }
 

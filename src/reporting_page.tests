@@ -1,8 +1,8 @@
 // Reporting and confirming, through the page.
 import test_tabs { BrowserTab, css }
-import server/scenarios
+import server/scenarios { TestClient }
 import ./account { joined, signed_in }
-import ./club { Cup, olga_v_ann, semifinals, wait_a_moment }
+import ./club { Cup, ann_v_hal, olga_v_ann, semifinals, wait_a_moment }
 import ./main { play }
 
 with scenarios
@@ -130,5 +130,48 @@ test "a match that the organizer can settle doesn't send anyone to an admin" wit
     bo.send(cup.report_call(1, :favorite))
     cup.organizer.send(cup.handover_call("Ann"))
     expect ways_out(cup).is_empty()
+  })
+}
+
+// What's said of Ann's report that Hal won: in the timeline, on Olga's list, on Hal's card, and as
+// his own report is refused.
+fn accounts_of_report(cup: Cup, hal: TestClient) -> List<Text> {
+  desk = cup.open_as(cup.organizer)
+  desk.click("Confirm reported results")
+  [
+    cup.deeds().reversed()[0],
+    desk.texts(css(".reported li span")).join("|"),
+    cup.open_as(hal).texts(css(".own-match .news")).join("|"),
+    cup.send_refused(hal, cup.report_call(0, :underdog)),
+  ]
+}
+
+test "a score is shown without the spaces around it, and not at all if it's only spaces"
+    with test_tabs {
+  play(() => {
+    (cup, ann, hal) = ann_v_hal()
+    for (typed, shown) in [("  3-1 ", " (3-1)"), ("   ", "")] {
+      ann.send(cup.report_call(0, :underdog, typed))
+      expect accounts_of_report(cup, hal) == [
+        "Ann reported that Hal beat Ann{shown}",
+        "Hal beat Ann{shown}",
+        "Ann reports that Hal won{shown}.",
+        "Ann has reported that Hal won{shown}. You can confirm or dispute it.",
+      ]
+    }
+  })
+}
+
+test "a score that's only a zero-width space gets brackets on the list and the card alone"
+    with test_tabs {
+  play(() => {
+    (cup, ann, hal) = ann_v_hal()
+    ann.send(cup.report_call(0, :underdog, "\u{200b}"))
+    expect accounts_of_report(cup, hal) == [
+      "Ann reported that Hal beat Ann",
+      "Hal beat Ann (\u{200b})",
+      "Ann reports that Hal won (\u{200b}).",
+      "Ann has reported that Hal won. You can confirm or dispute it.",
+    ]
   })
 }

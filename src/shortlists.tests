@@ -90,6 +90,24 @@ test "each shortlist chooses its first available name, as the player's own choic
   })
 }
 
+test "a shortlist still chooses for a member who has been disabled" {
+  play(() => {
+    (cup, (ada, _)) = (Cup(), invited("Ada", :admin))
+    cup.add_guests("Gus")
+    bo = cup.enter("Bo")
+    cup.add_guests("Ian")
+    _ = cup.enter("Cy")
+    cup.add_guests("Ed Flo Gil Jo")
+    cup.set_limit(90)
+    cup.start()
+    cup.save_shortlist(bo, "Jo Gil")
+    ada.send(Server.people.set_disabled(cup.member_id("Bo"), true))
+    cup.choose("Jo")
+    wait_a_moment()
+    expect cup.deeds().last() == "Bo chose Gil from a shortlist"
+  })
+}
+
 test "if every name is taken, the turn waits" {
   play(() => {
     (cup, members) = started_cup()

@@ -1,5 +1,5 @@
 import calls { Seen }
-import server/scenarios { checkpoint, set_peer, wait }
+import server/scenarios { Checkpoint, checkpoint, set_peer, wait }
 import ./account { joined, signed_in }
 import ./club { Cup, create_cup, mail_from, restart, timed_cup, wait_until }
 import ./corrections
@@ -108,5 +108,57 @@ test "whatever the title has in it, the mail is sent, and only to its player" {
     _ = cup.enter_members(4)
     cup.set_limit(60)
     expect mail_from(() => cup.start()) == ["ann: {own_turn}"]
+  })
+}
+
+test "a turn that was given back gets a clock and a mail when its round opens afresh" {
+  play(() => {
+    cup = Cup()
+    ann = cup.enter_members(3)["Ann"]
+    cup.add_guests("Di Ed")
+    cup.set_limit(60)
+    cup.start()
+    cup.record(0, :favorite)
+    clearing =
+      Server.corrections.clear_result(cup.id, Seen.of(cup.overview().rounds[0].matches[0].fixture))
+    ann.send(cup.choice_call("Di"))
+    cup.take_back(0)
+    expect cup.chooser() == "Ann" and cup.deadline() is none
+    cup.organizer.send(clearing)
+    wait_until("14:00")
+    expect mail_from(() => cup.record(0, :favorite)) == ["ann: {own_turn}"]
+    expect cup.chooser() == "Ann" and cup.deadline() == "15:00"
+  })
+}
+
+// The text of each mail to them, with its lines joined by "|".
+fn letters_to(name: Str, since: Checkpoint) -> List<Text> {
+  since.outgoing_calls("MAIL {name}@example.com").map(it => it.body.lines().join("|"))
+}
+
+test "each letter has its own words, and ends with the tournament's link" {
+  play(() => {
+    cup = Cup()
+    cup.add_guests("Gus")
+    _ = cup.enter("Bo")
+    cup.add_guests("Ian")
+    _ = cup.enter("Cy")
+    cup.add_guests("Ed Flo Gil Jo")
+    cup.set_limit(90)
+    wait_until("10:00")
+    (since, link) = (checkpoint(), "https://app.example/tournaments/{cup.id}")
+    terms = "The time allowed is 1 hour 30 minutes, until 2027-03-01 at 11:30 UTC. After that, the lowest-ranked opponent who's available is given."
+    expect mail_from(() => cup.start())
+      == ["bo: Make a shortlist", "olga: It's a guest's turn to choose"]
+    expect letters_to("bo", since) == [
+      "A round of “Spring Cup” has opened, and you'll have 1 hour 30 minutes to choose when your turn comes. Make a shortlist now, and it will choose for you.||{link}",
+    ]
+    expect letters_to("olga", since)
+      == ["It's time to choose an opponent for Gus in “Spring Cup”. {terms}||{link}"]
+
+    later = checkpoint()
+    expect mail_from(() => cup.choose("Jo")) == ["bo: {own_turn}"]
+    expect letters_to("bo", later)
+      == ["It's your turn to choose an opponent in “Spring Cup”. {terms}||{link}"]
   })
 }
