@@ -93,7 +93,7 @@ Of the steps that the server's changes are built from:
 - That each rule about changes refuses a bad one, which src/state.tests makes on purpose.
 
 ## The code
-Start with ranking.stet, round.stet and bracket.stet in src/, which are the tournament itself. access.stet says who may do what, and state.stet and rules.stet hold every change to that. turns.stet makes the automatic choices, and turn_mail.stet sends a tournament's mail. showing.stet makes what the page is given. The page is in site/, and share/ has what both sides use, such as the diagram's layout, and direction.stet, which keeps a name from reordering a sentence. After changing a saved type, run `stet accept`.
+Start with ranking.stet, round.stet and bracket.stet in src/, which are the tournament itself. access.stet says who may do what, and state.stet and rules/ hold every change to that. turns.stet makes the automatic choices, and turn_mail.stet sends a tournament's mail. showing.stet makes what the page is given. The page is in site/, and share/ has what both sides use, such as the diagram's layout, and direction.stet, which keeps a name from reordering a sentence. After changing a saved type, run `stet accept`.
 
 The page uses Stet's look, sortable, zoomable, data_table, dialog, tabs, menus, toasts, tooltips and combobox. On a phone the diagram scrolls sideways without zoomable, since fitting it to the screen would leave the names too small to read. A shortlist is picked with buttons and not combobox's MultiSelect, since on a phone its keyboard would cover the names. The results to confirm are a plain list and not a data_table, since they're sentences to be read in match order, with nothing to sort or page.
 

@@ -7,7 +7,7 @@ import ../share/overview { Fixture, ReportedResult }
 import ../share/results { Place, Score, Side }
 import ./access
 import ./round { Outcome, Report }
-import ./rules
+import ./rules/outcomes
 import ./showing
 import ./state { State }
 import ./timeline
@@ -105,7 +105,7 @@ export mutation confirm_listed(
         and outcome_at(confirmed, place) == :confirmed(made))
   }
 
-  prove rules.nobody_confirms_alone(tournament, confirmed, tx.user_id)
+  prove outcomes.nobody_confirms_alone(tournament, confirmed, tx.user_id)
 
   // The timeline's new entries come with a change.
   spec first = unchanged[0].fixture.place

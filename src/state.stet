@@ -6,7 +6,14 @@ import server/saved_state
 import server/store
 import ../share/players { Player }
 import ./roles { Role }
-import ./rules
+import ./rules/allowance
+import ./rules/choices
+import ./rules/membership
+import ./rules/organizing
+import ./rules/outcomes
+import ./rules/progress
+import ./rules/timeline
+import ./rules/turn_clock
 import ./spelling
 import ./tournament { Tournament }
 
@@ -127,260 +134,78 @@ pub State is saved_state.Stored {
   staff_role = Role.staff.rank()  // The lowest rank for an export that takes `Staff`.
 
   // This runs after every change, whichever mutation, job or sign-up made it. If a rule is broken,
-  // nothing is saved.
+  // nothing is saved. Each subject has a file in rules/, and none of those uses access.stet, so a
+  // slip there can't hide here too.
   fn rules(before: State, after: State, edit tx: saved_state.Tx) {
-    State { names, tournaments, events, is_joining_open, new_turns: _, shortlists } = after
-    is_admin = tx.role >= Role.admin.rank()
+    // A new table won't compile until it's listed here. Give it a rule, too.
+    State { names: _, tournaments: _, events: _, is_joining_open: _, new_turns: _, shortlists: _ } =
+      after
 
-    only_own_name = names.all_changes(before.names, (member_id, _, _) => member_id == tx.user_id)
-    kept_names = tx.keeps_rule(
-      "only staff can set someone else's name",
-      only_own_name or tx.role >= Role.staff.rank(),
+    membership.keep(before, after, edit tx)
+    organizing.keep(before, after, edit tx)
+
+    // These three are here since they read the shortlists. Keep at least one, as it's only a
+    // function with a `proved require` of its own that passes those in rules/ on to each mutation.
+    var kept = tx.keeps_rule(
+      "only its owner edits a shortlist",
+      edits_only_own_shortlist(before, after, tx.user_id),
     )
-    proved require kept_names
+    proved require kept
 
-    are_distinct = names.all_changes(before.names, (_, _, now) => {
-      names.count_by(it => it.spelled, spelling.key(now else return true)) <= 1
-    })
+    kept =
+      tx.keeps_rule("a shortlist goes with its round", shortlists_go_with_rounds(before, after))
+    proved require kept
 
-    kept_distinct = tx.keeps_rule("nobody is given another member's name", are_distinct)
-    proved require kept_distinct
-
-    kept_joining = tx.keeps_rule(
-      "only an admin closes or opens joining",
-      is_joining_open == before.is_joining_open or is_admin,
+    kept = tx.keeps_rule(
+      "an automatic choice is the one that's due",
+      chooses_as_instructed(before, after, tx.now),
     )
-    proved require kept_joining
+    proved require kept
 
-    // Each account gets its name in the change that adds it. ADMIN_EMAIL's counts as the admin's
-    // own.
-    adds_nobody = names.all_changes(before.names, (_, was, _) => was is not none)
-    kept_closed = tx.keeps_rule(
-      "while joining is closed, only staff add a member",
-      before.is_joining_open or adds_nobody or tx.role >= Role.staff.rank(),
-    )
-    proved require kept_closed
-
-    // Deleting an invitation removes its name in the same change.
-    strands_nobody = names.all_changes(before.names, (member_id, _, now) => {
-      now is not none or tournaments.all().values().all(it => rules.has_no_part_in(it, member_id))
-    })
-
-    kept_places = tx.keeps_rule("no entrant or organizer is removed from the club", strands_nobody)
-    proved require kept_places
-
-    organizer_edits = tournaments.all_changes(before.tournaments, (_, was, now) => {
-      rules.only_organizer_edits(was, now, tx.user_id)
-    })
-
-    kept_edits =
-      tx.keeps_rule("only the organizer creates, starts, edits or deletes", organizer_edits)
-    proved require kept_edits
-
-    // The rules below are about edits, and wouldn't see what a tournament was created with.
-    begins_empty = tournaments.all_changes(before.tournaments, (_, was, now) => {
-      was is not none or now?.entrants().size() == 0
-    })
-
-    kept_begins_empty = tx.keeps_rule("a new tournament has no entrants", begins_empty)
-    proved require kept_begins_empty
-
-    handed_over = all_edits(before, after, (was, now) => {
-      now.organizer_id == was.organizer_id or was.organizer_id == tx.user_id or is_admin
-    })
-
-    kept_handover = tx.keeps_rule("only the organizer or an admin hands it over", handed_over)
-    proved require kept_handover
-
-    organizer_ranks =
-      all_edits(before, after, (was, now) => rules.only_organizer_ranks(was, now, tx.user_id))
-    kept_ranks = tx.keeps_rule("only the organizer ranks the entrants", organizer_ranks)
-    proved require kept_ranks
-
-    chosen_in_turn =
-      all_edits(before, after, (was, now) => rules.only_chooser_chooses(was, now, tx.user_id))
-    kept_turns =
-      tx.keeps_rule("only the player whose turn it is, or the organizer, chooses", chosen_in_turn)
-    proved require kept_turns
-
-    is_as_instructed = tournaments.all_changes(before.tournaments, (id, was, now) => {
-      (some(previous), some(current)) = (was, now) else return true
-      rules.automatic_choices_are_due(
-        previous,
-        current,
-        tx.now,
-        before.choosers_shortlist(id, previous),
-      )
-    })
-
-    kept_instructions = tx.keeps_rule("an automatic choice is the one that's due", is_as_instructed)
-    proved require kept_instructions
-
-    players_report = all_edits(
-      before,
-      after,
-      (was, now) => rules.only_players_report(was, now, tx.user_id, is_admin),
-    )
-    kept_reports = tx.keeps_rule("only its players or a referee change a result", players_report)
-    proved require kept_reports
-
-    takes_two =
-      all_edits(before, after, (was, now) => rules.nobody_confirms_alone(was, now, tx.user_id))
-    kept_takes_two = tx.keeps_rule("nobody confirms their own report", takes_two)
-    proved require kept_takes_two
-
-    defeats_stand = tournaments.all_changes(before.tournaments, (_, was, now) => {
-      rules.own_defeats_stand(was else return true, now, tx.user_id)
-    })
-
-    kept_defeats = tx.keeps_rule("nobody erases their own defeat", defeats_stand)
-    proved require kept_defeats
-
-    reports_stand = tournaments.all_changes(before.tournaments, (_, was, now) => {
-      now is not none or not rules.has_unsettled_result(was else return true, tx.user_id)
-    })
-
-    kept_unsettled = tx.keeps_rule("nobody deletes their own unsettled result", reports_stand)
-    proved require kept_unsettled
-
-    cleared_fairly = all_edits(before, after, (was, now) => {
-      rules.own_results_are_cleared_fairly(was, now, tx.user_id)
-    })
-
-    kept_clearing =
-      tx.keeps_rule("a player clears only a win, or their word against a guest", cleared_fairly)
-    proved require kept_clearing
-
-    own_choices =
-      all_edits(before, after, (was, now) => rules.choices_are_signed(was, now, tx.user_id))
-    kept_own_choices = tx.keeps_rule("nobody chooses or speaks in another's name", own_choices)
-    proved require kept_own_choices
-
-    own_reports =
-      all_edits(before, after, (was, now) => rules.reports_are_signed(was, now, tx.user_id))
-    kept_own_reports = tx.keeps_rule("nobody reports in another's name", own_reports)
-    proved require kept_own_reports
-
-    rivals_stand =
-      all_edits(before, after, (was, now) => rules.opponents_reports_stand(was, now, tx.user_id))
-    kept_rivals = tx.keeps_rule("no player replaces an opponent's undisputed report", rivals_stand)
-    proved require kept_rivals
-
-    disputes_last = all_edits(before, after, rules.disputes_last)
-    kept_disputes = tx.keeps_rule("a dispute lasts until it's confirmed or cleared", disputes_last)
-    proved require kept_disputes
-
-    loses_nothing = all_edits(before, after, rules.reopening_loses_nothing)
-    kept_reopening = tx.keeps_rule("reopening the entries loses no choice or result", loses_nothing)
-    proved require kept_reopening
-
-    is_one_step =
-      all_edits(before, after, (was, now) => rules.one_step_at_a_time(was, now, tx.user_id))
-    kept_one_step = tx.keeps_rule("a change takes one step, or only confirms reports", is_one_step)
-    proved require kept_one_step
-
-    goes_on =
-      all_edits(before, after, (was, now) => rules.is_stalled(was) or not rules.is_stalled(now))
-    kept_going = tx.keeps_rule("no change stalls a tournament", goes_on)
-    proved require kept_going
-
-    are_marked = all_edits(before, after, rules.given_back_turns_are_marked)
-    kept_given_back = tx.keeps_rule("a turn that's given back stays so until it ends", are_marked)
-    proved require kept_given_back
-
-    is_timed_fairly =
-      all_edits(before, after, (was, now) => rules.turns_get_their_time(was, now, tx.now))
-    kept_clock = tx.keeps_rule("each turn gets the whole time limit", is_timed_fairly)
-    proved require kept_clock
-
-    only_own_shortlist = shortlists.all_changes(before.shortlists, (key, _, now) => {
-      if 0 <= key.1 < round_count(tournaments.get(key.0)) {
-        key.2 == tx.user_id
-      } else {
-        now is none
-      }
-    })
-
-    kept_shortlists = tx.keeps_rule("only its owner edits a shortlist", only_own_shortlist)
-    proved require kept_shortlists
-
-    go_with_round = tournaments.all_changes(before.tournaments, (id, was, now) => {
-      after.has_dropped_shortlists(id, kept: round_count(now), had: round_count(was))
-    })
-
-    kept_undoing = tx.keeps_rule("a shortlist goes with its round", go_with_round)
-    proved require kept_undoing
-
-    is_true_record = events.all_changes(before.events, (key, was, now) => {
-      event = now else return not tournaments.has(key.0)
-      tournament = tournaments.get(key.0) else return false
-      is_signed = if event.is_automatic {
-        previous = before.tournaments.get(key.0) else return false
-        rules.automatic_choice(previous, tournament)?.made_by == event.actor_id
-      } else {
-        event.actor_id == tx.user_id
-      }
-
-      was is none and is_signed and event.at == tx.now
-    })
-
-    kept_true_record = tx.keeps_rule("the timeline isn't forged or rewritten", is_true_record)
-    proved require kept_true_record
-
-    are_named = events.all_changes(before.events, (_, _, now) => {
-      event = now else return true
-      event.actor_name == names.get(event.actor_id)
-    })
-
-    kept_named = tx.keeps_rule("an entry has the name that it was made under", are_named)
-    proved require kept_named
-
-    is_recorded = tournaments.all_changes(before.tournaments, (id, _, now) => {
-      now is none or events.count_under(id) > before.events.count_under(id)
-    })
-
-    kept_recorded = tx.keeps_rule("every change is in the timeline", is_recorded)
-    proved require kept_recorded
-
-    are_news = events.all_changes(before.events, (key, _, now) => {
-      now is none or tournaments.get(key.0) != before.tournaments.get(key.0)
-    })
-
-    kept_news = tx.keeps_rule("an entry is only added with a change", are_news)
-    proved require kept_news
-
-    leaves_nothing = tournaments.all_changes(before.tournaments, (id, _, now) => {
-      now is not none or events.count_under(id) == 0
-    })
-
-    kept_deleting = tx.keeps_rule("the timeline goes with its tournament", leaves_nothing)
-    proved require kept_deleting
-
-    today = member_day(tx.user_id, tx.now)
-    has_changes_left = events.all_changes(before.events, (_, _, now) => {
-      event = now else return true
-      event.is_automatic or events.count_by(it => it.changes, today) <= most_daily_changes
-    })
-
-    kept_changes = tx.keeps_rule("a member makes only so many changes a day", has_changes_left)
-    proved require kept_changes
-
-    has_tournaments_left = tournaments.all_changes(before.tournaments, (_, was, _) => {
-      created = events.count_by(it => it.creations, today)
-      was is not none
-        or before.events.count_by(it => it.creations, today) < created <= most_daily_tournaments
-    })
-
-    kept_tournaments =
-      tx.keeps_rule("a member creates only so many tournaments a day", has_tournaments_left)
-    proved require kept_tournaments
+    choices.keep(before, after, edit tx)
+    outcomes.keep(before, after, edit tx)
+    progress.keep(before, after, edit tx)
+    turn_clock.keep(before, after, edit tx)
+    timeline.keep(before, after, edit tx)
+    allowance.keep(before, after, edit tx)
   }
+}
+
+// ## The rules that read shortlists
+
+// Once its round has gone, a shortlist can only be removed, and anyone may do that.
+fn edits_only_own_shortlist(before: State, after: State, user_id: Str) -> Bool {
+  after.shortlists.all_changes(before.shortlists, (key, _, now) => {
+    if 0 <= key.1 < round_count(after.tournaments.get(key.0)) {
+      key.2 == user_id
+    } else {
+      now is none
+    }
+  })
+}
+
+fn chooses_as_instructed(before: State, after: State, at: Moment) -> Bool {
+  after.tournaments.all_changes(before.tournaments, (id, was, now) => {
+    (some(previous), some(current)) = (was, now) else return true
+    choices.automatic_choices_are_due(
+      previous,
+      current,
+      at,
+      before.choosers_shortlist(id, previous),
+    )
+  })
 }
 
 fn State.choosers_shortlist(self, id: Str, tournament: Tournament) -> List<Player> {
   turn = tournament.turn() else return []
   :member(member_id) = turn.chooser else return []
   @shortlists.get((id, turn.round, member_id)) else []
+}
+
+fn shortlists_go_with_rounds(before: State, after: State) -> Bool {
+  after.tournaments.all_changes(before.tournaments, (id, was, now) => {
+    after.has_dropped_shortlists(id, kept: round_count(now), had: round_count(was))
+  })
 }
 
 // Whether no shortlist is left in a round that has gone, when a tournament `had` so many rounds.
@@ -396,10 +221,3 @@ pub proof fn one_round_is_dropped(db: State, id: Str, kept: Int, had: Int) {
 }
 
 fn round_count(tournament: Tournament?) -> Int { tournament?.rounds().size else 0 }
-
-// Tests each tournament that was there before a change, and has been edited by it.
-inline fn all_edits(before: State, after: State, rule: fn(Tournament, Tournament) -> Bool) -> Bool {
-  after.tournaments.all_changes(before.tournaments, (_, was, now) => {
-    rule(was else return true, now else return true)
-  })
-}
