@@ -1,7 +1,7 @@
 // A tournament as the page is given it, with names filled in and the user's permissions worked out.
 import ./direction { isolated }
 import ./players { Player }
-import ./results { Place, Side }
+import ./results { Place, Side, bracketed }
 import ./time_limits { TimeLimit }
 
 pub type Title = Text
@@ -50,6 +50,12 @@ pub fn Fixture.has(self, player: Player) -> Bool {
 
 pub fn Fixture.opponent_of(self, player: Player) -> read Seat {
   if @favorite.player == player { @underdog } else { @favorite }
+}
+
+// As in "Ann beat Hal (3-1)".
+pub fn Fixture.describe_win(self, side: Side, score: Str) -> Text {
+  winner = @seat(side)
+  "{winner.mention()} beat {@opponent_of(winner.player).mention()}{bracketed(score)}"
 }
 
 // A line of the organizer's list of results to confirm. Each new report has a new `revision`.

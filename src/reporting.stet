@@ -2,9 +2,8 @@
 // it, so nobody confirms a report that was changed under them.
 import calls { Seen }
 import server/backend { Tx }
-import ../share/direction { isolated }
 import ../share/overview { Fixture, ReportedResult }
-import ../share/results { Place, Score, Side }
+import ../share/results { Place, Score, Side, bracketed }
 import ./access
 import ./round { Outcome, Report }
 import ./rules/outcomes
@@ -42,7 +41,7 @@ fn check_nothing_to_answer(db: State, tx: Tx, tournament: Tournament, place: Pla
   made = access.report_in_the_way(tx.user_id, tx.role, tournament, place) else return
   winner = showing.fixture(db, tournament.rounds()[place.round], place).seat(made.winner).mention()
   reporter = showing.mention(db, :member(made.reported_by))
-  news = "{reporter} has reported that {winner} won{bracketed_score(made)}"
+  news = "{reporter} has reported that {winner} won{bracketed(score_to_say(made))}"
   fail calls.invalid("{news}. You can confirm or dispute it.")
 }
 
@@ -130,7 +129,7 @@ fn add_confirmations(
     invariant db.events.count_in(:under(id)) == (old db.events).count_in(:under(id)) + done
 
     made = access.report_to_answer(tx, tournament, listed.fixture.place)
-    timeline.add(edit db, edit tx, id, "confirmed that {who_won(listed.fixture, made)}")
+    add_entry(edit db, edit tx, id, "confirmed", listed.fixture, made)
   }
 }
 
@@ -172,14 +171,14 @@ fn save(
   if tournament.match_at(fixture.place)?.outcome == outcome { return }  // As in a second dispute.
   turns.save(edit db, edit tx, id, tournament, tournament.with_stage(:started(bracket), tx.now))
   made = outcome.report() else panic("only a correction clears a result")
-  timeline.add(edit db, edit tx, id, "{verb} that {who_won(fixture, made)}")
+  add_entry(edit db, edit tx, id, verb, fixture, made)
 }
 
-fn who_won(fixture: Fixture, made: Report) -> Text {
-  winner = fixture.seat(made.winner)
-  "{winner.mention()} beat {fixture.opponent_of(winner.player).mention()}{bracketed_score(made)}"
+// `verb` is what the user did, as in "confirmed".
+fn add_entry(edit db: State, edit tx: Tx, id: Str, verb: Str, fixture: Fixture, made: Report) {
+  win = fixture.describe_win(made.winner, score_to_say(made))
+  timeline.add(edit db, edit tx, id, "{verb} that {win}")
 }
 
-fn bracketed_score(made: Report) -> Text {
-  if made.score.is_blank() { "" } else { " ({isolated(made.score.trim())})" }
-}
+// A `Fixture`'s score is only trimmed of ASCII spaces. This also leaves out one that's all other kinds.
+fn score_to_say(made: Report) -> Str { if made.score.is_blank() { "" } else { made.score.trim() } }

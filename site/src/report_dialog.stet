@@ -18,7 +18,10 @@ pub view ReportDialog(
     <h2>{wording.pair(shown.fixture)}</h2>
     <form
       on.submit={
-        // allow(unchecked-edit): the server refuses this one, and says what was reported.
+        // If the opponent has reported since this opened, `seen` would stop the first press on the
+        // page, which can only say that something has changed. Sending the match as it is now lets
+        // the press reach the server, whose refusal says what was reported and how to answer it.
+        // allow(unchecked-edit): the server saves no report over an opponent's undisputed one.
         sent = if shown.must_answer() { Seen.of(shown.fixture) } else { seen }
         await Server.reporting.report(id, sent, form)
         on.close()

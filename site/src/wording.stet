@@ -1,6 +1,7 @@
 // The sentences that tell a match's story.
 import ../../share/direction { isolated }
 import ../../share/overview { Fixture, MatchView }
+import ../../share/results { bracketed }
 
 pub fn pair(fixture: Fixture) -> Text {
   "{fixture.favorite.mention()} v {fixture.underdog.mention()}"
@@ -19,7 +20,7 @@ pub fn origin(shown: MatchView) -> Text {
 pub fn news(shown: MatchView) -> Text? {
   fixture = shown.fixture
   reporter = isolated(try shown.reporter)
-  win = "{fixture.seat(try fixture.reported_winner).mention()} won{bracketed_score(fixture)}"
+  win = "{fixture.seat(try fixture.reported_winner).mention()} won{bracketed(fixture.score)}"
   match fixture.status {
     :unplayed => none
     :reported => "{reporter} reports that {win}."
@@ -29,14 +30,9 @@ pub fn news(shown: MatchView) -> Text? {
   }
 }
 
-// As in "Ann beat Hal (3-1)".
 pub fn reported_win(fixture: Fixture) -> Text {
-  winner = fixture.seat(fixture.reported_winner else panic("only a reported result is listed"))
-  "{winner.mention()} beat {fixture.opponent_of(winner.player).mention()}{bracketed_score(fixture)}"
-}
-
-fn bracketed_score(fixture: Fixture) -> Text {
-  if fixture.score.is_empty() { "" } else { " ({isolated(fixture.score)})" }
+  winner = fixture.reported_winner else panic("only a reported result is listed")
+  fixture.describe_win(winner, fixture.score)
 }
 
 pub fn story(shown: MatchView) -> Text {
