@@ -21,8 +21,7 @@ export mutation start(edit db: State, edit tx: Tx, id: Text, seen: Seen<List<Pla
     entrants.players,
     "The entrants have just changed. Check the ranking, and start again.",
   )
-  bracket = Bracket(entrants)
-  turns.save(edit db, edit tx, id, tournament, tournament.with_stage(:started(bracket), tx.now))
+  turns.save_bracket(edit db, edit tx, id, tournament, Bracket(entrants))
   timeline.add(edit db, edit tx, id, "started the tournament with {entrants.size()} entrants")
 }
 
@@ -47,7 +46,7 @@ export mutation choose(
   }
 
   bracket.choose(opponent, Choice { made_by: tx.user_id, remark })
-  turns.save(edit db, edit tx, id, tournament, tournament.with_stage(:started(bracket), tx.now))
+  turns.save_bracket(edit db, edit tx, id, tournament, bracket)
   timeline.add(edit db, edit tx, id, describe(db, tx.user_id, seen.value.chooser, opponent))
 }
 

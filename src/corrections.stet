@@ -7,14 +7,14 @@ import ./access
 import ./reporting
 import ./state { State }
 import ./timeline
-import ./tournament { Tournament }
+import ./turns
 
 export mutation take_back_choice(edit db: State, edit tx: Tx, id: Text, seen: Seen<Fixture>) {
   tournament = access.for_organizer(db, tx, id)
   reporting.check_unchanged(db, tournament, seen)
   var bracket = tournament.bracket()
   bracket.take_back_choice(seen.value.place)
-  db.tournaments.put(id, Tournament { ..tournament, stage: :started(bracket), clock: :given_back })
+  turns.save(edit db, edit tx, id, tournament, tournament.with_turn_given_back(bracket))
   Fixture { favorite, underdog, .. } = seen.value
   deed = "took back {favorite.mention()}'s choice of {underdog.mention()}"
   timeline.add(edit db, edit tx, id, deed)
@@ -25,7 +25,7 @@ export mutation clear_result(edit db: State, edit tx: Tx, id: Text, seen: Seen<F
   reporting.check_unchanged(db, tournament, seen)
   var bracket = tournament.bracket()
   bracket.clear_result(seen.value.place)
-  db.tournaments.put(id, tournament.with_stage(:started(bracket), tx.now))
+  turns.save_bracket(edit db, edit tx, id, tournament, bracket)
   db.remove_shortlists(:under((id, seen.value.place.round + 1)))
   Fixture { favorite, underdog, .. } = seen.value
   deed = "cleared the result of {favorite.mention()} v {underdog.mention()}"
@@ -44,7 +44,8 @@ export mutation reopen_entries(edit db: State, edit tx: Tx, id: Text) {
     fail calls.invalid("Play has begun. Take back its results and choices first.")
   }
 
-  db.tournaments.put(id, tournament.with_stage(:entering(tournament.entrants()), tx.now))
+  reopened = tournament.with_stage(:entering(tournament.entrants()), tx.now)
+  turns.save(edit db, edit tx, id, tournament, reopened)
   db.remove_shortlists(:under(id))
   timeline.add(edit db, edit tx, id, "reopened the entries")
 }

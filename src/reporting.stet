@@ -97,7 +97,7 @@ export mutation confirm_listed(
     }
   }
 
-  confirmed = tournament.with_stage(:started(bracket), tx.now)
+  spec confirmed = tournament.with_stage(:started(bracket), tx.now)
   prove every place: Place {
     outcome_at(confirmed, place) == outcome_at(tournament, place)
       or (outcome_at(tournament, place) is :reported(made)
@@ -110,7 +110,7 @@ export mutation confirm_listed(
   spec first = unchanged[0].fixture.place
   prove outcome_at(tournament, first) is :reported(_)
   prove outcome_at(confirmed, first) is :confirmed(_)
-  turns.save(edit db, edit tx, id, tournament, confirmed)
+  turns.save_bracket(edit db, edit tx, id, tournament, bracket)
   unchanged.size
 }
 
@@ -169,7 +169,7 @@ fn save(
   var bracket = tournament.bracket()
   bracket.set_outcome(fixture.place, outcome)
   if tournament.match_at(fixture.place)?.outcome == outcome { return }  // As in a second dispute.
-  turns.save(edit db, edit tx, id, tournament, tournament.with_stage(:started(bracket), tx.now))
+  turns.save_bracket(edit db, edit tx, id, tournament, bracket)
   made = outcome.report() else panic("only a correction clears a result")
   add_entry(edit db, edit tx, id, verb, fixture, made)
 }

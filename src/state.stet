@@ -112,10 +112,6 @@ pub fn State.remove_shortlists(edit self, range: store.Range<ShortlistKey>) {
   _ = @shortlists.remove_range(range)
 }
 
-pub spec fn State.has_no_shortlists(self, id: Str, round: Int) -> Bool {
-  @shortlists.count_in(:under((id, round))) == 0
-}
-
 pub const database = saved_state.Database<State>.new()
 
 // Users sign in with an email address that they've shown is theirs. Their session is in a cookie.
@@ -208,6 +204,8 @@ fn shortlists_go_with_rounds(before: State, after: State) -> Bool {
   })
 }
 
+fn round_count(tournament: Tournament?) -> Int { tournament?.rounds().size else 0 }
+
 // Whether no shortlist is left in a round that has gone, when a tournament `had` so many rounds.
 fn State.has_dropped_shortlists(self, id: Str, kept: Int, had: Int) -> Bool {
   if kept >= had { return true }
@@ -215,9 +213,13 @@ fn State.has_dropped_shortlists(self, id: Str, kept: Int, had: Int) -> Bool {
   every round in kept..had { @shortlists.count_under((id, round)) == 0 }
 }
 
+// `corrections.clear_result` undoes at most one round, and removes just that one's shortlists. Its
+// proof uses this lemma to show that that's enough for the rule above.
 pub proof fn one_round_is_dropped(db: State, id: Str, kept: Int, had: Int) {
   require kept > 0 and had <= kept + 1 and db.has_no_shortlists(id, kept)
   claim db.has_dropped_shortlists(id, kept, had)
 }
 
-fn round_count(tournament: Tournament?) -> Int { tournament?.rounds().size else 0 }
+pub spec fn State.has_no_shortlists(self, id: Str, round: Int) -> Bool {
+  @shortlists.count_in(:under((id, round))) == 0
+}

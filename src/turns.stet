@@ -3,6 +3,7 @@
 import server/backend { Tx }
 import server/jobs
 import ../share/players { Player }
+import ./bracket { Bracket }
 import ./round { Choice }
 import ./showing
 import ./state { State, TurnKey, database }
@@ -17,14 +18,20 @@ pub fn add_jobs(edit router: backend.Router) {
   )
 }
 
-// Saves a change that may begin a turn, or restart its clock. It does the same whether or not
-// there's a shortlist.
+// Saves a bracket that has just been made or changed.
+pub fn save_bracket(edit db: State, edit tx: Tx, id: Str, was: Tournament, take bracket: Bracket) {
+  save(edit db, edit tx, id, was, was.with_stage(:started(bracket), tx.now))
+}
+
+// Every change to a tournament's bracket or its clock is saved here, since it may begin a turn or
+// restart its clock. This does the same whether or not there's a shortlist.
 pub fn save(edit db: State, edit tx: Tx, id: Str, was: Tournament, now: Tournament) {
   claim db.tournaments.row(id) is some(saved) and identical(saved, now)
 
   db.tournaments.put(id, now)
   if now.rounds().size > was.rounds().size { turn_mail.announce_round(edit tx, id, now) }
   turn = now.turn() else return
+  if now.clock is :given_back { return }  // No shortlist chooses for it, and nobody is mailed.
   if was.turn() != turn or now.time_limit != was.time_limit {
     db.new_turns.put((id, turn.chooser.key()), tx.now)
   }
@@ -84,5 +91,5 @@ fn choose(edit db: State, edit tx: Tx, id: Str, was: Tournament, opponent: Playe
   :started(saved) = was.stage else panic("there are no turns before the start")
   var bracket = copy saved
   bracket.choose(opponent, choice) catch _ { panic("the opponent was found to be available") }
-  save(edit db, edit tx, id, was, was.with_stage(:started(bracket), tx.now))
+  save_bracket(edit db, edit tx, id, was, bracket)
 }
