@@ -2,7 +2,7 @@
 import server/backend { User }
 import ../share/players { Player }
 import ../share/tally { Tally }
-import ./access
+import ./access { Actor }
 import ./showing
 import ./spelling
 import ./state { State }
@@ -11,7 +11,7 @@ import ./state { State }
 export query list(user: User, db: State) -> List<Tally> {
   var tallies = Map<Player, Tally>()
   for (id, saved) in access.tournaments(db, user) {
-    tally.add_tournament(edit tallies, showing.overview(db, user.id, user.role, id, saved))
+    tally.add_tournament(edit tallies, showing.overview(db, Actor.of(user), id, saved))
   }
 
   by_person(tallies).sorted_by(row => (-row.titles, -row.wins, row.losses, row.name[..]))

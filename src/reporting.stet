@@ -4,7 +4,7 @@ import calls { Seen }
 import server/backend { Tx }
 import ../share/overview { Fixture, ReportedResult }
 import ../share/results { Place, Score, Side, bracketed }
-import ./access
+import ./access { Actor }
 import ./round { Outcome, Report }
 import ./rules/outcomes
 import ./showing
@@ -28,7 +28,7 @@ export mutation report(
   check_nothing_to_answer(db, tx, tournament, seen.value.place)
   check_unchanged(db, tournament, seen)
   made = Report { winner, score, reported_by: tx.user_id, revision: showing.revision(db, id) }
-  if access.part_in(tx.user_id, tx.role, tournament, seen.value.place) is :referee {
+  if access.part_in(Actor.of_tx(tx), tournament, seen.value.place) is :referee {
     return save(edit db, edit tx, id, tournament, seen.value, :confirmed(made), "confirmed")
   }
 
@@ -38,7 +38,7 @@ export mutation report(
 }
 
 fn check_nothing_to_answer(db: State, tx: Tx, tournament: Tournament, place: Place) {
-  made = access.report_in_the_way(tx.user_id, tx.role, tournament, place) else return
+  made = access.report_in_the_way(Actor.of_tx(tx), tournament, place) else return
   winner = showing.fixture(db, tournament.rounds()[place.round], place).seat(made.winner).mention()
   reporter = showing.mention(db, :member(made.reported_by))
   news = "{reporter} has reported that {winner} won{bracketed(score_to_say(made))}"
@@ -50,6 +50,9 @@ export mutation confirm(edit db: State, edit tx: Tx, id: Text, seen: Seen<Fixtur
   made = access.report_to_answer(tx, tournament, seen.value.place)
   save(edit db, edit tx, id, tournament, seen.value, :confirmed(made), "confirmed")
 }
+
+// The tournament may have been handed over since the list was opened.
+const handed_over = "Nothing was confirmed, since someone else is the organizer now."
 
 // Confirms those of the listed results that are still as they were seen, and returns how many.
 export mutation confirm_listed(
@@ -72,14 +75,14 @@ export mutation confirm_listed(
       }
   }
 
-  tournament = access.for_confirming_list(db, tx, id)
+  tournament = access.for_organizer(db, tx, id, refusal: handed_over)
   unchanged =
-    showing.to_confirm(db, tx.user_id, tx.role, tournament).filter(it => seen.value.has(it))
+    showing.to_confirm(db, Actor.of_tx(tx), tournament).filter(it => seen.value.has(it))
   if unchanged.is_empty() { return 0 }
 
   prove every shown in unchanged {
     shown.fixture.place.round == tournament.rounds().size - 1
-      and access.may_confirm_in_list(tx.user_id, tx.role, tournament, shown.fixture.place)
+      and access.may_confirm_in_list(Actor.of_tx(tx), tournament, shown.fixture.place)
       and seen.value.any(
         listed => listed.fixture.place == shown.fixture.place
           and showing.shows_report(db, tournament, listed)
@@ -93,7 +96,7 @@ export mutation confirm_listed(
   // The organizer's own report against a member isn't listed, and so isn't confirmed.
   prove every place: Place {
     if tournament.match_at(place) is some(pairing) and bracket.match_at(place) != pairing {
-      access.may_confirm_in_list(tx.user_id, tx.role, tournament, place)
+      access.may_confirm_in_list(Actor.of_tx(tx), tournament, place)
     }
   }
 

@@ -2,7 +2,7 @@
 import calls { Edit }
 import server/backend { Tx, User }
 import ../share/players { Player }
-import ./access
+import ./access { Actor }
 import ./state { State }
 
 // `enough` names that are available are sure to outlast the choices before the member's own.
@@ -15,7 +15,7 @@ export query own(user: User, db: State, id: Text) -> Shortlist? {
   Shortlist {
     round: turn.round,
     players: access.own_shortlist(db, user, id, turn.round),
-    enough: (try access.turns_to_wait(user.id, tournament)) + 1,
+    enough: (try access.turns_to_wait(Actor.of(user), tournament)) + 1,
   }
 }
 

@@ -4,7 +4,7 @@ import ../share/halves
 import ../share/overview { Fixture, MatchView, Overview, ReportedResult, RoundView, Seat, Status }
 import ../share/players { Player }
 import ../share/results { Place }
-import ./access
+import ./access { Actor }
 import ./account
 import ./ranking { Ranking }
 import ./round { Match, Outcome, Round }
@@ -24,41 +24,41 @@ pub fn mention(db: State, player: Player) -> Text { isolated(name_of(db, player)
 // Every change to a tournament lengthens its timeline.
 pub fn revision(db: State, id: Str) -> Int { db.events.count_under(id) }
 
-pub fn overview(db: State, user_id: Str, role: Int, id: Str, saved: Tournament) -> Overview {
+pub fn overview(db: State, actor: Actor, id: Str, saved: Tournament) -> Overview {
   turn = saved.turn()
-  is_organizer = access.is_organizer(user_id, saved)
+  is_organizer = access.is_organizer(actor, saved)
   Overview {
     id,
     revision: revision(db, id),
     details: saved.details,
     organizer: account.name_of(db, saved.organizer_id),
-    me: :member(user_id),
+    me: :member(actor.id),
     is_organizer,
-    may_hand_over: access.may_hand_over(user_id, role, saved),
-    may_delete: access.deleting_refusal(user_id, saved) is none,
+    may_hand_over: access.may_hand_over(actor, saved),
+    may_delete: access.deleting_refusal(actor, saved) is none,
     may_reopen_entries: is_organizer
       and saved.stage is :started(bracket)
       and bracket.is_untouched(),
     entrants: seats(db, saved.entrants()),
     rounds: List.filled_by(
       saved.rounds().size,
-      index => round_view(db, user_id, role, saved, index),
+      index => round_view(db, actor, saved, index),
     ),
     time_limit: saved.time_limit,
     turn,
     deadline: saved.deadline(),
-    may_choose: turn is some(now) and access.may_choose_for(user_id, saved, now.chooser),
-    may_remark: turn is some(now) and access.may_quote(user_id, now.chooser),
-    to_confirm: to_confirm(db, user_id, role, saved),
+    may_choose: turn is some(now) and access.may_choose_for(actor, saved, now.chooser),
+    may_remark: turn is some(now) and access.may_quote(actor, now.chooser),
+    to_confirm: to_confirm(db, actor, saved),
     champion: champion(db, saved),
   }
 }
 
 // The current round's results that the user may confirm in one go, in match order.
-pub fn to_confirm(db: State, user_id: Str, role: Int, saved: Tournament) -> List<ReportedResult> {
+pub fn to_confirm(db: State, actor: Actor, saved: Tournament) -> List<ReportedResult> {
   claim every listed in result {
     listed.fixture.place.round == saved.rounds().size - 1
-      and access.may_confirm_in_list(user_id, role, saved, listed.fixture.place)
+      and access.may_confirm_in_list(actor, saved, listed.fixture.place)
       and shows_report(db, saved, listed)
   }
 
@@ -68,7 +68,7 @@ pub fn to_confirm(db: State, user_id: Str, role: Int, saved: Tournament) -> List
     List.filled_by(round.matches.size, index => Place { round: bracket.current_index(), index })
   places.filter_map(place => {
     :reported(report) = round.matches[place.index].outcome else return none
-    if not access.may_confirm_in_list(user_id, role, saved, place) { return none }
+    if not access.may_confirm_in_list(actor, saved, place) { return none }
     ReportedResult {
       fixture: fixture(db, round, place),
       reporter: account.name_of(db, report.reported_by),
@@ -106,8 +106,7 @@ fn champion(db: State, saved: Tournament) -> Seat? {
 
 fn round_view(
   db: State,
-  user_id: Str,
-  role: Int,
+  actor: Actor,
   saved: Tournament,
   round_index: Int,
 ) -> RoundView {
@@ -118,14 +117,14 @@ fn round_view(
     byes: round.bye_count(),
     top_half: round.top_half(),
     matches: List.filled_by(round.matches.size, index => {
-      match_view(db, user_id, role, saved, Place { round: round_index, index })
+      match_view(db, actor, saved, Place { round: round_index, index })
     }),
   }
 }
 
-fn match_view(db: State, user_id: Str, role: Int, saved: Tournament, place: Place) -> MatchView {
+fn match_view(db: State, actor: Actor, saved: Tournament, place: Place) -> MatchView {
   :started(bracket) = saved.stage else panic("there are no matches before the start")
-  is_organizer = access.is_organizer(user_id, saved)
+  is_organizer = access.is_organizer(actor, saved)
   round = bracket.rounds[place.round]
   pairing = round.matches[place.index]
   time_ran_out = pairing.choice?.means is some(:timeout)
@@ -138,10 +137,10 @@ fn match_view(db: State, user_id: Str, role: Int, saved: Tournament, place: Plac
     reporter: pairing.outcome.report().map(report => account.name_of(db, report.reported_by)),
     is_organizer_against_member: not round.has_guest(pairing)
       and round.side_of(pairing, :member(saved.organizer_id)) is not none,
-    my_part: access.part_in(user_id, role, saved, place),
-    may_answer: access.answer_refusal(user_id, role, saved, place) is none,
+    my_part: access.part_in(actor, saved, place),
+    may_answer: access.answer_refusal(actor, saved, place) is none,
     may_take_back: is_organizer and bracket.can_take_back(place),
-    may_clear: access.clearing_refusal(user_id, role, saved, place) is none
+    may_clear: access.clearing_refusal(actor, saved, place) is none
       and bracket.can_clear(place),
   }
 }

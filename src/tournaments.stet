@@ -3,7 +3,7 @@ import calls { Edit, Seen }
 import server/backend { Tx, User }
 import ../share/direction { isolated }
 import ../share/overview { Details, Overview }
-import ./access
+import ./access { Actor }
 import ./account
 import ./showing
 import ./state { State }
@@ -16,11 +16,11 @@ pub type Summary = summary.Summary
 
 export query list(user: User, db: State) -> List<Summary> {
   access.tournaments(db, user)
-    .map(((id, saved)) => { Summary(showing.overview(db, user.id, user.role, id, saved)) })
+    .map(((id, saved)) => { Summary(showing.overview(db, Actor.of(user), id, saved)) })
 }
 
 export query overview(user: User, db: State, id: Text) -> Overview {
-  showing.overview(db, user.id, user.role, id, access.for_reader(db, user, id))
+  showing.overview(db, Actor.of(user), id, access.for_reader(db, user, id))
 }
 
 // Whoever creates a tournament is its organizer. Returns its id.

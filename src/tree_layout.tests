@@ -1,6 +1,7 @@
 // Tests share/tree.stet on real brackets, which only the server can make.
 import ../share/overview { Details, Overview }
 import ../share/tree { Tree }
+import ./access { Actor }
 import ./bracket { Bracket, played_out, settle }
 import ./ranking { ranking_of }
 import ./round { plain_choice }
@@ -11,7 +12,7 @@ import ./tournament { Tournament }
 pub fn overview_of(bracket: Bracket) -> Overview {
   details = Details { title: "Cup", description: "" }
   saved = Tournament { organizer_id: "ann", details, stage: :started(bracket) }
-  showing.overview(empty_state(), "ann", 0, "cup", saved)
+  showing.overview(empty_state(), Actor { id: "ann", role: 0 }, "cup", saved)
 }
 
 // A round's boxes from top to bottom, each as its players' letters.

@@ -8,7 +8,6 @@ import server/backend { Tx }
 import server/jobs
 import server/mail
 import ../share/time_limits
-import ./access
 import ./mail_settings
 import ./state { database }
 import ./tournament { Tournament }
@@ -82,7 +81,7 @@ fn letter_for(tournament: Tournament, notice: Notice) -> Letter? {
   (title, limit) = (tournament.details.title, time_limits.in_words(try tournament.time_limit))
   :clock_started(deadline) = notice.occasion else {
     :member(member_id) = player else return none
-    if access.turns_to_wait(member_id, tournament) is none { return none }
+    if not round.later_choosers().has(player) { return none }
     return Letter {
       member_id,
       subject: "Make a shortlist",
