@@ -11,7 +11,9 @@ pub type Remark = Text where it.char_count() <= 100, "Keep it to 100 characters.
 pub type Score = Text where it.char_count() <= 40, "Keep the score to 40 characters."
 
 // As in " (3-1)", to follow who won.
-pub fn bracketed(score: Str) -> Text { if score.is_empty() { "" } else { " ({isolated(score)})" } }
+pub fn bracketed(score: Str) -> Text {
+  if score.is_empty() { "" } else { " ({isolated(score)})" }
+}
 
 // Which round a match is in, and where in that round. Both count from 0.
 pub data Place { round: Int, index: Int }

@@ -1,7 +1,9 @@
-// Who may see and do what. Queries and mutations get their rows from these functions, and don't
-// test the user themselves.
+// Who may see and do what. Queries and mutations get their rows and their answers from these
+// functions, and don't test the user themselves. Stet's server makes two tests of its own. It keeps
+// all but staff from an export that takes `Staff`, and server/members compares ranks before it
+// changes an account.
 import calls
-import server/backend { Tx, User }
+import server/backend { Staff, Tx, User }
 import ../share/overview { Part }
 import ../share/players { Player }
 import ../share/results { Place }
@@ -10,14 +12,35 @@ import ./round { Match, Report, Round }
 import ./state { State }
 import ./tournament { Tournament }
 
-// Who is asking. `role` is their rank. A mutation's comes from its `tx`, since that's whom the store's
-// rules judge.
+// Who is asking. `role` is their rank. Where a rule of the store's depends on the answer, take
+// it from `tx`, since that's whom the rule judges.
 pub data Actor { id: Str, role: Int }
 
 pub fn Actor.of(user: User) -> Actor { Actor { id: user.id, role: user.role } }
+pub fn Actor.of_staff(staff: Staff) -> Actor { Actor { id: staff.id, role: staff.role } }
 pub fn Actor.of_tx(tx: Tx) -> Actor { Actor { id: tx.user_id, role: tx.role } }
 
-fn Actor.is_admin(self) -> Bool { @role >= Role.admin.rank() }
+pub fn Actor.is_staff(self) -> Bool { @role >= Role.staff.rank() }
+pub fn Actor.is_admin(self) -> Bool { @role >= Role.admin.rank() }
+
+// ## Accounts
+
+// Only an admin gives roles, and closes or opens joining.
+pub fn check_is_admin(actor: Actor) {
+  if not actor.is_admin() { fail calls.forbidden("You aren't allowed to do that.") }
+}
+
+pub fn check_may_invite(actor: Actor, role: Role) {
+  if role is not :member { check_is_admin(actor) }
+}
+
+// Whether the People screen offers to change an account. It's server/members that refuses the rest.
+pub fn may_change_account(actor: Actor, member_id: Str, member_role: Int) -> Bool {
+  member_role < actor.role
+    or (member_role == actor.role and actor.is_admin() and member_id != actor.id)
+}
+
+// ## Tournaments
 
 // Every member may see every tournament. Each comes with its id, and the newest is first.
 pub fn tournaments(db: State, _user: User) -> List<(Text, Tournament)> {
@@ -61,6 +84,8 @@ pub fn for_handover(db: State, tx: Tx, id: Str) -> Tournament {
 pub fn for_entry_of(db: State, tx: Tx, id: Str, player: Player) -> Tournament {
   if player == :member(tx.user_id) { find(db, id) } else { for_organizer(db, tx, id) }
 }
+
+// ## Choosing
 
 pub fn may_choose_for(actor: Actor, tournament: Tournament, chooser: Player) -> Bool {
   chooser == :member(actor.id) or is_organizer(actor, tournament)
@@ -107,6 +132,8 @@ pub fn own_shortlist(db: State, user: User, id: Str, round: Int) -> List<Player>
   db.shortlist((id, round, user.id))
 }
 
+// ## Results
+
 // The organizer is just a player in their own match, unless it's against a guest, who couldn't
 // confirm it. Either way, an admin who isn't playing in that match referees it.
 pub fn part_in(actor: Actor, tournament: Tournament, place: Place) -> Part {
@@ -150,10 +177,7 @@ pub fn report_in_the_way(actor: Actor, tournament: Tournament, place: Place) -> 
 
 // Returns why the user may not confirm or dispute this match's report, or none if they may.
 pub fn answer_refusal(actor: Actor, tournament: Tournament, place: Place) -> Str? {
-  match (
-    part_in(actor, tournament, place),
-    tournament.match_at(place)?.outcome else :unplayed,
-  ) {
+  match (part_in(actor, tournament, place), tournament.match_at(place)?.outcome else :unplayed) {
     (:spectator, _) => not_your_match
     (_, :unplayed) => "No result has been reported."
     (_, :confirmed(_)) => "That result has already been confirmed."
@@ -178,10 +202,11 @@ pub fn may_confirm_in_list(actor: Actor, tournament: Tournament, place: Place) -
   is_organizer(actor, tournament) and answer_refusal(actor, tournament, place) is none
 }
 
+// ## Clearing and deleting
+
 // Returns why the user may not clear this match's result, or none if they may.
 pub fn clearing_refusal(actor: Actor, tournament: Tournament, place: Place) -> Str? {
-  if not is_organizer(actor, tournament)
-      and part_in(actor, tournament, place) is not :referee {
+  if not is_organizer(actor, tournament) and part_in(actor, tournament, place) is not :referee {
     return only_the_organizer
   }
 

@@ -3,8 +3,8 @@ import calls
 import error
 import unicode
 import server/backend { Password, Session, Tx, User }
+import ./access { Actor }
 import ./account_mail
-import ./roles { Role }
 import ./spelling
 import ./state { database, State }
 
@@ -58,8 +58,8 @@ export query members(_user: User) -> List<Member> {
   everyone.sorted_by(member => unicode.name_key(member.name))
 }
 
-export query is_staff(user: User) -> Bool { user.role >= Role.staff.rank() }
-export query is_admin(user: User) -> Bool { user.role >= Role.admin.rank() }
+export query is_staff(user: User) -> Bool { Actor.of(user).is_staff() }
+export query is_admin(user: User) -> Bool { Actor.of(user).is_admin() }
 
 export query is_joining_open(db: State) -> Bool by anyone { db.is_joining_open }
 

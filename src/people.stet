@@ -9,6 +9,7 @@ import server/backend { After, Staff, Tx }
 import server/members
 import server/password_reset
 import ../share/direction { isolated }
+import ./access { Actor }
 import ./account
 import ./account { UserName }
 import ./account_mail
@@ -61,8 +62,7 @@ export query list(staff: Staff) -> List<Person> {
     role: roles.with_rank(member.role),
     is_invited: member.invited,
     is_disabled: member.disabled,
-    may_change: member.role < staff.role
-      or (member.role == staff.role and staff.role >= Role.admin.rank() and member.id != staff.id),
+    may_change: access.may_change_account(Actor.of_staff(staff), member.id, member.role),
   })
 }
 
@@ -78,7 +78,7 @@ data Invitation { name: UserName, email: Text, role: Role }
 
 Invitation is backend.Change {
   fn save(self, staff: Staff, edit db: State, edit tx: Tx) {
-    if @role is not :member { roles.check_at_least(staff.role, :admin) }
+    access.check_may_invite(Actor.of_staff(staff), @role)
     member = password_reset.invite(edit tx, @email, members.as_staff(staff), database)
     members.set_role(edit tx, member.id, @role.rank(), members.as_staff(staff), database)
     account.set_name(edit db, member.id, @name)
@@ -106,7 +106,7 @@ const instead =
   "Inviting them again at the same address sends a new link, and disabling them stops the old one."
 
 export mutation set_role(staff: Staff, edit _db: State, edit tx: Tx, id: Text, role: Role) {
-  roles.check_at_least(staff.role, :admin)
+  access.check_is_admin(Actor.of_staff(staff))
   members.set_role(edit tx, id, role.rank(), members.as_staff(staff), database)
 }
 
@@ -127,6 +127,6 @@ export mutation set_disabled(
 
 // Invitations work either way.
 export mutation set_joining(_: Staff, edit db: State, edit tx: Tx, is_open: Bool) {
-  roles.check_at_least(tx.role, :admin)
+  access.check_is_admin(Actor.of_tx(tx))
   db.is_joining_open = is_open
 }

@@ -61,6 +61,17 @@ test "an admin can disable another, even the first, but not themselves" with sce
   })
 }
 
+test "staff are offered the accounts below theirs, and an admin every other" with scenarios {
+  play(() => {
+    ((ada, _), (sam, _), _, _) =
+      (invited("ada", :admin), invited("sam", :staff), invited("sue", :staff), invited("mo"))
+    for (staff, names) in [(ada, "Admin mo sam sue"), (sam, "mo")] {
+      offered = staff.send(Server.people.list()).filter(person => person.may_change)
+      expect offered.map(person => person.name).sorted().join(" ") == names
+    }
+  })
+}
+
 test "an admin who is added at a start gets a name that no member has" {
   var db = empty_state()
   expect name_for_admin(db) == "Admin"

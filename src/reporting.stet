@@ -76,8 +76,7 @@ export mutation confirm_listed(
   }
 
   tournament = access.for_organizer(db, tx, id, refusal: handed_over)
-  unchanged =
-    showing.to_confirm(db, Actor.of_tx(tx), tournament).filter(it => seen.value.has(it))
+  unchanged = showing.to_confirm(db, Actor.of_tx(tx), tournament).filter(it => seen.value.has(it))
   if unchanged.is_empty() { return 0 }
 
   prove every shown in unchanged {
@@ -183,5 +182,8 @@ fn add_entry(edit db: State, edit tx: Tx, id: Str, verb: Str, fixture: Fixture, 
   timeline.add(edit db, edit tx, id, "{verb} that {win}")
 }
 
-// A `Fixture`'s score is only trimmed of ASCII spaces. This also leaves out one that's all other kinds.
-fn score_to_say(made: Report) -> Str { if made.score.is_blank() { "" } else { made.score.trim() } }
+// A `Fixture`'s score is only trimmed of ASCII spaces. This also leaves out one that's all other
+// kinds.
+fn score_to_say(made: Report) -> Str {
+  if made.score.is_blank() { "" } else { made.score.trim() }
+}

@@ -40,10 +40,7 @@ pub fn overview(db: State, actor: Actor, id: Str, saved: Tournament) -> Overview
       and saved.stage is :started(bracket)
       and bracket.is_untouched(),
     entrants: seats(db, saved.entrants()),
-    rounds: List.filled_by(
-      saved.rounds().size,
-      index => round_view(db, actor, saved, index),
-    ),
+    rounds: List.filled_by(saved.rounds().size, index => round_view(db, actor, saved, index)),
     time_limit: saved.time_limit,
     turn,
     deadline: saved.deadline(),
@@ -104,12 +101,7 @@ fn champion(db: State, saved: Tournament) -> Seat? {
   seat(db, saved.entrants(), try saved.entrants().rank_of(try bracket.champion()))
 }
 
-fn round_view(
-  db: State,
-  actor: Actor,
-  saved: Tournament,
-  round_index: Int,
-) -> RoundView {
+fn round_view(db: State, actor: Actor, saved: Tournament, round_index: Int) -> RoundView {
   round = saved.rounds()[round_index]
   RoundView {
     name: halves.round_name(round.ranking.size()),
@@ -140,8 +132,7 @@ fn match_view(db: State, actor: Actor, saved: Tournament, place: Place) -> Match
     my_part: access.part_in(actor, saved, place),
     may_answer: access.answer_refusal(actor, saved, place) is none,
     may_take_back: is_organizer and bracket.can_take_back(place),
-    may_clear: access.clearing_refusal(actor, saved, place) is none
-      and bracket.can_clear(place),
+    may_clear: access.clearing_refusal(actor, saved, place) is none and bracket.can_clear(place),
   }
 }
 

@@ -70,8 +70,8 @@ pub fn Tournament.with_stage(self, take stage: Stage, now: Moment) -> Tournament
   next
 }
 
-// For a `bracket` whose latest choice was taken back. `with_stage` would start that turn's clock, and
-// its shortlist or its deadline could then make the same choice again.
+// For a `bracket` whose latest choice was taken back. `with_stage` would start that turn's clock,
+// and its shortlist or its deadline could then make the same choice again.
 pub fn Tournament.with_turn_given_back(self, take bracket: Bracket) -> Tournament {
   Tournament { ..self, stage: :started(bracket), clock: :given_back }
 }

@@ -54,7 +54,12 @@ fn is_automatic(tournament: Tournament, place: Place) -> Bool {
 
 // An automatic choice ends the current turn, which wasn't given back, and says nothing. `listed` is
 // the shortlist of the player whose turn it was.
-pub fn automatic_choices_are_due(was: Tournament, now: Tournament, at: Moment, listed: [Player]) -> Bool {
+pub fn automatic_choices_are_due(
+  was: Tournament,
+  now: Tournament,
+  at: Moment,
+  listed: [Player],
+) -> Bool {
   all_places(was, now, place => {
     if choice_at(now, place) == choice_at(was, place) { return true }
     (rank, choice) = choice_at(now, place) else return true
