@@ -6,7 +6,6 @@ import smtp
 import time
 import server/backend { Tx }
 import server/jobs
-import server/mail
 import ../share/time_limits
 import ./mail_settings
 import ./state { database }
@@ -37,10 +36,11 @@ pub fn announce_clock(edit tx: Tx, id: Str, tournament: Tournament) {
 pub fn announce_round(edit tx: Tx, id: Str, tournament: Tournament) {
   Notices {}.remove_for(edit tx, id)  // Whatever is still waiting is about another round.
   if tournament.time_limit is none { return }
-  round = tournament.turn()?.round else return
-  first = tournament.rounds()[round].turn() else return
-  for rank in first + 1..tournament.rounds()[round].top_half() {
-    Notices {}.add(edit tx, id, Notice { id, round, rank, occasion: :round_opened })
+  index = tournament.turn()?.round else return
+  round = tournament.rounds()[index]
+  for player in round.later_choosers() {
+    rank = round.ranking.rank_of(player) else panic("a chooser is in their round")
+    Notices {}.add(edit tx, id, Notice { id, round: index, rank, occasion: :round_opened })
   }
 }
 
@@ -49,11 +49,10 @@ pub fn send_all() {
   Notices {}.run_calls(database, :one_peer, job => send(job.value))
 }
 
-data Letter { member_id: Text, subject: Text, text: Text }
-
 fn send(notice: Notice) {
   tournament = database.state().tournaments.get(notice.id) else return
-  letter = letter_for(tournament, notice) else return
+  if not is_still_true(notice, tournament) { return }
+  letter = letter_for(notice, tournament) else return
   member = database.members().get(letter.member_id) else return
   if member.disabled { return }
 
@@ -63,45 +62,50 @@ fn send(notice: Notice) {
 
   mailer = mail_settings.mailer()
   link: Href = "{mail_settings.site_url()}/tournaments/{notice.id}"
-  message = smtp.Mail {
-    sender: smtp.Mailbox { name: "", address: mailer.sender },
-    to: [smtp.Mailbox { name: "", address }],
-    subject: letter.subject,
-    text: "{letter.text}\n\n{link}\n",
-  }
-
-  with mail.Transport = mailer.relay { jobs.require_sent(mail.try_send("", message)) }
+  mailer.send(address, letter.subject, "{letter.text}\n\n{link}\n")
 }
 
-// This is none if the notice is out of date, or has nobody to go to.
-fn letter_for(tournament: Tournament, notice: Notice) -> Letter? {
-  if tournament.turn()?.round != notice.round { return none }
+// Whether the turn that it tells of is still to come, or still running to the same deadline.
+fn is_still_true(notice: Notice, tournament: Tournament) -> Bool {
+  if tournament.time_limit is none or tournament.turn()?.round != notice.round { return false }
   round = tournament.rounds()[notice.round]
-  player = try round.ranking.players.get(notice.rank - 1)
-  (title, limit) = (tournament.details.title, time_limits.in_words(try tournament.time_limit))
-  :clock_started(deadline) = notice.occasion else {
-    :member(member_id) = player else return none
-    if not round.later_choosers().has(player) { return none }
-    return Letter {
+  match notice.occasion {
+    :round_opened => round.ranking.players.get(notice.rank - 1) is some(player)
+      and round.later_choosers().has(player)
+    :clock_started(deadline) => round.turn() == notice.rank and tournament.deadline() == deadline
+  }
+}
+
+// ## The letters
+
+data Letter { member_id: Text, subject: Text, text: Text }
+
+// For a notice that's still true. A guest can't make a shortlist, so nobody is told to.
+fn letter_for(notice: Notice, tournament: Tournament) -> Letter? {
+  title = tournament.details.title
+  limit = time_limits.in_words(try tournament.time_limit)
+  match (notice.occasion, tournament.rounds()[notice.round].ranking.holder(notice.rank)) {
+    (:round_opened, :member(member_id)) => Letter {
       member_id,
       subject: "Make a shortlist",
       text: "A round of “{title}” has opened, and you'll have {limit} to choose when your turn comes. Make a shortlist now, and it will choose for you.",
     }
-  }
-
-  if round.turn() != notice.rank or tournament.deadline() != deadline { return none }
-  until = "{time.date(deadline)} at {"{time.time_of_day(deadline)}".first_bytes(5)} UTC"
-  terms = "The time allowed is {limit}, until {until}. After that, the lowest-ranked opponent who's available is given."
-  match player {
-    :member(member_id) => Letter {
+    (:round_opened, :guest(_)) => none
+    (:clock_started(deadline), :member(member_id)) => Letter {
       member_id,
       subject: "It's your turn to choose",
-      text: "It's your turn to choose an opponent in “{title}”. {terms}",
+      text: "It's your turn to choose an opponent in “{title}”. {terms(limit, deadline)}",
     }
-    :guest(name) => Letter {
+    (:clock_started(deadline), :guest(name)) => Letter {
       member_id: tournament.organizer_id,
       subject: "It's a guest's turn to choose",
-      text: "It's time to choose an opponent for {name} in “{title}”. {terms}",
+      text: "It's time to choose an opponent for {name} in “{title}”. {terms(limit, deadline)}",
     }
   }
+}
+
+fn terms(limit: Str, deadline: Moment) -> Text {
+  time.TimeOfDay { hour, minute, .. } = time.time_of_day(deadline)
+  until = "{time.date(deadline)} at {hour.zero_pad(2)}:{minute.zero_pad(2)} UTC"
+  "The time allowed is {limit}, until {until}. After that, the lowest-ranked opponent who's available is given."
 }

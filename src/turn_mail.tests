@@ -162,3 +162,8 @@ test "each letter has its own words, and ends with the tournament's link" {
       == ["It's your turn to choose an opponent in “Spring Cup”. {terms}||{link}"]
   })
 }
+
+test "a deadline is given as its hour and minute, each with two digits" {
+  deadline = time.parse("2027-03-01T09:05:59.999Z") else panic("that's a time")
+  expect terms("1 hour", deadline).contains("until 2027-03-01 at 09:05 UTC.")
+}
