@@ -5,6 +5,7 @@ import server/backend { Tx }
 import ../share/overview { Fixture, ReportedResult }
 import ../share/results { Place, Score, Side, bracketed }
 import ./access { Actor }
+import ./bracket { Bracket }
 import ./round { Outcome, Report }
 import ./rules/outcomes
 import ./showing
@@ -32,8 +33,12 @@ export mutation report(
     return save(edit db, edit tx, id, tournament, seen.value, :confirmed(made), "confirmed")
   }
 
-  is_disputed = tournament.match_at(seen.value.place)?.outcome is some(:disputed(_))
-  outcome: Outcome = if is_disputed { :disputed(made) } else { :reported(made) }
+  outcome: Outcome = if is_disputed(tournament, seen.value.place) {
+    :disputed(made)
+  } else {
+    :reported(made)
+  }
+
   save(edit db, edit tx, id, tournament, seen.value, outcome, "reported")
 }
 
@@ -50,6 +55,64 @@ export mutation confirm(edit db: State, edit tx: Tx, id: Text, seen: Seen<Fixtur
   made = access.report_to_answer(tx, tournament, seen.value.place)
   save(edit db, edit tx, id, tournament, seen.value, :confirmed(made), "confirmed")
 }
+
+export mutation dispute(edit db: State, edit tx: Tx, id: Text, seen: Seen<Fixture>) {
+  tournament = as_seen(db, tx, id, seen)
+  made = access.report_to_answer(tx, tournament, seen.value.place)
+  if is_disputed(tournament, seen.value.place) { return }  // A second dispute changes nothing.
+  save(edit db, edit tx, id, tournament, seen.value, :disputed(made), "disputed")
+}
+
+fn is_disputed(tournament: Tournament, place: Place) -> Bool {
+  tournament.match_at(place)?.outcome is some(:disputed(_))
+}
+
+// Returns the tournament, if the user has a say in the match and has seen it as it is now.
+fn as_seen(db: State, tx: Tx, id: Str, seen: Seen<Fixture>) -> Tournament {
+  tournament = access.for_match(db, tx, id, seen.value.place)
+  check_unchanged(db, tournament, seen)
+  tournament
+}
+
+pub fn check_unchanged(db: State, tournament: Tournament, seen: Seen<Fixture>) {
+  place = seen.value.place
+  tournament.check_has_match(place)
+  current = showing.fixture(db, tournament.rounds()[place.round], place)
+  seen.check_unchanged(current, "That match has just changed. Take another look.")
+}
+
+fn save(
+  edit db: State,
+  edit tx: Tx,
+  id: Str,
+  tournament: Tournament,
+  fixture: Fixture,
+  outcome: Outcome,
+  verb: Str,
+) {
+  // The timeline only takes a change. A report in the same words is one, as it has a new revision.
+  require tournament.match_at(fixture.place)?.outcome != outcome
+
+  var bracket = tournament.bracket()
+  bracket.set_outcome(fixture.place, outcome)
+  turns.save_bracket(edit db, edit tx, id, tournament, bracket)
+  made = outcome.report() else panic("only a correction clears a result")
+  add_entry(edit db, edit tx, id, verb, fixture, made)
+}
+
+// `verb` is what the user did, as in "confirmed".
+fn add_entry(edit db: State, edit tx: Tx, id: Str, verb: Str, fixture: Fixture, made: Report) {
+  win = fixture.describe_win(made.winner, score_to_say(made))
+  timeline.add(edit db, edit tx, id, "{verb} that {win}")
+}
+
+// A `Fixture`'s score is only trimmed of ASCII spaces. This also leaves out one that's all other
+// kinds.
+fn score_to_say(made: Report) -> Str {
+  if made.score.is_blank() { "" } else { made.score.trim() }
+}
+
+// ## Confirming a list
 
 // The tournament may have been handed over since the list was opened.
 const handed_over = "Nothing was confirmed, since someone else is the organizer now."
@@ -76,44 +139,65 @@ export mutation confirm_listed(
   }
 
   tournament = access.for_organizer(db, tx, id, refusal: handed_over)
-  unchanged = showing.to_confirm(db, Actor.of_tx(tx), tournament).filter(it => seen.value.has(it))
+  unchanged = still_as_listed(db, Actor.of_tx(tx), tournament, seen.value)
   if unchanged.is_empty() { return 0 }
+  bracket = with_confirmed(tx, tournament, unchanged)
+  turns.save_bracket(edit db, edit tx, id, tournament, bracket)
+  add_confirmations(edit db, edit tx, id, tournament, unchanged)
+  unchanged.size
+}
 
-  prove every shown in unchanged {
-    shown.fixture.place.round == tournament.rounds().size - 1
-      and access.may_confirm_in_list(Actor.of_tx(tx), tournament, shown.fixture.place)
-      and seen.value.any(
+fn still_as_listed(
+  db: State,
+  actor: Actor,
+  tournament: Tournament,
+  seen: [ReportedResult],
+) -> List<ReportedResult> {
+  claim every shown in result {
+    may_be_listed(actor, tournament, shown.fixture.place)
+      and seen.any(
         listed => listed.fixture.place == shown.fixture.place
           and showing.shows_report(db, tournament, listed)
       )
   }
 
-  add_confirmations(edit db, edit tx, id, tournament, unchanged)
-  var bracket = tournament.bracket()
-  bracket.confirm_reports(unchanged.map(it => it.fixture.place.index))
+  showing.to_confirm(db, actor, tournament).filter(it => seen.has(it))
+}
 
-  // The organizer's own report against a member isn't listed, and so isn't confirmed.
-  prove every place: Place {
-    if tournament.match_at(place) is some(pairing) and bracket.match_at(place) != pairing {
-      access.may_confirm_in_list(Actor.of_tx(tx), tournament, place)
+// The store's rules need these claims of the tournament that's then saved.
+fn with_confirmed(tx: Tx, was: Tournament, results: [ReportedResult]) -> Bracket {
+  proved require every listed in results {
+    may_be_listed(Actor.of_tx(tx), was, listed.fixture.place)
+  }
+
+  spec now = was.with_stage(:started(result), tx.now)
+  claim if succeeds {
+    every place: Place {
+      outcome_at(now, place) == outcome_at(was, place)
+        or (outcome_at(was, place) is :reported(made)
+          and outcome_at(now, place) == :confirmed(made)
+          and results.any(listed => listed.fixture.place == place))
     }
   }
 
-  spec confirmed = tournament.with_stage(:started(bracket), tx.now)
-  prove every place: Place {
-    outcome_at(confirmed, place) == outcome_at(tournament, place)
-      or (outcome_at(tournament, place) is :reported(made)
-        and outcome_at(confirmed, place) == :confirmed(made))
-  }
-
-  prove outcomes.nobody_confirms_alone(tournament, confirmed, tx.user_id)
+  // The organizer's own report against a member isn't listed, and so isn't confirmed.
+  claim if succeeds { outcomes.nobody_confirms_alone(was, now, tx.user_id) }
 
   // The timeline's new entries come with a change.
-  spec first = unchanged[0].fixture.place
-  prove outcome_at(tournament, first) is :reported(_)
-  prove outcome_at(confirmed, first) is :confirmed(_)
-  turns.save_bracket(edit db, edit tx, id, tournament, bracket)
-  unchanged.size
+  claim if succeeds and results.first() is some(first) {
+    outcome_at(was, first.fixture.place) is :reported(_)
+      and outcome_at(now, first.fixture.place) is :confirmed(_)
+  }
+
+  var bracket = was.bracket()
+  bracket.confirm_reports(results.map(it => it.fixture.place.index))
+  prove every place: Place {
+    if was.match_at(place) is some(pairing) and bracket.match_at(place) != pairing {
+      access.may_confirm_in_list(Actor.of_tx(tx), was, place)
+    }
+  }
+
+  bracket
 }
 
 fn add_confirmations(
@@ -139,51 +223,8 @@ spec fn outcome_at(tournament: Tournament, place: Place) -> Outcome {
   tournament.match_at(place)?.outcome else :unplayed
 }
 
-export mutation dispute(edit db: State, edit tx: Tx, id: Text, seen: Seen<Fixture>) {
-  tournament = as_seen(db, tx, id, seen)
-  made = access.report_to_answer(tx, tournament, seen.value.place)
-  save(edit db, edit tx, id, tournament, seen.value, :disputed(made), "disputed")
-}
-
-// Returns the tournament, if the user has a say in the match and has seen it as it is now.
-fn as_seen(db: State, tx: Tx, id: Str, seen: Seen<Fixture>) -> Tournament {
-  tournament = access.for_match(db, tx, id, seen.value.place)
-  check_unchanged(db, tournament, seen)
-  tournament
-}
-
-pub fn check_unchanged(db: State, tournament: Tournament, seen: Seen<Fixture>) {
-  place = seen.value.place
-  tournament.check_has_match(place)
-  current = showing.fixture(db, tournament.rounds()[place.round], place)
-  seen.check_unchanged(current, "That match has just changed. Take another look.")
-}
-
-fn save(
-  edit db: State,
-  edit tx: Tx,
-  id: Str,
-  tournament: Tournament,
-  fixture: Fixture,
-  outcome: Outcome,
-  verb: Str,
-) {
-  var bracket = tournament.bracket()
-  bracket.set_outcome(fixture.place, outcome)
-  if tournament.match_at(fixture.place)?.outcome == outcome { return }  // As in a second dispute.
-  turns.save_bracket(edit db, edit tx, id, tournament, bracket)
-  made = outcome.report() else panic("only a correction clears a result")
-  add_entry(edit db, edit tx, id, verb, fixture, made)
-}
-
-// `verb` is what the user did, as in "confirmed".
-fn add_entry(edit db: State, edit tx: Tx, id: Str, verb: Str, fixture: Fixture, made: Report) {
-  win = fixture.describe_win(made.winner, score_to_say(made))
-  timeline.add(edit db, edit tx, id, "{verb} that {win}")
-}
-
-// A `Fixture`'s score is only trimmed of ASCII spaces. This also leaves out one that's all other
-// kinds.
-fn score_to_say(made: Report) -> Str {
-  if made.score.is_blank() { "" } else { made.score.trim() }
+spec fn may_be_listed(actor: Actor, tournament: Tournament, place: Place) -> Bool {
+  place.round == tournament.rounds().size - 1
+    and outcome_at(tournament, place) is :reported(_)
+    and access.may_confirm_in_list(actor, tournament, place)
 }
