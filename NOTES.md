@@ -56,7 +56,7 @@ None.
 ### Tournaments
 - A tournament has 2 to 128 entrants, who may include its organizer. A newcomer starts at the bottom of the ranking.
 - Someone who drops out after the start stays in the draw, and loses by walkover.
-- The day's allowance goes by UTC, and saving a shortlist neither needs nor uses it.
+- The day's allowance, which README.md gives, goes by UTC. An automatic choice or saving a shortlist neither needs nor uses it.
 - A call that changes nothing is accepted, and isn't in the timeline. That goes for an entry, a move, an edit, the same time limit, a handover to the organizer, and disputing someone else's report in a match that's already disputed.
 - Deleting a tournament is stopped if it has changed since the organizer saw it, and they can then press again.
 - The first screen gives a member one thing to do in each tournament. A choice that they have to make comes first, and then a dispute in a match that they referee. A choice shows its deadline, also to an organizer who has to choose for a guest.
@@ -74,7 +74,7 @@ None.
 - Mail that can't be sent holds nothing up. It's tried again for up to three days, and dropped once it's out of date. A disabled member isn't mailed.
 
 ### Results
-- A match can be played as soon as it's made, while others are still choosing. The next round opens by itself when the last result is confirmed.
+- A match can be played as soon as it's made, while others are still choosing.
 - While the organizer's match against a member is reported or disputed, its card tells everyone that an admin can settle it, or that the tournament can be handed over.
 - The organizer has "Confirm reported results" whenever the current round has a result for it to confirm, even while players are choosing. Its list is in match order, and stays as it was when opened. It has their own match if their opponent reported it or is a guest.
 - A listed match that has changed since is left, and the others are confirmed. It counts as changed if it was reported again, even in the same words, or if one of its players has a new name. The page says how many were confirmed, and how many left.
