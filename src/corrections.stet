@@ -5,6 +5,7 @@ import server/backend { Tx }
 import ../share/overview { Fixture }
 import ./access
 import ./reporting
+import ./rules/outcomes
 import ./state { State }
 import ./timeline
 import ./turns
@@ -30,6 +31,9 @@ export mutation clear_result(edit db: State, edit tx: Tx, id: Text, seen: Seen<F
   Fixture { favorite, underdog, .. } = seen.value
   deed = "cleared the result of {favorite.mention()} v {underdog.mention()}"
   timeline.add(edit db, edit tx, id, deed)
+
+  // The rest is for the proof of the store's rules. `for_clearing` has refused a lasting defeat.
+  prove outcomes.own_defeats_stand(tournament, db.tournaments.row(id), tx.user_id)
 
   // At most one round was undone, and its shortlists have gone with it.
   spec kept = seen.value.place.round + 1

@@ -8,8 +8,9 @@ import ./access { Actor }
 import ./bracket { Bracket }
 import ./round { Outcome, Report }
 import ./rules/outcomes
+import ./rules/progress
 import ./showing
-import ./state { State }
+import ./state { State, member_day, most_daily_changes }
 import ./timeline
 import ./tournament { Tournament }
 import ./turns
@@ -93,6 +94,11 @@ fn save(
   // The timeline only takes a change. A report in the same words is one, as it has a new revision.
   require tournament.match_at(fixture.place)?.outcome != outcome
 
+  // The store's rules need this, and the prover doesn't find it by itself.
+  claim if succeeds and not progress.is_stalled(tournament) {
+    db.tournaments.row(id) is some(now) and not progress.is_stalled(now)
+  }
+
   var bracket = tournament.bracket()
   bracket.set_outcome(fixture.place, outcome)
   turns.save_bracket(edit db, edit tx, id, tournament, bracket)
@@ -106,8 +112,7 @@ fn add_entry(edit db: State, edit tx: Tx, id: Str, verb: Str, fixture: Fixture, 
   timeline.add(edit db, edit tx, id, "{verb} that {win}")
 }
 
-// A `Fixture`'s score is only trimmed of ASCII spaces. This also leaves out one that's all other
-// kinds.
+// This also leaves out a score that's only Unicode spaces, which a `Fixture` keeps for the page.
 fn score_to_say(made: Report) -> Str {
   if made.score.is_blank() { "" } else { made.score.trim() }
 }
@@ -164,7 +169,8 @@ fn still_as_listed(
   showing.to_confirm(db, actor, tournament).filter(it => seen.has(it))
 }
 
-// The store's rules need these claims of the tournament that's then saved.
+// The bracket with these results confirmed. The claims are about the tournament that's then saved,
+// and are what `confirm_listed` and the store's rules need of it.
 fn with_confirmed(tx: Tx, was: Tournament, results: [ReportedResult]) -> Bracket {
   proved require every listed in results {
     may_be_listed(Actor.of_tx(tx), was, listed.fixture.place)
@@ -179,6 +185,9 @@ fn with_confirmed(tx: Tx, was: Tournament, results: [ReportedResult]) -> Bracket
           and results.any(listed => listed.fixture.place == place))
     }
   }
+
+  // Confirming the last of a round's results opens the next round.
+  claim if succeeds and not progress.is_stalled(was) { not progress.is_stalled(now) }
 
   // The organizer's own report against a member isn't listed, and so isn't confirmed.
   claim if succeeds { outcomes.nobody_confirms_alone(was, now, tx.user_id) }
@@ -211,8 +220,11 @@ fn add_confirmations(
     db.events.count_in(:under(id)) == (old db.events).count_in(:under(id)) + results.size
   }
 
+  claim if succeeds and results.size > 0 { is_within_allowance(db, tx) }
+
   for done, listed in results {
     invariant db.events.count_in(:under(id)) == (old db.events).count_in(:under(id)) + done
+    invariant done == 0 or is_within_allowance(db, tx)
 
     made = access.report_to_answer(tx, tournament, listed.fixture.place)
     add_entry(edit db, edit tx, id, "confirmed", listed.fixture, made)
@@ -227,4 +239,8 @@ spec fn may_be_listed(actor: Actor, tournament: Tournament, place: Place) -> Boo
   place.round == tournament.rounds().size - 1
     and outcome_at(tournament, place) is :reported(_)
     and access.may_confirm_in_list(actor, tournament, place)
+}
+
+spec fn is_within_allowance(db: State, tx: Tx) -> Bool {
+  db.events.count_by(it => it.changes, member_day(tx.user_id, tx.now)) <= most_daily_changes
 }

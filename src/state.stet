@@ -137,8 +137,8 @@ pub State is saved_state.Stored {
     State { names: _, tournaments: _, events: _, is_joining_open: _, new_turns: _, shortlists: _ } =
       after
 
-    membership.keep(before, after, edit tx)
-    organizing.keep(before, after, edit tx)
+    membership.keep(before, after, edit tx)  // Joining, names and invitations.
+    organizing.keep(before, after, edit tx)  // Editing, ranking and handing over.
 
     // These three are here since they read the shortlists. Keep at least one, as it's only a
     // function with a `proved require` of its own that passes those in rules/ on to each mutation.
@@ -158,12 +158,12 @@ pub State is saved_state.Stored {
     )
     proved require kept
 
-    choices.keep(before, after, edit tx)
-    outcomes.keep(before, after, edit tx)
-    progress.keep(before, after, edit tx)
-    turn_clock.keep(before, after, edit tx)
-    timeline.keep(before, after, edit tx)
-    allowance.keep(before, after, edit tx)
+    choices.keep(before, after, edit tx)     // Who chooses, and in whose name.
+    outcomes.keep(before, after, edit tx)    // Reporting, confirming and erasing results.
+    progress.keep(before, after, edit tx)    // One step at a time, and no stalling.
+    turn_clock.keep(before, after, edit tx)  // Deadlines.
+    timeline.keep(before, after, edit tx)    // A true and full record.
+    allowance.keep(before, after, edit tx)   // What a member may add in a day.
   }
 }
 

@@ -1,5 +1,5 @@
-// What happens by itself as a turn begins or runs out. Each choice is a change of its own, which a
-// job makes.
+// Saving a change that may begin a turn, and what then happens by itself as the turn begins or runs
+// out. Each automatic choice is a change of its own, which a job makes.
 import server/backend { Tx }
 import server/jobs
 import ../share/players { Player }

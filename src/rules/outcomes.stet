@@ -102,7 +102,7 @@ fn is_fair_step(before: Outcome, after: Outcome, user_id: Str) -> Bool {
 // ## Erasing one's own result
 
 // A defeat outlasts anything that the loser does, which includes deleting the tournament.
-fn own_defeats_stand(was: Tournament, now: Tournament?, user_id: Str) -> Bool {
+pub fn own_defeats_stand(was: Tournament, now: Tournament?, user_id: Str) -> Bool {
   all_places(was, was, place => {
     loser_at(was, place) != Player.member(user_id)
       or is_own_word(was, place, user_id)

@@ -62,7 +62,7 @@ fn is_one_step(was: Tournament, now: Tournament, place: Place) -> Bool {
 }
 
 // Whether play has stopped short of a champion, with nothing that anyone can do to move it on.
-fn is_stalled(tournament: Tournament) -> Bool {
+pub fn is_stalled(tournament: Tournament) -> Bool {
   :started(bracket) = tournament.stage else return false
   round = bracket.current()
   if round.turn() is not none { return false }
