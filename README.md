@@ -19,7 +19,7 @@ You can play one alone, since the organizer acts for guests, who are entrants wi
 Stop the server with Ctrl-C. It keeps what you did in the folder data/.
 
 ## Running one for a club
-Any member can create a tournament and see everyone else's. Members enter themselves, and the organizer drags them into order. Each then chooses on their own screen, which updates by itself. After a match, one player reports the result, and the other confirms or disputes it. The next round opens when the last result is confirmed.
+Anyone can create an account, until an admin closes joining. Any member can then create a tournament and see everyone else's. Members enter themselves, and the organizer drags them into order. Each player then chooses on their own screen, which updates by itself. After a match, one player reports the result, and the other confirms or disputes it. The next round opens when the last result is confirmed.
 
 The organizer settles disputes and undoes mistakes, and an admin referees the organizer's own matches. When losers go home without confirming, the organizer can press **Confirm reported results** to confirm them in one go. Each tournament has standings and a timeline of who did what, and the club has records over all of them.
 
@@ -32,11 +32,11 @@ On the People screen, staff invite members and disable them. Admins also close o
 
 - **The draw is fair.** Nobody is entered twice, and each round's players hold different ranks. Byes go to the highest ranks, in the first round only. The rest of the top half choose in order from the bottom half, and nobody is chosen twice.
 - **The right players go on.** A round only begins once every result of the one before is confirmed. Each winner keeps the better rank, each loser is out, and the champion won the final and lost no match. Until then, there's always a choice to make or a result to settle.
-- **Nobody loses their turn.** Only the player whose turn it is, or the organizer, chooses by hand. A shortlist is edited only by its owner, and gives its first available name. The clock gives the lowest-ranked opponent who's left, and only after the whole time limit. Neither ends a turn that was given back.
-- **Nobody decides their own match.** Only its players, the organizer or an admin who referees it change a result. A player can't confirm their own report, replace their opponent's undisputed one, or erase a confirmed defeat, except that an organizer who plays a guest may confirm and undo their own word. A dispute lasts until the result is confirmed or cleared.
-- **A correction loses nothing else.** Short of deleting the tournament, a change touches one choice or one result. The exception is "Confirm reported results", which confirms only undisputed reports that are on the list that the page sent, just as they were made.
-- **The organizer runs the tournament.** Only they rank the entrants, enter or remove other people, set the time limit, and start, edit or delete it. Only they or an admin hand it over.
-- **The timeline is complete.** Each change adds an entry with the time, who made it and their name then. No entry is added without a change, or is edited or removed until the tournament is deleted.
+- **Choices are made in turn.** Only the player whose turn it is, or the organizer, chooses by hand. A shortlist is edited only by its owner, and gives its first available name. The clock gives the lowest-ranked opponent who's left, and only after the whole time limit. Neither ends a turn that was given back.
+- **Nobody settles their own match alone.** Only its players, the organizer or an admin who referees it change a result. A player can't confirm their own report, replace their opponent's undisputed one, or erase a confirmed defeat of their own. The exception is that an organizer who plays a guest may confirm and undo their own report. A dispute lasts until the result is confirmed or cleared.
+- **A correction loses nothing else.** Short of deleting the tournament, a change touches at most one choice or one result. The exception is "Confirm reported results", which confirms only undisputed reports that are on the list that the page sent, just as they were made.
+- **The organizer runs the tournament.** Only they rank the entrants, enter or remove other people, set the time limit, take back a choice, and start, edit or delete it. Only they or an admin hand it over.
+- **The timeline is complete.** Each change to a tournament adds an entry with the time, who made it and their name then. No entry is added without a change, or is edited or removed until the tournament is deleted.
 - **The list of members' names is guarded.** Only an admin closes or opens joining, and while it's closed, only staff or a new ADMIN_EMAIL add to the list. Only staff set someone else's name, nobody is given another member's, and no entrant or organizer is taken off. No member goes over the day's allowance, which is under Limits.
 
 The proofs trust Stet's store, and its word for who is calling, their role and the time. They say what may be saved, and not that a call is accepted, that it changes the match that it named, or how the page shows it. They don't reach back to what an earlier release saved.
